@@ -1,0 +1,24 @@
+# Notes
+
+## Open questions
+SPEC.md is a short brief. These are the choices that the owner may want to change.
+
+- **What if the total is over budget with no cushions at all?** The budget still holds, so every
+  item's target is lowered below its expected demand, by the same percentage. No item has priority.
+- **Which wins when a whole case would cover the shortfall, but part of it would spoil?** Shelf life
+  does. The case isn't ordered, and the item is listed as at risk, even if it has no stock.
+- **When do open orders arrive?** The input gives only their total, so they count as arriving before
+  they're needed, and before today's order. Stock on hand has no dates, and counts as good to sell.
+- **Does the budget cover open orders?** No, only the orders that this run prints.
+- **How large is a cushion?** The textbook size: a safety factor, times the standard deviation of a
+  day's demand, times the square root of the days to cover. Delivery times count as reliable.
+
+## Rules that must always hold
+1. Every order is a whole number of cases.
+2. Total spending never exceeds the budget.
+3. Nothing is ordered when stock on hand and on the way already covers the target.
+4. Nothing is ordered that can't sell before it spoils.
+5. An item's order reaches its target unless shelf life or the budget prevents it, and then the item
+   is listed as at risk.
+6. Quantities match a plain version exactly.
+7. A stock file with a mistake in it, such as an item that's listed twice, orders nothing.
