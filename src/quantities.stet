@@ -1,0 +1,126 @@
+// How much of one item to order, in plain integer arithmetic. This is the definition.
+must not panic
+
+import ./items { CaseSize, Item, Policy, Price, never_spoils }
+
+pub const max_count = 2_000_000_000
+
+pub type Count = i32 where 0 <= it <= max_count
+
+// How far the targets are funded. At 200, they're whole. Each step down to 100 takes 1% off the
+// cushions, and each step below that takes 1% off the expected demand.
+pub type Level = Int where 0 <= it <= full_level
+
+pub const full_level = 200
+
+pub type Percent = Int where 0 <= it <= 100
+
+pub fn demand_percent(level: Level) -> Percent { min(level, 100) }
+pub fn cushion_percent(level: Level) -> Percent { max(level - 100, 0) }
+
+// All that's known about an item's order before the budget is considered.
+pub data Need {
+  stock: Count,        // units on hand and on the way
+  lead_demand: Count,  // units that should sell before today's order can arrive
+  demand: Count,       // units that should sell before the next order can arrive
+  cushion: Count,      // units to hold beyond that
+  full_cases: Count,   // the order if money were no object
+  case_size: CaseSize,
+  case_price: Price,
+}
+
+pub fn assess(item: Item, policy: Policy) -> Need {
+  claim result.stock == item.on_hand + item.on_order
+  claim result.case_size == item.case_size and result.case_price == item.case_price
+
+  stock = Int(item.on_hand) + item.on_order
+  days = item.lead_days + policy.review_days
+
+  // These two are in thousandths of a unit, and are added before they're rounded up.
+  expected = item.daily_demand * days
+  spread = (policy.safety_factor * item.demand_sd * root_in_hundredths(days)).ceil_div(10_000)
+  demand = expected.ceil_div(1000)
+  target = (expected + spread).ceil_div(1000)
+
+  var cases = cases_to_cover(target - stock, item.case_size)
+  if item.shelf_days != never_spoils { cases = min(cases, sellable_units(item) / item.case_size) }
+
+  Need {
+    stock: i32(stock),
+    lead_demand: i32((Int(item.daily_demand) * item.lead_days).ceil_div(1000)),
+    demand: i32(demand),
+    cushion: i32(target - demand),
+    full_cases: i32(cases),
+    case_size: item.case_size,
+    case_price: item.case_price,
+  }
+}
+
+fn root_in_hundredths(days: Int) -> Int {
+  require 0 <= days <= 1364
+  claim 0 <= result <= 3693
+
+  (days * 10_000).isqrt()
+}
+
+// Returns how many new units can sell before they spoil. Older stock sells first.
+fn sellable_units(item: Item) -> Int {
+  rate = Int(item.daily_demand)
+  left_at_delivery = max((Int(item.on_hand) + item.on_order) * 1000 - rate * item.lead_days, 0)
+  max(rate * item.shelf_days - left_at_delivery, 0) / 1000
+}
+
+fn cases_to_cover(shortfall: Int, case_size: CaseSize) -> Int {
+  max(shortfall, 0).ceil_div(case_size)
+}
+
+pub fn Need.target(self, level: Level) -> Int {
+  (@demand * demand_percent(level)).ceil_div(100)
+    + (@cushion * cushion_percent(level)).ceil_div(100)
+}
+
+pub fn Need.cases(self, level: Level) -> Count {
+  claim result <= @full_cases
+
+  // Nothing is ordered when stock on hand and on the way already covers the target.
+  claim if @stock >= @target(level) or @stock >= @demand + @cushion { result == 0 }
+
+  // No case is ordered that the target can do without.
+  claim if result > 0 { @stock + (result - 1) * @case_size < @target(level) }
+
+  // The target is reached, unless even the full order wouldn't reach it.
+  claim result == @full_cases or @stock + result * @case_size >= @target(level)
+
+  i32(min(cases_to_cover(@target(level) - @stock, @case_size), Int(@full_cases)))
+}
+
+// At the expected demand, an order sells within its shelf life, even after all the older stock.
+pub proof fn nothing_spoils(item: Item, policy: Policy, level: Level) {
+  require item.shelf_days != never_spoils
+  claim {
+    units = assess(item, policy).cases(level) * item.case_size
+    all_units = item.on_hand + item.on_order + units
+    units * 1000 <= item.daily_demand * item.shelf_days
+      and (units == 0 or all_units * 1000 <= item.daily_demand * (item.lead_days + item.shelf_days))
+  }
+}
+
+// With enough money, an item gets its whole target, unless one more case wouldn't sell in time.
+pub proof fn only_shelf_life_limits_a_full_order(item: Item, policy: Policy) {
+  claim {
+    need = assess(item, policy)
+    units = need.cases(full_level) * item.case_size
+    more = units + item.case_size
+    need.stock + units >= need.demand + need.cushion
+      or (item.shelf_days != never_spoils
+        and (more * 1000 > item.daily_demand * item.shelf_days
+          or (need.stock + more) * 1000 > item.daily_demand * (item.lead_days + item.shelf_days)))
+  }
+}
+
+// The search for a level that fits the budget relies on these two.
+pub proof fn lower_levels_never_order_more(need: Need, low: Level, high: Level) {
+  require low <= high
+  claim need.cases(low) <= need.cases(high)
+  claim need.cases(0) == 0
+}
