@@ -109,6 +109,15 @@ pub simd fn Needs.cost(self, level: Level) -> i128 {
   i128(high) * (1 << 32) + low
 }
 
+// Returns whether `money` pays for any case that a full order has and `cases` lacks.
+pub simd fn Needs.can_add_case(self, cases: [Count], money: Int) -> Bool {
+  require cases.size == @count()
+
+  var found = 0
+  for i, price in @case_price { found += Int((cases[i] < @full_cases[i]) & (price <= money)) }
+  found > 0
+}
+
 inline fn lane_cases(need: Need, level: Level) -> Count {
   demand = (F64(need.demand) * F64(quantities.demand_percent(level)) / 100.0).ceil()
   cushion = (F64(need.cushion) * F64(quantities.cushion_percent(level)) / 100.0).ceil()

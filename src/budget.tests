@@ -1,0 +1,74 @@
+import ./items { Item, Policy, max_price, max_rate, never_spoils }
+
+// With no stock, it needs `demand` single units, and `cushion` more.
+fn item(demand: Int, cushion: Int, price: Price) -> Item {
+  Item {
+    on_hand: 0,
+    on_order: 0,
+    daily_demand: i32(demand * 1000),
+    demand_sd: i32(cushion * 1000),
+    lead_days: 0,
+    shelf_days: never_spoils,
+    case_size: 1,
+    case_price: price,
+  }
+}
+
+fn plan_for(items: [Item], budget: Cents) -> Plan {
+  plan([lanes.assess(items, Policy { safety_factor: 100, review_days: 1 })], budget)
+}
+
+test "a budget that's just enough changes nothing" {
+  expect plan_for([item(100, 100, 1), item(10, 10, 5)], 300)
+    == Plan { level: 200, cases: [[200, 20]], spent: 300, full_cost: 300 }
+}
+
+test "cushions are lowered by the same share" {
+  expect plan_for([item(100, 100, 1), item(10, 10, 5)], 225)
+    == Plan { level: 150, cases: [[150, 15]], spent: 225, full_cost: 300 }
+}
+
+test "demand is cut only when no cushion is left" {
+  expect plan_for([item(100, 100, 1), item(10, 10, 5)], 75)
+    == Plan { level: 50, cases: [[50, 5]], spent: 75, full_cost: 300 }
+}
+
+test "no money buys nothing" { expect plan_for([item(1, 1, 1)], 0).cases == [[0]] }
+
+test "a tie goes to the earlier items" {
+  expect plan_for(List.filled(3, item(1, 0, 10)), 25).cases == [[1, 1, 0]]
+}
+
+test "a case that's dearer than the whole budget doesn't starve the other items" {
+  expect plan_for([item(1, 0, 5000), item(100, 100, 1)], 1000).cases == [[0, 200]]
+}
+
+test "a cost that doesn't fit in 64 bits is still over budget" {
+  huge = Item { ..item(0, 0, max_price), daily_demand: max_rate, lead_days: 999 }
+  found = plan_for(List.filled(20, huge), Int.max_value())
+  expect found.full_cost == i128(20) * 1_000_000_000 * max_price
+  expect found.spent == Int.max_value() - Int.max_value() % max_price
+}
+
+test "the budget is kept, and what's left buys no missing case" (
+  batches: List<List<Item>>,
+  policy: Policy,
+  share: u8,
+) {
+  all_needs = batches.map(items => lanes.assess(items, policy))
+  budget = Int(min(cost_at(all_needs, full_level) * share / 255, Int.max_value()))
+  found = plan(all_needs, budget)
+
+  var spent = 0
+  for b, items in batches {
+    for i, each_item in items {
+      need = quantities.assess(each_item, policy)
+      cases = found.cases[b][i]
+      expect need.cases(found.level) <= cases <= need.full_cases
+      expect cases == need.full_cases or need.case_price > budget - found.spent
+      spent += Int(cases) * need.case_price
+    }
+  }
+
+  expect spent == found.spent <= budget
+}
