@@ -1,0 +1,43 @@
+const nightly = Policy { safety_factor: 165, review_days: 1 }
+
+const header = "item,supplier,on_hand,on_order,daily_demand,demand_sd,lead_days,shelf_days,"
+  + "case_size,case_price\n"
+
+// Each item has as much stock as its number.
+fn file_of(numbers: [u8]) -> Text {
+  header + numbers.map(n => "item {n},Acme,{n},0,1,1,1,,1,1").join("\n")
+}
+
+test "each item is read once and in order, or a repeat is refused" (
+  numbers: List<u8>,
+  batch_bytes: u8,
+) {
+  file = file_of(numbers)
+  for i, n in numbers {
+    if numbers[..i].has(n) {
+      expect read(file, nightly, batch_bytes) fails Invalid {
+        message: "item \"item {n}\" is listed more than once",
+      }
+
+      return
+    }
+  }
+
+  catalog = read(file, nightly, batch_bytes)
+  var found = List<(Text, Int)>()
+  for b, needs in catalog.needs {
+    for i in 0..needs.count() {
+      found.push((catalog.labels[b].names.at(i).utf8_lossy(), needs.at(i).stock))
+    }
+  }
+
+  expect found == numbers.map(n => ("item {n}", Int(n)))
+}
+
+test "the first mistake is reported by its line, whichever batch it's in" {
+  expect read(file_of([1, 2, 3]) + "\n\nbad\nworse,still\n", nightly, each(0..120)) fails Invalid {
+    message: "line 6: expected 10 cells, but found 1",
+  }
+}
+
+test "a file with only a header has no items" { expect read(header, nightly).needs.is_empty() }
