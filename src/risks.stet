@@ -1,0 +1,51 @@
+// Decides whether an item is left at risk by its order, and why.
+must not panic
+
+import ./quantities { Count, Need }
+
+// These go from worst to mildest. The first means that no order placed today comes soon enough.
+pub table Danger       | text: Str {
+  before_delivery      | "runs out before delivery"
+  before_next_delivery | "runs out before the next delivery"
+  thin_cushion         | "thin cushion"
+}
+
+pub table Limit | text: Str {
+  budget        | "budget"
+  shelf_life    | "shelf life"
+  both          | "budget and shelf life"
+}
+
+pub data Shortage { units: Int, target: Int, limit: Limit }
+
+pub data Risk { danger: Danger, shortage: Shortage? }
+
+pub fn risk(need: Need, cases: Count) -> Risk? {
+  // An item is listed exactly when it misses its whole target, or can't last until delivery.
+  claim (result is none)
+    == (need.stock >= need.lead_demand
+      and need.stock + cases * need.case_size >= need.demand + need.cushion)
+
+  target = Int(need.demand) + need.cushion
+  covered = need.stock + Int(cases) * need.case_size
+  danger: Danger = if need.stock < need.lead_demand {
+    :before_delivery
+  } else if covered < need.demand {
+    :before_next_delivery
+  } else if covered < target {
+    :thin_cushion
+  } else {
+    return none
+  }
+
+  if covered >= target { return Risk { danger, shortage: none } }
+  limit: Limit = if cases >= need.full_cases {
+    :shelf_life
+  } else if need.stock + Int(need.full_cases) * need.case_size >= target {
+    :budget
+  } else {
+    :both
+  }
+
+  Risk { danger, shortage: Shortage { units: target - covered, target, limit } }
+}
