@@ -1,5 +1,6 @@
 // These tests run the real main on a simulated machine.
 import server/scenarios { CommandResult, run_command, start_command }
+import ./plain
 
 const sample: [u8] = embed "../examples/stock.csv"
 
@@ -57,6 +58,15 @@ test "a tight budget lowers the cushions" with scenarios {
 test "a budget that's below the expected demand still holds" with scenarios {
   with_tool(() => {
     expect run_command("stock.csv --budget 60") == CommandResult { stdout: starved_report }
+  })
+}
+
+test "the report matches the plain version's" (rows: List<plain.Row>, settings: plain.Settings)
+    with scenarios {
+  expected = plain.report(rows, settings)
+  with_tool(() => {
+    expect run_command(plain.arguments(settings), input: plain.file(rows))
+      == CommandResult { stdout: expected }
   })
 }
 

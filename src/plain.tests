@@ -1,0 +1,163 @@
+// A slow, plain version of the whole command, written from README.md. It calls none of the
+// program's code, and counts one case at a time where the program divides or searches.
+
+pub type Small = Int where 0 <= it <= 12
+pub type Rate = Int where 0 <= it <= 9000  // in thousandths
+
+pub table Supplier | cell: Str       | text: Str {
+  zest             | "Zest"          | "Zest"
+  acme             | "\"Acme, Inc\"" | "Acme, Inc"
+  cafe             | "Café"          | "Café"
+}
+
+pub data Row {
+  supplier: Supplier,
+  on_hand: Small,
+  on_order: Small,
+  daily_demand: Rate,
+  demand_sd: Rate,
+  lead_days: Small,
+  shelf_days: Small?,
+  case_size: Small,
+  case_price: u8,  // in cents
+} where shelf_days != 0, case_size > 0, case_price > 0
+
+pub data Settings { budget: u16, safety_factor: u8, review_days: Small } where review_days > 0
+
+fn decimal(n: Int, places: Int) -> Text {
+  "{n / 10.pow(places)}.{(n % 10.pow(places)).zero_pad(places)}"
+}
+
+pub fn arguments(settings: Settings) -> Text {
+  "--budget {decimal(settings.budget, 2)} --safety-factor {decimal(settings.safety_factor, 2)}"
+    + " --review-days {settings.review_days}"
+}
+
+pub fn file(rows: [Row]) -> Text {
+  var text = "item,supplier,on_hand,on_order,daily_demand,demand_sd,lead_days,shelf_days,"
+    + "case_size,case_price\n"
+  for i, row in rows {
+    text.add("item {i},{row.supplier.cell},{row.on_hand},{row.on_order},")
+    text.add("{decimal(row.daily_demand, 3)},{decimal(row.demand_sd, 3)},{row.lead_days},")
+    if row.shelf_days is some(days) { text.add_int(days) }
+    text.add(",{row.case_size},{decimal(row.case_price, 2)}\n")
+  }
+
+  text
+}
+
+data Order { row: Row, stock: Int, demand: Int, target: Int, cases: Int = 0 }
+
+fn empty_order(row: Row, settings: Settings) -> Order {
+  days = row.lead_days + settings.review_days
+  var root = 0
+  while (root + 1) * (root + 1) <= days * 100 * 100 { root += 1 }
+
+  // These are in ten-millionths of a unit.
+  demand = row.daily_demand * days * 10_000
+  cushion = Int(settings.safety_factor) * row.demand_sd * root
+  Order {
+    row,
+    stock: row.on_hand + row.on_order,
+    demand: demand.ceil_div(10_000_000),
+    target: (demand + cushion).ceil_div(10_000_000),
+  }
+}
+
+fn Order.covered(self) -> Int { @stock + @cases * @row.case_size }
+
+fn Order.would_sell(self, cases: Int) -> Bool {
+  shelf_days = @row.shelf_days else return true
+  units = cases * @row.case_size
+  units * 1000 <= @row.daily_demand * shelf_days
+    and (@stock + units) * 1000 <= @row.daily_demand * (@row.lead_days + shelf_days)
+}
+
+fn Order.wants_case(self, level: Int) -> Bool {
+  target = if level <= 100 {
+    (@demand * level).ceil_div(100)
+  } else {
+    @demand + ((@target - @demand) * (level - 100)).ceil_div(100)
+  }
+
+  @covered() < target and @would_sell(@cases + 1)
+}
+
+pub fn report(rows: [Row], settings: Settings) -> Text {
+  var orders = rows.map(row => empty_order(row, settings))
+  var spent = 0, funded_level = 200
+  for level in 1..=200 {
+    for edit order in orders {
+      while order.wants_case(level) and spent + order.row.case_price <= settings.budget {
+        order.cases += 1
+        spent += order.row.case_price
+      }
+
+      if order.wants_case(level) { funded_level = min(funded_level, level - 1) }
+    }
+  }
+
+  var text = "Ordering {orders.count(order => order.cases > 0)} of "
+    + "{rows.size.with_noun("item", "items")} for {decimal(spent, 2)}, "
+    + "from a budget of {decimal(settings.budget, 2)}.\n"
+  if funded_level < 200 {
+    full_cost = orders.sum(order => order.in_full().cases * order.row.case_price)
+    text.add("Full orders would cost {decimal(full_cost, 2)}, so cushions were ")
+    text.add(
+      if funded_level >= 100 {
+        "lowered to {funded_level - 100}%.\n"
+      } else {
+        "dropped and targets cut to {funded_level}% of demand.\n"
+      }
+    )
+  }
+
+  for supplier in [Supplier.acme, :cafe, :zest] { text.add(supplier_order(orders, supplier)) }
+
+  var risks = List<Text>()
+  for i, order in orders {
+    if order.risk() is some(risk) {
+      risks.push("  item {i} ({order.row.supplier.text}): {risk}\n")
+    }
+  }
+
+  "{text}\nAt risk: {risks.size.with_noun("item", "items")}\n{risks.join("")}"
+}
+
+fn Order.in_full(self) -> Order {
+  var full = copy self
+  while full.wants_case(200) { full.cases += 1 }
+  full
+}
+
+fn supplier_order(orders: [Order], supplier: Supplier) -> Text {
+  var lines = "", total = 0
+  for i, order in orders {
+    if order.row.supplier != supplier or order.cases == 0 { continue }
+    cost = order.cases * order.row.case_price
+    total += cost
+    lines.add("  item {i}: {order.cases.with_noun("case", "cases")} of {order.row.case_size}, ")
+    lines.add("{decimal(cost, 2)}\n")
+  }
+
+  if lines.is_empty() { "" } else { "\nOrder from {supplier.text}: {decimal(total, 2)}\n{lines}" }
+}
+
+fn Order.risk(self) -> Text? {
+  var limits = List<Text>()
+  if @wants_case(200) { limits.push("budget") }
+  if @in_full().covered() < @target { limits.push("shelf life") }
+  shortage = if limits.is_empty() {
+    ""
+  } else {
+    ", {@target - @covered()} short of {@target}, limited by {limits.join(" and ")}"
+  }
+
+  if @stock * 1000 < @row.daily_demand * @row.lead_days {
+    return "runs out before delivery{shortage}"
+  }
+
+  if @covered() < @demand { return "runs out before the next delivery{shortage}" }
+  if @covered() < @target { return "thin cushion{shortage}" }
+  none
+}
