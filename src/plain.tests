@@ -28,6 +28,10 @@ fn decimal(n: Int, places: Int) -> Text {
   "{n / 10.pow(places)}.{(n % 10.pow(places)).zero_pad(places)}"
 }
 
+fn counted(n: Int, noun: Str) -> Text {
+  if n == 1 { "1 {noun}" } else { "{n} {noun}s" }
+}
+
 pub fn arguments(settings: Settings) -> Text {
   "--budget {decimal(settings.budget, 2)} --safety-factor {decimal(settings.safety_factor, 2)}"
     + " --review-days {settings.review_days}"
@@ -98,7 +102,7 @@ pub fn report(rows: [Row], settings: Settings) -> Text {
   }
 
   var text = "Ordering {orders.count(order => order.cases > 0)} of "
-    + "{rows.size.with_noun("item", "items")} for {decimal(spent, 2)}, "
+    + "{counted(rows.size, "item")} for {decimal(spent, 2)}, "
     + "from a budget of {decimal(settings.budget, 2)}.\n"
   if funded_level < 200 {
     full_cost = orders.sum(order => order.in_full().cases * order.row.case_price)
@@ -121,7 +125,7 @@ pub fn report(rows: [Row], settings: Settings) -> Text {
     }
   }
 
-  "{text}\nAt risk: {risks.size.with_noun("item", "items")}\n{risks.join("")}"
+  "{text}\nAt risk: {counted(risks.size, "item")}\n{risks.join("")}"
 }
 
 fn Order.in_full(self) -> Order {
@@ -136,7 +140,7 @@ fn supplier_order(orders: [Order], supplier: Supplier) -> Text {
     if order.row.supplier != supplier or order.cases == 0 { continue }
     cost = order.cases * order.row.case_price
     total += cost
-    lines.add("  item {i}: {order.cases.with_noun("case", "cases")} of {order.row.case_size}, ")
+    lines.add("  item {i}: {counted(order.cases, "case")} of {order.row.case_size}, ")
     lines.add("{decimal(cost, 2)}\n")
   }
 

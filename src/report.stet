@@ -28,7 +28,7 @@ pub fn write<E>(catalog: Catalog, plan: Plan, budget: Cents, add: fn([u8]) fails
     (edit part, take later) => part.join(later),
   )
 
-  add("Ordering {sections.order_count} of {sections.item_count.with_noun("item", "items")}")
+  add("Ordering {sections.order_count} of {counted_items(sections.item_count)}")
   add(" for {money(plan.spent)}, from a budget of {money(budget)}.\n")
   if plan.level < full_level {
     add("Full orders would cost {money(plan.full_cost)}, so {cuts(plan)}.\n")
@@ -40,7 +40,7 @@ pub fn write<E>(catalog: Catalog, plan: Plan, budget: Cents, add: fn([u8]) fails
     add(order.lines)
   }
 
-  add("\nAt risk: {sections.risk_count.with_noun("item", "items")}\n")
+  add("\nAt risk: {counted_items(sections.risk_count)}\n")
   add(sections.risk_lines)
 }
 
@@ -120,3 +120,7 @@ fn Sections.join(edit self, take later: Sections) {
 }
 
 fn money(cents: i128) -> Text { "{cents / 100}.{Int(cents % 100).zero_pad(2)}" }
+
+fn counted_items(count: Int) -> Text {
+  if count == 1 { "1 item" } else { "{count} items" }
+}

@@ -1,0 +1,154 @@
+#!/usr/bin/env python3
+"""Runs the built program, $PROGRAM, on large files, and compares each line with a plain version's.
+
+Unlike the other tests, this one runs the real vector instructions, on all cores.
+"""
+import math
+import os
+import random
+import subprocess
+import sys
+import time
+from collections import defaultdict
+
+HEADER = ("item,supplier,on_hand,on_order,daily_demand,demand_sd,lead_days,shelf_days,"
+          "case_size,case_price\n")
+
+
+def ordinary_row(rng):
+    rate, lead = int(10 ** (1 + 4 * rng.random())), rng.randrange(1, 22)
+    stock = int(rate * (lead + 1) * (0.7 + 2 * rng.random()) / 1000)
+    on_order = int(stock * rng.random()) if rng.random() < 0.5 else 0
+    shelf = rng.randrange(2, 60) if rng.random() < 0.25 else None
+    return (stock - on_order, on_order, rate, int(rate * rng.random()), lead, shelf,
+            rng.choice((1, 4, 6, 12, 24, 48)), rng.randrange(200, 20_000))
+
+
+def extreme_row(rng):
+    def up_to(limit):
+        return rng.choice((1, limit - 1, limit, rng.randint(1, limit), int(limit ** rng.random())))
+
+    return (up_to(10**9) - 1, up_to(10**9) - 1, up_to(10**9), up_to(10**9), up_to(999),
+            rng.choice((None, up_to(36_500))), up_to(10**9), up_to(10**9))
+
+
+def money(cents):
+    return f"{cents // 100}.{cents % 100:02}"
+
+
+def counted(n, noun):
+    return f"{n} {noun}" if n == 1 else f"{n} {noun}s"
+
+
+class Item:
+    __slots__ = "name supplier stock is_late demand target size price full cases".split()
+
+    def __init__(self, name, supplier, row, factor, review_days):
+        on_hand, on_order, rate, sd, lead, shelf, self.size, self.price = row
+        self.name, self.supplier, self.stock, self.cases = name, supplier, on_hand + on_order, 0
+        days = lead + review_days
+        self.is_late = self.stock * 1000 < rate * lead
+        self.demand = -(-rate * days // 1000)
+        cushion = factor * sd * math.isqrt(days * 10_000)
+        self.target = -(-(rate * days * 10_000 + cushion) // 10**7)
+        self.full = -((self.stock - self.target) // self.size)
+        if shelf:
+            room = min(rate * shelf, rate * (lead + shelf) - self.stock * 1000)
+            self.full = min(self.full, room // (1000 * self.size))
+        self.full = max(self.full, 0)
+
+    def cases_at(self, level):
+        if level <= 100:
+            target = -(-self.demand * level // 100)
+        else:
+            target = self.demand - (self.demand - self.target) * (level - 100) // 100
+        return max(0, min(self.full, -((self.stock - target) // self.size)))
+
+    def risk(self):
+        covered = self.stock + self.cases * self.size
+        if covered >= self.target:
+            return "runs out before delivery" if self.is_late else None
+        danger = ("runs out before delivery" if self.is_late else
+                  "runs out before the next delivery" if covered < self.demand else "thin cushion")
+        limits = ["budget"] * (self.cases < self.full)
+        limits += ["shelf life"] * (self.stock + self.full * self.size < self.target)
+        return (f"{danger}, {self.target - covered} short of {self.target}, "
+                f"limited by {' and '.join(limits)}")
+
+
+def buy(items, budget):
+    """Sets each item's cases, and returns the highest level that's paid for in full."""
+    wanting = [item for item in items if item.full]
+    level = 0
+    for step in (128, 64, 32, 16, 8, 4, 2, 1):
+        if level + step <= 200:
+            if sum(item.cases_at(level + step) * item.price for item in wanting) <= budget:
+                level += step
+    for step in range(level, 201):
+        for item in wanting:
+            extra = min(item.cases_at(step) - item.cases, budget // item.price)
+            item.cases += extra
+            budget -= extra * item.price
+        wanting = [item for item in wanting if item.cases < item.full and item.price <= budget]
+    return level
+
+
+def report(items, budget, full_cost):
+    level = buy(items, budget)
+    ordered = [item for item in items if item.cases]
+    spent = sum(item.cases * item.price for item in ordered)
+    assert spent <= budget
+    yield (f"Ordering {len(ordered)} of {counted(len(items), 'item')} for {money(spent)}, "
+           f"from a budget of {money(budget)}.")
+    if level < 200:
+        cuts = (f"lowered to {level - 100}%" if level >= 100 else
+                f"dropped and targets cut to {level}% of demand")
+        yield f"Full orders would cost {money(full_cost)}, so cushions were {cuts}."
+    by_supplier = defaultdict(list)
+    for item in ordered:
+        by_supplier[item.supplier].append(item)
+    for supplier, order in sorted(by_supplier.items()):
+        yield ""
+        yield f"Order from {supplier}: {money(sum(item.cases * item.price for item in order))}"
+        for item in order:
+            yield (f"  {item.name}: {counted(item.cases, 'case')} of {item.size}, "
+                   f"{money(item.cases * item.price)}")
+    risks = [f"  {item.name} ({item.supplier}): {risk}" for item in items if (risk := item.risk())]
+    yield ""
+    yield f"At risk: {counted(len(risks), 'item')}"
+    yield from risks
+
+
+def check(path, count, make_row, factor, review_days, budget_percent):
+    rng = random.Random(count)
+    items = []
+    with open(path, "w", encoding="utf-8") as file:
+        file.write(HEADER)
+        for number in range(count):
+            row = on_hand, on_order, rate, sd, lead, shelf, size, price = make_row(rng)
+            name, code = f"SKU-{number:07}", rng.randrange(2000)
+            supplier = f"Supplier {code}" if code % 20 else f"Müller, Sons {code}"
+            cell = f'"{supplier}"' if "," in supplier else supplier
+            file.write(f"{name},{cell},{on_hand},{on_order},{rate / 1000},{sd / 1000},{lead},"
+                       f"{shelf or ''},{size},{money(price)}\n")
+            items.append(Item(name, supplier, row, factor, review_days))
+
+    full_cost = sum(item.full * item.price for item in items)
+    budget = min(full_cost * budget_percent // 100, 2**63 - 1)
+    command = [os.environ["PROGRAM"], path, "--budget", money(budget),
+               "--safety-factor", money(factor), "--review-days", str(review_days)]
+    start = time.monotonic()
+    output = subprocess.run(command, stdout=subprocess.PIPE, check=True).stdout
+    print(f"{' '.join(command[1:])}: {time.monotonic() - start:.3f} s")
+
+    lines, expected = output.decode().splitlines(), list(report(items, budget, full_cost))
+    for line, expected_line in zip(lines, expected):
+        if line != expected_line:
+            sys.exit(f"{path}: expected {expected_line!r}, but got {line!r}")
+    if len(lines) != len(expected):
+        sys.exit(f"{path}: expected {len(expected)} lines, but got {len(lines)}")
+
+
+check("million.csv", 1_000_000, ordinary_row, factor=165, review_days=1, budget_percent=70)
+check("starved.csv", 50_000, ordinary_row, factor=233, review_days=7, budget_percent=10)
+check("extreme.csv", 20_000, extreme_row, factor=1000, review_days=365, budget_percent=50)
