@@ -1,5 +1,8 @@
 // Reads the stock file, which is CSV with a header, and then one item on each line.
+part common_lines
+
 import csv
+import masks
 import ./items { Item, max_lead_days, max_price, max_rate, max_shelf_days, max_units, never_spoils }
 import ./names { Names }
 
@@ -55,23 +58,35 @@ fn position_of(column: Column, headings: [Text]) -> Size {
     else fail Problem { text: "the header has no {column.name} column" }
 }
 
-// Reads the whole lines between two offsets in the file.
-pub fn read_rows(file: [u8], start: Size, end: Size, layout: Layout) -> Rows {
+fn Layout.position(self, column: Column) -> Size { @positions[Int(column)] }
+
+// Reads the lines that start between two offsets in the file.
+pub simd fn read_rows(file: [u8], start: Size, end: Size, layout: Layout) -> Rows {
   var rows = Rows { names: Names(), suppliers: Names(), items: [] }
+  var cells = List.filled(layout.cell_count, Span { start: 0, end: 0 })
   var at = start
   while at < end {
-    (line, _) = file[at..end].cut('\n')
-    rows.add_line(line, layout) catch problem {
-      fail Mistake { line_start: at, problem: problem.text }
-    }
+    decreases end - at
 
-    at += line.size + 1
+    at = rows.add_common_line(file, at, layout, edit cells) else rows.add_any_line(file, at, layout)
   }
 
   rows
 }
 
-fn Rows.add_line(edit self, line: [u8], layout: Layout) {
+// Adds the line at `start`, and returns where the next one begins.
+fn Rows.add_any_line(edit self, file: [u8], start: Size, layout: Layout) -> Size {
+  claim if succeeds { result > start }
+
+  (line, _) = file[start..].cut('\n')
+  @add_cells(line, layout) catch problem {
+    fail Mistake { line_start: start, problem: problem.text }
+  }
+
+  start + line.size + 1
+}
+
+fn Rows.add_cells(edit self, line: [u8], layout: Layout) {
   if line.trim().is_empty() { return }
   cells = split_cells(line)
   if cells.size != layout.cell_count {
@@ -103,7 +118,7 @@ fn split_cells(line: [u8]) -> List<Text> {
 }
 
 fn Layout.name_in(self, cells: [Text], column: Column) -> Text {
-  name = cells[@positions[Int(column)]]
+  name = cells[@position(column)]
   if name.is_empty() { fail Problem { text: "{column.name} is blank" } }
   if name.chars.any(c => c.is_unsafe_to_print()) {
     fail Problem { text: "{column.name} has a control character in it" }
@@ -113,7 +128,7 @@ fn Layout.name_in(self, cells: [Text], column: Column) -> Text {
 }
 
 fn Layout.number_in(self, cells: [Text], column: Column) -> i32 {
-  cell = cells[@positions[Int(column)]]
+  cell = cells[@position(column)]
   if column is :shelf_days and cell.is_empty() { return never_spoils }
   if parse_decimal(cell, column.places) is some(number) and column.low <= number <= column.high {
     return i32(number)

@@ -83,3 +83,63 @@ test "a number is digits, with an optional fraction" {
   expect parse_decimal(each("", ".", ".5", "5.", "1.2.3", "+1", "1e3", "1.-0", "9".repeat(20)), 3)
     is none
 }
+
+// The fast reader reads ahead, so it leaves the last lines of a file alone.
+const padding = "\n".repeat(block_size)
+
+// Returns whether the fast reader took the line. If it did, the plain one must agree with it.
+fn is_read_fast(line: [u8]) -> Bool {
+  file = concat([header, line, padding])
+  layout = read_header(file)
+  var fast = Rows { names: Names(), suppliers: Names(), items: [] }
+  var plain = copy fast
+  var cells = List.filled(layout.cell_count, Span { start: 0, end: 0 })
+  next = fast.add_common_line(file, layout.body_start, layout, edit cells)
+  if next is not none {
+    expect next == plain.add_any_line(file, layout.body_start, layout)
+  }
+
+  expect fast == plain
+  next is not none
+}
+
+const common_lines: List<Text> = [
+  "milk,Acme,1,20,3.5,0.125,5,6,7,8.90",
+  "salt,Acme,99999999,0,1000000,0,999,,1,0.01\r",
+  `"tea, green",Café,"1",2,3,4,5,"",7,"8.9"`,
+]
+
+test "common lines are read fast, wherever a block ends" {
+  line = common_lines[each(0..3)]
+  for length in 0..140 {
+    expect is_read_fast(concat([line[..1], "x".repeat(length), line[1..]]))
+  }
+}
+
+test "the readers agree after any byte of a line is changed, added or removed" {
+  line = common_lines[each(0..3)].bytes
+  for at in 0..line.size {
+    _ = is_read_fast(concat([line[..at], line[at + 1..]]))
+    for byte in concat(["09./:,\" -\t\r\n\u{0}\u{7f}\u{85}", [0xff]]) {
+      _ = is_read_fast(concat([line[..at], [byte], line[at + 1..]]))
+      _ = is_read_fast(concat([line[..at], [byte], line[at..]]))
+    }
+  }
+}
+
+table Piece | text: Str {
+  zero      | "0"
+  nine      | "9"
+  digits    | "123"
+  point     | "."
+  quote     | "\""
+  comma     | ","
+  space     | " "
+  reversal  | "\u{202e}"
+}
+
+test "the readers agree on any cell" (pieces: [Piece?; 6], column: Column) {
+  var cells = List.filled(Column.all.size, "1")
+  cells[Int(column)] = pieces.filter_map(piece => piece?.text).join("")
+  _ = is_read_fast(cells.join(","))
+}
