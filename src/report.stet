@@ -8,8 +8,8 @@ import ./risks { Risk }
 
 data SupplierOrder { lines: List<u8> = [], cost: Int = 0 }
 
-// The report's lines for a run of batches.
-data Sections {
+// The report's lines for a run of batches. The parts are written side by side, and never joined.
+data Part {
   orders: Map<List<u8>, SupplierOrder> = Map(),
   risk_lines: List<u8> = [],
   item_count: Int = 0,
@@ -17,31 +17,45 @@ data Sections {
   risk_count: Int = 0,
 }
 
-const parallel_parts = 8
+const part_count = 8
 
 pub fn write<E>(catalog: Catalog, plan: Plan, budget: Cents, add: fn([u8]) fails E) {
-  sections = parallel.fold(
-    catalog.needs.size,
-    parallel_parts,
-    Sections {},
-    (edit part, b) => part.add_batch(catalog.labels[b], catalog.needs[b], plan.cases[b]),
-    (edit part, take later) => part.join(later),
-  )
+  parts = parallel.filled_by(part_count, index => {
+    var part = Part {}
+    for b in catalog.needs.size * index / part_count
+        ..catalog.needs.size * (index + 1) / part_count {
+      part.add_batch(catalog.labels[b], catalog.needs[b], plan.cases[b])
+    }
 
-  add("Ordering {sections.order_count} of {counted_items(sections.item_count)}")
+    part
+  })
+
+  add("Ordering {parts.sum(part => part.order_count)}")
+  add(" of {counted_items(parts.sum(part => part.item_count))}")
   add(" for {money(plan.spent)}, from a budget of {money(budget)}.\n")
   if plan.level < full_level {
     add("Full orders would cost {money(plan.full_cost)}, so {cuts(plan)}.\n")
   }
 
-  for supplier in sections.orders.keys().sorted() {
-    order = sections.orders.get(supplier) else panic("it's one of the keys")
-    add(concat(["\nOrder from ", supplier, ": {money(order.cost)}\n"]))
-    add(order.lines)
+  for (supplier, cost) in supplier_costs(parts) {
+    add(concat(["\nOrder from ", supplier, ": {money(cost)}\n"]))
+    for part in parts {
+      if part.orders.get(supplier) is some(order) { add(order.lines) }
+    }
   }
 
-  add("\nAt risk: {counted_items(sections.risk_count)}\n")
-  add(sections.risk_lines)
+  add("\nAt risk: {counted_items(parts.sum(part => part.risk_count))}\n")
+  for part in parts { add(part.risk_lines) }
+}
+
+// Returns each supplier's name and total, sorted by name.
+fn supplier_costs(parts: [Part]) -> List<(List<u8>, Int)> {
+  var costs = Map<List<u8>, Int>()
+  for part in parts {
+    for supplier, order in part.orders { costs.get_or_insert(supplier, 0) += order.cost }
+  }
+
+  costs.map((supplier, cost) => (copy supplier, cost)).sorted()
 }
 
 fn cuts(plan: Plan) -> Text {
@@ -52,7 +66,7 @@ fn cuts(plan: Plan) -> Text {
   }
 }
 
-fn Sections.add_batch(edit self, labels: Labels, needs: Needs, all_cases: [Count]) {
+fn Part.add_batch(edit self, labels: Labels, needs: Needs, all_cases: [Count]) {
   @item_count += all_cases.size
   for i, cases in all_cases {
     need = needs.at(i)
@@ -66,7 +80,7 @@ fn Sections.add_batch(edit self, labels: Labels, needs: Needs, all_cases: [Count
   }
 }
 
-fn Sections.add_order(edit self, name: [u8], supplier: [u8], need: Need, cases: Count) {
+fn Part.add_order(edit self, name: [u8], supplier: [u8], need: Need, cases: Count) {
   cost = Int(cases) * need.case_price
   @order_count += 1
   edit order = @orders.get_or_insert(supplier, SupplierOrder {})
@@ -84,7 +98,7 @@ fn Sections.add_order(edit self, name: [u8], supplier: [u8], need: Need, cases: 
   out.extend(['.', '0' + u8(cost / 10 % 10), '0' + u8(cost % 10), '\n'])
 }
 
-fn Sections.add_risk(edit self, name: [u8], supplier: [u8], risk: Risk) {
+fn Part.add_risk(edit self, name: [u8], supplier: [u8], risk: Risk) {
   @risk_count += 1
 
   edit out = @risk_lines
@@ -104,19 +118,6 @@ fn Sections.add_risk(edit self, name: [u8], supplier: [u8], risk: Risk) {
   }
 
   out.push('\n')
-}
-
-fn Sections.join(edit self, take later: Sections) {
-  for supplier, more in later.orders {
-    edit order = @orders.get_or_insert(supplier, SupplierOrder {})
-    order.lines.extend(more.lines)
-    order.cost += more.cost
-  }
-
-  @risk_lines.extend(later.risk_lines)
-  @item_count += later.item_count
-  @order_count += later.order_count
-  @risk_count += later.risk_count
 }
 
 fn money(cents: i128) -> Text { "{cents / 100}.{Int(cents % 100).zero_pad(2)}" }
