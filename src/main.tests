@@ -10,7 +10,7 @@ fn with_tool(scene: fn()) {
 
 const tight_report = """
   Ordering 4 of 5 items for 296.70, from a budget of 300.00.
-  Full orders would cost 338.70, so cushions were lowered to 60%.
+  Full orders would cost 338.70, so cushions were lowered, to no less than 60%.
 
   Order from Cole, Sons & Co: 22.50
     Baked beans: 5 cases of 6, 22.50
@@ -30,7 +30,7 @@ const tight_report = """
 
 const starved_report = """
   Ordering 3 of 5 items for 60.00, from a budget of 60.00.
-  Full orders would cost 338.70, so cushions were dropped and targets cut to 68% of demand.
+  Full orders would cost 338.70, so targets were lowered, to no less than 68% of demand.
 
   Order from Cole, Sons & Co: 9.00
     Baked beans: 2 cases of 6, 9.00

@@ -106,12 +106,12 @@ pub fn report(rows: [Row], settings: Settings) -> Text {
     + "from a budget of {decimal(settings.budget, 2)}.\n"
   if funded_level < 200 {
     full_cost = orders.sum(order => order.in_full().cases * order.row.case_price)
-    text.add("Full orders would cost {decimal(full_cost, 2)}, so cushions were ")
+    text.add("Full orders would cost {decimal(full_cost, 2)}, so ")
     text.add(
       if funded_level >= 100 {
-        "lowered to {funded_level - 100}%.\n"
+        "cushions were lowered, to no less than {funded_level - 100}%.\n"
       } else {
-        "dropped and targets cut to {funded_level}% of demand.\n"
+        "targets were lowered, to no less than {funded_level}% of demand.\n"
       }
     )
   }

@@ -58,11 +58,12 @@ fn supplier_costs(parts: [Part]) -> List<(List<u8>, Int)> {
   costs.map((supplier, cost) => (copy supplier, cost)).sorted()
 }
 
+// The level is only a floor, since the money that it leaves is spent too.
 fn cuts(plan: Plan) -> Text {
   if plan.level >= 100 {
-    "cushions were lowered to {quantities.cushion_percent(plan.level)}%"
+    "cushions were lowered, to no less than {quantities.cushion_percent(plan.level)}%"
   } else {
-    "cushions were dropped and targets cut to {quantities.demand_percent(plan.level)}% of demand"
+    "targets were lowered, to no less than {quantities.demand_percent(plan.level)}% of demand"
   }
 }
 

@@ -101,9 +101,9 @@ def report(items, budget, full_cost):
     yield (f"Ordering {len(ordered)} of {counted(len(items), 'item')} for {money(spent)}, "
            f"from a budget of {money(budget)}.")
     if level < 200:
-        cuts = (f"lowered to {level - 100}%" if level >= 100 else
-                f"dropped and targets cut to {level}% of demand")
-        yield f"Full orders would cost {money(full_cost)}, so cushions were {cuts}."
+        cuts = (f"cushions were lowered, to no less than {level - 100}%" if level >= 100 else
+                f"targets were lowered, to no less than {level}% of demand")
+        yield f"Full orders would cost {money(full_cost)}, so {cuts}."
     by_supplier = defaultdict(list)
     for item in ordered:
         by_supplier[item.supplier].append(item)
