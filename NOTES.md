@@ -22,3 +22,14 @@ SPEC.md is a short brief. These are the choices that the owner may want to chang
    is listed as at risk.
 6. Quantities match a plain version exactly.
 7. A stock file with a mistake in it, such as an item that's listed twice, orders nothing.
+
+## Other rules
+- Suppliers are sorted by the bytes of their names. Items keep the file's order.
+- Names are compared exactly, once the spaces around them are dropped. A name can't be blank or hold
+  a control character.
+- Quoted cells, CR LF, a byte-order mark and blank lines after the header are accepted. A cell can't
+  hold a line break.
+- A number with too many decimals is refused, and not rounded, unless they're zeros. A negative
+  stock count and a price of 0 are refused too.
+- Only a file's first mistake is reported. A repeated item is looked for once every line is valid.
+- An item with no demand and a shelf life is never ordered, even for its cushion.
