@@ -73,8 +73,9 @@ Proved, for every input:
 - In the plain arithmetic for one item (src/quantities.stet), nothing is ordered when stock covers
   the target, no case is ordered that the target can do without, and every order sells within its
   shelf life at the expected demand. With enough money, only shelf life keeps an item from its
-  target. A lower target never orders more.
-- Given an item's target and order, it's judged at risk exactly when the rule above says so.
+  target. Lowering the cushions or the demand never orders more.
+- Given an item's target, its demand until delivery and its order, it's judged at risk exactly when
+  the rule above says so.
 
 Only tested:
 - That the vector code (src/lanes.stet) gives exactly the plain arithmetic's answers. So the rules
