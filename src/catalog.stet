@@ -1,10 +1,12 @@
 // Turns a whole stock file into batches of assessed items, on all cores.
+import cores
 import parallel
 import xxh
 import ./items { Policy }
 import ./lanes { Needs }
 import ./names { Names }
-import ./stock_file
+import ./source { Source, Span }
+import ./stock_file { Layout, Mistake }
 
 // The lists have an entry for each batch, in the file's order.
 pub data Catalog { labels: List<Labels>, needs: List<Needs> }
@@ -13,7 +15,7 @@ pub data Labels { names: Names, suppliers: Names }
 
 pub data Invalid { message: Text }
 
-// A batch of this size stays in a core's cache between being parsed and being assessed.
+// A batch of this size stays in a core's cache while it's read, parsed and assessed.
 const usual_batch_bytes = 256 * 1024
 
 // Names are split into this many groups by their hashes, so that each group's table is small.
@@ -21,10 +23,25 @@ const hash_groups = 64
 
 data Batch { labels: Labels, needs: Needs, name_hashes: List<List<u64>> }
 
-pub fn read(file: [u8], policy: Policy, batch_bytes: Size = usual_batch_bytes) -> Catalog {
-  batches = read_batches(file, policy, batch_bytes) catch mistake {
-    line = file[..mistake.line_start].count(byte => byte == '\n') + 1
-    fail Invalid { message: "line {line}: {mistake.problem}" }
+// Hands each batch's number to whichever core is free, in order.
+locked type Dealer { next: Size = 0, end: Size }
+
+fn Dealer.deal(edit self) -> Size? {
+  if @next >= @end { return none }
+  @next += 1
+  @next - 1
+}
+
+fn Dealer.stop(edit self) { @end = 0 }
+
+locked port Batches = Dealer { deal, stop }
+
+// What one core has read. Each batch has its number.
+data Share { batches: List<(Size, Batch)> = [], mistake: Mistake? = none }
+
+pub fn read(file: Source, policy: Policy, batch_bytes: Size = usual_batch_bytes) -> Catalog {
+  batches = read_batches(file, policy, batch_bytes) catch Mistake(mistake) {
+    fail Invalid { message: "line {file.line_number(mistake.line_start)}: {mistake.problem}" }
   }
 
   if any_hash_repeats(batches) and first_repeated_name(batches) is some(name) {
@@ -40,31 +57,48 @@ pub fn read(file: [u8], policy: Policy, batch_bytes: Size = usual_batch_bytes) -
   catalog
 }
 
-fn read_batches(file: [u8], policy: Policy, batch_bytes: Size) -> List<Batch> {
-  layout = stock_file.read_header(file)
-  parallel.map(spans(file, layout.body_start, batch_bytes), ((start, end)) => {
-    rows = stock_file.read_rows(file, start, end, layout)
-    needs = lanes.assess(rows.items, policy)
-    name_hashes = hash_names(rows.names)
-    Batch {
-      labels: Labels { names: take rows.names, suppliers: take rows.suppliers },
-      needs,
-      name_hashes,
-    }
-  })
-}
-
-// Cuts the file at the first line ending after each `batch_bytes`.
-fn spans(file: [u8], body_start: Size, batch_bytes: Size) -> List<(Size, Size)> {
-  var found = List<(Size, Size)>(), start = body_start
-  while start < file.size {
-    from = min(start + batch_bytes, file.size)
-    end = min(from + file[from..].find_or_end('\n') + 1, file.size)
-    found.push((start, end))
-    start = end
+fn read_batches(file: Source, policy: Policy, batch_bytes: Size) -> List<Batch> {
+  var header = List<u8>()
+  first_line = file.read_lines(Span { start: 0, end: 1 }, edit header)
+  layout = stock_file.read_header(header[..first_line.end])
+  count = max(file.size() - layout.body_start, 0).ceil_div(batch_bytes)
+  shares = with Batches = Dealer { end: count } {
+    cores.map(List.filled(min(count, cores.count()), 0), _ => {
+      read_share(file, layout, policy, batch_bytes)
+    })
   }
 
-  found
+  // Every batch before a mistake had been dealt when it was found, so the first is among these.
+  mistakes = shares.filter_map(share => copy share.mistake)
+  if mistakes.min_by(mistake => mistake.line_start) is some(first) { fail copy first }
+
+  var numbered = List<(Size, Batch)>()
+  for share in take shares { numbered.append(take share.batches) }
+  numbered.sort_by(((number, _)) => number)
+
+  var batches = List<Batch>()
+  for (_, batch) in take numbered { batches.push(batch) }
+  batches
+}
+
+fn read_share(file: Source, layout: Layout, policy: Policy, batch_bytes: Size) -> Share {
+  var share = Share {}, buffer = List<u8>()
+  while Batches.deal() is some(number) {
+    start = layout.body_start + number * batch_bytes
+    lines = file.read_lines(Span { start, end: start + batch_bytes }, edit buffer)
+    rows = stock_file.read_rows(buffer, lines.start, lines.end, layout) catch mistake {
+      Batches.stop()
+      share.mistake = Mistake { ..mistake, line_start: start - 1 + mistake.line_start }
+      break
+    }
+
+    needs = lanes.assess(rows.items, policy)
+    name_hashes = hash_names(rows.names)
+    labels = Labels { names: take rows.names, suppliers: take rows.suppliers }
+    share.batches.push((number, Batch { labels, needs, name_hashes }))
+  }
+
+  share
 }
 
 fn hash_names(names: Names) -> List<List<u64>> {

@@ -3,6 +3,10 @@ const nightly = Policy { safety_factor: 165, review_days: 1 }
 const header = "item,supplier,on_hand,on_order,daily_demand,demand_sd,lead_days,shelf_days,"
   + "case_size,case_price\n"
 
+fn read_text(text: Str, batch_bytes: Size) -> Catalog {
+  read(:bytes(copy text.bytes), nightly, batch_bytes + 1)
+}
+
 // Each item has as much stock as its number.
 fn file_of(numbers: [u8]) -> Text {
   header + numbers.map(n => "item {n},Acme,{n},0,1,1,1,,1,1").join("\n")
@@ -15,7 +19,7 @@ test "each item is read once and in order, or a repeat is refused" (
   file = file_of(numbers)
   for i, n in numbers {
     if numbers[..i].has(n) {
-      expect read(file, nightly, batch_bytes) fails Invalid {
+      expect read_text(file, batch_bytes) fails Invalid {
         message: "item \"item {n}\" is listed more than once",
       }
 
@@ -23,7 +27,7 @@ test "each item is read once and in order, or a repeat is refused" (
     }
   }
 
-  catalog = read(file, nightly, batch_bytes)
+  catalog = read_text(file, batch_bytes)
   var found = List<(Text, Int)>()
   for b, needs in catalog.needs {
     for i in 0..needs.count() {
@@ -35,9 +39,9 @@ test "each item is read once and in order, or a repeat is refused" (
 }
 
 test "the first mistake is reported by its line, whichever batch it's in" {
-  expect read(file_of([1, 2, 3]) + "\n\nbad\nworse,still\n", nightly, each(0..120)) fails Invalid {
+  expect read_text(file_of([1, 2, 3]) + "\n\nbad\nworse,still\n", each(0..120)) fails Invalid {
     message: "line 6: expected 10 cells, but found 1",
   }
 }
 
-test "a file with only a header has no items" { expect read(header, nightly).needs.is_empty() }
+test "a file with only a header has no items" { expect read_text(header, 100).needs.is_empty() }

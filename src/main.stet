@@ -5,6 +5,7 @@ import ./budget
 import ./catalog
 import ./items { Policy, ReviewDays }
 import ./report
+import ./source
 
 type Hundredths = Decimal(2)
 type Amount = Hundredths where it >= 0, "can't be negative"
@@ -30,11 +31,13 @@ fn report_error(exit_code: u8, message: Str) -> u8 {
 fn main() -> u8 {
   options = cli.read<Options>("reorder") catch e { return cli.report(e) }
   policy = Policy { safety_factor: options.safety_factor.units, review_days: options.review_days }
-  file = io.reader_or_stdin(options.file?.path()).read_all() catch e {
-    return report_error(2, "{e}")
+  stock = catalog.read(source.open(options.file?.path()), policy) catch e {
+    return match e {
+      catalog.Invalid(invalid) => report_error(1, invalid.message)
+      io.Error(reason) => report_error(2, "{reason}")
+    }
   }
 
-  stock = catalog.read(file, policy) catch invalid { return report_error(1, invalid.message) }
   plan = budget.plan(stock.needs, options.budget.units)
   io.with_stdout(add => report.write(stock, plan, options.budget.units, add)) catch e {
     return report_error(3, "the output is incomplete: {e.text()}")
