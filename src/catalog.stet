@@ -2,7 +2,7 @@
 import cores
 import parallel
 import xxh
-import ./items { Policy }
+import ./items { Item, Policy }
 import ./lanes { Needs }
 import ./names { Names }
 import ./source { Source, Span }
@@ -82,23 +82,45 @@ fn read_batches(file: Source, policy: Policy, batch_bytes: Size) -> List<Batch> 
 }
 
 fn read_share(file: Source, layout: Layout, policy: Policy, batch_bytes: Size) -> Share {
-  var share = Share {}, buffer = List<u8>()
+  var share = Share {}, buffer = List<u8>(), reader = stock_file.Reader()
   while Batches.deal() is some(number) {
     start = layout.body_start + number * batch_bytes
     lines = file.read_lines(Span { start, end: start + batch_bytes }, edit buffer)
-    rows = stock_file.read_rows(buffer, lines.start, lines.end, layout) catch mistake {
+    batch = read_batch(edit reader, edit buffer, lines, layout, policy) catch mistake {
       Batches.stop()
       share.mistake = Mistake { ..mistake, line_start: start - 1 + mistake.line_start }
       break
     }
 
-    needs = lanes.assess(rows.items, policy)
-    name_hashes = hash_names(rows.names)
-    labels = Labels { names: take rows.names, suppliers: take rows.suppliers }
-    share.batches.push((number, Batch { labels, needs, name_hashes }))
+    share.batches.push((number, batch))
   }
 
   share
+}
+
+fn read_batch(
+  edit reader: stock_file.Reader,
+  edit buffer: [u8],
+  lines: Span,
+  layout: Layout,
+  policy: Policy,
+) -> Batch {
+  var labels = Labels { names: Names(), suppliers: Names() }, items = List<Item>()
+  var next = lines.start
+  while next < lines.end {
+    newline = next - 1
+    next += reader.read_run(edit buffer[newline..], lines.end - newline, layout) catch mistake {
+      fail Mistake { ..mistake, line_start: newline + mistake.line_start }
+    }
+
+    for row in 0..reader.rows.count {
+      items.push(reader.rows.items.at(row))
+      labels.names.push(reader.rows.names.at(buffer[newline..], row))
+      labels.suppliers.push(reader.rows.suppliers.at(buffer[newline..], row))
+    }
+  }
+
+  Batch { name_hashes: hash_names(labels.names), labels, needs: lanes.assess(items, policy) }
 }
 
 fn hash_names(names: Names) -> List<List<u64>> {

@@ -30,6 +30,48 @@ pub data Item {
 // A number stands for this, and not an optional, so that an Item loads straight into vector lanes.
 pub const never_spoils = 0
 
+pub const run_size = 256
+
+// A run of Items, stored as a column for each field.
+pub data Items {
+  on_hand: [Units; run_size] = [0; run_size],
+  on_order: [Units; run_size] = [0; run_size],
+  daily_demand: [Rate; run_size] = [0; run_size],
+  demand_sd: [Rate; run_size] = [0; run_size],
+  lead_days: [LeadDays; run_size] = [0; run_size],
+  shelf_days: [ShelfDays; run_size] = [0; run_size],
+  case_size: [CaseSize; run_size] = [1; run_size],
+  case_price: [Price; run_size] = [1; run_size],
+}
+
+pub inline fn Items.at(self, row: Size) -> Item {
+  require row < run_size
+
+  Item {
+    on_hand: @on_hand[row],
+    on_order: @on_order[row],
+    daily_demand: @daily_demand[row],
+    demand_sd: @demand_sd[row],
+    lead_days: @lead_days[row],
+    shelf_days: @shelf_days[row],
+    case_size: @case_size[row],
+    case_price: @case_price[row],
+  }
+}
+
+pub fn Items.set(edit self, row: Size, item: Item) {
+  require row < run_size
+
+  @on_hand[row] = item.on_hand
+  @on_order[row] = item.on_order
+  @daily_demand[row] = item.daily_demand
+  @demand_sd[row] = item.demand_sd
+  @lead_days[row] = item.lead_days
+  @shelf_days[row] = item.shelf_days
+  @case_size[row] = item.case_size
+  @case_price[row] = item.case_price
+}
+
 pub type SafetyFactor = Int where 0 <= it <= 1000  // in hundredths of a standard deviation
 pub type ReviewDays = Int where 1 <= it <= 365
 

@@ -1,10 +1,15 @@
 // Reads the stock file, which is CSV with a header, and then one item on each line.
-part common_lines
+part runs
 
 import csv
 import masks
-import ./items { Item, max_lead_days, max_price, max_rate, max_shelf_days, max_units, never_spoils }
-import ./names { Names }
+import cpu/simd
+import cpu/simd512
+import ./items {
+  Item, Items, run_size, max_lead_days, max_price, max_rate, max_shelf_days, max_units,
+  never_spoils,
+}
+import ./source { padding }
 
 // The limits count in the number's last decimal place. The first two columns aren't numbers.
 table Column   | places: Int | low: Int | high: Int {
@@ -22,12 +27,27 @@ table Column   | places: Int | low: Int | high: Int {
 
 // What the header says about the lines below it.
 pub type Layout {
-  positions: List<Size>,  // where each Column's cell is
-  cell_count: Size,
+  positions: List<Size>,          // where each Column's cell is
+  roles: List<Column?>,           // what each cell holds
   pub readonly body_start: Size,  // the offset of the line after the header
 }
 
-pub data Rows { names: Names, suppliers: Names, items: List<Item> }
+// A run of items. Their names are left in the text that they were read from.
+pub data Rows {
+  count: Size = 0,
+  items: Items = Items {},
+  names: Cells = Cells {},
+  suppliers: Cells = Cells {},
+  unused: Cells = Cells {},
+}
+
+pub data Cells { start: [u32; run_size] = [0; run_size], size: [u32; run_size] = [0; run_size] }
+
+pub fn Cells.at(self, text: [u8], row: Size) -> [u8] {
+  text[@start[row]..Int(@start[row]) + @size[row]]
+}
+
+data Row { name: Text, supplier: Text, item: Item }
 
 pub data Mistake { line_start: Size, problem: Text }
 
@@ -41,7 +61,7 @@ pub fn read_header(file: [u8]) -> Layout {
     headings = split_cells(line.strip_prefix(byte_order_mark) else line)
     Layout {
       positions: Column.all.map(column => position_of(column, headings)),
-      cell_count: headings.size,
+      roles: headings.map(heading => Column.from_name(heading)),
       body_start: min(line.size + 1, file.size),
     }
   } catch problem {
@@ -60,42 +80,84 @@ fn position_of(column: Column, headings: [Text]) -> Size {
 
 fn Layout.position(self, column: Column) -> Size { @positions[Int(column)] }
 
-// Reads the lines that start between two offsets in the file.
-pub simd fn read_rows(file: [u8], start: Size, end: Size, layout: Layout) -> Rows {
-  var rows = Rows { names: Names(), suppliers: Names(), items: [] }
-  var cells = List.filled(layout.cell_count, Span { start: 0, end: 0 })
-  var at = start
-  while at < end {
-    decreases end - at
+pub type Reader { cursors: Cursors = Cursors {}, pub readonly rows: Rows = Rows {} }
 
-    at = rows.add_common_line(file, at, layout, edit cells) else rows.add_any_line(file, at, layout)
+pub fn Reader.new() -> Reader { Reader {} }
+
+// Reads a run of lines into `rows`, and returns the place of its last LF. The text starts with the
+// LF before them, has another just before `end`, and is padded after that.
+pub fn Reader.read_run(edit self, edit text: [u8], end: Size, layout: Layout) -> Size {
+  lines = @cursors.read_run(text, end, layout, edit @rows)
+  if lines == 0 {
+    newline = 1 + text[1..end].find_or_end('\n')
+    @rows.count = 0
+    @rows.add_any_line(edit text, 1, newline, layout)
+    return newline
   }
 
-  rows
+  @rows.count = lines
+  if @cursors.refused[..lines].find(1) is some(first_refused) {
+    @rows.count = first_refused
+    for line in first_refused..lines {
+      if @cursors.refused[line] == 0 {
+        @rows.add_row(line)
+      } else {
+        @rows.add_any_line(
+          edit text,
+          @cursors.newlines[line] + 1,
+          @cursors.newlines[line + 1],
+          layout,
+        )
+      }
+    }
+  }
+
+  @cursors.newlines[lines]
 }
 
-// Adds the line at `start`, and returns where the next one begins.
-fn Rows.add_any_line(edit self, file: [u8], start: Size, layout: Layout) -> Size {
-  claim if succeeds { result > start }
+// Moves a row up, over the places of any blank lines.
+fn Rows.add_row(edit self, row: Size) {
+  if row != @count {
+    @items.set(@count, @items.at(row))
+    @names.set(@count, @names.start[row], @names.size[row])
+    @suppliers.set(@count, @suppliers.start[row], @suppliers.size[row])
+  }
 
-  (line, _) = file[start..].cut('\n')
-  @add_cells(line, layout) catch problem {
+  @count += 1
+}
+
+fn Cells.set(edit self, row: Size, start: Size, size: Size) {
+  @start[row] = u32(start)
+  @size[row] = u32(size)
+}
+
+// The line is overwritten with its two names, since undoing their quotes may have changed them.
+fn Rows.add_any_line(edit self, edit text: [u8], start: Size, end: Size, layout: Layout) {
+  found = read_any_line(text[start..end], layout) catch problem {
     fail Mistake { line_start: start, problem: problem.text }
   }
 
-  start + line.size + 1
+  row = found else return
+  middle = start + row.name.size
+  text[start..middle].copy_from(row.name)
+  text[middle..middle + row.supplier.size].copy_from(row.supplier)
+  @items.set(@count, row.item)
+  @names.set(@count, start, row.name.size)
+  @suppliers.set(@count, middle, row.supplier.size)
+  @count += 1
 }
 
-fn Rows.add_cells(edit self, line: [u8], layout: Layout) {
-  if line.trim().is_empty() { return }
+// The plain way to read a line, which says what's valid. It returns none for a blank one.
+fn read_any_line(line: [u8], layout: Layout) -> Row? {
+  if line.trim().is_empty() { return none }
   cells = split_cells(line)
-  if cells.size != layout.cell_count {
-    fail Problem { text: "expected {layout.cell_count} cells, but found {cells.size}" }
+  if cells.size != layout.roles.size {
+    fail Problem { text: "expected {layout.roles.size} cells, but found {cells.size}" }
   }
 
   name = layout.name_in(cells, :item)
   supplier = layout.name_in(cells, :supplier)
-  @items.push(Item {
+  item = Item {
     on_hand: layout.number_in(cells, :on_hand),
     on_order: layout.number_in(cells, :on_order),
     daily_demand: layout.number_in(cells, :daily_demand),
@@ -104,10 +166,9 @@ fn Rows.add_cells(edit self, line: [u8], layout: Layout) {
     shelf_days: layout.number_in(cells, :shelf_days),
     case_size: layout.number_in(cells, :case_size),
     case_price: layout.number_in(cells, :case_price),
-  })
+  }
 
-  @names.push(name)
-  @suppliers.push(supplier)
+  Row { name, supplier, item }
 }
 
 fn split_cells(line: [u8]) -> List<Text> {

@@ -1,3 +1,5 @@
+import sim
+
 const header = "item,supplier,on_hand,on_order,daily_demand,demand_sd,lead_days,shelf_days,"
   + "case_size,case_price\n"
 
@@ -12,9 +14,28 @@ const milk = Item {
   case_price: 890,
 }
 
-fn read_all(file: [u8]) -> Rows {
+// Returns the file from the LF after its header, as a Reader wants it.
+fn padded_body(file: [u8], layout: Layout) -> List<u8> {
+  concat(["\n", file[layout.body_start..], "\n", List.filled(padding, u8(','))])
+}
+
+fn read_all(file: [u8]) -> List<Row> {
   layout = read_header(file)
-  read_rows(file, layout.body_start, file.size, layout)
+  var text = padded_body(file, layout), reader = Reader(), found = List<Row>(), at = 0
+  while at + 1 < text.size - padding {
+    size = reader.read_run(edit text[at..], text.size - padding - at, layout)
+    for row in 0..reader.rows.count {
+      found.push(Row {
+        name: reader.rows.names.at(text[at..], row).utf8_lossy(),
+        supplier: reader.rows.suppliers.at(text[at..], row).utf8_lossy(),
+        item: reader.rows.items.at(row),
+      })
+    }
+
+    at += size
+  }
+
+  found
 }
 
 fn problem_in(file: [u8]) -> Text {
@@ -24,26 +45,23 @@ fn problem_in(file: [u8]) -> Text {
 
 test "a line becomes an item" {
   rows = read_all(header + "milk,Acme,1,2,3.5,0.125,5,6,7,8.90\n")
-  expect rows.items == [milk]
-  expect rows.names.at(0) == "milk".bytes
+  expect rows == [Row { name: "milk", supplier: "Acme", item: milk }]
 }
 
 test "columns are found by name, and others are ignored" {
   file = "case_price,note,case_size,shelf_days,lead_days,demand_sd,daily_demand,on_order,"
     + "on_hand,supplier,item\n8.9,new,7,6,5,0.125,3.5,2,1,Acme,milk"
-  expect read_all(file).items == [milk]
+  expect read_all(file) == [Row { name: "milk", supplier: "Acme", item: milk }]
 }
 
 test "a spreadsheet's export is understood" {
   line = `"12"" pie", Café ,"1",2.0,3.50000,0.125,5, 6,7,8.9`
   rows = read_all("\u{feff}{header.trim()}\r\n\r\n{line}\r\n")
-  expect rows.items == [milk]
-  expect rows.names.at(0) == `12" pie`.bytes
-  expect rows.suppliers.at(0) == "Café".bytes
+  expect rows == [Row { name: `12" pie`, supplier: "Café", item: milk }]
 }
 
 test "a blank shelf life never ends" {
-  expect read_all(header + "salt,Acme,1,2,3,4,5,,7,8").items[0].shelf_days == never_spoils
+  expect read_all(header + "salt,Acme,1,2,3,4,5,,7,8")[0].item.shelf_days == never_spoils
 }
 
 test "a header needs each column once" {
@@ -84,23 +102,30 @@ test "a number is digits, with an optional fraction" {
     is none
 }
 
-// The fast reader reads ahead, so it leaves the last lines of a file alone.
-const padding = "\n".repeat(block_size)
-
-// Returns whether the fast reader took the line. If it did, the plain one must agree with it.
-fn is_read_fast(line: [u8]) -> Bool {
-  file = concat([header, line, padding])
+// The whole reader has to find the same rows as the plain one, or else the same first problem.
+fn expect_plain_rows(file: [u8]) {
   layout = read_header(file)
-  var fast = Rows { names: Names(), suppliers: Names(), items: [] }
-  var plain = copy fast
-  var cells = List.filled(layout.cell_count, Span { start: 0, end: 0 })
-  next = fast.add_common_line(file, layout.body_start, layout, edit cells)
-  if next is not none {
-    expect next == plain.add_any_line(file, layout.body_start, layout)
+  var expected = List<Row>()
+  for line in file[layout.body_start..].split('\n') {
+    found = read_any_line(line, layout) catch problem {
+      expect problem_in(file) == problem.text
+      return
+    }
+
+    if found is some(row) { expected.push(row) }
   }
 
-  expect fast == plain
-  next is not none
+  expect read_all(file) == expected
+}
+
+// Returns whether the lanes took the line. Either way, the plain reader must agree.
+fn is_read_fast(line: [u8], heading: Str = header) -> Bool {
+  file = concat([heading, line])
+  expect_plain_rows(file)
+  layout = read_header(file)
+  text = padded_body(file, layout)
+  var cursors = Cursors {}, rows = Rows {}
+  cursors.read_run(text, text.size - padding, layout, edit rows) > 0 and cursors.refused[0] == 0
 }
 
 const common_lines: List<Text> = [
@@ -142,4 +167,63 @@ test "the readers agree on any cell" (pieces: [Piece?; 6], column: Column) {
   var cells = List.filled(Column.all.size, "1")
   cells[Int(column)] = pieces.filter_map(piece => piece?.text).join("")
   _ = is_read_fast(cells.join(","))
+}
+
+test "every column is read fast in every place, beside one that's ignored" {
+  var headings = Column.all.map(column => copy column.name) + ["note"]
+  var cells: List<Text> = ["茶", "Ø", "1", "22", "3.3", "44.444", "5", "", "77777", "8888.8", " "]
+  for _ in 0..cells.size {
+    headings.rotate_left(1)
+    cells.rotate_left(1)
+    for ending in ["", "\r"] {
+      expect is_read_fast(cells.join(",") + ending, headings.join(",") + "\n")
+      expect is_read_fast("\"{cells.join(`","`)}\"{ending}", headings.join(",") + "\n")
+    }
+  }
+}
+
+test "the readers agree on the ends of every range, and on numbers that wrap 32 bits" {
+  column = each(Column.all)
+  for number in [
+    "0", "00", "0.0", "0.01", "0.001", "0.0001", "999", "1000", "36500", "36501", "1000000",
+    "1000000.000", "1000000.001", "4294967.297", "4294968", "10000000.00", "10000000.01",
+    "42949672.97", "42949673", "999999999", "1000000000", "1000000001", "4294967297",
+    "000000000001", "8589934593000000001",
+  ] {
+    var cells = List.filled(Column.all.size, "1")
+    cells[Int(column)] = number
+    _ = is_read_fast(cells.join(","))
+  }
+}
+
+test "the characters that the lanes pass unchecked are safe to print" {
+  for code in 0xc0..=0x5ff { expect Char.of(u32(code))?.is_unsafe_to_print() == false }
+}
+
+test "the readers agree on bytes outside ASCII, wherever a block ends" {
+  start = "x".repeat(each(1, 61, 62, 63))
+  for lead in [0x7f, 0x80, 0xbf, 0xc0, 0xc2, 0xc3, 0xd7, 0xd8, 0xdf, 0xe2, 0xff] {
+    for next in [0x41, 0x7f, 0x80, 0x9c, 0xa8, 0xbf, 0xc3] {
+      _ = is_read_fast(concat([start, [u8(lead), u8(next)], ",b,1,2,3,4,5,6,7,8"]))
+      _ = is_read_fast(concat([start, [u8(lead), 0x80, u8(next)], ",b,1,2,3,4,5,6,7,8"]))
+    }
+  }
+}
+
+// Each kind takes another path through the reader.
+fn any_line(number: Int) -> Text {
+  numbers = "{Sim.below(10.pow(Sim.below(10)))},{number},{Sim.below(20_000)}.{Sim.below(1000)},"
+    + "{Sim.below(9)},{Sim.below(1000)},{sim.one_of(["", "7", "\"30\""])},{number + 1},0.5"
+  match Sim.below(400) {
+    0..=19 => ""
+    20..=39 => `"6"" nail", Acme ,` + numbers
+    40..=79 => "茶 {number},\"Müller, Sons\",{numbers}\r"
+    80 => "{"x".repeat(window_size - 100 + Sim.below(200))},Acme,{numbers}"
+    81 => sim.one_of(["a\u{202e},Acme,{numbers}", "\"a,Acme,{numbers}", "a,Acme,{numbers},"])
+    else => "{"x".repeat(Sim.below(80))}{number},Acme,{numbers}"
+  }
+}
+
+test "the readers agree on a file of several runs" (size: u8) {
+  expect_plain_rows(header + List.filled_by(3 * Int(size), any_line).join("\n"))
 }
