@@ -1,12 +1,11 @@
 // Turns a whole stock file into batches of assessed items, on all cores.
 import cores
-import parallel
-import xxh
 import ./items { Item, Policy }
 import ./lanes { Needs }
 import ./names { Names }
+import ./repeats { Keys }
 import ./source { Source, Span }
-import ./stock_file { Layout, Mistake }
+import ./stock_file { Layout, Mistake, Rows }
 
 // The lists have an entry for each batch, in the file's order.
 pub data Catalog { labels: List<Labels>, needs: List<Needs> }
@@ -18,10 +17,36 @@ pub data Invalid { message: Text }
 // A batch of this size stays in a core's cache while it's read, parsed and assessed.
 const usual_batch_bytes = 256 * 1024
 
-// Names are split into this many groups by their hashes, so that each group's table is small.
-const hash_groups = 64
+data Batch { number: Size, labels: Labels, needs: Needs, keys: Keys }
 
-data Batch { labels: Labels, needs: Needs, name_hashes: List<List<u64>> }
+// A batch has the lines that start within its share of the bytes after the header.
+data Body { file: read Source, layout: Layout, batch_bytes: Size }
+
+pub fn read(file: Source, policy: Policy, batch_bytes: Size = usual_batch_bytes) -> Catalog {
+  read_valid(file, policy, batch_bytes) catch Mistake(mistake) {
+    fail Invalid { message: "line {file.line_number(mistake.line_start)}: {mistake.problem}" }
+  }
+}
+
+fn read_valid(file: Source, policy: Policy, batch_bytes: Size) -> Catalog {
+  var header = List<u8>()
+  first_line = file.read_lines(Span { start: 0, end: 1 }, edit header)
+  body = Body { file, layout: stock_file.read_header(header[..first_line.end]), batch_bytes }
+
+  var catalog = Catalog { labels: [], needs: [] }, keys = List<Keys>()
+  batches = read_batches(body, policy)
+  for batch in take batches {
+    catalog.labels.push(take batch.labels)
+    catalog.needs.push(take batch.needs)
+    keys.push(take batch.keys)
+  }
+
+  if first_repeated_name(body, repeats.find(keys)) is some(name) {
+    fail Invalid { message: "item \"{name}\" is listed more than once" }
+  }
+
+  catalog
+}
 
 // Hands each batch's number to whichever core is free, in order.
 locked type Dealer { next: Size = 0, end: Size }
@@ -36,125 +61,94 @@ fn Dealer.stop(edit self) { @end = 0 }
 
 locked port Batches = Dealer { deal, stop }
 
-// What one core has read. Each batch has its number.
-data Share { batches: List<(Size, Batch)> = [], mistake: Mistake? = none }
+// What one core has read.
+data Share { batches: List<Batch> = [], mistake: Mistake? = none }
 
-pub fn read(file: Source, policy: Policy, batch_bytes: Size = usual_batch_bytes) -> Catalog {
-  batches = read_batches(file, policy, batch_bytes) catch Mistake(mistake) {
-    fail Invalid { message: "line {file.line_number(mistake.line_start)}: {mistake.problem}" }
-  }
-
-  if any_hash_repeats(batches) and first_repeated_name(batches) is some(name) {
-    fail Invalid { message: "item \"{name}\" is listed more than once" }
-  }
-
-  var catalog = Catalog { labels: [], needs: [] }
-  for batch in take batches {
-    catalog.labels.push(take batch.labels)
-    catalog.needs.push(take batch.needs)
-  }
-
-  catalog
-}
-
-fn read_batches(file: Source, policy: Policy, batch_bytes: Size) -> List<Batch> {
-  var header = List<u8>()
-  first_line = file.read_lines(Span { start: 0, end: 1 }, edit header)
-  layout = stock_file.read_header(header[..first_line.end])
-  count = max(file.size() - layout.body_start, 0).ceil_div(batch_bytes)
+fn read_batches(body: Body, policy: Policy) -> List<Batch> {
+  count = max(body.file.size() - body.layout.body_start, 0).ceil_div(body.batch_bytes)
   shares = with Batches = Dealer { end: count } {
-    cores.map(List.filled(min(count, cores.count()), 0), _ => {
-      read_share(file, layout, policy, batch_bytes)
-    })
+    cores.map(List.filled(min(count, cores.count()), 0), _ => read_share(body, policy))
   }
 
   // Every batch before a mistake had been dealt when it was found, so the first is among these.
   mistakes = shares.filter_map(share => copy share.mistake)
   if mistakes.min_by(mistake => mistake.line_start) is some(first) { fail copy first }
 
-  var numbered = List<(Size, Batch)>()
-  for share in take shares { numbered.append(take share.batches) }
-  numbered.sort_by(((number, _)) => number)
-
   var batches = List<Batch>()
-  for (_, batch) in take numbered { batches.push(batch) }
+  for share in take shares { batches.append(take share.batches) }
+  batches.sort_by(batch => batch.number)
   batches
 }
 
-fn read_share(file: Source, layout: Layout, policy: Policy, batch_bytes: Size) -> Share {
-  var share = Share {}, buffer = List<u8>(), reader = stock_file.Reader()
+fn read_share(body: Body, policy: Policy) -> Share {
+  var share = Share {}, buffer = List<u8>(), reader = stock_file.Reader(), hashes = List<u64>()
   while Batches.deal() is some(number) {
-    start = layout.body_start + number * batch_bytes
-    lines = file.read_lines(Span { start, end: start + batch_bytes }, edit buffer)
-    batch = read_batch(edit reader, edit buffer, lines, layout, policy) catch mistake {
+    var labels = Labels { names: Names(), suppliers: Names() }, items = List<Item>()
+    hashes.clear()
+    body.each_run(number, edit reader, edit buffer, (text, rows) => {
+      add_hashes(text, rows, edit hashes)
+      for row in 0..rows.count {
+        items.push(rows.items.at(row))
+        labels.names.push(rows.names.at(text, row))
+        labels.suppliers.push(rows.suppliers.at(text, row))
+      }
+    }) catch Mistake(mistake) {
       Batches.stop()
-      share.mistake = Mistake { ..mistake, line_start: start - 1 + mistake.line_start }
+      share.mistake = mistake
       break
     }
 
-    share.batches.push((number, batch))
+    needs = lanes.assess(items, policy)
+    share.batches.push(Batch { number, labels, needs, keys: Keys.of(hashes) })
   }
 
   share
 }
 
-fn read_batch(
+simd fn add_hashes(text: [u8], rows: Rows, edit hashes: List<u64>) {
+  for row in 0..rows.count { hashes.push(names.hash(rows.names.at(text, row))) }
+}
+
+// Reads a batch, and passes on each run of its rows with the text that their names are in.
+fn Body.each_run(
+  self,
+  batch: Size,
   edit reader: stock_file.Reader,
-  edit buffer: [u8],
-  lines: Span,
-  layout: Layout,
-  policy: Policy,
-) -> Batch {
-  var labels = Labels { names: Names(), suppliers: Names() }, items = List<Item>()
+  edit buffer: List<u8>,
+  visit: fn([u8], Rows),
+) {
+  start = @layout.body_start + batch * @batch_bytes
+  lines = @file.read_lines(Span { start, end: start + @batch_bytes }, edit buffer)
   var next = lines.start
   while next < lines.end {
     newline = next - 1
-    next += reader.read_run(edit buffer[newline..], lines.end - newline, layout) catch mistake {
-      fail Mistake { ..mistake, line_start: newline + mistake.line_start }
+    next += reader.read_run(edit buffer[newline..], lines.end - newline, @layout) catch mistake {
+      fail Mistake { ..mistake, line_start: start - 1 + newline + mistake.line_start }
     }
 
-    for row in 0..reader.rows.count {
-      items.push(reader.rows.items.at(row))
-      labels.names.push(reader.rows.names.at(buffer[newline..], row))
-      labels.suppliers.push(reader.rows.suppliers.at(buffer[newline..], row))
-    }
+    visit(buffer[newline..], reader.rows)
   }
-
-  Batch { name_hashes: hash_names(labels.names), labels, needs: lanes.assess(items, policy) }
 }
 
-fn hash_names(names: Names) -> List<List<u64>> {
-  var groups = List.filled(hash_groups, List<u64>())
-  for i in 0..names.count() {
-    hash = xxh.xxh64(names.at(i), 0)
-    groups[Int(hash % hash_groups)].push(hash)
-  }
-
-  groups
-}
-
-// This quickly clears a good file. Two different names may share a hash, so it can't convict one.
-fn any_hash_repeats(batches: [Batch]) -> Bool {
-  parallel
-    .filled_by(hash_groups, group => {
-      var seen = Set<u64>(), count = 0
-      for batch in batches {
-        seen.extend(batch.name_hashes[group])
-        count += batch.name_hashes[group].size
+// Most names aren't kept, so this reads the suspected ones again.
+fn first_repeated_name(body: Body, suspects: repeats.Suspects) -> Text? {
+  batches = cores.map(suspects.batches, number => {
+    var reader = stock_file.Reader(), buffer = List<u8>(), found = Names()
+    body.each_run(number, edit reader, edit buffer, (text, rows) => {
+      for row in 0..rows.count {
+        name = rows.names.at(text, row)
+        if suspects.keys.has(repeats.key_of(names.hash(name))) { found.push(name) }
       }
-
-      seen.size < count
     })
-    .has(true)
-}
 
-fn first_repeated_name(batches: [Batch]) -> Text? {
+    found
+  })
+
   var seen = Set<List<u8>>()
-  for batch in batches {
-    for i in 0..batch.labels.names.count() {
-      name = batch.labels.names.at(i)
-      if seen.has(name) { return name.utf8_lossy() }
-      seen.add(name)
+  for found in batches {
+    for i in 0..found.count() {
+      if seen.has(found.at(i)) { return found.at(i).utf8_lossy() }
+      seen.add(found.at(i))
     }
   }
 

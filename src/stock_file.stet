@@ -43,7 +43,7 @@ pub data Rows {
 
 pub data Cells { start: [u32; run_size] = [0; run_size], size: [u32; run_size] = [0; run_size] }
 
-pub fn Cells.at(self, text: [u8], row: Size) -> [u8] {
+pub inline fn Cells.at(self, text: [u8], row: Size) -> [u8] {
   text[@start[row]..Int(@start[row]) + @size[row]]
 }
 
