@@ -14,8 +14,14 @@ fn item(demand: Int, cushion: Int, price: Price) -> Item {
   }
 }
 
+fn needs_of(items: [Item], policy: Policy) -> Needs {
+  var needs = Needs()
+  for each_item in items { needs.push(quantities.assess(each_item, policy)) }
+  needs
+}
+
 fn plan_for(items: [Item], budget: Cents) -> Plan {
-  plan([lanes.assess(items, Policy { safety_factor: 100, review_days: 1 })], budget)
+  plan([needs_of(items, Policy { safety_factor: 100, review_days: 1 })], budget)
 }
 
 test "a budget that's just enough changes nothing" {
@@ -55,7 +61,7 @@ test "the budget is kept, and what's left buys no missing case" (
   policy: Policy,
   share: u8,
 ) {
-  all_needs = batches.map(items => lanes.assess(items, policy))
+  all_needs = batches.map(items => needs_of(items, policy))
   budget = Int(min(cost_at(all_needs, full_level) * share / 255, Int.max_value()))
   found = plan(all_needs, budget)
 

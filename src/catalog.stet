@@ -1,23 +1,44 @@
-// Turns a whole stock file into batches of assessed items, on all cores.
+// Turns a whole stock file into batches of assessed items, on all cores. Only the items that are
+// short of stock are kept, since the report names no others.
 import cores
-import ./items { Item, Policy }
+import cpu/simd512
+import ./items { Policy }
 import ./lanes { Needs }
-import ./names { Names }
+import ./names { Name, Names, Numbering }
 import ./repeats { Keys }
 import ./source { Source, Span }
 import ./stock_file { Layout, Mistake, Rows }
 
-// The lists have an entry for each batch, in the file's order.
-pub data Catalog { labels: List<Labels>, needs: List<Needs> }
+pub type Catalog {
+  pub readonly item_count: Size,
+  pub readonly needs: List<Needs>,  // for each batch, in the file's order
+  labels: List<Labels>,             // likewise
+  suppliers: Suppliers,
+}
 
-pub data Labels { names: Names, suppliers: Names }
+// Each core gives the suppliers numbers of its own.
+data Labels { names: Names, suppliers: List<u32>, core: Size }
+
+// A supplier's rank is its place among the sorted names. `ranks` has each core's, by their numbers.
+data Suppliers { sorted: Names, ranks: List<List<u32>> }
+
+pub inline fn Catalog.name(self, batch: Size, row: Size) -> Name { @labels[batch].names.at(row) }
+
+pub inline fn Catalog.supplier(self, batch: Size, row: Size) -> Size {
+  labels = @labels[batch]
+  @suppliers.ranks[labels.core][Int(labels.suppliers[row])]
+}
+
+pub fn Catalog.supplier_count(self) -> Size { @suppliers.sorted.count() }
+
+pub inline fn Catalog.supplier_name(self, rank: Size) -> Name { @suppliers.sorted.at(rank) }
 
 pub data Invalid { message: Text }
 
 // A batch of this size stays in a core's cache while it's read, parsed and assessed.
 const usual_batch_bytes = 256 * 1024
 
-data Batch { number: Size, labels: Labels, needs: Needs, keys: Keys }
+data Batch { number: Size, item_count: Size, labels: Labels, needs: Needs, keys: Keys }
 
 // A batch has the lines that start within its share of the bytes after the header.
 data Body { file: read Source, layout: Layout, batch_bytes: Size }
@@ -33,19 +54,43 @@ fn read_valid(file: Source, policy: Policy, batch_bytes: Size) -> Catalog {
   first_line = file.read_lines(Span { start: 0, end: 1 }, edit header)
   body = Body { file, layout: stock_file.read_header(header[..first_line.end]), batch_bytes }
 
-  var catalog = Catalog { labels: [], needs: [] }, keys = List<Keys>()
-  batches = read_batches(body, policy)
+  var batches = List<Batch>(), supplier_names = List<Names>()
+  shares = read_shares(body, policy)
+  for share in take shares {
+    batches.append(take share.batches)
+    supplier_names.push(take share.suppliers)
+  }
+
+  batches.sort_by(batch => batch.number)
+  var item_count = 0, needs = List<Needs>(), labels = List<Labels>(), keys = List<Keys>()
   for batch in take batches {
-    catalog.labels.push(take batch.labels)
-    catalog.needs.push(take batch.needs)
+    item_count += batch.item_count
+    needs.push(take batch.needs)
+    labels.push(take batch.labels)
     keys.push(take batch.keys)
   }
 
+  suppliers = rank_suppliers(supplier_names)
   if first_repeated_name(body, repeats.find(keys)) is some(name) {
     fail Invalid { message: "item \"{name}\" is listed more than once" }
   }
 
-  catalog
+  Catalog { item_count, needs, labels, suppliers }
+}
+
+simd fn rank_suppliers(by_core: [Names]) -> Suppliers {
+  var all = Numbering()
+  numbers = by_core.map(names => List.filled_by(names.count(), i => all.number(names.at(i))))
+  var order = List.filled_by(all.names.count(), number => number)
+  order.sort_by(number => all.names.at(number).bytes())
+
+  var sorted = Names(), ranks = List.filled(order.size, u32(0))
+  for rank, number in order {
+    sorted.push(all.names.at(number))
+    ranks[number] = u32(rank)
+  }
+
+  Suppliers { sorted, ranks: numbers.map(list => list.map(number => ranks[Int(number)])) }
 }
 
 // Hands each batch's number to whichever core is free, in order.
@@ -62,51 +107,75 @@ fn Dealer.stop(edit self) { @end = 0 }
 locked port Batches = Dealer { deal, stop }
 
 // What one core has read.
-data Share { batches: List<Batch> = [], mistake: Mistake? = none }
+data Share { batches: List<Batch>, suppliers: Names, mistake: Mistake? }
 
-fn read_batches(body: Body, policy: Policy) -> List<Batch> {
+fn read_shares(body: Body, policy: Policy) -> List<Share> {
   count = max(body.file.size() - body.layout.body_start, 0).ceil_div(body.batch_bytes)
   shares = with Batches = Dealer { end: count } {
-    cores.map(List.filled(min(count, cores.count()), 0), _ => read_share(body, policy))
+    cores.map(List.filled_by(min(count, cores.count()), core => core), core => {
+      read_share(body, policy, core)
+    })
   }
 
   // Every batch before a mistake had been dealt when it was found, so the first is among these.
   mistakes = shares.filter_map(share => copy share.mistake)
   if mistakes.min_by(mistake => mistake.line_start) is some(first) { fail copy first }
-
-  var batches = List<Batch>()
-  for share in take shares { batches.append(take share.batches) }
-  batches.sort_by(batch => batch.number)
-  batches
+  shares
 }
 
-fn read_share(body: Body, policy: Policy) -> Share {
-  var share = Share {}, buffer = List<u8>(), reader = stock_file.Reader(), hashes = List<u64>()
+fn read_share(body: Body, policy: Policy, core: Size) -> Share {
+  var buffer = List<u8>(), reader = stock_file.Reader(), builder = Builder {}
+  var batches = List<Batch>()
   while Batches.deal() is some(number) {
-    var labels = Labels { names: Names(), suppliers: Names() }, items = List<Item>()
-    hashes.clear()
-    body.each_run(number, edit reader, edit buffer, (text, rows) => {
-      add_hashes(text, rows, edit hashes)
-      for row in 0..rows.count {
-        items.push(rows.items.at(row))
-        labels.names.push(rows.names.at(text, row))
-        labels.suppliers.push(rows.suppliers.at(text, row))
-      }
-    }) catch Mistake(mistake) {
+    body.each_run(
+      number,
+      edit reader,
+      edit buffer,
+      (text, rows) => builder.add(text, rows, policy),
+    ) catch Mistake(mistake) {
       Batches.stop()
-      share.mistake = mistake
-      break
+      return Share { batches: [], suppliers: Names(), mistake }
     }
 
-    needs = lanes.assess(items, policy)
-    share.batches.push(Batch { number, labels, needs, keys: Keys.of(hashes) })
+    batches.push(builder.finish(number, core))
   }
 
-  share
+  Share { batches, suppliers: builder.numbering.names, mistake: none }
 }
 
-simd fn add_hashes(text: [u8], rows: Rows, edit hashes: List<u64>) {
-  for row in 0..rows.count { hashes.push(names.hash(rows.names.at(text, row))) }
+// A core builds each of its batches in the same space.
+data Builder {
+  run: lanes.Run = lanes.Run(),
+  hashes: List<u64> = [],
+  needs: Needs = Needs(),
+  names: Names = Names(),
+  suppliers: List<u32> = [],
+  numbering: Numbering = Numbering(),
+}
+
+simd fn Builder.add(edit self, text: [u8], rows: Rows, policy: Policy) {
+  simd512.enable()
+  for row in 0..rows.count { @hashes.push(names.hash(rows.names.at(text, row).bytes())) }
+  @run.assess(rows.items, rows.count, policy)
+  for row in @run.short_rows { @needs.push(@run.at(rows.items, row)) }
+  for row in @run.short_rows { @names.push(rows.names.at(text, row)) }
+  for row in @run.short_rows {
+    @suppliers.push(@numbering.number(rows.suppliers.at(text, row)))
+  }
+}
+
+fn Builder.finish(edit self, number: Size, core: Size) -> Batch {
+  batch = Batch {
+    number,
+    item_count: @hashes.size,
+    labels: Labels { names: @names.move_out(), suppliers: copy @suppliers, core },
+    needs: replace(edit @needs, Needs()),
+    keys: Keys.of(@hashes),
+  }
+
+  @hashes.clear()
+  @suppliers.clear()
+  batch
 }
 
 // Reads a batch, and passes on each run of its rows with the text that their names are in.
@@ -137,7 +206,7 @@ fn first_repeated_name(body: Body, suspects: repeats.Suspects) -> Text? {
     body.each_run(number, edit reader, edit buffer, (text, rows) => {
       for row in 0..rows.count {
         name = rows.names.at(text, row)
-        if suspects.keys.has(repeats.key_of(names.hash(name))) { found.push(name) }
+        if suspects.keys.has(repeats.key_of(names.hash(name.bytes()))) { found.push(name) }
       }
     })
 
@@ -147,8 +216,9 @@ fn first_repeated_name(body: Body, suspects: repeats.Suspects) -> Text? {
   var seen = Set<List<u8>>()
   for found in batches {
     for i in 0..found.count() {
-      if seen.has(found.at(i)) { return found.at(i).utf8_lossy() }
-      seen.add(found.at(i))
+      name = found.at(i).bytes()
+      if seen.has(name) { return name.utf8_lossy() }
+      seen.add(name)
     }
   }
 

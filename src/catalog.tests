@@ -7,12 +7,12 @@ fn read_text(text: Str, batch_bytes: Size) -> Catalog {
   read(:bytes(copy text.bytes), nightly, batch_bytes + 1)
 }
 
-// Each item has as much stock as its number.
+// Each item has as much stock as its number, and a target of 200.
 fn file_of(numbers: [u8]) -> Text {
-  header + numbers.map(n => "item {n},Acme,{n},0,1,1,1,,1,1").join("\n")
+  header + numbers.map(n => "item {n},supplier {n % 7},{n},0,100,0,1,,1,1").join("\n")
 }
 
-test "each item is read once and in order, or a repeat is refused" (
+test "each item is counted, and kept once and in order if it's short, or a repeat is refused" (
   numbers: List<u8>,
   batch_bytes: u8,
 ) {
@@ -28,14 +28,21 @@ test "each item is read once and in order, or a repeat is refused" (
   }
 
   catalog = read_text(file, batch_bytes)
-  var found = List<(Text, Int)>()
+  var found = List<(Text, Text, Int)>()
   for b, needs in catalog.needs {
     for i in 0..needs.count() {
-      found.push((catalog.labels[b].names.at(i).utf8_lossy(), needs.at(i).stock))
+      name = catalog.name(b, i).bytes().utf8_lossy()
+      supplier = catalog.supplier_name(catalog.supplier(b, i)).bytes().utf8_lossy()
+      found.push((name, supplier, needs.at(i).stock))
     }
   }
 
-  expect found == numbers.map(n => ("item {n}", Int(n)))
+  expect catalog.item_count == numbers.size
+  expect found == numbers.filter(n => n < 200).map(n => ("item {n}", "supplier {n % 7}", Int(n)))
+  expect List.filled_by(
+    catalog.supplier_count(),
+    i => catalog.supplier_name(i).bytes().utf8_lossy(),
+  ) == Set.of(found.map(item => copy item.1)).keys().sorted()
 }
 
 test "the first mistake is reported by its line, whichever batch it's in" {

@@ -3,18 +3,20 @@
 // Vector units can't divide integers, so the lanes are floats that hold whole numbers. The ranges
 // in items.stet keep those below 2^53. There sums and products are exact, and a quotient or a
 // square root is never rounded onto a whole number, so its floor and ceiling are exact too.
-import ./items { CaseSize, Item, Policy, Price, never_spoils }
+import masks
+import cpu/simd512
+import ./items { CaseSize, Items, Policy, Price, never_spoils, run_size }
 import ./quantities { Count, Level, Need, max_count }
 
 // A list of Needs, stored as a column for each field.
 pub type Needs {
-  stock: List<Count>,
-  lead_demand: List<Count>,
-  demand: List<Count>,
-  cushion: List<Count>,
-  full_cases: List<Count>,
-  case_size: List<CaseSize>,
-  pub readonly case_price: List<Price>,
+  stock: List<Count> = [],
+  lead_demand: List<Count> = [],
+  demand: List<Count> = [],
+  cushion: List<Count> = [],
+  full_cases: List<Count> = [],
+  case_size: List<CaseSize> = [],
+  pub readonly case_price: List<Price> = [],
 }
   where stock.size == case_price.size,
     lead_demand.size == case_price.size,
@@ -23,9 +25,11 @@ pub type Needs {
     full_cases.size == case_price.size,
     case_size.size == case_price.size
 
+pub fn Needs.new() -> Needs { Needs {} }
+
 pub fn Needs.count(self) -> Size { @case_price.size }
 
-pub fn Needs.at(self, index: Int) -> Need {
+pub inline fn Needs.at(self, index: Int) -> Need {
   require 0 <= index < @count()
 
   Need {
@@ -39,47 +43,92 @@ pub fn Needs.at(self, index: Int) -> Need {
   }
 }
 
-// Works out each item's demand, its cushion and its order if money were no object.
-pub simd fn assess(items: [Item], policy: Policy) -> Needs {
-  tested claim result.count() == items.size
-  tested claim every i, item in items { result.at(i) == quantities.assess(item, policy) }
+pub inline fn Needs.push(edit self, need: Need) {
+  @stock.push(need.stock)
+  @lead_demand.push(need.lead_demand)
+  @demand.push(need.demand)
+  @cushion.push(need.cushion)
+  @full_cases.push(need.full_cases)
+  @case_size.push(need.case_size)
+  @case_price.push(need.case_price)
+}
 
-  var stock: List<Count> = List.filled(items.size, 0)
-  var lead_demand: List<Count> = List.filled(items.size, 0)
-  var demand: List<Count> = List.filled(items.size, 0)
-  var cushion: List<Count> = List.filled(items.size, 0)
-  var full_cases: List<Count> = List.filled(items.size, 0)
-  var case_size: List<CaseSize> = List.filled(items.size, 1)
-  var case_price: List<Price> = List.filled(items.size, 1)
+const lane_count = 16
+
+// The Needs of a run of items, but for the fields that are the Items' own.
+pub type Run {
+  lead_demand: [Count; run_size] = [0; run_size],
+  demand: [Count; run_size] = [0; run_size],
+  cushion: [Count; run_size] = [0; run_size],
+  full_cases: [Count; run_size] = [0; run_size],
+  pub readonly short_rows: List<u8> = [],  // the items whose stock is below their whole target
+}
+
+pub fn Run.new() -> Run { Run {} }
+
+pub inline fn Run.at(self, items: Items, row: Size) -> Need {
+  require row < run_size
+
+  Need {
+    stock: items.on_hand[row] + items.on_order[row],
+    lead_demand: @lead_demand[row],
+    demand: @demand[row],
+    cushion: @cushion[row],
+    full_cases: @full_cases[row],
+    case_size: items.case_size[row],
+    case_price: items.case_price[row],
+  }
+}
+
+// Works out each item's demand, its cushion and its order if money were no object.
+pub simd fn Run.assess(edit self, items: Items, count: Size, policy: Policy) {
+  require count <= run_size
+  tested claim every row in 0..count { @at(items, row) == quantities.assess(items.at(row), policy) }
+  tested claim every row in 0..run_size {
+    @short_rows.has(u8(row))
+      == (row < count and quantities.assess(items.at(row), policy).is_short())
+  }
+
+  simd512.enable()
   safety_factor = F64(policy.safety_factor)
   review_days = F64(policy.review_days)
-
-  for i, item in items {
+  for row in 0..count.round_up(lane_count) {
+    item = items.at(row)
     rate = F64(item.daily_demand)
     held = F64(item.on_hand + item.on_order)
     days = F64(item.lead_days) + review_days
+    per_case = 1.0 / F64(item.case_size)
     root = (days * 10_000.0).sqrt().floor()
     spread = (safety_factor * F64(item.demand_sd) * root / 10_000.0).ceil()
-    expected = (rate * days / 1000.0).ceil()
-    target = ((rate * days + spread) / 1000.0).ceil()
-    wanted = ((target - held) / F64(item.case_size)).ceil()
+    expected = ceil_times(rate * days, 0.001)
+    target = ceil_times(rate * days + spread, 0.001)
+    wanted = ceil_times(target - held, per_case)
 
     sold_by_delivery = rate * F64(item.lead_days)
     sellable = rate * F64(item.shelf_days) - at_least_zero(held * 1000.0 - sold_by_delivery)
-    fresh = (sellable / (F64(item.case_size) * 1000.0)).floor()
+    fresh = floor_times(floor_times(sellable, 0.001), per_case)
 
-    stock[i] = item.on_hand + item.on_order
-    lead_demand[i] = to_count((sold_by_delivery / 1000.0).ceil())
-    demand[i] = to_count(expected)
-    cushion[i] = to_count(target - expected)
-    full_cases[i] =
+    @lead_demand[row] = to_count(ceil_times(sold_by_delivery, 0.001))
+    @demand[row] = to_count(expected)
+    @cushion[row] = to_count(target - expected)
+    @full_cases[row] =
       to_count(if item.shelf_days != never_spoils and fresh < wanted { fresh } else { wanted })
-    case_size[i] = item.case_size
-    case_price[i] = item.case_price
   }
 
-  Needs { stock, lead_demand, demand, cushion, full_cases, case_size, case_price }
+  @short_rows.clear()
+  for first in 0..count by 64 {
+    var short = masks.bitmask_x64(k => (first + k < count) & @at(items, first + k).is_short())
+    while short != 0 {
+      @short_rows.push(u8(first + short.trailing_zeros()))
+      short = masks.clear_first_set_bit(short)
+    }
+  }
 }
+
+// These divide a whole number below 2^50 by another, given its inverse, since multiplying is much
+// quicker. The half keeps the true quotient further from any whole number than the errors reach.
+inline fn floor_times(whole: F64, inverse: F64) -> F64 { ((whole + 0.5) * inverse).floor() }
+inline fn ceil_times(whole: F64, inverse: F64) -> F64 { ((whole - 0.5) * inverse).ceil() }
 
 // Returns each item's order at this level.
 pub simd fn Needs.cases(self, level: Level) -> List<Count> {

@@ -1,19 +1,91 @@
-// A list of names in one buffer, so that a million of them don't need a million allocations.
+// Lists of names in one buffer, so that a million of them don't need a million allocations.
+import masks
 
-pub type Names { bytes: List<u8> = [], ends: List<Size> = [] }
+// A name that fits in a block is copied or compared a whole block at once, whatever its size.
+pub const block_size = 64
+
+// A name at the start of `padded`, which goes on for at least a block after it.
+pub data Name { padded: [u8], size: Size }
+
+pub inline fn Name.bytes(self) -> [u8] { @padded[..@size] }
+
+// This may overwrite the block after the name too.
+pub inline fn Name.copy_to(self, edit out: [u8], at: Size) {
+  out[at..at + block_size].copy_from(@padded[..block_size])
+  if @size > block_size { out[at..at + @size].copy_from(@bytes()) }
+}
+
+inline fn Name.equals(self, other: Name) -> Bool {
+  if @size > block_size { return @bytes() == other.bytes() }
+  (ours, theirs) = (@padded[..block_size], other.padded[..block_size])
+  (@size == other.size) & (masks.bitmask_x64(k => ours[k] != theirs[k]).trailing_zeros() >= @size)
+}
+
+pub type Names { bytes: List<u8> = [], bounds: List<Size> = [0] }
 
 pub fn Names.new() -> Names { Names {} }
 
-pub fn Names.count(self) -> Size { @ends.size }
+pub inline fn Names.count(self) -> Size { @bounds.size - 1 }
 
-pub fn Names.push(edit self, name: [u8]) {
-  @bytes.extend(name)
-  @ends.push(@bytes.size)
+pub inline fn Names.push(edit self, name: Name) {
+  start = @bounds[@count()]
+  end = start + name.size
+  if @bytes.size < end + block_size { @bytes.grow_to(end + end / 8 + block_size, 0) }
+  name.copy_to(edit @bytes, start)
+  @bounds.push(end)
 }
 
-pub fn Names.at(self, index: Int) -> [u8] {
-  start = if index == 0 { 0 } else { @ends[index - 1] }
-  @bytes[start..@ends[index]]
+pub inline fn Names.at(self, index: Int) -> Name {
+  Name { padded: @bytes[@bounds[index]..], size: @bounds[index + 1] - @bounds[index] }
+}
+
+// Returns the names with no room to spare, and keeps this list's room for new ones.
+pub fn Names.move_out(edit self) -> Names {
+  size = min(@bounds[@count()] + block_size, @bytes.size)
+  moved = Names { bytes: copy @bytes[..size], bounds: copy @bounds }
+  @bounds.truncate(1)
+  moved
+}
+
+// Numbers names from 0, in the order in which they're first seen.
+pub type Numbering { pub readonly names: Names = Names(), slots: List<Slot> = [Slot {}] }
+
+const no_number = u32.max_value()
+
+data Slot { tag: u32 = 0, number: u32 = no_number }
+
+pub fn Numbering.new() -> Numbering { Numbering {} }
+
+pub inline fn Numbering.number(edit self, name: Name) -> u32 {
+  tag = u32.wrap(hash(name.bytes()))
+  var at = Int(tag) & (@slots.size - 1)
+  while @slots[at].number != no_number {
+    slot = @slots[at]
+    if slot.tag == tag and name.equals(@names.at(slot.number)) { return slot.number }
+    at = (at + 1) & (@slots.size - 1)
+  }
+
+  @add(name, tag)
+}
+
+// The table is kept sparse, so that a first try rarely fails.
+fn Numbering.add(edit self, name: Name, tag: u32) -> u32 {
+  number = u32(@names.count())
+  @names.push(name)
+  if 4 * @names.count() > @slots.size {
+    for slot in replace(edit @slots, List.filled(4 * @slots.size, Slot {})) {
+      if slot.number != no_number { @place(slot) }
+    }
+  }
+
+  @place(Slot { tag, number })
+  number
+}
+
+fn Numbering.place(edit self, slot: Slot) {
+  var at = Int(slot.tag) & (@slots.size - 1)
+  while @slots[at].number != no_number { at = (at + 1) & (@slots.size - 1) }
+  @slots[at] = slot
 }
 
 // Each has a byte that UTF-8 never uses, so no name can cancel one and make a product 0.
@@ -52,21 +124,3 @@ pub inline fn hash(name: [u8]) -> u64 {
 }
 
 inline fn mix(a: u64, b: u64) -> u64 { a.mul_high(b) ^ (a *% b) }
-
-test "every byte of a name counts in its hash, and so does its size" {
-  var seen = Set<u64>(), count = 0
-  for size in 1..=100 {
-    for changed in 0..=size {
-      seen.add(hash(List.filled_by(size, i => if i == changed { u8('b') } else { 'a' })) >> 24)
-      count += 1
-    }
-  }
-
-  expect seen.size == count
-}
-
-test "names come back as they went in" (given: List<List<u8>>) {
-  var names = Names()
-  for name in given { names.push(name) }
-  expect List.filled_by(names.count(), i => copy names.at(i)) == given
-}

@@ -74,6 +74,9 @@ fn cases_to_cover(shortfall: Int, case_size: CaseSize) -> Int {
   max(shortfall, 0).ceil_div(case_size)
 }
 
+// Only such an item can need an order or be at risk.
+pub inline fn Need.is_short(self) -> Bool { @stock - @demand < @cushion }
+
 pub fn Need.target(self, level: Level) -> Int {
   (@demand * demand_percent(level)).ceil_div(100)
     + (@cushion * cushion_percent(level)).ceil_div(100)

@@ -1,8 +1,7 @@
 // Writes the plan for the buyer: a summary, the orders by supplier, and the items at risk.
 import parallel
 import ./budget { Cents, Plan }
-import ./catalog { Catalog, Labels }
-import ./lanes { Needs }
+import ./catalog { Catalog }
 import ./quantities { Count, Need, full_level }
 import ./risks { Risk }
 
@@ -10,9 +9,8 @@ data SupplierOrder { lines: List<u8> = [], cost: Int = 0 }
 
 // The report's lines for a run of batches. The parts are written side by side, and never joined.
 data Part {
-  orders: Map<List<u8>, SupplierOrder> = Map(),
+  orders: List<SupplierOrder>,
   risk_lines: List<u8> = [],
-  item_count: Int = 0,
   order_count: Int = 0,
   risk_count: Int = 0,
 }
@@ -21,41 +19,31 @@ const part_count = 8
 
 pub fn write<E>(catalog: Catalog, plan: Plan, budget: Cents, add: fn([u8]) fails E) {
   parts = parallel.filled_by(part_count, index => {
-    var part = Part {}
+    var part = Part { orders: List.filled(catalog.supplier_count(), SupplierOrder {}) }
     for b in catalog.needs.size * index / part_count
         ..catalog.needs.size * (index + 1) / part_count {
-      part.add_batch(catalog.labels[b], catalog.needs[b], plan.cases[b])
+      part.add_batch(catalog, b, plan.cases[b])
     }
 
     part
   })
 
   add("Ordering {parts.sum(part => part.order_count)}")
-  add(" of {counted_items(parts.sum(part => part.item_count))}")
+  add(" of {counted_items(catalog.item_count)}")
   add(" for {money(plan.spent)}, from a budget of {money(budget)}.\n")
   if plan.level < full_level {
     add("Full orders would cost {money(plan.full_cost)}, so {cuts(plan)}.\n")
   }
 
-  for (supplier, cost) in supplier_costs(parts) {
-    add(concat(["\nOrder from ", supplier, ": {money(cost)}\n"]))
-    for part in parts {
-      if part.orders.get(supplier) is some(order) { add(order.lines) }
-    }
+  for supplier in 0..catalog.supplier_count() {
+    cost = parts.sum(part => part.orders[supplier].cost)
+    if cost == 0 { continue }
+    add(concat(["\nOrder from ", catalog.supplier_name(supplier).bytes(), ": {money(cost)}\n"]))
+    for part in parts { add(part.orders[supplier].lines) }
   }
 
   add("\nAt risk: {counted_items(parts.sum(part => part.risk_count))}\n")
   for part in parts { add(part.risk_lines) }
-}
-
-// Returns each supplier's name and total, sorted by name.
-fn supplier_costs(parts: [Part]) -> List<(List<u8>, Int)> {
-  var costs = Map<List<u8>, Int>()
-  for part in parts {
-    for supplier, order in part.orders { costs.get_or_insert(supplier, 0) += order.cost }
-  }
-
-  costs.map((supplier, cost) => (copy supplier, cost)).sorted()
 }
 
 // The level is only a floor, since the money that it leaves is spent too.
@@ -67,24 +55,22 @@ fn cuts(plan: Plan) -> Text {
   }
 }
 
-fn Part.add_batch(edit self, labels: Labels, needs: Needs, all_cases: [Count]) {
-  @item_count += all_cases.size
-  for i, cases in all_cases {
-    need = needs.at(i)
-    if cases > 0 {
-      @add_order(labels.names.at(i), labels.suppliers.at(i), need, cases)
-    }
-
+fn Part.add_batch(edit self, catalog: Catalog, batch: Size, all_cases: [Count]) {
+  for row, cases in all_cases {
+    need = catalog.needs[batch].at(row)
+    name = catalog.name(batch, row).bytes()
+    supplier = catalog.supplier(batch, row)
+    if cases > 0 { @add_order(name, supplier, need, cases) }
     if risks.risk(need, cases) is some(risk) {
-      @add_risk(labels.names.at(i), labels.suppliers.at(i), risk)
+      @add_risk(name, catalog.supplier_name(supplier).bytes(), risk)
     }
   }
 }
 
-fn Part.add_order(edit self, name: [u8], supplier: [u8], need: Need, cases: Count) {
+fn Part.add_order(edit self, name: [u8], supplier: Size, need: Need, cases: Count) {
   cost = Int(cases) * need.case_price
   @order_count += 1
-  edit order = @orders.get_or_insert(supplier, SupplierOrder {})
+  edit order = @orders[supplier]
   order.cost += cost
 
   edit out = order.lines

@@ -1,7 +1,8 @@
 // Decides whether an item is left at risk by its order, and why.
 must not panic
 
-import ./quantities { Count, Need }
+import ./items { Item, Policy }
+import ./quantities { Count, Level, Need }
 
 // These go from worst to mildest. The first means that no order placed today comes soon enough.
 pub table Danger       | text: Str {
@@ -48,4 +49,12 @@ pub fn risk(need: Need, cases: Count) -> Risk? {
   }
 
   Risk { danger, shortage: Shortage { units: target - covered, target, limit } }
+}
+
+// So the items that aren't short can be counted and forgotten.
+pub proof fn only_short_items_are_listed(item: Item, policy: Policy, level: Level) {
+  claim {
+    need = quantities.assess(item, policy)
+    need.is_short() or (need.cases(level) == 0 and risk(need, 0) is none)
+  }
 }

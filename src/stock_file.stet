@@ -9,6 +9,7 @@ import ./items {
   Item, Items, run_size, max_lead_days, max_price, max_rate, max_shelf_days, max_units,
   never_spoils,
 }
+import ./names { Name }
 import ./source { padding }
 
 // The limits count in the number's last decimal place. The first two columns aren't numbers.
@@ -41,10 +42,10 @@ pub data Rows {
   unused: Cells = Cells {},
 }
 
-pub data Cells { start: [u32; run_size] = [0; run_size], size: [u32; run_size] = [0; run_size] }
+pub data Cells { start: [Size; run_size] = [0; run_size], size: [Size; run_size] = [0; run_size] }
 
-pub inline fn Cells.at(self, text: [u8], row: Size) -> [u8] {
-  text[@start[row]..Int(@start[row]) + @size[row]]
+pub inline fn Cells.at(self, text: [u8], row: Size) -> Name {
+  Name { padded: text[@start[row]..], size: @size[row] }
 }
 
 data Row { name: Text, supplier: Text, item: Item }
@@ -127,8 +128,8 @@ fn Rows.add_row(edit self, row: Size) {
 }
 
 fn Cells.set(edit self, row: Size, start: Size, size: Size) {
-  @start[row] = u32(start)
-  @size[row] = u32(size)
+  @start[row] = start
+  @size[row] = size
 }
 
 // The line is overwritten with its two names, since undoing their quotes may have changed them.

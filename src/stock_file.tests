@@ -26,8 +26,8 @@ fn read_all(file: [u8]) -> List<Row> {
     size = reader.read_run(edit text[at..], text.size - padding - at, layout)
     for row in 0..reader.rows.count {
       found.push(Row {
-        name: reader.rows.names.at(text[at..], row).utf8_lossy(),
-        supplier: reader.rows.suppliers.at(text[at..], row).utf8_lossy(),
+        name: reader.rows.names.at(text[at..], row).bytes().utf8_lossy(),
+        supplier: reader.rows.suppliers.at(text[at..], row).bytes().utf8_lossy(),
         item: reader.rows.items.at(row),
       })
     }
