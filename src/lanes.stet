@@ -7,6 +7,7 @@ import masks
 import cpu/simd512
 import ./items { CaseSize, Items, Policy, Price, never_spoils, run_size }
 import ./quantities { Count, Level, Need, max_count }
+import ./risks
 
 // A list of Needs, stored as a column for each field.
 pub type Needs {
@@ -165,6 +166,23 @@ pub simd fn Needs.can_add_case(self, cases: [Count], money: Int) -> Bool {
   var found = 0
   for i, price in @case_price { found += Int((cases[i] < @full_cases[i]) & (price <= money)) }
   found > 0
+}
+
+// Returns how many items these orders leave at risk.
+pub simd fn Needs.risk_count(self, cases: [Count]) -> Size {
+  require cases.size == @count()
+  tested claim result
+    == range_list(0, @count()).count(i => risks.risk(@at(i), cases[i]) is not none)
+
+  simd512.enable()
+  var count = 0
+  for i in 0..@count() {
+    need = @at(i)
+    covered = Int(need.stock) + Int(cases[i]) * need.case_size
+    count += Int((need.stock < need.lead_demand) | (covered < Int(need.demand) + need.cushion))
+  }
+
+  count
 }
 
 inline fn lane_cases(need: Need, level: Level) -> Count {

@@ -24,6 +24,9 @@ data Options {
 
 Options is cli.Cli { file as "FILE", budget as "--budget AMOUNT" }
 
+// A reader that goes away ends the tool quietly, with the code that a shell gives for SIGPIPE.
+const broken_pipe = 141
+
 fn report_error(exit_code: u8, message: Str) -> u8 {
   io.report(exit_code, "reorder: {system.unquoted_line(message)}")
 }
@@ -39,7 +42,8 @@ fn main() -> u8 {
   }
 
   plan = budget.plan(stock.needs, options.budget.units)
-  io.with_stdout(add => report.write(stock, plan, options.budget.units, add)) catch e {
+  report.write(stock, plan, options.budget.units) catch e {
+    if e.reason is :closed { return broken_pipe }
     return report_error(3, "the output is incomplete: {e.text()}")
   }
 

@@ -1,49 +1,61 @@
 // Writes the plan for the buyer: a summary, the orders by supplier, and the items at risk.
+import cores
+import io
 import parallel
+import cpu/simd512
 import ./budget { Cents, Plan }
 import ./catalog { Catalog }
-import ./quantities { Count, Need, full_level }
-import ./risks { Risk }
+import ./names { Name }
+import ./orders { Orders }
+import ./pages { Page, Phrase, money }
+import ./quantities { Count, full_level }
+import ./risks { Danger, Limit, Risk }
 
-data SupplierOrder { lines: List<u8> = [], cost: Int = 0 }
+// Some cores make pieces while another writes them, so the whole report is never in memory.
+type Piece =
+  | text(Text)
+  | orders(Size, Size)  // those between two positions
+  | risks(Size, Size)   // those between two batches
 
-// The report's lines for a run of batches. The parts are written side by side, and never joined.
-data Part {
-  orders: List<SupplierOrder>,
-  risk_lines: List<u8> = [],
-  order_count: Int = 0,
-  risk_count: Int = 0,
+const usual_piece_lines = 4096
+
+pub fn write(catalog: Catalog, plan: Plan, budget: Cents, piece_lines: Size = usual_piece_lines) {
+  sorted = orders.sort(catalog, plan)
+  risk_counts = parallel.filled_by(plan.cases.size, b => catalog.needs[b].risk_count(plan.cases[b]))
+
+  var pieces: List<Piece> = [:text(summary(catalog, plan, sorted.count(), budget))]
+  for start in 0..sorted.count() by piece_lines {
+    pieces.push(:orders(start, min(start + piece_lines, sorted.count())))
+  }
+
+  pieces.push(:text("\nAt risk: {counted_items(risk_counts.sum())}\n"))
+  var first = 0, lines = 0
+  for batch, count in risk_counts {
+    lines += count
+    if 2 * lines >= piece_lines or batch == risk_counts.size - 1 {
+      pieces.push(:risks(first, batch + 1))
+      (first, lines) = (batch + 1, 0)
+    }
+  }
+
+  _ = cores.fold(
+    pieces,
+    :in_order,
+    0,
+    piece => match piece {
+      :text(text) => copy text.bytes
+      :orders(start, end) => order_lines(catalog, plan, sorted, start, end)
+      :risks(start, end) => risk_lines(catalog, plan, start, end, risk_counts[start..end].sum())
+    },
+    (edit _, take bytes) => io.write_stdout(bytes),
+  )
 }
 
-const part_count = 8
-
-pub fn write<E>(catalog: Catalog, plan: Plan, budget: Cents, add: fn([u8]) fails E) {
-  parts = parallel.filled_by(part_count, index => {
-    var part = Part { orders: List.filled(catalog.supplier_count(), SupplierOrder {}) }
-    for b in catalog.needs.size * index / part_count
-        ..catalog.needs.size * (index + 1) / part_count {
-      part.add_batch(catalog, b, plan.cases[b])
-    }
-
-    part
-  })
-
-  add("Ordering {parts.sum(part => part.order_count)}")
-  add(" of {counted_items(catalog.item_count)}")
-  add(" for {money(plan.spent)}, from a budget of {money(budget)}.\n")
-  if plan.level < full_level {
-    add("Full orders would cost {money(plan.full_cost)}, so {cuts(plan)}.\n")
-  }
-
-  for supplier in 0..catalog.supplier_count() {
-    cost = parts.sum(part => part.orders[supplier].cost)
-    if cost == 0 { continue }
-    add(concat(["\nOrder from ", catalog.supplier_name(supplier).bytes(), ": {money(cost)}\n"]))
-    for part in parts { add(part.orders[supplier].lines) }
-  }
-
-  add("\nAt risk: {counted_items(parts.sum(part => part.risk_count))}\n")
-  for part in parts { add(part.risk_lines) }
+fn summary(catalog: Catalog, plan: Plan, order_count: Size, budget: Cents) -> Text {
+  line = "Ordering {order_count} of {counted_items(catalog.item_count)} for {money(plan.spent)}, "
+    + "from a budget of {money(budget)}.\n"
+  if plan.level == full_level { return line }
+  "{line}Full orders would cost {money(plan.full_cost)}, so {cuts(plan)}.\n"
 }
 
 // The level is only a floor, since the money that it leaves is spent too.
@@ -55,60 +67,105 @@ fn cuts(plan: Plan) -> Text {
   }
 }
 
-fn Part.add_batch(edit self, catalog: Catalog, batch: Size, all_cases: [Count]) {
-  for row, cases in all_cases {
-    need = catalog.needs[batch].at(row)
-    name = catalog.name(batch, row).bytes()
-    supplier = catalog.supplier(batch, row)
-    if cases > 0 { @add_order(name, supplier, need, cases) }
-    if risks.risk(need, cases) is some(risk) {
-      @add_risk(name, catalog.supplier_name(supplier).bytes(), risk)
-    }
-  }
-}
-
-fn Part.add_order(edit self, name: [u8], supplier: Size, need: Need, cases: Count) {
-  cost = Int(cases) * need.case_price
-  @order_count += 1
-  edit order = @orders[supplier]
-  order.cost += cost
-
-  edit out = order.lines
-  out.extend("  ")
-  out.extend(name)
-  out.extend(": ")
-  out.extend_number(cases, 10)
-  out.extend(if cases == 1 { " case of " } else { " cases of " })
-  out.extend_number(need.case_size, 10)
-  out.extend(", ")
-  out.extend_number(cost / 100, 10)
-  out.extend(['.', '0' + u8(cost / 10 % 10), '0' + u8(cost % 10), '\n'])
-}
-
-fn Part.add_risk(edit self, name: [u8], supplier: [u8], risk: Risk) {
-  @risk_count += 1
-
-  edit out = @risk_lines
-  out.extend("  ")
-  out.extend(name)
-  out.extend(" (")
-  out.extend(supplier)
-  out.extend("): ")
-  out.extend(risk.danger.text)
-  if risk.shortage is some(shortage) {
-    out.extend(", ")
-    out.extend_number(shortage.units, 10)
-    out.extend(" short of ")
-    out.extend_number(shortage.target, 10)
-    out.extend(", limited by ")
-    out.extend(shortage.limit.text)
-  }
-
-  out.push('\n')
-}
-
-fn money(cents: i128) -> Text { "{cents / 100}.{Int(cents % 100).zero_pad(2)}" }
-
 fn counted_items(count: Int) -> Text {
   if count == 1 { "1 item" } else { "{count} items" }
+}
+
+data Order { name: Name, cases: Count, case_size: Count, case_price: Count }
+
+simd fn order_lines(
+  catalog: Catalog,
+  plan: Plan,
+  sorted: Orders,
+  start: Size,
+  end: Size,
+) -> List<u8> {
+  simd512.enable()
+
+  // A supplier's items lie all over memory. A short loop has many of them on their way at once.
+  found = sorted.places(start, end).map(place => {
+    need = catalog.needs[place.batch].at(place.row)
+    Order {
+      name: catalog.name(place.batch, place.row),
+      cases: plan.cases[place.batch][place.row],
+      case_size: need.case_size,
+      case_price: need.case_price,
+    }
+  })
+
+  var page = Page(found.size * 48), supplier = sorted.supplier_at(start)
+  for i, order in found {
+    if found.get(i + 16) is some(later) {
+      later.name.padded.prefetch(0)
+      later.name.padded.prefetch(63)
+    }
+
+    while sorted.starts[supplier + 1] <= start + i { supplier += 1 }
+    if sorted.starts[supplier] == start + i {
+      add_heading(edit page, catalog.supplier_name(supplier), sorted.cost(supplier))
+    }
+
+    add_order(edit page, order)
+  }
+
+  page.finish()
+}
+
+inline fn add_heading(edit page: Page, supplier: Name, cost: Int) {
+  page.start_line(supplier.size)
+  page.add("\nOrder from ")
+  page.add_name(supplier)
+  page.add(": ")
+  page.add_money(cost)
+  page.add("\n")
+}
+
+const case_phrases = [Phrase.of(" cases of "), Phrase.of(" case of ")]
+
+inline fn add_order(edit page: Page, order: Order) {
+  page.start_line(order.name.size)
+  page.add("  ")
+  page.add_name(order.name)
+  page.add(": ")
+  page.add_number(order.cases)
+  page.add_phrase(case_phrases[Int(order.cases == 1)])
+  page.add_number(order.case_size)
+  page.add(", ")
+  page.add_money(Int(order.cases) * order.case_price)
+  page.add("\n")
+}
+
+simd fn risk_lines(catalog: Catalog, plan: Plan, start: Size, end: Size, count: Size) -> List<u8> {
+  simd512.enable()
+  var page = Page(count * 64)
+  for batch in start..end {
+    for row, cases in plan.cases[batch] {
+      risk = risks.risk(catalog.needs[batch].at(row), cases) else continue
+      supplier = catalog.supplier_name(catalog.supplier(batch, row))
+      add_risk(edit page, catalog.name(batch, row), supplier, risk)
+    }
+  }
+
+  page.finish()
+}
+
+const danger_phrases: List<Phrase> = Danger.all.map(danger => Phrase.of("): {danger.text}"))
+const limit_phrases: List<Phrase> = Limit.all.map(limit => Phrase.of(", limited by {limit.text}"))
+
+inline fn add_risk(edit page: Page, name: Name, supplier: Name, risk: Risk) {
+  page.start_line(name.size + supplier.size)
+  page.add("  ")
+  page.add_name(name)
+  page.add(" (")
+  page.add_name(supplier)
+  page.add_phrase(danger_phrases[Int(risk.danger)])
+  if risk.shortage is some(shortage) {
+    page.add(", ")
+    page.add_number(shortage.units)
+    page.add(" short of ")
+    page.add_number(shortage.target)
+    page.add_phrase(limit_phrases[Int(shortage.limit)])
+  }
+
+  page.add("\n")
 }

@@ -21,7 +21,7 @@ pub data Shortage { units: Int, target: Int, limit: Limit }
 
 pub data Risk { danger: Danger, shortage: Shortage? }
 
-pub fn risk(need: Need, cases: Count) -> Risk? {
+pub inline fn risk(need: Need, cases: Count) -> Risk? {
   // An item is listed exactly when it misses its whole target, or can't last until delivery.
   claim (result is none)
     == (need.stock >= need.lead_demand
