@@ -40,19 +40,28 @@ pub fn plan(batches: [Needs], budget: Cents) -> Plan {
   claim every b, needs in batches { result.cases[b].size == needs.count() }
   claim result.spent == total_cost(result.cases, batches)
 
-  full_cost = cost_at(batches, full_level)
-  level = if full_cost <= budget { full_level } else { highest_level_within(batches, budget) }
-
-  var cases: List<List<Count>> = batches.map(needs => List.filled(needs.count(), 0))
-  var is_finished = List.filled(batches.size, false)
+  outlook = search(batches, budget)
+  var offers = parallel.filled_by(batches.size, b => offer(batches[b], outlook.level_for(b)))
+  var cases: List<List<Count>> = batches.map(_ => List<Count>())
+  var reached: List<Level> = List.filled(batches.size, 0)
   var left = budget
-  for step in level..=full_level {
+  for b, needs in batches {
+    if offers[b].cost <= left {
+      cases[b] = offers[b].cases.take()
+      reached[b] = outlook.level_for(b)
+      left -= Int(offers[b].cost)
+    } else {
+      cases[b] = List.filled(needs.count(), 0)
+    }
+  }
+
+  for step in outlook.level..=full_level {
     invariant total_cost(cases, batches) + left == budget
 
     for b, needs in batches {
       invariant total_cost(cases, batches) + left == budget
 
-      if is_finished[b] { continue }
+      if reached[b] >= step or needs.lowest_price > left { continue }
       spec before = cases
       left = buy(needs.cases(step), needs.case_price, edit cases[b], left)
       proof sum_differs_at(
@@ -61,28 +70,60 @@ pub fn plan(batches: [Needs], budget: Cents) -> Plan {
         k => cost_of_batch(before, batches, k),
         k => cost_of_batch(cases, batches, k),
       )
-      is_finished[b] = not needs.can_add_case(cases[b], left)
+      if not needs.can_add_case(cases[b], left) { reached[b] = full_level }
     }
   }
 
-  Plan { level, cases, spent: budget - left, full_cost }
+  Plan { level: outlook.level, cases, spent: budget - left, full_cost: outlook.full_cost }
 }
 
-fn cost_at(batches: [Needs], level: Level) -> i128 {
-  var total: i128 = 0
-  for cost in parallel.map(batches, needs => needs.cost(level)) { total += cost }
-  total
+// The budget pays for every batch at `level`, and then for the first few at the level above.
+data Outlook { level: Level, raised_batches: Size, full_cost: i128 }
+
+fn Outlook.level_for(self, batch: Size) -> Level {
+  min(@level + Int(batch < @raised_batches), full_level)
 }
 
-// The full level is known to cost too much, and level 0 costs nothing.
-fn highest_level_within(batches: [Needs], budget: Cents) -> Level {
-  var fits: Level = 0, too_high: Level = full_level
-  while too_high - fits > 1 {
-    middle = (fits + too_high) / 2
-    if cost_at(batches, middle) <= budget { fits = middle } else { too_high = middle }
+data Costs { level: Level, by_batch: List<i128>, total: i128 }
+
+fn costs_at(batches: [Needs], level: Level) -> Costs {
+  by_batch = parallel.map(batches, needs => needs.cost(level))
+  Costs { level, total: by_batch.sum(), by_batch }
+}
+
+fn search(batches: [Needs], budget: Cents) -> Outlook {
+  var too_high = costs_at(batches, full_level)
+  full_cost = too_high.total
+  if full_cost <= budget {
+    return Outlook { level: full_level, raised_batches: 0, full_cost }
   }
 
-  fits
+  var fits = Costs { level: 0, by_batch: List.filled(batches.size, 0), total: 0 }
+  while too_high.level - fits.level > 1 {
+    middle = costs_at(batches, (fits.level + too_high.level) / 2)
+    if middle.total <= budget { fits = middle } else { too_high = middle }
+  }
+
+  var raised_batches = 0, total = fits.total
+  for b, cost in too_high.by_batch {
+    total += cost - fits.by_batch[b]
+    if total > budget { break }
+    raised_batches += 1
+  }
+
+  Outlook { level: fits.level, raised_batches, full_cost }
+}
+
+data Offer { cases: List<Count>, cost: i128 }
+
+fn offer(needs: Needs, level: Level) -> Offer {
+  claim result.cases.size == needs.count()
+  claim result.cost == batch_cost(result.cases, needs.case_price)
+
+  cases = needs.cases(level)
+  var cost: i128 = 0
+  for i, price in needs.case_price { cost += Int(cases[i]) * price }
+  Offer { cases, cost }
 }
 
 // Raises each order toward the one that's wanted while the money lasts, and returns what's left.

@@ -62,7 +62,7 @@ test "the budget is kept, and what's left buys no missing case" (
   share: u8,
 ) {
   all_needs = batches.map(items => needs_of(items, policy))
-  budget = Int(min(cost_at(all_needs, full_level) * share / 255, Int.max_value()))
+  budget = Int(min(costs_at(all_needs, full_level).total * share / 255, Int.max_value()))
   found = plan(all_needs, budget)
 
   var spent = 0

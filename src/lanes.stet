@@ -5,7 +5,7 @@
 // square root is never rounded onto a whole number, so its floor and ceiling are exact too.
 import masks
 import cpu/simd512
-import ./items { CaseSize, Items, Policy, Price, never_spoils, run_size }
+import ./items { CaseSize, Items, Policy, Price, max_price, never_spoils, run_size }
 import ./quantities { Count, Level, Need, max_count }
 import ./risks
 
@@ -18,6 +18,7 @@ pub type Needs {
   full_cases: List<Count> = [],
   case_size: List<CaseSize> = [],
   pub readonly case_price: List<Price> = [],
+  pub readonly lowest_price: Price = max_price,
 }
   where stock.size == case_price.size,
     lead_demand.size == case_price.size,
@@ -52,6 +53,7 @@ pub inline fn Needs.push(edit self, need: Need) {
   @full_cases.push(need.full_cases)
   @case_size.push(need.case_size)
   @case_price.push(need.case_price)
+  @lowest_price = min(@lowest_price, need.case_price)
 }
 
 const lane_count = 16
@@ -136,6 +138,7 @@ pub simd fn Needs.cases(self, level: Level) -> List<Count> {
   claim result.size == @count()
   tested claim every i, cases in result { cases == @at(i).cases(level) }
 
+  simd512.enable()
   var cases: List<Count> = List.filled(@count(), 0)
   for i in 0..@count() { cases[i] = lane_cases(@at(i), level) }
   cases
@@ -149,6 +152,7 @@ pub simd fn Needs.cost(self, level: Level) -> i128 {
   // sum can wrap in fewer than 2^32 items.
   require @count() < 1 << 32
 
+  simd512.enable()
   var low: u64 = 0, high: u64 = 0
   for i in 0..@count() {
     cost = u64(u32(lane_cases(@at(i), level))) * u64(u32(@case_price[i]))
@@ -163,6 +167,7 @@ pub simd fn Needs.cost(self, level: Level) -> i128 {
 pub simd fn Needs.can_add_case(self, cases: [Count], money: Int) -> Bool {
   require cases.size == @count()
 
+  simd512.enable()
   var found = 0
   for i, price in @case_price { found += Int((cases[i] < @full_cases[i]) & (price <= money)) }
   found > 0
@@ -186,8 +191,8 @@ pub simd fn Needs.risk_count(self, cases: [Count]) -> Size {
 }
 
 inline fn lane_cases(need: Need, level: Level) -> Count {
-  demand = (F64(need.demand) * F64(quantities.demand_percent(level)) / 100.0).ceil()
-  cushion = (F64(need.cushion) * F64(quantities.cushion_percent(level)) / 100.0).ceil()
+  demand = ceil_times(F64(need.demand) * F64(quantities.demand_percent(level)), 0.01)
+  cushion = ceil_times(F64(need.cushion) * F64(quantities.cushion_percent(level)), 0.01)
   shortfall = demand + cushion - F64(need.stock)
   min(to_count((shortfall / F64(need.case_size)).ceil()), need.full_cases)
 }
