@@ -4,25 +4,33 @@
 part of stock_file
 
 const block_size = 64
-const lane_count = 16
+
+// This is several vectors, so that one has work to do while another waits for its bytes.
+const lane_count = 32
+const group_count = run_size / lane_count
 
 // A run's lines all lie within a window of the text, which begins at the LF before the first.
 const window_size = 32 * 1024
 const map_size = window_size / 8 + 8
 
+type Group = Int where 0 <= it < group_count
+
 type Lanes = [u32; lane_count]
-type PerLine = [u32; run_size]
+type LaneMask = u32
 
 // The lanes' scratch space. Its places count from the start of the window.
 type Cursors {
   // Two maps with a bit for each byte: of those that end a bare cell, and then a quoted one.
   stops: [u8; 2 * map_size] = [0; 2 * map_size],
   newlines: [u32; run_size + block_size + 2] = [0; run_size + block_size + 2],
-  at: PerLine = [0; run_size],
-  line_end: PerLine = [0; run_size],  // the place of the CR LF or LF
-  refused: PerLine = [0; run_size],   // 1 for a line that the lanes can't read
-  numbers: PerLine = [0; run_size],   // the cell that was read last
-  rare_lines: List<Size> = [],        // lines that may have a character that's unsafe to print
+  at: [u32; run_size] = [0; run_size],
+  line_end: [u32; run_size] = [0; run_size],  // at the CR LF or LF
+  refused: [LaneMask; group_count] = [0; group_count],
+  rare_lines: List<Size> = [],  // those that may have a character that's unsafe to print
+}
+
+fn Cursors.is_refused(self, line: Size) -> Bool {
+  (@refused[line / lane_count] >> (line % lane_count)) & 1 == 1
 }
 
 // Reads the first lines of `text[..end]` after its leading LF, and returns how many. That's 0 if
@@ -40,37 +48,23 @@ simd fn Cursors.read_run(
   simd.enable_gathers()
   count = @find_lines(text, min(end, window_size))
   groups = count.ceil_div(lane_count)
-  @start_lines(text, count)
-  edit items = rows.items
+  @refused.fill(0)
+  for group in 0..groups { @start_lines(text, group, count) }
   for position, role in layout.roles {
     is_last = position == layout.roles.size - 1
-    column = role else {
-      @read_texts(text, groups, is_last, is_name: false, edit rows.unused)
-      continue
-    }
-
-    match column {
-      :item => @read_texts(text, groups, is_last, is_name: true, edit rows.names)
-      :supplier => @read_texts(text, groups, is_last, is_name: true, edit rows.suppliers)
-      else => @read_numbers(text, groups, is_last, column)
-    }
-
-    match column {
-      :item | :supplier => {}
-      :on_hand => @check(:on_hand, (row, n) => { items.on_hand[row] = n })
-      :on_order => @check(:on_order, (row, n) => { items.on_order[row] = n })
-      :daily_demand => @check(:daily_demand, (row, n) => { items.daily_demand[row] = n })
-      :demand_sd => @check(:demand_sd, (row, n) => { items.demand_sd[row] = n })
-      :lead_days => @check(:lead_days, (row, n) => { items.lead_days[row] = n })
-      :shelf_days => @check(:shelf_days, (row, n) => { items.shelf_days[row] = n })
-      :case_size => @check(:case_size, (row, n) => { items.case_size[row] = n })
-      :case_price => @check(:case_price, (row, n) => { items.case_price[row] = n })
+    for group in 0..groups {
+      match role {
+        none => _ = @read_texts(text, group, is_last)
+        some(:item) => @read_names(text, group, is_last, edit rows.names)
+        some(:supplier) => @read_names(text, group, is_last, edit rows.suppliers)
+        some(column) => @read_numbers(text, group, is_last, column, edit rows.items)
+      }
     }
   }
 
-  for row in @rare_lines {
-    if row < count and not is_printable(text[@newlines[row] + 1..@line_end[row]]) {
-      @refused[row] = 1
+  for line in @rare_lines {
+    if line < count and not is_printable(text[@newlines[line] + 1..@line_end[line]]) {
+      @refused[line / lane_count] |= 1 << (line % lane_count)
     }
   }
 
@@ -86,7 +80,7 @@ inline fn Cursors.find_lines(edit self, text: [u8], end: Size) -> Size {
   var at: Size = 0, found: Size = 0, last_is_lead: u64 = 0
   while at < end and found <= run_size {
     block = text[at..at + block_size]
-    quote_stops = masks.bitmask_x64(k => (block[k] < ' ') | (block[k] == '"'))
+    quote_stops = masks.bitmask_x64(k => block[k] < ' ') | masks.bitmask_x64(k => block[k] == '"')
     @stops.store_le64(at / 8, quote_stops | masks.bitmask_x64(k => block[k] == ','))
     @stops.store_le64(map_size + at / 8, quote_stops)
 
@@ -94,19 +88,21 @@ inline fn Cursors.find_lines(edit self, text: [u8], end: Size) -> Size {
     var newlines = masks.bitmask_x64(k => block[k] == '\n')
     leads = masks.bitmask_x64(k => block[k] -% 0xc3 <= 0xd7 - 0xc3)
     follows = masks.bitmask_x64(k => i8.wrap(block[k]) < -64)
-    rare = (masks.bitmask_x64(k => block[k] > '~') ^ leads ^ follows)
-      | (follows ^ ((leads <<% 1) | last_is_lead))
+    expected = (leads <<% 1) | last_is_lead
+    rare = (masks.bitmask_x64(k => block[k] > '~') ^ (leads | expected)) | (follows ^ expected)
     last_is_lead = leads >> 63
     if rare != 0 { @note_rare_lines(rare, newlines, found) }
 
     // Most blocks end one or two lines, and it's quicker to store two places than to ask.
     next = found + newlines.count_ones()
-    @newlines[found] = u32(at + newlines.trailing_zeros())
-    newlines = masks.clear_first_set_bit(newlines)
-    @newlines[found + 1] = u32(at + newlines.trailing_zeros())
-    for i in found + 2..next {
+    for i in 0..2 {
+      @newlines[found + i] = u32(at + newlines.trailing_zeros())
       newlines = masks.clear_first_set_bit(newlines)
-      @newlines[i] = u32(at + newlines.trailing_zeros())
+    }
+
+    while newlines != 0 {
+      @newlines[next - newlines.count_ones()] = u32(at + newlines.trailing_zeros())
+      newlines = masks.clear_first_set_bit(newlines)
     }
 
     found = next
@@ -131,147 +127,157 @@ fn is_printable(line: [u8]) -> Bool {
   line.utf8() is some(text) and not text.chars.any(c => c.is_unsafe_to_print())
 }
 
-inline fn Cursors.start_lines(edit self, text: [u8], count: Size) {
-  require count <= run_size
+inline fn lanes_where(test: fn(masks.Lane32) -> Bool) -> LaneMask { masks.bitmask_x32(test) }
 
-  for group in 0..count.ceil_div(lane_count) {
-    first = group * lane_count
-    var start = [u32(0); lane_count], last = [u32(0); lane_count]
-    for k in 0..lane_count { start[k] = @newlines[first + k] + 1 }
-    for k in 0..lane_count { last[k] = @newlines[first + k + 1] }
-
-    // The spare lanes of the last group read the first line again.
-    (used, first_newline) = (u32(count - first), @newlines[1])
-    for k in 0..lane_count {
-      @at[first + k] = if u32(k) < used { start[k] } else { 1 }
-      last[k] = (if u32(k) < used { last[k] } else { first_newline }) - 1
-    }
-
-    ending = words_at(text, last)
-    for k in 0..lane_count {
-      @line_end[first + k] = last[k] + u32(ending[k] & 0xff != '\r')
-      @refused[first + k] = 0
-    }
-  }
-}
-
+// Returns the four bytes at each place, with the first in the lowest.
 inline fn words_at(text: [u8], at: Lanes) -> Lanes {
   var words = [u32(0); lane_count]
   for k in 0..lane_count { words[k] = text.load_le32(Int(at[k])) }
   words
 }
 
-inline fn any_lane(test: fn(masks.Lane16) -> Bool) -> Bool { masks.bitmask_x16(test) != 0 }
+inline fn Cursors.places(self, group: Group) -> Lanes {
+  var at: Lanes = [0; lane_count]
+  for k in 0..lane_count { at[k] = @at[group * lane_count + k] }
+  at
+}
 
-// Each lane has read a cell up to `at`, where the byte is `stop`. This moves it on to the next.
-inline fn Cursors.end_cell(
-  edit self,
-  first: Size,
-  is_last: Bool,
-  at: Lanes,
-  stop: Lanes,
-  bad: Lanes,
-) {
-  require first + lane_count <= run_size
+inline fn Cursors.start_lines(edit self, text: [u8], group: Group, count: Size) {
+  require group * lane_count < count <= run_size
 
-  if is_last {
-    for k in 0..lane_count {
-      @refused[first + k] |= bad[k] | u32(at[k] != @line_end[first + k])
-    }
-  } else {
-    for k in 0..lane_count {
-      @refused[first + k] |= bad[k] | u32(stop[k] != ',')
-      @at[first + k] = at[k] + u32(stop[k] == ',')
-    }
+  first = group * lane_count
+  var start = [u32(0); lane_count], last: Lanes = [0; lane_count]
+  for k in 0..lane_count { start[k] = @newlines[first + k] + 1 }
+  for k in 0..lane_count { last[k] = @newlines[first + k + 1] }
+
+  // The spare lanes of the last group read the first line again.
+  (used, first_newline) = (u32(count - first), @newlines[1])
+  for k in 0..lane_count {
+    @at[group * lane_count + k] = if u32(k) < used { start[k] } else { 1 }
+    last[k] = (if u32(k) < used { last[k] } else { first_newline }) - 1
+  }
+
+  ending = words_at(text, last)
+  for k in 0..lane_count {
+    @line_end[group * lane_count + k] = last[k] + u32(ending[k] & 0xff != '\r')
   }
 }
 
-inline fn Cursors.read_texts(
+// Each lane has read a cell up to `at`, where the byte is `stop`. This moves it on to the next.
+inline fn Cursors.end_cell(edit self, group: Group, is_last: Bool, at: Lanes, stop: Lanes) {
+  if is_last {
+    @refused[group] |= lanes_where(k => at[k] != @line_end[group * lane_count + k])
+  } else {
+    @refused[group] |= lanes_where(k => stop[k] != ',')
+    for k in 0..lane_count { @at[group * lane_count + k] = at[k] + u32(stop[k] == ',') }
+  }
+}
+
+// A text in each lane, without its quotes, and with its first and last bytes.
+data Texts { start: Lanes, end: Lanes, first: Lanes, last: Lanes }
+
+inline fn Cursors.read_texts(edit self, text: [u8], group: Group, is_last: Bool) -> Texts {
+  var start = @places(group), quotes = [u32(0); lane_count], first = words_at(text, start)
+  for k in 0..lane_count {
+    quotes[k] = u32(first[k] & 0xff == '"')
+    start[k] += quotes[k]
+    first[k] = (if quotes[k] == 1 { first[k] >> 8 } else { first[k] }) & 0xff
+  }
+
+  // A word of a map has at least 25 bits from any place on.
+  var end = copy start, step = [u32(0); lane_count]
+  loop {
+    var words = [u32(0); lane_count]
+    for k in 0..lane_count {
+      words[k] = end[k] / 8 + (if quotes[k] == 1 { map_size } else { 0 })
+    }
+
+    for k in 0..lane_count { words[k] = @stops.load_le32(Int(words[k])) }
+    for k in 0..lane_count {
+      step[k] = u32(((words[k] >> Int(end[k] % 8)) | (1 << 25)).trailing_zeros())
+      end[k] += step[k]
+    }
+
+    if lanes_where(k => step[k] == 25) == 0 { break }
+  }
+
+  var at: Lanes = [0; lane_count], stop = [u32(0); lane_count]
+  for k in 0..lane_count { at[k] = end[k] - 1 }
+  var last = words_at(text, at)
+  @refused[group] |= lanes_where(k => (quotes[k] == 1) & ((last[k] >> 8) & 0xff != '"'))
+  for k in 0..lane_count {
+    is_closed = (quotes[k] == 1) & ((last[k] >> 8) & 0xff == '"')
+    at[k] = end[k] + u32(is_closed)
+    stop[k] = (if is_closed { last[k] >> 16 } else { last[k] >> 8 }) & 0xff
+    last[k] &= 0xff
+  }
+
+  @end_cell(group, is_last, at, stop)
+  Texts { start, end, first, last }
+}
+
+inline fn Cursors.read_names(
   edit self,
   text: [u8],
-  groups: Size,
+  group: Group,
   is_last: Bool,
-  is_name: Bool,
   edit cells: Cells,
 ) {
-  require groups * lane_count <= run_size
-
-  for group in 0..groups {
-    first = group * lane_count
-    var start = [u32(0); lane_count], quotes = [u32(0); lane_count]
-    for k in 0..lane_count { start[k] = @at[first + k] }
-    head = words_at(text, start)
-    for k in 0..lane_count {
-      quotes[k] = u32(head[k] & 0xff == '"')
-      start[k] += quotes[k]
-    }
-
-    // A word of a map has at least 25 bits from any place on.
-    var end = copy start, step = [u32(0); lane_count], place = [u32(0); lane_count]
-    loop {
-      for k in 0..lane_count {
-        place[k] = end[k] / 8 + (if quotes[k] == 1 { map_size } else { 0 })
-      }
-
-      stops = words_at(@stops, place)
-      for k in 0..lane_count {
-        step[k] = u32(((stops[k] >> Int(end[k] % 8)) | (1 << 25)).trailing_zeros())
-        end[k] += step[k]
-      }
-
-      if not any_lane(k => step[k] == 25) { break }
-    }
-
-    for k in 0..lane_count { place[k] = end[k] - 1 }
-    tail = words_at(text, place)
-    var stop = [u32(0); lane_count], bad = [u32(0); lane_count]
-    for k in 0..lane_count {
-      opening = if quotes[k] == 1 { head[k] >> 8 } else { head[k] }
-      is_closed = (quotes[k] == 1) & ((tail[k] >> 8) & 0xff == '"')
-      is_untidy = (end[k] == start[k]) | (opening & 0xff == ' ') | (tail[k] & 0xff == ' ')
-      bad[k] = (quotes[k] ^ u32(is_closed)) | (u32(is_untidy) & u32(is_name))
-      stop[k] = (if is_closed { tail[k] >> 16 } else { tail[k] >> 8 }) & 0xff
-      place[k] = end[k] + u32(is_closed)
-    }
-
-    for k in 0..lane_count {
-      cells.start[first + k] = start[k]
-      cells.size[first + k] = end[k] - start[k]
-    }
-
-    @end_cell(first, is_last, place, stop, bad)
-  }
+  Texts { start, end, first, last } = @read_texts(text, group, is_last)
+  @refused[group] |= lanes_where(k => (end[k] == start[k]) | (first[k] == ' ') | (last[k] == ' '))
+  for k in 0..lane_count { cells.start[group * lane_count + k] = start[k] }
+  for k in 0..lane_count { cells.end[group * lane_count + k] = end[k] }
 }
 
 // A number in each lane, which ends at the byte `stop`, whose place is `at`.
-data Numbers { value: Lanes, at: Lanes, stop: Lanes, bad: Lanes }
+data Numbers { value: Lanes, at: Lanes, stop: Lanes, bad: LaneMask }
 
-inline fn Cursors.read_numbers(edit self, text: [u8], groups: Size, is_last: Bool, column: Column) {
-  require groups * lane_count <= run_size
-
-  for group in 0..groups {
-    first = group * lane_count
-    var start = [u32(0); lane_count]
-    for k in 0..lane_count { start[k] = @at[first + k] }
-    var found = bare_numbers(text, start, column)
-    if any_lane(k => found.stop[k] == '"') { found = quoted_numbers(text, start, column) }
-    for k in 0..lane_count { @numbers[first + k] = found.value[k] }
-    @end_cell(first, is_last, found.at, found.stop, found.bad)
+inline fn Cursors.read_numbers(
+  edit self,
+  text: [u8],
+  group: Group,
+  is_last: Bool,
+  column: Column,
+  edit items: Items,
+) {
+  var found = bare_numbers(text, @places(group), column)
+  if lanes_where(k => found.stop[k] == '"') != 0 {
+    found = quoted_numbers(text, @places(group), column)
   }
+
+  @end_cell(group, is_last, found.at, found.stop)
+  (value, at) = (found.value, group * lane_count)
+  out_of_range = match column {
+    :item | :supplier => panic("a name isn't a number")
+    :on_hand => store(value, :on_hand, (k, n) => { items.on_hand[at + k] = n })
+    :on_order => store(value, :on_order, (k, n) => { items.on_order[at + k] = n })
+    :daily_demand => store(value, :daily_demand, (k, n) => { items.daily_demand[at + k] = n })
+    :demand_sd => store(value, :demand_sd, (k, n) => { items.demand_sd[at + k] = n })
+    :lead_days => store(value, :lead_days, (k, n) => { items.lead_days[at + k] = n })
+    :shelf_days => store(value, :shelf_days, (k, n) => { items.shelf_days[at + k] = n })
+    :case_size => store(value, :case_size, (k, n) => { items.case_size[at + k] = n })
+    :case_price => store(value, :case_price, (k, n) => { items.case_price[at + k] = n })
+  }
+
+  @refused[group] |= found.bad | out_of_range
+}
+
+// Returns the lanes that are outside the column's range. What's stored for those is never used.
+inline fn store(value: Lanes, column: Column, put: fn(masks.Lane32, i32)) -> LaneMask {
+  low = if column is :shelf_days { u32(never_spoils) } else { u32(column.low) }
+  high = u32(column.high)
+  for k in 0..lane_count { put(k, i32(value[k].clamp(low, high))) }
+  lanes_where(k => value[k].clamp(low, high) != value[k])
 }
 
 // Reads numbers of which some are in quotes.
 inline fn quoted_numbers(text: [u8], start: Lanes, column: Column) -> Numbers {
-  head = words_at(text, start)
+  first = words_at(text, start)
   var inside = copy start
-  for k in 0..lane_count { inside[k] += u32(head[k] & 0xff == '"') }
+  for k in 0..lane_count { inside[k] += u32(first[k] & 0xff == '"') }
   var found = bare_numbers(text, inside, column)
-  for k in 0..lane_count {
-    is_quoted = inside[k] != start[k]
-    found.bad[k] |= u32(is_quoted != (found.stop[k] == '"'))
-    found.at[k] += u32(found.stop[k] == '"')
-  }
-
+  found.bad |= lanes_where(k => inside[k] != start[k]) ^ lanes_where(k => found.stop[k] == '"')
+  for k in 0..lane_count { found.at[k] += u32(found.stop[k] == '"') }
   after = words_at(text, found.at)
   for k in 0..lane_count { found.stop[k] = after[k] & 0xff }
   found
@@ -282,92 +288,80 @@ const zeros: u32 = 0x3030_3030
 
 // Reads up to nine digits, and then a fraction if the column has decimal places.
 inline fn bare_numbers(text: [u8], start: Lanes, column: Column) -> Numbers {
-  var at = start, value = [u32(0); lane_count], stop = [u32(0); lane_count]
-  var bad = [u32(0); lane_count], count = [u32(0); lane_count]
-  var words = words_at(text, at)
+  var at = copy start, value = [u32(0); lane_count], stop = [u32(0); lane_count]
+  var bits = [u32(0); lane_count], words = words_at(text, at)
   for k in 0..lane_count {
-    count[k] = digit_count(words[k])
-    value[k] = leading_number(words[k], count[k])
-    stop[k] = byte_after(words[k], count[k])
-    at[k] += count[k]
+    bits[k] = digit_bits(words[k])
+    value[k] = four_digits(shift_up(words[k] ^ zeros, 32 - bits[k]))
+    stop[k] = shift_down(words[k], bits[k]) & 0xff
+    at[k] += bits[k] / 8
   }
 
-  while any_lane(k => count[k] == 4) {
+  var bad: LaneMask = 0
+  while lanes_where(k => bits[k] == 32) != 0 {
     words = words_at(text, at)
     for k in 0..lane_count {
-      count[k] = digit_count(words[k])
-      stop[k] = byte_after(words[k], count[k])
-      at[k] += count[k]
+      bits[k] = digit_bits(words[k])
+      stop[k] = shift_down(words[k], bits[k]) & 0xff
+      at[k] += bits[k] / 8
 
       // Only a number that's too long can wrap, and that one is refused.
-      value[k] = value[k] *% powers_of_ten[Int(count[k])] +% leading_number(words[k], count[k])
-      bad[k] = u32(at[k] - start[k] > 9)
+      value[k] = value[k] *% powers_of_ten[Int(bits[k] / 8)]
+        +% four_digits(shift_up(words[k] ^ zeros, 32 - bits[k]))
     }
+
+    bad = lanes_where(k => at[k] > start[k] + 9)
   }
 
-  if column is :shelf_days {
-    for k in 0..lane_count {
-      bad[k] |= u32((value[k] == never_spoils) & (at[k] != start[k]))
-    }
+  // Only a shelf life can be blank, and it can't be 0.
+  bad |= if column is :shelf_days {
+    lanes_where(k => (value[k] == never_spoils) & (at[k] != start[k]))
   } else {
-    for k in 0..lane_count { bad[k] |= u32(at[k] == start[k]) }
+    lanes_where(k => at[k] == start[k])
   }
 
   if column.places == 0 { return Numbers { value, at, stop, bad } }
-  places = u32(column.places)
   scale = powers_of_ten[column.places]
-  most = if places == 2 { u32(max_price / 100) } else { u32(max_rate / 1000) }
+  most_bits = u32(8 * column.places)
+
+  // The whole part mustn't wrap when it's scaled.
+  most = u32.max_value() / scale - 1
   for k in 0..lane_count { at[k] += u32(stop[k] == '.') }
 
   // Without a point, a lane finds the same stop again, and no digits.
   words = words_at(text, at)
+  for k in 0..lane_count { bits[k] = digit_bits(words[k]) }
+  bad |= lanes_where(k => (value[k] > most) | (bits[k] > most_bits))
+    | lanes_where(k => (stop[k] == '.') & (bits[k] == 0))
   for k in 0..lane_count {
-    count[k] = digit_count(words[k])
-    bad[k] |= u32((value[k] > most) | (count[k] > places) | ((stop[k] == '.') & (count[k] == 0)))
-    digits = (words[k] ^ zeros) & ~((0xffff_ffff <<% Int(4 * count[k])) <<% Int(4 * count[k]))
-    value[k] = value[k] *% scale +% four_digits(digits <<% Int((32 - 8 * places) & 31))
-    stop[k] = byte_after(words[k], count[k])
-    at[k] += count[k]
+    fraction = (words[k] ^ zeros) & ~shift_up(0xffff_ffff, bits[k])
+    value[k] = value[k] *% scale +% four_digits(shift_up(fraction, 32 - most_bits))
+    stop[k] = shift_down(words[k], bits[k]) & 0xff
+    at[k] += bits[k] / 8
   }
 
   Numbers { value, at, stop, bad }
 }
 
-// Returns how many of a little-endian word's bytes are digits, before the first that isn't.
-inline fn digit_count(word: u32) -> u32 {
-  claim result <= 4
+// Returns how many of a word's bits belong to the digits that it starts with.
+inline fn digit_bits(word: u32) -> u32 {
+  claim result <= 32
 
   // This sets the top bit of each byte that's over 9. A carry can set more, but only further on.
   digits = word ^ zeros
-  u32((((digits +% 0x7676_7676) | digits) & 0x8080_8080).trailing_zeros()) / 8
+  u32((((digits +% 0x7676_7676) | digits) & 0x8080_8080).trailing_zeros()) & ~7
 }
 
-// These two shift twice, since all of a word's 32 bits may have to go.
-inline fn leading_number(word: u32, count: u32) -> u32 {
-  require count <= 4
-
-  four_digits(((word ^ zeros) <<% Int(16 - 4 * count)) <<% Int(16 - 4 * count))
+inline fn shift_up(word: u32, bits: u32) -> u32 {
+  if bits < 32 { word <<% Int(bits) } else { 0 }
 }
 
-inline fn byte_after(word: u32, count: u32) -> u32 {
-  require count <= 4
-
-  ((word >> Int(4 * count)) >> Int(4 * count)) & 0xff
+inline fn shift_down(word: u32, bits: u32) -> u32 {
+  if bits < 32 { word >> Int(bits) } else { 0 }
 }
 
 // Each byte has a digit's value, with the first digit in the lowest.
 inline fn four_digits(digits: u32) -> u32 {
   pairs = ((digits *% (10 * 0x100 + 1)) >> 8) & 0x00ff_00ff
   (pairs *% (100 * 0x1_0000 + 1)) >> 16
-}
-
-// Passes on each number that's in the column's range, and refuses the other lines.
-inline fn Cursors.check(edit self, column: Column, store: fn(Size, i32)) {
-  low = if column is :shelf_days { u32(never_spoils) } else { u32(column.low) }
-  for row in 0..run_size {
-    number = @numbers[row]
-    is_valid = (low <= number) & (number <= u32(column.high))
-    @refused[row] |= u32(not is_valid)
-    store(row, i32(if is_valid { number } else { low }))
-  }
 }

@@ -39,13 +39,12 @@ pub data Rows {
   items: Items = Items {},
   names: Cells = Cells {},
   suppliers: Cells = Cells {},
-  unused: Cells = Cells {},
 }
 
-pub data Cells { start: [Size; run_size] = [0; run_size], size: [Size; run_size] = [0; run_size] }
+pub data Cells { start: [Size; run_size] = [0; run_size], end: [Size; run_size] = [0; run_size] }
 
 pub inline fn Cells.at(self, text: [u8], row: Size) -> Name {
-  Name { padded: text[@start[row]..], size: @size[row] }
+  Name { padded: text[@start[row]..], size: @end[row] - @start[row] }
 }
 
 data Row { name: Text, supplier: Text, item: Item }
@@ -96,40 +95,33 @@ pub fn Reader.read_run(edit self, edit text: [u8], end: Size, layout: Layout) ->
     return newline
   }
 
-  @rows.count = lines
-  if @cursors.refused[..lines].find(1) is some(first_refused) {
-    @rows.count = first_refused
-    for line in first_refused..lines {
-      if @cursors.refused[line] == 0 {
-        @rows.add_row(line)
-      } else {
-        @rows.add_any_line(
-          edit text,
-          @cursors.newlines[line] + 1,
-          @cursors.newlines[line + 1],
-          layout,
-        )
-      }
+  newlines = @cursors.newlines[..]
+  @rows.count = if @cursors.refused.all(lanes => lanes == 0) { lines } else { 0 }
+  for line in @rows.count..lines {
+    if @cursors.is_refused(line) {
+      @rows.add_any_line(edit text, newlines[line] + 1, newlines[line + 1], layout)
+    } else {
+      @rows.add_row(line)
     }
   }
 
-  @cursors.newlines[lines]
+  newlines[lines]
 }
 
 // Moves a row up, over the places of any blank lines.
 fn Rows.add_row(edit self, row: Size) {
   if row != @count {
     @items.set(@count, @items.at(row))
-    @names.set(@count, @names.start[row], @names.size[row])
-    @suppliers.set(@count, @suppliers.start[row], @suppliers.size[row])
+    @names.set(@count, @names.start[row], @names.end[row])
+    @suppliers.set(@count, @suppliers.start[row], @suppliers.end[row])
   }
 
   @count += 1
 }
 
-fn Cells.set(edit self, row: Size, start: Size, size: Size) {
+fn Cells.set(edit self, row: Size, start: Size, end: Size) {
   @start[row] = start
-  @size[row] = size
+  @end[row] = end
 }
 
 // The line is overwritten with its two names, since undoing their quotes may have changed them.
@@ -143,8 +135,8 @@ fn Rows.add_any_line(edit self, edit text: [u8], start: Size, end: Size, layout:
   text[start..middle].copy_from(row.name)
   text[middle..middle + row.supplier.size].copy_from(row.supplier)
   @items.set(@count, row.item)
-  @names.set(@count, start, row.name.size)
-  @suppliers.set(@count, middle, row.supplier.size)
+  @names.set(@count, start, middle)
+  @suppliers.set(@count, middle, middle + row.supplier.size)
   @count += 1
 }
 

@@ -125,7 +125,7 @@ fn is_read_fast(line: [u8], heading: Str = header) -> Bool {
   layout = read_header(file)
   text = padded_body(file, layout)
   var cursors = Cursors {}, rows = Rows {}
-  cursors.read_run(text, text.size - padding, layout, edit rows) > 0 and cursors.refused[0] == 0
+  cursors.read_run(text, text.size - padding, layout, edit rows) > 0 and not cursors.is_refused(0)
 }
 
 const common_lines: List<Text> = [
@@ -186,8 +186,8 @@ test "the readers agree on the ends of every range, and on numbers that wrap 32 
   column = each(Column.all)
   for number in [
     "0", "00", "0.0", "0.01", "0.001", "0.0001", "999", "1000", "36500", "36501", "1000000",
-    "1000000.000", "1000000.001", "4294967.297", "4294968", "10000000.00", "10000000.01",
-    "42949672.97", "42949673", "999999999", "1000000000", "1000000001", "4294967297",
+    "1000000.000", "1000000.001", "4294967.295", "4294967.297", "4294968", "10000000.00",
+    "10000000.01", "42949672.97", "42949673", "999999999", "1000000000", "1000000001", "4294967297",
     "000000000001", "8589934593000000001",
   ] {
     var cells = List.filled(Column.all.size, "1")
