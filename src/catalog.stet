@@ -2,12 +2,13 @@
 // short of stock are kept, since the report names no others.
 import cores
 import cpu/simd512
-import ./items { Policy }
+import ./hashes
+import ./items { Policy, run_size }
 import ./lanes { Needs }
 import ./names { Name, Names, Numbering }
 import ./repeats { Keys }
 import ./source { Source, Span }
-import ./stock_file { Layout, Mistake, Rows }
+import ./stock_file { Cells, Layout, Mistake, Rows }
 
 pub type Catalog {
   pub readonly item_count: Size,
@@ -80,7 +81,10 @@ fn read_valid(file: Source, policy: Policy, batch_bytes: Size) -> Catalog {
 
 simd fn rank_suppliers(by_core: [Names]) -> Suppliers {
   var all = Numbering()
-  numbers = by_core.map(names => List.filled_by(names.count(), i => all.number(names.at(i))))
+  numbers = by_core.map(names => List.filled_by(names.count(), i => {
+    all.number(names.at(i), hashes.of(names.at(i).bytes()))
+  }))
+
   var order = List.filled_by(all.names.count(), number => number)
   order.sort_by(number => all.names.at(number).bytes())
 
@@ -146,34 +150,47 @@ fn read_share(body: Body, policy: Policy, core: Size) -> Share {
 // A core builds each of its batches in the same space.
 data Builder {
   run: lanes.Run = lanes.Run(),
-  hashes: List<u64> = [],
+  run_hashes: [u64; run_size] = [0; run_size],
+  name_hashes: List<u64> = [],
   needs: Needs = Needs(),
   names: Names = Names(),
   suppliers: List<u32> = [],
   numbering: Numbering = Numbering(),
 }
 
-simd fn Builder.add(edit self, text: [u8], rows: Rows, policy: Policy) {
-  simd512.enable()
-  for row in 0..rows.count { @hashes.push(names.hash(rows.names.at(text, row).bytes())) }
+fn Builder.add(edit self, text: [u8], rows: Rows, policy: Policy) {
+  hashes.of_cells(text, rows.names, rows.count, edit @run_hashes)
+  @name_hashes.extend(@run_hashes[..rows.count])
   @run.assess(rows.items, rows.count, policy)
   for row in @run.short_rows { @needs.push(@run.at(rows.items, row)) }
-  for row in @run.short_rows { @names.push(rows.names.at(text, row)) }
+  add_names(text, rows.names, @run.short_rows, edit @names)
+  hashes.of_cells(text, rows.suppliers, rows.count, edit @run_hashes)
+  @add_suppliers(text, rows.suppliers)
+}
+
+simd fn add_names(text: [u8], cells: Cells, rows: [u8], edit names: Names) {
+  simd512.enable()
+  for row in rows { names.push(cells.at(text, row)) }
+}
+
+simd fn Builder.add_suppliers(edit self, text: [u8], cells: Cells) {
+  simd512.enable()
+  for row in @run.short_rows { @numbering.prefetch(@run_hashes[Int(row)]) }
   for row in @run.short_rows {
-    @suppliers.push(@numbering.number(rows.suppliers.at(text, row)))
+    @suppliers.push(@numbering.number(cells.at(text, row), @run_hashes[Int(row)]))
   }
 }
 
 fn Builder.finish(edit self, number: Size, core: Size) -> Batch {
   batch = Batch {
     number,
-    item_count: @hashes.size,
+    item_count: @name_hashes.size,
     labels: Labels { names: @names.move_out(), suppliers: copy @suppliers, core },
     needs: replace(edit @needs, Needs()),
-    keys: Keys.of(@hashes),
+    keys: Keys.of(@name_hashes),
   }
 
-  @hashes.clear()
+  @name_hashes.clear()
   @suppliers.clear()
   batch
 }
@@ -206,7 +223,7 @@ fn first_repeated_name(body: Body, suspects: repeats.Suspects) -> Text? {
     body.each_run(number, edit reader, edit buffer, (text, rows) => {
       for row in 0..rows.count {
         name = rows.names.at(text, row)
-        if suspects.keys.has(repeats.key_of(names.hash(name.bytes()))) { found.push(name) }
+        if suspects.keys.has(repeats.key_of(hashes.of(name.bytes()))) { found.push(name) }
       }
     })
 

@@ -54,8 +54,8 @@ test "the first mistake is reported by its line, whichever batch it's in" {
 test "a file with only a header has no items" { expect read_text(header, 100).needs.is_empty() }
 
 test "two names that share a key aren't a repeat" {
-  (a, b) = ("item 0311196", "item 1403635")
-  expect repeats.key_of(names.hash(a)) == repeats.key_of(names.hash(b))
+  (a, b) = ("item 0074105", "item 0960805")
+  expect repeats.key_of(hashes.of(a)) == repeats.key_of(hashes.of(b))
   file = header + "{a},Acme,0,0,1,1,1,,1,1\n{b},Acme,0,0,1,1,1,,1,1\n"
   batch_bytes = each(10, 1000)
   _ = read_text(file, batch_bytes)

@@ -1,4 +1,5 @@
 // Lists of names in one buffer, so that a million of them don't need a million allocations.
+import hint
 import masks
 
 // A name that fits in a block is copied or compared a whole block at once, whatever its size.
@@ -48,79 +49,53 @@ pub fn Names.move_out(edit self) -> Names {
 }
 
 // Numbers names from 0, in the order in which they're first seen.
-pub type Numbering { pub readonly names: Names = Names(), slots: List<Slot> = [Slot {}] }
+pub type Numbering {
+  pub readonly names: Names = Names(),
+  hashes: List<u64> = [],
+  slots: List<u32> = [no_number],  // kept sparse, so that a first try rarely fails
+}
 
 const no_number = u32.max_value()
 
-data Slot { tag: u32 = 0, number: u32 = no_number }
-
 pub fn Numbering.new() -> Numbering { Numbering {} }
 
-pub inline fn Numbering.number(edit self, name: Name) -> u32 {
-  tag = u32.wrap(hash(name.bytes()))
-  var at = Int(tag) & (@slots.size - 1)
-  while @slots[at].number != no_number {
-    slot = @slots[at]
-    if slot.tag == tag and name.equals(@names.at(slot.number)) { return slot.number }
+// Equal names have to come with equal hashes.
+pub inline fn Numbering.number(edit self, name: Name, hash: u64) -> u32 {
+  var at = @first_slot(hash)
+  while @slots[at] != no_number {
+    if name.equals(@names.at(@slots[at])) { return @slots[at] }
     at = (at + 1) & (@slots.size - 1)
   }
 
-  @add(name, tag)
+  @add(name, hash)
 }
 
-// The table is kept sparse, so that a first try rarely fails.
-fn Numbering.add(edit self, name: Name, tag: u32) -> u32 {
-  number = u32(@names.count())
+// Starts to fetch the name that `number` will compare first.
+pub inline fn Numbering.prefetch(self, hash: u64) {
+  if @names.bounds.get(@slots[@first_slot(hash)]) is some(start) {
+    @names.bytes.prefetch(start)
+    @names.bytes.prefetch(start + block_size - 1)
+  }
+}
+
+inline fn Numbering.first_slot(self, hash: u64) -> Size { Int(hash.mul_high(u64(@slots.size))) }
+
+fn Numbering.add(edit self, name: Name, hash: u64) -> u32 {
+  hint.no_inline()
+  number = @hashes.size
   @names.push(name)
-  if 4 * @names.count() > @slots.size {
-    for slot in replace(edit @slots, List.filled(4 * @slots.size, Slot {})) {
-      if slot.number != no_number { @place(slot) }
-    }
+  @hashes.push(hash)
+  if 4 * @hashes.size > @slots.size {
+    @slots = List.filled(4 * @slots.size, no_number)
+    for earlier in 0..number { @place(earlier) }
   }
 
-  @place(Slot { tag, number })
-  number
+  @place(number)
+  u32(number)
 }
 
-fn Numbering.place(edit self, slot: Slot) {
-  var at = Int(slot.tag) & (@slots.size - 1)
-  while @slots[at].number != no_number { at = (at + 1) & (@slots.size - 1) }
-  @slots[at] = slot
+fn Numbering.place(edit self, number: Size) {
+  var at = @first_slot(@hashes[number])
+  while @slots[at] != no_number { at = (at + 1) & (@slots.size - 1) }
+  @slots[at] = u32(number)
 }
-
-// Each has a byte that UTF-8 never uses, so no name can cancel one and make a product 0.
-const salts: [u64; 6] = [
-  0xff1d_6478_bd64_2f2d,
-  0xe703_7ed1_a0ff_28db,
-  0x8ebc_6af0_ff88_c6e3,
-  0x5899_65ff_7537_4cc3,
-  0x1d8e_ff27_c47d_124f,
-  0xa0ff_4bb8_a4d5_96c9,
-]
-
-// This takes the same steps for any name of 8 to 48 bytes, since a branch on the size would often
-// be mispredicted. A word that would pass the name's end is replaced by its last eight bytes.
-pub inline fn hash(name: [u8]) -> u64 {
-  var state = u64(name.size)
-  if name.size < 8 {
-    state ^= mix(name.load_le64_padded() ^ salts[0], salts[1])
-  } else {
-    var at: Size = 0
-    loop {
-      for k in 0..3 {
-        state ^= mix(
-          name.load_le64(min(at + 16 * k, name.size - 8)) ^ salts[2 * k],
-          name.load_le64(min(at + 16 * k + 8, name.size - 8)) ^ salts[2 * k + 1],
-        )
-      }
-
-      at += 48
-      if at >= name.size { break }
-      state = mix(state, salts[3])
-    }
-  }
-
-  mix(state, salts[2])
-}
-
-inline fn mix(a: u64, b: u64) -> u64 { a.mul_high(b) ^ (a *% b) }

@@ -1,15 +1,3 @@
-test "every byte of a name counts in its hash, and so does its size" {
-  var seen = Set<u64>(), count = 0
-  for size in 1..=100 {
-    for changed in 0..=size {
-      seen.add(hash(List.filled_by(size, i => if i == changed { u8('b') } else { 'a' })) >> 24)
-      count += 1
-    }
-  }
-
-  expect seen.size == count
-}
-
 // Names often repeat, or differ only in their size or their last byte, on both sides of a block.
 fn name_from(bits: u8) -> List<u8> {
   concat(["x".repeat([0, 7, 62, 63, 64, 130, 131, 200][Int(bits % 8)]), [bits / 8 % 4]])
@@ -42,7 +30,8 @@ test "a name keeps its number, and no other has it" (given: List<u8>) {
   for bits in given {
     name = name_from(bits)
     seen.push_unique(name)
-    expect seen.find(name)
-      == Int(numbering.number(Name { padded: padded(name, bits), size: name.size }))
+    expect seen.find(name) == Int(
+      numbering.number(Name { padded: padded(name, bits), size: name.size }, u64(bits % 4) << 62)
+    )
   }
 }
