@@ -4,7 +4,6 @@
 // order, buying as many of their extra cases as the remaining money pays for. So a case that's too
 // dear doesn't hold up the other items. All the steps that fit entirely are taken in one go.
 import parallel
-import ./items { Price }
 import ./lanes { Needs }
 import ./quantities { Count, Level, full_level }
 
@@ -17,7 +16,7 @@ pub data Plan {
   full_cost: i128,  // what would have been spent if money were no object
 }
 
-spec fn batch_cost(cases: [Count], prices: [Price]) -> Int {
+spec fn batch_cost(cases: [Count], prices: [i32]) -> Int {
   range_list(0, cases.size).sum(i => cases[i] * (prices.get(i) else 0))
 }
 
@@ -26,11 +25,7 @@ spec fn total_cost(cases: [List<Count>], batches: [Needs]) -> Int {
 }
 
 spec fn cost_of_batch(cases: [List<Count>], batches: [Needs], b: Int) -> Int {
-  if 0 <= b < min(cases.size, batches.size) {
-    batch_cost(cases[b], batches[b].case_price)
-  } else {
-    0
-  }
+  if 0 <= b < min(cases.size, batches.size) { batch_cost(cases[b], batches[b].prices()) } else { 0 }
 }
 
 pub fn plan(batches: [Needs], budget: Cents) -> Plan {
@@ -63,7 +58,7 @@ pub fn plan(batches: [Needs], budget: Cents) -> Plan {
 
       if reached[b] >= step or needs.lowest_price > left { continue }
       spec before = cases
-      left = buy(needs.cases(step), needs.case_price, edit cases[b], left)
+      left = buy(needs.cases(step), needs.prices(), edit cases[b], left)
       proof sum_differs_at(
         range_list(0, batches.size),
         b,
@@ -118,16 +113,16 @@ data Offer { cases: List<Count>, cost: i128 }
 
 fn offer(needs: Needs, level: Level) -> Offer {
   claim result.cases.size == needs.count()
-  claim result.cost == batch_cost(result.cases, needs.case_price)
+  claim result.cost == batch_cost(result.cases, needs.prices())
 
   cases = needs.cases(level)
   var cost: i128 = 0
-  for i, price in needs.case_price { cost += Int(cases[i]) * price }
+  for i, price in needs.prices() { cost += Int(cases[i]) * price }
   Offer { cases, cost }
 }
 
 // Raises each order toward the one that's wanted while the money lasts, and returns what's left.
-fn buy(wanted: [Count], prices: [Price], edit cases: [Count], money: Cents) -> Cents {
+fn buy(wanted: [Count], prices: [i32], edit cases: [Count], money: Cents) -> Cents {
   require wanted.size == cases.size, prices.size == cases.size
   claim result <= money
   claim batch_cost(cases, prices) + result == batch_cost(old cases, prices) + money

@@ -1,4 +1,5 @@
-import ./items { Item, Policy, max_price, max_rate, never_spoils }
+import ./assessed { needs_of }
+import ./items { Item, Policy, Price, max_price, max_rate, never_spoils }
 
 // With no stock, it needs `demand` single units, and `cushion` more.
 fn item(demand: Int, cushion: Int, price: Price) -> Item {
@@ -12,12 +13,6 @@ fn item(demand: Int, cushion: Int, price: Price) -> Item {
     case_size: 1,
     case_price: price,
   }
-}
-
-fn needs_of(items: [Item], policy: Policy) -> Needs {
-  var needs = Needs()
-  for each_item in items { needs.push(quantities.assess(each_item, policy)) }
-  needs
 }
 
 fn plan_for(items: [Item], budget: Cents) -> Plan {

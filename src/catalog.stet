@@ -2,10 +2,11 @@
 // short of stock are kept, since the report names no others.
 import cores
 import cpu/simd512
+import ./columns { Column }
 import ./hashes
 import ./items { Policy, run_size }
 import ./lanes { Needs }
-import ./names { Name, Names, Numbering }
+import ./names { Name, Names, Numbering, PackedNames }
 import ./repeats { Keys }
 import ./source { Source, Span }
 import ./stock_file { Cells, Layout, Mistake, Rows }
@@ -18,7 +19,7 @@ pub type Catalog {
 }
 
 // Each core gives the suppliers numbers of its own.
-data Labels { names: Names, suppliers: List<u32>, core: Size }
+data Labels { names: PackedNames, suppliers: Column, core: Size }
 
 // A supplier's rank is its place among the sorted names. `ranks` has each core's, by their numbers.
 data Suppliers { sorted: Names, ranks: List<List<u32>> }
@@ -27,7 +28,7 @@ pub inline fn Catalog.name(self, batch: Size, row: Size) -> Name { @labels[batch
 
 pub inline fn Catalog.supplier(self, batch: Size, row: Size) -> Size {
   labels = @labels[batch]
-  @suppliers.ranks[labels.core][Int(labels.suppliers[row])]
+  @suppliers.ranks[labels.core][Int(labels.suppliers.at(row))]
 }
 
 pub fn Catalog.supplier_count(self) -> Size { @suppliers.sorted.count() }
@@ -154,7 +155,8 @@ data Builder {
   name_hashes: List<u64> = [],
   needs: Needs = Needs(),
   names: Names = Names(),
-  suppliers: List<u32> = [],
+  run_suppliers: [i32; run_size] = [0; run_size],
+  suppliers: Column = Column(),
   numbering: Numbering = Numbering(),
 }
 
@@ -162,7 +164,7 @@ fn Builder.add(edit self, text: [u8], rows: Rows, policy: Policy) {
   hashes.of_cells(text, rows.names, rows.count, edit @run_hashes)
   @name_hashes.extend(@run_hashes[..rows.count])
   @run.assess(rows.items, rows.count, policy)
-  for row in @run.short_rows { @needs.push(@run.at(rows.items, row)) }
+  @needs.extend(@run, rows.items, @run.short_rows)
   add_names(text, rows.names, @run.short_rows, edit @names)
   hashes.of_cells(text, rows.suppliers, rows.count, edit @run_hashes)
   @add_suppliers(text, rows.suppliers)
@@ -177,21 +179,22 @@ simd fn Builder.add_suppliers(edit self, text: [u8], cells: Cells) {
   simd512.enable()
   for row in @run.short_rows { @numbering.prefetch(@run_hashes[Int(row)]) }
   for row in @run.short_rows {
-    @suppliers.push(@numbering.number(cells.at(text, row), @run_hashes[Int(row)]))
+    @run_suppliers[Int(row)] = i32(@numbering.number(cells.at(text, row), @run_hashes[Int(row)]))
   }
+
+  @suppliers.extend(@run.short_rows, row => @run_suppliers[row])
 }
 
 fn Builder.finish(edit self, number: Size, core: Size) -> Batch {
   batch = Batch {
     number,
     item_count: @name_hashes.size,
-    labels: Labels { names: @names.move_out(), suppliers: copy @suppliers, core },
-    needs: replace(edit @needs, Needs()),
+    labels: Labels { names: @names.move_out(), suppliers: @suppliers.move_out(), core },
+    needs: @needs.move_out(),
     keys: Keys.of(@name_hashes),
   }
 
   @name_hashes.clear()
-  @suppliers.clear()
   batch
 }
 

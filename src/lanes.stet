@@ -3,57 +3,89 @@
 // Vector units can't divide integers, so the lanes are floats that hold whole numbers. The ranges
 // in items.stet keep those below 2^53. There sums and products are exact, and a quotient or a
 // square root is never rounded onto a whole number, so its floor and ceiling are exact too.
-import masks
+import cpu/simd
 import cpu/simd512
+import ./columns { Column }
 import ./items { CaseSize, Items, Policy, Price, max_price, never_spoils, run_size }
 import ./quantities { Count, Level, Need, max_count }
 import ./risks
+import ./selection { each_where }
 
 // A list of Needs, stored as a column for each field.
 pub type Needs {
-  stock: List<Count> = [],
-  lead_demand: List<Count> = [],
-  demand: List<Count> = [],
-  cushion: List<Count> = [],
-  full_cases: List<Count> = [],
-  case_size: List<CaseSize> = [],
-  pub readonly case_price: List<Price> = [],
+  stock: Column = Column(),
+  lead_demand: Column = Column(),
+  demand: Column = Column(),
+  cushion: Column = Column(),
+  full_cases: Column = Column(),
+  case_size: Column = Column(),
+  case_price: Column = Column(),
   pub readonly lowest_price: Price = max_price,
 }
-  where stock.size == case_price.size,
-    lead_demand.size == case_price.size,
-    demand.size == case_price.size,
-    cushion.size == case_price.size,
-    full_cases.size == case_price.size,
-    case_size.size == case_price.size
+  where stock.count() == case_price.count(),
+    lead_demand.count() == case_price.count(),
+    demand.count() == case_price.count(),
+    cushion.count() == case_price.count(),
+    full_cases.count() == case_price.count(),
+    case_size.count() == case_price.count()
 
 pub fn Needs.new() -> Needs { Needs {} }
 
-pub fn Needs.count(self) -> Size { @case_price.size }
+pub inline fn Needs.count(self) -> Size { @case_price.count() }
 
 pub inline fn Needs.at(self, index: Int) -> Need {
   require 0 <= index < @count()
 
   Need {
-    stock: @stock[index],
-    lead_demand: @lead_demand[index],
-    demand: @demand[index],
-    cushion: @cushion[index],
-    full_cases: @full_cases[index],
-    case_size: @case_size[index],
-    case_price: @case_price[index],
+    stock: @stock.at(index),
+    lead_demand: @lead_demand.at(index),
+    demand: @demand.at(index),
+    cushion: @cushion.at(index),
+    full_cases: @full_cases.at(index),
+    case_size: @case_size.at(index),
+    case_price: @case_price.at(index),
   }
 }
 
-pub inline fn Needs.push(edit self, need: Need) {
-  @stock.push(need.stock)
-  @lead_demand.push(need.lead_demand)
-  @demand.push(need.demand)
-  @cushion.push(need.cushion)
-  @full_cases.push(need.full_cases)
-  @case_size.push(need.case_size)
-  @case_price.push(need.case_price)
-  @lowest_price = min(@lowest_price, need.case_price)
+pub inline fn Needs.case_size(self, index: Int) -> CaseSize { @case_size.at(index) }
+pub inline fn Needs.price(self, index: Int) -> Price { @case_price.at(index) }
+
+pub simd fn Needs.prices(self) -> List<i32> {
+  claim result.size == @count()
+
+  var prices = List.filled(@count(), i32(0))
+  @case_price.unpack(0, edit prices)
+  prices
+}
+
+// Adds these rows of a run.
+pub simd fn Needs.extend(edit self, run: Run, items: Items, rows: [u8]) {
+  simd512.enable()
+  simd.enable_gathers()
+  @stock.extend(rows, row => run.at(items, row).stock)
+  @lead_demand.extend(rows, row => run.at(items, row).lead_demand)
+  @demand.extend(rows, row => run.at(items, row).demand)
+  @cushion.extend(rows, row => run.at(items, row).cushion)
+  @full_cases.extend(rows, row => run.at(items, row).full_cases)
+  @case_size.extend(rows, row => run.at(items, row).case_size)
+  @case_price.extend(rows, row => run.at(items, row).case_price)
+  var lowest = @lowest_price
+  for row in rows { lowest = min(lowest, items.case_price[Int(row)]) }
+  @lowest_price = lowest
+}
+
+// Returns the needs with no room to spare, and keeps this list's room for new ones.
+pub fn Needs.move_out(edit self) -> Needs {
+  Needs {
+    stock: @stock.move_out(),
+    lead_demand: @lead_demand.move_out(),
+    demand: @demand.move_out(),
+    cushion: @cushion.move_out(),
+    full_cases: @full_cases.move_out(),
+    case_size: @case_size.move_out(),
+    case_price: @case_price.move_out(),
+    lowest_price: replace(edit @lowest_price, max_price),
+  }
 }
 
 const lane_count = 16
@@ -118,20 +150,45 @@ pub simd fn Run.assess(edit self, items: Items, count: Size, policy: Policy) {
       to_count(if item.shelf_days != never_spoils and fresh < wanted { fresh } else { wanted })
   }
 
-  @short_rows.clear()
-  for first in 0..count by 64 {
-    var short = masks.bitmask_x64(k => (first + k < count) & @at(items, first + k).is_short())
-    while short != 0 {
-      @short_rows.push(u8(first + short.trailing_zeros()))
-      short = masks.clear_first_set_bit(short)
-    }
-  }
+  var short_rows = @short_rows.take()
+  short_rows.clear()
+  each_where(count, row => @at(items, row).is_short(), row => short_rows.push(u8(row)))
+  @short_rows = short_rows
 }
 
 // These divide a whole number below 2^50 by another, given its inverse, since multiplying is much
 // quicker. The half keeps the true quotient further from any whole number than the errors reach.
 inline fn floor_times(whole: F64, inverse: F64) -> F64 { ((whole + 0.5) * inverse).floor() }
 inline fn ceil_times(whole: F64, inverse: F64) -> F64 { ((whole - 0.5) * inverse).ceil() }
+
+// Some Needs, unpacked so that their fields load straight into lanes.
+data Chunk {
+  stock: [i32; run_size] = [0; run_size],
+  lead_demand: [i32; run_size] = [0; run_size],
+  demand: [i32; run_size] = [0; run_size],
+  cushion: [i32; run_size] = [0; run_size],
+  full_cases: [i32; run_size] = [0; run_size],
+  case_size: [i32; run_size] = [0; run_size],
+  case_price: [i32; run_size] = [0; run_size],
+}
+
+// Passes on each chunk, with the index of its first item and its number of items.
+inline fn Needs.each_chunk(self, visit: fn(Chunk, Size, ChunkSize)) {
+  var chunk = Chunk {}
+  for first in 0..@count() by run_size {
+    count = min(@count() - first, run_size)
+    @stock.unpack(first, edit chunk.stock[..count])
+    @lead_demand.unpack(first, edit chunk.lead_demand[..count])
+    @demand.unpack(first, edit chunk.demand[..count])
+    @cushion.unpack(first, edit chunk.cushion[..count])
+    @full_cases.unpack(first, edit chunk.full_cases[..count])
+    @case_size.unpack(first, edit chunk.case_size[..count])
+    @case_price.unpack(first, edit chunk.case_price[..count])
+    visit(chunk, first, count)
+  }
+}
+
+type ChunkSize = Int where 0 <= it <= run_size
 
 // Returns each item's order at this level.
 pub simd fn Needs.cases(self, level: Level) -> List<Count> {
@@ -140,27 +197,34 @@ pub simd fn Needs.cases(self, level: Level) -> List<Count> {
 
   simd512.enable()
   var cases: List<Count> = List.filled(@count(), 0)
-  for i in 0..@count() { cases[i] = lane_cases(@at(i), level) }
+  @each_chunk((chunk, first, count) => {
+    edit out = cases[first..first + count]
+    for i in 0..count { out[i] = chunk.cases(i, level) }
+  })
+
   cases
 }
 
 // Returns what those orders cost, in cents.
 pub simd fn Needs.cost(self, level: Level) -> i128 {
-  tested claim result == range_list(0, @count()).sum(i => @at(i).cases(level) * @case_price[i])
-
-  // One order can cost nearly 2^61, so the two halves of each cost are added separately. Neither
-  // sum can wrap in fewer than 2^32 items.
-  require @count() < 1 << 32
+  tested claim result == range_list(0, @count()).sum(i => @at(i).cases(level) * @price(i))
 
   simd512.enable()
-  var low: u64 = 0, high: u64 = 0
-  for i in 0..@count() {
-    cost = u64(u32(lane_cases(@at(i), level))) * u64(u32(@case_price[i]))
-    low +%= cost & 0xffff_ffff
-    high +%= cost >> 32
-  }
+  var total: i128 = 0
+  @each_chunk((chunk, _, count) => {
+    // One order can cost nearly 2^61, so the two halves of each cost are added separately. Neither
+    // sum can wrap within a chunk.
+    var low: u64 = 0, high: u64 = 0
+    for i in 0..count {
+      cost = u64(u32(chunk.cases(i, level))) * u64(u32(chunk.case_price[i]))
+      low +%= cost & 0xffff_ffff
+      high +%= cost >> 32
+    }
 
-  i128(high) * (1 << 32) + low
+    total += i128(high) * (1 << 32) + low
+  })
+
+  total
 }
 
 // Returns whether `money` pays for any case that a full order has and `cases` lacks.
@@ -169,8 +233,14 @@ pub simd fn Needs.can_add_case(self, cases: [Count], money: Int) -> Bool {
 
   simd512.enable()
   var found = 0
-  for i, price in @case_price { found += Int((cases[i] < @full_cases[i]) & (price <= money)) }
-  found > 0
+  @each_chunk((chunk, first, count) => {
+    bought = cases[first..first + count]
+    for i in 0..count {
+      found |= Int((bought[i] < chunk.full_cases[i]) & (chunk.case_price[i] <= money))
+    }
+  })
+
+  found != 0
 }
 
 // Returns how many items these orders leave at risk.
@@ -180,21 +250,29 @@ pub simd fn Needs.risk_count(self, cases: [Count]) -> Size {
     == range_list(0, @count()).count(i => risks.risk(@at(i), cases[i]) is not none)
 
   simd512.enable()
-  var count = 0
-  for i in 0..@count() {
-    need = @at(i)
-    covered = Int(need.stock) + Int(cases[i]) * need.case_size
-    count += Int((need.stock < need.lead_demand) | (covered < Int(need.demand) + need.cushion))
-  }
+  var total = 0
+  @each_chunk((chunk, first, count) => {
+    bought = cases[first..first + count]
+    var found = 0
+    for i in 0..count {
+      covered = Int(chunk.stock[i]) + Int(bought[i]) * chunk.case_size[i]
+      target = Int(chunk.demand[i]) + chunk.cushion[i]
+      found += Int((chunk.stock[i] < chunk.lead_demand[i]) | (covered < target))
+    }
 
-  count
+    total += found
+  })
+
+  total
 }
 
-inline fn lane_cases(need: Need, level: Level) -> Count {
-  demand = ceil_times(F64(need.demand) * F64(quantities.demand_percent(level)), 0.01)
-  cushion = ceil_times(F64(need.cushion) * F64(quantities.cushion_percent(level)), 0.01)
-  shortfall = demand + cushion - F64(need.stock)
-  min(to_count((shortfall / F64(need.case_size)).ceil()), need.full_cases)
+inline fn Chunk.cases(self, i: Size, level: Level) -> Count {
+  require i < run_size
+
+  demand = ceil_times(F64(@demand[i]) * F64(quantities.demand_percent(level)), 0.01)
+  cushion = ceil_times(F64(@cushion[i]) * F64(quantities.cushion_percent(level)), 0.01)
+  wanted = ((demand + cushion - F64(@stock[i])) / F64(@case_size[i])).ceil()
+  to_count(if wanted < F64(@full_cases[i]) { wanted } else { F64(@full_cases[i]) })
 }
 
 inline fn at_least_zero(x: F64) -> F64 {

@@ -1,19 +1,8 @@
+import ./assessed { needs_of }
 import ./items { Item, max_lead_days, max_price, max_rate, max_shelf_days, max_units }
 
-// Assesses the items in runs, and keeps them all.
-fn assess(items: [Item], policy: Policy) -> Needs {
-  var needs = Needs(), run = Run(), columns = Items {}
-  for chunk in items.chunks(run_size) {
-    for row, item in chunk { columns.set(row, item) }
-    run.assess(columns, chunk.size, policy)
-    for row in 0..chunk.size { needs.push(run.at(columns, row)) }
-  }
-
-  needs
-}
-
 fn expect_plain_answers(items: [Item], policy: Policy, level: Level) {
-  needs = assess(items, policy)
+  needs = needs_of(items, policy)
   plain = items.map(item => quantities.assess(item, policy))
   expect List.filled_by(needs.count(), i => needs.at(i)) == plain
   expect needs.cases(level) == plain.map(need => need.cases(level))

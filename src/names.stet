@@ -40,12 +40,34 @@ pub inline fn Names.at(self, index: Int) -> Name {
   Name { padded: @bytes[@bounds[index]..], size: @bounds[index + 1] - @bounds[index] }
 }
 
-// Returns the names with no room to spare, and keeps this list's room for new ones.
-pub fn Names.move_out(edit self) -> Names {
-  size = min(@bounds[@count()] + block_size, @bytes.size)
-  moved = Names { bytes: copy @bytes[..size], bounds: copy @bounds }
+// A finished list of names, with no room to spare.
+pub type PackedNames { bytes: List<u8>, bounds: Bounds }
+
+type Bounds = narrow(List<u16>) | wide(List<Size>)
+
+// This list keeps its room, for new names.
+pub fn Names.move_out(edit self) -> PackedNames {
+  size = @bounds[@count()]
+  moved = PackedNames {
+    bytes: copy @bytes.first_items(size + block_size),
+    bounds: if size <= u16.max_value() {
+      :narrow(@bounds.map(bound => u16(bound)))
+    } else {
+      :wide(copy @bounds)
+    },
+  }
+
   @bounds.truncate(1)
   moved
+}
+
+pub inline fn PackedNames.at(self, index: Int) -> Name {
+  (start, end) = match @bounds {
+    :narrow(bounds) => (Int(bounds[index]), Int(bounds[index + 1]))
+    :wide(bounds) => (Int(bounds[index]), Int(bounds[index + 1]))
+  }
+
+  Name { padded: @bytes[start..], size: end - start }
 }
 
 // Numbers names from 0, in the order in which they're first seen.

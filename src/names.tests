@@ -7,13 +7,13 @@ fn padded(name: [u8], filler: u8) -> List<u8> { concat([name, List.filled(block_
 
 test "names come back as they went in" (given: List<List<u8>>, long: List<u8>) {
   var names = Names()
-  for batch in [given, long.map(name_from)] {
+  for batch in [given, long.map(name_from), [List.filled(each(65_535, 65_536), u8(7))] + given] {
     for name in batch {
       names.push(Name { padded: padded(name, 1), size: name.size })
     }
 
     moved = names.move_out()
-    expect List.filled_by(moved.count(), i => copy moved.at(i).bytes()) == batch
+    expect List.filled_by(batch.size, i => copy moved.at(i).bytes()) == batch
   }
 }
 

@@ -52,7 +52,7 @@ simd fn sort_part(catalog: Catalog, plan: Plan, first_batch: Size, end_batch: Si
       row => {
         supplier = catalog.supplier(batch, row)
         starts[supplier + 1] += 1
-        costs[supplier] += Int(cases[row]) * catalog.needs[batch].at(row).case_price
+        costs[supplier] += Int(cases[row]) * catalog.needs[batch].price(row)
       },
     )
   }

@@ -84,12 +84,12 @@ simd fn order_lines(
 
   // A supplier's items lie all over memory. A short loop has many of them on their way at once.
   found = sorted.places(start, end).map(place => {
-    need = catalog.needs[place.batch].at(place.row)
+    needs = catalog.needs[place.batch]
     Order {
       name: catalog.name(place.batch, place.row),
       cases: plan.cases[place.batch][place.row],
-      case_size: need.case_size,
-      case_price: need.case_price,
+      case_size: needs.case_size(place.row),
+      case_price: needs.price(place.row),
     }
   })
 

@@ -1,0 +1,14 @@
+import ./items { Item, Items, Policy, run_size }
+import ./lanes { Needs, Run }
+
+// Assesses the items in runs, and keeps them all.
+pub fn needs_of(items: [Item], policy: Policy) -> Needs {
+  var needs = Needs(), run = Run(), columns = Items {}
+  for chunk in items.chunks(run_size) {
+    for row, item in chunk { columns.set(row, item) }
+    run.assess(columns, chunk.size, policy)
+    needs.extend(run, columns, List.filled_by(chunk.size, row => u8(row)))
+  }
+
+  needs
+}
