@@ -94,9 +94,17 @@ fn search(batches: [Needs], budget: Cents) -> Outlook {
   }
 
   var fits = Costs { level: 0, by_batch: List.filled(batches.size, 0), total: 0 }
+  var latest = (full_level, full_cost), tries = 0
   while too_high.level - fits.level > 1 {
-    middle = costs_at(batches, (fits.level + too_high.level) / 2)
-    if middle.total <= budget { fits = middle } else { too_high = middle }
+    level = if tries < most_guesses {
+      guess_level(batches, budget, latest, fits.level + 1, too_high.level - 1)
+    } else {
+      (fits.level + too_high.level) / 2
+    }
+
+    costs = costs_at(batches, level)
+    (latest, tries) = ((level, costs.total), tries + 1)
+    if costs.total <= budget { fits = costs } else { too_high = costs }
   }
 
   var raised_batches = 0, total = fits.total
@@ -107,6 +115,37 @@ fn search(batches: [Needs], budget: Cents) -> Outlook {
   }
 
   Outlook { level: fits.level, raised_batches, full_cost }
+}
+
+// A sample can mislead, so after this many guesses the search just halves its range.
+const most_guesses = 4
+const sample_stride = 64
+
+// Guesses the highest level that fits, from a sample of the batches that's scaled to a known cost.
+fn guess_level(
+  batches: [Needs],
+  budget: Cents,
+  known: (Level, i128),
+  low: Level,
+  high: Level,
+) -> Level {
+  require low <= high
+  claim low <= result <= high
+
+  allowance = sample_cost(batches, known.0) * F64(budget) / F64(known.1)
+  var fits = low, too_high = high + 1
+  while too_high - fits > 1 {
+    middle = (fits + too_high) / 2
+    if sample_cost(batches, middle) <= allowance { fits = middle } else { too_high = middle }
+  }
+
+  fits
+}
+
+fn sample_cost(batches: [Needs], level: Level) -> F64 {
+  var total: i128 = 0
+  for b in 0..batches.size by sample_stride { total += batches[b].cost(level) }
+  F64(total)
 }
 
 data Offer { cases: List<Count>, cost: i128 }

@@ -60,6 +60,8 @@ test "the budget is kept, and what's left buys no missing case" (
   budget = Int(min(costs_at(all_needs, full_level).total * share / 255, Int.max_value()))
   found = plan(all_needs, budget)
 
+  expect found.level == full_level or costs_at(all_needs, found.level + 1).total > budget
+
   var spent = 0
   for b, items in batches {
     for i, each_item in items {
@@ -72,4 +74,14 @@ test "the budget is kept, and what's left buys no missing case" (
   }
 
   expect spent == found.spent <= budget
+}
+
+test "the level is found even if the sample misleads" {
+  policy = Policy { safety_factor: 100, review_days: 1 }
+  others = needs_of([item(100, 100, 1)], policy)
+  sampled = each([item(0, 0, 1)], [item(1, 0, 1)], [item(0, 1, 1)])
+  for level in 101..=200 {
+    budget = level + quantities.assess(sampled[0], policy).full_cases
+    expect plan([needs_of(sampled, policy), copy others], budget).level == level
+  }
 }
