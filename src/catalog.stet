@@ -1,6 +1,7 @@
 // Turns a whole stock file into batches of assessed items, on all cores. Only the items that are
 // short of stock are kept, since the report names no others.
 import cores
+import parallel
 import cpu/simd512
 import ./columns { Column }
 import ./hashes
@@ -72,8 +73,10 @@ fn read_valid(file: Source, policy: Policy, batch_bytes: Size) -> Catalog {
     keys.push(take batch.keys)
   }
 
-  suppliers = rank_suppliers(supplier_names)
-  if first_repeated_name(body, repeats.find(keys)) is some(name) {
+  (suppliers, suspects) =
+    parallel.both_complete(() => rank_suppliers(supplier_names), () => repeats.find(keys))
+
+  if first_repeated_name(body, suspects) is some(name) {
     fail Invalid { message: "item \"{name}\" is listed more than once" }
   }
 

@@ -126,14 +126,15 @@ pub simd fn Run.assess(edit self, items: Items, count: Size, policy: Policy) {
 
   simd512.enable()
   safety_factor = F64(policy.safety_factor)
-  review_days = F64(policy.review_days)
+  review = i32(policy.review_days)
+  review_days = F64(review)
   for row in 0..count.round_up(lane_count) {
     item = items.at(row)
     rate = F64(item.daily_demand)
     held = F64(item.on_hand + item.on_order)
     days = F64(item.lead_days) + review_days
     per_case = 1.0 / F64(item.case_size)
-    root = (days * 10_000.0).sqrt().floor()
+    root = F64((F32(item.lead_days + review) * 10_000.0).sqrt().floor())
     spread = (safety_factor * F64(item.demand_sd) * root / 10_000.0).ceil()
     expected = ceil_times(rate * days, 0.001)
     target = ceil_times(rate * days + spread, 0.001)

@@ -7,7 +7,14 @@ pub type Page { bytes: List<u8>, size: Size = 0 }
 // No line has more than this besides its names, even with the excess.
 const line_room = 256
 
-pub fn Page.new(room: Size) -> Page { Page { bytes: List.filled(room, 0) } }
+// Pages all start with the same room, so that each can use the memory of one that's been written.
+const usual_room = 256 * 1024
+
+pub fn Page.new() -> Page {
+  var bytes = List<u8>()
+  bytes.reserve_exact(usual_room)
+  Page { bytes }
+}
 
 pub fn Page.finish(take self) -> List<u8> {
   @bytes.truncate(@size)

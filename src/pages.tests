@@ -1,5 +1,5 @@
 fn expect_plain_digits(number: Size) {
-  var page = Page(0)
+  var page = Page()
   page.start_line(0)
   page.add_number(number)
   page.add(" ")

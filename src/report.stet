@@ -38,17 +38,34 @@ pub fn write(catalog: Catalog, plan: Plan, budget: Cents, piece_lines: Size = us
     }
   }
 
-  _ = cores.fold(
+  rest = cores.fold(
     pieces,
     :in_order,
-    0,
+    List<u8>(),
     piece => match piece {
       :text(text) => copy text.bytes
       :orders(start, end) => order_lines(catalog, plan, sorted, start, end)
-      :risks(start, end) => risk_lines(catalog, plan, start, end, risk_counts[start..end].sum())
+      :risks(start, end) => risk_lines(catalog, plan, start, end)
     },
-    (edit _, take bytes) => io.write_stdout(bytes),
+    (edit held, take bytes) => write_blocks(edit held, bytes),
   )
+
+  io.write_stdout(rest)
+}
+
+const block_bytes = 32 * 1024
+
+// Writes whole blocks and holds back the rest, since the system stores those in a file faster.
+fn write_blocks(edit held: List<u8>, bytes: [u8]) {
+  start = min(block_bytes - held.size, bytes.size)
+  held.extend(bytes[..start])
+  if held.size < block_bytes { return }
+  io.write_stdout(held)
+
+  end = bytes.size - (bytes.size - start) % block_bytes
+  if end > start { io.write_stdout(bytes[start..end]) }
+  held.clear()
+  held.extend(bytes[end..])
 }
 
 fn summary(catalog: Catalog, plan: Plan, order_count: Size, budget: Cents) -> Text {
@@ -93,7 +110,7 @@ simd fn order_lines(
     }
   })
 
-  var page = Page(found.size * 48), supplier = sorted.supplier_at(start)
+  var page = Page(), supplier = sorted.supplier_at(start)
   for i, order in found {
     if found.get(i + 16) is some(later) {
       later.name.padded.prefetch(0)
@@ -135,9 +152,9 @@ inline fn add_order(edit page: Page, order: Order) {
   page.add("\n")
 }
 
-simd fn risk_lines(catalog: Catalog, plan: Plan, start: Size, end: Size, count: Size) -> List<u8> {
+simd fn risk_lines(catalog: Catalog, plan: Plan, start: Size, end: Size) -> List<u8> {
   simd512.enable()
-  var page = Page(count * 64)
+  var page = Page()
   for batch in start..end {
     for row, cases in plan.cases[batch] {
       risk = risks.risk(catalog.needs[batch].at(row), cases) else continue
