@@ -63,3 +63,16 @@ test "two names that share a key aren't a repeat" {
     message: "item \"{b}\" is listed more than once",
   }
 }
+
+test "cores that take batches in any order find the same items, and the same first mistake" {
+  file = file_of([5, 250, 3, 9, 1, 7])
+  expected = read_text(file, 1000).needs[0]
+  simulate(() => {
+    found =
+      read_text(file, 20).needs.flat_map(needs => List.filled_by(needs.count(), i => needs.at(i)))
+    expect found == List.filled_by(expected.count(), i => expected.at(i))
+    expect read_text(file + "\nbad\n" + file + "\nworse", 20) fails Invalid {
+      message: "line 8: expected 10 cells, but found 1",
+    }
+  })
+}

@@ -30,6 +30,12 @@ const lane_count = 16
 pub simd fn of_cells(text: [u8], cells: Cells, count: Size, edit hashes: [u64; run_size]) {
   require count <= run_size
 
+  // A run this short usually has a very long line, for which most lanes would be idle.
+  if count < 4 {
+    for row in 0..count { hashes[row] = of(cells.at(text, row).bytes()) }
+    return
+  }
+
   simd512.enable()
   simd.enable_gathers()
   for group in 0..count.ceil_div(lane_count) {

@@ -1,8 +1,9 @@
 import cli
+import cores
 import io
 import system
 import ./budget
-import ./catalog
+import ./catalog { Catalog }
 import ./items { Policy, ReviewDays }
 import ./report
 import ./source
@@ -31,10 +32,21 @@ fn report_error(exit_code: u8, message: Str) -> u8 {
   io.report(exit_code, "reorder: {system.unquoted_line(message)}")
 }
 
+// For a smaller file, starting threads or clearing huge pages would take more time than it saves.
+const min_threaded_bytes = 256 * 1024
+const min_huge_page_bytes = 32 * 1024 * 1024
+
+fn read_stock(path: Path?, policy: Policy) -> Catalog {
+  file = source.open(path)
+  if file.size() < min_threaded_bytes { cores.at_most(1) }
+  if file.size() >= min_huge_page_bytes { cores.use_huge_pages() }
+  catalog.read(file, policy)
+}
+
 fn main() -> u8 {
   options = cli.read<Options>("reorder") catch e { return cli.report(e) }
   policy = Policy { safety_factor: options.safety_factor.units, review_days: options.review_days }
-  stock = catalog.read(source.open(options.file?.path()), policy) catch e {
+  stock = read_stock(options.file?.path(), policy) catch e {
     return match e {
       catalog.Invalid(invalid) => report_error(1, invalid.message)
       io.Error(reason) => report_error(2, "{reason}")
