@@ -4,6 +4,7 @@
 // order, buying as many of their extra cases as the remaining money pays for. So a case that's too
 // dear doesn't hold up the other items. All the steps that fit entirely are taken in one go.
 import parallel
+import ./items { Price }
 import ./lanes { Needs }
 import ./quantities { Count, Level, full_level }
 
@@ -16,7 +17,7 @@ pub data Plan {
   full_cost: i128,  // what would have been spent if money were no object
 }
 
-spec fn batch_cost(cases: [Count], prices: [i32]) -> Int {
+spec fn batch_cost(cases: [Count], prices: [Price]) -> Int {
   range_list(0, cases.size).sum(i => cases[i] * (prices.get(i) else 0))
 }
 
@@ -36,18 +37,31 @@ pub fn plan(batches: [Needs], budget: Cents) -> Plan {
   claim result.spent == total_cost(result.cases, batches)
 
   outlook = search(batches, budget)
-  var offers = parallel.filled_by(batches.size, b => offer(batches[b], outlook.level_for(b)))
-  var cases: List<List<Count>> = batches.map(_ => List<Count>())
+  offers = parallel.filled_by(batches.size, b => offer(batches[b], outlook.level_for(b)))
+  var cases: List<List<Count>> = List.filled(batches.size, [])
   var reached: List<Level> = List.filled(batches.size, 0)
   var left = budget
-  for b, needs in batches {
-    if offers[b].cost <= left {
-      cases[b] = offers[b].cases.take()
-      reached[b] = outlook.level_for(b)
-      left -= Int(offers[b].cost)
-    } else {
-      cases[b] = List.filled(needs.count(), 0)
+  for b, offered in take offers {
+    invariant total_cost(cases, batches) + left == budget
+    invariant every k in 0..batches.size {
+      cases[k].size == (if k < b { batches[k].count() } else { 0 })
     }
+
+    spec before = cases
+    if offered.cost <= left {
+      left -= Int(offered.cost)
+      cases[b] = take offered.cases
+      reached[b] = outlook.level_for(b)
+    } else {
+      cases[b] = List.filled(batches[b].count(), 0)
+    }
+
+    proof sum_differs_at(
+      range_list(0, batches.size),
+      b,
+      k => cost_of_batch(before, batches, k),
+      k => cost_of_batch(cases, batches, k),
+    )
   }
 
   for step in outlook.level..=full_level {
@@ -161,7 +175,7 @@ fn offer(needs: Needs, level: Level) -> Offer {
 }
 
 // Raises each order toward the one that's wanted while the money lasts, and returns what's left.
-fn buy(wanted: [Count], prices: [i32], edit cases: [Count], money: Cents) -> Cents {
+fn buy(wanted: [Count], prices: [Price], edit cases: [Count], money: Cents) -> Cents {
   require wanted.size == cases.size, prices.size == cases.size
   claim result <= money
   claim batch_cost(cases, prices) + result == batch_cost(old cases, prices) + money

@@ -50,12 +50,11 @@ pub inline fn Needs.at(self, index: Int) -> Need {
 pub inline fn Needs.case_size(self, index: Int) -> CaseSize { @case_size.at(index) }
 pub inline fn Needs.price(self, index: Int) -> Price { @case_price.at(index) }
 
-pub simd fn Needs.prices(self) -> List<i32> {
+pub fn Needs.prices(self) -> List<Price> {
   claim result.size == @count()
+  claim every i, price in result { price == @price(i) }
 
-  var prices = List.filled(@count(), i32(0))
-  @case_price.unpack(0, edit prices)
-  prices
+  List.filled_by(@count(), i => @price(i))
 }
 
 // Adds these rows of a run.
