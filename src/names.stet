@@ -1,5 +1,4 @@
 // Lists of names in one buffer, so that a million of them don't need a million allocations.
-import hint
 import masks
 
 // A name that fits in a block is copied or compared a whole block at once, whatever its size.
@@ -103,7 +102,6 @@ pub inline fn Numbering.prefetch(self, hash: u64) {
 inline fn Numbering.first_slot(self, hash: u64) -> Size { Int(hash.mul_high(u64(@slots.size))) }
 
 fn Numbering.add(edit self, name: Name, hash: u64) -> u32 {
-  hint.no_inline()
   number = @hashes.size
   @names.push(name)
   @hashes.push(hash)
