@@ -28,8 +28,9 @@ SPEC.md is a short brief. These are the choices that the owner may want to chang
 - Names are compared exactly, once the spaces around them are dropped. A name can't be blank or hold
   a control character.
 - Quoted cells, CR LF, a byte-order mark and blank lines after the header are accepted. A cell can't
-  hold a line break.
+  hold a line break. A byte-order mark is dropped from the start of any line, and not just the first.
 - A number with too many decimals is refused, and not rounded, unless they're zeros. A negative
   stock count and a price of 0 are refused too.
 - Only a file's first mistake is reported. A repeated item is looked for once every line is valid.
+- A file that's cut short while it's being read orders nothing, and exits with 2.
 - An item with no demand and a shelf life is never ordered, even for its cushion.

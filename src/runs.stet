@@ -63,7 +63,7 @@ simd fn Cursors.read_run(
   }
 
   for line in @rare_lines {
-    if line < count and not is_printable(text[@newlines[line] + 1..@line_end[line]]) {
+    if line < count and not is_common(text[@newlines[line] + 1..@line_end[line]]) {
       @refused[line / lane_count] |= 1 << (line % lane_count)
     }
   }
@@ -123,8 +123,10 @@ fn Cursors.note_rare_lines(edit self, rare: u64, newlines: u64, earlier_newlines
   }
 }
 
-fn is_printable(line: [u8]) -> Bool {
-  line.utf8() is some(text) and not text.chars.any(c => c.is_unsafe_to_print())
+// The plain reader drops a byte-order mark from the start of a line, and the lanes wouldn't.
+fn is_common(line: [u8]) -> Bool {
+  text = line.utf8() else return false
+  not text.starts_with(byte_order_mark) and not text.chars.any(c => c.is_unsafe_to_print())
 }
 
 inline fn lanes_where(test: fn(masks.Lane32) -> Bool) -> LaneMask { masks.bitmask_x32(test) }

@@ -227,3 +227,8 @@ fn any_line(number: Int) -> Text {
 test "the readers agree on a file of several runs" (size: u8) {
   expect_plain_rows(header + List.filled_by(3 * Int(size), any_line).join("\n"))
 }
+
+test "a byte-order mark is dropped from the start of any line" {
+  line = "\u{feff}milk,Acme,1,2,3.5,0.125,5,6,7,8.90\n"
+  expect read_all(header + line) == [Row { name: "milk", supplier: "Acme", item: milk }]
+}
