@@ -10,6 +10,8 @@ fn expect_plain_answers(items: [Item], policy: Policy, level: Level) {
   var cost: i128 = 0
   for need in plain { cost += Int(need.cases(level)) * need.case_price }
   expect needs.cost(level) == cost
+  expect needs.risk_count(needs.cases(level))
+    == plain.count(need => risks.risk(need, need.cases(level)) is not none)
 }
 
 test "any items get the plain answers" (items: List<Item>, policy: Policy, level: Level) {
@@ -57,4 +59,26 @@ test "every number of days gets the plain square root" {
   })
 
   expect_plain_answers(items, Policy { safety_factor: 1000, review_days: each(1, 365) }, 200)
+}
+
+// Multiplying by an inverse would go wrong first where the true quotient is whole, or nearly so.
+test "a shortfall or a shelf life of exactly some cases gets the plain answers" (
+  size: u16,
+  cases: u16,
+  level: Level,
+) {
+  case_size = Int(size) + 1
+  units = case_size * (Int(cases) % (1_000_000 / case_size) + 1)
+  items = [units - 1, units].flat_map(demand => [never_spoils, 1].map(shelf_days => Item {
+    on_hand: 0,
+    on_order: 0,
+    daily_demand: i32(demand * 1000),
+    demand_sd: 0,
+    lead_days: 0,
+    shelf_days: i32(shelf_days),
+    case_size: i32(case_size),
+    case_price: 1,
+  }))
+
+  expect_plain_answers(items, Policy { safety_factor: 0, review_days: each(1, 365) }, level)
 }

@@ -3,6 +3,7 @@
 
 Unlike the other tests, this one runs the real vector instructions, on all cores.
 """
+import csv
 import math
 import os
 import random
@@ -147,8 +148,38 @@ def check(path, count, make_row, factor, review_days, budget_percent):
             sys.exit(f"{path}: expected {expected_line!r}, but got {line!r}")
     if len(lines) != len(expected):
         sys.exit(f"{path}: expected {len(expected)} lines, but got {len(lines)}")
+    return command[2:], output
+
+
+def run(arguments, **options):
+    done = subprocess.run([os.environ["PROGRAM"], *arguments], capture_output=True, **options)
+    return done.returncode, done.stdout, done.stderr.decode()
+
+
+def check_other_forms(path, options, expected):
+    """Checks the same stock in another layout, from standard input, and with a late mistake."""
+    with open(path, encoding="utf-8", newline="") as file:
+        rows = list(csv.reader(file))
+    with open("export.csv", "w", encoding="utf-8", newline="") as file:
+        csv.writer(file, quoting=csv.QUOTE_ALL).writerows(["茶, 緑", *row[::-1]] for row in rows)
+    assert run(["export.csv", *options]) == (0, expected, "")
+
+    with open(path, "rb") as file:
+        assert run(options, stdin=file) == (0, expected, "")
+        file.seek(0)
+        stock = file.read()
+    assert run(options, input=stock) == (0, expected, "")
+
+    for ending, problem in (
+        (b"SKU-0000007,Acme,9,0,0,0,1,,1,1", 'item "SKU-0000007" is listed more than once'),
+        (b"Tea,Brew", f"line {len(rows) + 1}: expected 10 cells, but found 2"),
+    ):
+        with open("mistake.csv", "wb") as file:
+            file.write(stock + ending)
+        assert run(["mistake.csv", *options]) == (1, b"", f"reorder: {problem}\n")
 
 
 check("million.csv", 1_000_000, ordinary_row, factor=165, review_days=1, budget_percent=70)
-check("starved.csv", 50_000, ordinary_row, factor=233, review_days=7, budget_percent=10)
+starved = check("starved.csv", 50_000, ordinary_row, factor=233, review_days=7, budget_percent=10)
+check_other_forms("starved.csv", *starved)
 check("extreme.csv", 20_000, extreme_row, factor=1000, review_days=365, budget_percent=50)
