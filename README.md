@@ -34,8 +34,10 @@ At risk: 2 items
 With no file, or `-`, it reads standard input. It exits with 1 for a mistake in the file, 2 for a
 wrong option or a file that can't be read, and 3 if the output couldn't be written.
 
-A million items (56 MB) take about 0.15 s and 160 MB on four cores. That becomes about 1 s when the
-budget is ample for all but a case that it can never afford.
+A million items (66 MB), of which two in five are short of stock, take about 40 ms and 45 MB on four
+cores, and a third of that time goes to writing the report. bench/morning.py makes that file and
+times it. Input from a pipe is held in memory, and takes about twice as long. A run takes about
+0.35 s when the budget is ample for all but a case that it can never afford.
 
 ## The stock file
 It's CSV in UTF-8, with a header and one line for each item. Columns can be in any order, and other
@@ -69,19 +71,24 @@ should run out before an order placed today can arrive.
 Proved, for every input:
 - The planned cases, at their prices, add up to the total that the plan gives, and that never
   exceeds the budget. This holds whatever the vector code asks for. An order is a count of cases, so
-  it can't be a part of one.
+  it can't be a part of one. Reading and storing the prices is only tested.
 - In the plain arithmetic for one item (src/quantities.stet), nothing is ordered when stock covers
   the target, no case is ordered that the target can do without, and every order sells within its
   shelf life at the expected demand. With enough money, only shelf life keeps an item from its
   target. Lowering the cushions or the demand never orders more.
 - Given an item's target, its demand until delivery and its order, it's judged at risk exactly when
   the rule above says so.
+- In the plain arithmetic, an item whose stock covers its whole target is neither ordered nor at
+  risk. That's why the program only counts such items, and doesn't keep them.
 
 Only tested:
-- That the vector code (src/lanes.stet) gives exactly the plain arithmetic's answers. So the rules
-  for one item are tested, and not proved, of the orders that are printed.
-- The formula for the target, the sharing of a tight budget, reading the file and printing the
-  report. Whole reports are compared with two separate plain versions: src/plain.tests on generated
-  files, and test/large.py on a million items and on the ends of every range.
+- That the vector code (src/lanes.stet) gives exactly the plain arithmetic's answers, keeps the right
+  items and counts those at risk correctly. So the rules for one item are tested, and not proved, of
+  the orders that are printed.
+- That the vector reader (src/runs.stet) agrees with the plain one, which reads a line at a time.
+- The formula for the target, the sharing of a tight budget, reading the file, finding a repeated
+  item and printing the report. Whole reports are compared with two separate plain versions:
+  src/plain.tests on generated files, and test/large.py on a million items and on the ends of every
+  range.
 
 Indexes and sums that aren't proved safe are checked as the program runs.
