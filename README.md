@@ -34,7 +34,7 @@ At risk: 2 items
 With no file, or `-`, it reads standard input. It exits with 1 for a mistake in the file, 2 for a
 wrong option or a file that can't be read, and 3 if the output couldn't be written.
 
-A million items (66 MB), of which two in five are short of stock, take about 40 ms and 45 MB on four
+A million items (66 MB), of which two in five are short of stock, take 35 to 60 ms and 45 MB on four
 cores, and a third of that time goes to writing the report. bench/morning.py makes that file and
 times it. Input from a pipe is held in memory, and takes about twice as long. A run takes about
 0.35 s when the budget is ample for all but a case that it can never afford.
