@@ -29,9 +29,29 @@ pub data Need {
   case_price: Price,
 }
 
+// Whether `whole` is the least whole number that's at least `parts / scale`.
+spec fn rounds_up(whole: Int, parts: Int, scale: Int) -> Bool {
+  (whole - 1) * scale < parts <= whole * scale
+}
+
 pub fn assess(item: Item, policy: Policy) -> Need {
   claim result.stock == item.on_hand + item.on_order
   claim result.case_size == item.case_size and result.case_price == item.case_price
+
+  // Each is README.md's formula, rounded up to a unit just once.
+  spec days_to_cover = item.lead_days + policy.review_days
+  claim rounds_up(result.lead_demand, item.daily_demand * item.lead_days, 1000)
+  claim rounds_up(result.demand, item.daily_demand * days_to_cover, 1000)
+  claim rounds_up(
+    result.demand + result.cushion,
+    item.daily_demand * days_to_cover * 10_000
+      + policy.safety_factor * item.demand_sd * (days_to_cover * 10_000).isqrt(),
+    10_000_000,
+  )
+
+  // A full order has no case that the whole target can do without.
+  claim result.full_cases == 0
+    or result.stock + (result.full_cases - 1) * item.case_size < result.demand + result.cushion
 
   stock = Int(item.on_hand) + item.on_order
   days = item.lead_days + policy.review_days
@@ -78,6 +98,13 @@ fn cases_to_cover(shortfall: Int, case_size: CaseSize) -> Int {
 pub inline fn Need.is_short(self) -> Bool { @stock - @demand < @cushion }
 
 pub fn Need.target(self, level: Level) -> Int {
+  // The demand is only cut once the whole cushion has gone.
+  claim if level >= 100 {
+    rounds_up(result - @demand, @cushion * (level - 100), 100)
+  } else {
+    rounds_up(result, @demand * level, 100)
+  }
+
   (@demand * demand_percent(level)).ceil_div(100)
     + (@cushion * cushion_percent(level)).ceil_div(100)
 }

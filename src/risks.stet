@@ -27,6 +27,27 @@ pub inline fn risk(need: Need, cases: Count) -> Risk? {
     == (need.stock >= need.lead_demand
       and need.stock + cases * need.case_size >= need.demand + need.cushion)
 
+  // The worst danger is the one that's named, and any shortage is counted from the whole target.
+  spec supply = need.stock + cases * need.case_size
+  spec whole_target = need.demand + need.cushion
+  claim if result is some(found) {
+    (found.danger is :before_delivery) == (need.stock < need.lead_demand)
+      and (found.danger is :thin_cushion)
+        == (need.stock >= need.lead_demand and supply >= need.demand)
+      and (found.shortage is none) == (supply >= whole_target)
+  }
+
+  claim if result?.shortage is some(shortage) {
+    shortage.target == whole_target and shortage.units == whole_target - supply
+  }
+
+  // The budget is blamed when the order isn't full, and shelf life when a full one falls short.
+  claim if result?.shortage is some(shortage) {
+    (shortage.limit is :budget | :both) == (cases < need.full_cases)
+      and (shortage.limit is :shelf_life | :both)
+        == (need.stock + need.full_cases * need.case_size < whole_target)
+  }
+
   target = Int(need.demand) + need.cushion
   covered = need.stock + Int(cases) * need.case_size
   danger: Danger = if need.stock < need.lead_demand {
