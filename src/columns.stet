@@ -2,13 +2,28 @@
 
 pub type Column { low: List<u16> = [], high: List<u16> = [] }
   where high.is_empty() or high.size == low.size
+  claim every half in @high { half < 0x8000 }
 
-pub fn Column.new() -> Column { Column {} }
+pub fn Column.new() -> Column {
+  claim result.count() == 0
+
+  Column {}
+}
+
+// The number that's stored at an index, or 0 if there's none.
+pub spec fn Column.number(self, index: Int) -> Int {
+  opaque
+
+  claim 0 <= result < 1 << 31
+
+  (@high.get(index) else 0) * 0x1_0000 + (@low.get(index) else 0)
+}
 
 pub inline fn Column.count(self) -> Size { @low.size }
 
 pub inline fn Column.at(self, index: Int) -> i32 {
   require 0 <= index < @count()
+  claim result == @number(index)
 
   high = if @high.is_empty() { 0 } else { @high[index] }
   i32((u32(high) << 16) | @low[index])
@@ -16,6 +31,8 @@ pub inline fn Column.at(self, index: Int) -> i32 {
 
 // Fills `out` with the numbers from `first` on.
 pub inline fn Column.unpack(self, first: Size, edit out: [i32]) {
+  claim every i in 0..out.size { out[i] == @number(first + i) }
+
   low = @low[first..first + out.size]
   if @high.is_empty() {
     for i in 0..out.size { out[i] = low[i] }
@@ -27,13 +44,20 @@ pub inline fn Column.unpack(self, first: Size, edit out: [i32]) {
 
 // Adds a number for each of the rows.
 pub inline fn Column.extend(edit self, rows: [u8], number: fn(Size) -> i32) {
+  proved require every row in rows { number(row) >= 0 }
   claim @count() == old @count() + rows.size
+  claim every i in 0..old @count() { @number(i) == (old self).number(i) }
+  claim every i, row in rows { @number(old @count() + i) == number(row) }
 
   start = @low.size
   var all_bits: i32 = 0
   @low.grow_by(rows.size, 0)
   edit added = @low[start..start + rows.size]
   for i, row in rows {
+    invariant every k in 0..i { added[k] == number(rows[k]) % 0x1_0000 }
+    invariant all_bits >= 0
+    invariant all_bits >= 0x1_0000 or every k in 0..i { number(rows[k]) < 0x1_0000 }
+
     n = number(row)
     added[i] = u16.wrap(n)
     all_bits |= n
@@ -42,12 +66,13 @@ pub inline fn Column.extend(edit self, rows: [u8], number: fn(Size) -> i32) {
   if all_bits >> 16 != 0 or not @high.is_empty() {
     @high.grow_to(start, 0)
     for row in rows { @high.push(u16(number(row) >> 16)) }
+    prove every i, row in rows { @high[start + i] == number(row) / 0x1_0000 }
   }
 }
 
 // Returns the numbers with no room to spare, and keeps this list's room for new ones.
 pub fn Column.move_out(edit self) -> Column {
-  claim result.count() == old @count() and @count() == 0
+  claim identical(result, old self) and @count() == 0
 
   moved = copy self
   @low.clear()

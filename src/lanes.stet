@@ -6,7 +6,7 @@
 import cpu/simd
 import cpu/simd512
 import ./columns { Column }
-import ./items { CaseSize, Items, Policy, Price, max_price, never_spoils, run_size }
+import ./items { CaseSize, Items, Policy, Price, max_price, max_units, never_spoils, run_size }
 import ./quantities { Count, Level, Need, max_count }
 import ./risks
 import ./selection { each_where }
@@ -28,13 +28,56 @@ pub type Needs {
     cushion.count() == case_price.count(),
     full_cases.count() == case_price.count(),
     case_size.count() == case_price.count()
+  // Every row is a valid Need, and none is cheaper than `lowest_price`.
+  claim every i in 0..@case_price.count() {
+    @stock.number(i) <= max_count
+      and @lead_demand.number(i) <= max_count
+      and @demand.number(i) <= max_count
+      and @cushion.number(i) <= max_count
+      and @full_cases.number(i) <= max_count
+      and 1 <= @case_size.number(i) <= max_units
+      and @lowest_price <= @case_price.number(i) <= max_price
+  }
 
-pub fn Needs.new() -> Needs { Needs {} }
+pub fn Needs.new() -> Needs {
+  claim result.count() == 0
+
+  Needs {}
+}
+
+// The Need that's stored at an index. Outside the list, it's one that needs nothing.
+pub spec fn Needs.need(self, index: Int) -> Need {
+  opaque
+
+  claim result.case_price >= @lowest_price
+
+  if not (0 <= index < @case_price.count()) { return no_need }
+  Need {
+    stock: i32(@stock.number(index)),
+    lead_demand: i32(@lead_demand.number(index)),
+    demand: i32(@demand.number(index)),
+    cushion: i32(@cushion.number(index)),
+    full_cases: i32(@full_cases.number(index)),
+    case_size: i32(@case_size.number(index)),
+    case_price: i32(@case_price.number(index)),
+  }
+}
+
+const no_need = Need {
+  stock: 0,
+  lead_demand: 0,
+  demand: 0,
+  cushion: 0,
+  full_cases: 0,
+  case_size: 1,
+  case_price: max_price,
+}
 
 pub inline fn Needs.count(self) -> Size { @case_price.count() }
 
 pub inline fn Needs.at(self, index: Int) -> Need {
   require 0 <= index < @count()
+  claim result == @need(index)
 
   Need {
     stock: @stock.at(index),
@@ -47,18 +90,31 @@ pub inline fn Needs.at(self, index: Int) -> Need {
   }
 }
 
-pub inline fn Needs.case_size(self, index: Int) -> CaseSize { @case_size.at(index) }
-pub inline fn Needs.price(self, index: Int) -> Price { @case_price.at(index) }
+pub inline fn Needs.case_size(self, index: Int) -> CaseSize {
+  claim result == @need(index).case_size
+
+  @case_size.at(index)
+}
+
+pub inline fn Needs.price(self, index: Int) -> Price {
+  claim result == @need(index).case_price
+
+  @case_price.at(index)
+}
 
 pub fn Needs.prices(self) -> List<Price> {
   claim result.size == @count()
-  claim every i, price in result { price == @price(i) }
+  claim every i, price in result { price == @need(i).case_price }
 
   List.filled_by(@count(), i => @price(i))
 }
 
 // Adds these rows of a run.
 pub simd fn Needs.extend(edit self, run: Run, items: Items, rows: [u8]) {
+  claim @count() == old @count() + rows.size
+  claim every i in 0..old @count() { @need(i) == (old self).need(i) }
+  claim every i, row in rows { @need(old @count() + i) == run.at(items, row) }
+
   simd512.enable()
   simd.enable_gathers()
   @stock.extend(rows, row => run.at(items, row).stock)
@@ -69,12 +125,31 @@ pub simd fn Needs.extend(edit self, run: Run, items: Items, rows: [u8]) {
   @case_size.extend(rows, row => run.at(items, row).case_size)
   @case_price.extend(rows, row => run.at(items, row).case_price)
   var lowest = @lowest_price
-  for row in rows { lowest = min(lowest, items.case_price[Int(row)]) }
+  for i, row in rows {
+    invariant lowest <= @lowest_price
+    invariant every k in 0..i { lowest <= items.case_price[Int(rows[k])] }
+
+    lowest = min(lowest, items.case_price[Int(row)])
+  }
+
   @lowest_price = lowest
+  spec start = old @count()
+  prove every i in start..@case_price.count() {
+    need = run.at(items, rows[i - start])
+    @stock.number(i) == need.stock
+      and @lead_demand.number(i) == need.lead_demand
+      and @demand.number(i) == need.demand
+      and @cushion.number(i) == need.cushion
+      and @full_cases.number(i) == need.full_cases
+      and @case_size.number(i) == need.case_size
+      and @case_price.number(i) == need.case_price
+  }
 }
 
 // Returns the needs with no room to spare, and keeps this list's room for new ones.
 pub fn Needs.move_out(edit self) -> Needs {
+  claim identical(result, old self) and @count() == 0
+
   Needs {
     stock: @stock.move_out(),
     lead_demand: @lead_demand.move_out(),
