@@ -1,13 +1,13 @@
 // The arithmetic of quantities.stet for many items at once, one in each vector lane.
 //
 // Vector units can't divide integers, so the lanes are floats that hold whole numbers. The ranges
-// in items.stet keep those below 2^53. There sums and products are exact, and a quotient or a
-// square root is never rounded onto a whole number, so its floor and ceiling are exact too.
+// in items.stet keep those small enough for floats.stet to divide exactly.
 import cpu/simd
 import cpu/simd512
 import ./columns { Column }
+import ./floats { ceil_times, floor_times, to_count }
 import ./items { CaseSize, Items, Policy, Price, max_price, max_units, never_spoils, run_size }
-import ./quantities { Count, Level, Need, max_count }
+import ./quantities { Count, Level, Need, Percent, max_count }
 import ./risks
 import ./selection { each_where }
 
@@ -231,11 +231,6 @@ pub simd fn Run.assess(edit self, items: Items, count: Size, policy: Policy) {
   @short_rows = short_rows
 }
 
-// These divide a whole number below 2^50 by another, given its inverse, since multiplying is much
-// quicker. The half keeps the true quotient further from any whole number than the errors reach.
-inline fn floor_times(whole: F64, inverse: F64) -> F64 { ((whole + 0.5) * inverse).floor() }
-inline fn ceil_times(whole: F64, inverse: F64) -> F64 { ((whole - 0.5) * inverse).ceil() }
-
 // Some Needs, unpacked so that their fields load straight into lanes.
 data Chunk {
   stock: [i32; run_size] = [0; run_size],
@@ -247,57 +242,93 @@ data Chunk {
   case_price: [i32; run_size] = [0; run_size],
 }
 
-// Passes on each chunk, with the index of its first item and its number of items.
-inline fn Needs.each_chunk(self, visit: fn(Chunk, Size, ChunkSize)) {
-  var chunk = Chunk {}
-  for first in 0..@count() by run_size {
-    count = min(@count() - first, run_size)
-    @stock.unpack(first, edit chunk.stock[..count])
-    @lead_demand.unpack(first, edit chunk.lead_demand[..count])
-    @demand.unpack(first, edit chunk.demand[..count])
-    @cushion.unpack(first, edit chunk.cushion[..count])
-    @full_cases.unpack(first, edit chunk.full_cases[..count])
-    @case_size.unpack(first, edit chunk.case_size[..count])
-    @case_price.unpack(first, edit chunk.case_price[..count])
-    visit(chunk, first, count)
-  }
+spec fn Chunk.holds(self, i: Int, need: Need) -> Bool {
+  0 <= i < run_size
+    and @stock[i] == need.stock
+    and @lead_demand[i] == need.lead_demand
+    and @demand[i] == need.demand
+    and @cushion[i] == need.cushion
+    and @full_cases[i] == need.full_cases
+    and @case_size[i] == need.case_size
+    and @case_price[i] == need.case_price
 }
 
 type ChunkSize = Int where 0 <= it <= run_size
 
+// Fills the chunk with the needs from `first` on, and returns how many it has.
+inline fn Needs.unpack(self, first: Size, edit chunk: Chunk) -> ChunkSize {
+  require first < @count()
+  claim result == min(@count() - first, run_size)
+  claim every i in 0..result { chunk.holds(i, @need(first + i)) }
+
+  count = min(@count() - first, run_size)
+  @stock.unpack(first, edit chunk.stock[..count])
+  @lead_demand.unpack(first, edit chunk.lead_demand[..count])
+  @demand.unpack(first, edit chunk.demand[..count])
+  @cushion.unpack(first, edit chunk.cushion[..count])
+  @full_cases.unpack(first, edit chunk.full_cases[..count])
+  @case_size.unpack(first, edit chunk.case_size[..count])
+  @case_price.unpack(first, edit chunk.case_price[..count])
+  count
+}
+
 // Returns each item's order at this level.
 pub simd fn Needs.cases(self, level: Level) -> List<Count> {
   claim result.size == @count()
-  tested claim every i, cases in result { cases == @at(i).cases(level) }
+  claim every i, cases in result { cases == @need(i).cases(level) }
 
   simd512.enable()
   var cases: List<Count> = List.filled(@count(), 0)
-  @each_chunk((chunk, first, count) => {
+  var chunk = Chunk {}, first: Size = 0
+  while first < @count() {
+    invariant first <= @count() and cases.size == @count()
+    invariant every k in 0..first { cases[k] == @need(k).cases(level) }
+
+    count = @unpack(first, edit chunk)
     edit out = cases[first..first + count]
-    for i in 0..count { out[i] = chunk.cases(i, level) }
-  })
+    for i in 0..count {
+      invariant every k in 0..i { out[k] == @need(first + k).cases(level) }
+
+      out[i] = chunk.cases(i, level, proof_only(@need(first + i)))
+    }
+
+    first += count
+  }
 
   cases
 }
 
+// What the plain arithmetic's orders for the first `count` items cost at this level.
+pub spec fn Needs.plain_cost(self, level: Level, count: Int) -> Int {
+  range_list(0, count).sum(i => @need(i).cases(level) * @need(i).case_price)
+}
+
 // Returns what those orders cost, in cents.
 pub simd fn Needs.cost(self, level: Level) -> i128 {
-  tested claim result == range_list(0, @count()).sum(i => @at(i).cases(level) * @price(i))
+  claim result == @plain_cost(level, @count())
 
   simd512.enable()
-  var total: i128 = 0
-  @each_chunk((chunk, _, count) => {
+  var total: i128 = 0, chunk = Chunk {}, first: Size = 0
+  while first < @count() {
+    invariant first <= @count() and total == @plain_cost(level, first)
+
     // One order can cost nearly 2^61, so the two halves of each cost are added separately. Neither
     // sum can wrap within a chunk.
+    count = @unpack(first, edit chunk)
     var low: u64 = 0, high: u64 = 0
     for i in 0..count {
-      cost = u64(u32(chunk.cases(i, level))) * u64(u32(chunk.case_price[i]))
+      invariant low <= i << 32 and high <= i << 32
+      invariant total + (high << 32) + low == @plain_cost(level, first + i)
+
+      cases = chunk.cases(i, level, proof_only(@need(first + i)))
+      cost = u64(u32(cases)) * u64(u32(chunk.case_price[i]))
       low +%= cost & 0xffff_ffff
       high +%= cost >> 32
     }
 
     total += i128(high) * (1 << 32) + low
-  })
+    first += count
+  }
 
   total
 }
@@ -305,54 +336,101 @@ pub simd fn Needs.cost(self, level: Level) -> i128 {
 // Returns whether `money` pays for any case that a full order has and `cases` lacks.
 pub simd fn Needs.can_add_case(self, cases: [Count], money: Int) -> Bool {
   require cases.size == @count()
+  claim result == any i in 0..@count() {
+    cases[i] < @need(i).full_cases and @need(i).case_price <= money
+  }
 
   simd512.enable()
-  var found = 0
-  @each_chunk((chunk, first, count) => {
+  var found = 0, chunk = Chunk {}, first: Size = 0
+  while first < @count() {
+    invariant first <= @count() and 0 <= found <= 1
+    invariant (found != 0) == any k in 0..first {
+      cases[k] < @need(k).full_cases and @need(k).case_price <= money
+    }
+
+    count = @unpack(first, edit chunk)
     bought = cases[first..first + count]
     for i in 0..count {
+      invariant 0 <= found <= 1
+      invariant (found != 0) == any k in 0..first + i {
+        cases[k] < @need(k).full_cases and @need(k).case_price <= money
+      }
+
+      prove chunk.holds(i, @need(first + i))
       found |= Int((bought[i] < chunk.full_cases[i]) & (chunk.case_price[i] <= money))
     }
-  })
+
+    first += count
+  }
 
   found != 0
+}
+
+// How many of the first `count` items the plain arithmetic finds at risk, after these orders.
+pub spec fn Needs.plain_risk_count(self, cases: [Count], count: Int) -> Int {
+  range_list(0, count).count(i => risks.risk(@need(i), cases.get(i) else 0) is not none)
 }
 
 // Returns how many items these orders leave at risk.
 pub simd fn Needs.risk_count(self, cases: [Count]) -> Size {
   require cases.size == @count()
-  tested claim result
-    == range_list(0, @count()).count(i => risks.risk(@at(i), cases[i]) is not none)
+  claim result == @plain_risk_count(cases, @count())
 
   simd512.enable()
-  var total = 0
-  @each_chunk((chunk, first, count) => {
+  var total = 0, chunk = Chunk {}, first: Size = 0
+  while first < @count() {
+    invariant first <= @count() and total == @plain_risk_count(cases, first)
+
+    count = @unpack(first, edit chunk)
     bought = cases[first..first + count]
     var found = 0
     for i in 0..count {
+      invariant total + found == @plain_risk_count(cases, first + i)
+
+      prove chunk.holds(i, @need(first + i))
       covered = Int(chunk.stock[i]) + Int(bought[i]) * chunk.case_size[i]
       target = Int(chunk.demand[i]) + chunk.cushion[i]
       found += Int((chunk.stock[i] < chunk.lead_demand[i]) | (covered < target))
     }
 
     total += found
-  })
+    first += count
+  }
 
   total
 }
 
-inline fn Chunk.cases(self, i: Size, level: Level) -> Count {
+inline fn Chunk.cases(self, i: Size, level: Level, need: ProofOnly<Need>) -> Count {
   require i < run_size
+  proved require @holds(i, need)
+  claim result == need.cases(level)
 
-  demand = ceil_times(F64(@demand[i]) * F64(quantities.demand_percent(level)), 0.01)
-  cushion = ceil_times(F64(@cushion[i]) * F64(quantities.cushion_percent(level)), 0.01)
-  wanted = ((demand + cushion - F64(@stock[i])) / F64(@case_size[i])).ceil()
+  demand = percent_of(@demand[i], quantities.demand_percent(level))
+  cushion = percent_of(@cushion[i], quantities.cushion_percent(level))
+  shortfall = demand + cushion - F64(@stock[i])
+  wanted = ceil_times(shortfall, 1.0 / F64(@case_size[i]))
+
+  spec demand_units = (need.demand * quantities.demand_percent(level)).ceil_div(100)
+  spec cushion_units = (need.cushion * quantities.cushion_percent(level)).ceil_div(100)
+  prove 0 <= demand_units <= max_count and 0 <= cushion_units <= max_count
+  prove need.target(level) == demand_units + cushion_units
+  proof shortfall_is_near(demand, demand_units, cushion, cushion_units, need.stock)
+  proof floats.ceil_is_exact(shortfall, need.target(level) - need.stock, need.case_size)
   to_count(if wanted < F64(@full_cases[i]) { wanted } else { F64(@full_cases[i]) })
+}
+
+proof fn shortfall_is_near(x: F64, a: Int, y: F64, b: Int, stock: Count) {
+  require 0 <= a <= max_count, 0 <= b <= max_count, x == F64(a), y == F64(b)
+  claim floats.is_near(x + y - F64(stock), a + b - stock)
+}
+
+inline fn percent_of(units: i32, percent: Percent) -> F64 {
+  claim result == F64((units * percent).ceil_div(100))
+
+  proof floats.ceil_is_exact(F64(units) * F64(percent), units * percent, 100)
+  ceil_times(F64(units) * F64(percent), 0.01)
 }
 
 inline fn at_least_zero(x: F64) -> F64 {
   if x > 0.0 { x } else { 0.0 }
 }
-
-// A negative number is a surplus, and counts as 0. No target is as large as max_count.
-inline fn to_count(whole: F64) -> Count { i32(whole.to_int_clamped(0, max_count)) }
