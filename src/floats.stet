@@ -17,6 +17,19 @@ pub spec fn is_near(x: F64, whole: Int) -> Bool {
   -max_whole <= whole <= max_whole and x.abs() <= 1e14 and (x - F64(whole)).abs() <= 0.125
 }
 
+pub proof fn floor_is_exact(x: F64, whole: Int, divisor: Int) {
+  require is_near(x, whole), 1 <= divisor <= max_divisor
+  claim floor_times(x, 1.0 / F64(divisor)) == F64(whole.floor_div(divisor))
+
+  found = floor_times(x, 1.0 / F64(divisor))
+  prove found.abs() <= 2e14
+  quotient = found.to_int_clamped()
+  prove found == F64(quotient)
+  prove quotient * divisor <= whole
+  prove whole < (quotient + 1) * divisor
+  prove quotient == whole.floor_div(divisor)
+}
+
 pub proof fn ceil_is_exact(x: F64, whole: Int, divisor: Int) {
   require is_near(x, whole), 1 <= divisor <= max_divisor
   claim ceil_times(x, 1.0 / F64(divisor)) == F64(whole.ceil_div(divisor))

@@ -6,6 +6,7 @@ import cpu/simd
 import cpu/simd512
 import ./columns { Column }
 import ./floats { ceil_times, floor_times, to_count }
+import ./lane
 import ./items { CaseSize, Items, Policy, Price, max_price, max_units, never_spoils, run_size }
 import ./quantities { Count, Level, Need, Percent, max_count }
 import ./risks
@@ -192,37 +193,21 @@ pub inline fn Run.at(self, items: Items, row: Size) -> Need {
 // Works out each item's demand, its cushion and its order if money were no object.
 pub simd fn Run.assess(edit self, items: Items, count: Size, policy: Policy) {
   require count <= run_size
-  tested claim every row in 0..count { @at(items, row) == quantities.assess(items.at(row), policy) }
+  claim every row in 0..count { @at(items, row) == quantities.assess(items.at(row), policy) }
   tested claim every row in 0..run_size {
     @short_rows.has(u8(row))
       == (row < count and quantities.assess(items.at(row), policy).is_short())
   }
 
   simd512.enable()
-  safety_factor = F64(policy.safety_factor)
-  review = i32(policy.review_days)
-  review_days = F64(review)
   for row in 0..count.round_up(lane_count) {
-    item = items.at(row)
-    rate = F64(item.daily_demand)
-    held = F64(item.on_hand + item.on_order)
-    days = F64(item.lead_days) + review_days
-    per_case = 1.0 / F64(item.case_size)
-    root = F64((F32(item.lead_days + review) * 10_000.0).sqrt().floor())
-    spread = (safety_factor * F64(item.demand_sd) * root / 10_000.0).ceil()
-    expected = ceil_times(rate * days, 0.001)
-    target = ceil_times(rate * days + spread, 0.001)
-    wanted = ceil_times(target - held, per_case)
+    invariant every k in 0..row { @at(items, k) == quantities.assess(items.at(k), policy) }
 
-    sold_by_delivery = rate * F64(item.lead_days)
-    sellable = rate * F64(item.shelf_days) - at_least_zero(held * 1000.0 - sold_by_delivery)
-    fresh = floor_times(floor_times(sellable, 0.001), per_case)
-
-    @lead_demand[row] = to_count(ceil_times(sold_by_delivery, 0.001))
-    @demand[row] = to_count(expected)
-    @cushion[row] = to_count(target - expected)
-    @full_cases[row] =
-      to_count(if item.shelf_days != never_spoils and fresh < wanted { fresh } else { wanted })
+    need = lane.assess(items.at(row), policy)
+    @lead_demand[row] = need.lead_demand
+    @demand[row] = need.demand
+    @cushion[row] = need.cushion
+    @full_cases[row] = need.full_cases
   }
 
   var short_rows = @short_rows.take()
@@ -429,8 +414,4 @@ inline fn percent_of(units: i32, percent: Percent) -> F64 {
 
   proof floats.ceil_is_exact(F64(units) * F64(percent), units * percent, 100)
   ceil_times(F64(units) * F64(percent), 0.01)
-}
-
-inline fn at_least_zero(x: F64) -> F64 {
-  if x > 0.0 { x } else { 0.0 }
 }
