@@ -10,7 +10,7 @@ import ./lane
 import ./items { CaseSize, Items, Policy, Price, max_price, max_units, never_spoils, run_size }
 import ./quantities { Count, Level, Need, Percent, max_count }
 import ./risks
-import ./selection { each_where }
+import ./selection { select }
 
 // A list of Needs, stored as a column for each field.
 pub type Needs {
@@ -194,10 +194,12 @@ pub inline fn Run.at(self, items: Items, row: Size) -> Need {
 pub simd fn Run.assess(edit self, items: Items, count: Size, policy: Policy) {
   require count <= run_size
   claim every row in 0..count { @at(items, row) == quantities.assess(items.at(row), policy) }
-  tested claim every row in 0..run_size {
-    @short_rows.has(u8(row))
-      == (row < count and quantities.assess(items.at(row), policy).is_short())
-  }
+
+  // The items that are short of stock are listed once each, in order.
+  claim @short_rows
+    == range_list(0, count)
+      .filter(row => quantities.assess(items.at(row), policy).is_short())
+      .map(row => u8(row))
 
   simd512.enable()
   for row in 0..count.round_up(lane_count) {
@@ -212,7 +214,7 @@ pub simd fn Run.assess(edit self, items: Items, count: Size, policy: Policy) {
 
   var short_rows = @short_rows.take()
   short_rows.clear()
-  each_where(count, row => @at(items, row).is_short(), row => short_rows.push(u8(row)))
+  select(count, row => @at(items, row).is_short(), row => u8(row), edit short_rows)
   @short_rows = short_rows
 }
 

@@ -3,7 +3,7 @@ import parallel
 import cpu/simd512
 import ./budget { Plan }
 import ./catalog { Catalog }
-import ./selection { each_where }
+import ./selection { select }
 
 pub data Place { batch: Size, row: Size }
 
@@ -42,34 +42,32 @@ pub fn sort(catalog: Catalog, plan: Plan) -> Orders {
 
 simd fn sort_part(catalog: Catalog, plan: Plan, first_batch: Size, end_batch: Size) -> Part {
   simd512.enable()
-  count = catalog.supplier_count()
-  var starts = List.filled(count + 1, u32(0)), costs = List.filled(count, 0)
+  var unsorted = List<ShortPlace>()
   for batch in first_batch..end_batch {
     cases = plan.cases[batch]
-    each_where(
+    select(
       cases.size,
       row => cases[row] > 0,
-      row => {
-        supplier = catalog.supplier(batch, row)
-        starts[supplier + 1] += 1
-        costs[supplier] += Int(cases[row]) * catalog.needs[batch].price(row)
-      },
+      row => ShortPlace { batch: u16(batch - first_batch), row: u16(row) },
+      edit unsorted,
     )
   }
 
+  count = catalog.supplier_count()
+  var starts = List.filled(count + 1, u32(0)), costs = List.filled(count, 0)
+  for place in unsorted {
+    (batch, row) = (first_batch + place.batch, Int(place.row))
+    supplier = catalog.supplier(batch, row)
+    starts[supplier + 1] += 1
+    costs[supplier] += Int(plan.cases[batch][row]) * catalog.needs[batch].price(row)
+  }
+
   for supplier in 0..count { starts[supplier + 1] += starts[supplier] }
-  var next = copy starts, places = List.filled(starts[count], ShortPlace { batch: 0, row: 0 })
-  for batch in first_batch..end_batch {
-    cases = plan.cases[batch]
-    each_where(
-      cases.size,
-      row => cases[row] > 0,
-      row => {
-        edit place = next[catalog.supplier(batch, row)]
-        places[Int(place)] = ShortPlace { batch: u16(batch - first_batch), row: u16(row) }
-        place += 1
-      },
-    )
+  var next = copy starts, places = List.filled(unsorted.size, ShortPlace { batch: 0, row: 0 })
+  for place in unsorted {
+    edit at = next[catalog.supplier(first_batch + place.batch, place.row)]
+    places[Int(at)] = place
+    at += 1
   }
 
   Part { first_batch, starts, places, costs }
