@@ -8,6 +8,7 @@ import ./hashes
 import ./items { Policy, run_size }
 import ./lanes { Needs }
 import ./names { Name, Names, Numbering, PackedNames }
+import ./quantities
 import ./repeats { Keys }
 import ./source { Source, Span }
 import ./stock_file { Cells, Layout, Mistake, Rows }
@@ -164,6 +165,15 @@ data Builder {
 }
 
 fn Builder.add(edit self, text: [u8], rows: Rows, policy: Policy) {
+  // It keeps the plain arithmetic's Need for each item that's short of stock, in the file's order.
+  spec short_rows = range_list(0, rows.count)
+    .filter(row => quantities.assess(rows.items.at(row), policy).is_short())
+  claim @needs.count() == old @needs.count() + short_rows.size
+  claim every i in 0..old @needs.count() { @needs.need(i) == (old @needs).need(i) }
+  claim every i, row in short_rows {
+    @needs.need(old @needs.count() + i) == quantities.assess(rows.items.at(row), policy)
+  }
+
   hashes.of_cells(text, rows.names, rows.count, edit @run_hashes)
   @name_hashes.extend(@run_hashes[..rows.count])
   @run.assess(rows.items, rows.count, policy)
@@ -189,6 +199,8 @@ simd fn Builder.add_suppliers(edit self, text: [u8], cells: Cells) {
 }
 
 fn Builder.finish(edit self, number: Size, core: Size) -> Batch {
+  claim identical(result.needs, old @needs) and @needs.count() == 0
+
   batch = Batch {
     number,
     item_count: @name_hashes.size,
