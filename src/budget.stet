@@ -3,8 +3,9 @@
 // The rule is to raise the level a step at a time, and at each step to go through the items in
 // order, buying as many of their extra cases as the remaining money pays for. So a case that's too
 // dear doesn't hold up the other items. All the steps that fit entirely are taken in one go.
+part proofs/budget
+
 import parallel
-import ./items { Price }
 import ./lanes { Needs }
 import ./quantities { Count, Level, full_level }
 
@@ -17,16 +18,48 @@ pub data Plan {
   full_cost: i128,  // what would have been spent if money were no object
 }
 
-spec fn batch_cost(cases: [Count], prices: [Price]) -> Int {
-  range_list(0, cases.size).sum(i => cases[i] * (prices.get(i) else 0))
+// What these orders cost, at the prices that are stored for their items.
+pub spec fn total_cost(cases: [List<Count>], batches: [Needs]) -> Int {
+  range_list(0, batches.size).sum(b => cost_of_batch(cases, batches, b))
 }
 
-spec fn total_cost(cases: [List<Count>], batches: [Needs]) -> Int {
-  range_list(0, min(cases.size, batches.size)).sum(b => cost_of_batch(cases, batches, b))
+pub spec fn cost_of_batch(cases: [List<Count>], batches: [Needs], b: Int) -> Int {
+  if 0 <= b < min(cases.size, batches.size) { batch_cost(cases[b], batches[b]) } else { 0 }
 }
 
-spec fn cost_of_batch(cases: [List<Count>], batches: [Needs], b: Int) -> Int {
-  if 0 <= b < min(cases.size, batches.size) { batch_cost(cases[b], batches[b].prices()) } else { 0 }
+pub spec fn batch_cost(cases: [Count], needs: Needs) -> Int {
+  range_list(0, cases.size).sum(i => cases[i] * needs.need(i).case_price)
+}
+
+// What the plain arithmetic's orders cost at a level.
+spec fn level_cost(batches: [Needs], level: Level) -> Int {
+  range_list(0, batches.size).sum(b => level_cost_of_batch(batches, level, b))
+}
+
+spec fn level_cost_of_batch(batches: [Needs], level: Level, b: Int) -> Int {
+  claim result >= 0
+
+  if 0 <= b < batches.size { batches[b].plain_cost(level, batches[b].count()) } else { 0 }
+}
+
+// Whether the budget pays for this level, and not for the next.
+spec fn is_highest_level(batches: [Needs], budget: Cents, level: Level) -> Bool {
+  level_cost(batches, level) <= budget
+    and (level == full_level or level_cost(batches, level + 1) > budget)
+}
+
+// Whether each item has an order, which reaches this level and is no more than its full order.
+spec fn is_within(cases: [Count], needs: Needs, level: Level) -> Bool {
+  cases.size == needs.count() and every i, order in cases {
+    needs.need(i).cases(level) <= order <= needs.need(i).cases(full_level)
+  }
+}
+
+// Whether each order is full, or else its next case costs more than this.
+spec fn is_spent(cases: [Count], needs: Needs, money: Int) -> Bool {
+  every i, order in cases {
+    order >= needs.need(i).cases(full_level) or needs.need(i).case_price > money
+  }
 }
 
 pub fn plan(batches: [Needs], budget: Cents) -> Plan {
@@ -36,43 +69,51 @@ pub fn plan(batches: [Needs], budget: Cents) -> Plan {
   claim every b, needs in batches { result.cases[b].size == needs.count() }
   claim result.spent == total_cost(result.cases, batches)
 
+  // Every order reaches the level that's reported, and none is more than a full order.
+  claim every b, needs in batches { is_within(result.cases[b], needs, result.level) }
+  claim is_highest_level(batches, budget, result.level)
+
+  // So every order is full if the budget allows, since that's the full level.
+  claim result.full_cost == level_cost(batches, full_level)
+  claim (result.level == full_level) == (result.full_cost <= budget)
+
+  // No item goes without a case that the unspent money would pay for.
+  claim every b, needs in batches { is_spent(result.cases[b], needs, budget - result.spent) }
+
   outlook = search(batches, budget)
   offers = parallel.filled_by(batches.size, b => offer(batches[b], outlook.level_for(b)))
-  var cases: List<List<Count>> = List.filled(batches.size, [])
-  var reached: List<Level> = List.filled(batches.size, 0)
-  var left = budget
+  var cases = List<List<Count>>(), left = budget
   for b, offered in take offers {
-    invariant total_cost(cases, batches) + left == budget
-    invariant every k in 0..batches.size {
-      cases[k].size == (if k < b { batches[k].count() } else { 0 })
-    }
+    invariant cases.size == b and left == budget - outlook.cost(batches, b)
+    invariant every k in 0..b { is_at(cases[k], batches[k], outlook.level_for(k)) }
 
-    spec before = cases
-    if offered.cost <= left {
-      left -= Int(offered.cost)
-      cases[b] = take offered.cases
-      reached[b] = outlook.level_for(b)
-    } else {
-      cases[b] = List.filled(batches[b].count(), 0)
-    }
-
-    proof sum_differs_at(
-      range_list(0, batches.size),
-      b,
-      k => cost_of_batch(before, batches, k),
-      k => cost_of_batch(cases, batches, k),
-    )
+    left -= Int(offered.cost)
+    cases.push(take offered.cases)
   }
 
-  for step in outlook.level..=full_level {
-    invariant total_cost(cases, batches) + left == budget
+  proof start_is_sound(batches, outlook, cases, left)
+  var reached = List.filled_by(batches.size, b => outlook.level_for(b))
+  for step in outlook.level..full_level + 1 {
+    invariant cases.size == batches.size and reached.size == batches.size
+    invariant left >= 0 and total_cost(cases, batches) + left == budget
+    invariant every k, needs in batches { is_within(cases[k], needs, outlook.level) }
+    invariant every k, needs in batches {
+      if reached[k] == full_level or step > full_level { is_spent(cases[k], needs, left) }
+    }
 
     for b, needs in batches {
-      invariant total_cost(cases, batches) + left == budget
+      invariant cases.size == batches.size and reached.size == batches.size
+      invariant left >= 0 and total_cost(cases, batches) + left == budget
+      invariant every k in 0..batches.size { is_within(cases[k], batches[k], outlook.level) }
+      invariant every k in 0..batches.size {
+        if reached[k] == full_level or (step == full_level and k < b) {
+          is_spent(cases[k], batches[k], left)
+        }
+      }
 
       if reached[b] >= step or needs.lowest_price > left { continue }
       spec before = cases
-      left = buy(needs.cases(step), needs.prices(), edit cases[b], left)
+      left = buy(needs, step, edit cases[b], left)
       proof sum_differs_at(
         range_list(0, batches.size),
         b,
@@ -86,6 +127,11 @@ pub fn plan(batches: [Needs], budget: Cents) -> Plan {
   Plan { level: outlook.level, cases, spent: budget - left, full_cost: outlook.full_cost }
 }
 
+// Whether these are the plain arithmetic's orders at this level.
+spec fn is_at(cases: [Count], needs: Needs, level: Level) -> Bool {
+  cases.size == needs.count() and every i, order in cases { order == needs.need(i).cases(level) }
+}
+
 // The budget pays for every batch at `level`, and then for the first few at the level above.
 data Outlook { level: Level, raised_batches: Size, full_cost: i128 }
 
@@ -93,23 +139,45 @@ fn Outlook.level_for(self, batch: Size) -> Level {
   min(@level + Int(batch < @raised_batches), full_level)
 }
 
+// What the first `count` batches cost at those levels.
+spec fn Outlook.cost(self, batches: [Needs], count: Size) -> Int {
+  range_list(0, count).sum(b => level_cost_of_batch(batches, @level_for(b), b))
+}
+
 data Costs { level: Level, by_batch: List<i128>, total: i128 }
 
+spec fn Costs.are_true(self, batches: [Needs]) -> Bool {
+  @total == level_cost(batches, @level)
+    and @by_batch.size == batches.size
+    and every b, cost in @by_batch { cost == level_cost_of_batch(batches, @level, b) }
+}
+
 fn costs_at(batches: [Needs], level: Level) -> Costs {
+  claim result.level == level and result.are_true(batches)
+
   by_batch = parallel.map(batches, needs => needs.cost(level))
   Costs { level, total: by_batch.sum(), by_batch }
 }
 
 fn search(batches: [Needs], budget: Cents) -> Outlook {
+  claim is_highest_level(batches, budget, result.level)
+  claim result.full_cost == level_cost(batches, full_level)
+  claim (result.level == full_level) == (result.full_cost <= budget)
+  claim result.raised_batches <= batches.size and result.cost(batches, batches.size) <= budget
+
   var too_high = costs_at(batches, full_level)
   full_cost = too_high.total
   if full_cost <= budget {
     return Outlook { level: full_level, raised_batches: 0, full_cost }
   }
 
+  proof level_zero_is_free(batches)
   var fits = Costs { level: 0, by_batch: List.filled(batches.size, 0), total: 0 }
   var latest = (full_level, full_cost), tries = 0
   while too_high.level - fits.level > 1 {
+    invariant fits.level < too_high.level and fits.total <= budget < too_high.total
+    invariant fits.are_true(batches) and too_high.are_true(batches)
+
     level = if tries < most_guesses {
       guess_level(batches, budget, latest, fits.level + 1, too_high.level - 1)
     } else {
@@ -121,14 +189,18 @@ fn search(batches: [Needs], budget: Cents) -> Outlook {
     if costs.total <= budget { fits = costs } else { too_high = costs }
   }
 
-  var raised_batches = 0, total = fits.total
+  var outlook = Outlook { level: fits.level, raised_batches: 0, full_cost }, total = fits.total
   for b, cost in too_high.by_batch {
+    invariant outlook == Outlook { level: fits.level, raised_batches: b, full_cost }
+    invariant total == outlook.cost(batches, batches.size) and total <= budget
+
     total += cost - fits.by_batch[b]
     if total > budget { break }
-    raised_batches += 1
+    proof raise_one_batch(batches, outlook)
+    outlook.raised_batches += 1
   }
 
-  Outlook { level: fits.level, raised_batches, full_cost }
+  outlook
 }
 
 // A sample can mislead, so after this many guesses the search just halves its range.
@@ -165,30 +237,55 @@ fn sample_cost(batches: [Needs], level: Level) -> F64 {
 data Offer { cases: List<Count>, cost: i128 }
 
 fn offer(needs: Needs, level: Level) -> Offer {
-  claim result.cases.size == needs.count()
-  claim result.cost == batch_cost(result.cases, needs.prices())
+  claim is_at(result.cases, needs, level)
+  claim result.cost == needs.plain_cost(level, needs.count())
 
   cases = needs.cases(level)
   var cost: i128 = 0
-  for i, price in needs.prices() { cost += Int(cases[i]) * price }
+  for i, price in needs.prices() {
+    invariant cost == needs.plain_cost(level, i)
+
+    cost += Int(cases[i]) * price
+  }
+
   Offer { cases, cost }
 }
 
-// Raises each order toward the one that's wanted while the money lasts, and returns what's left.
-fn buy(wanted: [Count], prices: [Price], edit cases: [Count], money: Cents) -> Cents {
-  require wanted.size == cases.size, prices.size == cases.size
+// Raises each order toward this level while the money lasts, and returns what's left.
+fn buy(needs: Needs, level: Level, edit cases: [Count], money: Cents) -> Cents {
+  require cases.size == needs.count()
   claim result <= money
-  claim batch_cost(cases, prices) + result == batch_cost(old cases, prices) + money
+  claim batch_cost(cases, needs) + result == batch_cost(old cases, needs) + money
+  claim every low in 0..=full_level {
+    if is_within(old cases, needs, low) { is_within(cases, needs, low) }
+  }
+
+  claim if level == full_level { is_spent(cases, needs, result) }
+
+  wanted = needs.cases(level)
+  prove every i, order in wanted { order <= needs.need(i).cases(full_level) } by {
+    quantities.lower_levels_never_order_more(needs.need(i), level, full_level)
+  }
 
   var left = money
-  for i, price in prices {
+  for i, price in needs.prices() {
+    invariant left <= money
+    invariant batch_cost(cases, needs) + left == batch_cost(old cases, needs) + money
+    invariant every k in i..cases.size { cases[k] == (old cases)[k] }
+    invariant every k in 0..i {
+      (old cases)[k] <= cases[k] <= max((old cases)[k], wanted[k])
+        and (cases[k] >= wanted[k] or needs.need(k).case_price > left)
+    }
+
     var extra = max(Int(wanted[i]) - cases[i], 0)
     if extra * price > left {
       extra = if price > left { 0 } else { left / price }
     }
 
+    spec before = copy cases
     cases[i] += i32(extra)
     left -= extra * price
+    proof one_order_changes(before, cases, needs, i)
   }
 
   left

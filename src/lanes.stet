@@ -287,6 +287,8 @@ pub simd fn Needs.cases(self, level: Level) -> List<Count> {
 
 // What the plain arithmetic's orders for the first `count` items cost at this level.
 pub spec fn Needs.plain_cost(self, level: Level, count: Int) -> Int {
+  claim result >= 0
+
   range_list(0, count).sum(i => @need(i).cases(level) * @need(i).case_price)
 }
 
