@@ -6,6 +6,7 @@
 part proofs/budget
 
 import parallel
+import ./items { Item, Policy, never_spoils }
 import ./lanes { Needs }
 import ./quantities { Count, Level, full_level }
 
@@ -125,6 +126,40 @@ pub fn plan(batches: [Needs], budget: Cents) -> Plan {
   }
 
   Plan { level: outlook.level, cases, spent: budget - left, full_cost: outlook.full_cost }
+}
+
+// What a plan means for one item, in the terms of the stock file.
+pub proof fn orders_keep_the_rules(
+  batches: [Needs],
+  budget: Cents,
+  b: Size,
+  i: Size,
+  item: Item,
+  policy: Policy,
+) {
+  require b < batches.size, i < batches[b].count()
+  require batches[b].need(i) == quantities.assess(item, policy)
+
+  spec need = quantities.assess(item, policy)
+  spec found = plan(batches, budget)
+  spec cases = found.cases[b][i]
+  spec stock = item.on_hand + item.on_order
+
+  // Nothing is ordered when stock covers the target, and no case is ordered that it can do without.
+  claim cases == 0 or stock + (cases - 1) * item.case_size < need.demand + need.cushion
+
+  // At the expected demand, the order sells within its shelf life, even after all the older stock.
+  claim if item.shelf_days != never_spoils and cases > 0 {
+    cases * item.case_size * 1000 <= item.daily_demand * item.shelf_days
+      and (stock + cases * item.case_size) * 1000
+        <= item.daily_demand * (item.lead_days + item.shelf_days)
+  }
+
+  // An order is only less than full, and so blamed on the budget, if the money really ran out.
+  claim cases == need.full_cases
+    or (found.full_cost > budget and item.case_price > budget - found.spent)
+
+  if item.shelf_days != never_spoils { quantities.nothing_spoils(item, policy, full_level) }
 }
 
 // Whether these are the plain arithmetic's orders at this level.
