@@ -3,12 +3,12 @@
 // The rule is to raise the level a step at a time, and at each step to go through the items in
 // order, buying as many of their extra cases as the remaining money pays for. So a case that's too
 // dear doesn't hold up the other items. All the steps that fit entirely are taken in one go.
-part proofs/budget
+part sharing, proofs/budget
 
 import parallel
 import ./items { Item, Policy, never_spoils }
 import ./lanes { Needs }
-import ./quantities { Count, Level, full_level }
+import ./quantities { Count, Level, Need, full_level }
 
 pub type Cents = Int where it >= 0
 
@@ -81,6 +81,9 @@ pub fn plan(batches: [Needs], budget: Cents) -> Plan {
   // No item goes without a case that the unspent money would pay for.
   claim every b, needs in batches { is_spent(result.cases[b], needs, budget - result.spent) }
 
+  // The orders are exactly those of the plain way to share the budget.
+  claim result.cases == plain_progress(batches, budget, full_level, 0).cases
+
   outlook = search(batches, budget)
   offers = parallel.filled_by(batches.size, b => offer(batches[b], outlook.level_for(b)))
   var cases = List<List<Count>>(), left = budget
@@ -93,8 +96,13 @@ pub fn plan(batches: [Needs], budget: Cents) -> Plan {
   }
 
   proof start_is_sound(batches, outlook, cases, left)
+  proof start_is_plain(batches, budget, outlook, cases)
   var reached = List.filled_by(batches.size, b => outlook.level_for(b))
-  for step in outlook.level..full_level + 1 {
+  spec var turns: Size = outlook.raised_batches
+  for step in outlook.level + 1..full_level + 1 {
+    invariant turns == if step == outlook.level + 1 { outlook.raised_batches } else { 0 }
+    invariant is_plain(batches, budget, step - 1, turns, cases, left)
+    invariant every k, level in reached { level == full_level or level == outlook.level_for(k) }
     invariant cases.size == batches.size and reached.size == batches.size
     invariant left >= 0 and total_cost(cases, batches) + left == budget
     invariant every k, needs in batches { is_within(cases[k], needs, outlook.level) }
@@ -103,6 +111,8 @@ pub fn plan(batches: [Needs], budget: Cents) -> Plan {
     }
 
     for b, needs in batches {
+      invariant is_plain(batches, budget, step - 1, max(b, turns), cases, left)
+      invariant every k, level in reached { level == full_level or level == outlook.level_for(k) }
       invariant cases.size == batches.size and reached.size == batches.size
       invariant left >= 0 and total_cost(cases, batches) + left == budget
       invariant every k in 0..batches.size { is_within(cases[k], batches[k], outlook.level) }
@@ -112,6 +122,7 @@ pub fn plan(batches: [Needs], budget: Cents) -> Plan {
         }
       }
 
+      proof next_turn(batches, budget, step - 1, b)
       if reached[b] >= step or needs.lowest_price > left { continue }
       spec before = cases
       left = buy(needs, step, edit cases[b], left)
@@ -123,6 +134,9 @@ pub fn plan(batches: [Needs], budget: Cents) -> Plan {
       )
       if not needs.can_add_case(cases[b], left) { reached[b] = full_level }
     }
+
+    proof next_level(batches, budget, step - 1)
+    spec turns = 0
   }
 
   Plan { level: outlook.level, cases, spent: budget - left, full_cost: outlook.full_cost }
@@ -162,6 +176,18 @@ pub proof fn orders_keep_the_rules(
   if item.shelf_days != never_spoils { quantities.nothing_spoils(item, policy, full_level) }
 }
 
+spec fn is_plain(
+  batches: [Needs],
+  budget: Cents,
+  level: Level,
+  raised: Size,
+  cases: [List<Count>],
+  left: Int,
+) -> Bool {
+  progress = plain_progress(batches, budget, level, raised)
+  progress.cases == cases and progress.left == left
+}
+
 // Whether these are the plain arithmetic's orders at this level.
 spec fn is_at(cases: [Count], needs: Needs, level: Level) -> Bool {
   cases.size == needs.count() and every i, order in cases { order == needs.need(i).cases(level) }
@@ -198,6 +224,7 @@ fn search(batches: [Needs], budget: Cents) -> Outlook {
   claim is_highest_level(batches, budget, result.level)
   claim result.full_cost == level_cost(batches, full_level)
   claim (result.level == full_level) == (result.full_cost <= budget)
+  claim result.level < full_level or result.raised_batches == 0
   claim result.raised_batches <= batches.size and result.cost(batches, batches.size) <= budget
 
   var too_high = costs_at(batches, full_level)
@@ -296,6 +323,8 @@ fn buy(needs: Needs, level: Level, edit cases: [Count], money: Cents) -> Cents {
   }
 
   claim if level == full_level { is_spent(cases, needs, result) }
+  claim cases == orders_after_turn(needs, level, old cases, money)
+  claim result == money_after(needs, level, old cases, money, cases.size)
 
   wanted = needs.cases(level)
   prove every i, order in wanted { order <= needs.need(i).cases(full_level) } by {
@@ -304,7 +333,11 @@ fn buy(needs: Needs, level: Level, edit cases: [Count], money: Cents) -> Cents {
 
   var left = money
   for i, price in needs.prices() {
-    invariant left <= money
+    invariant left <= money and left == money_after(needs, level, old cases, money, i)
+    invariant every k in 0..i {
+      cases[k] == orders_after_turn(needs, level, old cases, money)[k]
+    }
+
     invariant batch_cost(cases, needs) + left == batch_cost(old cases, needs) + money
     invariant every k in i..cases.size { cases[k] == (old cases)[k] }
     invariant every k in 0..i {
@@ -317,6 +350,7 @@ fn buy(needs: Needs, level: Level, edit cases: [Count], money: Cents) -> Cents {
       extra = if price > left { 0 } else { left / price }
     }
 
+    prove cases[i] + extra == raised_order(needs.need(i), level, cases[i], left)
     spec before = copy cases
     cases[i] += i32(extra)
     left -= extra * price
