@@ -43,6 +43,10 @@ simd fn Cursors.read_run(
   edit rows: Rows,
 ) -> Size {
   require end + padding <= text.size
+  claim result <= run_size
+  claim if result > 0 {
+    are_newlines(@newlines, result + 1, text) and @newlines[result] < end
+  }
 
   simd512.enable()
   simd.enable_gathers()
@@ -75,17 +79,23 @@ simd fn Cursors.read_run(
 inline fn Cursors.find_lines(edit self, text: [u8], end: Size) -> Size {
   require end <= window_size, end + padding <= text.size
   claim result <= run_size
+  claim if result > 0 {
+    are_newlines(@newlines, result + 1, text) and @newlines[result] < end
+  }
 
   @rare_lines.clear()
   var at: Size = 0, found: Size = 0, last_is_lead: u64 = 0
   while at < end and found <= run_size {
+    invariant at <= text.size and found == newline_count(text, at)
+    invariant are_newlines(@newlines, found, text)
+
     block = text[at..at + block_size]
     quote_stops = masks.bitmask_x64(k => block[k] < ' ') | masks.bitmask_x64(k => block[k] == '"')
     @stops.store_le64(at / 8, quote_stops | masks.bitmask_x64(k => block[k] == ','))
     @stops.store_le64(map_size + at / 8, quote_stops)
 
     // Every character from U+00C0 to U+05FF is safe to print, and takes a lead byte and one more.
-    var newlines = masks.bitmask_x64(k => block[k] == '\n')
+    newlines = masks.bitmask_x64(k => block[k] == '\n')
     leads = masks.bitmask_x64(k => block[k] -% 0xc3 <= 0xd7 - 0xc3)
     follows = masks.bitmask_x64(k => i8.wrap(block[k]) < -64)
     expected = (leads <<% 1) | last_is_lead
@@ -93,23 +103,16 @@ inline fn Cursors.find_lines(edit self, text: [u8], end: Size) -> Size {
     last_is_lead = leads >> 63
     if rare != 0 { @note_rare_lines(rare, newlines, found) }
 
-    // Most blocks end one or two lines, and it's quicker to store two places than to ask.
-    next = found + newlines.count_ones()
-    for i in 0..2 {
-      @newlines[found + i] = u32(at + newlines.trailing_zeros())
-      newlines = masks.clear_first_set_bit(newlines)
-    }
-
-    while newlines != 0 {
-      @newlines[next - newlines.count_ones()] = u32(at + newlines.trailing_zeros())
-      newlines = masks.clear_first_set_bit(newlines)
-    }
-
-    found = next
+    found = add_newlines(edit @newlines, found, at, newlines, proof_only(copy text))
     at += block_size
   }
 
-  while found > 1 and @newlines[found - 1] >= end { found -= 1 }
+  while found > 1 and @newlines[found - 1] >= end {
+    invariant are_newlines(@newlines, found, text)
+
+    found -= 1
+  }
+
   min(found - 1, run_size)
 }
 

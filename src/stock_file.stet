@@ -1,5 +1,5 @@
 // Reads the stock file, which is CSV with a header, and then one item on each line.
-part runs
+part newlines, runs
 
 import csv
 import masks
@@ -87,6 +87,12 @@ pub fn Reader.new() -> Reader { Reader {} }
 // Reads a run of lines into `rows`, and returns the place of its last LF. The text starts with the
 // LF before them, has another just before `end`, and is padded after that.
 pub fn Reader.read_run(edit self, edit text: [u8], end: Size, layout: Layout) -> Size {
+  // It always moves past at least one line, and stops at the end of one.
+  claim if succeeds { 0 < result <= end }
+  claim if succeeds and 1 < end and (old text)[end - 1] == '\n' {
+    result < end and (old text)[result] == '\n'
+  }
+
   lines = @cursors.read_run(text, end, layout, edit @rows)
   if lines == 0 {
     newline = 1 + text[1..end].find_or_end('\n')
