@@ -28,7 +28,19 @@ data Suppliers { sorted: Names, ranks: List<List<u32>> }
 
 pub inline fn Catalog.name(self, batch: Size, row: Size) -> Name { @labels[batch].names.at(row) }
 
+// The rank of an item's supplier, or -1 if there's no such item.
+pub spec fn Catalog.rank(self, batch: Int, row: Int) -> Int {
+  opaque
+
+  labels = @labels.get(batch) else return -1
+  ranks = @suppliers.ranks.get(labels.core) else return -1
+  rank = ranks.get(labels.suppliers.number(row)) else return -1
+  rank
+}
+
 pub inline fn Catalog.supplier(self, batch: Size, row: Size) -> Size {
+  claim result == @rank(batch, row)
+
   labels = @labels[batch]
   @suppliers.ranks[labels.core][Int(labels.suppliers.at(row))]
 }

@@ -1,11 +1,44 @@
 // Puts the orders in the report's order: by supplier, and then as they come in the file.
+part order_parts, proofs/orders
+
 import parallel
 import cpu/simd512
 import ./budget { Plan }
 import ./catalog { Catalog }
 import ./selection { select }
 
-pub data Place { batch: Size, row: Size }
+pub data Place { batch: Int, row: Int }
+
+// The places of the plan's orders in these batches, as they come in the file.
+pub spec fn planned(plan: Plan, first_batch: Size, end_batch: Size) -> [Place] {
+  if not (first_batch < end_batch <= plan.cases.size) { return [] }
+  planned(plan, first_batch, end_batch - 1) + planned_in(plan, end_batch - 1)
+}
+
+spec fn planned_in(plan: Plan, batch: Size) -> [Place] {
+  cases = plan.cases.get(batch) else return []
+  range_list(0, cases.size).filter(row => cases[row] > 0).map(row => Place { batch, row })
+}
+
+pub spec fn from_supplier(catalog: Catalog, places: [Place], supplier: Int) -> [Place] {
+  places.filter(place => catalog.rank(place.batch, place.row) == supplier)
+}
+
+pub spec fn cost_of(catalog: Catalog, plan: Plan, places: [Place]) -> Int {
+  places.sum(place => order_cost(catalog, plan, place))
+}
+
+spec fn order_cost(catalog: Catalog, plan: Plan, place: Place) -> Int {
+  opaque
+
+  cases = plan.cases.get(place.batch) else return 0
+  needs = catalog.needs.get(place.batch) else return 0
+  (cases.get(place.row) else 0) * needs.need(place.row).case_price
+}
+
+spec fn have_suppliers(catalog: Catalog, places: [Place], count: Int) -> Bool {
+  every place in places { 0 <= catalog.rank(place.batch, place.row) < count }
+}
 
 // Each part sorts the orders in a run of batches. The parts are read side by side, and never
 // joined.
@@ -13,11 +46,6 @@ pub type Orders {
   parts: List<Part>,
   pub readonly starts: List<Size>,  // how many orders come before each supplier's, and then in all
 }
-
-data Part { first_batch: Size, starts: List<u32>, places: List<ShortPlace>, costs: List<Int> }
-
-// This counts from its part's first batch. A batch is too small to have 65,536 lines.
-data ShortPlace { batch: u16, row: u16 }
 
 const usual_part_count = 4
 
@@ -38,39 +66,6 @@ pub fn sort(catalog: Catalog, plan: Plan) -> Orders {
   })
 
   Orders { parts, starts }
-}
-
-simd fn sort_part(catalog: Catalog, plan: Plan, first_batch: Size, end_batch: Size) -> Part {
-  simd512.enable()
-  var unsorted = List<ShortPlace>()
-  for batch in first_batch..end_batch {
-    cases = plan.cases[batch]
-    select(
-      cases.size,
-      row => cases[row] > 0,
-      row => ShortPlace { batch: u16(batch - first_batch), row: u16(row) },
-      edit unsorted,
-    )
-  }
-
-  count = catalog.supplier_count()
-  var starts = List.filled(count + 1, u32(0)), costs = List.filled(count, 0)
-  for place in unsorted {
-    (batch, row) = (first_batch + place.batch, Int(place.row))
-    supplier = catalog.supplier(batch, row)
-    starts[supplier + 1] += 1
-    costs[supplier] += Int(plan.cases[batch][row]) * catalog.needs[batch].price(row)
-  }
-
-  for supplier in 0..count { starts[supplier + 1] += starts[supplier] }
-  var next = copy starts, places = List.filled(unsorted.size, ShortPlace { batch: 0, row: 0 })
-  for place in unsorted {
-    edit at = next[catalog.supplier(first_batch + place.batch, place.row)]
-    places[Int(at)] = place
-    at += 1
-  }
-
-  Part { first_batch, starts, places, costs }
 }
 
 pub fn Orders.count(self) -> Size { @starts[@starts.size - 1] }
