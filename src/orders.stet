@@ -46,54 +46,170 @@ pub type Orders {
   parts: List<Part>,
   pub readonly starts: List<Size>,  // how many orders come before each supplier's, and then in all
 }
+  claim @starts.size > 0
+  claim every supplier, start in @starts { start == listing(@parts, supplier).size }
+
+// One supplier's orders in the first `count` parts.
+spec fn joined(parts: [Part], supplier: Int, count: Int) -> [Place] {
+  if not (0 < count <= parts.size) { return [] }
+  joined(parts, supplier, count - 1) + parts[count - 1].orders_from(supplier)
+}
+
+// The orders from the first `count` suppliers.
+spec fn listing(parts: [Part], count: Int) -> [Place] {
+  if count <= 0 { return [] }
+  listing(parts, count - 1) + joined(parts, count - 1, parts.size)
+}
+
+// All the orders, as the report lists them.
+pub spec fn Orders.all(self) -> [Place] { listing(@parts, @starts.size - 1) }
+
+pub spec fn Orders.total(self, supplier: Int) -> Int {
+  @parts.sum(part => part.costs.get(supplier) else 0)
+}
+
+// Whether these are the plan's orders under their suppliers, each in the file's order, with totals.
+pub spec fn Orders.are_for(self, catalog: Catalog, plan: Plan) -> Bool {
+  places = planned(plan, 0, plan.cases.size)
+  @starts.size == catalog.supplier_count() + 1
+    and have_suppliers(catalog, places, catalog.supplier_count())
+    and every supplier in 0..catalog.supplier_count() {
+      theirs = from_supplier(catalog, places, supplier)
+      joined(@parts, supplier, @parts.size) == theirs
+        and @total(supplier) == cost_of(catalog, plan, theirs)
+    }
+}
 
 const usual_part_count = 4
 
 pub fn sort(catalog: Catalog, plan: Plan) -> Orders {
+  claim result.are_for(catalog, plan)
+
   batch_count = plan.cases.size
   part_count = max(min(batch_count, usual_part_count), batch_count.ceil_div(1 << 16))
-  parts = parallel.filled_by(part_count, index => {
-    sort_part(
-      catalog,
-      plan,
-      batch_count * index / part_count,
-      batch_count * (index + 1) / part_count,
-    )
-  })
+  bounds = cut_evenly(batch_count, part_count)
+  parts = parallel.filled_by(
+    part_count,
+    index => sort_part(catalog, plan, bounds[index], bounds[index + 1]),
+  )
 
-  starts = List.filled_by(catalog.supplier_count() + 1, supplier => {
-    Size(parts.sum(part => Int(part.starts[supplier])))
-  })
-
+  count = catalog.supplier_count()
+  proof parts_join(catalog, plan, parts, bounds, count, parts.size)
+  starts = List.filled_by(count + 1, supplier => start_of(parts, supplier))
+  proof starts_add_up(catalog, plan, parts, bounds, count)
   Orders { parts, starts }
 }
 
-pub fn Orders.count(self) -> Size { @starts[@starts.size - 1] }
+// Returns where each of the parts starts, and then where the last one ends.
+fn cut_evenly(size: Size, part_count: Size) -> List<Size> {
+  require part_count > 0 or size == 0
+  claim result.size == part_count + 1 and result[0] == 0 and result[part_count] == size
+  claim every i in 0..part_count { result[i] <= result[i + 1] <= size }
 
-pub fn Orders.cost(self, supplier: Size) -> Int { @parts.sum(part => part.costs[supplier]) }
+  List.filled_by(part_count + 1, i => Size(size * i / max(part_count, 1)))
+}
+
+fn start_of(parts: [Part], supplier: Size) -> Size {
+  claim result == total_start(parts, supplier, parts.size)
+
+  var start: Size = 0
+  for i, part in parts {
+    invariant start == total_start(parts, supplier, i)
+
+    start += part.starts[supplier]
+  }
+
+  start
+}
+
+spec fn total_start(parts: [Part], supplier: Int, count: Int) -> Int {
+  if not (0 < count <= parts.size) { return 0 }
+  total_start(parts, supplier, count - 1) + (parts[count - 1].starts.get(supplier) else 0)
+}
+
+pub fn Orders.count(self) -> Size {
+  claim result == @all().size
+
+  @starts[@starts.size - 1]
+}
+
+pub fn Orders.cost(self, supplier: Size) -> Int {
+  claim result == @total(supplier)
+
+  var cost = 0
+  for i, part in @parts {
+    invariant cost == @parts[..i].sum(each_part => each_part.costs.get(supplier) else 0)
+
+    cost += part.costs[supplier]
+  }
+
+  cost
+}
 
 // Returns the supplier of the order at this position.
 pub fn Orders.supplier_at(self, position: Size) -> Size {
+  require position < @count()
+  claim result + 1 < @starts.size and @starts[result] <= position < @starts[result + 1]
+
   @starts.partition_point(start => start <= position) - 1
 }
 
 // Returns the orders from one position up to another.
 pub fn Orders.places(self, start: Size, end: Size) -> List<Place> {
+  require start < end <= @count()
+  claim result == @all()[start..end]
+
   var found = List<Place>(), supplier = @supplier_at(start)
   found.reserve_exact(end - start)
   while @starts[supplier] < end {
-    var position = @starts[supplier]
-    for part in @parts {
-      all = part.places[part.starts[supplier]..part.starts[supplier + 1]]
-      for place in all[(start - position).clamp(0, all.size)..(end - position).clamp(0, all.size)] {
-        found.push(Place { batch: part.first_batch + place.batch, row: place.row })
-      }
+    invariant supplier < @starts.size and found == window(listing(@parts, supplier), start, end)
 
-      position += all.size
+    var position = @starts[supplier]
+    for i, part in @parts {
+      invariant position == listing(@parts, supplier).size + joined(@parts, supplier, i).size
+      invariant found == window(listing(@parts, supplier) + joined(@parts, supplier, i), start, end)
+
+      proof window_join(
+        listing(@parts, supplier) + joined(@parts, supplier, i),
+        part.orders_from(supplier),
+        start,
+        end,
+      )
+      position += part.add_orders(supplier, start - position, end - position, edit found)
     }
 
     supplier += 1
   }
 
+  proof listing_grows(@parts, supplier, @starts.size - 1)
   found
+}
+
+// Those of the places whose positions are from `start` up to `end`.
+spec fn window(places: [Place], start: Int, end: Int) -> [Place] {
+  from = min(max(start, 0), places.size)
+  places[from..min(max(end, from), places.size)]
+}
+
+// Adds those of a supplier's orders that are within the window, and returns how many it has in all.
+inline fn Part.add_orders(
+  self,
+  supplier: Size,
+  start: Int,
+  end: Int,
+  edit found: List<Place>,
+) -> Size {
+  claim result == @orders_from(supplier).size
+  claim found == old found + window(@orders_from(supplier), start, end)
+
+  all = @places[@starts[supplier]..@starts[supplier + 1]]
+  wanted = all[start.clamp(0, all.size)..end.clamp(0, all.size)]
+  for i, place in wanted {
+    invariant found == old found + all_widened(wanted[..i], @first_batch)
+
+    found.push(place.widened(@first_batch))
+  }
+
+  prove all_widened(wanted, @first_batch) == window(@orders_from(supplier), start, end)
+  all.size
 }

@@ -41,3 +41,91 @@ proof fn starts_rise(starts: [u32], catalog: Catalog, places: [Place]) {
     every low in 0..=high { starts[low] <= starts[high] }
   }
 }
+
+spec fn are_parts(
+  catalog: Catalog,
+  plan: Plan,
+  parts: [Part],
+  bounds: [Size],
+  count: Size,
+) -> Bool {
+  bounds.size == parts.size + 1 and bounds[0] == 0 and every i, part in parts {
+    bounds[i] <= bounds[i + 1] <= plan.cases.size
+      and part.holds(catalog, plan, planned(plan, bounds[i], bounds[i + 1]), count)
+  }
+}
+
+proof fn planned_join(plan: Plan, middle: Size, end: Size) {
+  require middle <= end <= plan.cases.size
+  claim planned(plan, 0, end) == planned(plan, 0, middle) + planned(plan, middle, end)
+}
+
+// The first `done` parts together hold the orders in their batches.
+proof fn parts_join(
+  catalog: Catalog,
+  plan: Plan,
+  parts: [Part],
+  bounds: [Size],
+  count: Size,
+  done: Size,
+) {
+  require are_parts(catalog, plan, parts, bounds, count), done <= parts.size
+  decreases done
+
+  spec places = planned(plan, 0, bounds[done])
+  claim have_suppliers(catalog, places, count)
+  claim every supplier in 0..count {
+    joined(parts, supplier, done) == from_supplier(catalog, places, supplier)
+  }
+
+  claim every supplier in 0..count {
+    parts[..done].sum(part => part.costs.get(supplier) else 0)
+      == cost_of(catalog, plan, from_supplier(catalog, places, supplier))
+  }
+
+  claim total_start(parts, 0, done) == 0
+  claim every supplier in 0..count {
+    total_start(parts, supplier + 1, done)
+      == total_start(parts, supplier, done) + joined(parts, supplier, done).size
+  }
+
+  if done > 0 {
+    parts_join(catalog, plan, parts, bounds, count, done - 1)
+    planned_join(plan, bounds[done - 1], bounds[done])
+    prove parts[done - 1].holds(catalog, plan, planned(plan, bounds[done - 1], bounds[done]), count)
+    suppliers_join(
+      catalog,
+      plan,
+      planned(plan, 0, bounds[done - 1]),
+      planned(plan, bounds[done - 1], bounds[done]),
+    )
+  }
+}
+
+proof fn suppliers_join(catalog: Catalog, plan: Plan, a: [Place], b: [Place]) {
+  claim every supplier: Int {
+    (first, second) = (from_supplier(catalog, a, supplier), from_supplier(catalog, b, supplier))
+    from_supplier(catalog, a + b, supplier) == first + second
+      and cost_of(catalog, plan, first + second)
+        == cost_of(catalog, plan, first) + cost_of(catalog, plan, second)
+  }
+}
+
+proof fn starts_add_up(catalog: Catalog, plan: Plan, parts: [Part], bounds: [Size], count: Size) {
+  require are_parts(catalog, plan, parts, bounds, count)
+  claim every supplier in 0..=count {
+    total_start(parts, supplier, parts.size) == listing(parts, supplier).size
+  }
+
+  parts_join(catalog, plan, parts, bounds, count, parts.size)
+}
+
+proof fn window_join(a: [Place], b: [Place], start: Int, end: Int) {
+  require start <= end
+  claim window(a + b, start, end) == window(a, start, end) + window(b, start - a.size, end - a.size)
+}
+
+proof fn listing_grows(parts: [Part], low: Int, high: Int) {
+  require low <= high
+  claim listing(parts, low).is_prefix_of(listing(parts, high))
+}
