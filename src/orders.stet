@@ -5,6 +5,7 @@ import parallel
 import cpu/simd512
 import ./budget { Plan }
 import ./catalog { Catalog }
+import ./quantities { Count }
 import ./selection { select }
 
 pub data Place { batch: Int, row: Int }
@@ -17,7 +18,13 @@ pub spec fn planned(plan: Plan, first_batch: Size, end_batch: Size) -> [Place] {
 
 spec fn planned_in(plan: Plan, batch: Size) -> [Place] {
   cases = plan.cases.get(batch) else return []
-  range_list(0, cases.size).filter(row => cases[row] > 0).map(row => Place { batch, row })
+  planned_rows(cases, batch, cases.size)
+}
+
+spec fn planned_rows(cases: [Count], batch: Size, end: Size) -> [Place] {
+  require end <= cases.size
+
+  range_list(0, end).filter(row => cases[row] > 0).map(row => Place { batch, row })
 }
 
 pub spec fn from_supplier(catalog: Catalog, places: [Place], supplier: Int) -> [Place] {
@@ -98,6 +105,32 @@ pub fn sort(catalog: Catalog, plan: Plan) -> Orders {
   starts = List.filled_by(count + 1, supplier => start_of(parts, supplier))
   proof starts_add_up(catalog, plan, parts, bounds, count)
   Orders { parts, starts }
+}
+
+// What a sort means for the buyer.
+pub proof fn nothing_is_lost(catalog: Catalog, plan: Plan, sorted: Orders) {
+  require sorted.are_for(catalog, plan), plan.cases.size == catalog.needs.size
+
+  // Each item with some cases to order is listed exactly once, and no other item is.
+  claim every place: Place { sorted.all().count_of(place) == Int(is_ordered(plan, place)) }
+
+  // The suppliers' totals add up to what the planned cases cost.
+  claim range_list(0, catalog.supplier_count()).sum(supplier => sorted.total(supplier))
+    == budget.total_cost(plan.cases, catalog.needs)
+
+  (places, count) = (planned(plan, 0, plan.cases.size), catalog.supplier_count())
+  prove every place: Place { sorted.all().count_of(place) == Int(is_ordered(plan, place)) } by {
+    planned_once(plan, plan.cases.size, place)
+    listed_once(catalog, sorted.parts, places, count, place)
+    count_of_positive(places, place)
+  }
+
+  planned_cost(catalog, plan, plan.cases.size)
+  totals_add_up(catalog, plan, places, count)
+}
+
+spec fn is_ordered(plan: Plan, place: Place) -> Bool {
+  plan.cases.get(place.batch) is some(cases) and (cases.get(place.row) else 0) > 0
 }
 
 // Returns where each of the parts starts, and then where the last one ends.

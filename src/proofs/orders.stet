@@ -129,3 +129,89 @@ proof fn listing_grows(parts: [Part], low: Int, high: Int) {
   require low <= high
   claim listing(parts, low).is_prefix_of(listing(parts, high))
 }
+
+proof fn planned_once(plan: Plan, end: Size, place: Place) {
+  require end <= plan.cases.size
+  decreases end
+  claim planned(plan, 0, end).count_of(place) == Int(place.batch < end and is_ordered(plan, place))
+
+  if end > 0 {
+    planned_once(plan, end - 1, place)
+    rows_once(plan.cases[end - 1], end - 1, plan.cases[end - 1].size, place)
+  }
+}
+
+proof fn rows_once(cases: [Count], batch: Size, end: Size, place: Place) {
+  require end <= cases.size
+  claim planned_rows(cases, batch, end).count_of(place)
+    == Int(place.batch == batch and 0 <= place.row < end and cases[place.row] > 0)
+}
+
+proof fn listed_once(catalog: Catalog, parts: [Part], places: [Place], count: Size, place: Place) {
+  require every supplier in 0..count {
+    joined(parts, supplier, parts.size) == from_supplier(catalog, places, supplier)
+  }
+
+  decreases count
+  claim listing(parts, count).count_of(place)
+    == if 0 <= catalog.rank(place.batch, place.row) < count { places.count_of(place) } else { 0 }
+
+  if count > 0 {
+    listed_once(catalog, parts, places, count - 1, place)
+    supplier_once(catalog, places, count - 1, place)
+  }
+}
+
+proof fn supplier_once(catalog: Catalog, places: [Place], supplier: Int, place: Place) {
+  claim from_supplier(catalog, places, supplier).count_of(place)
+    == if catalog.rank(place.batch, place.row) == supplier { places.count_of(place) } else { 0 }
+}
+
+proof fn planned_cost(catalog: Catalog, plan: Plan, end: Size) {
+  require end <= plan.cases.size, plan.cases.size == catalog.needs.size
+  decreases end
+  claim cost_of(catalog, plan, planned(plan, 0, end))
+    == range_list(0, end).sum(b => budget.cost_of_batch(plan.cases, catalog.needs, b))
+
+  if end > 0 {
+    planned_cost(catalog, plan, end - 1)
+    rows_cost(catalog, plan, end - 1, plan.cases[end - 1].size)
+  }
+}
+
+proof fn rows_cost(catalog: Catalog, plan: Plan, batch: Size, end: Size) {
+  require batch < plan.cases.size, plan.cases.size == catalog.needs.size
+  require end <= plan.cases[batch].size
+  claim cost_of(catalog, plan, planned_rows(plan.cases[batch], batch, end))
+    == range_list(0, end).sum(i => plan.cases[batch][i] * catalog.needs[batch].need(i).case_price)
+}
+
+proof fn totals_add_up(catalog: Catalog, plan: Plan, places: [Place], count: Size) {
+  require have_suppliers(catalog, places, count)
+  claim range_list(0, count).sum(s => cost_of(catalog, plan, from_supplier(catalog, places, s)))
+    == cost_of(catalog, plan, places)
+
+  prove every end in 0..=count {
+    range_list(0, end).sum(s => cost_of(catalog, plan, from_supplier(catalog, places, s)))
+      == cost_below(catalog, plan, places, end)
+  } by {
+    one_more_supplier(catalog, plan, places, end - 1)
+  }
+}
+
+spec fn cost_below(catalog: Catalog, plan: Plan, places: [Place], end: Int) -> Int {
+  places.sum(place => {
+    if 0 <= catalog.rank(place.batch, place.row) < end {
+      order_cost(catalog, plan, place)
+    } else {
+      0
+    }
+  })
+}
+
+proof fn one_more_supplier(catalog: Catalog, plan: Plan, places: [Place], supplier: Int) {
+  claim supplier < 0
+    or cost_below(catalog, plan, places, supplier + 1)
+      == cost_below(catalog, plan, places, supplier)
+        + cost_of(catalog, plan, from_supplier(catalog, places, supplier))
+}
