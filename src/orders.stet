@@ -129,6 +129,37 @@ pub proof fn nothing_is_lost(catalog: Catalog, plan: Plan, sorted: Orders) {
   totals_add_up(catalog, plan, places, count)
 }
 
+// Whether a supplier's orders start at this position.
+pub spec fn Orders.is_first(self, position: Int) -> Bool {
+  any start in @starts { start == position }
+}
+
+// The orders from a supplier's start up to the next one's are that supplier's.
+pub proof fn supplier_of(
+  catalog: Catalog,
+  plan: Plan,
+  sorted: Orders,
+  supplier: Size,
+  position: Size,
+) {
+  require sorted.are_for(catalog, plan), supplier + 1 < sorted.starts.size
+  require sorted.starts[supplier] <= position < sorted.starts[supplier + 1]
+  claim sorted.all().get(position) is some(place)
+    and catalog.rank(place.batch, place.row) == supplier
+  claim sorted.is_first(position) == (sorted.starts[supplier] == position)
+
+  listing_grows(sorted.parts, supplier + 1, sorted.starts.size - 1)
+  prove every other, start in sorted.starts {
+    if other <= supplier { start <= sorted.starts[supplier] } else { start > position }
+  } by {
+    if other <= supplier {
+      listing_grows(sorted.parts, other, supplier)
+    } else {
+      listing_grows(sorted.parts, supplier + 1, other)
+    }
+  }
+}
+
 spec fn is_ordered(plan: Plan, place: Place) -> Bool {
   plan.cases.get(place.batch) is some(cases) and (cases.get(place.row) else 0) > 0
 }

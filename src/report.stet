@@ -6,7 +6,7 @@ import cpu/simd512
 import ./budget { Cents, Plan }
 import ./catalog { Catalog }
 import ./names { Name }
-import ./orders { Orders }
+import ./orders { Orders, Place }
 import ./pages { Page, Phrase, money }
 import ./quantities { Count, full_level }
 import ./risks { Danger, Limit, Risk }
@@ -23,20 +23,10 @@ pub fn write(catalog: Catalog, plan: Plan, budget: Cents, piece_lines: Size = us
   sorted = orders.sort(catalog, plan)
   risk_counts = parallel.filled_by(plan.cases.size, b => catalog.needs[b].risk_count(plan.cases[b]))
 
-  var pieces: List<Piece> = [:text(summary(catalog, plan, sorted.count(), budget))]
-  for start in 0..sorted.count() by piece_lines {
-    pieces.push(:orders(start, min(start + piece_lines, sorted.count())))
-  }
-
-  pieces.push(:text("\nAt risk: {counted_items(risk_counts.sum())}\n"))
-  var first = 0, lines = 0
-  for batch, count in risk_counts {
-    lines += count
-    if 2 * lines >= piece_lines or batch == risk_counts.size - 1 {
-      pieces.push(:risks(first, batch + 1))
-      (first, lines) = (batch + 1, 0)
-    }
-  }
+  pieces = [Piece.text(summary(catalog, plan, sorted.count(), budget))]
+    + order_pieces(sorted.count(), piece_lines)
+    + [Piece.text("\nAt risk: {counted_items(risk_counts.sum())}\n")]
+    + risk_pieces(risk_counts, piece_lines)
 
   rest = cores.fold(
     pieces,
@@ -51,6 +41,54 @@ pub fn write(catalog: Catalog, plan: Plan, budget: Cents, piece_lines: Size = us
   )
 
   io.write_stdout(rest)
+}
+
+// The positions or batches that these pieces have between them, in order.
+spec fn covered(pieces: [Piece]) -> [Int] {
+  last = pieces.last() else return []
+  earlier = covered(pieces[..pieces.size - 1])
+  match last {
+    :text(_) => earlier
+    :orders(start, end) | :risks(start, end) => earlier + range_list(start, end)
+  }
+}
+
+fn order_pieces(order_count: Size, piece_lines: Size) -> List<Piece> {
+  require piece_lines > 0
+  claim result.all(piece => piece is :orders(_, _))
+    and covered(result) == range_list(0, order_count)
+
+  var pieces = List<Piece>(), start: Size = 0
+  while start < order_count {
+    invariant start <= order_count and covered(pieces) == range_list(0, start)
+
+    end = min(start + piece_lines, order_count)
+    proof range_list_join(0, start, end)
+    pieces.push(:orders(start, end))
+    start = end
+  }
+
+  pieces
+}
+
+fn risk_pieces(risk_counts: [Size], piece_lines: Size) -> List<Piece> {
+  claim result.all(piece => piece is :risks(_, _))
+    and covered(result) == range_list(0, risk_counts.size)
+
+  var pieces = List<Piece>(), first: Size = 0, lines = 0
+  for batch, count in risk_counts {
+    invariant first <= batch and covered(pieces) == range_list(0, first)
+    invariant batch < risk_counts.size or first == batch
+
+    lines += count
+    if 2 * lines >= piece_lines or batch == risk_counts.size - 1 {
+      proof range_list_join(0, first, batch + 1)
+      pieces.push(:risks(first, batch + 1))
+      (first, lines) = (batch + 1, 0)
+    }
+  }
+
+  pieces
 }
 
 const block_bytes = 32 * 1024
@@ -90,6 +128,13 @@ fn counted_items(count: Int) -> Text {
 
 data Order { name: Name, cases: Count, case_size: Count, case_price: Count }
 
+spec fn Order.is_for(self, catalog: Catalog, plan: Plan, place: Place) -> Bool {
+  catalog.needs.get(place.batch) is some(needs)
+    and plan.cases.get(place.batch)?.get(place.row) == @cases
+    and needs.need(place.row).case_size == @case_size
+    and needs.need(place.row).case_price == @case_price
+}
+
 simd fn order_lines(
   catalog: Catalog,
   plan: Plan,
@@ -97,6 +142,28 @@ simd fn order_lines(
   start: Size,
   end: Size,
 ) -> List<u8> {
+  proved require sorted.are_for(catalog, plan)
+
+  // Each position gets one line, in order, which has that item's name, cases and price.
+  claim if succeeds { add_order.calls.size == end - start }
+  claim before add_order(_, order) {
+    sorted.all().get(start + add_order.calls.size) is some(place)
+      and order.is_for(catalog, plan, place)
+      and order.name == catalog.name(place.batch, place.row)
+  }
+
+  // A heading comes just before a supplier's first order, and has that supplier's name and total.
+  claim before add_heading(_, name, cost) {
+    sorted.is_first(start + add_order.calls.size)
+      and sorted.all().get(start + add_order.calls.size) is some(place)
+      and name == catalog.supplier_name(catalog.rank(place.batch, place.row))
+      and cost == sorted.total(catalog.rank(place.batch, place.row))
+  }
+
+  claim if succeeds {
+    add_heading.calls.size == range_list(start, end).count(at => sorted.is_first(at))
+  }
+
   simd512.enable()
 
   // A supplier's items lie all over memory. A short loop has many of them on their way at once.
@@ -112,12 +179,17 @@ simd fn order_lines(
 
   var page = Page(), supplier = sorted.supplier_at(start)
   for i, order in found {
+    invariant add_order.calls.size == i and sorted.starts[supplier] <= start + i
+    invariant add_heading.calls.size
+      == range_list(start, start + i).count(at => sorted.is_first(at))
+
     if found.get(i + 16) is some(later) {
       later.name.padded.prefetch(0)
       later.name.padded.prefetch(63)
     }
 
     while sorted.starts[supplier + 1] <= start + i { supplier += 1 }
+    proof orders.supplier_of(catalog, plan, sorted, supplier, start + i)
     if sorted.starts[supplier] == start + i {
       add_heading(edit page, catalog.supplier_name(supplier), sorted.cost(supplier))
     }
@@ -152,14 +224,38 @@ inline fn add_order(edit page: Page, order: Order) {
   page.add("\n")
 }
 
+// How many items in these batches the plain arithmetic finds at risk.
+spec fn risks_in(catalog: Catalog, plan: Plan, start: Int, end: Int) -> Int {
+  if not (0 <= start < end <= min(plan.cases.size, catalog.needs.size)) { return 0 }
+  cases = plan.cases[end - 1]
+  risks_in(catalog, plan, start, end - 1)
+    + catalog.needs[end - 1].plain_risk_count(cases, cases.size)
+}
+
 simd fn risk_lines(catalog: Catalog, plan: Plan, start: Size, end: Size) -> List<u8> {
+  require start <= end <= plan.cases.size, plan.cases.size == catalog.needs.size
+
+  // Each line has the risk that the plan leaves for its item, and there are as many as are at risk.
+  claim before add_risk(_, _, batch, row, risk) {
+    start <= batch < end
+      and plan.cases[batch].get(row) is some(cases)
+      and risks.risk(catalog.needs[batch].need(row), cases) == risk
+  }
+
+  claim if succeeds { add_risk.calls.size == risks_in(catalog, plan, start, end) }
+
   simd512.enable()
   var page = Page()
   for batch in start..end {
+    invariant add_risk.calls.size == risks_in(catalog, plan, start, batch)
+
     for row, cases in plan.cases[batch] {
+      invariant add_risk.calls.size
+        == risks_in(catalog, plan, start, batch)
+          + catalog.needs[batch].plain_risk_count(plan.cases[batch], row)
+
       risk = risks.risk(catalog.needs[batch].at(row), cases) else continue
-      supplier = catalog.supplier_name(catalog.supplier(batch, row))
-      add_risk(edit page, catalog.name(batch, row), supplier, risk)
+      add_risk(edit page, catalog, batch, row, risk)
     }
   }
 
@@ -169,7 +265,9 @@ simd fn risk_lines(catalog: Catalog, plan: Plan, start: Size, end: Size) -> List
 const danger_phrases: List<Phrase> = Danger.all.map(danger => Phrase.of("): {danger.text}"))
 const limit_phrases: List<Phrase> = Limit.all.map(limit => Phrase.of(", limited by {limit.text}"))
 
-inline fn add_risk(edit page: Page, name: Name, supplier: Name, risk: Risk) {
+inline fn add_risk(edit page: Page, catalog: Catalog, batch: Size, row: Size, risk: Risk) {
+  supplier = catalog.supplier_name(catalog.supplier(batch, row))
+  name = catalog.name(batch, row)
   page.start_line(name.size + supplier.size)
   page.add("  ")
   page.add_name(name)
