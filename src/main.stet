@@ -44,6 +44,32 @@ fn read_stock(path: Path?, policy: Policy) -> Catalog {
 }
 
 fn main() -> u8 {
+  // Nothing is ordered unless the whole file was accepted, and the report is of that stock's plan.
+  claim before report.write(stock, plan, limit, _) {
+    last read_stock returned accepted
+      and identical(accepted, stock)
+      and identical(plan, budget.plan(stock.needs, limit))
+  }
+
+  // The budget and the policy are those on the command line, and the budget is never exceeded.
+  claim before report.write(_, plan, limit, _) {
+    any cli.read<Options>(_, _, _, _, _) returned options {
+      limit == options.budget.units and plan.spent <= limit
+    }
+  }
+
+  claim before read_stock(_, policy) {
+    any cli.read<Options>(_, _, _, _, _) returned options {
+      policy.safety_factor == options.safety_factor.units
+        and policy.review_days == options.review_days
+    }
+  }
+
+  // There's only one report, and the exit code is 0 if it was all written, and not if it failed.
+  claim report.write.calls.size <= 1
+  claim if report.write returned _ { result == 0 }
+  claim if report.write failed _ or read_stock failed _ { result != 0 }
+
   options = cli.read<Options>("reorder") catch e { return cli.report(e) }
   policy = Policy { safety_factor: options.safety_factor.units, review_days: options.review_days }
   stock = read_stock(options.file?.path(), policy) catch e {
