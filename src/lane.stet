@@ -37,10 +37,12 @@ inline fn units_sold(rate: Rate, days: Days) -> Count {
 inline fn root_in_hundredths(days: Days) -> Root {
   claim result == (Int(days) * 10_000).isqrt()
 
-  root = (F64(days) * 10_000.0 + 0.5).sqrt().floor().to_int_clamped(0, 3693)
-  prove root * root <= days * 10_000
-  prove days * 10_000 < (root + 1) * (root + 1)
-  i32(root)
+  // A root in F32 is much quicker, and the whole number nearest to it is right or one too high.
+  square = days * 10_000
+  nearest = i32((F32(square).sqrt() + 0.5).to_int_clamped(0, 3694))
+  prove nearest == 0 or (nearest - 1) * (nearest - 1) <= square
+  prove square < (nearest + 1) * (nearest + 1)
+  nearest - i32(nearest * nearest > square)
 }
 
 // The factor's whole part is multiplied separately, which keeps the dividend small.
