@@ -95,6 +95,10 @@ const block_bytes = 32 * 1024
 
 // Writes whole blocks and holds back the rest, since the system stores those in a file faster.
 fn write_blocks(edit held: List<u8>, bytes: [u8]) {
+  claim if succeeds {
+    io.printed() is some(written) and written + held == old held + bytes
+  }
+
   start = min(block_bytes - held.size, bytes.size)
   held.extend(bytes[..start])
   if held.size < block_bytes { return }
