@@ -65,10 +65,12 @@ fn main() -> u8 {
     }
   }
 
-  // There's only one report, and the exit code is 0 if it was all written, and not if it failed.
+  // There's only one report, and the exit code says what went wrong, if anything did.
   claim report.write.calls.size <= 1
   claim if report.write returned _ { result == 0 }
-  claim if report.write failed _ or read_stock failed _ { result != 0 }
+  claim if read_stock failed catalog.Invalid(_) { result == 1 }
+  claim if read_stock failed io.Error(_) { result == 2 }
+  claim if report.write failed _ { result == 3 or result == broken_pipe }
 
   options = cli.read<Options>("reorder") catch e { return cli.report(e) }
   policy = Policy { safety_factor: options.safety_factor.units, review_days: options.review_days }
