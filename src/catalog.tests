@@ -76,3 +76,12 @@ test "cores that take batches in any order find the same items, and the same fir
     }
   })
 }
+
+test "a long name is a repeat only if all of it is the same" {
+  name = "x".repeat(each(63, 64, 200))
+  file = header + "{name}a,Acme,0,0,1,1,1,,1,1\n{name}b,Acme,0,0,1,1,1,,1,1\n"
+  expect read_text(file, 100).item_count == 2
+  expect read_text(file + "{name}a,Acme,9,0,0,0,1,,1,1", 100) fails Invalid {
+    message: "item \"{name}a\" is listed more than once",
+  }
+}

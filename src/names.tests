@@ -35,3 +35,10 @@ test "a name keeps its number, and no other has it" (given: List<u8>) {
     )
   }
 }
+
+test "a name isn't taken for one that it starts with, even if their hashes are the same" {
+  padded = "abc".repeat(block_size).bytes
+  var numbering = Numbering()
+  sizes = each([2, 3, 2, 3], [3, 2, 3, 2])
+  expect sizes.map(size => numbering.number(Name { padded, size }, 0)) == [0, 1, 0, 1]
+}

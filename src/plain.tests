@@ -8,6 +8,8 @@ pub table Supplier | cell: Str       | text: Str {
   zest             | "Zest"          | "Zest"
   acme             | "\"Acme, Inc\"" | "Acme, Inc"
   cafe             | "Café"          | "Café"
+  zes              | "Zes"           | "Zes"
+  aldo             | "aldo"          | "aldo"
 }
 
 pub data Row {
@@ -116,7 +118,9 @@ pub fn report(rows: [Row], settings: Settings) -> Text {
     )
   }
 
-  for supplier in [Supplier.acme, :cafe, :zest] { text.add(supplier_order(orders, supplier)) }
+  for supplier in [Supplier.acme, :cafe, :zes, :zest, :aldo] {
+    text.add(supplier_order(orders, supplier))
+  }
 
   var risks = List<Text>()
   for i, order in orders {

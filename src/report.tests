@@ -15,3 +15,72 @@ test "the report is the plain version's, wherever batches and pieces are cut" (
   write(stock, budget.plan(stock.needs, settings.budget), settings.budget, piece_lines + 1)
   expect Stdout.out == plain.report(rows, settings).bytes
 }
+
+// Its demand is 9 single units at a cent each, and its cushion is 9 more.
+const steady = plain.Row {
+  supplier: :zest,
+  on_hand: 0,
+  on_order: 0,
+  daily_demand: 9000,
+  demand_sd: 9000,
+  lead_days: 0,
+  shelf_days: none,
+  case_size: 1,
+  case_price: 1,
+}
+
+fn write_for(file: Str, cents: Cents, batch_bytes: Size = 1000, piece_lines: Size = 1000) {
+  policy = Policy { safety_factor: 100, review_days: 1 }
+  stock = catalog.read(:bytes(copy file.bytes), policy, batch_bytes)
+  write(stock, budget.plan(stock.needs, cents), cents, piece_lines)
+}
+
+test "the summary names the cut that was made, on each side of having no cushion" {
+  settings = plain.Settings {
+    budget: each(0, 8, 9, 10, 17, 18),
+    safety_factor: 100,
+    review_days: 1,
+  }
+
+  write_for(plain.file([steady]), settings.budget)
+  expect Stdout.out == plain.report([steady], settings).bytes
+}
+
+test "pieces are written in order, whichever core finishes first" {
+  rows = plain.Supplier.all.map(supplier => plain.Row { ..steady, supplier })
+  settings = plain.Settings { budget: 60, safety_factor: 100, review_days: 1 }
+  simulate(only: [], () => write_for(plain.file(rows), 60, batch_bytes: 40, piece_lines: 1))
+  expect Stdout.out == plain.report(rows, settings).bytes
+}
+
+test "a name can be longer than a page's spare room, and than a block of output" {
+  (long, short) = ("x".repeat(2 * block_bytes + 1), "y")
+  (name, supplier) = each((long[..], short), (short, long[..]))
+  write_for(plain.file([]) + "{name},{supplier},0,0,9,0,0,,1,10000000", 8_000_000_000)
+  expect Stdout.out == concat([
+    "Ordering 1 of 1 item for 80000000.00, from a budget of 80000000.00.\n",
+    "Full orders would cost 90000000.00, so targets were lowered, to no less than 88% of demand.\n",
+    "\nOrder from {supplier}: 80000000.00\n  {name}: 8 cases of 1, 80000000.00\n",
+    "\nAt risk: 1 item\n",
+    "  {name} ({supplier}): runs out before the next delivery, 1 short of 9, limited by budget\n",
+  ])
+}
+
+test "the widest line fits, wherever the page's room runs out" {
+  line = "runs out before the next delivery, 1000000000 short of 1000000000"
+  stock = catalog.read(:bytes(copy plain.file([steady]).bytes), Policy {
+    safety_factor: 0,
+    review_days: 1,
+  })
+
+  shortage = risks.Shortage { units: 1_000_000_000, target: 1_000_000_000, limit: :both }
+
+  // A page grows by 4,096 bytes more than it was asked for.
+  for used in 4000..=4100 {
+    var page = Page()
+    page.start_line(0)
+    page.add("x".repeat(used))
+    add_risk(edit page, stock, 0, 0, Risk { danger: :before_next_delivery, shortage })
+    expect page.finish().ends_with("  item 0 (Zest): {line}, limited by budget and shelf life\n")
+  }
+}
