@@ -237,13 +237,13 @@ fn Body.each_run(
   lines = @file.read_lines(Span { start, end: start + @batch_bytes }, edit buffer)
   var next = lines.start
   while next < lines.end {
-    decreases lines.end - next
-
     newline = next - 1
     next += reader.read_run(edit buffer[newline..], lines.end - newline, @layout) catch mistake {
       fail Mistake { ..mistake, line_start: start - 1 + newline + mistake.line_start }
     }
 
+    // The reader has moved on, so the same lines are never read twice.
+    prove next - 1 > newline
     visit(buffer[newline..], reader.rows)
   }
 }
