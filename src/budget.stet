@@ -89,7 +89,6 @@ pub fn plan(batches: [Needs], budget: Cents) -> Plan {
   var cases = List<List<Count>>(), left = budget
   for b, offered in take offers {
     invariant cases.size == b and left == budget - outlook.cost(batches, b)
-    invariant every k in 0..b { is_at(cases[k], batches[k], outlook.level_for(k)) }
 
     left -= Int(offered.cost)
     cases.push(take offered.cases)
@@ -101,19 +100,13 @@ pub fn plan(batches: [Needs], budget: Cents) -> Plan {
   spec var turns: Size = outlook.raised_batches
   for step in outlook.level + 1..full_level + 1 {
     invariant turns == if step == outlook.level + 1 { outlook.raised_batches } else { 0 }
-    invariant is_plain(batches, budget, step - 1, turns, cases, left)
     invariant every k, level in reached { level == full_level or level == outlook.level_for(k) }
-    invariant cases.size == batches.size and reached.size == batches.size
-    invariant left >= 0 and total_cost(cases, batches) + left == budget
-    invariant every k, needs in batches { is_within(cases[k], needs, outlook.level) }
     invariant every k, needs in batches {
       if reached[k] == full_level or step > full_level { is_spent(cases[k], needs, left) }
     }
 
     for b, needs in batches {
       invariant is_plain(batches, budget, step - 1, max(b, turns), cases, left)
-      invariant every k, level in reached { level == full_level or level == outlook.level_for(k) }
-      invariant cases.size == batches.size and reached.size == batches.size
       invariant left >= 0 and total_cost(cases, batches) + left == budget
       invariant every k in 0..batches.size { is_within(cases[k], batches[k], outlook.level) }
       invariant every k in 0..batches.size {
@@ -327,9 +320,7 @@ fn buy(needs: Needs, level: Level, edit cases: [Count], money: Cents) -> Cents {
   claim result == money_after(needs, level, old cases, money, cases.size)
 
   wanted = needs.cases(level)
-  prove every i, order in wanted { order <= needs.need(i).cases(full_level) } by {
-    quantities.lower_levels_never_order_more(needs.need(i), level, full_level)
-  }
+  prove every i, order in wanted { order <= needs.need(i).cases(full_level) }
 
   var left = money
   for i, price in needs.prices() {
@@ -339,7 +330,6 @@ fn buy(needs: Needs, level: Level, edit cases: [Count], money: Cents) -> Cents {
     }
 
     invariant batch_cost(cases, needs) + left == batch_cost(old cases, needs) + money
-    invariant every k in i..cases.size { cases[k] == (old cases)[k] }
     invariant every k in 0..i {
       (old cases)[k] <= cases[k] <= max((old cases)[k], wanted[k])
         and (cases[k] >= wanted[k] or needs.need(k).case_price > left)

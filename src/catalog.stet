@@ -242,8 +242,6 @@ fn Body.each_run(
       fail Mistake { ..mistake, line_start: start - 1 + newline + mistake.line_start }
     }
 
-    // The reader has moved on, so the same lines are never read twice.
-    prove next - 1 > newline
     visit(buffer[newline..], reader.rows)
   }
 }

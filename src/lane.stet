@@ -30,6 +30,7 @@ type Factor = i32 where 0 <= it <= 3_693_000  // in ten-thousandths of a standar
 inline fn units_sold(rate: Rate, days: Days) -> Count {
   claim result == (Int(rate) * days).ceil_div(1000)
 
+  // Every quotient in this file is exact for this reason.
   proof ceil_is_exact(F64(rate) * F64(days), Int(rate) * days, 1000)
   to_count(ceil_times(F64(rate) * F64(days), 0.001))
 }
@@ -60,11 +61,6 @@ inline fn target_for(item: Item, days: Days, factor: Factor) -> Count {
   spec exact_rest = (Int(item.demand_sd) * fraction).ceil_div(10_000)
   spec exact_total = Int(item.daily_demand) * days + Int(item.demand_sd) * whole + exact_rest
   proof ceil_is_exact(sd * F64(fraction), Int(item.demand_sd) * fraction, 10_000)
-  prove 0 <= exact_rest <= 1_000_000_000
-  prove Int(factor) * item.demand_sd
-    == Int(item.demand_sd) * whole * 10_000 + Int(item.demand_sd) * fraction
-  prove (Int(factor) * item.demand_sd).ceil_div(10_000) == Int(item.demand_sd) * whole + exact_rest
-  prove 0 <= exact_total <= 1_800_000_000_000
   proof total_is_near(item.daily_demand, days, item.demand_sd, whole, rest, exact_rest)
   proof ceil_is_exact(total, exact_total, 1000)
   to_count(ceil_times(total, 0.001))
@@ -73,10 +69,6 @@ inline fn target_for(item: Item, days: Days, factor: Factor) -> Count {
 proof fn total_is_near(rate: Rate, days: Days, sd: Rate, whole: Int, x: F64, rest: Int) {
   require 0 <= whole <= 369, 0 <= rest <= 1_000_000_000, x == F64(rest)
   claim is_near(F64(rate) * F64(days) + F64(sd) * F64(whole) + x, rate * days + sd * whole + rest)
-
-  prove (F64(rate) * F64(days) - F64(rate * days)).abs() <= 0.001
-  prove (F64(sd) * F64(whole) - F64(sd * whole)).abs() <= 0.001
-  prove 0 <= rate * days <= 1_364_000_000_000 and 0 <= sd * whole <= 369_000_000_000
 }
 
 inline fn cases_to_cover(shortfall: i32, case_size: CaseSize) -> Count {

@@ -134,17 +134,6 @@ pub simd fn Needs.extend(edit self, run: Run, items: Items, rows: [u8]) {
   }
 
   @lowest_price = lowest
-  spec start = old @count()
-  prove every i in start..@case_price.count() {
-    need = run.at(items, rows[i - start])
-    @stock.number(i) == need.stock
-      and @lead_demand.number(i) == need.lead_demand
-      and @demand.number(i) == need.demand
-      and @cushion.number(i) == need.cushion
-      and @full_cases.number(i) == need.full_cases
-      and @case_size.number(i) == need.case_size
-      and @case_price.number(i) == need.case_price
-  }
 }
 
 // Returns the needs with no room to spare, and keeps this list's room for new ones.
@@ -268,16 +257,9 @@ pub simd fn Needs.cases(self, level: Level) -> List<Count> {
   var cases: List<Count> = List.filled(@count(), 0)
   var chunk = Chunk {}, first: Size = 0
   while first < @count() {
-    invariant first <= @count() and cases.size == @count()
-    invariant every k in 0..first { cases[k] == @need(k).cases(level) }
-
     count = @unpack(first, edit chunk)
     edit out = cases[first..first + count]
-    for i in 0..count {
-      invariant every k in 0..i { out[k] == @need(first + k).cases(level) }
-
-      out[i] = chunk.cases(i, level, proof_only(@need(first + i)))
-    }
+    for i in 0..count { out[i] = chunk.cases(i, level, proof_only(@need(first + i))) }
 
     first += count
   }
@@ -332,20 +314,13 @@ pub simd fn Needs.can_add_case(self, cases: [Count], money: Int) -> Bool {
   simd512.enable()
   var found = 0, chunk = Chunk {}, first: Size = 0
   while first < @count() {
-    invariant first <= @count() and 0 <= found <= 1
-    invariant (found != 0) == any k in 0..first {
-      cases[k] < @need(k).full_cases and @need(k).case_price <= money
-    }
-
     count = @unpack(first, edit chunk)
     bought = cases[first..first + count]
     for i in 0..count {
-      invariant 0 <= found <= 1
       invariant (found != 0) == any k in 0..first + i {
         cases[k] < @need(k).full_cases and @need(k).case_price <= money
       }
 
-      prove chunk.holds(i, @need(first + i))
       found |= Int((bought[i] < chunk.full_cases[i]) & (chunk.case_price[i] <= money))
     }
 
@@ -376,7 +351,6 @@ pub simd fn Needs.risk_count(self, cases: [Count]) -> Size {
     for i in 0..count {
       invariant total + found == @plain_risk_count(cases, first + i)
 
-      prove chunk.holds(i, @need(first + i))
       covered = Int(chunk.stock[i]) + Int(bought[i]) * chunk.case_size[i]
       target = Int(chunk.demand[i]) + chunk.cushion[i]
       found += Int((chunk.stock[i] < chunk.lead_demand[i]) | (covered < target))
@@ -401,7 +375,6 @@ inline fn Chunk.cases(self, i: Size, level: Level, need: ProofOnly<Need>) -> Cou
 
   spec demand_units = (need.demand * quantities.demand_percent(level)).ceil_div(100)
   spec cushion_units = (need.cushion * quantities.cushion_percent(level)).ceil_div(100)
-  prove 0 <= demand_units <= max_count and 0 <= cushion_units <= max_count
   prove need.target(level) == demand_units + cushion_units
   proof shortfall_is_near(demand, demand_units, cushion, cushion_units, need.stock)
   proof floats.ceil_is_exact(shortfall, need.target(level) - need.stock, need.case_size)

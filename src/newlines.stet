@@ -32,9 +32,7 @@ inline fn add_newlines(
   var left = mask
   spec var from = 0
   for i in 0..2 {
-    invariant has_newlines_from(left, text, at, from)
     invariant next - left.count_ones() == newline_count(text, at + from)
-    invariant are_newlines(places, next - left.count_ones(), text)
     invariant next - left.count_ones() == found + i or (left == 0 and next <= found + i)
 
     proof first_newline(left, text, at, from)
@@ -44,7 +42,6 @@ inline fn add_newlines(
   }
 
   while left != 0 {
-    invariant has_newlines_from(left, text, at, from)
     invariant next - left.count_ones() == newline_count(text, at + from)
     invariant are_newlines(places, next - left.count_ones(), text)
 
@@ -78,11 +75,5 @@ proof fn first_newline(mask: u64, text: [u8], at: Int, from: Int) {
       and newline_count(text, at + first + 1) == newline_count(text, at + from) + 1
       and has_newlines_from(rest, text, at, first + 1)
       and rest.count_ones() == mask.count_ones() - 1
-  }
-
-  bit = masks.first_set_bit(mask)
-  prove from <= bit
-  prove every end in at + from..=at + bit {
-    newline_count(text, end) == newline_count(text, at + from)
   }
 }

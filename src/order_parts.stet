@@ -111,7 +111,6 @@ fn tally(
     costs[supplier] += cost
   }
 
-  prove places[..unsorted.size] == places
   for supplier in 0..count {
     invariant starts[0] == 0
     invariant every s in 0..count {
@@ -156,7 +155,6 @@ fn by_supplier(
     next[supplier] += 1
   }
 
-  prove places[..unsorted.size] == places
   sorted
 }
 

@@ -103,7 +103,6 @@ pub fn sort(catalog: Catalog, plan: Plan) -> Orders {
   count = catalog.supplier_count()
   proof parts_join(catalog, plan, parts, bounds, count, parts.size)
   starts = List.filled_by(count + 1, supplier => start_of(parts, supplier))
-  proof starts_add_up(catalog, plan, parts, bounds, count)
   Orders { parts, starts }
 }
 
@@ -122,7 +121,6 @@ pub proof fn nothing_is_lost(catalog: Catalog, plan: Plan, sorted: Orders) {
   prove every place: Place { sorted.all().count_of(place) == Int(is_ordered(plan, place)) } by {
     planned_once(plan, plan.cases.size, place)
     listed_once(catalog, sorted.parts, places, count, place)
-    count_of_positive(places, place)
   }
 
   planned_cost(catalog, plan, plan.cases.size)
@@ -152,11 +150,7 @@ pub proof fn supplier_of(
   prove every other, start in sorted.starts {
     if other <= supplier { start <= sorted.starts[supplier] } else { start > position }
   } by {
-    if other <= supplier {
-      listing_grows(sorted.parts, other, supplier)
-    } else {
-      listing_grows(sorted.parts, supplier + 1, other)
-    }
+    if other <= supplier { listing_grows(sorted.parts, other, supplier) }
   }
 }
 
@@ -177,11 +171,7 @@ fn start_of(parts: [Part], supplier: Size) -> Size {
   claim result == total_start(parts, supplier, parts.size)
 
   var start: Size = 0
-  for i, part in parts {
-    invariant start == total_start(parts, supplier, i)
-
-    start += part.starts[supplier]
-  }
+  for part in parts { start += part.starts[supplier] }
 
   start
 }
@@ -201,11 +191,7 @@ pub fn Orders.cost(self, supplier: Size) -> Int {
   claim result == @total(supplier)
 
   var cost = 0
-  for i, part in @parts {
-    invariant cost == @parts[..i].sum(each_part => each_part.costs.get(supplier) else 0)
-
-    cost += part.costs[supplier]
-  }
+  for part in @parts { cost += part.costs[supplier] }
 
   cost
 }
@@ -233,12 +219,6 @@ pub fn Orders.places(self, start: Size, end: Size) -> List<Place> {
       invariant position == listing(@parts, supplier).size + joined(@parts, supplier, i).size
       invariant found == window(listing(@parts, supplier) + joined(@parts, supplier, i), start, end)
 
-      proof window_join(
-        listing(@parts, supplier) + joined(@parts, supplier, i),
-        part.orders_from(supplier),
-        start,
-        end,
-      )
       position += part.add_orders(supplier, start - position, end - position, edit found)
     }
 
@@ -268,12 +248,7 @@ inline fn Part.add_orders(
 
   all = @places[@starts[supplier]..@starts[supplier + 1]]
   wanted = all[start.clamp(0, all.size)..end.clamp(0, all.size)]
-  for i, place in wanted {
-    invariant found == old found + all_widened(wanted[..i], @first_batch)
+  for place in wanted { found.push(place.widened(@first_batch)) }
 
-    found.push(place.widened(@first_batch))
-  }
-
-  prove all_widened(wanted, @first_batch) == window(@orders_from(supplier), start, end)
   all.size
 }

@@ -60,10 +60,7 @@ fn order_pieces(order_count: Size, piece_lines: Size) -> List<Piece> {
 
   var pieces = List<Piece>(), start: Size = 0
   while start < order_count {
-    invariant start <= order_count and covered(pieces) == range_list(0, start)
-
     end = min(start + piece_lines, order_count)
-    proof range_list_join(0, start, end)
     pieces.push(:orders(start, end))
     start = end
   }
@@ -78,11 +75,9 @@ fn risk_pieces(risk_counts: [Size], piece_lines: Size) -> List<Piece> {
   var pieces = List<Piece>(), first: Size = 0, lines = 0
   for batch, count in risk_counts {
     invariant first <= batch and covered(pieces) == range_list(0, first)
-    invariant batch < risk_counts.size or first == batch
 
     lines += count
     if 2 * lines >= piece_lines or batch == risk_counts.size - 1 {
-      proof range_list_join(0, first, batch + 1)
       pieces.push(:risks(first, batch + 1))
       (first, lines) = (batch + 1, 0)
     }

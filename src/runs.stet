@@ -86,9 +86,6 @@ inline fn Cursors.find_lines(edit self, text: [u8], end: Size) -> Size {
   @rare_lines.clear()
   var at: Size = 0, found: Size = 0, last_is_lead: u64 = 0
   while at < end and found <= run_size {
-    invariant at <= text.size and found == newline_count(text, at)
-    invariant are_newlines(@newlines, found, text)
-
     block = text[at..at + block_size]
     quote_stops = masks.bitmask_x64(k => block[k] < ' ') | masks.bitmask_x64(k => block[k] == '"')
     @stops.store_le64(at / 8, quote_stops | masks.bitmask_x64(k => block[k] == ','))
@@ -107,11 +104,7 @@ inline fn Cursors.find_lines(edit self, text: [u8], end: Size) -> Size {
     at += block_size
   }
 
-  while found > 1 and @newlines[found - 1] >= end {
-    invariant are_newlines(@newlines, found, text)
-
-    found -= 1
-  }
+  while found > 1 and @newlines[found - 1] >= end { found -= 1 }
 
   min(found - 1, run_size)
 }

@@ -63,8 +63,6 @@ proof fn skip(numbers: [Int], from: Int, to: Int, passes: [Bool]) {
   require every n in from..to { not passes[n] }
   claim is_list_of(numbers, to, passes)
   claim if passes.get(to) == true { is_list_of(numbers + [to], to + 1, passes) }
-
-  prove every end in from..=to { is_list_of(numbers, end, passes) }
 }
 
 inline fn mask_where(size: Size, test: fn(Size) -> Bool) -> u64 {

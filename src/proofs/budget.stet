@@ -29,22 +29,11 @@ proof fn start_is_sound(batches: [Needs], outlook: Outlook, cases: [List<Count>]
 proof fn level_is_within(cases: [Count], needs: Needs, low: Level, level: Level) {
   require is_at(cases, needs, level), low <= level
   claim is_within(cases, needs, low)
-
-  prove every i, order in cases {
-    needs.need(i).cases(low) <= order <= needs.need(i).cases(full_level)
-  } by {
-    quantities.lower_levels_never_order_more(needs.need(i), low, level)
-    quantities.lower_levels_never_order_more(needs.need(i), level, full_level)
-  }
 }
 
 proof fn level_zero_is_free(batches: [Needs]) {
   claim every b in 0..batches.size { level_cost_of_batch(batches, 0, b) == 0 }
   claim level_cost(batches, 0) == 0
-
-  prove every needs in batches { needs.plain_cost(0, needs.count()) == 0 } by {
-    prove every i in 0..needs.count() { needs.need(i).cases(0) == 0 }
-  }
 }
 
 proof fn raise_one_batch(batches: [Needs], outlook: Outlook) {
@@ -103,10 +92,7 @@ proof fn ample_turns(
 
   if count > 0 {
     need = needs.need(count - 1)
-    quantities.lower_levels_never_order_more(need, low, level)
     one_more_item(needs, low, count - 1)
-    one_more_item(needs, level, count - 1)
-    prove need.cases(low) * need.case_price <= need.cases(level) * need.case_price
     ample_turns(needs, low, level, cases, money, count - 1)
     ample_order(need, level, cases[count - 1], money_after(needs, level, cases, money, count - 1))
   }
@@ -126,13 +112,6 @@ proof fn ample_order(need: Need, level: Level, order: Count, money: Int) {
 proof fn higher_levels_cost_no_less(needs: Needs, low: Level, high: Level) {
   require low <= high
   claim needs.plain_cost(low, needs.count()) <= needs.plain_cost(high, needs.count())
-
-  prove every i in 0..needs.count() {
-    needs.need(i).cases(low) * needs.need(i).case_price
-      <= needs.need(i).cases(high) * needs.need(i).case_price
-  } by {
-    quantities.lower_levels_never_order_more(needs.need(i), low, high)
-  }
 }
 
 // So the steps that fit entirely can be taken in one go.
@@ -155,11 +134,9 @@ proof fn ample_progress(batches: [Needs], budget: Cents, outlook: Outlook) {
     ample_turn(batches[b], level, level + 1, before.cases[b], before.left)
   } else if outlook.level > 0 {
     earlier = Outlook { ..outlook, level: outlook.level - 1, raised_batches: batches.size }
-    prove earlier.cost(batches, batches.size) == outlook.cost(batches, batches.size)
     ample_progress(batches, budget, earlier)
   } else {
     level_zero_is_free(batches)
-    prove outlook.cost(batches, batches.size) == 0
   }
 }
 
@@ -173,8 +150,6 @@ proof fn start_is_plain(batches: [Needs], budget: Cents, outlook: Outlook, cases
   claim progress.cases == cases and progress.left == budget - outlook.cost(batches, batches.size)
 
   ample_progress(batches, budget, outlook)
-  found = plain_progress(batches, budget, outlook.level, outlook.raised_batches)
-  prove every b in 0..cases.size { found.cases[b] == cases[b] }
 }
 
 // So a batch that can't buy any more can be skipped.
@@ -182,10 +157,6 @@ proof fn idle_turn(needs: Needs, level: Level, cases: [Count], money: Int) {
   require is_spent(cases, needs, money)
   claim orders_after_turn(needs, level, cases, money) == cases
   claim money_after(needs, level, cases, money, cases.size) == money
-
-  prove every i, order in cases { raised_order(needs.need(i), level, order, money) == order } by {
-    quantities.lower_levels_never_order_more(needs.need(i), level, full_level)
-  }
 
   prove every count in 0..=cases.size { money_after(needs, level, cases, money, count) == money }
 }

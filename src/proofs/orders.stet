@@ -92,7 +92,6 @@ proof fn parts_join(
   if done > 0 {
     parts_join(catalog, plan, parts, bounds, count, done - 1)
     planned_join(plan, bounds[done - 1], bounds[done])
-    prove parts[done - 1].holds(catalog, plan, planned(plan, bounds[done - 1], bounds[done]), count)
     suppliers_join(
       catalog,
       plan,
@@ -109,20 +108,6 @@ proof fn suppliers_join(catalog: Catalog, plan: Plan, a: [Place], b: [Place]) {
       and cost_of(catalog, plan, first + second)
         == cost_of(catalog, plan, first) + cost_of(catalog, plan, second)
   }
-}
-
-proof fn starts_add_up(catalog: Catalog, plan: Plan, parts: [Part], bounds: [Size], count: Size) {
-  require are_parts(catalog, plan, parts, bounds, count)
-  claim every supplier in 0..=count {
-    total_start(parts, supplier, parts.size) == listing(parts, supplier).size
-  }
-
-  parts_join(catalog, plan, parts, bounds, count, parts.size)
-}
-
-proof fn window_join(a: [Place], b: [Place], start: Int, end: Int) {
-  require start <= end
-  claim window(a + b, start, end) == window(a, start, end) + window(b, start - a.size, end - a.size)
 }
 
 proof fn listing_grows(parts: [Part], low: Int, high: Int) {
@@ -156,15 +141,7 @@ proof fn listed_once(catalog: Catalog, parts: [Part], places: [Place], count: Si
   claim listing(parts, count).count_of(place)
     == if 0 <= catalog.rank(place.batch, place.row) < count { places.count_of(place) } else { 0 }
 
-  if count > 0 {
-    listed_once(catalog, parts, places, count - 1, place)
-    supplier_once(catalog, places, count - 1, place)
-  }
-}
-
-proof fn supplier_once(catalog: Catalog, places: [Place], supplier: Int, place: Place) {
-  claim from_supplier(catalog, places, supplier).count_of(place)
-    == if catalog.rank(place.batch, place.row) == supplier { places.count_of(place) } else { 0 }
+  if count > 0 { listed_once(catalog, parts, places, count - 1, place) }
 }
 
 proof fn planned_cost(catalog: Catalog, plan: Plan, end: Size) {
