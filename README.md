@@ -68,27 +68,59 @@ An item is **at risk** if its stock and its order fall short of the full target,
 should run out before an order placed today can arrive.
 
 ## What's proved, and what's tested
-Proved, for every input:
-- The planned cases, at their prices, add up to the total that the plan gives, and that never
-  exceeds the budget. This holds whatever the vector code asks for. An order is a count of cases, so
-  it can't be a part of one. Reading and storing the prices is only tested.
-- In the plain arithmetic for one item (src/quantities.stet), nothing is ordered when stock covers
-  the target, no case is ordered that the target can do without, and every order sells within its
-  shelf life at the expected demand. With enough money, only shelf life keeps an item from its
-  target. Lowering the cushions or the demand never orders more.
-- Given an item's target, its demand until delivery and its order, it's judged at risk exactly when
-  the rule above says so.
-- In the plain arithmetic, an item whose stock covers its whole target is neither ordered nor at
-  risk. That's why the program only counts such items, and doesn't keep them.
+The proofs start from the numbers that were read for each item, and stop at the values that are put
+in each line of the report. They hold for every input, of any run that isn't stopped by a check.
+
+**One item** (src/quantities.stet, src/risks.stet)
+- Its demand and its target follow the formulas above, at every step of lowering them.
+- Its full order reaches the target, unless one more case wouldn't sell in time.
+- It's at risk exactly when the rule above says so. The danger that's named is the worst, and the
+  shortage is counted from the whole target. The budget is blamed just when the order isn't full,
+  and shelf life just when a full one falls short.
+- An item whose stock covers its whole target is neither ordered nor at risk. That's why the program
+  only counts such items, and doesn't keep them.
+
+**The vector code** (src/lane.stet, src/lanes.stet, src/columns.stet)
+- It gives exactly the plain arithmetic's targets, orders, costs and counts of items at risk, though
+  it works in floats.
+- A batch keeps just the items that are short of stock, in order, and their numbers and prices come
+  back as they went in.
+
+**The plan** (src/budget.stet)
+- The planned cases, at their prices, add up to the plan's total, which never exceeds the budget. An
+  order is a count of cases, so it can't be a part of one.
+- The orders are exactly those of the plain way to share a budget, in src/sharing.stet.
+- Nothing is ordered when stock covers the target, no case is ordered that the target can do
+  without, and every order sells within its shelf life at the expected demand.
+- Every order reaches the plan's percentage, as far as shelf life allows, and the budget wouldn't
+  pay for the next percentage. If it pays for all the full orders, every order is full. The money
+  that's left wouldn't buy any missing case.
+
+**The report** (src/orders.stet, src/report.stet, src/main.stet)
+- The sorted list has each planned order once, under its supplier's number, and nothing else. Each
+  supplier's total is the cost of its orders, and the totals add up to the plan's.
+- The pieces that the report is cut into have every order and every batch once between them. In a
+  piece, each order gets one line with its cases, case size and price, a heading has its supplier's
+  total, and the lines for items at risk have the right risks and are as many as they should be.
+- Writing in blocks loses no byte.
+- A report is only started once the whole file has been accepted, and is of the plan for that stock
+  and the given options. A refused file exits with 1, and one that can't be read with 2.
+
+**The reader** (src/runs.stet, src/stock_file.stet)
+- It finds the end of every line in a run, and always moves past at least one line.
 
 Only tested:
-- That the vector code (src/lanes.stet) gives exactly the plain arithmetic's answers, keeps the right
-  items and counts those at risk correctly. So the rules for one item are tested, and not proved, of
-  the orders that are printed.
-- That the vector reader (src/runs.stet) agrees with the plain one, which reads a line at a time.
-- The formula for the target, the sharing of a tight budget, reading the file, finding a repeated
-  item and printing the report. Whole reports are compared with two separate plain versions:
-  src/plain.tests on generated files, and test/large.py on a million items and on the ends of every
-  range.
+- Reading the file: cutting it into batches, turning cells into numbers and names, finding mistakes
+  and repeated items, and joining the cores' batches in order. The vector reader is compared with a
+  plain one, which reads a line at a time.
+- That an item keeps its own name and supplier, and that suppliers are sorted by name.
+- The report's text: the summary, the count of items at risk, each line's digits and words, the
+  product of an order's cases and price, and that all the pieces are made and written in order.
+- That a run ends, and that a valid file doesn't stop it at a check.
 
-Indexes and sums that aren't proved safe are checked as the program runs.
+Whole reports are compared with two separate plain versions: src/plain.tests on generated files, and
+test/large.py on a million items and on the ends of every range. That script is the only test of the
+processor's real vector instructions.
+
+Indexes and sums that aren't proved safe are checked as the program runs, and so is the limit of
+65,536 items in a batch, which its size in bytes keeps it well below.

@@ -1,4 +1,4 @@
-"""Times builds of reorder on a wholesaler's morning stock file, which is TICKET.md's load.
+"""Times builds of reorder on a wholesaler's morning stock file of a million items.
 
     python3 bench/morning.py FOLDER PROGRAM...
 
