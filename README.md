@@ -69,7 +69,7 @@ should run out before an order placed today can arrive.
 
 ## What's proved, and what's tested
 The proofs start from the numbers that were read for each item, and stop at the values that are put
-in each line of the report. They hold for every input, of any run that isn't stopped by a check.
+in each line of the report. They hold for every input, unless a check stops the run.
 
 **One item** (src/quantities.stet, src/risks.stet)
 - Its demand and its target follow the formulas above, at every step of lowering them.
@@ -119,7 +119,7 @@ Only tested:
 - That a run ends, and that a valid file doesn't stop it at a check.
 
 Whole reports are compared with two separate plain versions: src/plain.tests on generated files, and
-test/large.py on a million items and on the ends of every range. That script is the only test of the
+test/large.py on a million items and on the ends of every range. Only the scripts in test/ run the
 processor's real vector instructions.
 
 Indexes and sums that aren't proved safe are checked as the program runs, and so is the limit of
