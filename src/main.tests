@@ -1,5 +1,6 @@
 // These tests run the real main on a simulated machine.
-import server/scenarios { CommandResult, run_command, start_command }
+import sim
+import server/scenarios { CommandResult, run_command, start_command, write_file }
 import ./plain
 
 const sample: [u8] = embed "../examples/stock.csv"
@@ -131,5 +132,32 @@ test "a reader that goes away ends the tool with 141" with scenarios {
     process = start_command("stock.csv --budget 100")
     process.close_output()
     expect process.wait_for_exit(1m) == 141
+  })
+}
+
+// A file of two items, which are set apart by a note of this many bytes.
+fn two_items(on_hand: Int, note_bytes: Size) -> Text {
+  "note,{plain.file([])}{"x".repeat(note_bytes)},Tea,Acme,{on_hand},0,1,0,0,,1,2.50\n"
+    + ",Milk,Acme,{on_hand},0,1,0,0,,1,10.80\n"
+}
+
+const changed = CommandResult {
+  exit_code: 2,
+  stderr: "reorder: \"stock.csv\": it has changed since it was read\n",
+}
+
+test "a file that's still being written isn't taken to end in the middle of a price"
+    with scenarios {
+  whole = two_items(0, 70_000)
+  with_tool(() => {
+    write_file("stock.csv", whole.trim_suffix("0.80\n"))
+    (run, _) = sim.pause_at_file_operation(
+      4,
+      1m,
+      () => run_command("stock.csv --budget 5"),
+      _ => write_file("stock.csv", whole),
+    )
+
+    expect run == changed
   })
 }
