@@ -161,3 +161,34 @@ test "a file that's still being written isn't taken to end in the middle of a pr
     expect run == changed
   })
 }
+
+test "a file that changes at any moment is read as it ends up, or else refused" with scenarios {
+  // A small file is read whole, and a large one in pieces.
+  note_bytes = each(0, 70_000)
+  (short, stocked) = (two_items(0, note_bytes), two_items(9, note_bytes))
+  (before, after) = each(
+    (short[..], stocked[..]),
+    (short[..], short.trim_suffix("0.80\n")),
+    (short.trim_suffix("0.80\n"), short[..]),
+    (short.trim_suffix(",10.80\n"), short[..]),
+  )
+
+  with_tool(() => {
+    write_file("stock.csv", before)
+    for_before = run_command("stock.csv --budget 5")
+    operation = each(1..=12)
+    (run, change) = sim.pause_at_file_operation(
+      operation,
+      1m,
+      () => run_command("stock.csv --budget 5"),
+      _ => write_file("stock.csv", after),
+    )
+
+    if change is none {
+      expect run == for_before
+    } else {
+      expect operation < 12  // So no operation was left out.
+      expect run == changed or run == run_command("stock.csv --budget 5")
+    }
+  })
+}
