@@ -32,5 +32,6 @@ SPEC.md is a short brief. These are the choices that the owner may want to chang
 - A number with too many decimals is refused, and not rounded, unless they're zeros. A negative
   stock count and a price of 0 are refused too.
 - Only a file's first mistake is reported. A repeated item is looked for once every line is valid.
-- A file that's cut short while it's being read orders nothing, and exits with 2.
+- A file that changes while it's being read, judging by its size and its time, orders nothing, and
+  exits with 2.
 - An item with no demand and a shelf life is never ordered, even for its cushion.

@@ -37,10 +37,11 @@ const min_threaded_bytes = 256 * 1024
 const min_huge_page_bytes = 32 * 1024 * 1024
 
 fn read_stock(path: Path?, policy: Policy) -> Catalog {
-  file = source.open(path)
-  if file.size() < min_threaded_bytes { cores.at_most(1) }
-  if file.size() >= min_huge_page_bytes { cores.use_huge_pages() }
-  catalog.read(file, policy)
+  source.with_file(path, file => {
+    if file.size() < min_threaded_bytes { cores.at_most(1) }
+    if file.size() >= min_huge_page_bytes { cores.use_huge_pages() }
+    catalog.read(file, policy)
+  })
 }
 
 fn main() -> u8 {

@@ -1,8 +1,9 @@
 // The stock file's bytes, which several cores can read a piece at a time.
 import io
+import system
 
 // A pipe can only be read once and in order, so it's held in memory.
-pub type Source = file(io.File, Size) | bytes(List<u8>)
+pub type Source = file(read io.File, Size) | bytes(List<u8>)
 
 pub data Span { start: Size, end: Size }
 
@@ -15,16 +16,35 @@ const min_file_bytes = 64 * 1024
 // How far to read ahead for the end of a line.
 const overhang = 1024
 
-// Opens standard input if there's no path.
-pub fn open(path: Path?) -> Source {
+// Passes the file to `work`, or standard input if there's no path. It fails if the file changes
+// meanwhile, since `work` may then have seen only a part of it, or parts of two versions.
+pub fn with_file<T: Owned, E>(path: Path?, work: fn(Source) -> T fails E | io.Error) -> T {
   file = match path {
     some(name) => io.open(name)
-    none => io.open_stdin() else return :bytes(io.stdin().read_all())
+    none => io.open_stdin() else return work(:bytes(io.stdin().read_all()))
   }
 
   stat = file.stat()
-  if stat.kind is :file and stat.size >= min_file_bytes { return :file(file, stat.size) }
-  :bytes(file.into_reader().read_all())
+  if stat.kind is not :file { return work(:bytes(file.reader().read_all())) }
+  source: Source = if stat.size >= min_file_bytes {
+    :file(file, stat.size)
+  } else {
+    :bytes(file.read_all())
+  }
+
+  answer = work(source) catch e {
+    // A line that was half written isn't a mistake in the file.
+    check_unchanged(file, stat)
+    fail e
+  }
+
+  check_unchanged(file, stat)
+  answer
+}
+
+fn check_unchanged(file: io.File, before: system.Stat) {
+  now = file.stat()
+  if now.size != before.size or now.modified != before.modified { fail file.error(:changed) }
 }
 
 pub fn Source.size(self) -> Size {
@@ -74,7 +94,7 @@ fn Source.fill(self, from: Size, filled: Size, wanted: Size, edit buffer: List<u
   buffer.grow_to(end + 1 + padding, 0)
   match self {
     :file(file, _) => if file.read_at(from + filled, edit buffer[filled..end]) < end - filled {
-      fail file.error(:busy)  // It has been cut short since it was opened.
+      fail file.error(:changed)  // It has been cut short since it was opened.
     }
     :bytes(bytes) => buffer[filled..end].copy_from(bytes[from + filled..from + end])
   }

@@ -23,15 +23,17 @@ test "each line is read once, wherever the pieces are cut" (lengths: List<u8>, p
 test "a line can be longer than many pieces" {
   text = "a\n{"x".repeat(min_file_bytes)}\nb\n"
   io.save("stock.csv", text)
-  source = open("stock.csv")
-  expect source is :file(_, _)
-  expect read_in_pieces(source, each(100, 5000)) == text.bytes
-  expect [0, 2, text.size - 2].map(start => source.line_number(start)) == [1, 2, 3]
+  with_file("stock.csv", source => {
+    expect source is :file(_, _)
+    expect read_in_pieces(source, each(100, 5000)) == text.bytes
+    expect [0, 2, text.size - 2].map(start => source.line_number(start)) == [1, 2, 3]
+  })
 }
 
 test "a file that's cut short while it's read is refused" {
   io.save("stock.csv", "line\n".repeat(min_file_bytes))
-  source = open("stock.csv")
-  io.open_to_write("stock.csv").resize(min_file_bytes)
-  expect read_in_pieces(source, 5000) fails io.Error { reason: :busy, .. }
+  expect with_file("stock.csv", source => {
+    io.open_to_write("stock.csv").resize(min_file_bytes)
+    read_in_pieces(source, 5000)
+  }) fails io.Error { reason: :changed, .. }
 }

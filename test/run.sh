@@ -33,6 +33,7 @@ END
 expect_exit 0 "$PROGRAM" stock.csv --budget 100
 diff expected out
 cat stock.csv | "$PROGRAM" --budget 100 | diff expected -
+cat stock.csv | "$PROGRAM" /dev/stdin --budget 100 | diff expected -
 
 expect_exit 1 "$PROGRAM" --budget 100 < /dev/null
 expect_text err 'line 1: the header has no item column'
