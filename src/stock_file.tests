@@ -232,3 +232,8 @@ test "a byte-order mark is dropped from the start of any line" {
   line = "\u{feff}milk,Acme,1,2,3.5,0.125,5,6,7,8.90\n"
   expect read_all(header + line) == [Row { name: "milk", supplier: "Acme", item: milk }]
 }
+
+test "a line with only a byte-order mark is blank" {
+  file = header + "\u{feff}\r\nmilk,Acme,1,2,3.5,0.125,5,6,7,8.90\n"
+  expect read_all(file) == [Row { name: "milk", supplier: "Acme", item: milk }]
+}
