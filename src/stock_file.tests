@@ -237,3 +237,19 @@ test "a line with only a byte-order mark is blank" {
   file = header + "\u{feff}\r\nmilk,Acme,1,2,3.5,0.125,5,6,7,8.90\n"
   expect read_all(file) == [Row { name: "milk", supplier: "Acme", item: milk }]
 }
+
+test "a byte-order mark, CR LF or no last LF never changes what a line means" (
+  pieces: [Piece?; 3],
+) {
+  noise = pieces.filter_map(piece => piece?.text).join("")
+  for line in ["", " \t", noise] + common_lines.map(common => noise + common.trim_suffix("\r")) {
+    bare = "{header}{line}\n"
+    for mark in ["", byte_order_mark] {
+      for ending in ["", "\n", "\r\n"] {
+        file = "{mark}{header}{mark}{line}{ending}"
+        expect problem_in(file) == problem_in(bare)
+        if problem_in(bare) == "none" { expect read_all(file) == read_all(bare) }
+      }
+    }
+  }
+}
