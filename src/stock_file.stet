@@ -148,7 +148,7 @@ fn Rows.add_any_line(edit self, edit text: [u8], start: Size, end: Size, layout:
 
 // The plain way to read a line, which says what's valid. It returns none for a blank one.
 fn read_any_line(line: [u8], layout: Layout) -> Row? {
-  if line.trim().is_empty() { return none }
+  if (line.strip_prefix(byte_order_mark) else line).trim().is_empty() { return none }
   cells = split_cells(line)
   if cells.size != layout.roles.size {
     fail Problem { text: "expected {layout.roles.size} cells, but found {cells.size}" }
