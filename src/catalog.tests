@@ -85,3 +85,8 @@ test "a long name is a repeat only if all of it is the same" {
     message: "item \"{name}a\" is listed more than once",
   }
 }
+
+test "a no-break space after a name doesn't hide a repeat" {
+  file = header + "Milk,Acme,0,0,1,1,1,,1,1\nMilk\u{a0},Acme,0,0,1,1,1,,1,1\n"
+  expect read_text(file, 100) fails Invalid { message: "item \"Milk\" is listed more than once" }
+}
