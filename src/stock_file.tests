@@ -253,3 +253,21 @@ test "a byte-order mark, CR LF or no last LF never changes what a line means" (
     }
   }
 }
+
+const spaces: List<Char> =
+  List.filled_by(0x1_0000, code => Char.of(u32(code))).filter_map(c => c).filter(c => c.is_space())
+
+test "every kind of space is dropped around a name, and kept inside it" {
+  quote = each("", "\"")
+  numbers = "1,2,3.5,0.125,5,6,7,8.90"
+  for space in spaces.filter(c => not c.is_unsafe_to_print()) {
+    name = "é{space}x"
+    for cell in [name, "{space}{name}", "{name}{space}", "{space} {name} {space}"] {
+      expect read_all("{header}{quote}{cell}{quote},{quote}{cell}{quote},{numbers}")
+        == [Row { name, supplier: name, item: milk }]
+    }
+
+    expect problem_in("{header}{quote}{space}{quote},Acme,{numbers}") == "item is blank"
+    expect problem_in("{header}milk,{quote}{space}{quote},{numbers}") == "supplier is blank"
+  }
+}
