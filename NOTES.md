@@ -25,8 +25,8 @@ SPEC.md is a short brief. These are the choices that the owner may want to chang
 
 ## Other rules
 - Suppliers are sorted by the bytes of their names. Items keep the file's order.
-- Names are compared exactly, once the spaces around them are dropped. A name can't be blank or hold
-  a control character.
+- Names are compared exactly, once the spaces around them are dropped, including no-break spaces and
+  Unicode's others. A name can't be blank or hold a control character.
 - Quoted cells, CR LF, a byte-order mark and blank lines after the header are accepted. A cell can't
   hold a line break. A byte-order mark is dropped from the start of any line, and not just the first.
 - A number with too many decimals is refused, and not rounded, unless they're zeros. A negative

@@ -26,7 +26,7 @@ type Cursors {
   at: [u32; run_size] = [0; run_size],
   line_end: [u32; run_size] = [0; run_size],  // at the CR LF or LF
   refused: [LaneMask; group_count] = [0; group_count],
-  rare_lines: List<Size> = [],  // those that may have a character that's unsafe to print
+  rare_lines: List<Size> = [],  // those that may have a character that needs the plain reader
 }
 
 fn Cursors.is_refused(self, line: Size) -> Bool {
@@ -91,7 +91,7 @@ inline fn Cursors.find_lines(edit self, text: [u8], end: Size) -> Size {
     @stops.store_le64(at / 8, quote_stops | masks.bitmask_x64(k => block[k] == ','))
     @stops.store_le64(map_size + at / 8, quote_stops)
 
-    // Every character from U+00C0 to U+05FF is safe to print, and takes a lead byte and one more.
+    // No character from U+00C0 to U+05FF is unsafe or a space. Each is a lead byte and one more.
     newlines = masks.bitmask_x64(k => block[k] == '\n')
     leads = masks.bitmask_x64(k => block[k] -% 0xc3 <= 0xd7 - 0xc3)
     follows = masks.bitmask_x64(k => i8.wrap(block[k]) < -64)
@@ -119,10 +119,11 @@ fn Cursors.note_rare_lines(edit self, rare: u64, newlines: u64, earlier_newlines
   }
 }
 
-// The plain reader drops a byte-order mark from the start of a line, and the lanes wouldn't.
+// Only the plain reader drops a byte-order mark, or a space outside ASCII.
 fn is_common(line: [u8]) -> Bool {
   text = line.utf8() else return false
-  not text.starts_with(byte_order_mark) and not text.chars.any(c => c.is_unsafe_to_print())
+  not text.starts_with(byte_order_mark)
+    and not text.chars.any(c => c.is_unsafe_to_print() or (c.is_space() and c != ' '))
 }
 
 inline fn lanes_where(test: fn(masks.Lane32) -> Bool) -> LaneMask { masks.bitmask_x32(test) }

@@ -3,6 +3,7 @@ part newlines, runs
 
 import csv
 import masks
+import unicode
 import cpu/simd
 import cpu/simd512
 import ./items {
@@ -178,9 +179,10 @@ fn split_cells(line: [u8]) -> List<Text> {
 }
 
 fn Layout.name_in(self, cells: [Text], column: Column) -> Text {
-  name = cells[@position(column)]
+  cell = cells[@position(column)]
+  name = unicode.trim(cell)
   if name.is_empty() { fail Problem { text: "{column.name} is blank" } }
-  if name.chars.any(c => c.is_unsafe_to_print()) {
+  if cell.chars.any(c => c.is_unsafe_to_print()) {
     fail Problem { text: "{column.name} has a control character in it" }
   }
 

@@ -196,8 +196,10 @@ test "the readers agree on the ends of every range, and on numbers that wrap 32 
   }
 }
 
-test "the characters that the lanes pass unchecked are safe to print" {
-  for code in 0xc0..=0x5ff { expect Char.of(u32(code))?.is_unsafe_to_print() == false }
+test "the characters that the lanes pass unchecked are safe to print, and aren't spaces" {
+  for code in 0xc0..=0x5ff {
+    expect Char.of(u32(code)) is some(c) and not c.is_unsafe_to_print() and not c.is_space()
+  }
 }
 
 test "the readers agree on bytes outside ASCII, wherever a block ends" {
