@@ -55,6 +55,9 @@ simd fn Cursors.read_run(
   @refused.fill(0)
   for group in 0..groups { @start_lines(text, group, count) }
   for position, role in layout.roles {
+    // Otherwise a run of blank lines would take as long as the header is wide.
+    if @refused[..groups].all(lanes => lanes == LaneMask.max_value()) { break }
+
     is_last = position == layout.roles.size - 1
     for group in 0..groups {
       match role {
