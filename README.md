@@ -104,7 +104,9 @@ in each line of the report. They hold for every input, unless a check stops the 
   total, and the lines for items at risk have the right risks and are as many as they should be.
 - Writing in blocks loses no byte.
 - A report is only started once the whole file has been accepted, and is of the plan for that stock
-  and the given options. A refused file exits with 1, and one that can't be read with 2.
+  and the given budget. Items are only assessed with the given safety factor and review days.
+- A refused file exits with 1, and one that can't be read with 2. Once the options are accepted, the
+  exit code is 0 only if the report's writer finished without an error.
 
 **The reader** (src/runs.stet, src/stock_file.stet)
 - It finds the end of every line in a run, and always moves past at least one line.

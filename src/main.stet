@@ -5,6 +5,7 @@ import system
 import ./budget
 import ./catalog { Catalog }
 import ./items { Policy, ReviewDays }
+import ./lanes
 import ./report
 import ./source
 
@@ -52,14 +53,18 @@ fn main() -> u8 {
       and identical(plan, budget.plan(stock.needs, limit))
   }
 
-  // The budget and the policy are those on the command line, and the budget is never exceeded.
+  // The budget, the file and the policy are the command line's, and the budget is never exceeded.
   claim before report.write(_, plan, limit, _) {
     any cli.read<Options>(_, _, _, _, _) returned options {
       limit == options.budget.units and plan.spent <= limit
     }
   }
 
-  claim before read_stock(_, policy) {
+  claim before read_stock(path, _) {
+    any cli.read<Options>(_, _, _, _, _) returned options { identical(path, options.file?.path()) }
+  }
+
+  claim before lanes.Run.assess(_, _, _, policy) {
     any cli.read<Options>(_, _, _, _, _) returned options {
       policy.safety_factor == options.safety_factor.units
         and policy.review_days == options.review_days
@@ -72,6 +77,10 @@ fn main() -> u8 {
   claim if read_stock failed catalog.Invalid(_) { result == 1 }
   claim if read_stock failed io.Error(_) { result == 2 }
   claim if report.write failed _ { result == 3 or result == broken_pipe }
+
+  // An accepted file gets its report, and nothing else exits with 0, but for --help.
+  claim after read_stock returned _ { report.write called }
+  claim if result == 0 { report.write returned _ or cli.read<Options> failed _ }
 
   options = cli.read<Options>("reorder") catch e { return cli.report(e) }
   policy = Policy { safety_factor: options.safety_factor.units, review_days: options.review_days }
