@@ -101,7 +101,7 @@ in each line of the report. They hold for every input, unless a check stops the 
   supplier's total is the cost of its orders, and the totals add up to the plan's.
 - The pieces that the report is cut into have every order and every batch once between them. In a
   piece, each order gets one line with its cases, case size and price, a heading has its supplier's
-  total, and the lines for items at risk have the right risks and are as many as they should be.
+  total, and each item at risk gets one line, in the file's order, with the right risk.
 - Writing in blocks loses no byte.
 - A report is only started once the whole file has been accepted, and is of the plan for that stock
   and the given budget. Items are only assessed with the given safety factor and review days.

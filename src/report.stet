@@ -234,11 +234,14 @@ spec fn risks_in(catalog: Catalog, plan: Plan, start: Int, end: Int) -> Int {
 simd fn risk_lines(catalog: Catalog, plan: Plan, start: Size, end: Size) -> List<u8> {
   require start <= end <= plan.cases.size, plan.cases.size == catalog.needs.size
 
-  // Each line has the risk that the plan leaves for its item, and there are as many as are at risk.
+  // Each item at risk gets one line, in order, with the risk that the plan leaves for it.
   claim before add_risk(_, _, batch, row, risk) {
     start <= batch < end
       and plan.cases[batch].get(row) is some(cases)
       and risks.risk(catalog.needs[batch].need(row), cases) == risk
+      and add_risk.calls.size
+        == risks_in(catalog, plan, start, batch)
+          + catalog.needs[batch].plain_risk_count(plan.cases[batch], row)
   }
 
   claim if succeeds { add_risk.calls.size == risks_in(catalog, plan, start, end) }
