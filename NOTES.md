@@ -5,13 +5,25 @@ SPEC.md is a short brief. These are the choices that the owner may want to chang
 
 - **What if the total is over budget with no cushions at all?** The budget still holds, so every
   item's target is lowered below its expected demand, by the same percentage. No item has priority.
+  But each target is rounded up to a case, so a slow item with no stock gets a whole one at 1%. With
+  a budget of 500, caviar that sells once in 1,000 days takes 490, and milk gets 12 of its 600
+  units. The alternative is to round lowered targets down, or to buy what sells soonest first.
+- **Should a last line with no line end be refused?** It's accepted, as CSV allows. So an export
+  that stopped for good inside its last cell looks whole, and a price of 10.80 may be read as 1.
+  Refusing it would catch that, but only a count of the items would catch one that stopped between
+  lines.
 - **Which wins when a whole case would cover the shortfall, but part of it would spoil?** Shelf life
   does. The case isn't ordered, and the item is listed as at risk, even if it has no stock.
 - **When do open orders arrive?** The input gives only their total, so they count as arriving before
   they're needed, and before today's order. Stock on hand has no dates, and counts as good to sell.
+  So 20 days' stock of an item that keeps for 2 days gets no order, and isn't listed as at risk. The
+  alternative is to count only the stock on hand that can sell within one shelf life.
 - **Does the budget cover open orders?** No, only the orders that this run prints.
 - **How large is a cushion?** The textbook size: a safety factor, times the standard deviation of a
   day's demand, times the square root of the days to cover. Delivery times count as reliable.
+- **Can an outsider choose the names?** They count as the wholesaler's own, so their hash is fixed.
+  80,000 suppliers whose names were picked to collide take 11 s, which grows with the square of
+  their number. The alternative is a hash with a random key for each run.
 
 ## Rules that must always hold
 1. Every order is a whole number of cases.
@@ -28,7 +40,8 @@ SPEC.md is a short brief. These are the choices that the owner may want to chang
 - Names are compared exactly, once the spaces around them are dropped, including no-break spaces and
   Unicode's others. A name can't be blank or hold a control character.
 - Quoted cells, CR LF, a byte-order mark and blank lines after the header are accepted. A cell can't
-  hold a line break. A byte-order mark is dropped from the start of any line, and not just the first.
+  hold a line break. A byte-order mark is dropped from the start of any line, and not just the
+  first.
 - A number with too many decimals is refused, and not rounded, unless they're zeros. A negative
   stock count and a price of 0 are refused too.
 - Only a file's first mistake is reported. A repeated item is looked for once every line is valid.

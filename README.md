@@ -32,7 +32,8 @@ At risk: 2 items
 | `--review-days N` | The days until the next chance to order, 1 to 365. The default is 1. |
 
 With no file, or `-`, it reads standard input. It exits with 1 for a mistake in the file, 2 for a
-wrong option or a file that can't be read, and 3 if the output couldn't be written.
+wrong option or a file that can't be read or changes meanwhile, and 3 if the output couldn't be
+written.
 
 A million items (66 MB), of which two in five are short of stock, take 35 to 60 ms and 45 MB on four
 cores, and a third of that time goes to writing the report. bench/morning.py makes that file and
@@ -102,7 +103,7 @@ in each line of the report. They hold for every input, unless a check stops the 
 - The pieces that the report is cut into have every order and every batch once between them. In a
   piece, each order gets one line with its cases, case size and price, a heading has its supplier's
   total, and each item at risk gets one line, in the file's order, with the right risk.
-- Writing in blocks loses no byte.
+- Each byte that's passed to the block writer is written in order, or is still held back.
 - A report is only started once the whole file has been accepted, and is of the plan for that stock
   and the given budget. Items are only assessed with the given safety factor and review days.
 - A refused file exits with 1, and one that can't be read with 2. Once the options are accepted, the
@@ -117,8 +118,11 @@ Only tested:
   plain one, which reads a line at a time.
 - That an item keeps its own name and supplier, and that suppliers are sorted by name.
 - The report's text: the summary, the count of items at risk, each line's digits and words, the
-  product of an order's cases and price, and that all the pieces are made and written in order.
-- That a run ends, and that a valid file doesn't stop it at a check.
+  product of an order's cases and price, and that all the pieces are made and written in order,
+  including the bytes that are held back at the end.
+- That a file which changes while it's read is refused.
+- That a run ends, in a time that suits the file's size, and that a valid file doesn't stop it at a
+  check.
 
 Whole reports are compared with two separate plain versions: src/plain.tests on generated files, and
 test/large.py on a million items and on the ends of every range. Only the scripts in test/ run the
