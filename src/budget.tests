@@ -76,6 +76,27 @@ test "the budget is kept, and what's left buys no missing case" (
   expect spent == found.spent <= budget
 }
 
+test "a case that would mostly sit unsold never takes the money for one that would sell out" (
+  drawn: List<(u8, u8, u8)>,
+  share: u8,
+) {
+  items = drawn.map(((demand, size, price)) => Item {
+    ..item(demand, 0, i32(price) + 1),
+    case_size: i32(size) + 1,
+  })
+
+  found = plan_for(items, Int(plan_for(items, 0).full_cost) * share / 255)
+  for s, slow in items {
+    unsold = found.cases[0][s] * slow.case_size - slow.daily_demand / 1000
+    if 2 * unsold <= slow.case_size { continue }
+    for f, fast in items {
+      // The last 1% of the demand is bought in the same step as the slow cases.
+      one_more = (found.cases[0][f] + 1) * fast.case_size
+      expect fast.case_price > slow.case_price or one_more * 100 > fast.daily_demand / 1000 * 99
+    }
+  }
+}
+
 test "the level is found even if the sample misleads" {
   policy = Policy { safety_factor: 100, review_days: 1 }
   others = needs_of([item(100, 100, 1)], policy)

@@ -135,6 +135,19 @@ pub proof fn nothing_spoils(item: Item, policy: Policy, level: Level) {
   }
 }
 
+// While money is too short for all the demand, none goes on a case that would mostly sit unsold.
+// At least half of an order's last case sells before the next delivery, after all the older stock.
+pub proof fn scarce_money_buys_what_sells(item: Item, policy: Policy, level: Level) {
+  require level < 100
+  claim {
+    cases = assess(item, policy).cases(level)
+    all_units = item.on_hand + item.on_order + cases * item.case_size
+    cases == 0
+      or all_units * 1000 - item.case_size * 500
+        <= item.daily_demand * (item.lead_days + policy.review_days)
+  }
+}
+
 // With enough money, an item gets its whole target, unless one more case wouldn't sell in time.
 pub proof fn only_shelf_life_limits_a_full_order(item: Item, policy: Policy) {
   claim {
