@@ -3,11 +3,6 @@
 ## Open questions
 SPEC.md is a short brief. These are the choices that the owner may want to change.
 
-- **What if the total is over budget with no cushions at all?** The budget still holds, so every
-  item's target is lowered below its expected demand, by the same percentage. No item has priority.
-  But each target is rounded up to a case, so a slow item with no stock gets a whole one at 1%. With
-  a budget of 500, caviar that sells once in 1,000 days takes 490, and milk gets 12 of its 600
-  units. The alternative is to round lowered targets down, or to buy what sells soonest first.
 - **Should a last line with no line end be refused?** It's accepted, as CSV allows. So an export
   that stopped for good inside its last cell looks whole, and a price of 10.80 may be read as 1.
   Refusing it would catch that, but only a count of the items would catch one that stopped between
@@ -34,8 +29,14 @@ SPEC.md is a short brief. These are the choices that the owner may want to chang
    is listed as at risk.
 6. Quantities match a plain version exactly.
 7. A stock file with a mistake in it, such as an item that's listed twice, orders nothing.
+8. No step below 100% of demand buys a case unless at least half of it should sell before the next
+   delivery.
+9. A budget that pays for 100% of demand rounds every target and every order up, so the rounding of
+   the lower steps has no effect on it.
 
 ## Other rules
+- What "should sell before the next delivery" is the demand over the lead time and the review days,
+  less the older stock. That includes the demand on days when the item has run out.
 - Suppliers are sorted by the bytes of their names. Items keep the file's order.
 - Names are compared exactly, once the spaces around them are dropped, including no-break spaces and
   Unicode's others. A name can't be blank or hold a control character.

@@ -60,10 +60,16 @@ columns are ignored.
    The root is cut to two decimals.
 2. The **shortfall** is the target less the stock on hand and on order. It's rounded up to cases.
 3. The order is capped at the whole cases that sell within the shelf life, after the older stock.
-4. If the total is over budget, the cushions are lowered in steps of 1% until it fits. If having no
-   cushions isn't enough, the demand is lowered in the same way. Each is rounded up to a unit.
-5. The money that's left is spent by raising them again a step at a time. At each step, items get
-   their extra cases in the file's order, as far as the money goes.
+4. If the total is over budget, the cushions are lowered in steps of 1% until it fits. Each is
+   rounded up to a unit.
+5. If having no cushions isn't enough, the targets are lowered from 99% of the demand to 0%. Such a
+   target is that share of the demand in whole units, rounded down to a unit. Its shortfall is
+   rounded to the nearest case, and half a case rounds up. Shelf life still caps the order.
+6. The money that's left is spent by raising them again a step at a time. At each step, items get
+   their extra cases in the file's order, as far as the money goes. So it can reach a slow item.
+
+The summary gives the highest step that's paid for in full. That percentage is before rounding, so
+at "no less than 99% of demand" an item that needs under half a case may get nothing.
 
 An item is **at risk** if its stock and its order fall short of the full target, or if its stock
 should run out before an order placed today can arrive.
@@ -75,6 +81,8 @@ in each line of the report. They hold for every input, unless a check stops the 
 **One item** (src/quantities.stet, src/risks.stet)
 - Its demand and its target follow the formulas above, at every step of lowering them.
 - Its full order reaches the target, unless one more case wouldn't sell in time.
+- Below 100% of demand, its order is the nearest to the lowered target that shelf life allows. No
+  such step orders a case unless the demand until the next delivery takes at least half of it.
 - It's at risk exactly when the rule above says so. The danger that's named is the worst, and the
   shortage is counted from the whole target. The budget is blamed just when the order isn't full,
   and shelf life just when a full one falls short.
@@ -93,9 +101,9 @@ in each line of the report. They hold for every input, unless a check stops the 
 - The orders are exactly those of the plain way to share a budget, in src/sharing.stet.
 - Nothing is ordered when stock covers the target, no case is ordered that the target can do
   without, and every order sells within its shelf life at the expected demand.
-- Every order reaches the plan's percentage, as far as shelf life allows, and the budget wouldn't
-  pay for the next percentage. If it pays for all the full orders, every order is full. The money
-  that's left wouldn't buy any missing case.
+- Every item gets at least its order for the plan's percentage, and the budget wouldn't pay for the
+  next percentage. If it pays for all the full orders, every order is full. The money that's left
+  wouldn't buy any missing case.
 
 **The report** (src/orders.stet, src/report.stet, src/main.stet)
 - The sorted list has each planned order once, under its supplier's number, and nothing else. Each

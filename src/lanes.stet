@@ -368,25 +368,34 @@ inline fn Chunk.cases(self, i: Size, level: Level, need: ProofOnly<Need>) -> Cou
   proved require @holds(i, need)
   claim result == need.cases(level)
 
-  demand = percent_of(@demand[i], quantities.demand_percent(level))
-  cushion = percent_of(@cushion[i], quantities.cushion_percent(level))
-  shortfall = demand + cushion - F64(@stock[i])
+  // Rounding to the nearest case is rounding up, once anything under half a case is let go.
+  let_go = if level < 100 { (@case_size[i] - 1) / 2 } else { 0 }
+  demand = floor_percent(@demand[i], quantities.demand_percent(level))
+  cushion = ceil_percent(@cushion[i], quantities.cushion_percent(level))
+  shortfall = demand + cushion - F64(@stock[i]) - F64(let_go)
   wanted = ceil_times(shortfall, 1.0 / F64(@case_size[i]))
 
-  spec demand_units = (need.demand * quantities.demand_percent(level)).ceil_div(100)
+  spec demand_units = need.demand * quantities.demand_percent(level) / 100
   spec cushion_units = (need.cushion * quantities.cushion_percent(level)).ceil_div(100)
   prove need.target(level) == demand_units + cushion_units
-  proof shortfall_is_near(demand, demand_units, cushion, cushion_units, need.stock)
-  proof floats.ceil_is_exact(shortfall, need.target(level) - need.stock, need.case_size)
+  proof shortfall_is_near(demand, demand_units, cushion, cushion_units, need.stock, let_go)
+  proof floats.ceil_is_exact(shortfall, need.target(level) - need.stock - let_go, need.case_size)
   to_count(if wanted < F64(@full_cases[i]) { wanted } else { F64(@full_cases[i]) })
 }
 
-proof fn shortfall_is_near(x: F64, a: Int, y: F64, b: Int, stock: Count) {
+proof fn shortfall_is_near(x: F64, a: Int, y: F64, b: Int, stock: Count, let_go: Count) {
   require 0 <= a <= max_count, 0 <= b <= max_count, x == F64(a), y == F64(b)
-  claim floats.is_near(x + y - F64(stock), a + b - stock)
+  claim floats.is_near(x + y - F64(stock) - F64(let_go), a + b - stock - let_go)
 }
 
-inline fn percent_of(units: i32, percent: Percent) -> F64 {
+inline fn floor_percent(units: i32, percent: Percent) -> F64 {
+  claim result == F64((units * percent).floor_div(100))
+
+  proof floats.floor_is_exact(F64(units) * F64(percent), units * percent, 100)
+  floor_times(F64(units) * F64(percent), 0.01)
+}
+
+inline fn ceil_percent(units: i32, percent: Percent) -> F64 {
   claim result == F64((units * percent).ceil_div(100))
 
   proof floats.ceil_is_exact(F64(units) * F64(percent), units * percent, 100)

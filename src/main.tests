@@ -30,22 +30,22 @@ const tight_report = """
   """
 
 const starved_report = """
-  Ordering 3 of 5 items for 60.00, from a budget of 60.00.
-  Full orders would cost 338.70, so targets were lowered, to no less than 68% of demand.
+  Ordering 3 of 5 items for 57.30, from a budget of 60.00.
+  Full orders would cost 338.70, so targets were lowered, to no less than 76% of demand.
 
-  Order from Cole, Sons & Co: 9.00
-    Baked beans: 2 cases of 6, 9.00
+  Order from Cole, Sons & Co: 4.50
+    Baked beans: 1 case of 6, 4.50
 
-  Order from Hill Dairy: 9.00
-    Fresh cream: 1 case of 6, 9.00
+  Order from Hill Dairy: 10.80
+    Milk 1L: 1 case of 12, 10.80
 
   Order from Sud Import: 42.00
     Olive oil: 1 case of 6, 42.00
 
   At risk: 4 items
-    Milk 1L (Hill Dairy): runs out before the next delivery, 108 short of 238, limited by budget
-    Fresh cream (Hill Dairy): thin cushion, 7 short of 21, limited by shelf life
-    Baked beans (Cole, Sons & Co): thin cushion, 15 short of 67, limited by budget
+    Milk 1L (Hill Dairy): runs out before the next delivery, 96 short of 238, limited by budget
+    Fresh cream (Hill Dairy): runs out before the next delivery, 13 short of 21, limited by budget and shelf life
+    Baked beans (Cole, Sons & Co): thin cushion, 21 short of 67, limited by budget
     Olive oil (Sud Import): runs out before delivery, 22 short of 48, limited by budget
 
   """

@@ -80,13 +80,13 @@ fn Order.would_sell(self, cases: Int) -> Bool {
 }
 
 fn Order.wants_case(self, level: Int) -> Bool {
-  target = if level <= 100 {
-    (@demand * level).ceil_div(100)
+  is_needed = if level < 100 {
+    2 * (@demand * level / 100 - @covered()) >= @row.case_size
   } else {
-    @demand + ((@target - @demand) * (level - 100)).ceil_div(100)
+    @covered() < @demand + ((@target - @demand) * (level - 100)).ceil_div(100)
   }
 
-  @covered() < target and @would_sell(@cases + 1)
+  is_needed and @would_sell(@cases + 1)
 }
 
 pub fn report(rows: [Row], settings: Settings) -> Text {

@@ -94,6 +94,13 @@ fn cases_to_cover(shortfall: Int, case_size: CaseSize) -> Int {
   max(shortfall, 0).ceil_div(case_size)
 }
 
+// Exactly half a case rounds up.
+fn nearest_cases(shortfall: Int, case_size: CaseSize) -> Int {
+  require shortfall <= 2 * max_count
+
+  (max(shortfall, 0) + case_size / 2) / case_size
+}
+
 // Only such an item can need an order or be at risk.
 pub inline fn Need.is_short(self) -> Bool { @stock - @demand < @cushion }
 
@@ -102,11 +109,10 @@ pub fn Need.target(self, level: Level) -> Int {
   claim if level >= 100 {
     rounds_up(result - @demand, @cushion * (level - 100), 100)
   } else {
-    rounds_up(result, @demand * level, 100)
+    result * 100 <= @demand * level < (result + 1) * 100
   }
 
-  (@demand * demand_percent(level)).ceil_div(100)
-    + (@cushion * cushion_percent(level)).ceil_div(100)
+  @demand * demand_percent(level) / 100 + (@cushion * cushion_percent(level)).ceil_div(100)
 }
 
 pub fn Need.cases(self, level: Level) -> Count {
@@ -118,10 +124,24 @@ pub fn Need.cases(self, level: Level) -> Count {
   // No case is ordered that the target can do without.
   claim if result > 0 { @stock + (result - 1) * @case_size < @target(level) }
 
-  // The target is reached, unless even the full order wouldn't reach it.
-  claim result == @full_cases or @stock + result * @case_size >= @target(level)
+  // From the whole demand upward, the target is reached, unless even the full order wouldn't do it.
+  spec missing = @target(level) - @stock - result * @case_size
+  claim if level >= 100 { result == @full_cases or missing <= 0 }
 
-  i32(min(cases_to_cover(@target(level) - @stock, @case_size), Int(@full_cases)))
+  // Below that, the order is the nearest to the target, and half a case rounds up.
+  claim if level < 100 {
+    (result == @full_cases or 2 * missing < @case_size)
+      and (result == 0 or 2 * missing >= -@case_size)
+  }
+
+  shortfall = @target(level) - @stock
+  wanted = if level < 100 {
+    nearest_cases(shortfall, @case_size)
+  } else {
+    cases_to_cover(shortfall, @case_size)
+  }
+
+  i32(min(wanted, Int(@full_cases)))
 }
 
 // At the expected demand, an order sells within its shelf life, even after all the older stock.

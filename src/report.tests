@@ -59,7 +59,7 @@ test "a name can be longer than a page's spare room, and than a block of output"
   write_for(plain.file([]) + "{name},{supplier},0,0,9,0,0,,1,10000000", 8_000_000_000)
   expect Stdout.out == concat([
     "Ordering 1 of 1 item for 80000000.00, from a budget of 80000000.00.\n",
-    "Full orders would cost 90000000.00, so targets were lowered, to no less than 88% of demand.\n",
+    "Full orders would cost 90000000.00, so targets were lowered, to no less than 99% of demand.\n",
     "\nOrder from {supplier}: 80000000.00\n  {name}: 8 cases of 1, 80000000.00\n",
     "\nAt risk: 1 item\n",
     "  {name} ({supplier}): runs out before the next delivery, 1 short of 9, limited by budget\n",

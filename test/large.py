@@ -59,11 +59,13 @@ class Item:
         self.full = max(self.full, 0)
 
     def cases_at(self, level):
-        if level <= 100:
-            target = -(-self.demand * level // 100)
+        if level < 100:
+            cases, rest = divmod(self.demand * level // 100 - self.stock, self.size)
+            cases += 2 * rest >= self.size
         else:
             target = self.demand - (self.demand - self.target) * (level - 100) // 100
-        return max(0, min(self.full, -((self.stock - target) // self.size)))
+            cases = -((self.stock - target) // self.size)
+        return max(0, min(self.full, cases))
 
     def risk(self):
         covered = self.stock + self.cases * self.size
