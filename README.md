@@ -104,6 +104,7 @@ in each line of the report. They hold for every input, unless a check stops the 
 - Every item gets at least its order for the plan's percentage, and the budget wouldn't pay for the
   next percentage. If it pays for all the full orders, every order is full. The money that's left
   wouldn't buy any missing case.
+- If the budget pays for 100% of demand, the rounding of the lower steps changes no order.
 
 **The report** (src/orders.stet, src/report.stet, src/main.stet)
 - The sorted list has each planned order once, under its supplier's number, and nothing else. Each

@@ -169,6 +169,18 @@ pub proof fn orders_keep_the_rules(
   if item.shelf_days != never_spoils { quantities.nothing_spoils(item, policy, full_level) }
 }
 
+// If the budget pays for the whole demand, the rounding of the steps below it leaves no trace. The
+// sharing goes on from exactly the orders for 100% of demand, with all the rest of the money.
+pub proof fn lower_steps_leave_no_trace(batches: [Needs], budget: Cents) {
+  require level_cost(batches, 100) <= budget
+
+  spec progress = plain_progress(batches, budget, 100, 0)
+  claim progress.left == budget - level_cost(batches, 100)
+  claim every b, needs in batches { is_at(progress.cases[b], needs, 100) }
+
+  ample_progress(batches, budget, Outlook { level: 100, raised_batches: 0, full_cost: 0 })
+}
+
 spec fn is_plain(
   batches: [Needs],
   budget: Cents,
