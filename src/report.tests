@@ -16,6 +16,39 @@ test "the report is the plain version's, wherever batches and pieces are cut" (
   expect Stdout.out == plain.report(rows, settings).bytes
 }
 
+// Sells a day at a time, from the stock on hand while it keeps, and then from the orders. Returns
+// the first day whose demand isn't met, if it's before the next delivery.
+fn first_empty_day(row: plain.Row, units_ordered: Int, review_days: Int) -> Int? {
+  var on_hand = row.on_hand * 1000, fresh = row.on_order * 1000
+  for day in 0..row.lead_days + review_days {
+    if row.shelf_days == day { on_hand = 0 }
+    if row.lead_days == day { fresh += units_ordered * 1000 }
+    sold = min(on_hand, row.daily_demand)
+    on_hand -= sold
+    fresh -= row.daily_demand - sold
+    if fresh < 0 { return day }
+  }
+
+  none
+}
+
+test "the report warns of an empty shelf just when selling day by day would leave one" (
+  drawn: plain.Row,
+  settings: plain.Settings,
+) {
+  // A slower item's stock is likelier to cover its target, and to outlast its shelf life.
+  row = plain.Row { ..drawn, daily_demand: drawn.daily_demand / each(1, 10) }
+  policy = Policy { safety_factor: settings.safety_factor, review_days: settings.review_days }
+  stock = catalog.read(:bytes(copy plain.file([row]).bytes), policy)
+  plan = budget.plan(stock.needs, settings.budget)
+  write(stock, plan, settings.budget)
+
+  units_ordered = plan.spent / row.case_price * row.case_size
+  day = first_empty_day(row, units_ordered, settings.review_days)
+  expect Stdout.out.contains("before delivery") == (day is some(d) and d < row.lead_days)
+  expect Stdout.out.contains("before the next delivery") == (day is some(d) and d >= row.lead_days)
+}
+
 // Its demand is 9 single units at a cent each, and its cushion is 9 more.
 const steady = plain.Row {
   supplier: :zest,

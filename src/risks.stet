@@ -1,7 +1,7 @@
 // Decides whether an item is left at risk by its order, and why.
 must not panic
 
-import ./items { Item, Policy }
+import ./items { Item, Policy, never_spoils }
 import ./quantities { Count, Level, Need }
 
 // These go from worst to mildest. The first means that no order placed today comes soon enough.
@@ -70,6 +70,17 @@ pub inline fn risk(need: Need, cases: Count) -> Risk? {
   }
 
   Risk { danger, shortage: Shortage { units: target - covered, target, limit } }
+}
+
+// Once the stock on hand has spoiled, only the orders are left to sell. If they wouldn't last until
+// the next delivery, the item is listed, however much is on hand and whatever is ordered today.
+pub proof fn spoiling_stock_is_listed(item: Item, policy: Policy, cases: Count) {
+  require item.shelf_days != never_spoils
+
+  spec days_without_stock = item.lead_days + policy.review_days - item.shelf_days
+  claim if (item.on_order + cases * item.case_size) * 1000 < item.daily_demand * days_without_stock {
+    risk(quantities.assess(item, policy), cases) is not none
+  }
 }
 
 // So the items that aren't short can be counted and forgotten.
