@@ -9,10 +9,6 @@ SPEC.md is a short brief. These are the choices that the owner may want to chang
   lines.
 - **Which wins when a whole case would cover the shortfall, but part of it would spoil?** Shelf life
   does. The case isn't ordered, and the item is listed as at risk, even if it has no stock.
-- **When do open orders arrive?** The input gives only their total, so they count as arriving before
-  they're needed, and before today's order. Stock on hand has no dates, and counts as good to sell.
-  So 20 days' stock of an item that keeps for 2 days gets no order, and isn't listed as at risk. The
-  alternative is to count only the stock on hand that can sell within one shelf life.
 - **Does the budget cover open orders?** No, only the orders that this run prints.
 - **How large is a cushion?** The textbook size: a safety factor, times the standard deviation of a
   day's demand, times the square root of the days to cover. Delivery times count as reliable.
@@ -33,10 +29,14 @@ SPEC.md is a short brief. These are the choices that the owner may want to chang
    delivery.
 9. A budget that pays for 100% of demand rounds every target and every order up, so the rounding of
    the lower steps has no effect on it.
+10. An item whose stock on hand can't keep until the next delivery, and whose orders don't fill the
+    gap, is always listed as at risk.
 
 ## Other rules
 - What "should sell before the next delivery" is the demand over the lead time and the review days,
   less the older stock. That includes the demand on days when the item has run out.
+- Orders are sized as if all the stock on hand were good to sell, and open orders came before
+  today's. Only the list of items at risk allows for stock on hand that spoils.
 - Suppliers are sorted by the bytes of their names. Items keep the file's order.
 - Names are compared exactly, once the spaces around them are dropped, including no-break spaces and
   Unicode's others. A name can't be blank or hold a control character.

@@ -71,8 +71,24 @@ columns are ignored.
 The summary gives the highest step that's paid for in full. That percentage is before rounding, so
 at "no less than 99% of demand" an item that needs under half a case may get nothing.
 
-An item is **at risk** if its stock and its order fall short of the full target, or if its stock
-should run out before an order placed today can arrive.
+An item is **at risk** if it's in any of these dangers, and its line names the first that applies.
+Its stock is what's on hand and on order. Numbers are compared exactly, and equal is enough.
+
+| Danger | When |
+|-|-|
+| runs out before delivery | Its stock is less than `daily_demand × lead_days`. |
+| stock spoils before delivery | It has a shelf life, and `on_order` is less than `daily_demand × (lead_days − shelf_days)`. |
+| runs out before the next delivery | Its stock plus today's order is less than `daily_demand × (lead_days + review days)`. |
+| stock spoils before the next delivery | It has a shelf life, and `on_order` plus today's order is less than `daily_demand × (lead_days + review days − shelf_days)`. |
+| thin cushion | Its stock plus today's order is less than the full target. |
+
+If the stock plus today's order is less than the full target, the line ends with the shortage, which
+counts all the stock. A warning that stock spoils changes no order, so an item whose stock covers
+its target can be listed, but is never ordered.
+
+The file has no dates. So stock on hand counts as gone after `shelf_days`, and open orders as
+arriving fresh when they're needed. Stock that's already old spoils sooner, and an open order may
+come late or spoil too. The report can't warn of those.
 
 ## What's proved, and what's tested
 The proofs start from the numbers that were read for each item, and stop at the values that are put
@@ -83,17 +99,18 @@ in each line of the report. They hold for every input, unless a check stops the 
 - Its full order reaches the target, unless one more case wouldn't sell in time.
 - Below 100% of demand, its order is the nearest to the lowered target that shelf life allows. No
   such step orders a case unless the demand until the next delivery takes at least half of it.
-- It's at risk exactly when the rule above says so. The danger that's named is the worst, and the
-  shortage is counted from the whole target. The budget is blamed just when the order isn't full,
-  and shelf life just when a full one falls short.
-- An item whose stock covers its whole target is neither ordered nor at risk. That's why the program
-  only counts such items, and doesn't keep them.
+- It's at risk exactly when the table above says so. So it's always listed if its stock on hand
+  won't keep until the next delivery, and its orders don't fill the gap.
+- The danger that's named is the worst, and the shortage is counted from the whole target. The
+  budget is blamed just when the order isn't full, and shelf life just when a full one falls short.
+- An item whose stock covers its whole target, and leaves no gap when it spoils, is neither ordered
+  nor at risk. That's why the program only counts such items, and doesn't keep them.
 
 **The vector code** (src/lane.stet, src/lanes.stet, src/columns.stet)
 - It gives exactly the plain arithmetic's targets, orders, costs and counts of items at risk, though
   it works in floats.
-- A batch keeps just the items that are short of stock, in order, and their numbers and prices come
-  back as they went in.
+- A batch keeps just the items that are short of stock, or will be once it spoils, in order. Their
+  numbers and prices come back as they went in.
 
 **The plan** (src/budget.stet)
 - The planned cases, at their prices, add up to the plan's total, which never exceeds the budget. An

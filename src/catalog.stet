@@ -1,5 +1,5 @@
 // Turns a whole stock file into batches of assessed items, on all cores. Only the items that are
-// short of stock are kept, since the report names no others.
+// short of stock, or will be once it spoils, are kept, since the report names no others.
 import cores
 import parallel
 import cpu/simd512

@@ -17,6 +17,8 @@ pub inline fn assess(item: Item, policy: Policy) -> Need {
     lead_demand: units_sold(item.daily_demand, item.lead_days),
     demand,
     cushion: target - demand,
+    lead_gap: gap_after_spoiling(item, item.lead_days),
+    gap: gap_after_spoiling(item, days),
     full_cases: if item.shelf_days != never_spoils and fresh < wanted { fresh } else { wanted },
     case_size: item.case_size,
     case_price: item.case_price,
@@ -33,6 +35,19 @@ inline fn units_sold(rate: Rate, days: Days) -> Count {
   // Every quotient in this file is exact for this reason.
   proof ceil_is_exact(F64(rate) * F64(days), Int(rate) * days, 1000)
   to_count(ceil_times(F64(rate) * F64(days), 0.001))
+}
+
+inline fn gap_after_spoiling(item: Item, days: Days) -> Count {
+  spec sold = (Int(item.daily_demand) * max(days - item.shelf_days, 0)).ceil_div(1000)
+  claim result == if item.shelf_days == never_spoils { 0 } else { max(sold - item.on_order, 0) }
+
+  days_without_stock = if item.shelf_days == never_spoils {
+    0
+  } else {
+    max(days - item.shelf_days, 0)
+  }
+
+  max(units_sold(item.daily_demand, days_without_stock) - item.on_order, 0)
 }
 
 inline fn root_in_hundredths(days: Days) -> Root {

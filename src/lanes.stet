@@ -18,6 +18,8 @@ pub type Needs {
   lead_demand: Column = Column(),
   demand: Column = Column(),
   cushion: Column = Column(),
+  lead_gap: Column = Column(),
+  gap: Column = Column(),
   full_cases: Column = Column(),
   case_size: Column = Column(),
   case_price: Column = Column(),
@@ -27,6 +29,8 @@ pub type Needs {
     lead_demand.count() == case_price.count(),
     demand.count() == case_price.count(),
     cushion.count() == case_price.count(),
+    lead_gap.count() == case_price.count(),
+    gap.count() == case_price.count(),
     full_cases.count() == case_price.count(),
     case_size.count() == case_price.count()
   // Every row is a valid Need, and none is cheaper than `lowest_price`.
@@ -35,6 +39,8 @@ pub type Needs {
       and @lead_demand.number(i) <= max_count
       and @demand.number(i) <= max_count
       and @cushion.number(i) <= max_count
+      and @lead_gap.number(i) <= max_count
+      and @gap.number(i) <= max_count
       and @full_cases.number(i) <= max_count
       and 1 <= @case_size.number(i) <= max_units
       and @lowest_price <= @case_price.number(i) <= max_price
@@ -58,6 +64,8 @@ pub spec fn Needs.need(self, index: Int) -> Need {
     lead_demand: i32(@lead_demand.number(index)),
     demand: i32(@demand.number(index)),
     cushion: i32(@cushion.number(index)),
+    lead_gap: i32(@lead_gap.number(index)),
+    gap: i32(@gap.number(index)),
     full_cases: i32(@full_cases.number(index)),
     case_size: i32(@case_size.number(index)),
     case_price: i32(@case_price.number(index)),
@@ -69,6 +77,8 @@ const no_need = Need {
   lead_demand: 0,
   demand: 0,
   cushion: 0,
+  lead_gap: 0,
+  gap: 0,
   full_cases: 0,
   case_size: 1,
   case_price: max_price,
@@ -85,6 +95,8 @@ pub inline fn Needs.at(self, index: Int) -> Need {
     lead_demand: @lead_demand.at(index),
     demand: @demand.at(index),
     cushion: @cushion.at(index),
+    lead_gap: @lead_gap.at(index),
+    gap: @gap.at(index),
     full_cases: @full_cases.at(index),
     case_size: @case_size.at(index),
     case_price: @case_price.at(index),
@@ -122,6 +134,8 @@ pub simd fn Needs.extend(edit self, run: Run, items: Items, rows: [u8]) {
   @lead_demand.extend(rows, row => run.at(items, row).lead_demand)
   @demand.extend(rows, row => run.at(items, row).demand)
   @cushion.extend(rows, row => run.at(items, row).cushion)
+  @lead_gap.extend(rows, row => run.at(items, row).lead_gap)
+  @gap.extend(rows, row => run.at(items, row).gap)
   @full_cases.extend(rows, row => run.at(items, row).full_cases)
   @case_size.extend(rows, row => run.at(items, row).case_size)
   @case_price.extend(rows, row => run.at(items, row).case_price)
@@ -145,6 +159,8 @@ pub fn Needs.move_out(edit self) -> Needs {
     lead_demand: @lead_demand.move_out(),
     demand: @demand.move_out(),
     cushion: @cushion.move_out(),
+    lead_gap: @lead_gap.move_out(),
+    gap: @gap.move_out(),
     full_cases: @full_cases.move_out(),
     case_size: @case_size.move_out(),
     case_price: @case_price.move_out(),
@@ -159,8 +175,10 @@ pub type Run {
   lead_demand: [Count; run_size] = [0; run_size],
   demand: [Count; run_size] = [0; run_size],
   cushion: [Count; run_size] = [0; run_size],
+  lead_gap: [Count; run_size] = [0; run_size],
+  gap: [Count; run_size] = [0; run_size],
   full_cases: [Count; run_size] = [0; run_size],
-  pub readonly short_rows: List<u8> = [],  // the items whose stock is below their whole target
+  pub readonly short_rows: List<u8> = [],  // the items whose stock is too low, or won't keep
 }
 
 pub fn Run.new() -> Run { Run {} }
@@ -173,6 +191,8 @@ pub inline fn Run.at(self, items: Items, row: Size) -> Need {
     lead_demand: @lead_demand[row],
     demand: @demand[row],
     cushion: @cushion[row],
+    lead_gap: @lead_gap[row],
+    gap: @gap[row],
     full_cases: @full_cases[row],
     case_size: items.case_size[row],
     case_price: items.case_price[row],
@@ -198,6 +218,8 @@ pub simd fn Run.assess(edit self, items: Items, count: Size, policy: Policy) {
     @lead_demand[row] = need.lead_demand
     @demand[row] = need.demand
     @cushion[row] = need.cushion
+    @lead_gap[row] = need.lead_gap
+    @gap[row] = need.gap
     @full_cases[row] = need.full_cases
   }
 
@@ -207,10 +229,10 @@ pub simd fn Run.assess(edit self, items: Items, count: Size, policy: Policy) {
   @short_rows = short_rows
 }
 
-// Some Needs, unpacked so that their fields load straight into lanes.
+// Some Needs, unpacked so that they load straight into lanes. It has only the fields that an order
+// depends on, since it's filled again at every level that's tried.
 data Chunk {
   stock: [i32; run_size] = [0; run_size],
-  lead_demand: [i32; run_size] = [0; run_size],
   demand: [i32; run_size] = [0; run_size],
   cushion: [i32; run_size] = [0; run_size],
   full_cases: [i32; run_size] = [0; run_size],
@@ -221,7 +243,6 @@ data Chunk {
 spec fn Chunk.holds(self, i: Int, need: Need) -> Bool {
   0 <= i < run_size
     and @stock[i] == need.stock
-    and @lead_demand[i] == need.lead_demand
     and @demand[i] == need.demand
     and @cushion[i] == need.cushion
     and @full_cases[i] == need.full_cases
@@ -239,7 +260,6 @@ inline fn Needs.unpack(self, first: Size, edit chunk: Chunk) -> ChunkSize {
 
   count = min(@count() - first, run_size)
   @stock.unpack(first, edit chunk.stock[..count])
-  @lead_demand.unpack(first, edit chunk.lead_demand[..count])
   @demand.unpack(first, edit chunk.demand[..count])
   @cushion.unpack(first, edit chunk.cushion[..count])
   @full_cases.unpack(first, edit chunk.full_cases[..count])
@@ -342,18 +362,24 @@ pub simd fn Needs.risk_count(self, cases: [Count]) -> Size {
 
   simd512.enable()
   var total = 0, chunk = Chunk {}, first: Size = 0
+  var lead_demand = [i32(0); run_size], lead_gap = [i32(0); run_size], gap = [i32(0); run_size]
   while first < @count() {
     invariant first <= @count() and total == @plain_risk_count(cases, first)
 
     count = @unpack(first, edit chunk)
+    @lead_demand.unpack(first, edit lead_demand[..count])
+    @lead_gap.unpack(first, edit lead_gap[..count])
+    @gap.unpack(first, edit gap[..count])
     bought = cases[first..first + count]
     var found = 0
     for i in 0..count {
       invariant total + found == @plain_risk_count(cases, first + i)
 
-      covered = Int(chunk.stock[i]) + Int(bought[i]) * chunk.case_size[i]
+      ordered = Int(bought[i]) * chunk.case_size[i]
       target = Int(chunk.demand[i]) + chunk.cushion[i]
-      found += Int((chunk.stock[i] < chunk.lead_demand[i]) | (covered < target))
+      runs_out = (chunk.stock[i] < lead_demand[i]) | (chunk.stock[i] + ordered < target)
+      spoils = (lead_gap[i] > 0) | (ordered < gap[i])
+      found += Int(runs_out | spoils)
     }
 
     total += found

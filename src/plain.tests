@@ -124,7 +124,7 @@ pub fn report(rows: [Row], settings: Settings) -> Text {
 
   var risks = List<Text>()
   for i, order in orders {
-    if order.risk() is some(risk) {
+    if order.risk(settings.review_days) is some(risk) {
       risks.push("  item {i} ({order.row.supplier.text}): {risk}\n")
     }
   }
@@ -151,7 +151,12 @@ fn supplier_order(orders: [Order], supplier: Supplier) -> Text {
   if lines.is_empty() { "" } else { "\nOrder from {supplier.text}: {decimal(total, 2)}\n{lines}" }
 }
 
-fn Order.risk(self) -> Text? {
+fn Order.spoils_within(self, days: Int, cases: Int) -> Bool {
+  shelf_days = @row.shelf_days else return false
+  (@row.on_order + cases * @row.case_size) * 1000 < @row.daily_demand * (days - shelf_days)
+}
+
+fn Order.risk(self, review_days: Int) -> Text? {
   var limits = List<Text>()
   if @wants_case(200) { limits.push("budget") }
   if @in_full().covered() < @target { limits.push("shelf life") }
@@ -165,7 +170,12 @@ fn Order.risk(self) -> Text? {
     return "runs out before delivery{shortage}"
   }
 
+  if @spoils_within(@row.lead_days, 0) { return "stock spoils before delivery{shortage}" }
   if @covered() < @demand { return "runs out before the next delivery{shortage}" }
+  if @spoils_within(@row.lead_days + review_days, @cases) {
+    return "stock spoils before the next delivery{shortage}"
+  }
+
   if @covered() < @target { return "thin cushion{shortage}" }
   none
 }

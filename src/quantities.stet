@@ -24,6 +24,8 @@ pub data Need {
   lead_demand: Count,  // units that should sell before today's order can arrive
   demand: Count,       // units that should sell before the next order can arrive
   cushion: Count,      // units to hold beyond that
+  lead_gap: Count,     // units that open orders lack, from when the stock spoils until delivery
+  gap: Count,          // likewise, until the next delivery
   full_cases: Count,   // the order if money were no object
   case_size: CaseSize,
   case_price: Price,
@@ -70,6 +72,8 @@ pub fn assess(item: Item, policy: Policy) -> Need {
     lead_demand: i32((Int(item.daily_demand) * item.lead_days).ceil_div(1000)),
     demand: i32(demand),
     cushion: i32(target - demand),
+    lead_gap: i32(gap_after_spoiling(item, item.lead_days)),
+    gap: i32(gap_after_spoiling(item, days)),
     full_cases: i32(cases),
     case_size: item.case_size,
     case_price: item.case_price,
@@ -90,6 +94,15 @@ fn sellable_units(item: Item) -> Int {
   max(rate * item.shelf_days - left_at_delivery, 0) / 1000
 }
 
+// Stock on hand is gone after its shelf life. Returns how many more units than the open orders
+// should sell from then until this many days from now.
+fn gap_after_spoiling(item: Item, days: Int) -> Int {
+  require 0 <= days <= 1364
+
+  if item.shelf_days == never_spoils { return 0 }
+  max((item.daily_demand * max(days - item.shelf_days, 0)).ceil_div(1000) - item.on_order, 0)
+}
+
 fn cases_to_cover(shortfall: Int, case_size: CaseSize) -> Int {
   max(shortfall, 0).ceil_div(case_size)
 }
@@ -101,8 +114,9 @@ fn nearest_cases(shortfall: Int, case_size: CaseSize) -> Int {
   (max(shortfall, 0) + case_size / 2) / case_size
 }
 
-// Only such an item can need an order or be at risk.
-pub inline fn Need.is_short(self) -> Bool { @stock - @demand < @cushion }
+// Whether the stock is below the whole target, or leaves a gap once it spoils. Only such an item
+// can need an order or be at risk.
+pub inline fn Need.is_short(self) -> Bool { (@stock - @demand < @cushion) | (@gap > 0) }
 
 pub fn Need.target(self, level: Level) -> Int {
   // The demand is only cut once the whole cushion has gone.

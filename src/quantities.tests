@@ -19,6 +19,8 @@ test "the shortfall is rounded up to whole cases" {
     lead_demand: 30,
     demand: 40,
     cushion: 14,
+    lead_gap: 0,
+    gap: 0,
     full_cases: 6,
     case_size: 6,
     case_price: 900,

@@ -100,7 +100,8 @@ test "a name can be longer than a page's spare room, and than a block of output"
 }
 
 test "the widest line fits, wherever the page's room runs out" {
-  line = "runs out before the next delivery, 1000000000 short of 1000000000"
+  danger = each(Danger.all)
+  line = "{danger.text}, 1000000000 short of 1000000000"
   stock = catalog.read(:bytes(copy plain.file([steady]).bytes), Policy {
     safety_factor: 0,
     review_days: 1,
@@ -113,7 +114,7 @@ test "the widest line fits, wherever the page's room runs out" {
     var page = Page()
     page.start_line(0)
     page.add("x".repeat(used))
-    add_risk(edit page, stock, 0, 0, Risk { danger: :before_next_delivery, shortage })
+    add_risk(edit page, stock, 0, 0, Risk { danger, shortage })
     expect page.finish().ends_with("  item 0 (Zest): {line}, limited by budget and shelf life\n")
   }
 }

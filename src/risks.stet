@@ -4,11 +4,13 @@ must not panic
 import ./items { Item, Policy, never_spoils }
 import ./quantities { Count, Level, Need }
 
-// These go from worst to mildest. The first means that no order placed today comes soon enough.
-pub table Danger       | text: Str {
-  before_delivery      | "runs out before delivery"
-  before_next_delivery | "runs out before the next delivery"
-  thin_cushion         | "thin cushion"
+// These go from worst to mildest. The first two mean that no order placed today comes soon enough.
+pub table Danger              | text: Str {
+  before_delivery             | "runs out before delivery"
+  spoils_before_delivery      | "stock spoils before delivery"
+  before_next_delivery        | "runs out before the next delivery"
+  spoils_before_next_delivery | "stock spoils before the next delivery"
+  thin_cushion                | "thin cushion"
 }
 
 pub table Limit | text: Str {
@@ -22,21 +24,18 @@ pub data Shortage { units: Int, target: Int, limit: Limit }
 pub data Risk { danger: Danger, shortage: Shortage? }
 
 pub inline fn risk(need: Need, cases: Count) -> Risk? {
-  // An item is listed exactly when it misses its whole target, or can't last until delivery.
-  claim (result is none)
-    == (need.stock >= need.lead_demand
-      and need.stock + cases * need.case_size >= need.demand + need.cushion)
-
-  // The worst danger is the one that's named, and any shortage is counted from the whole target.
+  // An item is listed exactly when it misses its whole target, can't last until delivery, or is
+  // left with a gap once its stock spoils.
   spec supply = need.stock + cases * need.case_size
   spec whole_target = need.demand + need.cushion
-  claim if result is some(found) {
-    (found.danger is :before_delivery) == (need.stock < need.lead_demand)
-      and (found.danger is :thin_cushion)
-        == (need.stock >= need.lead_demand and supply >= need.demand)
-      and (found.shortage is none) == (supply >= whole_target)
-  }
+  claim (result is none)
+    == (supply >= whole_target
+      and need.stock >= need.lead_demand
+      and need.lead_gap == 0
+      and cases * need.case_size >= need.gap)
 
+  // Any shortage is counted from the whole target, and counts all the stock.
+  claim if result is some(found) { (found.shortage is none) == (supply >= whole_target) }
   claim if result?.shortage is some(shortage) {
     shortage.target == whole_target and shortage.units == whole_target - supply
   }
@@ -49,11 +48,16 @@ pub inline fn risk(need: Need, cases: Count) -> Risk? {
   }
 
   target = Int(need.demand) + need.cushion
-  covered = need.stock + Int(cases) * need.case_size
+  ordered = Int(cases) * need.case_size
+  covered = need.stock + ordered
   danger: Danger = if need.stock < need.lead_demand {
     :before_delivery
+  } else if need.lead_gap > 0 {
+    :spoils_before_delivery
   } else if covered < need.demand {
     :before_next_delivery
+  } else if ordered < need.gap {
+    :spoils_before_next_delivery
   } else if covered < target {
     :thin_cushion
   } else {
@@ -72,13 +76,41 @@ pub inline fn risk(need: Need, cases: Count) -> Risk? {
   Risk { danger, shortage: Shortage { units: target - covered, target, limit } }
 }
 
+// Whether an item is in a danger, in the stock file's terms. Rates are in thousandths of a unit.
+spec fn is_in_danger(item: Item, policy: Policy, cases: Count, danger: Danger) -> Bool {
+  need = quantities.assess(item, policy)
+  ordered = cases * item.case_size
+  stock = item.on_hand + item.on_order
+  (rate, days) = (item.daily_demand, item.lead_days + policy.review_days)
+  spoils = item.shelf_days != never_spoils
+  match danger {
+    :before_delivery => stock * 1000 < rate * item.lead_days
+    :spoils_before_delivery =>
+      spoils and item.on_order * 1000 < rate * (item.lead_days - item.shelf_days)
+    :before_next_delivery => (stock + ordered) * 1000 < rate * days
+    :spoils_before_next_delivery =>
+      spoils and (item.on_order + ordered) * 1000 < rate * (days - item.shelf_days)
+    :thin_cushion => stock + ordered < need.demand + need.cushion
+  }
+}
+
+// The danger that's named is a real one, and the item is in none that's worse.
+pub proof fn the_worst_danger_is_named(item: Item, policy: Policy, cases: Count, danger: Danger) {
+  spec found = risk(quantities.assess(item, policy), cases)
+  claim if found?.danger == danger { is_in_danger(item, policy, cases, danger) }
+  claim if is_in_danger(item, policy, cases, danger) {
+    found is some(named) and Int(named.danger) <= Int(danger)
+  }
+}
+
 // Once the stock on hand has spoiled, only the orders are left to sell. If they wouldn't last until
 // the next delivery, the item is listed, however much is on hand and whatever is ordered today.
 pub proof fn spoiling_stock_is_listed(item: Item, policy: Policy, cases: Count) {
   require item.shelf_days != never_spoils
 
   spec days_without_stock = item.lead_days + policy.review_days - item.shelf_days
-  claim if (item.on_order + cases * item.case_size) * 1000 < item.daily_demand * days_without_stock {
+  claim if (item.on_order + cases * item.case_size) * 1000
+      < item.daily_demand * days_without_stock {
     risk(quantities.assess(item, policy), cases) is not none
   }
 }

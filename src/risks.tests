@@ -3,6 +3,8 @@ const beans = Need {
   lead_demand: 30,
   demand: 40,
   cushion: 20,
+  lead_gap: 0,
+  gap: 0,
   full_cases: 3,
   case_size: 10,
   case_price: 900,

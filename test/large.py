@@ -42,13 +42,17 @@ def counted(n, noun):
 
 
 class Item:
-    __slots__ = "name supplier stock is_late demand target size price full cases".split()
+    __slots__ = ("name supplier stock on_order is_late spoils_early after_spoiling demand target "
+                 "size price full cases").split()
 
     def __init__(self, name, supplier, row, factor, review_days):
         on_hand, on_order, rate, sd, lead, shelf, self.size, self.price = row
         self.name, self.supplier, self.stock, self.cases = name, supplier, on_hand + on_order, 0
         days = lead + review_days
         self.is_late = self.stock * 1000 < rate * lead
+        self.on_order = on_order
+        self.spoils_early = bool(shelf) and on_order * 1000 < rate * (lead - shelf)
+        self.after_spoiling = rate * (days - shelf) if shelf else 0
         self.demand = -(-rate * days // 1000)
         cushion = factor * sd * math.isqrt(days * 10_000)
         self.target = -(-(rate * days * 10_000 + cushion) // 10**7)
@@ -69,10 +73,14 @@ class Item:
 
     def risk(self):
         covered = self.stock + self.cases * self.size
-        if covered >= self.target:
-            return "runs out before delivery" if self.is_late else None
+        fresh = self.on_order + self.cases * self.size
         danger = ("runs out before delivery" if self.is_late else
-                  "runs out before the next delivery" if covered < self.demand else "thin cushion")
+                  "stock spoils before delivery" if self.spoils_early else
+                  "runs out before the next delivery" if covered < self.demand else
+                  "stock spoils before the next delivery" if fresh * 1000 < self.after_spoiling else
+                  "thin cushion" if covered < self.target else None)
+        if covered >= self.target:
+            return danger
         limits = ["budget"] * (self.cases < self.full)
         limits += ["shelf life"] * (self.stock + self.full * self.size < self.target)
         return (f"{danger}, {self.target - covered} short of {self.target}, "
