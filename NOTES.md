@@ -1,20 +1,7 @@
 # Notes
 
 ## Open questions
-SPEC.md is a short brief. These are the choices that the owner may want to change.
-
-- **Should a last line with no line end be refused?** It's accepted, as CSV allows. So an export
-  that stopped for good inside its last cell looks whole, and a price of 10.80 may be read as 1.
-  Refusing it would catch that, but only a count of the items would catch one that stopped between
-  lines.
-- **Which wins when a whole case would cover the shortfall, but part of it would spoil?** Shelf life
-  does. The case isn't ordered, and the item is listed as at risk, even if it has no stock.
-- **Does the budget cover open orders?** No, only the orders that this run prints.
-- **How large is a cushion?** The textbook size: a safety factor, times the standard deviation of a
-  day's demand, times the square root of the days to cover. Delivery times count as reliable.
-- **Can an outsider choose the names?** They count as the wholesaler's own, so their hash is fixed.
-  80,000 suppliers whose names were picked to collide take 11 s, which grows with the square of
-  their number. The alternative is a hash with a random key for each run.
+None.
 
 ## Rules that must always hold
 1. Every order is a whole number of cases.
@@ -37,9 +24,17 @@ SPEC.md is a short brief. These are the choices that the owner may want to chang
   less the older stock. That includes the demand on days when the item has run out.
 - Orders are sized as if all the stock on hand were good to sell, and open orders came before
   today's. Only the list of items at risk allows for stock on hand that spoils.
+- Shelf life wins over a whole case. If part of a case would spoil, it isn't ordered, and the item
+  is listed as at risk, even if it has no stock.
+- The budget covers only the orders that this run prints, and not open orders.
+- The cushion is the textbook one that README.md gives. Delivery times count as reliable.
 - Suppliers are sorted by the bytes of their names. Items keep the file's order.
 - Names are compared exactly, once the spaces around them are dropped, including no-break spaces and
   Unicode's others. A name can't be blank or hold a control character.
+- Names are the wholesaler's own, so nothing guards against names that were picked to collide in the
+  hash. Those take time that grows with the square of their number.
+- A last line with no line end is accepted, since some spreadsheets write one. No count of items is
+  required.
 - Quoted cells, CR LF, a byte-order mark and blank lines after the header are accepted. A cell can't
   hold a line break. A byte-order mark is dropped from the start of any line, and not just the
   first.

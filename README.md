@@ -44,6 +44,10 @@ times it. Input from a pipe is held in memory, and takes about twice as long. A 
 It's CSV in UTF-8, with a header and one line for each item. Columns can be in any order, and other
 columns are ignored.
 
+**An export that stopped partway can look whole,** since the last line needs no line end and the
+file has no count of items. Items may then be missing, or a last price of 10.80 be read as 1. So
+check that the export has finished before you run this.
+
 | Column | Holds |
 |-|-|
 | `item`, `supplier` | Names. An item can be listed only once. |
