@@ -101,6 +101,8 @@ pub fn plan(batches: [Needs], budget: Cents) -> Plan {
   for step in outlook.level + 1..full_level + 1 {
     invariant turns == if step == outlook.level + 1 { outlook.raised_batches } else { 0 }
     invariant every k, level in reached { level == full_level or level == outlook.level_for(k) }
+
+    // A batch is only marked as done once the money can buy nothing more for it.
     invariant every k, needs in batches {
       if reached[k] == full_level or step > full_level { is_spent(cases[k], needs, left) }
     }

@@ -212,6 +212,7 @@ pub simd fn Run.assess(edit self, items: Items, count: Size, policy: Policy) {
 
   simd512.enable()
   for row in 0..count.round_up(lane_count) {
+    // Each row so far has the plain arithmetic's Need.
     invariant every k in 0..row { @at(items, k) == quantities.assess(items.at(k), policy) }
 
     need = lane.assess(items.at(row), policy)

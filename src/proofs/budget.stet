@@ -21,14 +21,7 @@ proof fn start_is_sound(batches: [Needs], outlook: Outlook, cases: [List<Count>]
     cost_at_level(cases[b], needs, outlook.level_for(b))
   }
 
-  prove every b, needs in batches { is_within(cases[b], needs, outlook.level) } by {
-    level_is_within(cases[b], needs, outlook.level, outlook.level_for(b))
-  }
-}
-
-proof fn level_is_within(cases: [Count], needs: Needs, low: Level, level: Level) {
-  require is_at(cases, needs, level), low <= level
-  claim is_within(cases, needs, low)
+  prove every b, needs in batches { is_within(cases[b], needs, outlook.level) }
 }
 
 proof fn level_zero_is_free(batches: [Needs]) {
