@@ -6,18 +6,21 @@ None.
 ## Rules that must always hold
 1. Every order is a whole number of cases.
 2. Total spending never exceeds the budget.
-3. Nothing is ordered when stock on hand and on the way already covers the target.
-4. Nothing is ordered that can't sell before it spoils.
-5. An item's order reaches its target unless shelf life or the budget prevents it, and then the item
-   is listed as at risk.
+3. Nothing is ordered when stock on hand and on the way already covers the target, even as a top-up.
+4. Nothing is ordered that can't sell before it spoils, even as a top-up.
+5. An item's order reaches its target unless shelf life, the budget or its supplier's minimum
+   prevents it, and then the item is listed as at risk.
 6. Quantities match a plain version exactly.
-7. A stock file with a mistake in it, such as an item that's listed twice, orders nothing.
+7. A mistake in either file, such as an item or a supplier that's listed twice, orders nothing.
 8. No step below 100% of demand buys a case unless at least half of it should sell before the next
    delivery.
-9. A budget that pays for 100% of demand rounds every target and every order up, so the rounding of
-   the lower steps has no effect on it.
+9. A budget that pays for 100% of demand, with the opening orders that are due by then, rounds every
+   target and every order up, so the rounding of the lower steps has no effect on it.
 10. An item whose stock on hand can't keep until the next delivery, and whose orders don't fill the
     gap, is always listed as at risk.
+11. Every order that's printed meets its supplier's minimum.
+12. No item exceeds its full order unless its supplier's full orders miss the minimum, and top-ups
+    stop at the first case that reaches it.
 
 ## Other rules
 - What "should sell before the next delivery" is the demand over the lead time and the review days,
@@ -40,7 +43,13 @@ None.
   first.
 - A number with too many decimals is refused, and not rounded, unless they're zeros. A negative
   stock count and a price of 0 are refused too.
-- Only a file's first mistake is reported. A repeated item is looked for once every line is valid.
+- Only a file's first mistake is reported. A repeated item or supplier is looked for once every line
+  is valid.
+- The suppliers file is read first, so if both files are at fault, it sets the message and the exit
+  code. Its lines all have to be valid, even those of suppliers without items.
+- `--suppliers` needs a file's name, and doesn't take `-` for standard input.
+- `--top-up-days` without `--suppliers` is checked, and has no effect.
+- A top-up adds `daily_demand × d` to the full target after that has been rounded up to a unit.
 - A file that changes while it's being read, judging by its size and its time, orders nothing, and
   exits with 2.
 - An item with no demand and a shelf life is never ordered, even for its cushion.
