@@ -1,11 +1,10 @@
 // Reads the stock file, which is CSV with a header, and then one item on each line.
 part newlines, runs
 
-import csv
 import masks
-import unicode
 import cpu/simd
 import cpu/simd512
+import ./csv_lines { Problem, byte_order_mark, parse_decimal }
 import ./items {
   Item, Items, run_size, max_lead_days, max_price, max_rate, max_shelf_days, max_units,
   never_spoils,
@@ -52,31 +51,18 @@ data Row { name: Text, supplier: Text, item: Item }
 
 pub data Mistake { line_start: Size, problem: Text }
 
-type Problem { text: Text }
-
-const byte_order_mark = "\u{feff}"
-
 pub fn read_header(file: [u8]) -> Layout {
   (line, _) = file.cut('\n')
   {
-    headings = split_cells(line.strip_prefix(byte_order_mark) else line)
+    headings = csv_lines.read_headings(line)
     Layout {
-      positions: Column.all.map(column => position_of(column, headings)),
+      positions: Column.all.map(column => csv_lines.position_of(column.name, headings)),
       roles: headings.map(heading => Column.from_name(heading)),
       body_start: min(line.size + 1, file.size),
     }
   } catch problem {
     fail Mistake { line_start: 0, problem: problem.text }
   }
-}
-
-fn position_of(column: Column, headings: [Text]) -> Size {
-  if headings.count(heading => heading == column.name) > 1 {
-    fail Problem { text: "the header has {column.name} twice" }
-  }
-
-  headings.find_where(heading => heading == column.name)
-    else fail Problem { text: "the header has no {column.name} column" }
 }
 
 fn Layout.position(self, column: Column) -> Size { @positions[Int(column)] }
@@ -149,12 +135,7 @@ fn Rows.add_any_line(edit self, edit text: [u8], start: Size, end: Size, layout:
 
 // The plain way to read a line, which says what's valid. It returns none for a blank one.
 fn read_any_line(line: [u8], layout: Layout) -> Row? {
-  if (line.strip_prefix(byte_order_mark) else line).trim().is_empty() { return none }
-  cells = split_cells(line)
-  if cells.size != layout.roles.size {
-    fail Problem { text: "expected {layout.roles.size} cells, but found {cells.size}" }
-  }
-
+  cells = try csv_lines.read_cells(line, layout.roles.size)
   name = layout.name_in(cells, :item)
   supplier = layout.name_in(cells, :supplier)
   item = Item {
@@ -171,22 +152,8 @@ fn read_any_line(line: [u8], layout: Layout) -> Row? {
   Row { name, supplier, item }
 }
 
-fn split_cells(line: [u8]) -> List<Text> {
-  text = (line.strip_suffix("\r") else line).utf8() else fail Problem { text: "it isn't UTF-8" }
-  var reader = csv.reader(text, ',')
-  _ = reader.next() catch e { fail Problem { text: "{e.kind.message()}" } }
-  reader.row.map(cell => copy cell.trim())
-}
-
 fn Layout.name_in(self, cells: [Text], column: Column) -> Text {
-  cell = cells[@position(column)]
-  name = unicode.trim(cell)
-  if name.is_empty() { fail Problem { text: "{column.name} is blank" } }
-  if cell.chars.any(c => c.is_unsafe_to_print()) {
-    fail Problem { text: "{column.name} has a control character in it" }
-  }
-
-  name
+  csv_lines.read_name(cells[@position(column)], column.name)
 }
 
 fn Layout.number_in(self, cells: [Text], column: Column) -> i32 {
@@ -197,14 +164,6 @@ fn Layout.number_in(self, cells: [Text], column: Column) -> i32 {
   }
 
   fail Problem { text: "{column.name} must be {column.expectation()}, but is \"{cell}\"" }
-}
-
-// Returns the number as a count of its last allowed decimal place.
-fn parse_decimal(cell: Str, places: Int) -> Int? {
-  (whole, after_point) = cell.cut('.')
-  fraction = (after_point else "").trim_end_chars("0")
-  if whole.is_empty() or after_point == "" or fraction.size > places { return none }
-  "{whole}{fraction.pad_end(places, '0')}".parse_digits(10)
 }
 
 fn Column.expectation(self) -> Text {
