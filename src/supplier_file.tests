@@ -1,0 +1,48 @@
+const header = "supplier,minimum_order\n"
+
+fn read_text(text: [u8]) -> Minimums { read(:bytes(copy text)) }
+
+test "a minimum that's blank, 0 or unlisted is no minimum" {
+  minimums = read_text(header + "A,22.5\nB,\nC,0\nD,1000000000.000")
+  expect ["A", "B", "C", "D", "a"].map(name => minimums.of(name))
+    == [2250, 0, 0, 100_000_000_000, 0]
+  expect read_text(each(header[..], header.trim())).of("A") == 0
+}
+
+test "it accepts what the stock file does" {
+  minimums = read_text(
+    "\u{feff}minimum_order,phone, supplier\r\n\r\n\"7\",1,\"Cole, Sons\"\r\n 8 ,,\u{a0}Café \r\n"
+  )
+  expect (minimums.of("Cole, Sons"), minimums.of("Café")) == (700, 800)
+}
+
+test "every minimum comes back as it was written" (cents: List<Minimum>) {
+  var file = copy header
+  for i, amount in cents {
+    file.add("supplier {i},{amount / 100}.{(amount % 100).zero_pad(2)}\n")
+  }
+
+  minimums = read_text(file)
+  for i, amount in cents { expect minimums.of("supplier {i}") == amount }
+}
+
+test "a minimum has to be an amount within the range" {
+  cell = each("-1", "1000000000.01", "1.005", "ten", "1e3", "99999999999999999999")
+  expect read_text("{header}A,{cell}") fails Invalid {
+    message: "line 2: minimum_order must be blank or a number from 0 to 1000000000 with at most 2 decimals, but is \"{cell}\"",
+  }
+}
+
+test "the first mistake is reported, and a repeat only once every line is valid" {
+  for (file, message) in [
+    ("", "line 1: the header has no supplier column"),
+    ("supplier\nA\n", "line 1: the header has no minimum_order column"),
+    ("supplier,{header}", "line 1: the header has supplier twice"),
+    ("{header}\n,5\nB\n", "line 3: supplier is blank"),
+    ("{header}A\u{7}B,5\n", "line 2: supplier has a control character in it"),
+    ("{header}A,5\nA,5\nB\n", "line 4: expected 2 cells, but found 1"),
+    ("{header}A,\nB,5\n\" A\",\n", "supplier \"A\" is listed more than once"),
+  ] {
+    expect read_text(file) fails Invalid { message: "{message}" }
+  }
+}
