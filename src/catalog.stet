@@ -8,15 +8,17 @@ import ./hashes
 import ./items { Policy, run_size }
 import ./lanes { Needs }
 import ./names { Name, Names, Numbering, PackedNames }
-import ./quantities
+import ./quantities { Count }
 import ./repeats { Keys }
 import ./source { Source, Span }
 import ./stock_file { Cells, Layout, Mistake, Rows }
+import ./top_ups { Step, TopUp }
 
 pub type Catalog {
   pub readonly item_count: Size,
   pub readonly needs: List<Needs>,  // for each batch, in the file's order
   labels: List<Labels>,             // likewise
+  top_ups: List<List<TopUp>>,       // likewise, but each is empty if the policy allows none
   suppliers: Suppliers,
 }
 
@@ -49,12 +51,25 @@ pub fn Catalog.supplier_count(self) -> Size { @suppliers.sorted.count() }
 
 pub inline fn Catalog.supplier_name(self, rank: Size) -> Name { @suppliers.sorted.at(rank) }
 
+// Returns an item's order at a step, if money were no object.
+pub inline fn Catalog.cases(self, batch: Size, row: Size, step: Step) -> Count {
+  top_up = if @top_ups[batch].is_empty() { TopUp {} } else { @top_ups[batch][row] }
+  top_ups.cases(@needs[batch].at(row), top_up, step)
+}
+
 pub data Invalid { message: Text }
 
 // A batch of this size stays in a core's cache while it's read, parsed and assessed.
 const usual_batch_bytes = 256 * 1024
 
-data Batch { number: Size, item_count: Size, labels: Labels, needs: Needs, keys: Keys }
+data Batch {
+  number: Size,
+  item_count: Size,
+  labels: Labels,
+  needs: Needs,
+  top_ups: List<TopUp>,
+  keys: Keys,
+}
 
 // A batch has the lines that start within its share of the bytes after the header.
 data Body { file: read Source, layout: Layout, batch_bytes: Size }
@@ -79,10 +94,12 @@ fn read_valid(file: Source, policy: Policy, batch_bytes: Size) -> Catalog {
 
   batches.sort_by(batch => batch.number)
   var item_count = 0, needs = List<Needs>(), labels = List<Labels>(), keys = List<Keys>()
+  var all_top_ups = List<List<TopUp>>()
   for batch in take batches {
     item_count += batch.item_count
     needs.push(take batch.needs)
     labels.push(take batch.labels)
+    all_top_ups.push(take batch.top_ups)
     keys.push(take batch.keys)
   }
 
@@ -93,7 +110,7 @@ fn read_valid(file: Source, policy: Policy, batch_bytes: Size) -> Catalog {
     fail Invalid { message: "item \"{name}\" is listed more than once" }
   }
 
-  Catalog { item_count, needs, labels, suppliers }
+  Catalog { item_count, needs, labels, top_ups: all_top_ups, suppliers }
 }
 
 simd fn rank_suppliers(by_core: [Names]) -> Suppliers {
@@ -170,6 +187,7 @@ data Builder {
   run_hashes: [u64; run_size] = [0; run_size],
   name_hashes: List<u64> = [],
   needs: Needs = Needs(),
+  top_ups: List<TopUp> = [],
   names: Names = Names(),
   run_suppliers: [i32; run_size] = [0; run_size],
   suppliers: Column = Column(),
@@ -190,6 +208,10 @@ fn Builder.add(edit self, text: [u8], rows: Rows, policy: Policy) {
   @name_hashes.extend(@run_hashes[..rows.count])
   @run.assess(rows.items, rows.count, policy)
   @needs.extend(@run, rows.items, @run.short_rows)
+  if policy.top_up_days > 0 {
+    @top_ups.append(@run.short_rows.map(row => top_ups.assess(rows.items.at(row), policy)))
+  }
+
   add_names(text, rows.names, @run.short_rows, edit @names)
   hashes.of_cells(text, rows.suppliers, rows.count, edit @run_hashes)
   @add_suppliers(text, rows.suppliers)
@@ -218,6 +240,7 @@ fn Builder.finish(edit self, number: Size, core: Size) -> Batch {
     item_count: @name_hashes.size,
     labels: Labels { names: @names.move_out(), suppliers: @suppliers.move_out(), core },
     needs: @needs.move_out(),
+    top_ups: @top_ups.take(),
     keys: Keys.of(@name_hashes),
   }
 

@@ -90,3 +90,15 @@ test "a no-break space after a name doesn't hide a repeat" {
   file = header + "Milk,Acme,0,0,1,1,1,,1,1\nMilk\u{a0},Acme,0,0,1,1,1,,1,1\n"
   expect read_text(file, 100) fails Invalid { message: "item \"Milk\" is listed more than once" }
 }
+
+test "each short item keeps its own top-up, wherever the batches are cut" {
+  file = header + "a,A,0,0,1,0,0,,1,1\nb,A,9,0,2,0,0,,1,1\nc,A,0,0,3,0,0,,1,1\n"
+  days = each(0, 7)
+  catalog = read(:bytes(copy file.bytes), Policy { ..nightly, top_up_days: days }, each(1..60))
+  var found = List<Int>()
+  for b, needs in catalog.needs {
+    for i in 0..needs.count() { found.push(catalog.cases(b, i, top_ups.last_step)) }
+  }
+
+  expect found == [1 + days, 3 + 3 * days]
+}

@@ -8,6 +8,7 @@ pub const max_rate = 1_000_000_000
 pub const max_lead_days = 999
 pub const max_shelf_days = 36_500
 pub const max_price = 1_000_000_000
+pub const max_top_up_days = 365
 
 pub type Units = i32 where 0 <= it <= max_units
 pub type Rate = i32 where 0 <= it <= max_rate  // in thousandths of a unit a day
@@ -74,8 +75,10 @@ pub fn Items.set(edit self, row: Size, item: Item) {
 
 pub type SafetyFactor = Int where 0 <= it <= 1000  // in hundredths of a standard deviation
 pub type ReviewDays = Int where 1 <= it <= 365
+pub type TopUpDays = Int where 0 <= it <= max_top_up_days
 
 pub data Policy {
   safety_factor: SafetyFactor,
-  review_days: ReviewDays,  // the days until the next chance to order
+  review_days: ReviewDays,     // the days until the next chance to order
+  top_up_days: TopUpDays = 0,  // how far ahead to buy, to reach a supplier's minimum
 }

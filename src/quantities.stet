@@ -3,7 +3,8 @@ must not panic
 
 import ./items { CaseSize, Item, Policy, Price, never_spoils }
 
-pub const max_count = 2_000_000_000
+// This has room for the largest target, and a year's top-up.
+pub const max_count = 2_100_000_000
 
 pub type Count = i32 where 0 <= it <= max_count
 
@@ -64,8 +65,7 @@ pub fn assess(item: Item, policy: Policy) -> Need {
   demand = expected.ceil_div(1000)
   target = (expected + spread).ceil_div(1000)
 
-  var cases = cases_to_cover(target - stock, item.case_size)
-  if item.shelf_days != never_spoils { cases = min(cases, sellable_units(item) / item.case_size) }
+  cases = within_shelf_life(item, cases_to_cover(target - stock, item.case_size))
 
   Need {
     stock: i32(stock),
@@ -87,6 +87,11 @@ fn root_in_hundredths(days: Int) -> Int {
   (days * 10_000).isqrt()
 }
 
+pub fn within_shelf_life(item: Item, cases: Int) -> Int {
+  if item.shelf_days == never_spoils { return cases }
+  min(cases, sellable_units(item) / item.case_size)
+}
+
 // Returns how many new units can sell before they spoil. Older stock sells first.
 fn sellable_units(item: Item) -> Int {
   rate = Int(item.daily_demand)
@@ -103,7 +108,7 @@ fn gap_after_spoiling(item: Item, days: Int) -> Int {
   max((item.daily_demand * max(days - item.shelf_days, 0)).ceil_div(1000) - item.on_order, 0)
 }
 
-fn cases_to_cover(shortfall: Int, case_size: CaseSize) -> Int {
+pub fn cases_to_cover(shortfall: Int, case_size: CaseSize) -> Int {
   max(shortfall, 0).ceil_div(case_size)
 }
 

@@ -1,0 +1,68 @@
+// How far one item's order can go beyond a full one, to help reach its supplier's minimum.
+must not panic
+
+import ./items { Item, Policy, Rate, TopUpDays, max_top_up_days, never_spoils }
+import ./quantities { Count, Need, full_level }
+
+// The steps up to `full_level` are the levels. Each one after that is a day of top-up.
+pub type Step = Int where 0 <= it <= last_step
+
+pub const last_step = full_level + max_top_up_days
+
+pub data TopUp {
+  daily_demand: Rate = 0,
+  most_cases: Count = 0,  // the order on the policy's last top-up day, so later steps add nothing
+}
+
+pub fn assess(item: Item, policy: Policy) -> TopUp {
+  need = quantities.assess(item, policy)
+  wanted = cases_for_days(need, item.daily_demand, policy.top_up_days)
+  TopUp {
+    daily_demand: item.daily_demand,
+    most_cases: i32(quantities.within_shelf_life(item, wanted)),
+  }
+}
+
+inline fn cases_for_days(need: Need, daily_demand: Rate, days: TopUpDays) -> Int {
+  aim = need.target(full_level) + (daily_demand * days).ceil_div(1000)
+  quantities.cases_to_cover(aim - need.stock, need.case_size)
+}
+
+// Returns an item's whole order at a step.
+pub inline fn cases(need: Need, top_up: TopUp, step: Step) -> Count {
+  if step <= full_level { return need.cases(step) }
+
+  // With no full order, either its stock covers its target, or not even one case would keep.
+  full = need.cases(full_level)
+  if full == 0 { return 0 }
+  wanted = cases_for_days(need, top_up.daily_demand, step - full_level)
+  max(full, i32(min(wanted, Int(top_up.most_cases))))
+}
+
+// What a top-up day means for one item, in the terms of the stock file.
+pub proof fn top_ups_keep_the_rules(item: Item, policy: Policy, day: TopUpDays) {
+  spec need = quantities.assess(item, policy)
+  spec order = cases(need, assess(item, policy), full_level + day)
+  spec stock = item.on_hand + item.on_order
+  spec target = need.demand + need.cushion
+
+  // It never orders an item whose stock covers its target, or anything that would spoil.
+  claim if stock >= target { order == 0 }
+  claim order == 0 or sells_in_time(item, order)
+
+  // Otherwise it's the fewest cases that reach the aim, which is in thousandths of a unit.
+  spec aim = target * 1000 + item.daily_demand * min(day, policy.top_up_days)
+  claim order == 0 or (stock + (order - 1) * item.case_size) * 1000 < aim
+  claim stock >= target
+    or (stock + order * item.case_size) * 1000 >= aim
+    or not sells_in_time(item, order + 1)
+}
+
+// Whether these cases sell within their shelf life, even after all the older stock.
+pub spec fn sells_in_time(item: Item, order: Int) -> Bool {
+  units = order * item.case_size
+  item.shelf_days == never_spoils
+    or (units * 1000 <= item.daily_demand * item.shelf_days
+      and (item.on_hand + item.on_order + units) * 1000
+        <= item.daily_demand * (item.lead_days + item.shelf_days))
+}
