@@ -1,0 +1,158 @@
+// Finds each supplier's opening order, which is the first on the way up through the steps that
+// reaches its minimum, and the turn at which the budget has to pay for it.
+//
+// A supplier's items lie all over the file, so each pass through the items serves every supplier.
+import parallel
+import ./catalog { Catalog }
+import ./quantities { Count, Level, full_level }
+import ./supplier_file { Minimum, Minimums }
+import ./top_ups { Step, last_step }
+
+// One item's turn at one step.
+pub data Turn { step: Step, batch: Size, row: Size }
+
+pub inline fn Turn.is_before(self, step: Int, batch: Int, row: Int) -> Bool {
+  @step < step or (@step == step and (@batch < batch or (@batch == batch and @row < row)))
+}
+
+pub data Opening { cost: Size, due: Turn }
+
+pub data Supplier {
+  minimum: Minimum,
+  full_cost: i128,    // of its items' full orders, without top-ups
+  opening: Opening?,  // none if it has no minimum, or can't reach it
+}
+
+pub inline fn Supplier.is_out_of_reach(self) -> Bool { @minimum > 0 and @opening is none }
+
+// Without a suppliers file, all of these are empty.
+pub data Openings {
+  suppliers: List<Supplier> = [],  // by rank
+  ranks: List<List<u32>> = [],     // each item's supplier, in the catalog's batches
+  cases: List<List<Count>> = [],   // each item's part of the opening order, or of the try for one
+}
+
+pub fn find(catalog: Catalog, listed: Minimums) -> Openings {
+  minimums =
+    List.filled_by(catalog.supplier_count(), s => listed.of(catalog.supplier_name(s).bytes()))
+  last_cases = find_last_cases(catalog, minimums, find_short_steps(catalog, minimums))
+  first_turns = find_first_turns(catalog)
+  full_costs = costs_at(catalog, List.filled(minimums.size, Step(full_level)))
+  Openings {
+    suppliers: List.filled_by(minimums.size, s => Supplier {
+      minimum: minimums[s],
+      full_cost: full_costs[s],
+      opening: opening_for(last_cases[s], first_turns[s]),
+    }),
+    ranks: parallel.filled_by(catalog.needs.size, b => ranks_in(catalog, b)),
+    cases: parallel.filled_by(catalog.needs.size, b => cases_in(catalog, minimums, last_cases, b)),
+  }
+}
+
+// Returns what each supplier's items cost at that supplier's step.
+fn costs_at(catalog: Catalog, steps: [Step]) -> List<i128> {
+  var costs = List.filled(steps.size, i128(0))
+  for b, needs in catalog.needs {
+    for row in 0..needs.count() {
+      s = catalog.supplier(b, row)
+      costs[s] += Int(catalog.cases(b, row, steps[s])) * needs.price(row)
+    }
+  }
+
+  costs
+}
+
+// Returns the last step at which each supplier's items miss its minimum, or 0 if it has none.
+fn find_short_steps(catalog: Catalog, minimums: [Minimum]) -> List<Step> {
+  var steps = List.filled(minimums.size, Step(0)), range = last_step + 1
+  while range > 1 {
+    range = range.ceil_div(2)
+    tried = steps.map(step => Step(min(step + range, last_step)))
+    costs = costs_at(catalog, tried)
+    steps =
+      List.filled_by(steps.size, s => if costs[s] < minimums[s] { tried[s] } else { steps[s] })
+  }
+
+  steps
+}
+
+// The case that brings a supplier to its minimum, with that item's order and the total by then.
+data LastCase { turn: Turn, cases: Count, total: Size }
+
+// Goes through the step after each supplier's short one.
+fn find_last_cases(catalog: Catalog, minimums: [Minimum], short_steps: [Step]) -> List<LastCase?> {
+  var totals = costs_at(catalog, short_steps)
+  var found: List<LastCase?> = List.filled(minimums.size, none)
+  for b, needs in catalog.needs {
+    for row in 0..needs.count() {
+      s = catalog.supplier(b, row)
+      if totals[s] >= minimums[s] or short_steps[s] == last_step { continue }
+      (step, price) = (short_steps[s] + 1, needs.price(row))
+      had = catalog.cases(b, row, step - 1)
+      missing = minimums[s] - Int(totals[s])
+      extra = min(Int(catalog.cases(b, row, step)) - had, missing.ceil_div(price))
+      totals[s] += extra * price
+      if totals[s] >= minimums[s] {
+        turn = Turn { step, batch: b, row }
+        found[s] = LastCase { turn, cases: i32(had + extra), total: Int(totals[s]) }
+      }
+    }
+  }
+
+  found
+}
+
+// Returns the first turn, from 100% of demand upward, in which each supplier's items want a case.
+fn find_first_turns(catalog: Catalog) -> List<Turn?> {
+  var found: List<Turn?> = List.filled(catalog.supplier_count(), none)
+  for b, needs in catalog.needs {
+    for row in 0..needs.count() {
+      (s, need) = (catalog.supplier(b, row), needs.at(row))
+      latest = if found[s] is some(turn) { turn.step - 1 } else { full_level }
+      if latest < 100 or need.cases(latest) == 0 { continue }
+      var step: Level = 100
+      while need.cases(step) == 0 { step += 1 }
+      found[s] = Turn { step, batch: b, row }
+    }
+  }
+
+  found
+}
+
+fn opening_for(last_case: LastCase?, first_turn: Turn?) -> Opening? {
+  last = try last_case
+  if last.turn.step < 100 { return Opening { cost: last.total, due: last.turn } }
+  due = first_turn else panic("an item that's in an opening order has a full order")
+  Opening { cost: last.total, due }
+}
+
+fn ranks_in(catalog: Catalog, b: Size) -> List<u32> {
+  List.filled_by(catalog.needs[b].count(), row => u32(catalog.supplier(b, row)))
+}
+
+fn cases_in(
+  catalog: Catalog,
+  minimums: [Minimum],
+  last_cases: [LastCase?],
+  b: Size,
+) -> List<Count> {
+  List.filled_by(catalog.needs[b].count(), row => {
+    s = catalog.supplier(b, row)
+    item_cases(catalog, minimums[s], last_cases[s], b, row)
+  })
+}
+
+// The items before the last case have had their turn at its step, and those after it haven't.
+inline fn item_cases(
+  catalog: Catalog,
+  minimum: Minimum,
+  last_case: LastCase?,
+  b: Size,
+  row: Size,
+) -> Count {
+  if minimum == 0 { return 0 }
+  last = last_case else return catalog.cases(b, row, last_step)
+  step = last.turn.step
+  if last.turn.batch == b and last.turn.row == row { return last.cases }
+  catalog.cases(b, row, if last.turn.is_before(step, b, row) { step - 1 } else { step })
+}

@@ -1,0 +1,47 @@
+import ./items { Policy }
+import ./plain
+
+// The items are all from supplier A, which has this minimum.
+fn find_for(rows: Str, minimum: Str) -> Openings {
+  policy = Policy { safety_factor: 100, review_days: 1, top_up_days: 7 }
+  stock = catalog.read(:bytes(concat([plain.file([]), rows])), policy)
+  find(stock, supplier_file.read(:bytes(concat(["supplier,minimum_order\nA,", minimum]))))
+}
+
+fn due_at(step: Step, row: Size, cost: Size) -> Opening {
+  Opening { cost, due: Turn { step, batch: 0, row } }
+}
+
+// Each step adds two cases of each, at 1.00 a case.
+const three_alike = "a,A,0,0,200,200,0,,1,1\nb,A,0,0,200,200,0,,1,1\nc,A,0,0,200,200,0,,1,1"
+
+test "it stops at the first case that reaches the minimum, and below 100% is due in that turn" {
+  found = find_for(three_alike, each("8.01", "9"))
+  expect found.cases == [[4, 3, 2]]
+  expect found.suppliers[0].opening == due_at(2, 1, 900)
+}
+
+test "from 100% of demand, it's due in the first turn that wants a case" {
+  expect find_for(three_alike, "594").suppliers[0].opening == due_at(99, 2, 59_400)
+  expect find_for(three_alike, "600").suppliers[0].opening == due_at(100, 0, 60_000)
+
+  // These want their first cases at 51%, 21% and 21% of their cushions.
+  rows = "a,A,150,0,100,100,0,,1,1\nb,A,120,0,100,100,0,,1,1\nc,A,120,0,100,100,0,,1,1"
+  expect find_for(rows, "300").suppliers[0].opening == due_at(121, 1, 30_000)
+}
+
+test "top-ups only start once the full orders miss the minimum" {
+  expect find_for(three_alike, "1200").cases == [[400, 400, 400]]
+  expect find_for(three_alike, "1200.01").cases == [[401, 400, 400]]
+}
+
+test "a minimum that the last top-up day misses is out of reach" {
+  expect find_for(three_alike, "5400").suppliers[0].opening == due_at(100, 0, 540_000)
+  expect find_for(three_alike, "5400.01").suppliers
+    == [Supplier { minimum: 540_001, full_cost: 120_000, opening: none }]
+}
+
+test "a supplier with no minimum needs no opening order" {
+  found = find_for(three_alike, "0")
+  expect found.cases == [[0, 0, 0]] and not found.suppliers[0].is_out_of_reach()
+}
