@@ -3,11 +3,15 @@
 // The rule is to raise the level a step at a time, and at each step to go through the items in
 // order, buying as many of their extra cases as the remaining money pays for. So a case that's too
 // dear doesn't hold up the other items. All the steps that fit entirely are taken in one go.
+//
+// A supplier's opening order is paid for whole, in the turn when it's due. So until the plan is
+// finished, an item's cases are only those beyond its part of that order.
 part sharing, proofs/budget
 
 import parallel
 import ./items { Item, Policy, never_spoils }
 import ./lanes { Needs }
+import ./openings { Openings, Turn }
 import ./quantities { Count, Level, Need, full_level }
 
 pub type Cents = Int where it >= 0
@@ -16,8 +20,11 @@ pub data Plan {
   level: Level,              // the highest level at which every order was paid for
   cases: List<List<Count>>,  // each item's order, in the same batches as the needs
   spent: Cents,
-  full_cost: i128,  // what would have been spent if money were no object
+  full_cost: i128,             // what would have been spent if money were no object
+  is_closed: List<Bool> = [],  // for each supplier, whether its minimum went unmet
 }
+
+data Purse { left: Cents, is_closed: List<Bool> }
 
 // What these orders cost, at the prices that are stored for their items.
 pub spec fn total_cost(cases: [List<Count>], batches: [Needs]) -> Int {
@@ -63,7 +70,7 @@ spec fn is_spent(cases: [Count], needs: Needs, money: Int) -> Bool {
   }
 }
 
-pub fn plan(batches: [Needs], budget: Cents) -> Plan {
+pub fn plan(batches: [Needs], budget: Cents, openings: Openings = Openings {}) -> Plan {
   // The orders' cost is reported truly, and never exceeds the budget.
   claim result.spent <= budget
   claim result.cases.size == batches.size
@@ -84,9 +91,11 @@ pub fn plan(batches: [Needs], budget: Cents) -> Plan {
   // The orders are exactly those of the plain way to share the budget.
   claim result.cases == plain_progress(batches, budget, full_level, 0).cases
 
-  outlook = search(batches, budget)
-  offers = parallel.filled_by(batches.size, b => offer(batches[b], outlook.level_for(b)))
-  var cases = List<List<Count>>(), left = budget
+  outlook = search(batches, openings, budget)
+  offers =
+    parallel.filled_by(batches.size, b => offer(batches[b], openings, b, outlook.level_for(b)))
+  is_closed = openings.closed_at(outlook.level + 1, outlook.raised_batches)
+  var cases = List<List<Count>>(), left = budget - Int(openings.cost(is_closed))
   for b, offered in take offers {
     invariant cases.size == b and left == budget - outlook.cost(batches, b)
 
@@ -96,6 +105,7 @@ pub fn plan(batches: [Needs], budget: Cents) -> Plan {
 
   proof start_is_sound(batches, outlook, cases, left)
   proof start_is_plain(batches, budget, outlook, cases)
+  var purse = Purse { left, is_closed }
   var reached = List.filled_by(batches.size, b => outlook.level_for(b))
   spec var turns: Size = outlook.raised_batches
   for step in outlook.level + 1..full_level + 1 {
@@ -118,23 +128,47 @@ pub fn plan(batches: [Needs], budget: Cents) -> Plan {
       }
 
       proof next_turn(batches, budget, step - 1, b)
-      if reached[b] >= step or needs.lowest_price > left { continue }
+      if reached[b] >= step or (openings.is_empty() and needs.lowest_price > purse.left) {
+        continue
+      }
+
       spec before = cases
-      left = buy(needs, step, edit cases[b], left)
+      buy(needs, openings, b, step, edit cases[b], edit purse)
       proof sum_differs_at(
         range_list(0, batches.size),
         b,
         k => cost_of_batch(before, batches, k),
         k => cost_of_batch(cases, batches, k),
       )
-      if not needs.can_add_case(cases[b], left) { reached[b] = full_level }
+      if not can_buy_more(needs, openings, b, cases[b], purse) { reached[b] = full_level }
     }
 
     proof next_level(batches, budget, step - 1)
     spec turns = 0
   }
 
-  Plan { level: outlook.level, cases, spent: budget - left, full_cost: outlook.full_cost }
+  if not openings.is_empty() {
+    cases = parallel.filled_by(cases.size, b => whole_orders(openings, b, cases[b], purse))
+  }
+
+  Plan {
+    level: outlook.level,
+    cases,
+    spent: budget - purse.left,
+    full_cost: outlook.full_cost,
+    is_closed: purse.is_closed,
+  }
+}
+
+// Adds each item's part of an opening order that was bought.
+fn whole_orders(openings: Openings, b: Size, cases: [Count], purse: Purse) -> List<Count> {
+  List.filled_by(cases.size, i => {
+    if purse.is_closed[Int(openings.ranks[b][i])] {
+      cases[i]
+    } else {
+      Count(cases[i] + openings.cases[b][i])
+    }
+  })
 }
 
 // What a plan means for one item, in the terms of the stock file.
@@ -212,7 +246,7 @@ spec fn Outlook.cost(self, batches: [Needs], count: Size) -> Int {
   range_list(0, count).sum(b => level_cost_of_batch(batches, @level_for(b), b))
 }
 
-data Costs { level: Level, by_batch: List<i128>, total: i128 }
+data Costs { level: Level, by_batch: List<i128>, of_openings: i128, total: i128 }
 
 spec fn Costs.are_true(self, batches: [Needs]) -> Bool {
   @total == level_cost(batches, @level)
@@ -220,28 +254,33 @@ spec fn Costs.are_true(self, batches: [Needs]) -> Bool {
     and every b, cost in @by_batch { cost == level_cost_of_batch(batches, @level, b) }
 }
 
-fn costs_at(batches: [Needs], level: Level) -> Costs {
+fn costs_at(batches: [Needs], openings: Openings, level: Level) -> Costs {
   claim result.level == level and result.are_true(batches)
 
-  by_batch = parallel.map(batches, needs => needs.cost(level))
-  Costs { level, total: by_batch.sum(), by_batch }
+  by_batch = parallel.filled_by(batches.size, b => cost_at(batches[b], openings, b, level))
+  of_openings = openings.cost(openings.closed_at(level + 1, 0))
+  Costs { level, total: by_batch.sum() + of_openings, by_batch, of_openings }
 }
 
-fn search(batches: [Needs], budget: Cents) -> Outlook {
+fn cost_at(needs: Needs, openings: Openings, b: Size, level: Level) -> i128 {
+  if openings.is_empty() { needs.cost(level) } else { offer(needs, openings, b, level).cost }
+}
+
+fn search(batches: [Needs], openings: Openings, budget: Cents) -> Outlook {
   claim is_highest_level(batches, budget, result.level)
   claim result.full_cost == level_cost(batches, full_level)
   claim (result.level == full_level) == (result.full_cost <= budget)
   claim result.level < full_level or result.raised_batches == 0
   claim result.raised_batches <= batches.size and result.cost(batches, batches.size) <= budget
 
-  var too_high = costs_at(batches, full_level)
+  var too_high = costs_at(batches, openings, full_level)
   full_cost = too_high.total
   if full_cost <= budget {
     return Outlook { level: full_level, raised_batches: 0, full_cost }
   }
 
   proof level_zero_is_free(batches)
-  var fits = Costs { level: 0, by_batch: List.filled(batches.size, 0), total: 0 }
+  var fits = Costs { level: 0, by_batch: List.filled(batches.size, 0), of_openings: 0, total: 0 }
   var latest = (full_level, full_cost), tries = 0
   while too_high.level - fits.level > 1 {
     invariant fits.level < too_high.level and fits.total <= budget < too_high.total
@@ -253,12 +292,14 @@ fn search(batches: [Needs], budget: Cents) -> Outlook {
       (fits.level + too_high.level) / 2
     }
 
-    costs = costs_at(batches, level)
+    costs = costs_at(batches, openings, level)
     (latest, tries) = ((level, costs.total), tries + 1)
     if costs.total <= budget { fits = costs } else { too_high = costs }
   }
 
-  var outlook = Outlook { level: fits.level, raised_batches: 0, full_cost }, total = fits.total
+  // Money is set aside for all of the next step's opening orders, whichever batch they're due in.
+  var total = fits.total - fits.of_openings + too_high.of_openings
+  var outlook = Outlook { level: fits.level, raised_batches: 0, full_cost }
   for b, cost in too_high.by_batch {
     invariant outlook == Outlook { level: fits.level, raised_batches: b, full_cost }
     invariant total == outlook.cost(batches, batches.size) and total <= budget
@@ -303,13 +344,21 @@ fn sample_cost(batches: [Needs], level: Level) -> F64 {
   F64(total)
 }
 
+// Returns the cases that this level asks for, beyond the opening orders.
+fn wanted_at(needs: Needs, openings: Openings, b: Size, level: Level) -> List<Count> {
+  cases = needs.cases(level)
+  if openings.is_empty() { return cases }
+  opening = openings.cases[b]
+  List.filled_by(cases.size, i => Count(max(cases[i] - opening[i], 0)))
+}
+
 data Offer { cases: List<Count>, cost: i128 }
 
-fn offer(needs: Needs, level: Level) -> Offer {
+fn offer(needs: Needs, openings: Openings, b: Size, level: Level) -> Offer {
   claim is_at(result.cases, needs, level)
   claim result.cost == needs.plain_cost(level, needs.count())
 
-  cases = needs.cases(level)
+  cases = wanted_at(needs, openings, b, level)
   var cost: i128 = 0
   for i, price in needs.prices() {
     invariant cost == needs.plain_cost(level, i)
@@ -320,46 +369,81 @@ fn offer(needs: Needs, level: Level) -> Offer {
   Offer { cases, cost }
 }
 
-// Raises each order toward this level while the money lasts, and returns what's left.
-fn buy(needs: Needs, level: Level, edit cases: [Count], money: Cents) -> Cents {
+// Raises each order toward this level while the money lasts.
+fn buy(
+  needs: Needs,
+  openings: Openings,
+  b: Size,
+  level: Level,
+  edit cases: [Count],
+  edit purse: Purse,
+) {
   require cases.size == needs.count()
-  claim result <= money
-  claim batch_cost(cases, needs) + result == batch_cost(old cases, needs) + money
+  spec money = old purse.left
+  claim purse.left <= money
+  claim batch_cost(cases, needs) + purse.left == batch_cost(old cases, needs) + money
   claim every low in 0..=full_level {
     if is_within(old cases, needs, low) { is_within(cases, needs, low) }
   }
 
-  claim if level == full_level { is_spent(cases, needs, result) }
+  claim if level == full_level { is_spent(cases, needs, purse.left) }
   claim cases == orders_after_turn(needs, level, old cases, money)
-  claim result == money_after(needs, level, old cases, money, cases.size)
+  claim purse.left == money_after(needs, level, old cases, money, cases.size)
 
-  wanted = needs.cases(level)
+  wanted = wanted_at(needs, openings, b, level)
   prove every i, order in wanted { order <= needs.need(i).cases(full_level) }
 
-  var left = money
   for i, price in needs.prices() {
-    invariant left <= money and left == money_after(needs, level, old cases, money, i)
+    invariant purse.left <= money and purse.left == money_after(needs, level, old cases, money, i)
     invariant every k in 0..i {
       cases[k] == orders_after_turn(needs, level, old cases, money)[k]
     }
 
-    invariant batch_cost(cases, needs) + left == batch_cost(old cases, needs) + money
+    invariant batch_cost(cases, needs) + purse.left == batch_cost(old cases, needs) + money
     invariant every k in 0..i {
       (old cases)[k] <= cases[k] <= max((old cases)[k], wanted[k])
-        and (cases[k] >= wanted[k] or needs.need(k).case_price > left)
+        and (cases[k] >= wanted[k] or needs.need(k).case_price > purse.left)
+    }
+
+    if not openings.is_empty() {
+      supplier = Int(openings.ranks[b][i])
+      purse.open_if_due(openings, supplier, Turn { step: level, batch: b, row: i })
+      if purse.is_closed[supplier] { continue }
     }
 
     var extra = max(Int(wanted[i]) - cases[i], 0)
-    if extra * price > left {
-      extra = if price > left { 0 } else { left / price }
+    if extra * price > purse.left {
+      extra = if price > purse.left { 0 } else { purse.left / price }
     }
 
-    prove cases[i] + extra == raised_order(needs.need(i), level, cases[i], left)
+    prove cases[i] + extra == raised_order(needs.need(i), level, cases[i], purse.left)
     spec before = copy cases
     cases[i] += i32(extra)
-    left -= extra * price
+    purse.left -= extra * price
     proof one_order_changes(before, cases, needs, i)
   }
+}
 
-  left
+inline fn Purse.open_if_due(edit self, openings: Openings, supplier: Size, turn: Turn) {
+  if not @is_closed[supplier] { return }
+  opening = openings.suppliers[supplier].opening else return
+  if opening.cost <= @left and opening.due == turn {
+    @left -= opening.cost
+    @is_closed[supplier] = false
+  }
+}
+
+fn can_buy_more(needs: Needs, openings: Openings, b: Size, cases: [Count], purse: Purse) -> Bool {
+  if openings.is_empty() { return needs.can_add_case(cases, purse.left) }
+  for i, supplier in openings.ranks[b] {
+    can_buy = if purse.is_closed[Int(supplier)] {
+      openings.suppliers[Int(supplier)].opening is some(opening) and opening.cost <= purse.left
+    } else {
+      needs.price(i) <= purse.left and cases[i] < needs.at(i).full_cases - openings.cases[b][i]
+    }
+
+    if can_buy { return true }
+  }
+
+  false
 }

@@ -1,5 +1,6 @@
 import ./assessed { needs_of }
 import ./items { Item, Policy, Price, max_price, max_rate, never_spoils }
+import ./openings { Opening, Supplier }
 
 // With no stock, it needs `demand` single units, and `cushion` more.
 fn item(demand: Int, cushion: Int, price: Price) -> Item {
@@ -57,10 +58,12 @@ test "the budget is kept, and what's left buys no missing case" (
   share: u8,
 ) {
   all_needs = batches.map(items => needs_of(items, policy))
-  budget = Int(min(costs_at(all_needs, full_level).total * share / 255, Int.max_value()))
+  budget =
+    Int(min(costs_at(all_needs, Openings {}, full_level).total * share / 255, Int.max_value()))
   found = plan(all_needs, budget)
 
-  expect found.level == full_level or costs_at(all_needs, found.level + 1).total > budget
+  expect found.level == full_level
+    or costs_at(all_needs, Openings {}, found.level + 1).total > budget
 
   var spent = 0
   for b, items in batches {
@@ -104,5 +107,35 @@ test "the level is found even if the sample misleads" {
   for level in 101..=200 {
     budget = level + quantities.assess(sampled[0], policy).full_cases
     expect plan([needs_of(sampled, policy), copy others], budget).level == level
+  }
+}
+
+// Three batches each need 100 cases at a cent. The middle one's supplier wants at least 40 of them.
+fn plan_with_minimum(budget: Cents) -> Plan {
+  needs = needs_of([item(100, 0, 1)], Policy { safety_factor: 0, review_days: 1 })
+  opening = Opening { cost: 40, due: Turn { step: 40, batch: 1, row: 0 } }
+  plan(List.filled(3, needs), budget, Openings {
+    suppliers: [
+      Supplier { minimum: 0, full_cost: 200, opening: none },
+      Supplier { minimum: 40, full_cost: 100, opening },
+    ],
+    ranks: [[0], [1], [0]],
+    cases: [[0], [40], [0]],
+  })
+}
+
+test "an opening order is bought whole when it's due, and its items then follow the steps" {
+  expect plan_with_minimum(119).cases == [[40], [40], [39]]
+  expect plan_with_minimum(122).cases == [[41], [41], [40]]
+  expect plan_with_minimum(300).cases == [[100], [100], [100]]
+}
+
+test "money that can't pay for an opening order goes on to the others" {
+  expect plan_with_minimum(118) == Plan {
+    level: 39,
+    cases: [[59], [0], [59]],
+    spent: 118,
+    full_cost: 300,
+    is_closed: [false, true],
   }
 }

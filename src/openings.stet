@@ -25,11 +25,33 @@ pub data Supplier {
 
 pub inline fn Supplier.is_out_of_reach(self) -> Bool { @minimum > 0 and @opening is none }
 
+// A supplier with a minimum is closed, and gets nothing, until its opening order is bought.
+pub inline fn Supplier.is_closed_at(self, step: Int, batch: Int, row: Int) -> Bool {
+  if @opening is some(opening) { not opening.due.is_before(step, batch, row) } else { @minimum > 0 }
+}
+
 // Without a suppliers file, all of these are empty.
 pub data Openings {
   suppliers: List<Supplier> = [],  // by rank
   ranks: List<List<u32>> = [],     // each item's supplier, in the catalog's batches
   cases: List<List<Count>> = [],   // each item's part of the opening order, or of the try for one
+}
+
+pub inline fn Openings.is_empty(self) -> Bool { @ranks.is_empty() }
+
+// Which suppliers are still closed when a step reaches this batch, if nothing has been refused.
+pub fn Openings.closed_at(self, step: Step, batch: Size) -> List<Bool> {
+  @suppliers.map(supplier => supplier.is_closed_at(step, batch, 0))
+}
+
+// What the opening orders of the suppliers that aren't closed cost.
+pub fn Openings.cost(self, is_closed: [Bool]) -> i128 {
+  var total: i128 = 0
+  for s, supplier in @suppliers {
+    if not is_closed[s] and supplier.opening is some(opening) { total += opening.cost }
+  }
+
+  total
 }
 
 pub fn find(catalog: Catalog, listed: Minimums) -> Openings {
