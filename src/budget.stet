@@ -439,7 +439,7 @@ fn can_buy_more(needs: Needs, openings: Openings, b: Size, cases: [Count], purse
     can_buy = if purse.is_closed[Int(supplier)] {
       openings.suppliers[Int(supplier)].opening is some(opening) and opening.cost <= purse.left
     } else {
-      needs.price(i) <= purse.left and cases[i] < needs.at(i).full_cases - openings.cases[b][i]
+      needs.price(i) <= purse.left and cases[i] < needs.full_cases(i) - openings.cases[b][i]
     }
 
     if can_buy { return true }

@@ -103,6 +103,12 @@ pub inline fn Needs.at(self, index: Int) -> Need {
   }
 }
 
+pub inline fn Needs.full_cases(self, index: Int) -> Count {
+  claim result == @need(index).full_cases
+
+  @full_cases.at(index)
+}
+
 pub inline fn Needs.case_size(self, index: Int) -> CaseSize {
   claim result == @need(index).case_size
 

@@ -4,10 +4,12 @@ import io
 import system
 import ./budget
 import ./catalog { Catalog }
-import ./items { Policy, ReviewDays }
+import ./items { Policy, ReviewDays, TopUpDays }
 import ./lanes
+import ./openings { Openings }
 import ./report
 import ./source
+import ./supplier_file { Minimums }
 
 type Hundredths = Decimal(2)
 type Amount = Hundredths where it >= 0, "can't be negative"
@@ -17,11 +19,14 @@ type Factor = Hundredths where 0 <= it <= 10, "must be from 0 to 10"
 //
 // FILE is CSV with the columns item, supplier, on_hand, on_order, daily_demand, demand_sd,
 // lead_days, shelf_days, case_size and case_price. Without it, standard input is read.
+// The suppliers file is CSV with the columns supplier and minimum_order.
 data Options {
   file: cli.FileOrDash?,
   budget: Amount,                // the most to spend on all orders
   safety_factor: Factor = 1.65,  // the size of a full cushion, in standard deviations
   review_days: ReviewDays = 1,   // the days until the next chance to order
+  suppliers: cli.File?,          // a file of suppliers' minimum orders
+  top_up_days: TopUpDays = 7,    // the most days to buy ahead to reach a minimum
 }
 
 Options is cli.Cli { file as "FILE", budget as "--budget AMOUNT" }
@@ -45,16 +50,30 @@ fn read_stock(path: Path?, policy: Policy) -> Catalog {
   })
 }
 
+fn read_minimums(file: cli.File?) -> Minimums? {
+  named = try file
+  source.with_file(
+    named.path(),
+    bytes => supplier_file.read(bytes),
+  ) catch supplier_file.Invalid(e) {
+    fail supplier_file.Invalid { message: "\"{named.text()}\": {e.message}" }
+  }
+}
+
+fn openings_for(stock: Catalog, minimums: Minimums?) -> Openings {
+  if minimums is some(listed) { openings.find(stock, listed) } else { Openings {} }
+}
+
 fn main() -> u8 {
   // Nothing is ordered unless the whole file was accepted, and the report is of that stock's plan.
-  claim before report.write(stock, plan, limit, _) {
+  claim before report.write(stock, plan, limit, found, _) {
     last read_stock returned accepted
       and identical(accepted, stock)
-      and identical(plan, budget.plan(stock.needs, limit))
+      and identical(plan, budget.plan(stock.needs, limit, found))
   }
 
   // The budget, the file and the policy are the command line's, and the budget is never exceeded.
-  claim before report.write(_, plan, limit, _) {
+  claim before report.write(_, plan, limit, _, _) {
     any cli.read<Options>(_, _, _, _, _) returned options {
       limit == options.budget.units and plan.spent <= limit
     }
@@ -83,7 +102,19 @@ fn main() -> u8 {
   claim if result == 0 { report.write returned _ or cli.read<Options> failed _ }
 
   options = cli.read<Options>("reorder") catch e { return cli.report(e) }
-  policy = Policy { safety_factor: options.safety_factor.units, review_days: options.review_days }
+  minimums = read_minimums(options.suppliers) catch e {
+    return match e {
+      supplier_file.Invalid(invalid) => report_error(1, invalid.message)
+      io.Error(reason) => report_error(2, "{reason}")
+    }
+  }
+
+  policy = Policy {
+    safety_factor: options.safety_factor.units,
+    review_days: options.review_days,
+    top_up_days: if minimums is none { 0 } else { options.top_up_days },
+  }
+
   stock = read_stock(options.file?.path(), policy) catch e {
     return match e {
       catalog.Invalid(invalid) => report_error(1, invalid.message)
@@ -91,8 +122,9 @@ fn main() -> u8 {
     }
   }
 
-  plan = budget.plan(stock.needs, options.budget.units)
-  report.write(stock, plan, options.budget.units) catch e {
+  opening_orders = openings_for(stock, minimums)
+  plan = budget.plan(stock.needs, options.budget.units, opening_orders)
+  report.write(stock, plan, options.budget.units, opening_orders) catch e {
     if e.reason is :closed { return broken_pipe }
     return report_error(3, "the output is incomplete: {e.text()}")
   }

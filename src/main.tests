@@ -62,9 +62,10 @@ test "a budget that's below the expected demand still holds" with scenarios {
   })
 }
 
-fn expect_report(rows: Str, options: Str, report: Str) {
+fn expect_report(rows: Str, options: Str, report: Str, suppliers: Str = "") {
   with_tool(() => {
     write_file("stock.csv", "{plain.file([])}{rows}\n")
+    write_file("terms.csv", suppliers)
     expect run_command("stock.csv {options}") == CommandResult { stdout: report }
   })
 }
@@ -277,6 +278,8 @@ test "a wrong command line exits with 2" with scenarios {
       ("stock.csv", "--budget is needed (see --help)"),
       ("stock.csv --budget -1", "--budget: can't be negative (see --help)"),
       ("stock.csv --budget 1 --review-days 0", "--review-days must be 1 to 365 (see --help)"),
+      ("stock.csv --budget 1 --top-up-days 366", "--top-up-days must be 0 to 365 (see --help)"),
+      ("stock.csv --budget 1 --suppliers terms.csv", "\"terms.csv\": no such file or folder"),
       (
         "stock.csv --budget 1 --safety-factor 11",
         "--safety-factor: must be from 0 to 10 (see --help)",
@@ -350,6 +353,42 @@ test "a file that changes at any moment is read as it ends up, or else refused" 
     } else {
       expect operation < 12  // So no operation was left out.
       expect run == changed or run == run_command("stock.csv --budget 5")
+    }
+  })
+}
+
+test "a top-up is paid for before other items' cushions" with scenarios {
+  rows = """
+    Rice,Mill,100,0,100,20,1,,1,1.00
+    Oil,Sud Import,10,0,10,0,1,,5,20.00
+    """
+  suppliers = """
+    supplier,minimum_order
+    Sud Import,55
+    """
+  report = """
+    Ordering 2 of 2 items for 187.00, from a budget of 187.00.
+    Full orders would cost 207.00, so cushions were lowered, to no less than 57%.
+
+    Order from Mill: 127.00
+      Rice: 127 cases of 1, 127.00
+
+    Order from Sud Import: 60.00
+      Oil: 3 cases of 5, 60.00, 1 to reach the minimum
+
+    At risk: 1 item
+      Rice (Mill): thin cushion, 20 short of 247, limited by budget
+
+    """
+  expect_report(rows, "--budget 187 --suppliers terms.csv", report, suppliers)
+}
+
+test "a mistake in the suppliers file orders nothing, and names that file" with scenarios {
+  with_tool(() => {
+    write_file("terms.csv", "supplier,minimum_order\nHill Dairy,10\nMill,5\n\"Hill Dairy\",10\n")
+    expect run_command("stock.csv --budget 100 --suppliers terms.csv") == CommandResult {
+      exit_code: 1,
+      stderr: "reorder: \"terms.csv\": supplier \"Hill Dairy\" is listed more than once\n",
     }
   })
 }

@@ -6,6 +6,7 @@ import cpu/simd512
 import ./budget { Cents, Plan }
 import ./catalog { Catalog }
 import ./names { Name }
+import ./openings { Openings }
 import ./orders { Orders, Place }
 import ./pages { Page, Phrase, money }
 import ./quantities { Count, full_level }
@@ -19,7 +20,13 @@ type Piece =
 
 const usual_piece_lines = 4096
 
-pub fn write(catalog: Catalog, plan: Plan, budget: Cents, piece_lines: Size = usual_piece_lines) {
+pub fn write(
+  catalog: Catalog,
+  plan: Plan,
+  budget: Cents,
+  openings: Openings = Openings {},
+  piece_lines: Size = usual_piece_lines,
+) {
   sorted = orders.sort(catalog, plan)
   risk_counts = parallel.filled_by(plan.cases.size, b => catalog.needs[b].risk_count(plan.cases[b]))
 
@@ -34,7 +41,7 @@ pub fn write(catalog: Catalog, plan: Plan, budget: Cents, piece_lines: Size = us
     List<u8>(),
     piece => match piece {
       :text(text) => copy text.bytes
-      :orders(start, end) => order_lines(catalog, plan, sorted, start, end)
+      :orders(start, end) => order_lines(catalog, plan, openings, sorted, start, end)
       :risks(start, end) => risk_lines(catalog, plan, start, end)
     },
     (edit held, take bytes) => write_blocks(edit held, bytes),
@@ -125,7 +132,7 @@ fn counted_items(count: Int) -> Text {
   if count == 1 { "1 item" } else { "{count} items" }
 }
 
-data Order { name: Name, cases: Count, case_size: Count, case_price: Count }
+data Order { name: Name, cases: Count, case_size: Count, case_price: Count, extra_cases: Count }
 
 spec fn Order.is_for(self, catalog: Catalog, plan: Plan, place: Place) -> Bool {
   catalog.needs.get(place.batch) is some(needs)
@@ -137,6 +144,7 @@ spec fn Order.is_for(self, catalog: Catalog, plan: Plan, place: Place) -> Bool {
 simd fn order_lines(
   catalog: Catalog,
   plan: Plan,
+  openings: Openings,
   sorted: Orders,
   start: Size,
   end: Size,
@@ -168,11 +176,17 @@ simd fn order_lines(
   // A supplier's items lie all over memory. A short loop has many of them on their way at once.
   found = sorted.places(start, end).map(place => {
     needs = catalog.needs[place.batch]
+    cases = plan.cases[place.batch][place.row]
     Order {
       name: catalog.name(place.batch, place.row),
-      cases: plan.cases[place.batch][place.row],
+      cases,
       case_size: needs.case_size(place.row),
       case_price: needs.price(place.row),
+      extra_cases: if openings.is_empty() {
+        0
+      } else {
+        max(cases - needs.full_cases(place.row), 0)
+      },
     }
   })
 
@@ -220,6 +234,12 @@ inline fn add_order(edit page: Page, order: Order) {
   page.add_number(order.case_size)
   page.add(", ")
   page.add_money(Int(order.cases) * order.case_price)
+  if order.extra_cases > 0 {
+    page.add(", ")
+    page.add_number(order.extra_cases)
+    page.add(" to reach the minimum")
+  }
+
   page.add("\n")
 }
 

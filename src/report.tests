@@ -12,7 +12,12 @@ test "the report is the plain version's, wherever batches and pieces are cut" (
 ) {
   policy = Policy { safety_factor: settings.safety_factor, review_days: settings.review_days }
   stock = catalog.read(:bytes(copy plain.file(rows).bytes), policy, Int(batch_bytes) + 1)
-  write(stock, budget.plan(stock.needs, settings.budget), settings.budget, piece_lines + 1)
+  write(
+    stock,
+    budget.plan(stock.needs, settings.budget),
+    settings.budget,
+    piece_lines: piece_lines + 1,
+  )
   expect Stdout.out == plain.report(rows, settings).bytes
 }
 
@@ -65,7 +70,7 @@ const steady = plain.Row {
 fn write_for(file: Str, cents: Cents, batch_bytes: Size = 1000, piece_lines: Size = 1000) {
   policy = Policy { safety_factor: 100, review_days: 1 }
   stock = catalog.read(:bytes(copy file.bytes), policy, batch_bytes)
-  write(stock, budget.plan(stock.needs, cents), cents, piece_lines)
+  write(stock, budget.plan(stock.needs, cents), cents, piece_lines: piece_lines)
 }
 
 test "the summary names the cut that was made, on each side of having no cushion" {
