@@ -1,4 +1,5 @@
-// Writes the plan for the buyer: a summary, the orders by supplier, and the items at risk.
+// Writes the plan for the buyer: a summary, the orders by supplier, the suppliers that are held
+// back, and the items at risk.
 import cores
 import io
 import parallel
@@ -32,7 +33,8 @@ pub fn write(
 
   pieces = [Piece.text(summary(catalog, plan, sorted.count(), budget))]
     + order_pieces(sorted.count(), piece_lines)
-    + [Piece.text("\nAt risk: {counted_items(risk_counts.sum())}\n")]
+    + [Piece.text(held_back_lines(catalog, plan, openings))]
+    + [Piece.text("\nAt risk: {counted(risk_counts.sum(), "item")}\n")]
     + risk_pieces(risk_counts, piece_lines)
 
   rest = cores.fold(
@@ -42,7 +44,7 @@ pub fn write(
     piece => match piece {
       :text(text) => copy text.bytes
       :orders(start, end) => order_lines(catalog, plan, openings, sorted, start, end)
-      :risks(start, end) => risk_lines(catalog, plan, start, end)
+      :risks(start, end) => risk_lines(catalog, plan, openings, start, end)
     },
     (edit held, take bytes) => write_blocks(edit held, bytes),
   )
@@ -113,7 +115,7 @@ fn write_blocks(edit held: List<u8>, bytes: [u8]) {
 }
 
 fn summary(catalog: Catalog, plan: Plan, order_count: Size, budget: Cents) -> Text {
-  line = "Ordering {order_count} of {counted_items(catalog.item_count)} for {money(plan.spent)}, "
+  line = "Ordering {order_count} of {counted(catalog.item_count, "item")} for {money(plan.spent)}, "
     + "from a budget of {money(budget)}.\n"
   if plan.level == full_level { return line }
   "{line}Full orders would cost {money(plan.full_cost)}, so {cuts(plan)}.\n"
@@ -128,8 +130,22 @@ fn cuts(plan: Plan) -> Text {
   }
 }
 
-fn counted_items(count: Int) -> Text {
-  if count == 1 { "1 item" } else { "{count} items" }
+fn counted(count: Int, noun: Str) -> Text {
+  if count == 1 { "1 {noun}" } else { "{count} {noun}s" }
+}
+
+fn held_back_lines(catalog: Catalog, plan: Plan, openings: Openings) -> Text {
+  var lines = "", count = 0
+  for rank, supplier in openings.suppliers {
+    if not plan.is_closed[rank] or supplier.full_cost == 0 { continue }
+    name = catalog.supplier_name(rank).bytes().utf8_lossy()
+    reason = if supplier.is_out_of_reach() { "too little to order" } else { "limited by budget" }
+    lines.add("  {name}: {money(supplier.full_cost)} needed, ")
+    lines.add("minimum {money(supplier.minimum)}, {reason}\n")
+    count += 1
+  }
+
+  if count == 0 { "" } else { "\nHeld back: {counted(count, "supplier")}\n{lines}" }
 }
 
 data Order { name: Name, cases: Count, case_size: Count, case_price: Count, extra_cases: Count }
@@ -251,11 +267,17 @@ spec fn risks_in(catalog: Catalog, plan: Plan, start: Int, end: Int) -> Int {
     + catalog.needs[end - 1].plain_risk_count(cases, cases.size)
 }
 
-simd fn risk_lines(catalog: Catalog, plan: Plan, start: Size, end: Size) -> List<u8> {
+simd fn risk_lines(
+  catalog: Catalog,
+  plan: Plan,
+  openings: Openings,
+  start: Size,
+  end: Size,
+) -> List<u8> {
   require start <= end <= plan.cases.size, plan.cases.size == catalog.needs.size
 
   // Each item at risk gets one line, in order, with the risk that the plan leaves for it.
-  claim before add_risk(_, _, batch, row, risk) {
+  claim before add_risk(_, _, _, batch, row, risk) {
     start <= batch < end
       and plan.cases[batch].get(row) is some(cases)
       and risks.risk(catalog.needs[batch].need(row), cases) == risk
@@ -277,7 +299,7 @@ simd fn risk_lines(catalog: Catalog, plan: Plan, start: Size, end: Size) -> List
           + catalog.needs[batch].plain_risk_count(plan.cases[batch], row)
 
       risk = risks.risk(catalog.needs[batch].at(row), cases) else continue
-      add_risk(edit page, catalog, batch, row, risk)
+      add_risk(edit page, catalog, openings, batch, row, risk)
     }
   }
 
@@ -287,8 +309,19 @@ simd fn risk_lines(catalog: Catalog, plan: Plan, start: Size, end: Size) -> List
 const danger_phrases: List<Phrase> = Danger.all.map(danger => Phrase.of("): {danger.text}"))
 const limit_phrases: List<Phrase> = Limit.all.map(limit => Phrase.of(", limited by {limit.text}"))
 
-inline fn add_risk(edit page: Page, catalog: Catalog, batch: Size, row: Size, risk: Risk) {
-  supplier = catalog.supplier_name(catalog.supplier(batch, row))
+const out_of_reach_phrases: List<Phrase> =
+  Limit.all.map(limit => Phrase.of(", limited by {limit.out_of_reach_text}"))
+
+inline fn add_risk(
+  edit page: Page,
+  catalog: Catalog,
+  openings: Openings,
+  batch: Size,
+  row: Size,
+  risk: Risk,
+) {
+  rank = catalog.supplier(batch, row)
+  supplier = catalog.supplier_name(rank)
   name = catalog.name(batch, row)
   page.start_line(name.size + supplier.size)
   page.add("  ")
@@ -301,7 +334,11 @@ inline fn add_risk(edit page: Page, catalog: Catalog, batch: Size, row: Size, ri
     page.add_number(shortage.units)
     page.add(" short of ")
     page.add_number(shortage.target)
-    page.add_phrase(limit_phrases[Int(shortage.limit)])
+    if not openings.is_empty() and openings.suppliers[rank].is_out_of_reach() {
+      page.add_phrase(out_of_reach_phrases[Int(shortage.limit)])
+    } else {
+      page.add_phrase(limit_phrases[Int(shortage.limit)])
+    }
   }
 
   page.add("\n")

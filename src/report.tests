@@ -1,8 +1,11 @@
 import system { FakeStdout }
 import ./items { Policy }
 import ./plain
+import ./supplier_file { Minimums }
 
 with Stdout = FakeStdout.new()
+
+fn read_minimums(file: Str) -> Minimums { supplier_file.read(:bytes(copy file.bytes)) }
 
 test "the report is the plain version's, wherever batches and pieces are cut" (
   rows: List<plain.Row>,
@@ -113,13 +116,17 @@ test "the widest line fits, wherever the page's room runs out" {
   })
 
   shortage = risks.Shortage { units: 1_000_000_000, target: 1_000_000_000, limit: :both }
+  (found, cause) = each(
+    (Openings {}, "budget"),
+    (openings.find(stock, read_minimums("supplier,minimum_order\nZest,99")), "supplier minimum"),
+  )
 
   // A page grows by 4,096 bytes more than it was asked for.
   for used in 4000..=4100 {
     var page = Page()
     page.start_line(0)
     page.add("x".repeat(used))
-    add_risk(edit page, stock, 0, 0, Risk { danger, shortage })
-    expect page.finish().ends_with("  item 0 (Zest): {line}, limited by budget and shelf life\n")
+    add_risk(edit page, stock, found, 0, 0, Risk { danger, shortage })
+    expect page.finish().ends_with("  item 0 (Zest): {line}, limited by {cause} and shelf life\n")
   }
 }

@@ -13,10 +13,11 @@ pub table Danger              | text: Str {
   thin_cushion                | "thin cushion"
 }
 
-pub table Limit | text: Str {
-  budget        | "budget"
-  shelf_life    | "shelf life"
-  both          | "budget and shelf life"
+// The second text is for an item whose supplier's minimum no budget would reach.
+pub table Limit | text: Str               | out_of_reach_text: Str {
+  budget        | "budget"                | "supplier minimum"
+  shelf_life    | "shelf life"            | "shelf life"
+  both          | "budget and shelf life" | "supplier minimum and shelf life"
 }
 
 pub data Shortage { units: Int, target: Int, limit: Limit }
