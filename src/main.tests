@@ -576,3 +576,11 @@ test "any other opening order is due when an item first wants a case" with scena
     """
   expect_report(rows, "--budget 195 --suppliers terms.csv", report, suppliers)
 }
+
+test "a suppliers file with no minimums changes nothing" with scenarios {
+  with_tool(() => {
+    write_file("terms.csv", "supplier,minimum_order\nHill Dairy,0\nNo items,500\n")
+    expect run_command("stock.csv --budget 300 --suppliers terms.csv").stdout == tight_report
+    expect run_command("stock.csv --budget 60 --suppliers terms.csv").stdout == starved_report
+  })
+}

@@ -26,6 +26,24 @@ pub data Row {
 
 pub data Settings { budget: u16, safety_factor: u8, review_days: Small } where review_days > 0
 
+// The minimums are in cents, in the order of Supplier.all.
+pub data Terms { minimums: List<Int> = [0, 0, 0, 0, 0], top_up_days: Small = 0 }
+
+// Each is a percentage of the cost of full orders, so that drawn values land on both sides of it.
+pub data Shares { minimums: [u8; 5], budget: u8, top_up_days: Small }
+
+pub fn Shares.applied(self, rows: [Row], settings: Settings) -> (Settings, Terms) {
+  full = rows.map(row => empty_order(row, settings).in_full())
+  minimums = Supplier.all.map(supplier => total(full, supplier) * @minimums[Int(supplier)] / 100)
+  budget = min(full.sum(order => order.cost()) * @budget / 100, u16.max_value())
+  (Settings { ..settings, budget: u16(budget) }, Terms { minimums, top_up_days: @top_up_days })
+}
+
+pub fn Terms.file(self) -> Text {
+  lines = Supplier.all.map(supplier => "{supplier.cell},{decimal(@minimums[Int(supplier)], 2)}\n")
+  "supplier,minimum_order\n{lines.join("")}"
+}
+
 fn decimal(n: Int, places: Int) -> Text {
   "{n / 10.pow(places)}.{(n % 10.pow(places)).zero_pad(places)}"
 }
@@ -72,6 +90,12 @@ fn empty_order(row: Row, settings: Settings) -> Order {
 
 fn Order.covered(self) -> Int { @stock + @cases * @row.case_size }
 
+fn Order.cost(self) -> Int { @cases * @row.case_price }
+
+fn total(orders: [Order], supplier: Supplier) -> Int {
+  orders.sum(order => if order.row.supplier == supplier { order.cost() } else { 0 })
+}
+
 fn Order.would_sell(self, cases: Int) -> Bool {
   shelf_days = @row.shelf_days else return true
   units = cases * @row.case_size
@@ -82,19 +106,62 @@ fn Order.would_sell(self, cases: Int) -> Bool {
 fn Order.wants_case(self, level: Int) -> Bool {
   is_needed = if level < 100 {
     2 * (@demand * level / 100 - @covered()) >= @row.case_size
-  } else {
+  } else if level <= 200 {
     @covered() < @demand + ((@target - @demand) * (level - 100)).ceil_div(100)
+  } else {
+    @stock < @target and @covered() * 1000 < @target * 1000 + @row.daily_demand * (level - 200)
   }
 
   is_needed and @would_sell(@cases + 1)
 }
 
-pub fn report(rows: [Row], settings: Settings) -> Text {
-  var orders = rows.map(row => empty_order(row, settings))
-  var spent = 0, funded_level = 200
+// An opening order, with the step and the item that its last case came at.
+data Opening { orders: List<Order>, level: Int, item: Int }
+
+fn opening_order(empty: [Order], supplier: Supplier, terms: Terms) -> Opening? {
+  var orders = copy empty, missing = terms.minimums[Int(supplier)]
+  if missing == 0 { return none }
+  for level in 1..=200 + terms.top_up_days {
+    for i in 0..orders.size {
+      while orders[i].row.supplier == supplier and orders[i].wants_case(level) {
+        orders[i].cases += 1
+        missing -= orders[i].row.case_price
+        if missing <= 0 { return Opening { orders, level, item: i } }
+      }
+    }
+  }
+
+  none
+}
+
+data Outcome { orders: List<Order>, spent: Int, funded_level: Int }
+
+fn share(empty: [Order], budget: Int, terms: Terms, openings: [Opening?]) -> Outcome {
+  var orders = copy empty, spent = 0, funded_level = 200
+  var is_open = terms.minimums.map(minimum => minimum == 0), was_tried = List.filled(5, false)
   for level in 1..=200 {
-    for edit order in orders {
-      while order.wants_case(level) and spent + order.row.case_price <= settings.budget {
+    for i in 0..orders.size {
+      supplier = orders[i].row.supplier
+      s = Int(supplier)
+      if not was_tried[s] and openings[s] is some(opening) {
+        was_tried[s] = if opening.level < 100 {
+          level == opening.level and i == opening.item
+        } else {
+          level >= 100 and orders[i].wants_case(level)
+        }
+
+        if was_tried[s] and spent + total(opening.orders, supplier) <= budget {
+          for k, part in opening.orders { orders[k].cases += part.cases }
+          spent += total(opening.orders, supplier)
+          is_open[s] = true
+        } else if was_tried[s] {
+          funded_level = min(funded_level, level - 1)
+        }
+      }
+
+      if not is_open[s] { continue }
+      edit order = orders[i]
+      while order.wants_case(level) and spent + order.row.case_price <= budget {
         order.cases += 1
         spent += order.row.case_price
       }
@@ -103,11 +170,19 @@ pub fn report(rows: [Row], settings: Settings) -> Text {
     }
   }
 
+  Outcome { orders, spent, funded_level }
+}
+
+pub fn report(rows: [Row], settings: Settings, terms: Terms = Terms {}) -> Text {
+  empty = rows.map(row => empty_order(row, settings))
+  openings = Supplier.all.map(supplier => opening_order(empty, supplier, terms))
+  Outcome { orders, spent, funded_level } = share(empty, settings.budget, terms, openings)
+  full_cost = share(empty, Int.max_value(), terms, openings).spent
+
   var text = "Ordering {orders.count(order => order.cases > 0)} of "
     + "{counted(rows.size, "item")} for {decimal(spent, 2)}, "
     + "from a budget of {decimal(settings.budget, 2)}.\n"
-  if funded_level < 200 {
-    full_cost = orders.sum(order => order.in_full().cases * order.row.case_price)
+  if full_cost > settings.budget {
     text.add("Full orders would cost {decimal(full_cost, 2)}, so ")
     text.add(
       if funded_level >= 100 {
@@ -118,13 +193,38 @@ pub fn report(rows: [Row], settings: Settings) -> Text {
     )
   }
 
+  var held_back = List<Text>()
   for supplier in [Supplier.acme, :cafe, :zes, :zest, :aldo] {
     text.add(supplier_order(orders, supplier))
+    needed = total(orders.map(order => order.in_full()), supplier)
+    minimum = terms.minimums[Int(supplier)]
+    if minimum > 0 and needed > 0 and total(orders, supplier) == 0 {
+      why = if openings[Int(supplier)] is none {
+        "too little to order"
+      } else {
+        "limited by budget"
+      }
+
+      held_back.push(
+        "  {supplier.text}: {decimal(needed, 2)} needed, minimum {decimal(minimum, 2)}, {why}\n"
+      )
+    }
+  }
+
+  if not held_back.is_empty() {
+    text.add("\nHeld back: {counted(held_back.size, "supplier")}\n{held_back.join("")}")
   }
 
   var risks = List<Text>()
   for i, order in orders {
-    if order.risk(settings.review_days) is some(risk) {
+    s = Int(order.row.supplier)
+    cause = if terms.minimums[s] > 0 and openings[s] is none {
+      "supplier minimum"
+    } else {
+      "budget"
+    }
+
+    if order.risk(settings.review_days, cause) is some(risk) {
       risks.push("  item {i} ({order.row.supplier.text}): {risk}\n")
     }
   }
@@ -145,7 +245,10 @@ fn supplier_order(orders: [Order], supplier: Supplier) -> Text {
     cost = order.cases * order.row.case_price
     total += cost
     lines.add("  item {i}: {counted(order.cases, "case")} of {order.row.case_size}, ")
-    lines.add("{decimal(cost, 2)}\n")
+    lines.add(decimal(cost, 2))
+    extra = order.cases - Order { ..order, cases: 0 }.in_full().cases
+    if extra > 0 { lines.add(", {extra} to reach the minimum") }
+    lines.add("\n")
   }
 
   if lines.is_empty() { "" } else { "\nOrder from {supplier.text}: {decimal(total, 2)}\n{lines}" }
@@ -156,9 +259,9 @@ fn Order.spoils_within(self, days: Int, cases: Int) -> Bool {
   (@row.on_order + cases * @row.case_size) * 1000 < @row.daily_demand * (days - shelf_days)
 }
 
-fn Order.risk(self, review_days: Int) -> Text? {
+fn Order.risk(self, review_days: Int, cause: Str) -> Text? {
   var limits = List<Text>()
-  if @wants_case(200) { limits.push("budget") }
+  if @wants_case(200) { limits.push(cause) }
   if @in_full().covered() < @target { limits.push("shelf life") }
   shortage = if limits.is_empty() {
     ""

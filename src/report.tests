@@ -24,6 +24,27 @@ test "the report is the plain version's, wherever batches and pieces are cut" (
   expect Stdout.out == plain.report(rows, settings).bytes
 }
 
+test "with minimums too, the report is the plain version's" (
+  rows: List<plain.Row>,
+  drawn: plain.Settings,
+  shares: plain.Shares,
+  batch_bytes: u8,
+  piece_lines: plain.Small,
+) {
+  (settings, terms) = shares.applied(rows, drawn)
+  policy = Policy {
+    safety_factor: settings.safety_factor,
+    review_days: settings.review_days,
+    top_up_days: terms.top_up_days,
+  }
+
+  stock = catalog.read(:bytes(copy plain.file(rows).bytes), policy, Int(batch_bytes) + 1)
+  found = openings.find(stock, read_minimums(terms.file()))
+  plan = budget.plan(stock.needs, settings.budget, found)
+  write(stock, plan, settings.budget, found, piece_lines + 1)
+  expect Stdout.out == plain.report(rows, settings, terms).bytes
+}
+
 // Sells a day at a time, from the stock on hand while it keeps, and then from the orders. Returns
 // the first day whose demand isn't met, if it's before the next delivery.
 fn first_empty_day(row: plain.Row, units_ordered: Int, review_days: Int) -> Int? {
