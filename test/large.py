@@ -3,6 +3,7 @@
 
 Unlike the other tests, this one runs the real vector instructions, on all cores.
 """
+import bisect
 import csv
 import math
 import os
@@ -43,7 +44,7 @@ def counted(n, noun):
 
 class Item:
     __slots__ = ("name supplier stock on_order is_late spoils_early after_spoiling demand target "
-                 "size price full cases").split()
+                 "size price rate fresh full cases").split()
 
     def __init__(self, name, supplier, row, factor, review_days):
         on_hand, on_order, rate, sd, lead, shelf, self.size, self.price = row
@@ -56,22 +57,25 @@ class Item:
         self.demand = -(-rate * days // 1000)
         cushion = factor * sd * math.isqrt(days * 10_000)
         self.target = -(-(rate * days * 10_000 + cushion) // 10**7)
-        self.full = -((self.stock - self.target) // self.size)
+        self.rate, self.fresh = rate, math.inf
         if shelf:
             room = min(rate * shelf, rate * (lead + shelf) - self.stock * 1000)
-            self.full = min(self.full, room // (1000 * self.size))
-        self.full = max(self.full, 0)
+            self.fresh = room // (1000 * self.size)
+        self.full = max(min(-((self.stock - self.target) // self.size), self.fresh), 0)
 
     def cases_at(self, level):
-        if level < 100:
+        if level > 200:
+            shortfall = (self.target - self.stock) * 1000 + self.rate * (level - 200)
+            cases = -(-shortfall // (1000 * self.size)) if self.stock < self.target else 0
+        elif level < 100:
             cases, rest = divmod(self.demand * level // 100 - self.stock, self.size)
             cases += 2 * rest >= self.size
         else:
             target = self.demand - (self.demand - self.target) * (level - 100) // 100
             cases = -((self.stock - target) // self.size)
-        return max(0, min(self.full, cases))
+        return max(0, min(self.fresh, cases))
 
-    def risk(self):
+    def risk(self, cause):
         covered = self.stock + self.cases * self.size
         fresh = self.on_order + self.cases * self.size
         danger = ("runs out before delivery" if self.is_late else
@@ -81,7 +85,7 @@ class Item:
                   "thin cushion" if covered < self.target else None)
         if covered >= self.target:
             return danger
-        limits = ["budget"] * (self.cases < self.full)
+        limits = [cause] * (self.cases < self.full)
         limits += ["shelf life"] * (self.stock + self.full * self.size < self.target)
         return (f"{danger}, {self.target - covered} short of {self.target}, "
                 f"limited by {' and '.join(limits)}")
@@ -104,14 +108,76 @@ def buy(items, budget):
     return level
 
 
-def report(items, budget, full_cost):
-    level = buy(items, budget)
+def opening_order(items, minimum, top_up_days):
+    """Returns one supplier's opening order and the turn when it's due, or None if it has none."""
+    step = bisect.bisect_left(range(201 + top_up_days), minimum,
+                              key=lambda at: sum(item.cases_at(at) * item.price for item in items))
+    if step > 200 + top_up_days:
+        return None
+    order = {item: item.cases_at(step - 1) for item in items}
+    missing = minimum - sum(cases * item.price for item, cases in order.items())
+    for last in items:
+        extra = min(last.cases_at(step) - order[last], -(-missing // last.price))
+        order[last] += extra
+        missing -= extra * last.price
+        if missing <= 0:
+            break
+    turns = ((at, item) for at in range(100, 201) for item in items if item.cases_at(at))
+    return order, (step, last) if step < 100 else next(turns)
+
+
+def buy_with_minimums(items, budget, openings):
+    """Like `buy`, but it also returns what an unlimited budget would spend."""
+    def unlimited(item, step):
+        if item.supplier not in openings:
+            return item.cases_at(step)
+        order, (due, _) = openings[item.supplier]
+        return max(order[item], item.cases_at(step)) if step >= due else 0
+
+    def cost(step):
+        return sum(unlimited(item, step) * item.price for item in wanting)
+
+    wanting = [item for item in items
+               if item.stock < item.target and openings.get(item.supplier, True)]
+    full_cost, level = cost(200), bisect.bisect_right(range(201), budget, key=cost) - 1
+    budget -= cost(level)
+    for item in wanting:
+        item.cases = unlimited(item, level)
+    closed = {supplier: sum(cases * item.price for item, cases in opening[0].items())
+              for supplier, opening in openings.items() if opening and opening[1][0] > level}
+    for step in range(level + 1, 201):
+        for item in wanting:
+            if item.supplier in closed:
+                order, due = openings[item.supplier]
+                if due != (step, item) or closed[item.supplier] > budget:
+                    continue
+                budget -= closed.pop(item.supplier)
+                for other, cases in order.items():
+                    other.cases = cases
+            extra = min(max(item.cases_at(step) - item.cases, 0), budget // item.price)
+            item.cases += extra
+            budget -= extra * item.price
+        wanting = [item for item in wanting if item.price <= budget]
+    return level, full_cost
+
+
+def report(items, budget, full_cost, minimums, top_up_days):
+    short = defaultdict(list)
+    for item in items:
+        if item.stock < item.target and minimums.get(item.supplier):
+            short[item.supplier].append(item)
+    openings = {supplier: opening_order(theirs, minimums[supplier], top_up_days)
+                for supplier, theirs in short.items()}
+    if minimums:
+        level, full_cost = buy_with_minimums(items, budget, openings)
+    else:
+        level = buy(items, budget)
     ordered = [item for item in items if item.cases]
     spent = sum(item.cases * item.price for item in ordered)
     assert spent <= budget
     yield (f"Ordering {len(ordered)} of {counted(len(items), 'item')} for {money(spent)}, "
            f"from a budget of {money(budget)}.")
-    if level < 200:
+    if full_cost > budget:
         cuts = (f"cushions were lowered, to no less than {level - 100}%" if level >= 100 else
                 f"targets were lowered, to no less than {level}% of demand")
         yield f"Full orders would cost {money(full_cost)}, so {cuts}."
@@ -120,17 +186,43 @@ def report(items, budget, full_cost):
         by_supplier[item.supplier].append(item)
     for supplier, order in sorted(by_supplier.items()):
         yield ""
-        yield f"Order from {supplier}: {money(sum(item.cases * item.price for item in order))}"
+        total = sum(item.cases * item.price for item in order)
+        assert total >= minimums.get(supplier, 0)
+        yield f"Order from {supplier}: {money(total)}"
         for item in order:
+            top_up = f", {item.cases - item.full} to reach the minimum" * (item.cases > item.full)
             yield (f"  {item.name}: {counted(item.cases, 'case')} of {item.size}, "
-                   f"{money(item.cases * item.price)}")
-    risks = [f"  {item.name} ({item.supplier}): {risk}" for item in items if (risk := item.risk())]
+                   f"{money(item.cases * item.price)}{top_up}")
+    held_back = [f"  {supplier}: {money(needed)} needed, minimum {money(minimums[supplier])}, "
+                 f"{'limited by budget' if openings[supplier] else 'too little to order'}"
+                 for supplier, theirs in sorted(short.items()) if supplier not in by_supplier
+                 and (needed := sum(item.full * item.price for item in theirs))]
+    if held_back:
+        yield ""
+        yield f"Held back: {counted(len(held_back), 'supplier')}"
+        yield from held_back
+    causes = {supplier: "supplier minimum" for supplier in openings if not openings[supplier]}
+    risks = [f"  {item.name} ({item.supplier}): {risk}" for item in items
+             if (risk := item.risk(causes.get(item.supplier, "budget")))]
     yield ""
     yield f"At risk: {counted(len(risks), 'item')}"
     yield from risks
 
 
-def check(path, count, make_row, factor, review_days, budget_percent):
+def write_minimums(rng, items):
+    """Gives each supplier a minimum of between 2% and five times the cost of its full orders."""
+    needed = defaultdict(int)
+    for item in items:
+        needed[item.supplier] += item.full * item.price
+    minimums = {supplier: min(int(cost * 5 / 250 ** rng.random()), 10**11)
+                for supplier, cost in needed.items()}
+    with open("suppliers.csv", "w", encoding="utf-8") as file:
+        file.write("supplier,minimum_order\n")
+        file.writelines(f'"{supplier}",{money(cents)}\n' for supplier, cents in minimums.items())
+    return minimums
+
+
+def check(path, count, make_row, factor, review_days, budget_percent, top_up_days=None):
     rng = random.Random(count)
     items = []
     with open(path, "w", encoding="utf-8") as file:
@@ -148,11 +240,16 @@ def check(path, count, make_row, factor, review_days, budget_percent):
     budget = min(full_cost * budget_percent // 100, 2**63 - 1)
     command = [os.environ["PROGRAM"], path, "--budget", money(budget),
                "--safety-factor", money(factor), "--review-days", str(review_days)]
+    minimums = {}
+    if top_up_days is not None:
+        minimums = write_minimums(rng, items)
+        command += ["--suppliers", "suppliers.csv", "--top-up-days", str(top_up_days)]
     start = time.monotonic()
     output = subprocess.run(command, stdout=subprocess.PIPE, check=True).stdout
     print(f"{' '.join(command[1:])}: {time.monotonic() - start:.3f} s")
 
-    lines, expected = output.decode().splitlines(), list(report(items, budget, full_cost))
+    lines = output.decode().splitlines()
+    expected = list(report(items, budget, full_cost, minimums, top_up_days))
     for line, expected_line in zip(lines, expected):
         if line != expected_line:
             sys.exit(f"{path}: expected {expected_line!r}, but got {line!r}")
@@ -189,7 +286,9 @@ def check_other_forms(path, options, expected):
         assert run(["mistake.csv", *options]) == (1, b"", f"reorder: {problem}\n")
 
 
-check("million.csv", 1_000_000, ordinary_row, factor=165, review_days=1, budget_percent=70)
-starved = check("starved.csv", 50_000, ordinary_row, factor=233, review_days=7, budget_percent=10)
-check_other_forms("starved.csv", *starved)
-check("extreme.csv", 20_000, extreme_row, factor=1000, review_days=365, budget_percent=50)
+if __name__ == "__main__":
+    check("million.csv", 1_000_000, ordinary_row, factor=165, review_days=1, budget_percent=70)
+    starved = check("starved.csv", 50_000, ordinary_row, factor=233, review_days=7,
+                    budget_percent=10)
+    check_other_forms("starved.csv", *starved)
+    check("extreme.csv", 20_000, extreme_row, factor=1000, review_days=365, budget_percent=50)
