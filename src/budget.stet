@@ -407,6 +407,9 @@ fn buy(
 
     if not openings.is_empty() {
       supplier = Int(openings.ranks[b][i])
+
+      // Most turns do nothing, so this is easier to predict than whether a supplier is closed.
+      if (wanted[i] <= cases[i]) & (openings.due_steps[supplier] != level) { continue }
       purse.open_if_due(openings, supplier, Turn { step: level, batch: b, row: i })
       if purse.is_closed[supplier] { continue }
     }

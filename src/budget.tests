@@ -119,6 +119,7 @@ fn plan_with_minimum(budget: Cents) -> Plan {
       Supplier { minimum: 0, full_cost: 200, opening: none },
       Supplier { minimum: 40, full_cost: 100, opening },
     ],
+    due_steps: [0, 40],
     ranks: [[0], [1], [0]],
     cases: [[0], [40], [0]],
   })

@@ -33,6 +33,7 @@ pub inline fn Supplier.is_closed_at(self, step: Int, batch: Int, row: Int) -> Bo
 // Without a suppliers file, all of these are empty.
 pub data Openings {
   suppliers: List<Supplier> = [],  // by rank
+  due_steps: List<Step> = [],      // their opening orders' steps, or 0, to test with no branch
   ranks: List<List<u32>> = [],     // each item's supplier, in the catalog's batches
   cases: List<List<Count>> = [],   // each item's part of the opening order, or of the try for one
 }
@@ -60,12 +61,15 @@ pub fn find(catalog: Catalog, listed: Minimums) -> Openings {
   last_cases = find_last_cases(catalog, minimums, find_short_steps(catalog, minimums))
   first_turns = find_first_turns(catalog)
   full_costs = costs_at(catalog, List.filled(minimums.size, Step(full_level)))
+  suppliers = List.filled_by(minimums.size, s => Supplier {
+    minimum: minimums[s],
+    full_cost: full_costs[s],
+    opening: opening_for(last_cases[s], first_turns[s]),
+  })
+
   Openings {
-    suppliers: List.filled_by(minimums.size, s => Supplier {
-      minimum: minimums[s],
-      full_cost: full_costs[s],
-      opening: opening_for(last_cases[s], first_turns[s]),
-    }),
+    due_steps: suppliers.map(supplier => Step(supplier.opening?.due.step else 0)),
+    suppliers,
     ranks: parallel.filled_by(catalog.needs.size, b => ranks_in(catalog, b)),
     cases: parallel.filled_by(catalog.needs.size, b => cases_in(catalog, minimums, last_cases, b)),
   }
