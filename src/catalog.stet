@@ -8,7 +8,7 @@ import ./hashes
 import ./items { Policy, run_size }
 import ./lanes { Needs }
 import ./names { Name, Names, Numbering, PackedNames }
-import ./quantities { Count }
+import ./quantities { Count, full_level }
 import ./repeats { Keys }
 import ./source { Source, Span }
 import ./stock_file { Cells, Layout, Mistake, Rows }
@@ -51,8 +51,38 @@ pub fn Catalog.supplier_count(self) -> Size { @suppliers.sorted.count() }
 
 pub inline fn Catalog.supplier_name(self, rank: Size) -> Name { @suppliers.sorted.at(rank) }
 
-// Returns an item's order at a step, if money were no object.
+// An item's order at a step, if money were no object.
+pub spec fn Catalog.wanted(self, batch: Int, row: Int, step: Step) -> Count {
+  opaque
+
+  claim if 0 <= batch < @needs.size {
+    need = @needs[batch].need(row)
+    if step <= full_level { result == need.cases(step) } else { result >= need.cases(full_level) }
+  }
+
+  needs = @needs.get(batch) else return 0
+  top_ups.cases(needs.need(row), @top_ups.get(batch)?.get(row) else TopUp {}, step)
+}
+
+pub proof fn later_steps_want_no_less(
+  catalog: Catalog,
+  batch: Int,
+  row: Int,
+  low: Step,
+  high: Step,
+) {
+  require low <= high
+  claim catalog.wanted(batch, row, low) <= catalog.wanted(batch, row, high)
+
+  if catalog.needs.get(batch) is some(needs) {
+    top_up = catalog.top_ups.get(batch)?.get(row) else TopUp {}
+    top_ups.later_steps_never_order_less(needs.need(row), top_up, low, high)
+  }
+}
+
 pub inline fn Catalog.cases(self, batch: Size, row: Size, step: Step) -> Count {
+  claim result == @wanted(batch, row, step)
+
   top_up = if @top_ups[batch].is_empty() { TopUp {} } else { @top_ups[batch][row] }
   top_ups.cases(@needs[batch].at(row), top_up, step)
 }
@@ -204,6 +234,14 @@ fn Builder.add(edit self, text: [u8], rows: Rows, policy: Policy) {
     @needs.need(old @needs.count() + i) == quantities.assess(rows.items.at(row), policy)
   }
 
+  // Each has its own top-up beside it, if the policy allows any.
+  claim @top_ups
+    == if policy.top_up_days == 0 {
+      old @top_ups
+    } else {
+      old @top_ups + short_rows.map(row => top_ups.assess(rows.items.at(row), policy))
+    }
+
   hashes.of_cells(text, rows.names, rows.count, edit @run_hashes)
   @name_hashes.extend(@run_hashes[..rows.count])
   @run.assess(rows.items, rows.count, policy)
@@ -234,6 +272,7 @@ simd fn Builder.add_suppliers(edit self, text: [u8], cells: Cells) {
 
 fn Builder.finish(edit self, number: Size, core: Size) -> Batch {
   claim identical(result.needs, old @needs) and @needs.count() == 0
+  claim result.top_ups == old @top_ups and @top_ups.is_empty()
 
   batch = Batch {
     number,

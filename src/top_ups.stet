@@ -39,6 +39,14 @@ pub inline fn cases(need: Need, top_up: TopUp, step: Step) -> Count {
   max(full, i32(min(wanted, Int(top_up.most_cases))))
 }
 
+// The search for the step that reaches a minimum relies on this.
+pub proof fn later_steps_never_order_less(need: Need, top_up: TopUp, low: Step, high: Step) {
+  require low <= high
+  claim cases(need, top_up, low) <= cases(need, top_up, high)
+
+  quantities.lower_levels_never_order_more(need, min(low, full_level), min(high, full_level))
+}
+
 // What a top-up day means for one item, in the terms of the stock file.
 pub proof fn top_ups_keep_the_rules(item: Item, policy: Policy, day: TopUpDays) {
   spec need = quantities.assess(item, policy)
