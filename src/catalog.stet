@@ -64,19 +64,14 @@ pub spec fn Catalog.wanted(self, batch: Int, row: Int, step: Step) -> Count {
   top_ups.cases(needs.need(row), @top_ups.get(batch)?.get(row) else TopUp {}, step)
 }
 
-pub proof fn later_steps_want_no_less(
-  catalog: Catalog,
-  batch: Int,
-  row: Int,
-  low: Step,
-  high: Step,
-) {
-  require low <= high
-  claim catalog.wanted(batch, row, low) <= catalog.wanted(batch, row, high)
+pub proof fn Catalog.later_steps_want_no_less(self, batch: Int, row: Int) {
+  require 0 <= batch < @needs.size
 
-  if catalog.needs.get(batch) is some(needs) {
-    top_up = catalog.top_ups.get(batch)?.get(row) else TopUp {}
-    top_ups.later_steps_never_order_less(needs.need(row), top_up, low, high)
+  spec top_up = @top_ups.get(batch)?.get(row) else TopUp {}
+  claim every low: Step, high: Step {
+    if low <= high { @wanted(batch, row, low) <= @wanted(batch, row, high) }
+  } by {
+    top_ups.later_steps_never_order_less(@needs[batch].need(row), top_up, low, high)
   }
 }
 

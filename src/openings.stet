@@ -2,8 +2,11 @@
 // reaches its minimum, and the turn at which the budget has to pay for it.
 //
 // A supplier's items lie all over the file, so each pass through the items serves every supplier.
+part opening_rules, proofs/openings
+
 import parallel
 import ./catalog { Catalog }
+import ./lanes { Needs }
 import ./quantities { Count, Level, full_level }
 import ./supplier_file { Minimum, Minimums }
 import ./top_ups { Step, last_step }
@@ -77,9 +80,16 @@ pub fn find(catalog: Catalog, listed: Minimums) -> Openings {
 
 // Returns what each supplier's items cost at that supplier's step.
 fn costs_at(catalog: Catalog, steps: [Step]) -> List<i128> {
+  claim result.size == steps.size
+  claim every s, cost in result { cost == step_cost(catalog, s, steps[s]) }
+
   var costs = List.filled(steps.size, i128(0))
   for b, needs in catalog.needs {
+    invariant every k, cost in costs { cost == cost_before(catalog, k, steps[k], b, 0) }
+
     for row in 0..needs.count() {
+      invariant every k, cost in costs { cost == cost_before(catalog, k, steps[k], b, row) }
+
       s = catalog.supplier(b, row)
       costs[s] += Int(catalog.cases(b, row, steps[s])) * needs.price(row)
     }
@@ -90,10 +100,16 @@ fn costs_at(catalog: Catalog, steps: [Step]) -> List<i128> {
 
 // Returns the last step at which each supplier's items miss its minimum, or 0 if it has none.
 fn find_short_steps(catalog: Catalog, minimums: [Minimum]) -> List<Step> {
-  var steps = List.filled(minimums.size, Step(0)), range = last_step + 1
-  while range > 1 {
-    range = range.ceil_div(2)
-    tried = steps.map(step => Step(min(step + range, last_step)))
+  claim result.size == minimums.size
+  claim every s, step in result { is_short_step(catalog, s, minimums[s], step, 1) }
+
+  proof step_zero_is_free(catalog, catalog.needs.size, 0)
+  var steps = List.filled(minimums.size, Step(0))
+  for bit in reverse 0..Int(last_step).bit_width() {
+    invariant steps.size == minimums.size
+    invariant every s, step in steps { is_short_step(catalog, s, minimums[s], step, 1 << bit) }
+
+    tried = steps.map(step => Step(min(step + (1 << bit), last_step)))
     costs = costs_at(catalog, tried)
     steps =
       List.filled_by(steps.size, s => if costs[s] < minimums[s] { tried[s] } else { steps[s] })
@@ -107,10 +123,23 @@ data LastCase { turn: Turn, cases: Count, total: Size }
 
 // Goes through the step after each supplier's short one.
 fn find_last_cases(catalog: Catalog, minimums: [Minimum], short_steps: [Step]) -> List<LastCase?> {
+  proved require short_steps.size == minimums.size
+  proved require every s, step in short_steps { is_short_step(catalog, s, minimums[s], step, 1) }
+  claim result.size == minimums.size
+  claim every s, last in result { is_last_case(catalog, s, minimums[s], last) }
+
   var totals = costs_at(catalog, short_steps)
   var found: List<LastCase?> = List.filled(minimums.size, none)
   for b, needs in catalog.needs {
+    invariant every k, last in found {
+      is_on_track(catalog, k, minimums[k], short_steps[k], totals[k], last, b, 0)
+    }
+
     for row in 0..needs.count() {
+      invariant every k, last in found {
+        is_on_track(catalog, k, minimums[k], short_steps[k], totals[k], last, b, row)
+      }
+
       s = catalog.supplier(b, row)
       if totals[s] >= minimums[s] or short_steps[s] == last_step { continue }
       (step, price) = (short_steps[s] + 1, needs.price(row))
@@ -130,19 +159,41 @@ fn find_last_cases(catalog: Catalog, minimums: [Minimum], short_steps: [Step]) -
 
 // Returns the first turn, from 100% of demand upward, in which each supplier's items want a case.
 fn find_first_turns(catalog: Catalog) -> List<Turn?> {
+  claim result.size == catalog.supplier_count()
+  claim every s, turn in result { is_first_turn(catalog, s, turn, catalog.needs.size, 0) }
+
   var found: List<Turn?> = List.filled(catalog.supplier_count(), none)
   for b, needs in catalog.needs {
+    invariant every k, turn in found { is_first_turn(catalog, k, turn, b, 0) }
+
     for row in 0..needs.count() {
-      (s, need) = (catalog.supplier(b, row), needs.at(row))
-      latest = if found[s] is some(turn) { turn.step - 1 } else { full_level }
-      if latest < 100 or need.cases(latest) == 0 { continue }
-      var step: Level = 100
-      while need.cases(step) == 0 { step += 1 }
-      found[s] = Turn { step, batch: b, row }
+      invariant every k, turn in found { is_first_turn(catalog, k, turn, b, row) }
+
+      s = catalog.supplier(b, row)
+      found[s] = first_turn_with(catalog, found[s], b, row)
     }
   }
 
   found
+}
+
+// Returns a supplier's first turn, once one more of its items has been considered.
+fn first_turn_with(catalog: Catalog, so_far: Turn?, b: Size, row: Size) -> Turn? {
+  proved require is_item(catalog.needs, b, row)
+  proved require is_first_turn(catalog, catalog.rank(b, row), so_far, b, row)
+  claim is_first_turn(catalog, catalog.rank(b, row), result, b, row + 1)
+
+  proof catalog.later_steps_want_no_less(b, row)
+  latest = if so_far is some(turn) { turn.step - 1 } else { full_level }
+  if latest < 100 or catalog.cases(b, row, latest) == 0 { return so_far }
+  var step: Level = 100
+  while catalog.cases(b, row, step) == 0 {
+    invariant 100 <= step <= latest and (step == 100 or catalog.wanted(b, row, step - 1) == 0)
+
+    step += 1
+  }
+
+  Turn { step, batch: b, row }
 }
 
 fn opening_for(last_case: LastCase?, first_turn: Turn?) -> Opening? {
