@@ -67,3 +67,126 @@ spec fn is_first_turn(catalog: Catalog, s: Int, found: Turn?, b: Int, row: Int) 
       }
     }
 }
+
+// An item's part of its supplier's opening order, or all that it can order if that's out of reach.
+spec fn opening_part(
+  catalog: Catalog,
+  minimum: Minimum,
+  found: LastCase?,
+  b: Int,
+  row: Int,
+) -> Count {
+  if minimum == 0 { return 0 }
+  last = found else return catalog.wanted(b, row, last_step)
+  if b < last.turn.batch or (b == last.turn.batch and row < last.turn.row) {
+    catalog.wanted(b, row, last.turn.step)
+  } else if b == last.turn.batch and row == last.turn.row {
+    last.cases
+  } else {
+    catalog.wanted(b, row, max(last.turn.step - 1, 0))
+  }
+}
+
+spec fn is_opening_for(opening: Opening?, found: LastCase?, first: Turn?) -> Bool {
+  last = found else return opening is none
+  opening is some(order)
+    and order.cost == last.total
+    and if last.turn.step < 100 { order.due == last.turn } else { first == order.due }
+}
+
+// Whether these are the opening orders for their minimums, with these last cases and first turns.
+spec fn Openings.follow(self, catalog: Catalog, lasts: [LastCase?], firsts: [Turn?]) -> Bool {
+  lasts.size == @suppliers.size
+    and firsts.size == @suppliers.size
+    and @due_steps.size == @suppliers.size
+    and (every s, supplier in @suppliers {
+      is_last_case(catalog, s, supplier.minimum, lasts[s])
+        and is_first_turn(catalog, s, firsts[s], catalog.needs.size, 0)
+        and is_opening_for(supplier.opening, lasts[s], firsts[s])
+        and @due_steps[s] == (supplier.opening?.due.step else 0)
+    })
+    and every b: Int, row: Int {
+      s = @rank(b, row)
+      if is_item(catalog.needs, b, row) {
+        s == catalog.rank(b, row)
+          and 0 <= s < @suppliers.size
+          and @part(b, row) == opening_part(catalog, @suppliers[s].minimum, lasts[s], b, row)
+      }
+    }
+}
+
+// The rest is what the budget and the buyer rely on, which follows from that.
+
+// An item's supplier, or -1 if there's no suppliers file.
+pub spec fn Openings.rank(self, b: Int, row: Int) -> Int {
+  rank = @ranks.get(b)?.get(row) else return -1
+  rank
+}
+
+pub spec fn Openings.part(self, b: Int, row: Int) -> Count {
+  if @ranks.size == 0 { 0 } else { @cases.get(b)?.get(row) else 0 }
+}
+
+// What a supplier's items' parts cost, counting only those before this row of this batch.
+pub spec fn Openings.parts_cost(self, batches: [Needs], s: Int, b: Int, row: Int) -> Int {
+  decreases (b, row)
+
+  if is_item(batches, b, row - 1) {
+    cost = @part(b, row - 1) * batches[b].need(row - 1).case_price
+    @parts_cost(batches, s, b, row - 1) + if @rank(b, row - 1) == s { cost } else { 0 }
+  } else if 0 < b <= batches.size {
+    @parts_cost(batches, s, b - 1, batches[b - 1].count())
+  } else {
+    0
+  }
+}
+
+// An opening order costs what its parts do, meets the minimum, and is due in one of its own turns.
+pub spec fn Openings.suit_supplier(self, batches: [Needs], s: Int) -> Bool {
+  supplier = @suppliers.get(s) else return true
+  cost = @parts_cost(batches, s, batches.size, 0)
+  opening = supplier.opening else return supplier.minimum > 0 or cost == 0
+  opening.cost == cost
+    and cost >= supplier.minimum
+    and supplier.minimum > 0
+    and 0 < opening.due.step <= full_level
+    and @due_steps.get(s) == opening.due.step
+    and is_item(batches, opening.due.batch, opening.due.row)
+    and @rank(opening.due.batch, opening.due.row) == s
+}
+
+// Until an opening order is due, no step asks for more than it has.
+pub spec fn Openings.suit_turn(self, batches: [Needs], level: Level, b: Int, row: Int) -> Bool {
+  if not is_item(batches, b, row) { return true }
+  supplier = @suppliers.get(@rank(b, row)) else return @part(b, row) == 0
+  not supplier.is_closed_at(level, b, row + 1) or batches[b].need(row).cases(level) <= @part(b, row)
+}
+
+pub spec fn Openings.suit(self, batches: [Needs]) -> Bool {
+  (every s: Int { @suit_supplier(batches, s) })
+    and every level: Level, b: Int, row: Int { @suit_turn(batches, level, b, row) }
+}
+
+// A part is within the last top-up day, and only exceeds the full order if those miss the minimum.
+pub spec fn Openings.is_modest(self, catalog: Catalog, b: Int, row: Int) -> Bool {
+  s = catalog.rank(b, row)
+  @rank(b, row) == s
+    and @suppliers.get(s) is some(supplier)
+    and @part(b, row) <= catalog.wanted(b, row, last_step)
+    and (@part(b, row) <= catalog.wanted(b, row, full_level)
+      or step_cost(catalog, s, full_level) < supplier.minimum)
+}
+
+// A topped-up opening order has all the full orders in it, so no step adds to it.
+pub spec fn Openings.is_final(self, catalog: Catalog, b: Int, row: Int) -> Bool {
+  s = catalog.rank(b, row)
+  @suppliers.get(s) is some(supplier)
+    and (step_cost(catalog, s, full_level) >= supplier.minimum
+      or @part(b, row) >= catalog.wanted(b, row, full_level))
+}
+
+pub spec fn Openings.are_for(self, catalog: Catalog) -> Bool {
+  @suit(catalog.needs) and every b: Int, row: Int {
+    if is_item(catalog.needs, b, row) { @is_modest(catalog, b, row) and @is_final(catalog, b, row) }
+  }
+}

@@ -59,6 +59,15 @@ pub fn Openings.cost(self, is_closed: [Bool]) -> i128 {
 }
 
 pub fn find(catalog: Catalog, listed: Minimums) -> Openings {
+  claim result.are_for(catalog) and result.suppliers.size == catalog.supplier_count()
+
+  // Each supplier has its own minimum, which is only out of reach if every top-up misses it.
+  claim every s, supplier in result.suppliers {
+    supplier.minimum == listed.of(catalog.supplier_name(s).bytes())
+      and supplier.full_cost == step_cost(catalog, s, full_level)
+      and (not supplier.is_out_of_reach() or step_cost(catalog, s, last_step) < supplier.minimum)
+  }
+
   minimums =
     List.filled_by(catalog.supplier_count(), s => listed.of(catalog.supplier_name(s).bytes()))
   last_cases = find_last_cases(catalog, minimums, find_short_steps(catalog, minimums))
@@ -70,12 +79,15 @@ pub fn find(catalog: Catalog, listed: Minimums) -> Openings {
     opening: opening_for(last_cases[s], first_turns[s]),
   })
 
-  Openings {
+  found = Openings {
     due_steps: suppliers.map(supplier => Step(supplier.opening?.due.step else 0)),
     suppliers,
     ranks: parallel.filled_by(catalog.needs.size, b => ranks_in(catalog, b)),
     cases: parallel.filled_by(catalog.needs.size, b => cases_in(catalog, minimums, last_cases, b)),
   }
+
+  proof all_are_sound(found, catalog, last_cases, first_turns)
+  found
 }
 
 // Returns what each supplier's items cost at that supplier's step.
@@ -197,6 +209,8 @@ fn first_turn_with(catalog: Catalog, so_far: Turn?, b: Size, row: Size) -> Turn?
 }
 
 fn opening_for(last_case: LastCase?, first_turn: Turn?) -> Opening? {
+  claim is_opening_for(result, last_case, first_turn)
+
   last = try last_case
   if last.turn.step < 100 { return Opening { cost: last.total, due: last.turn } }
   due = first_turn else panic("an item that's in an opening order has a full order")
@@ -204,6 +218,10 @@ fn opening_for(last_case: LastCase?, first_turn: Turn?) -> Opening? {
 }
 
 fn ranks_in(catalog: Catalog, b: Size) -> List<u32> {
+  require b < catalog.needs.size
+  claim result.size == catalog.needs[b].count()
+  claim every row, rank in result { rank == catalog.rank(b, row) }
+
   List.filled_by(catalog.needs[b].count(), row => u32(catalog.supplier(b, row)))
 }
 
@@ -213,6 +231,13 @@ fn cases_in(
   last_cases: [LastCase?],
   b: Size,
 ) -> List<Count> {
+  require b < catalog.needs.size, last_cases.size == minimums.size
+  claim result.size == catalog.needs[b].count()
+  claim every row, cases in result {
+    s = catalog.rank(b, row)
+    0 <= s < minimums.size and cases == opening_part(catalog, minimums[s], last_cases[s], b, row)
+  }
+
   List.filled_by(catalog.needs[b].count(), row => {
     s = catalog.supplier(b, row)
     item_cases(catalog, minimums[s], last_cases[s], b, row)

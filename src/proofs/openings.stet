@@ -40,3 +40,168 @@ proof fn step_zero_is_free(catalog: Catalog, b: Int, row: Int) {
     step_zero_is_free(catalog, b - 1, catalog.needs[b - 1].count())
   }
 }
+
+proof fn later_steps_cost_no_less(
+  catalog: Catalog,
+  s: Int,
+  low: Step,
+  high: Step,
+  b: Int,
+  row: Int,
+) {
+  require low <= high
+  decreases (b, row)
+  claim cost_before(catalog, s, low, b, row) <= cost_before(catalog, s, high, b, row)
+
+  if is_item(catalog.needs, b, row - 1) {
+    catalog.later_steps_want_no_less(b, row - 1)
+    later_steps_cost_no_less(catalog, s, low, high, b, row - 1)
+  } else if 0 < b <= catalog.needs.size {
+    later_steps_cost_no_less(catalog, s, low, high, b - 1, catalog.needs[b - 1].count())
+  }
+}
+
+// Whether this is the start of a batch, or just after one of its items.
+pub spec fn is_place(batches: [Needs], b: Int, row: Int) -> Bool {
+  (0 <= b <= batches.size and row == 0) or is_item(batches, b, row - 1)
+}
+
+spec fn Openings.has_parts(
+  self,
+  catalog: Catalog,
+  s: Int,
+  minimum: Minimum,
+  found: LastCase?,
+) -> Bool {
+  every b: Int, row: Int {
+    if is_item(catalog.needs, b, row) {
+      @rank(b, row) == catalog.rank(b, row)
+        and (@rank(b, row) != s or @part(b, row) == opening_part(catalog, minimum, found, b, row))
+    }
+  }
+}
+
+proof fn parts_add_up(
+  openings: Openings,
+  catalog: Catalog,
+  s: Int,
+  minimum: Minimum,
+  found: LastCase?,
+  b: Int,
+  row: Int,
+) {
+  require is_last_case(catalog, s, minimum, found), openings.has_parts(catalog, s, minimum, found)
+  require is_place(catalog.needs, b, row)
+  decreases (b, row)
+
+  spec cost = openings.parts_cost(catalog.needs, s, b, row)
+  claim if minimum == 0 { cost == 0 }
+  claim if minimum > 0 and found is some(last) {
+    step = last.turn.step
+    cost <= cost_before(catalog, s, step, b, row)
+      and cost
+        == if last.turn.is_before(step, b, row) {
+          last.total - step_cost(catalog, s, step - 1) + cost_before(catalog, s, step - 1, b, row)
+        } else {
+          cost_before(catalog, s, step, b, row)
+        }
+  }
+
+  if row > 0 {
+    catalog.later_steps_want_no_less(b, row - 1)
+    parts_add_up(openings, catalog, s, minimum, found, b, row - 1)
+  } else if b > 0 {
+    parts_add_up(openings, catalog, s, minimum, found, b - 1, catalog.needs[b - 1].count())
+  }
+}
+
+proof fn supplier_is_sound(
+  openings: Openings,
+  catalog: Catalog,
+  lasts: [LastCase?],
+  firsts: [Turn?],
+  s: Int,
+) {
+  require openings.follow(catalog, lasts, firsts)
+  claim openings.suit_supplier(catalog.needs, s)
+  claim if 0 <= s < lasts.size and lasts[s] is some(last) {
+    last.total <= step_cost(catalog, s, last.turn.step)
+  }
+
+  if openings.suppliers.get(s) is some(supplier) {
+    parts_add_up(openings, catalog, s, supplier.minimum, lasts[s], catalog.needs.size, 0)
+  }
+}
+
+proof fn turn_is_sound(
+  openings: Openings,
+  catalog: Catalog,
+  lasts: [LastCase?],
+  firsts: [Turn?],
+  level: Level,
+  b: Int,
+  row: Int,
+) {
+  require openings.follow(catalog, lasts, firsts)
+  claim openings.suit_turn(catalog.needs, level, b, row)
+
+  if is_item(catalog.needs, b, row) {
+    s = openings.rank(b, row)
+    catalog.later_steps_want_no_less(b, row)
+    prove 0 <= s < firsts.size
+    prove catalog.wanted(b, row, level) == catalog.needs[b].need(row).cases(level)
+    prove if wants_case(catalog, s, level, b, row) {
+      firsts[s] is some(first) and first.is_before(level, b, row + 1)
+    }
+  }
+}
+
+proof fn item_is_sound(
+  openings: Openings,
+  catalog: Catalog,
+  lasts: [LastCase?],
+  firsts: [Turn?],
+  b: Int,
+  row: Int,
+) {
+  require openings.follow(catalog, lasts, firsts)
+  claim if is_item(catalog.needs, b, row) {
+    openings.is_modest(catalog, b, row) and openings.is_final(catalog, b, row)
+  }
+
+  if is_item(catalog.needs, b, row) {
+    s = openings.rank(b, row)
+    prove 0 <= s < lasts.size
+    step = if lasts[s] is some(last) { Int(last.turn.step) } else { last_step + 1 }
+    catalog.later_steps_want_no_less(b, row)
+    supplier_is_sound(openings, catalog, lasts, firsts, s)
+    if step > full_level {
+      later_steps_cost_no_less(catalog, s, full_level, step - 1, catalog.needs.size, 0)
+    } else {
+      later_steps_cost_no_less(catalog, s, step, full_level, catalog.needs.size, 0)
+    }
+  }
+}
+
+proof fn all_are_sound(openings: Openings, catalog: Catalog, lasts: [LastCase?], firsts: [Turn?]) {
+  require openings.follow(catalog, lasts, firsts)
+  claim openings.are_for(catalog)
+
+  prove every s: Int { openings.suit_supplier(catalog.needs, s) } by {
+    supplier_is_sound(openings, catalog, lasts, firsts, s)
+  }
+
+  prove every level: Level, b: Int, row: Int {
+    openings.suit_turn(catalog.needs, level, b, row)
+  } by {
+    turn_is_sound(openings, catalog, lasts, firsts, level, b, row)
+  }
+
+  prove every b: Int, row: Int {
+    if is_item(catalog.needs, b, row) {
+      openings.is_modest(catalog, b, row) and openings.is_final(catalog, b, row)
+    }
+  } by {
+    item_is_sound(openings, catalog, lasts, firsts, b, row)
+  }
+}
