@@ -6,13 +6,14 @@
 //
 // A supplier's opening order is paid for whole, in the turn when it's due. So until the plan is
 // finished, an item's cases are only those beyond its part of that order.
-part sharing, proofs/budget
+part sharing, proofs/budget, proofs/sharing
 
 import parallel
 import ./items { Item, Policy, never_spoils }
 import ./lanes { Needs }
-import ./openings { Openings, Turn }
+import ./openings { Openings, Turn, is_item, is_place }
 import ./quantities { Count, Level, Need, full_level }
+import ./top_ups { sells_in_time }
 
 pub type Cents = Int where it >= 0
 
@@ -39,129 +40,204 @@ pub spec fn batch_cost(cases: [Count], needs: Needs) -> Int {
   range_list(0, cases.size).sum(i => cases[i] * needs.need(i).case_price)
 }
 
-// What the plain arithmetic's orders cost at a level.
-spec fn level_cost(batches: [Needs], level: Level) -> Int {
-  range_list(0, batches.size).sum(b => level_cost_of_batch(batches, level, b))
+// What the plain arithmetic's orders cost at a level, with the opening orders that are due by then.
+spec fn level_cost(batches: [Needs], openings: Openings, level: Level) -> Int {
+  range_list(0, batches.size).sum(b => level_cost_of_batch(batches, openings, level, b))
+    + openings.paid(openings.closed_before(level + 1, 0, 0))
 }
 
-spec fn level_cost_of_batch(batches: [Needs], level: Level, b: Int) -> Int {
+spec fn level_cost_of_batch(batches: [Needs], openings: Openings, level: Level, b: Int) -> Int {
   claim result >= 0
 
-  if 0 <= b < batches.size { batches[b].plain_cost(level, batches[b].count()) } else { 0 }
+  needs = batches.get(b) else return 0
+  asked_cost(needs, openings, b, level, needs.count())
+}
+
+// What a level asks for the first `count` items of a batch costs.
+spec fn asked_cost(needs: Needs, openings: Openings, b: Int, level: Level, count: Int) -> Int {
+  claim result >= 0
+
+  range_list(0, count).sum(i => asked(needs, openings, b, level, i) * needs.need(i).case_price)
 }
 
 // Whether the budget pays for this level, and not for the next.
-spec fn is_highest_level(batches: [Needs], budget: Cents, level: Level) -> Bool {
-  level_cost(batches, level) <= budget
-    and (level == full_level or level_cost(batches, level + 1) > budget)
+spec fn is_highest_level(
+  batches: [Needs],
+  openings: Openings,
+  budget: Cents,
+  level: Level,
+) -> Bool {
+  level_cost(batches, openings, level) <= budget
+    and (level == full_level or level_cost(batches, openings, level + 1) > budget)
 }
 
-// Whether each item has an order, which reaches this level and is no more than its full order.
-spec fn is_within(cases: [Count], needs: Needs, level: Level) -> Bool {
+// A closed supplier's item gets nothing. Any other gets its part of the opening order. Beyond that,
+// it reaches the plan's level, and is full unless its next case costs more than the money left.
+pub spec fn Plan.is_fair(self, needs: Needs, openings: Openings, b: Int, left: Int) -> Bool {
+  cases = @cases.get(b) else return false
   cases.size == needs.count() and every i, order in cases {
-    needs.need(i).cases(level) <= order <= needs.need(i).cases(full_level)
+    (need, part) = (needs.need(i), openings.part(b, i))
+    if is_barred(openings, b, i, @is_closed) {
+      order == 0
+    } else {
+      max(part, need.cases(@level)) <= order <= max(part, need.cases(full_level))
+        and (order >= need.cases(full_level) or need.case_price > left)
+    }
   }
 }
 
-// Whether each order is full, or else its next case costs more than this.
-spec fn is_spent(cases: [Count], needs: Needs, money: Int) -> Bool {
-  every i, order in cases {
-    order >= needs.need(i).cases(full_level) or needs.need(i).case_price > money
+// At the start of this turn, a minimum that's out of reach keeps its supplier closed. Any other
+// supplier is only closed if its opening order isn't due yet, or costs more than the money left.
+pub spec fn is_settled(
+  openings: Openings,
+  is_closed: [Bool],
+  left: Int,
+  step: Int,
+  b: Int,
+  row: Int,
+) -> Bool {
+  is_closed.size == openings.suppliers.size and every s, supplier in openings.suppliers {
+    if is_closed[s] {
+      openings.closed_before(step, b, row)[s]
+        or (supplier.opening is some(opening) and opening.cost > left)
+    } else {
+      not supplier.is_out_of_reach()
+    }
   }
+}
+
+// Whether these are the whole orders, given the cases beyond the opening orders.
+spec fn are_whole(
+  whole: [List<Count>],
+  openings: Openings,
+  cases: [List<Count>],
+  is_closed: [Bool],
+) -> Bool {
+  whole.size == cases.size
+    and every b, orders in whole { is_whole(orders, openings, b, cases[b], is_closed) }
+}
+
+spec fn is_whole(
+  whole: [Count],
+  openings: Openings,
+  b: Int,
+  cases: [Count],
+  is_closed: [Bool],
+) -> Bool {
+  whole.size == cases.size
+    and every i, order in whole { order == whole_order(openings, b, i, cases[i], is_closed) }
 }
 
 pub fn plan(batches: [Needs], budget: Cents, openings: Openings = Openings {}) -> Plan {
+  proved require openings.suit(batches)
+
   // The orders' cost is reported truly, and never exceeds the budget.
   claim result.spent <= budget
   claim result.cases.size == batches.size
   claim every b, needs in batches { result.cases[b].size == needs.count() }
   claim result.spent == total_cost(result.cases, batches)
 
-  // Every order reaches the level that's reported, and none is more than a full order.
-  claim every b, needs in batches { is_within(result.cases[b], needs, result.level) }
-  claim is_highest_level(batches, budget, result.level)
+  // Every order reaches the level that's reported, and only a top-up is more than a full order.
+  // No item goes without a case that the unspent money would pay for, unless its supplier is
+  // closed.
+  claim every b, needs in batches { result.is_fair(needs, openings, b, budget - result.spent) }
+  claim is_highest_level(batches, openings, budget, result.level)
 
-  // So every order is full if the budget allows, since that's the full level.
-  claim result.full_cost == level_cost(batches, full_level)
+  // So nothing is cut if the budget allows, since that's the full level.
+  claim result.full_cost == level_cost(batches, openings, full_level)
   claim (result.level == full_level) == (result.full_cost <= budget)
 
-  // No item goes without a case that the unspent money would pay for.
-  claim every b, needs in batches { is_spent(result.cases[b], needs, budget - result.spent) }
+  // A supplier is closed if its minimum is out of reach. Otherwise it's only closed if the unspent
+  // money wouldn't pay for its opening order.
+  claim is_settled(openings, result.is_closed, budget - result.spent, full_level + 1, 0, 0)
 
   // The orders are exactly those of the plain way to share the budget.
-  claim result.cases == plain_progress(batches, budget, full_level, 0).cases
+  spec plain = plain_progress(batches, openings, budget, full_level, 0)
+  claim result.is_closed == plain.purse.is_closed
+    and are_whole(result.cases, openings, plain.cases, result.is_closed)
 
   outlook = search(batches, openings, budget)
-  offers =
-    parallel.filled_by(batches.size, b => offer(batches[b], openings, b, outlook.level_for(b)))
-  is_closed = openings.closed_at(outlook.level + 1, outlook.raised_batches)
-  var cases = List<List<Count>>(), left = budget - Int(openings.cost(is_closed))
-  for b, offered in take offers {
-    invariant cases.size == b and left == budget - outlook.cost(batches, b)
-
-    left -= Int(offered.cost)
-    cases.push(take offered.cases)
+  (extras, purse) = share(batches, openings, budget, outlook)
+  cases = if openings.is_empty() {
+    extras
+  } else {
+    parallel.filled_by(extras.size, b => whole_orders(openings, b, extras[b], purse))
   }
 
-  proof start_is_sound(batches, outlook, cases, left)
-  proof start_is_plain(batches, budget, outlook, cases)
-  var purse = Purse { left, is_closed }
-  var reached = List.filled_by(batches.size, b => outlook.level_for(b))
-  spec var turns: Size = outlook.raised_batches
-  for step in outlook.level + 1..full_level + 1 {
-    invariant turns == if step == outlook.level + 1 { outlook.raised_batches } else { 0 }
-    invariant every k, level in reached { level == full_level or level == outlook.level_for(k) }
-
-    // A batch is only marked as done once the money can buy nothing more for it.
-    invariant every k, needs in batches {
-      if reached[k] == full_level or step > full_level { is_spent(cases[k], needs, left) }
-    }
-
-    for b, needs in batches {
-      invariant is_plain(batches, budget, step - 1, max(b, turns), cases, left)
-      invariant left >= 0 and total_cost(cases, batches) + left == budget
-      invariant every k in 0..batches.size { is_within(cases[k], batches[k], outlook.level) }
-      invariant every k in 0..batches.size {
-        if reached[k] == full_level or (step == full_level and k < b) {
-          is_spent(cases[k], batches[k], left)
-        }
-      }
-
-      proof next_turn(batches, budget, step - 1, b)
-      if reached[b] >= step or (openings.is_empty() and needs.lowest_price > purse.left) {
-        continue
-      }
-
-      spec before = cases
-      buy(needs, openings, b, step, edit cases[b], edit purse)
-      proof sum_differs_at(
-        range_list(0, batches.size),
-        b,
-        k => cost_of_batch(before, batches, k),
-        k => cost_of_batch(cases, batches, k),
-      )
-      if not can_buy_more(needs, openings, b, cases[b], purse) { reached[b] = full_level }
-    }
-
-    proof next_level(batches, budget, step - 1)
-    spec turns = 0
-  }
-
-  if not openings.is_empty() {
-    cases = parallel.filled_by(cases.size, b => whole_orders(openings, b, cases[b], purse))
-  }
-
-  Plan {
+  found = Plan {
     level: outlook.level,
     cases,
     spent: budget - purse.left,
     full_cost: outlook.full_cost,
     is_closed: purse.is_closed,
   }
+
+  proof plan_is_sound(batches, openings, budget, found)
+  found
+}
+
+// Returns each item's cases beyond the opening orders, and what's left once they're bought.
+fn share(
+  batches: [Needs],
+  openings: Openings,
+  budget: Cents,
+  outlook: Outlook,
+) -> (List<List<Count>>, Purse) {
+  proved require openings.suit(batches) and outlook.fits(batches, openings, budget)
+  claim is_plain(batches, openings, budget, full_level, 0, result.0, result.1)
+
+  offers =
+    parallel.filled_by(batches.size, b => offer(batches[b], openings, b, outlook.level_for(b)))
+  is_closed = openings.closed_at(outlook.level + 1, outlook.raised_batches)
+  var cases = List<List<Count>>(), left = budget - Int(openings.cost(is_closed))
+  for b, offered in take offers {
+    invariant cases.size == b and left == budget - outlook.cost(batches, openings, b)
+
+    left -= Int(offered.cost)
+    cases.push(take offered.cases)
+  }
+
+  proof start_is_plain(batches, openings, budget, outlook, cases)
+  var purse = Purse { left, is_closed }
+  var reached = List.filled_by(batches.size, b => outlook.level_for(b))
+  spec var turns: Size = outlook.raised_batches
+  for step in outlook.level + 1..full_level + 1 {
+    invariant turns == if step == outlook.level + 1 { outlook.raised_batches } else { 0 }
+    invariant is_plain(batches, openings, budget, step - 1, turns, cases, purse)
+
+    // A batch is only marked as done once the money can buy nothing more for it.
+    invariant every k, needs in batches {
+      reached[k] == outlook.level_for(k)
+        or (reached[k] == full_level and is_done(cases[k], needs, openings, k, purse))
+    }
+
+    for b, needs in batches {
+      invariant is_plain(batches, openings, budget, step - 1, max(b, turns), cases, purse)
+      invariant every k in 0..batches.size {
+        reached[k] == outlook.level_for(k)
+          or (reached[k] == full_level and is_done(cases[k], batches[k], openings, k, purse))
+      }
+
+      proof next_turn(batches, openings, budget, step - 1, b)
+      if reached[b] >= step or (openings.is_empty() and needs.lowest_price > purse.left) {
+        continue
+      }
+
+      buy(needs, openings, b, step, edit cases[b], edit purse)
+      if not can_buy_more(needs, openings, b, cases[b], purse) { reached[b] = full_level }
+    }
+
+    proof next_level(batches, openings, budget, step - 1)
+    spec turns = 0
+  }
+
+  (cases, purse)
 }
 
 // Adds each item's part of an opening order that was bought.
 fn whole_orders(openings: Openings, b: Size, cases: [Count], purse: Purse) -> List<Count> {
+  claim is_whole(result, openings, b, cases, purse.is_closed)
+
   List.filled_by(cases.size, i => {
     if purse.is_closed[Int(openings.ranks[b][i])] {
       cases[i]
@@ -171,7 +247,7 @@ fn whole_orders(openings: Openings, b: Size, cases: [Count], purse: Purse) -> Li
   })
 }
 
-// What a plan means for one item, in the terms of the stock file.
+// What a plan with no minimums means for one item, in the terms of the stock file.
 pub proof fn orders_keep_the_rules(
   batches: [Needs],
   budget: Cents,
@@ -184,54 +260,57 @@ pub proof fn orders_keep_the_rules(
   require batches[b].need(i) == quantities.assess(item, policy)
 
   spec need = quantities.assess(item, policy)
-  spec found = plan(batches, budget)
-  spec cases = found.cases[b][i]
   spec stock = item.on_hand + item.on_order
 
   // Nothing is ordered when stock covers the target, and no case is ordered that it can do without.
-  claim cases == 0 or stock + (cases - 1) * item.case_size < need.demand + need.cushion
+  claim if plan(batches, budget) returns found {
+    cases = found.cases[b][i]
+    cases == 0 or stock + (cases - 1) * item.case_size < need.demand + need.cushion
+  }
 
   // At the expected demand, the order sells within its shelf life, even after all the older stock.
-  claim if item.shelf_days != never_spoils and cases > 0 {
-    cases * item.case_size * 1000 <= item.daily_demand * item.shelf_days
-      and (stock + cases * item.case_size) * 1000
-        <= item.daily_demand * (item.lead_days + item.shelf_days)
+  claim if plan(batches, budget) returns found {
+    found.cases[b][i] == 0 or sells_in_time(item, found.cases[b][i])
   }
 
   // An order is only less than full, and so blamed on the budget, if the money really ran out.
-  claim cases == need.full_cases
-    or (found.full_cost > budget and item.case_price > budget - found.spent)
+  claim if plan(batches, budget) returns found {
+    found.cases[b][i] == need.full_cases
+      or (found.full_cost > budget and item.case_price > budget - found.spent)
+  }
 
   if item.shelf_days != never_spoils { quantities.nothing_spoils(item, policy, full_level) }
 }
 
 // If the budget pays for the whole demand, the rounding of the steps below it leaves no trace. The
 // sharing goes on from exactly the orders for 100% of demand, with all the rest of the money.
-pub proof fn lower_steps_leave_no_trace(batches: [Needs], budget: Cents) {
-  require level_cost(batches, 100) <= budget
+pub proof fn lower_steps_leave_no_trace(batches: [Needs], openings: Openings, budget: Cents) {
+  require openings.suit(batches), level_cost(batches, openings, 100) <= budget
 
-  spec progress = plain_progress(batches, budget, 100, 0)
-  claim progress.left == budget - level_cost(batches, 100)
-  claim every b, needs in batches { is_at(progress.cases[b], needs, 100) }
+  spec progress = plain_progress(batches, openings, budget, 100, 0)
+  claim progress.purse.left == budget - level_cost(batches, openings, 100)
+  claim every b, needs in batches { is_at(progress.cases[b], needs, openings, b, 100) }
 
-  ample_progress(batches, budget, Outlook { level: 100, raised_batches: 0, full_cost: 0 })
+  ample_progress(batches, openings, budget, Outlook { level: 100, raised_batches: 0, full_cost: 0 })
 }
 
 spec fn is_plain(
   batches: [Needs],
+  openings: Openings,
   budget: Cents,
   level: Level,
   raised: Size,
   cases: [List<Count>],
-  left: Int,
+  purse: Purse,
 ) -> Bool {
-  progress = plain_progress(batches, budget, level, raised)
-  progress.cases == cases and progress.left == left
+  progress = plain_progress(batches, openings, budget, level, raised)
+  progress.cases == cases and progress.purse == purse
 }
 
-// Whether these are the plain arithmetic's orders at this level.
-spec fn is_at(cases: [Count], needs: Needs, level: Level) -> Bool {
-  cases.size == needs.count() and every i, order in cases { order == needs.need(i).cases(level) }
+// Whether these are the cases that this level asks for.
+spec fn is_at(cases: [Count], needs: Needs, openings: Openings, b: Int, level: Level) -> Bool {
+  cases.size == needs.count()
+    and every i, order in cases { order == asked(needs, openings, b, level, i) }
 }
 
 // The budget pays for every batch at `level`, and then for the first few at the level above.
@@ -241,21 +320,30 @@ fn Outlook.level_for(self, batch: Size) -> Level {
   min(@level + Int(batch < @raised_batches), full_level)
 }
 
-// What the first `count` batches cost at those levels.
-spec fn Outlook.cost(self, batches: [Needs], count: Size) -> Int {
-  range_list(0, count).sum(b => level_cost_of_batch(batches, @level_for(b), b))
+// What the first `count` batches cost at those levels, with the opening orders that are due by
+// then.
+spec fn Outlook.cost(self, batches: [Needs], openings: Openings, count: Size) -> Int {
+  range_list(0, count).sum(b => level_cost_of_batch(batches, openings, @level_for(b), b))
+    + openings.paid(openings.closed_before(@level + 1, @raised_batches, 0))
+}
+
+spec fn Outlook.fits(self, batches: [Needs], openings: Openings, budget: Cents) -> Bool {
+  @raised_batches <= batches.size
+    and (@level < full_level or @raised_batches == 0)
+    and @cost(batches, openings, batches.size) <= budget
 }
 
 data Costs { level: Level, by_batch: List<i128>, of_openings: i128, total: i128 }
 
-spec fn Costs.are_true(self, batches: [Needs]) -> Bool {
-  @total == level_cost(batches, @level)
+spec fn Costs.are_true(self, batches: [Needs], openings: Openings) -> Bool {
+  @total == level_cost(batches, openings, @level)
+    and @of_openings == openings.paid(openings.closed_before(@level + 1, 0, 0))
     and @by_batch.size == batches.size
-    and every b, cost in @by_batch { cost == level_cost_of_batch(batches, @level, b) }
+    and every b, cost in @by_batch { cost == level_cost_of_batch(batches, openings, @level, b) }
 }
 
 fn costs_at(batches: [Needs], openings: Openings, level: Level) -> Costs {
-  claim result.level == level and result.are_true(batches)
+  claim result.level == level and result.are_true(batches, openings)
 
   by_batch = parallel.filled_by(batches.size, b => cost_at(batches[b], openings, b, level))
   of_openings = openings.cost(openings.closed_at(level + 1, 0))
@@ -263,15 +351,17 @@ fn costs_at(batches: [Needs], openings: Openings, level: Level) -> Costs {
 }
 
 fn cost_at(needs: Needs, openings: Openings, b: Size, level: Level) -> i128 {
+  claim result == asked_cost(needs, openings, b, level, needs.count())
+
   if openings.is_empty() { needs.cost(level) } else { offer(needs, openings, b, level).cost }
 }
 
 fn search(batches: [Needs], openings: Openings, budget: Cents) -> Outlook {
-  claim is_highest_level(batches, budget, result.level)
-  claim result.full_cost == level_cost(batches, full_level)
+  proved require openings.suit(batches)
+  claim is_highest_level(batches, openings, budget, result.level)
+  claim result.full_cost == level_cost(batches, openings, full_level)
   claim (result.level == full_level) == (result.full_cost <= budget)
-  claim result.level < full_level or result.raised_batches == 0
-  claim result.raised_batches <= batches.size and result.cost(batches, batches.size) <= budget
+  claim result.fits(batches, openings, budget)
 
   var too_high = costs_at(batches, openings, full_level)
   full_cost = too_high.total
@@ -279,12 +369,12 @@ fn search(batches: [Needs], openings: Openings, budget: Cents) -> Outlook {
     return Outlook { level: full_level, raised_batches: 0, full_cost }
   }
 
-  proof level_zero_is_free(batches)
+  proof level_zero_is_free(batches, openings)
   var fits = Costs { level: 0, by_batch: List.filled(batches.size, 0), of_openings: 0, total: 0 }
   var latest = (full_level, full_cost), tries = 0
   while too_high.level - fits.level > 1 {
     invariant fits.level < too_high.level and fits.total <= budget < too_high.total
-    invariant fits.are_true(batches) and too_high.are_true(batches)
+    invariant fits.are_true(batches, openings) and too_high.are_true(batches, openings)
 
     level = if tries < most_guesses {
       guess_level(batches, budget, latest, fits.level + 1, too_high.level - 1)
@@ -302,11 +392,14 @@ fn search(batches: [Needs], openings: Openings, budget: Cents) -> Outlook {
   var outlook = Outlook { level: fits.level, raised_batches: 0, full_cost }
   for b, cost in too_high.by_batch {
     invariant outlook == Outlook { level: fits.level, raised_batches: b, full_cost }
-    invariant total == outlook.cost(batches, batches.size) and total <= budget
+    invariant outlook.fits(batches, openings, budget)
+    invariant total - too_high.of_openings
+      == outlook.cost(batches, openings, batches.size)
+        - openings.paid(openings.closed_before(fits.level + 1, b, 0))
 
     total += cost - fits.by_batch[b]
     if total > budget { break }
-    proof raise_one_batch(batches, outlook)
+    proof raise_one_batch(batches, openings, outlook)
     outlook.raised_batches += 1
   }
 
@@ -346,6 +439,8 @@ fn sample_cost(batches: [Needs], level: Level) -> F64 {
 
 // Returns the cases that this level asks for, beyond the opening orders.
 fn wanted_at(needs: Needs, openings: Openings, b: Size, level: Level) -> List<Count> {
+  claim is_at(result, needs, openings, b, level)
+
   cases = needs.cases(level)
   if openings.is_empty() { return cases }
   opening = openings.cases[b]
@@ -355,13 +450,13 @@ fn wanted_at(needs: Needs, openings: Openings, b: Size, level: Level) -> List<Co
 data Offer { cases: List<Count>, cost: i128 }
 
 fn offer(needs: Needs, openings: Openings, b: Size, level: Level) -> Offer {
-  claim is_at(result.cases, needs, level)
-  claim result.cost == needs.plain_cost(level, needs.count())
+  claim is_at(result.cases, needs, openings, b, level)
+  claim result.cost == asked_cost(needs, openings, b, level, needs.count())
 
   cases = wanted_at(needs, openings, b, level)
   var cost: i128 = 0
   for i, price in needs.prices() {
-    invariant cost == needs.plain_cost(level, i)
+    invariant cost == asked_cost(needs, openings, b, level, i)
 
     cost += Int(cases[i]) * price
   }
@@ -379,30 +474,15 @@ fn buy(
   edit purse: Purse,
 ) {
   require cases.size == needs.count()
-  spec money = old purse.left
-  claim purse.left <= money
-  claim batch_cost(cases, needs) + purse.left == batch_cost(old cases, needs) + money
-  claim every low in 0..=full_level {
-    if is_within(old cases, needs, low) { is_within(cases, needs, low) }
-  }
-
-  claim if level == full_level { is_spent(cases, needs, purse.left) }
-  claim cases == orders_after_turn(needs, level, old cases, money)
-  claim purse.left == money_after(needs, level, old cases, money, cases.size)
+  proved require openings.has_due_steps()
+  claim cases == orders_after_turn(needs, openings, b, level, old cases, old purse)
+  claim purse == purse_after(needs, openings, b, level, old cases, old purse, cases.size)
 
   wanted = wanted_at(needs, openings, b, level)
-  prove every i, order in wanted { order <= needs.need(i).cases(full_level) }
-
   for i, price in needs.prices() {
-    invariant purse.left <= money and purse.left == money_after(needs, level, old cases, money, i)
+    invariant purse == purse_after(needs, openings, b, level, old cases, old purse, i)
     invariant every k in 0..i {
-      cases[k] == orders_after_turn(needs, level, old cases, money)[k]
-    }
-
-    invariant batch_cost(cases, needs) + purse.left == batch_cost(old cases, needs) + money
-    invariant every k in 0..i {
-      (old cases)[k] <= cases[k] <= max((old cases)[k], wanted[k])
-        and (cases[k] >= wanted[k] or needs.need(k).case_price > purse.left)
+      cases[k] == orders_after_turn(needs, openings, b, level, old cases, old purse)[k]
     }
 
     if not openings.is_empty() {
@@ -419,15 +499,16 @@ fn buy(
       extra = if price > purse.left { 0 } else { purse.left / price }
     }
 
-    prove cases[i] + extra == raised_order(needs.need(i), level, cases[i], purse.left)
-    spec before = copy cases
+    prove cases[i] + extra == raised_order(needs, openings, b, level, i, cases[i], purse)
     cases[i] += i32(extra)
     purse.left -= extra * price
-    proof one_order_changes(before, cases, needs, i)
   }
 }
 
 inline fn Purse.open_if_due(edit self, openings: Openings, supplier: Size, turn: Turn) {
+  proved require supplier == openings.rank(turn.batch, turn.row)
+  claim self == opened(openings, turn.batch, turn.step, turn.row, old self)
+
   if not @is_closed[supplier] { return }
   opening = openings.suppliers[supplier].opening else return
   if opening.cost <= @left and opening.due == turn {
@@ -437,12 +518,15 @@ inline fn Purse.open_if_due(edit self, openings: Openings, supplier: Size, turn:
 }
 
 fn can_buy_more(needs: Needs, openings: Openings, b: Size, cases: [Count], purse: Purse) -> Bool {
+  claim result or is_done(cases, needs, openings, b, purse)
+
   if openings.is_empty() { return needs.can_add_case(cases, purse.left) }
-  for i, supplier in openings.ranks[b] {
-    can_buy = if purse.is_closed[Int(supplier)] {
-      openings.suppliers[Int(supplier)].opening is some(opening) and opening.cost <= purse.left
+  for i, order in cases {
+    supplier = Int(openings.ranks[b][i])
+    can_buy = if purse.is_closed[supplier] {
+      openings.suppliers[supplier].opening is some(opening) and opening.cost <= purse.left
     } else {
-      needs.price(i) <= purse.left and cases[i] < needs.full_cases(i) - openings.cases[b][i]
+      needs.price(i) <= purse.left and order < needs.full_cases(i) - openings.cases[b][i]
     }
 
     if can_buy { return true }

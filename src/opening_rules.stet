@@ -127,6 +127,43 @@ pub spec fn Openings.part(self, b: Int, row: Int) -> Count {
   if @ranks.size == 0 { 0 } else { @cases.get(b)?.get(row) else 0 }
 }
 
+pub spec fn Openings.due_in(self, step: Int, b: Int, row: Int) -> Opening? {
+  supplier = @suppliers.get(@rank(b, row)) else return none
+  opening = supplier.opening else return none
+  due = opening.due
+  if due.step == step and due.batch == b and due.row == row { opening } else { none }
+}
+
+// Which suppliers are still closed at the start of a turn, if nothing has been refused.
+pub spec fn Openings.closed_before(self, step: Int, b: Int, row: Int) -> List<Bool> {
+  opaque
+
+  claim result.size == @suppliers.size
+  claim every s, is_closed in result { is_closed == @suppliers[s].waits_at(step, b, row) }
+
+  @suppliers.map(supplier => supplier.waits_at(step, b, row))
+}
+
+pub spec fn Supplier.waits_at(self, step: Int, b: Int, row: Int) -> Bool {
+  opening = @opening else return @minimum > 0
+  due = opening.due
+  due.step > step or (due.step == step and (due.batch > b or (due.batch == b and due.row >= row)))
+}
+
+// What the opening orders cost, but for the suppliers that are closed.
+pub spec fn Openings.paid(self, is_closed: [Bool]) -> Int {
+  claim result >= 0
+
+  range_list(0, @suppliers.size).sum(s => @paid_to(s, is_closed))
+}
+
+pub spec fn Openings.paid_to(self, s: Int, is_closed: [Bool]) -> Int {
+  claim result >= 0
+
+  supplier = @suppliers.get(s) else return 0
+  if is_closed.get(s) == true { 0 } else { supplier.opening?.cost else 0 }
+}
+
 // What a supplier's items' parts cost, counting only those before this row of this batch.
 pub spec fn Openings.parts_cost(self, batches: [Needs], s: Int, b: Int, row: Int) -> Int {
   decreases (b, row)
@@ -150,7 +187,6 @@ pub spec fn Openings.suit_supplier(self, batches: [Needs], s: Int) -> Bool {
     and cost >= supplier.minimum
     and supplier.minimum > 0
     and 0 < opening.due.step <= full_level
-    and @due_steps.get(s) == opening.due.step
     and is_item(batches, opening.due.batch, opening.due.row)
     and @rank(opening.due.batch, opening.due.row) == s
 }
@@ -159,11 +195,16 @@ pub spec fn Openings.suit_supplier(self, batches: [Needs], s: Int) -> Bool {
 pub spec fn Openings.suit_turn(self, batches: [Needs], level: Level, b: Int, row: Int) -> Bool {
   if not is_item(batches, b, row) { return true }
   supplier = @suppliers.get(@rank(b, row)) else return @part(b, row) == 0
-  not supplier.is_closed_at(level, b, row + 1) or batches[b].need(row).cases(level) <= @part(b, row)
+  not supplier.waits_at(level, b, row + 1) or batches[b].need(row).cases(level) <= @part(b, row)
+}
+
+pub spec fn Openings.has_due_steps(self) -> Bool {
+  every s, supplier in @suppliers { @due_steps.get(s) == (supplier.opening?.due.step else 0) }
 }
 
 pub spec fn Openings.suit(self, batches: [Needs]) -> Bool {
-  (every s: Int { @suit_supplier(batches, s) })
+  @has_due_steps()
+    and (every s: Int { @suit_supplier(batches, s) })
     and every level: Level, b: Int, row: Int { @suit_turn(batches, level, b, row) }
 }
 

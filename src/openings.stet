@@ -29,8 +29,8 @@ pub data Supplier {
 pub inline fn Supplier.is_out_of_reach(self) -> Bool { @minimum > 0 and @opening is none }
 
 // A supplier with a minimum is closed, and gets nothing, until its opening order is bought.
-pub inline fn Supplier.is_closed_at(self, step: Int, batch: Int, row: Int) -> Bool {
-  if @opening is some(opening) { not opening.due.is_before(step, batch, row) } else { @minimum > 0 }
+inline fn Supplier.is_closed_at(self, step: Step, batch: Size) -> Bool {
+  if @opening is some(opening) { not opening.due.is_before(step, batch, 0) } else { @minimum > 0 }
 }
 
 // Without a suppliers file, all of these are empty.
@@ -45,13 +45,19 @@ pub inline fn Openings.is_empty(self) -> Bool { @ranks.is_empty() }
 
 // Which suppliers are still closed when a step reaches this batch, if nothing has been refused.
 pub fn Openings.closed_at(self, step: Step, batch: Size) -> List<Bool> {
-  @suppliers.map(supplier => supplier.is_closed_at(step, batch, 0))
+  claim result == @closed_before(step, batch, 0)
+
+  @suppliers.map(supplier => supplier.is_closed_at(step, batch))
 }
 
 // What the opening orders of the suppliers that aren't closed cost.
 pub fn Openings.cost(self, is_closed: [Bool]) -> i128 {
+  claim result == @paid(is_closed)
+
   var total: i128 = 0
   for s, supplier in @suppliers {
+    invariant total == range_list(0, s).sum(k => @paid_to(k, is_closed))
+
     if not is_closed[s] and supplier.opening is some(opening) { total += opening.cost }
   }
 

@@ -1,60 +1,127 @@
 // How a budget is shared out, in the plainest way. This is the definition, and never runs.
 //
 // Starting from no orders, the level goes up a step at a time. At each step the items take turns in
-// the file's order, and each buys as many of its extra cases as the remaining money pays for.
+// the file's order. A turn first pays for any opening order that's due, if it can. Then, unless its
+// supplier is closed, the item buys as many of its extra cases as the remaining money pays for.
 part of budget
 
-spec data Progress { cases: List<List<Count>>, left: Int }
+// The cases are those beyond the opening orders.
+spec data Progress { cases: List<List<Count>>, purse: Purse }
 
 // Every batch has had its turn at `level`, and the first `raised` have had it at the level above.
-spec fn plain_progress(batches: [Needs], budget: Cents, level: Level, raised: Size) -> Progress {
+spec fn plain_progress(
+  batches: [Needs],
+  openings: Openings,
+  budget: Cents,
+  level: Level,
+  raised: Size,
+) -> Progress {
   opaque
 
   decreases (level, raised)
   claim result.cases.size == batches.size
 
   if 0 < raised <= batches.size and level < full_level {
-    before = plain_progress(batches, budget, level, raised - 1)
-    (needs, cases) = (batches[raised - 1], before.cases[raised - 1])
+    b = raised - 1
+    before = plain_progress(batches, openings, budget, level, b)
+    (needs, cases) = (batches[b], before.cases[b])
     Progress {
       cases: before.cases.with_item_at(
-        raised - 1,
-        orders_after_turn(needs, level + 1, cases, before.left),
+        b,
+        orders_after_turn(needs, openings, b, level + 1, cases, before.purse),
       ),
-      left: money_after(needs, level + 1, cases, before.left, cases.size),
+      purse: purse_after(needs, openings, b, level + 1, cases, before.purse, cases.size),
     }
   } else if level > 0 {
-    plain_progress(batches, budget, level - 1, batches.size)
+    plain_progress(batches, openings, budget, level - 1, batches.size)
   } else {
-    Progress { cases: batches.map(needs => no_orders(needs)), left: budget }
+    Progress {
+      cases: batches.map(needs => no_orders(needs)),
+      purse: Purse { left: budget, is_closed: openings.closed_before(1, 0, 0) },
+    }
   }
+}
+
+// An item's whole order, with its part of an opening order that was bought.
+spec fn whole_order(openings: Openings, b: Int, i: Int, order: Count, is_closed: [Bool]) -> Int {
+  if is_barred(openings, b, i, is_closed) { order } else { order + openings.part(b, i) }
+}
+
+// Whether an item's supplier is closed.
+pub spec fn is_barred(openings: Openings, b: Int, i: Int, is_closed: [Bool]) -> Bool {
+  is_closed.get(openings.rank(b, i)) == true
 }
 
 spec fn no_orders(needs: Needs) -> List<Count> { range_list(0, needs.count()).map(_ => Count(0)) }
 
-spec fn orders_after_turn(needs: Needs, level: Level, cases: [Count], money: Int) -> List<Count> {
+spec fn orders_after_turn(
+  needs: Needs,
+  openings: Openings,
+  b: Int,
+  level: Level,
+  cases: [Count],
+  purse: Purse,
+) -> List<Count> {
   opaque
 
   claim result.size == cases.size
   claim every i, order in result {
+    before = purse_after(needs, openings, b, level, cases, purse, i)
     order
-      == raised_order(needs.need(i), level, cases[i], money_after(needs, level, cases, money, i))
+      == raised_order(needs, openings, b, level, i, cases[i], opened(openings, b, level, i, before))
   }
 
   range_list(0, cases.size).map(i => {
-    left = money_after(needs, level, cases, money, i)
-    raised_order(needs.need(i), level, cases.get(i) else 0, left)
+    before = purse_after(needs, openings, b, level, cases, purse, i)
+    order = cases.get(i) else 0
+    raised_order(needs, openings, b, level, i, order, opened(openings, b, level, i, before))
   })
 }
 
 // What's left once the first `count` items of a batch have had their turns.
-spec fn money_after(needs: Needs, level: Level, cases: [Count], money: Int, count: Int) -> Int {
-  if not (0 < count <= cases.size) { return money }
-  left = money_after(needs, level, cases, money, count - 1)
-  (need, order) = (needs.need(count - 1), cases[count - 1])
-  left - (raised_order(need, level, order, left) - order) * need.case_price
+spec fn purse_after(
+  needs: Needs,
+  openings: Openings,
+  b: Int,
+  level: Level,
+  cases: [Count],
+  purse: Purse,
+  count: Int,
+) -> Purse {
+  if not (0 < count <= cases.size) { return purse }
+  i = count - 1
+  now = opened(openings, b, level, i, purse_after(needs, openings, b, level, cases, purse, i))
+  extra = raised_order(needs, openings, b, level, i, cases[i], now) - cases[i]
+  Purse { left: now.left - extra * needs.need(i).case_price, is_closed: now.is_closed }
 }
 
-spec fn raised_order(need: Need, level: Level, order: Count, money: Int) -> Count {
-  i32(max(Int(order), min(Int(need.cases(level)), order + money / need.case_price)))
+// Pays for the opening order that's due in this turn, if there is one and the money is enough.
+spec fn opened(openings: Openings, b: Int, level: Int, i: Int, purse: Purse) -> Purse {
+  opening = openings.due_in(level, b, i) else return purse
+  if opening.cost > purse.left or not is_barred(openings, b, i, purse.is_closed) { return purse }
+  Purse {
+    left: purse.left - opening.cost,
+    is_closed: purse.is_closed.with_item_at(openings.rank(b, i), false),
+  }
+}
+
+spec fn raised_order(
+  needs: Needs,
+  openings: Openings,
+  b: Int,
+  level: Level,
+  i: Int,
+  order: Count,
+  purse: Purse,
+) -> Count {
+  claim 0 <= (result - order) * needs.need(i).case_price <= purse.left
+
+  if is_barred(openings, b, i, purse.is_closed) { return order }
+  affordable = order + purse.left / needs.need(i).case_price
+  i32(max(Int(order), min(Int(asked(needs, openings, b, level, i)), affordable)))
+}
+
+// What a level asks for, beyond the item's part of its supplier's opening order.
+spec fn asked(needs: Needs, openings: Openings, b: Int, level: Level, i: Int) -> Count {
+  i32(max(Int(needs.need(i).cases(level)) - openings.part(b, i), 0))
 }

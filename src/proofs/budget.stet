@@ -1,184 +1,375 @@
-// Lemmas for the budget's claims.
+// Lemmas that show that the budget's shortcuts give the plain way's orders.
 part of budget
 
-proof fn cost_at_level(cases: [Count], needs: Needs, level: Level) {
-  require is_at(cases, needs, level)
-  claim batch_cost(cases, needs) == needs.plain_cost(level, needs.count())
-}
+proof fn level_zero_is_free(batches: [Needs], openings: Openings) {
+  require openings.suit(batches)
+  claim every b in 0..batches.size { level_cost_of_batch(batches, openings, 0, b) == 0 }
+  claim openings.paid(openings.closed_before(1, 0, 0)) == 0
+  claim level_cost(batches, openings, 0) == 0
 
-proof fn start_is_sound(batches: [Needs], outlook: Outlook, cases: [List<Count>], left: Int) {
-  require cases.size == batches.size
-  require every b, needs in batches { is_at(cases[b], needs, outlook.level_for(b)) }
-  claim total_cost(cases, batches) == outlook.cost(batches, batches.size)
-  claim every b, needs in batches { is_within(cases[b], needs, outlook.level) }
-  claim every b, needs in batches {
-    if outlook.level_for(b) == full_level { is_spent(cases[b], needs, left) }
-  }
-
-  prove every b, needs in batches {
-    cost_of_batch(cases, batches, b) == level_cost_of_batch(batches, outlook.level_for(b), b)
+  prove every s in 0..openings.suppliers.size {
+    openings.paid_to(s, openings.closed_before(1, 0, 0)) == 0
   } by {
-    cost_at_level(cases[b], needs, outlook.level_for(b))
+    prove openings.suit_supplier(batches, s)
   }
-
-  prove every b, needs in batches { is_within(cases[b], needs, outlook.level) }
 }
 
-proof fn level_zero_is_free(batches: [Needs]) {
-  claim every b in 0..batches.size { level_cost_of_batch(batches, 0, b) == 0 }
-  claim level_cost(batches, 0) == 0
-}
-
-proof fn raise_one_batch(batches: [Needs], outlook: Outlook) {
+proof fn raise_one_batch(batches: [Needs], openings: Openings, outlook: Outlook) {
   require outlook.raised_batches < batches.size, outlook.level < full_level
 
-  spec raised = Outlook { ..outlook, raised_batches: outlook.raised_batches + 1 }
-  claim raised.cost(batches, batches.size)
-    == outlook.cost(batches, batches.size)
-      + level_cost_of_batch(batches, outlook.level + 1, outlook.raised_batches)
-      - level_cost_of_batch(batches, outlook.level, outlook.raised_batches)
+  spec step = outlook.level + 1
+  spec at = outlook.raised_batches
+  spec raised = Outlook { ..outlook, raised_batches: at + 1 }
+  spec paid_before = openings.paid(openings.closed_before(step, at, 0))
+  spec paid_after = openings.paid(openings.closed_before(step, at + 1, 0))
+  claim paid_before <= paid_after <= openings.paid(openings.closed_before(step + 1, 0, 0))
+  claim raised.cost(batches, openings, batches.size) - paid_after
+    == outlook.cost(batches, openings, batches.size)
+      - paid_before
+      + level_cost_of_batch(batches, openings, step, at)
+      - level_cost_of_batch(batches, openings, outlook.level, at)
 
-  next = Outlook { ..outlook, raised_batches: outlook.raised_batches + 1 }
+  more_are_paid(
+    openings,
+    openings.closed_before(step, at, 0),
+    openings.closed_before(step, at + 1, 0),
+  )
+  more_are_paid(
+    openings,
+    openings.closed_before(step, at + 1, 0),
+    openings.closed_before(step + 1, 0, 0),
+  )
   sum_differs_at(
     range_list(0, batches.size),
-    outlook.raised_batches,
-    b => level_cost_of_batch(batches, outlook.level_for(b), b),
-    b => level_cost_of_batch(batches, next.level_for(b), b),
+    at,
+    b => level_cost_of_batch(batches, openings, outlook.level_for(b), b),
+    b => level_cost_of_batch(batches, openings, raised.level_for(b), b),
   )
 }
 
-proof fn one_order_changes(before: [Count], after: [Count], needs: Needs, at: Int) {
-  require 0 <= at < before.size, after.size == before.size
-  require every i in 0..after.size { i == at or after[i] == before[i] }
-  claim batch_cost(after, needs)
-    == batch_cost(before, needs) + (after[at] - before[at]) * needs.need(at).case_price
+proof fn more_are_paid(openings: Openings, before: [Bool], after: [Bool]) {
+  require before.size == after.size, every s, is_closed in after { before[s] or not is_closed }
+  claim openings.paid(before) <= openings.paid(after)
+}
+
+proof fn one_more_is_paid(openings: Openings, is_closed: [Bool], s: Int) {
+  require 0 <= s < openings.suppliers.size, is_closed.get(s) == true
+  claim openings.paid(is_closed.with_item_at(s, false))
+    == openings.paid(is_closed) + (openings.suppliers[s].opening?.cost else 0)
+
+  sum_differs_at(
+    range_list(0, openings.suppliers.size),
+    s,
+    k => openings.paid_to(k, is_closed),
+    k => openings.paid_to(k, is_closed.with_item_at(s, false)),
+  )
+}
+
+// Only the item's own supplier can be due in its turn.
+proof fn one_is_due(batches: [Needs], openings: Openings, level: Level, b: Int, i: Int) {
+  require openings.suit(batches)
+  claim every s, supplier in openings.suppliers {
+    if s == openings.rank(b, i) and openings.due_in(level, b, i) is not none {
+      supplier.waits_at(level, b, i) and not supplier.waits_at(level, b, i + 1)
+    } else {
+      supplier.waits_at(level, b, i) == supplier.waits_at(level, b, i + 1)
+    }
+  } by {
+    prove openings.suit_supplier(batches, s)
+  }
+}
+
+// Nothing is due after a batch's last item.
+proof fn batch_ends(batches: [Needs], openings: Openings, level: Level, b: Size) {
+  require openings.suit(batches), b < batches.size
+  claim openings.closed_before(level, b, batches[b].count())
+    == openings.closed_before(level, b + 1, 0)
+
+  prove every s, supplier in openings.suppliers {
+    supplier.waits_at(level, b, batches[b].count()) == supplier.waits_at(level, b + 1, 0)
+  } by {
+    prove openings.suit_supplier(batches, s)
+  }
+}
+
+// Nor after the last batch.
+proof fn level_ends(batches: [Needs], openings: Openings, level: Level) {
+  require openings.suit(batches)
+  claim openings.closed_before(level, batches.size, 0) == openings.closed_before(level + 1, 0, 0)
+
+  prove every s, supplier in openings.suppliers {
+    supplier.waits_at(level, batches.size, 0) == supplier.waits_at(level + 1, 0, 0)
+  } by {
+    prove openings.suit_supplier(batches, s)
+  }
+}
+
+// What the first `count` turns of a batch cost at this level, if nothing is refused.
+spec fn turns_cost(needs: Needs, openings: Openings, b: Int, level: Level, count: Int) -> Int {
+  if level == 0 { return 0 }
+  asked_cost(needs, openings, b, level, count)
+    - asked_cost(needs, openings, b, level - 1, count)
+    + openings.paid(openings.closed_before(level, b, count))
+    - openings.paid(openings.closed_before(level, b, 0))
 }
 
 // With enough money, a turn takes every order to the new level.
-proof fn ample_turn(needs: Needs, low: Level, level: Level, cases: [Count], money: Int) {
-  require low <= level, is_at(cases, needs, low)
-  require needs.plain_cost(level, cases.size) - needs.plain_cost(low, cases.size) <= money
-  claim is_at(orders_after_turn(needs, level, cases, money), needs, level)
-  claim money_after(needs, level, cases, money, cases.size)
-    == money - needs.plain_cost(level, cases.size) + needs.plain_cost(low, cases.size)
-
-  ample_turns(needs, low, level, cases, money, cases.size)
-}
-
 proof fn ample_turns(
-  needs: Needs,
-  low: Level,
+  batches: [Needs],
+  openings: Openings,
+  b: Size,
   level: Level,
   cases: [Count],
-  money: Int,
+  purse: Purse,
   count: Int,
 ) {
-  require low <= level, is_at(cases, needs, low), 0 <= count <= cases.size
-  require needs.plain_cost(level, count) - needs.plain_cost(low, count) <= money
+  require openings.suit(batches), b < batches.size, level > 0, 0 <= count <= cases.size
+  require is_at(cases, batches[b], openings, b, level - 1)
+  require purse.is_closed == openings.closed_before(level, b, 0)
+  require turns_cost(batches[b], openings, b, level, count) <= purse.left
   decreases count
-  claim money_after(needs, level, cases, money, count)
-    == money - needs.plain_cost(level, count) + needs.plain_cost(low, count)
+
+  spec needs = batches[b]
+  spec after = purse_after(needs, openings, b, level, cases, purse, count)
+  claim after.left == purse.left - turns_cost(needs, openings, b, level, count)
+  claim after.is_closed == openings.closed_before(level, b, count)
   claim every i in 0..count {
-    raised_order(needs.need(i), level, cases[i], money_after(needs, level, cases, money, i))
-      == needs.need(i).cases(level)
+    orders_after_turn(needs, openings, b, level, cases, purse)[i]
+      == asked(needs, openings, b, level, i)
   }
 
   if count > 0 {
-    need = needs.need(count - 1)
-    one_more_item(needs, low, count - 1)
-    ample_turns(needs, low, level, cases, money, count - 1)
-    ample_order(need, level, cases[count - 1], money_after(needs, level, cases, money, count - 1))
+    one_more_turn(batches, openings, b, level, count - 1)
+    ample_turns(batches, openings, b, level, cases, purse, count - 1)
+    before = purse_after(needs, openings, b, level, cases, purse, count - 1)
+    ample_order(batches, openings, b, level, count - 1, before)
   }
 }
 
-proof fn one_more_item(needs: Needs, level: Level, at: Int) {
+proof fn one_more_turn(batches: [Needs], openings: Openings, b: Size, level: Level, i: Int) {
+  require openings.suit(batches), is_item(batches, b, i), level > 0
+
+  spec needs = batches[b]
+  spec extra = asked(needs, openings, b, level, i) - asked(needs, openings, b, level - 1, i)
+  spec before = openings.closed_before(level, b, i)
+  spec after = openings.closed_before(level, b, i + 1)
+  claim extra >= 0 and extra * needs.need(i).case_price >= 0
+  claim if openings.due_in(level, b, i) is none {
+    after == before
+  } else {
+    is_barred(openings, b, i, before) and after == before.with_item_at(openings.rank(b, i), false)
+  }
+
+  claim turns_cost(needs, openings, b, level, i + 1)
+    == turns_cost(needs, openings, b, level, i)
+      + (openings.due_in(level, b, i)?.cost else 0)
+      + extra * needs.need(i).case_price
+
+  quantities.lower_levels_never_order_more(needs.need(i), level - 1, level)
+  one_is_due(batches, openings, level, b, i)
+  one_more_item(needs, openings, b, level, i)
+  one_more_item(needs, openings, b, level - 1, i)
+  if openings.due_in(level, b, i) is not none {
+    prove after == before.with_item_at(openings.rank(b, i), false)
+    one_more_is_paid(openings, before, openings.rank(b, i))
+  } else {
+    prove after == before
+  }
+}
+
+proof fn one_more_item(needs: Needs, openings: Openings, b: Int, level: Level, at: Int) {
   require at >= 0
-  claim needs.plain_cost(level, at + 1)
-    == needs.plain_cost(level, at) + needs.need(at).cases(level) * needs.need(at).case_price
+  claim asked_cost(needs, openings, b, level, at + 1)
+    == asked_cost(needs, openings, b, level, at)
+      + asked(needs, openings, b, level, at) * needs.need(at).case_price
 }
 
-proof fn ample_order(need: Need, level: Level, order: Count, money: Int) {
-  require order <= need.cases(level), (need.cases(level) - order) * need.case_price <= money
-  claim raised_order(need, level, order, money) == need.cases(level)
+proof fn ample_order(
+  batches: [Needs],
+  openings: Openings,
+  b: Size,
+  level: Level,
+  i: Int,
+  purse: Purse,
+) {
+  require openings.suit(batches), is_item(batches, b, i), level > 0
+  require purse.is_closed == openings.closed_before(level, b, i)
+  require turns_cost(batches[b], openings, b, level, i + 1)
+      - turns_cost(batches[b], openings, b, level, i)
+    <= purse.left
+
+  spec now = opened(openings, b, level, i, purse)
+  spec order = asked(batches[b], openings, b, level - 1, i)
+  claim now.is_closed == openings.closed_before(level, b, i + 1)
+  claim now.left == purse.left - (openings.due_in(level, b, i)?.cost else 0)
+  claim raised_order(batches[b], openings, b, level, i, order, now)
+    == asked(batches[b], openings, b, level, i)
+
+  one_more_turn(batches, openings, b, level, i)
+  prove openings.suit_turn(batches, level, b, i)
 }
 
-proof fn higher_levels_cost_no_less(needs: Needs, low: Level, high: Level) {
+proof fn higher_levels_cost_no_less(
+  needs: Needs,
+  openings: Openings,
+  b: Int,
+  low: Level,
+  high: Level,
+) {
   require low <= high
-  claim needs.plain_cost(low, needs.count()) <= needs.plain_cost(high, needs.count())
+  claim asked_cost(needs, openings, b, low, needs.count())
+    <= asked_cost(needs, openings, b, high, needs.count())
 }
 
 // So the steps that fit entirely can be taken in one go.
-proof fn ample_progress(batches: [Needs], budget: Cents, outlook: Outlook) {
-  require outlook.raised_batches <= batches.size, outlook.cost(batches, batches.size) <= budget
-  require outlook.level < full_level or outlook.raised_batches == 0
+proof fn ample_progress(batches: [Needs], openings: Openings, budget: Cents, outlook: Outlook) {
+  require openings.suit(batches), outlook.fits(batches, openings, budget)
   decreases (outlook.level, outlook.raised_batches)
 
-  spec progress = plain_progress(batches, budget, outlook.level, outlook.raised_batches)
-  claim progress.left == budget - outlook.cost(batches, batches.size)
-  claim every b, needs in batches { is_at(progress.cases[b], needs, outlook.level_for(b)) }
+  spec progress = plain_progress(batches, openings, budget, outlook.level, outlook.raised_batches)
+  claim progress.purse.left == budget - outlook.cost(batches, openings, batches.size)
+  claim progress.purse.is_closed
+    == openings.closed_before(outlook.level + 1, outlook.raised_batches, 0)
+  claim every b, needs in batches {
+    is_at(progress.cases[b], needs, openings, b, outlook.level_for(b))
+  }
 
   if outlook.raised_batches > 0 {
     (level, b) = (outlook.level, outlook.raised_batches - 1)
     earlier = Outlook { ..outlook, raised_batches: b }
-    raise_one_batch(batches, earlier)
-    higher_levels_cost_no_less(batches[b], level, level + 1)
-    ample_progress(batches, budget, earlier)
-    before = plain_progress(batches, budget, level, b)
-    ample_turn(batches[b], level, level + 1, before.cases[b], before.left)
+    raise_one_batch(batches, openings, earlier)
+    higher_levels_cost_no_less(batches[b], openings, b, level, level + 1)
+    ample_progress(batches, openings, budget, earlier)
+    before = plain_progress(batches, openings, budget, level, b)
+    batch_ends(batches, openings, level + 1, b)
+    next_turn(batches, openings, budget, level, b)
+    ample_turns(batches, openings, b, level + 1, before.cases[b], before.purse, batches[b].count())
   } else if outlook.level > 0 {
     earlier = Outlook { ..outlook, level: outlook.level - 1, raised_batches: batches.size }
-    ample_progress(batches, budget, earlier)
+    level_ends(batches, openings, outlook.level)
+    ample_progress(batches, openings, budget, earlier)
   } else {
-    level_zero_is_free(batches)
+    level_zero_is_free(batches, openings)
   }
 }
 
-proof fn start_is_plain(batches: [Needs], budget: Cents, outlook: Outlook, cases: [List<Count>]) {
-  require outlook.raised_batches <= batches.size, outlook.cost(batches, batches.size) <= budget
-  require outlook.level < full_level or outlook.raised_batches == 0
+proof fn start_is_plain(
+  batches: [Needs],
+  openings: Openings,
+  budget: Cents,
+  outlook: Outlook,
+  cases: [List<Count>],
+) {
+  require openings.suit(batches), outlook.fits(batches, openings, budget)
   require cases.size == batches.size
-  require every b, needs in batches { is_at(cases[b], needs, outlook.level_for(b)) }
+  require every b, needs in batches { is_at(cases[b], needs, openings, b, outlook.level_for(b)) }
 
-  spec progress = plain_progress(batches, budget, outlook.level, outlook.raised_batches)
-  claim progress.cases == cases and progress.left == budget - outlook.cost(batches, batches.size)
+  spec progress = plain_progress(batches, openings, budget, outlook.level, outlook.raised_batches)
+  claim progress.cases == cases
+    and progress.purse.left == budget - outlook.cost(batches, openings, batches.size)
+  claim progress.purse.is_closed
+    == openings.closed_before(outlook.level + 1, outlook.raised_batches, 0)
 
-  ample_progress(batches, budget, outlook)
+  ample_progress(batches, openings, budget, outlook)
+}
+
+// Whether a supplier is closed for good.
+spec fn Purse.refuses(self, openings: Openings, s: Int) -> Bool {
+  @is_closed.get(s) == true
+    and not (openings.suppliers.get(s) is some(supplier)
+      and supplier.opening is some(opening)
+      and opening.cost <= @left)
+}
+
+// Whether no later turn can change anything in this batch.
+spec fn is_done(cases: [Count], needs: Needs, openings: Openings, b: Int, purse: Purse) -> Bool {
+  every i, order in cases {
+    purse.refuses(openings, openings.rank(b, i))
+      or (not is_barred(openings, b, i, purse.is_closed)
+        and (order >= asked(needs, openings, b, full_level, i)
+          or needs.need(i).case_price > purse.left))
+  }
+}
+
+// Money only goes down, an open supplier stays open, and a refused one stays refused.
+spec fn Purse.follows(self, openings: Openings, earlier: Purse) -> Bool {
+  @left <= earlier.left
+    and @is_closed.size == earlier.is_closed.size
+    and every s, is_closed in @is_closed {
+      if is_closed { earlier.is_closed[s] } else { not earlier.refuses(openings, s) }
+    }
+}
+
+proof fn purse_follows(
+  needs: Needs,
+  openings: Openings,
+  b: Int,
+  level: Level,
+  cases: [Count],
+  purse: Purse,
+  from: Int,
+  to: Int,
+) {
+  require 0 <= from <= to <= cases.size
+  decreases to
+  claim purse_after(needs, openings, b, level, cases, purse, to)
+    .follows(openings, purse_after(needs, openings, b, level, cases, purse, from))
+
+  if from < to {
+    purse_follows(needs, openings, b, level, cases, purse, from, to - 1)
+  }
 }
 
 // So a batch that can't buy any more can be skipped.
-proof fn idle_turn(needs: Needs, level: Level, cases: [Count], money: Int) {
-  require is_spent(cases, needs, money)
-  claim orders_after_turn(needs, level, cases, money) == cases
-  claim money_after(needs, level, cases, money, cases.size) == money
+proof fn idle_turns(
+  needs: Needs,
+  openings: Openings,
+  b: Int,
+  level: Level,
+  cases: [Count],
+  purse: Purse,
+  count: Int,
+) {
+  require is_done(cases, needs, openings, b, purse), 0 <= count <= cases.size
+  decreases count
+  claim purse_after(needs, openings, b, level, cases, purse, count) == purse
+  claim every i in 0..count {
+    orders_after_turn(needs, openings, b, level, cases, purse)[i] == cases[i]
+  }
 
-  prove every count in 0..=cases.size { money_after(needs, level, cases, money, count) == money }
+  if count > 0 {
+    quantities.lower_levels_never_order_more(needs.need(count - 1), level, full_level)
+    idle_turns(needs, openings, b, level, cases, purse, count - 1)
+  }
 }
 
-proof fn next_turn(batches: [Needs], budget: Cents, level: Level, b: Size) {
+proof fn next_turn(batches: [Needs], openings: Openings, budget: Cents, level: Level, b: Size) {
   require level < full_level, b < batches.size
 
-  spec before = plain_progress(batches, budget, level, b)
-  spec after = plain_progress(batches, budget, level, b + 1)
+  spec before = plain_progress(batches, openings, budget, level, b)
+  spec after = plain_progress(batches, openings, budget, level, b + 1)
+  spec cases = before.cases[b]
   claim after.cases == before.cases.with_item_at(
     b,
-    orders_after_turn(batches[b], level + 1, before.cases[b], before.left),
+    orders_after_turn(batches[b], openings, b, level + 1, cases, before.purse),
   )
-  claim after.left
-    == money_after(batches[b], level + 1, before.cases[b], before.left, before.cases[b].size)
-  claim if is_spent(before.cases[b], batches[b], before.left) {
-    after.cases == before.cases and after.left == before.left
+  claim after.purse
+    == purse_after(batches[b], openings, b, level + 1, cases, before.purse, cases.size)
+  claim after.purse.follows(openings, before.purse)
+  claim if is_done(cases, batches[b], openings, b, before.purse) {
+    after.cases == before.cases and after.purse == before.purse
   }
 
-  now = plain_progress(batches, budget, level, b)
-  if is_spent(now.cases[b], batches[b], now.left) {
-    idle_turn(batches[b], level + 1, now.cases[b], now.left)
+  purse_follows(batches[b], openings, b, level + 1, cases, before.purse, 0, cases.size)
+  if is_done(cases, batches[b], openings, b, before.purse) {
+    idle_turns(batches[b], openings, b, level + 1, cases, before.purse, cases.size)
   }
 }
 
-proof fn next_level(batches: [Needs], budget: Cents, level: Level) {
+proof fn next_level(batches: [Needs], openings: Openings, budget: Cents, level: Level) {
   require level < full_level
   claim identical(
-    plain_progress(batches, budget, level + 1, 0),
-    plain_progress(batches, budget, level, batches.size),
+    plain_progress(batches, openings, budget, level + 1, 0),
+    plain_progress(batches, openings, budget, level, batches.size),
   )
 }
