@@ -73,7 +73,7 @@ spec fn is_highest_level(
 
 // A closed supplier's item gets nothing. Any other gets its part of the opening order. Beyond that,
 // it reaches the plan's level, and is full unless its next case costs more than the money left.
-pub spec fn Plan.is_fair(self, needs: Needs, openings: Openings, b: Int, left: Int) -> Bool {
+spec fn Plan.is_fair(self, needs: Needs, openings: Openings, b: Int, left: Int) -> Bool {
   cases = @cases.get(b) else return false
   cases.size == needs.count() and every i, order in cases {
     (need, part) = (needs.need(i), openings.part(b, i))
@@ -88,7 +88,7 @@ pub spec fn Plan.is_fair(self, needs: Needs, openings: Openings, b: Int, left: I
 
 // At the start of this turn, a minimum that's out of reach keeps its supplier closed. Any other
 // supplier is only closed if its opening order isn't due yet, or costs more than the money left.
-pub spec fn is_settled(
+spec fn is_settled(
   openings: Openings,
   is_closed: [Bool],
   left: Int,
@@ -104,6 +104,13 @@ pub spec fn is_settled(
       not supplier.is_out_of_reach()
     }
   }
+}
+
+// What the proofs about suppliers' minimums need of a plan.
+pub spec fn Plan.keeps_to(self, batches: [Needs], openings: Openings, budget: Cents) -> Bool {
+  @cases.size == batches.size
+    and is_settled(openings, @is_closed, budget - @spent, full_level + 1, 0, 0)
+    and every b, needs in batches { @is_fair(needs, openings, b, budget - @spent) }
 }
 
 // Whether these are the whole orders, given the cases beyond the opening orders.

@@ -5,14 +5,14 @@ import parallel
 import cpu/simd512
 import ./columns { Column }
 import ./hashes
-import ./items { Policy, run_size }
+import ./items { Item, Policy, run_size }
 import ./lanes { Needs }
 import ./names { Name, Names, Numbering, PackedNames }
 import ./quantities { Count, full_level }
 import ./repeats { Keys }
 import ./source { Source, Span }
 import ./stock_file { Cells, Layout, Mistake, Rows }
-import ./top_ups { Step, TopUp }
+import ./top_ups { Step, TopUp, last_step }
 
 pub type Catalog {
   pub readonly item_count: Size,
@@ -62,6 +62,15 @@ pub spec fn Catalog.wanted(self, batch: Int, row: Int, step: Step) -> Count {
 
   needs = @needs.get(batch) else return 0
   top_ups.cases(needs.need(row), @top_ups.get(batch)?.get(row) else TopUp {}, step)
+}
+
+// Whether this row was assessed from this item, and so has its order on the last top-up day.
+pub spec fn Catalog.holds(self, batch: Int, row: Int, item: Item, policy: Policy) -> Bool {
+  need = quantities.assess(item, policy)
+  @needs.get(batch) is some(needs)
+    and needs.need(row) == need
+    and @wanted(batch, row, last_step)
+      == top_ups.cases(need, top_ups.assess(item, policy), last_step)
 }
 
 pub proof fn Catalog.later_steps_want_no_less(self, batch: Int, row: Int) {

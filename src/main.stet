@@ -51,6 +51,8 @@ fn read_stock(path: Path?, policy: Policy) -> Catalog {
 }
 
 fn read_minimums(file: cli.File?) -> Minimums? {
+  claim if succeeds { (result is none) == (file is none) }
+
   named = try file
   source.with_file(
     named.path(),
@@ -61,6 +63,13 @@ fn read_minimums(file: cli.File?) -> Minimums? {
 }
 
 fn openings_for(stock: Catalog, minimums: Minimums?) -> Openings {
+  claim result.suit(stock.needs)
+  claim if minimums is some(listed) {
+    result.are_for(stock) and result.have_minimums(stock, listed)
+  } else {
+    result == Openings {}
+  }
+
   if minimums is some(listed) { openings.find(stock, listed) } else { Openings {} }
 }
 
@@ -72,7 +81,14 @@ fn main() -> u8 {
       and identical(plan, budget.plan(stock.needs, limit, found))
   }
 
-  // The budget, the file and the policy are the command line's, and the budget is never exceeded.
+  // Likewise for the suppliers file, whose minimums the plan keeps to.
+  claim before report.write(stock, plan, limit, found, _) {
+    last read_minimums returned accepted
+      and identical(found, openings_for(stock, accepted))
+      and plan.keeps_to(stock.needs, found, limit)
+  }
+
+  // The budget, the files and the policy are the command line's, and the budget is never exceeded.
   claim before report.write(_, plan, limit, _, _) {
     any cli.read<Options>(_, _, _, _, _) returned options {
       limit == options.budget.units and plan.spent <= limit
@@ -81,6 +97,16 @@ fn main() -> u8 {
 
   claim before read_stock(path, _) {
     any cli.read<Options>(_, _, _, _, _) returned options { identical(path, options.file?.path()) }
+  }
+
+  claim before read_minimums(file) {
+    any cli.read<Options>(_, _, _, _, _) returned options { identical(file, options.suppliers) }
+  }
+
+  claim before read_stock(_, policy) {
+    any cli.read<Options>(_, _, _, _, _) returned options {
+      options.suppliers is none or policy.top_up_days == options.top_up_days
+    }
   }
 
   claim before lanes.Run.assess(_, _, _, policy) {
@@ -95,6 +121,8 @@ fn main() -> u8 {
   claim if report.write returned _ { result == 0 }
   claim if read_stock failed catalog.Invalid(_) { result == 1 }
   claim if read_stock failed io.Error(_) { result == 2 }
+  claim if read_minimums failed supplier_file.Invalid(_) { result == 1 }
+  claim if read_minimums failed io.Error(_) { result == 2 }
   claim if report.write failed _ { result == 3 or result == broken_pipe }
 
   // An accepted file gets its report, and nothing else exits with 0, but for --help.

@@ -231,3 +231,12 @@ pub spec fn Openings.are_for(self, catalog: Catalog) -> Bool {
     if is_item(catalog.needs, b, row) { @is_modest(catalog, b, row) and @is_final(catalog, b, row) }
   }
 }
+
+// Each supplier has its own minimum, which is only out of reach if every top-up misses it.
+pub spec fn Openings.have_minimums(self, catalog: Catalog, listed: Minimums) -> Bool {
+  @suppliers.size == catalog.supplier_count() and every s, supplier in @suppliers {
+    supplier.minimum == listed.of(catalog.supplier_name(s).bytes())
+      and supplier.full_cost == step_cost(catalog, s, full_level)
+      and (not supplier.is_out_of_reach() or step_cost(catalog, s, last_step) < supplier.minimum)
+  }
+}

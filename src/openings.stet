@@ -65,14 +65,7 @@ pub fn Openings.cost(self, is_closed: [Bool]) -> i128 {
 }
 
 pub fn find(catalog: Catalog, listed: Minimums) -> Openings {
-  claim result.are_for(catalog) and result.suppliers.size == catalog.supplier_count()
-
-  // Each supplier has its own minimum, which is only out of reach if every top-up misses it.
-  claim every s, supplier in result.suppliers {
-    supplier.minimum == listed.of(catalog.supplier_name(s).bytes())
-      and supplier.full_cost == step_cost(catalog, s, full_level)
-      and (not supplier.is_out_of_reach() or step_cost(catalog, s, last_step) < supplier.minimum)
-  }
+  claim result.are_for(catalog) and result.have_minimums(catalog, listed)
 
   minimums =
     List.filled_by(catalog.supplier_count(), s => listed.of(catalog.supplier_name(s).bytes()))

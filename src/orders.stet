@@ -1,12 +1,15 @@
 // Puts the orders in the report's order: by supplier, and then as they come in the file.
-part order_parts, proofs/orders
+part order_parts, proofs/orders, proofs/minimums
 
 import parallel
 import cpu/simd512
-import ./budget { Plan }
+import ./budget { Cents, Plan }
 import ./catalog { Catalog }
-import ./quantities { Count }
+import ./items { Item, Policy, max_top_up_days }
+import ./openings { Openings, is_item, is_place, step_cost }
+import ./quantities { Count, full_level }
 import ./selection { select }
+import ./top_ups
 
 pub data Place { batch: Int, row: Int }
 

@@ -157,6 +157,11 @@ spec fn Order.is_for(self, catalog: Catalog, plan: Plan, place: Place) -> Bool {
     and needs.need(place.row).case_price == @case_price
 }
 
+spec fn Order.beyond_full(self, catalog: Catalog, place: Place) -> Int {
+  needs = catalog.needs.get(place.batch) else return 0
+  max(@cases - needs.need(place.row).full_cases, 0)
+}
+
 simd fn order_lines(
   catalog: Catalog,
   plan: Plan,
@@ -167,12 +172,14 @@ simd fn order_lines(
 ) -> List<u8> {
   proved require sorted.are_for(catalog, plan)
 
-  // Each position gets one line, in order, which has that item's name, cases and price.
+  // Each position gets one line, in order, which has that item's name, cases, price and top-up.
   claim if succeeds { add_order.calls.size == end - start }
   claim before add_order(_, order) {
     sorted.all().get(start + add_order.calls.size) is some(place)
       and order.is_for(catalog, plan, place)
       and order.name == catalog.name(place.batch, place.row)
+      and order.extra_cases
+        == if openings.is_empty() { 0 } else { order.beyond_full(catalog, place) }
   }
 
   // A heading comes just before a supplier's first order, and has that supplier's name and total.

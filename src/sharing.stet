@@ -48,7 +48,7 @@ spec fn whole_order(openings: Openings, b: Int, i: Int, order: Count, is_closed:
 }
 
 // Whether an item's supplier is closed.
-pub spec fn is_barred(openings: Openings, b: Int, i: Int, is_closed: [Bool]) -> Bool {
+spec fn is_barred(openings: Openings, b: Int, i: Int, is_closed: [Bool]) -> Bool {
   is_closed.get(openings.rank(b, i)) == true
 }
 
