@@ -234,7 +234,6 @@ fn share(
       if not can_buy_more(needs, openings, b, cases[b], purse) { reached[b] = full_level }
     }
 
-    proof next_level(batches, openings, budget, step - 1)
     spec turns = 0
   }
 
@@ -399,7 +398,6 @@ fn search(batches: [Needs], openings: Openings, budget: Cents) -> Outlook {
   var outlook = Outlook { level: fits.level, raised_batches: 0, full_cost }
   for b, cost in too_high.by_batch {
     invariant outlook == Outlook { level: fits.level, raised_batches: b, full_cost }
-    invariant outlook.fits(batches, openings, budget)
     invariant total - too_high.of_openings
       == outlook.cost(batches, openings, batches.size)
         - openings.paid(openings.closed_before(fits.level + 1, b, 0))

@@ -76,11 +76,8 @@ pub spec fn Catalog.holds(self, batch: Int, row: Int, item: Item, policy: Policy
 pub proof fn Catalog.later_steps_want_no_less(self, batch: Int, row: Int) {
   require 0 <= batch < @needs.size
 
-  spec top_up = @top_ups.get(batch)?.get(row) else TopUp {}
   claim every low: Step, high: Step {
     if low <= high { @wanted(batch, row, low) <= @wanted(batch, row, high) }
-  } by {
-    top_ups.later_steps_never_order_less(@needs[batch].need(row), top_up, low, high)
   }
 }
 

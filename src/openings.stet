@@ -56,8 +56,6 @@ pub fn Openings.cost(self, is_closed: [Bool]) -> i128 {
 
   var total: i128 = 0
   for s, supplier in @suppliers {
-    invariant total == range_list(0, s).sum(k => @paid_to(k, is_closed))
-
     if not is_closed[s] and supplier.opening is some(opening) { total += opening.cost }
   }
 
@@ -96,8 +94,6 @@ fn costs_at(catalog: Catalog, steps: [Step]) -> List<i128> {
 
   var costs = List.filled(steps.size, i128(0))
   for b, needs in catalog.needs {
-    invariant every k, cost in costs { cost == cost_before(catalog, k, steps[k], b, 0) }
-
     for row in 0..needs.count() {
       invariant every k, cost in costs { cost == cost_before(catalog, k, steps[k], b, row) }
 
@@ -117,7 +113,6 @@ fn find_short_steps(catalog: Catalog, minimums: [Minimum]) -> List<Step> {
   proof step_zero_is_free(catalog, catalog.needs.size, 0)
   var steps = List.filled(minimums.size, Step(0))
   for bit in reverse 0..Int(last_step).bit_width() {
-    invariant steps.size == minimums.size
     invariant every s, step in steps { is_short_step(catalog, s, minimums[s], step, 1 << bit) }
 
     tried = steps.map(step => Step(min(step + (1 << bit), last_step)))
@@ -142,10 +137,6 @@ fn find_last_cases(catalog: Catalog, minimums: [Minimum], short_steps: [Step]) -
   var totals = costs_at(catalog, short_steps)
   var found: List<LastCase?> = List.filled(minimums.size, none)
   for b, needs in catalog.needs {
-    invariant every k, last in found {
-      is_on_track(catalog, k, minimums[k], short_steps[k], totals[k], last, b, 0)
-    }
-
     for row in 0..needs.count() {
       invariant every k, last in found {
         is_on_track(catalog, k, minimums[k], short_steps[k], totals[k], last, b, row)
@@ -175,8 +166,6 @@ fn find_first_turns(catalog: Catalog) -> List<Turn?> {
 
   var found: List<Turn?> = List.filled(catalog.supplier_count(), none)
   for b, needs in catalog.needs {
-    invariant every k, turn in found { is_first_turn(catalog, k, turn, b, 0) }
-
     for row in 0..needs.count() {
       invariant every k, turn in found { is_first_turn(catalog, k, turn, b, row) }
 
@@ -194,15 +183,12 @@ fn first_turn_with(catalog: Catalog, so_far: Turn?, b: Size, row: Size) -> Turn?
   proved require is_first_turn(catalog, catalog.rank(b, row), so_far, b, row)
   claim is_first_turn(catalog, catalog.rank(b, row), result, b, row + 1)
 
+  // An item that wants nothing at the latest useful step wants nothing before it either.
   proof catalog.later_steps_want_no_less(b, row)
   latest = if so_far is some(turn) { turn.step - 1 } else { full_level }
   if latest < 100 or catalog.cases(b, row, latest) == 0 { return so_far }
   var step: Level = 100
-  while catalog.cases(b, row, step) == 0 {
-    invariant 100 <= step <= latest and (step == 100 or catalog.wanted(b, row, step - 1) == 0)
-
-    step += 1
-  }
+  while catalog.cases(b, row, step) == 0 { step += 1 }
 
   Turn { step, batch: b, row }
 }

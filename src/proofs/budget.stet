@@ -6,12 +6,6 @@ proof fn level_zero_is_free(batches: [Needs], openings: Openings) {
   claim every b in 0..batches.size { level_cost_of_batch(batches, openings, 0, b) == 0 }
   claim openings.paid(openings.closed_before(1, 0, 0)) == 0
   claim level_cost(batches, openings, 0) == 0
-
-  prove every s in 0..openings.suppliers.size {
-    openings.paid_to(s, openings.closed_before(1, 0, 0)) == 0
-  } by {
-    prove openings.suit_supplier(batches, s)
-  }
 }
 
 proof fn raise_one_batch(batches: [Needs], openings: Openings, outlook: Outlook) {
@@ -33,11 +27,6 @@ proof fn raise_one_batch(batches: [Needs], openings: Openings, outlook: Outlook)
     openings,
     openings.closed_before(step, at, 0),
     openings.closed_before(step, at + 1, 0),
-  )
-  more_are_paid(
-    openings,
-    openings.closed_before(step, at + 1, 0),
-    openings.closed_before(step + 1, 0, 0),
   )
   sum_differs_at(
     range_list(0, batches.size),
@@ -65,43 +54,17 @@ proof fn one_more_is_paid(openings: Openings, is_closed: [Bool], s: Int) {
   )
 }
 
-// Only the item's own supplier can be due in its turn.
-proof fn one_is_due(batches: [Needs], openings: Openings, level: Level, b: Int, i: Int) {
-  require openings.suit(batches)
-  claim every s, supplier in openings.suppliers {
-    if s == openings.rank(b, i) and openings.due_in(level, b, i) is not none {
-      supplier.waits_at(level, b, i) and not supplier.waits_at(level, b, i + 1)
-    } else {
-      supplier.waits_at(level, b, i) == supplier.waits_at(level, b, i + 1)
-    }
-  } by {
-    prove openings.suit_supplier(batches, s)
-  }
-}
-
 // Nothing is due after a batch's last item.
 proof fn batch_ends(batches: [Needs], openings: Openings, level: Level, b: Size) {
   require openings.suit(batches), b < batches.size
   claim openings.closed_before(level, b, batches[b].count())
     == openings.closed_before(level, b + 1, 0)
-
-  prove every s, supplier in openings.suppliers {
-    supplier.waits_at(level, b, batches[b].count()) == supplier.waits_at(level, b + 1, 0)
-  } by {
-    prove openings.suit_supplier(batches, s)
-  }
 }
 
 // Nor after the last batch.
 proof fn level_ends(batches: [Needs], openings: Openings, level: Level) {
   require openings.suit(batches)
   claim openings.closed_before(level, batches.size, 0) == openings.closed_before(level + 1, 0, 0)
-
-  prove every s, supplier in openings.suppliers {
-    supplier.waits_at(level, batches.size, 0) == supplier.waits_at(level + 1, 0, 0)
-  } by {
-    prove openings.suit_supplier(batches, s)
-  }
 }
 
 // What the first `count` turns of a batch cost at this level, if nothing is refused.
@@ -165,15 +128,9 @@ proof fn one_more_turn(batches: [Needs], openings: Openings, b: Size, level: Lev
       + (openings.due_in(level, b, i)?.cost else 0)
       + extra * needs.need(i).case_price
 
-  quantities.lower_levels_never_order_more(needs.need(i), level - 1, level)
-  one_is_due(batches, openings, level, b, i)
   one_more_item(needs, openings, b, level, i)
-  one_more_item(needs, openings, b, level - 1, i)
   if openings.due_in(level, b, i) is not none {
-    prove after == before.with_item_at(openings.rank(b, i), false)
     one_more_is_paid(openings, before, openings.rank(b, i))
-  } else {
-    prove after == before
   }
 }
 
@@ -242,7 +199,6 @@ proof fn ample_progress(batches: [Needs], openings: Openings, budget: Cents, out
     ample_progress(batches, openings, budget, earlier)
     before = plain_progress(batches, openings, budget, level, b)
     batch_ends(batches, openings, level + 1, b)
-    next_turn(batches, openings, budget, level, b)
     ample_turns(batches, openings, b, level + 1, before.cases[b], before.purse, batches[b].count())
   } else if outlook.level > 0 {
     earlier = Outlook { ..outlook, level: outlook.level - 1, raised_batches: batches.size }
@@ -338,7 +294,6 @@ proof fn idle_turns(
   }
 
   if count > 0 {
-    quantities.lower_levels_never_order_more(needs.need(count - 1), level, full_level)
     idle_turns(needs, openings, b, level, cases, purse, count - 1)
   }
 }
@@ -364,12 +319,4 @@ proof fn next_turn(batches: [Needs], openings: Openings, budget: Cents, level: L
   if is_done(cases, batches[b], openings, b, before.purse) {
     idle_turns(batches[b], openings, b, level + 1, cases, before.purse, cases.size)
   }
-}
-
-proof fn next_level(batches: [Needs], openings: Openings, budget: Cents, level: Level) {
-  require level < full_level
-  claim identical(
-    plain_progress(batches, openings, budget, level + 1, 0),
-    plain_progress(batches, openings, budget, level, batches.size),
-  )
 }

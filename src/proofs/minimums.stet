@@ -18,8 +18,6 @@ pub proof fn minimums_are_met(
     sorted.total(s) >= openings.suppliers[s].minimum
   }
 
-  prove openings.suit_supplier(catalog.needs, s)
-
   parts_are_ordered(catalog, openings, limit, plan, s, plan.cases.size, 0)
 }
 

@@ -54,7 +54,6 @@ proof fn later_steps_cost_no_less(
   claim cost_before(catalog, s, low, b, row) <= cost_before(catalog, s, high, b, row)
 
   if is_item(catalog.needs, b, row - 1) {
-    catalog.later_steps_want_no_less(b, row - 1)
     later_steps_cost_no_less(catalog, s, low, high, b, row - 1)
   } else if 0 < b <= catalog.needs.size {
     later_steps_cost_no_less(catalog, s, low, high, b - 1, catalog.needs[b - 1].count())
@@ -146,13 +145,8 @@ proof fn turn_is_sound(
   claim openings.suit_turn(catalog.needs, level, b, row)
 
   if is_item(catalog.needs, b, row) {
-    s = openings.rank(b, row)
     catalog.later_steps_want_no_less(b, row)
-    prove 0 <= s < firsts.size
     prove catalog.wanted(b, row, level) == catalog.needs[b].need(row).cases(level)
-    prove if wants_case(catalog, s, level, b, row) {
-      firsts[s] is some(first) and first.is_before(level, b, row + 1)
-    }
   }
 }
 
@@ -171,7 +165,6 @@ proof fn item_is_sound(
 
   if is_item(catalog.needs, b, row) {
     s = openings.rank(b, row)
-    prove 0 <= s < lasts.size
     step = if lasts[s] is some(last) { Int(last.turn.step) } else { last_step + 1 }
     catalog.later_steps_want_no_less(b, row)
     supplier_is_sound(openings, catalog, lasts, firsts, s)

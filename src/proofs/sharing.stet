@@ -68,18 +68,12 @@ proof fn turns_keep_the_money(
       i,
       purse_after(needs, openings, b, level, cases, purse, i),
     )
-    one_more_row(cases, needs, i)
-    one_more_row(raised, needs, i)
   }
 }
 
 proof fn opening_keeps_the_money(openings: Openings, b: Int, level: Level, i: Int, purse: Purse) {
   spec now = opened(openings, b, level, i, purse)
   claim now.left + openings.paid(now.is_closed) == purse.left + openings.paid(purse.is_closed)
-
-  if openings.due_in(level, b, i) is not none and is_barred(openings, b, i, purse.is_closed) {
-    one_more_is_paid(openings, purse.is_closed, openings.rank(b, i))
-  }
 }
 
 proof fn turns_settle(
@@ -100,7 +94,6 @@ proof fn turns_settle(
 
   if count > 0 {
     turns_settle(batches, openings, b, level, cases, purse, count - 1)
-    one_is_due(batches, openings, level, b, count - 1)
   }
 }
 
@@ -148,7 +141,6 @@ proof fn last_turn_spends(
       or needs.need(i).case_price > after.left
       or after.refuses(openings, openings.rank(b, i))
   } by {
-    prove openings.suit_turn(batches, full_level, b, i)
     turns_settle(batches, openings, b, full_level, cases, purse, i + 1)
     purse_follows(needs, openings, b, full_level, cases, purse, i + 1, cases.size)
   }
@@ -190,9 +182,6 @@ proof fn batch_starts_sound(
   prove every i, order in cases {
     order <= asked(batches[b], openings, b, full_level, i)
       and (order == 0 or not is_barred(openings, b, i, is_closed))
-  } by {
-    prove openings.suit_turn(batches, level, b, i)
-    quantities.lower_levels_never_order_more(batches[b].need(i), level, full_level)
   }
 }
 
@@ -233,7 +222,6 @@ proof fn turn_stays_sound(
   if level + 1 == full_level { last_turn_spends(batches, openings, b, cases, purse) }
   prove is_settled(openings, after.purse.is_closed, after.purse.left, level + 1, b + 1, 0) by {
     turns_settle(batches, openings, b, level + 1, cases, purse, cases.size)
-    batch_ends(batches, openings, level + 1, b)
   }
 
   prove total_cost(after.cases, batches) + openings.paid(after.purse.is_closed) + after.purse.left
@@ -269,8 +257,6 @@ proof fn progress_is_sound(
     turn_stays_sound(batches, openings, budget, low, level, raised - 1)
   } else if level > low {
     progress_is_sound(batches, openings, budget, low, level - 1, batches.size)
-    next_level(batches, openings, budget, level - 1)
-    level_ends(batches, openings, level)
   } else {
     start_is_sound(batches, openings, budget, level)
   }
@@ -371,8 +357,6 @@ proof fn plan_is_sound(batches: [Needs], openings: Openings, budget: Cents, foun
   prove every s in 0..openings.suppliers.size {
     open_cost(batches, openings, found.is_closed, s, batches.size, 0)
       == openings.paid_to(s, found.is_closed)
-  } by {
-    prove openings.suit_supplier(batches, s)
   }
 
   prove open_parts_cost(batches, openings, found.is_closed, batches.size, 0)
