@@ -1,7 +1,10 @@
 # Notes
 
 ## Open questions
-None.
+- Should top-ups wait until every item has 100% of its demand? As the ticket has it, they're paid
+  for with the opening order, as early as the 100% step. So they can take the money for a later
+  item's last case of demand, even from a budget that would cover all the demand without them. Rule
+  9 is worded to allow that.
 
 ## Rules that must always hold
 1. Every order is a whole number of cases.

@@ -1,7 +1,7 @@
 # reorder
 
-Decides how many cases of every stocked item to order, within shelf lives and a budget. It prints
-the orders by supplier, and the items left at risk.
+Decides how many cases of every stocked item to order, within shelf lives, suppliers' minimums and
+a budget. It prints the orders by supplier, and the items left at risk.
 
     stet release -o out/reorder
     out/reorder examples/stock.csv --budget 300
@@ -30,8 +30,10 @@ At risk: 2 items
 | `--budget AMOUNT` | The most to spend on these orders. Required. |
 | `--safety-factor N` | A full cushion in standard deviations, 0 to 10. The default is 1.65. |
 | `--review-days N` | The days until the next chance to order, 1 to 365. The default is 1. |
+| `--suppliers FILE` | Suppliers' minimum orders. Without it, there are none. |
+| `--top-up-days N` | The most days to buy ahead to reach a minimum, 0 to 365. The default is 7. |
 
-With no file, or `-`, it reads standard input. It exits with 1 for a mistake in the file, 2 for a
+With no file, or `-`, it reads standard input. It exits with 1 for a mistake in either file, 2 for a
 wrong option or a file that can't be read or changes meanwhile, and 3 if the output couldn't be
 written.
 
@@ -39,6 +41,9 @@ A million items (66 MB), of which two in five are short of stock, take 35 to 60 
 cores, and a third of that time goes to writing the report. bench/morning.py makes that file and
 times it. Input from a pipe is held in memory, and takes about twice as long. A run takes about
 0.35 s when the budget is ample for all but a case that it can never afford.
+
+With 2,000 minimums, that file takes 0.15 to 0.25 s and 55 MB. It takes about 0.5 s if every item is
+short, or if an opening order is refused early and the budget is ample for all the rest.
 
 ## The stock file
 It's CSV in UTF-8, with a header and one line for each item. Columns can be in any order, and other
@@ -94,19 +99,63 @@ The file has no dates. So stock on hand counts as gone after `shelf_days`, and o
 arriving fresh when they're needed. Stock that's already old spoils sooner, and an open order may
 come late or spoil too. The report can't warn of those.
 
+## Suppliers' minimums
+The suppliers file is CSV, read by the stock file's rules, with the columns `supplier` and
+`minimum_order` (0 to 1,000,000,000). Blank, 0 or unlisted means no minimum. A supplier can be
+listed only once, and one without items is ignored. **So a misspelled name gives no warning,** and
+leaves the real supplier with no minimum.
+
+A supplier with a minimum gets nothing until its **opening order** is bought. To find that order:
+1. Its items alone are raised from nothing through the steps above, ignoring the budget. At each
+   step they take turns in the file's order, and add their extra cases one by one. It stops at the
+   first case that brings the total to the minimum or more.
+2. If full orders aren't enough, there's one more step for each **top-up** day d, from 1 to
+   `--top-up-days`. Each item whose stock is below its full target aims for that target plus
+   `daily_demand × d`. The shortfall is rounded up to cases, and shelf life still caps it.
+3. If even that isn't enough, there's no opening order, and the supplier gets nothing.
+
+The budget is shared step by step from nothing, and an opening order is bought whole at the start of
+one turn. If its last case came below 100% of demand, that's the turn of that case. Otherwise it's
+the first turn, from 100% of demand upward, in which one of its items wants a case. From then on,
+its items buy whatever each step asks beyond what they have.
+
+If the money left at that turn can't pay for it, the supplier gets nothing, and the money goes on to
+others. **No other mix of cases is tried,** even if one would meet the minimum within the budget.
+
+"Full orders would cost" is what an unlimited budget would spend, so it includes top-ups and leaves
+out suppliers with no opening order. It only appears if that's over the budget. Its percentage is
+the last step before anything was refused for lack of money, so other items may have got much more.
+
+An order above the item's full order gives the extra cases. A supplier is listed as held back if its
+full orders cost something, which is the amount "needed", and it gets nothing.
+
+```text
+  Milk: 4 cases of 12, 40.00, 2 to reach the minimum
+
+Held back: 2 suppliers
+  Fine Foods: 40.00 needed, minimum 250.00, too little to order
+  Sud Import: 168.00 needed, minimum 150.00, limited by budget
+```
+
+"Too little to order" means that it has no opening order. For just those suppliers, the lines of
+items at risk say "supplier minimum" in place of "budget".
+
 ## What's proved, and what's tested
 The proofs start from the numbers that were read for each item, and stop at the values that are put
 in each line of the report. They hold for every input, unless a check stops the run.
 
-**One item** (src/quantities.stet, src/risks.stet)
+**One item** (src/quantities.stet, src/top_ups.stet, src/risks.stet)
 - Its demand and its target follow the formulas above, at every step of lowering them.
 - Its full order reaches the target, unless one more case wouldn't sell in time.
 - Below 100% of demand, its order is the nearest to the lowered target that shelf life allows. No
   such step orders a case unless the demand until the next delivery takes at least half of it.
+- If its stock is below its target, its order on a top-up day is the fewest cases that reach that
+  day's aim, unless one more wouldn't sell in time. Days past `--top-up-days` add nothing.
 - It's at risk exactly when the table above says so. So it's always listed if its stock on hand
   won't keep until the next delivery, and its orders don't fill the gap.
 - The danger that's named is the worst, and the shortage is counted from the whole target. The
-  budget is blamed just when the order isn't full, and shelf life just when a full one falls short.
+  budget or the minimum is blamed just when the order isn't full, and shelf life just when a full
+  one falls short.
 - An item whose stock covers its whole target, and leaves no gap when it spoils, is neither ordered
   nor at risk. That's why the program only counts such items, and doesn't keep them.
 
@@ -116,26 +165,37 @@ in each line of the report. They hold for every input, unless a check stops the 
 - A batch keeps just the items that are short of stock, or will be once it spoils, in order. Their
   numbers and prices come back as they went in.
 
-**The plan** (src/budget.stet)
+**Opening orders** (src/openings.stet, src/opening_rules.stet)
+- Each follows the steps above, stops at the first case that reaches the minimum, and is due in the
+  turn that's given above. A supplier with a minimum only has none if its last top-up day misses it.
+
+**The plan** (src/budget.stet, src/proofs/minimums.stet)
 - The planned cases, at their prices, add up to the plan's total, which never exceeds the budget. An
   order is a count of cases, so it can't be a part of one.
 - The orders are exactly those of the plain way to share a budget, in src/sharing.stet.
-- Nothing is ordered when stock covers the target, no case is ordered that the target can do
-  without, and every order sells within its shelf life at the expected demand.
-- Every item gets at least its order for the plan's percentage, and the budget wouldn't pay for the
-  next percentage. If it pays for all the full orders, every order is full. The money that's left
-  wouldn't buy any missing case.
-- If the budget pays for 100% of demand, the rounding of the lower steps changes no order.
+- Each supplier's total is either nothing, or at least its minimum.
+- Nothing is ordered when stock covers the target, and every order sells within its shelf life at
+  the expected demand. That includes top-ups.
+- No case is ordered that the target can do without, unless the supplier's full orders miss its
+  minimum. That supplier then gets exactly its opening order, or nothing.
+- A supplier's minimum only shuts it out if it has no opening order, or if the money that's left
+  wouldn't pay for it.
+- Every other supplier's item gets at least its order for the plan's percentage, and the money
+  that's left wouldn't buy a missing case of its full order. The budget wouldn't pay for the next
+  percentage. If it pays what an unlimited budget would spend, all those orders are at least full.
+- If the budget pays for 100% of demand, with the opening orders that are due by then, sharing goes
+  on from exactly those orders, whatever the lower steps' rounding.
 
 **The report** (src/orders.stet, src/report.stet, src/main.stet)
 - The sorted list has each planned order once, under its supplier's number, and nothing else. Each
   supplier's total is the cost of its orders, and the totals add up to the plan's.
 - The pieces that the report is cut into have every order and every batch once between them. In a
-  piece, each order gets one line with its cases, case size and price, a heading has its supplier's
-  total, and each item at risk gets one line, in the file's order, with the right risk.
+  piece, each order gets one line with its cases, case size, price and top-up, a heading has its
+  supplier's total, and each item at risk gets one line, in the file's order, with the right risk.
 - Each byte that's passed to the block writer is written in order, or is still held back.
-- A report is only started once the whole file has been accepted, and is of the plan for that stock
-  and the given budget. Items are only assessed with the given safety factor and review days.
+- A report is only started once both files have been accepted whole, and is of the plan for that
+  stock, those minimums and the given budget. Items are only assessed with the given safety factor
+  and review days.
 - A refused file exits with 1, and one that can't be read with 2. Once the options are accepted, the
   exit code is 0 only if the report's writer finished without an error.
 
@@ -146,7 +206,9 @@ Only tested:
 - Reading the file: cutting it into batches, turning cells into numbers and names, finding mistakes
   and repeated items, and joining the cores' batches in order. The vector reader is compared with a
   plain one, which reads a line at a time.
-- That an item keeps its own name and supplier, and that suppliers are sorted by name.
+- Reading the suppliers file, and that `--top-up-days` gets from the reader to each item.
+- Which suppliers are listed as held back, with what reason, and which risks blame the minimum.
+- That an item keeps its own name, supplier and top-up, and that suppliers are sorted by name.
 - The report's text: the summary, the count of items at risk, each line's digits and words, the
   product of an order's cases and price, and that all the pieces are made and written in order,
   including the bytes that are held back at the end.
@@ -155,8 +217,8 @@ Only tested:
   check.
 
 Whole reports are compared with two separate plain versions: src/plain.tests on generated files, and
-test/large.py on a million items and on the ends of every range. Only the scripts in test/ run the
-processor's real vector instructions.
+test/large.py on a million items and on the ends of every range. Both are run with and without
+minimums. Only the scripts in test/ run the processor's real vector instructions.
 
 Indexes and sums that aren't proved safe are checked as the program runs, and so is the limit of
 65,536 items in a batch, which its size in bytes keeps it well below.
