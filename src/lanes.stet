@@ -351,10 +351,11 @@ pub simd fn Needs.can_add_case(self, cases: [Count], money: Int) -> Bool {
       found |= Int((bought[i] < chunk.full_cases[i]) & (chunk.case_price[i] <= money))
     }
 
+    if found != 0 { return true }
     first += count
   }
 
-  found != 0
+  false
 }
 
 // How many of the first `count` items the plain arithmetic finds at risk, after these orders.
