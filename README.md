@@ -43,7 +43,7 @@ times it. Input from a pipe is held in memory, and takes about twice as long. A 
 0.35 s when the budget is ample for all but a case that it can never afford.
 
 With 2,000 minimums, that file takes 0.15 to 0.25 s and 55 MB. It takes about 0.5 s if every item is
-short, or if an opening order is refused early and the budget is ample for all the rest.
+short, and 0.5 to 0.9 s if an opening order is refused early and the budget is ample for the rest.
 
 ## The stock file
 It's CSV in UTF-8, with a header and one line for each item. Columns can be in any order, and other
