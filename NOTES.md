@@ -1,14 +1,13 @@
 # Notes
 
 ## Open questions
-- Should top-ups wait until every item has 100% of its demand? As the ticket has it, they're paid
-  for with the opening order, as early as the 100% step. So they can take the money for a later
-  item's last case of demand, even from a budget that would cover all the demand without them. Rule
-  9 is worded to allow that.
+- Is the budget meant to cover delivery charges? The ticket only asks to show them, but it counts
+  them as spending, and rule 2 keeps all spending within the budget. So they're paid from it, and a
+  tight budget buys fewer goods than it would without them.
 
 ## Rules that must always hold
 1. Every order is a whole number of cases.
-2. Total spending never exceeds the budget.
+2. Total spending, with delivery charges, never exceeds the budget.
 3. Nothing is ordered when stock on hand and on the way already covers the target, even as a top-up.
 4. Nothing is ordered that can't sell before it spoils, even as a top-up.
 5. An item's order reaches its target unless shelf life, the budget or its supplier's minimum
@@ -17,13 +16,17 @@
 7. A mistake in either file, such as an item or a supplier that's listed twice, orders nothing.
 8. No step below 100% of demand buys a case unless at least half of it should sell before the next
    delivery.
-9. A budget that pays for 100% of demand, with the opening orders that are due by then, rounds every
-   target and every order up, so the rounding of the lower steps has no effect on it.
+9. A budget that pays for 100% of demand, with the opening orders and charges that are due by then,
+   rounds every target and every order up, so the rounding of the lower steps has no effect on it.
 10. An item whose stock on hand can't keep until the next delivery, and whose orders don't fill the
     gap, is always listed as at risk.
 11. Every order that's printed meets its supplier's minimum.
 12. No item exceeds its full order unless its supplier's full orders miss the minimum, and top-ups
     stop at the first case that reaches it.
+13. A supplier's charge is paid exactly once if it gets an order, and never otherwise.
+14. Each heading's total is the sum of the lines under it, and the summary's total is the sum of the
+    headings.
+15. A charge never counts toward a minimum.
 
 ## Other rules
 - What "should sell before the next delivery" is the demand over the lead time and the review days,
@@ -52,6 +55,12 @@
   code. Its lines all have to be valid, even those of suppliers without items.
 - `--suppliers` needs a file's name, and doesn't take `-` for standard input.
 - `--top-up-days` without `--suppliers` is checked, and has no effect.
+- Top-ups don't wait until every item has 100% of its demand. They're paid for with the opening
+  order, so they can take the money for a later item's last case of demand.
+- A charge is paid with its supplier's opening order, or with its first case if it has no minimum.
+  Charges change no order if the budget pays for them on top of the orders made without them.
+- "Full orders would cost" includes charges. A supplier with no minimum is never listed as held
+  back, even if the budget can't pay its charge.
 - A top-up adds `daily_demand × d` to the full target after that has been rounded up to a unit.
 - A file that changes while it's being read, judging by its size and its time, orders nothing, and
   exits with 2.
