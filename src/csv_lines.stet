@@ -11,12 +11,15 @@ pub fn read_headings(line: [u8]) -> List<Text> {
 }
 
 pub fn position_of(column: Str, headings: [Text]) -> Size {
+  find_column(column, headings) else fail Problem { text: "the header has no {column} column" }
+}
+
+pub fn find_column(column: Str, headings: [Text]) -> Size? {
   if headings.count(heading => heading == column) > 1 {
     fail Problem { text: "the header has {column} twice" }
   }
 
   headings.find_where(heading => heading == column)
-    else fail Problem { text: "the header has no {column} column" }
 }
 
 // Returns none for a blank line.

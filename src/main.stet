@@ -9,7 +9,7 @@ import ./lanes
 import ./openings { Openings }
 import ./report
 import ./source
-import ./supplier_file { Minimums }
+import ./supplier_file { Terms }
 
 type Hundredths = Decimal(2)
 type Amount = Hundredths where it >= 0, "can't be negative"
@@ -50,7 +50,7 @@ fn read_stock(path: Path?, policy: Policy) -> Catalog {
   })
 }
 
-fn read_minimums(file: cli.File?) -> Minimums? {
+fn read_terms(file: cli.File?) -> Terms? {
   claim if succeeds { (result is none) == (file is none) }
 
   named = try file
@@ -62,15 +62,15 @@ fn read_minimums(file: cli.File?) -> Minimums? {
   }
 }
 
-fn openings_for(stock: Catalog, minimums: Minimums?) -> Openings {
+fn openings_for(stock: Catalog, terms: Terms?) -> Openings {
   claim result.suit(stock.needs)
-  claim if minimums is some(listed) {
+  claim if terms is some(listed) {
     result.are_for(stock) and result.have_minimums(stock, listed)
   } else {
     result == Openings {}
   }
 
-  if minimums is some(listed) { openings.find(stock, listed) } else { Openings {} }
+  if terms is some(listed) { openings.find(stock, listed) } else { Openings {} }
 }
 
 fn main() -> u8 {
@@ -83,7 +83,7 @@ fn main() -> u8 {
 
   // Likewise for the suppliers file, whose minimums the plan keeps to.
   claim before report.write(stock, plan, limit, found, _) {
-    last read_minimums returned accepted
+    last read_terms returned accepted
       and identical(found, openings_for(stock, accepted))
       and plan.keeps_to(stock.needs, found, limit)
   }
@@ -99,7 +99,7 @@ fn main() -> u8 {
     any cli.read<Options>(_, _, _, _, _) returned options { identical(path, options.file?.path()) }
   }
 
-  claim before read_minimums(file) {
+  claim before read_terms(file) {
     any cli.read<Options>(_, _, _, _, _) returned options { identical(file, options.suppliers) }
   }
 
@@ -121,8 +121,8 @@ fn main() -> u8 {
   claim if report.write returned _ { result == 0 }
   claim if read_stock failed catalog.Invalid(_) { result == 1 }
   claim if read_stock failed io.Error(_) { result == 2 }
-  claim if read_minimums failed supplier_file.Invalid(_) { result == 1 }
-  claim if read_minimums failed io.Error(_) { result == 2 }
+  claim if read_terms failed supplier_file.Invalid(_) { result == 1 }
+  claim if read_terms failed io.Error(_) { result == 2 }
   claim if report.write failed _ { result == 3 or result == broken_pipe }
 
   // An accepted file gets its report, and nothing else exits with 0, but for --help.
@@ -130,7 +130,7 @@ fn main() -> u8 {
   claim if result == 0 { report.write returned _ or cli.read<Options> failed _ }
 
   options = cli.read<Options>("reorder") catch e { return cli.report(e) }
-  minimums = read_minimums(options.suppliers) catch e {
+  terms = read_terms(options.suppliers) catch e {
     return match e {
       supplier_file.Invalid(invalid) => report_error(1, invalid.message)
       io.Error(reason) => report_error(2, "{reason}")
@@ -140,7 +140,7 @@ fn main() -> u8 {
   policy = Policy {
     safety_factor: options.safety_factor.units,
     review_days: options.review_days,
-    top_up_days: if minimums is none { 0 } else { options.top_up_days },
+    top_up_days: if terms is none { 0 } else { options.top_up_days },
   }
 
   stock = read_stock(options.file?.path(), policy) catch e {
@@ -150,7 +150,7 @@ fn main() -> u8 {
     }
   }
 
-  opening_orders = openings_for(stock, minimums)
+  opening_orders = openings_for(stock, terms)
   plan = budget.plan(stock.needs, options.budget.units, opening_orders)
   report.write(stock, plan, options.budget.units, opening_orders) catch e {
     if e.reason is :closed { return broken_pipe }

@@ -584,3 +584,20 @@ test "a suppliers file with no minimums changes nothing" with scenarios {
     expect run_command("stock.csv --budget 60 --suppliers terms.csv").stdout == starved_report
   })
 }
+
+test "a bad charge orders nothing, and names the file and the column" with scenarios {
+  (lines, line_number, cell) = each(
+    ("Hill Dairy,10,5\nNo items,,-1\n", 3, "-1"),
+    ("Hill Dairy,10,1000000000.01\n", 2, "1000000000.01"),
+  )
+
+  with_tool(() => {
+    write_file("stock.csv", "{plain.file([])}Milk,Hill Dairy,30,0,24,0,1,,12,10.00\n")
+    write_file("terms.csv", "supplier,minimum_order,delivery_charge\n{lines}")
+    expect run_command("stock.csv --budget 100 --suppliers terms.csv") == CommandResult {
+      exit_code: 1,
+      stderr: "reorder: \"terms.csv\": line {line_number}: delivery_charge must be blank or a "
+        + "number from 0 to 1000000000 with at most 2 decimals, but is \"{cell}\"\n",
+    }
+  })
+}

@@ -33,7 +33,7 @@ spec fn total_before(catalog: Catalog, s: Int, step: Step, b: Int, row: Int) -> 
 }
 
 // Whether this is the first case that brings the total to the minimum, or else there's none.
-spec fn is_last_case(catalog: Catalog, s: Int, minimum: Minimum, found: LastCase?) -> Bool {
+spec fn is_last_case(catalog: Catalog, s: Int, minimum: Amount, found: LastCase?) -> Bool {
   last = found else return minimum == 0 or step_cost(catalog, s, last_step) < minimum
   Turn { step, batch, row } = last.turn
   if not (step > 0 and is_item(catalog.needs, batch, row)) { return false }
@@ -71,7 +71,7 @@ spec fn is_first_turn(catalog: Catalog, s: Int, found: Turn?, b: Int, row: Int) 
 // An item's part of its supplier's opening order, or all that it can order if that's out of reach.
 spec fn opening_part(
   catalog: Catalog,
-  minimum: Minimum,
+  minimum: Amount,
   found: LastCase?,
   b: Int,
   row: Int,
@@ -233,9 +233,9 @@ pub spec fn Openings.are_for(self, catalog: Catalog) -> Bool {
 }
 
 // Each supplier has its own minimum, which is only out of reach if every top-up misses it.
-pub spec fn Openings.have_minimums(self, catalog: Catalog, listed: Minimums) -> Bool {
+pub spec fn Openings.have_minimums(self, catalog: Catalog, listed: Terms) -> Bool {
   @suppliers.size == catalog.supplier_count() and every s, supplier in @suppliers {
-    supplier.minimum == listed.of(catalog.supplier_name(s).bytes())
+    supplier.minimum == listed.minimum(catalog.supplier_name(s).bytes())
       and supplier.full_cost == step_cost(catalog, s, full_level)
       and (not supplier.is_out_of_reach() or step_cost(catalog, s, last_step) < supplier.minimum)
   }

@@ -8,7 +8,7 @@ import parallel
 import ./catalog { Catalog }
 import ./lanes { Needs }
 import ./quantities { Count, Level, full_level }
-import ./supplier_file { Minimum, Minimums }
+import ./supplier_file { Amount, Terms }
 import ./top_ups { Step, last_step }
 
 // One item's turn at one step.
@@ -21,7 +21,7 @@ pub inline fn Turn.is_before(self, step: Int, batch: Int, row: Int) -> Bool {
 pub data Opening { cost: Size, due: Turn }
 
 pub data Supplier {
-  minimum: Minimum,
+  minimum: Amount,
   full_cost: i128,    // of its items' full orders, without top-ups
   opening: Opening?,  // none if it has no minimum, or can't reach it
 }
@@ -62,11 +62,11 @@ pub fn Openings.cost(self, is_closed: [Bool]) -> i128 {
   total
 }
 
-pub fn find(catalog: Catalog, listed: Minimums) -> Openings {
+pub fn find(catalog: Catalog, listed: Terms) -> Openings {
   claim result.are_for(catalog) and result.have_minimums(catalog, listed)
 
   minimums =
-    List.filled_by(catalog.supplier_count(), s => listed.of(catalog.supplier_name(s).bytes()))
+    List.filled_by(catalog.supplier_count(), s => listed.minimum(catalog.supplier_name(s).bytes()))
   last_cases = find_last_cases(catalog, minimums, find_short_steps(catalog, minimums))
   first_turns = find_first_turns(catalog)
   full_costs = costs_at(catalog, List.filled(minimums.size, Step(full_level)))
@@ -106,7 +106,7 @@ fn costs_at(catalog: Catalog, steps: [Step]) -> List<i128> {
 }
 
 // Returns the last step at which each supplier's items miss its minimum, or 0 if it has none.
-fn find_short_steps(catalog: Catalog, minimums: [Minimum]) -> List<Step> {
+fn find_short_steps(catalog: Catalog, minimums: [Amount]) -> List<Step> {
   claim result.size == minimums.size
   claim every s, step in result { is_short_step(catalog, s, minimums[s], step, 1) }
 
@@ -128,7 +128,7 @@ fn find_short_steps(catalog: Catalog, minimums: [Minimum]) -> List<Step> {
 data LastCase { turn: Turn, cases: Count, total: Size }
 
 // Goes through the step after each supplier's short one.
-fn find_last_cases(catalog: Catalog, minimums: [Minimum], short_steps: [Step]) -> List<LastCase?> {
+fn find_last_cases(catalog: Catalog, minimums: [Amount], short_steps: [Step]) -> List<LastCase?> {
   proved require short_steps.size == minimums.size
   proved require every s, step in short_steps { is_short_step(catalog, s, minimums[s], step, 1) }
   claim result.size == minimums.size
@@ -210,12 +210,7 @@ fn ranks_in(catalog: Catalog, b: Size) -> List<u32> {
   List.filled_by(catalog.needs[b].count(), row => u32(catalog.supplier(b, row)))
 }
 
-fn cases_in(
-  catalog: Catalog,
-  minimums: [Minimum],
-  last_cases: [LastCase?],
-  b: Size,
-) -> List<Count> {
+fn cases_in(catalog: Catalog, minimums: [Amount], last_cases: [LastCase?], b: Size) -> List<Count> {
   require b < catalog.needs.size, last_cases.size == minimums.size
   claim result.size == catalog.needs[b].count()
   claim every row, cases in result {
@@ -232,7 +227,7 @@ fn cases_in(
 // The items before the last case have had their turn at its step, and those after it haven't.
 inline fn item_cases(
   catalog: Catalog,
-  minimum: Minimum,
+  minimum: Amount,
   last_case: LastCase?,
   b: Size,
   row: Size,

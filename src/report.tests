@@ -1,11 +1,11 @@
 import system { FakeStdout }
 import ./items { Policy }
 import ./plain
-import ./supplier_file { Minimums }
+import ./supplier_file { Terms }
 
 with Stdout = FakeStdout.new()
 
-fn read_minimums(file: Str) -> Minimums { supplier_file.read(:bytes(copy file.bytes)) }
+fn read_terms(file: Str) -> Terms { supplier_file.read(:bytes(copy file.bytes)) }
 
 test "the report is the plain version's, wherever batches and pieces are cut" (
   rows: List<plain.Row>,
@@ -39,7 +39,7 @@ test "with minimums too, the report is the plain version's" (
   }
 
   stock = catalog.read(:bytes(copy plain.file(rows).bytes), policy, Int(batch_bytes) + 1)
-  found = openings.find(stock, read_minimums(terms.file()))
+  found = openings.find(stock, read_terms(terms.file()))
   plan = budget.plan(stock.needs, settings.budget, found)
   write(stock, plan, settings.budget, found, piece_lines + 1)
   expect Stdout.out == plain.report(rows, settings, terms).bytes
@@ -139,7 +139,7 @@ test "the widest line fits, wherever the page's room runs out" {
   shortage = risks.Shortage { units: 1_000_000_000, target: 1_000_000_000, limit: :both }
   (found, cause) = each(
     (Openings {}, "budget"),
-    (openings.find(stock, read_minimums("supplier,minimum_order\nZest,99")), "supplier minimum"),
+    (openings.find(stock, read_terms("supplier,minimum_order\nZest,99")), "supplier minimum"),
   )
 
   // A page grows by 4,096 bytes more than it was asked for.

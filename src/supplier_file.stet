@@ -2,30 +2,31 @@
 import ./csv_lines { Problem }
 import ./source { Source, Span }
 
-const max_minimum = 100_000_000_000
+const max_amount = 100_000_000_000
 
-pub type Minimum = Int where 0 <= it <= max_minimum  // in cents, or 0 if there's none
+pub type Amount = Int where 0 <= it <= max_amount  // in cents, or 0 if there's none
 
-pub type Minimums { by_name: Map<List<u8>, Minimum> }
+pub type Terms { by_name: Map<List<u8>, Row> }
 
-pub fn Minimums.of(self, supplier: [u8]) -> Minimum { @by_name.get(supplier) else 0 }
+pub fn Terms.minimum(self, supplier: [u8]) -> Amount { @by_name.get(supplier)?.minimum else 0 }
+pub fn Terms.charge(self, supplier: [u8]) -> Amount { @by_name.get(supplier)?.charge else 0 }
 
 pub data Invalid { message: Text }
 
-data Row { supplier: Text, minimum: Minimum }
+data Row { supplier: Text, minimum: Amount, charge: Amount }
 
-pub fn read(file: Source) -> Minimums {
-  var buffer = List<u8>(), by_name = Map<List<u8>, Minimum>()
+pub fn read(file: Source) -> Terms {
+  var buffer = List<u8>(), by_name = Map<List<u8>, Row>()
   lines = file.read_lines(Span { start: 0, end: file.size() + 1 }, edit buffer)
   for row in read_rows(buffer[..lines.end]) {
     if by_name.has(row.supplier.bytes) {
       fail Invalid { message: "supplier \"{row.supplier}\" is listed more than once" }
     }
 
-    by_name[row.supplier.bytes] = row.minimum
+    by_name[row.supplier.bytes] = row
   }
 
-  Minimums { by_name }
+  Terms { by_name }
 }
 
 fn read_rows(file: [u8]) -> List<Row> {
@@ -35,12 +36,14 @@ fn read_rows(file: [u8]) -> List<Row> {
     headings = csv_lines.read_headings(header)
     supplier_at = csv_lines.position_of("supplier", headings)
     minimum_at = csv_lines.position_of("minimum_order", headings)
+    charge_at = csv_lines.find_column("delivery_charge", headings)
     for line in (body else []).split('\n') {
       line_number += 1
       cells = csv_lines.read_cells(line, headings.size) else continue
       rows.push(Row {
         supplier: csv_lines.read_name(cells[supplier_at], "supplier"),
-        minimum: read_minimum(cells[minimum_at]),
+        minimum: read_amount(cells[minimum_at], "minimum_order"),
+        charge: if charge_at is some(at) { read_amount(cells[at], "delivery_charge") } else { 0 },
       })
     }
   } catch problem {
@@ -50,12 +53,12 @@ fn read_rows(file: [u8]) -> List<Row> {
   rows
 }
 
-fn read_minimum(cell: Str) -> Minimum {
+fn read_amount(cell: Str, column: Str) -> Amount {
   if cell.is_empty() { return 0 }
-  if csv_lines.parse_decimal(cell, 2) is some(cents) and Minimum.of(cents) is some(minimum) {
-    return minimum
+  if csv_lines.parse_decimal(cell, 2) is some(cents) and Amount.of(cents) is some(amount) {
+    return amount
   }
 
-  expectation = "blank or a number from 0 to {max_minimum / 100} with at most 2 decimals"
-  fail Problem { text: "minimum_order must be {expectation}, but is \"{cell}\"" }
+  expectation = "blank or a number from 0 to {max_amount / 100} with at most 2 decimals"
+  fail Problem { text: "{column} must be {expectation}, but is \"{cell}\"" }
 }

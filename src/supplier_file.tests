@@ -1,29 +1,30 @@
 const header = "supplier,minimum_order\n"
+const header_with_charge = "supplier,minimum_order,delivery_charge\n"
 
-fn read_text(text: [u8]) -> Minimums { read(:bytes(copy text)) }
+fn read_text(text: [u8]) -> Terms { read(:bytes(copy text)) }
 
 test "a minimum that's blank, 0 or unlisted is no minimum" {
-  minimums = read_text(header + "A,22.5\nB,\nC,0\nD,1000000000.000")
-  expect ["A", "B", "C", "D", "a"].map(name => minimums.of(name))
+  terms = read_text(header + "A,22.5\nB,\nC,0\nD,1000000000.000")
+  expect ["A", "B", "C", "D", "a"].map(name => terms.minimum(name))
     == [2250, 0, 0, 100_000_000_000, 0]
-  expect read_text(each(header[..], header.trim())).of("A") == 0
+  expect read_text(each(header[..], header.trim())).minimum("A") == 0
 }
 
 test "it accepts what the stock file does" {
-  minimums = read_text(
+  terms = read_text(
     "\u{feff}minimum_order,phone, supplier\r\n\r\n\"7\",1,\"Cole, Sons\"\r\n 8 ,,\u{a0}Café \r\n"
   )
-  expect (minimums.of("Cole, Sons"), minimums.of("Café")) == (700, 800)
+  expect (terms.minimum("Cole, Sons"), terms.minimum("Café")) == (700, 800)
 }
 
-test "every minimum comes back as it was written" (cents: List<Minimum>) {
+test "every minimum comes back as it was written" (cents: List<Amount>) {
   var file = copy header
   for i, amount in cents {
     file.add("supplier {i},{amount / 100}.{(amount % 100).zero_pad(2)}\n")
   }
 
-  minimums = read_text(file)
-  for i, amount in cents { expect minimums.of("supplier {i}") == amount }
+  terms = read_text(file)
+  for i, amount in cents { expect terms.minimum("supplier {i}") == amount }
 }
 
 test "a minimum has to be an amount within the range" {
@@ -33,10 +34,26 @@ test "a minimum has to be an amount within the range" {
   }
 }
 
+test "a charge that's blank, 0, unlisted or has no column is no charge" {
+  terms = read_text(header_with_charge + "A,,12.5\nB,7,\nC,7,0.00\nD,0,\" 1000000000.000 \"")
+  expect ["A", "B", "C", "D", "E"].map(name => (terms.minimum(name), terms.charge(name)))
+    == [(0, 1250), (700, 0), (700, 0), (0, 100_000_000_000), (0, 0)]
+  expect read_text(header + "A,5").charge("A") == 0
+}
+
+test "a charge has to be an amount within the range" {
+  cell = each("-1", "1000000000.01", "1.005", "free", "1e3", "99999999999999999999")
+  expect read_text("{header_with_charge}A,5,{cell}") fails Invalid {
+    message: "line 2: delivery_charge must be blank or a number from 0 to 1000000000 with at most 2 decimals, but is \"{cell}\"",
+  }
+}
+
 test "the first mistake is reported, and a repeat only once every line is valid" {
   for (file, message) in [
     ("", "line 1: the header has no supplier column"),
     ("supplier\nA\n", "line 1: the header has no minimum_order column"),
+    ("supplier,delivery_charge\nA,5\n", "line 1: the header has no minimum_order column"),
+    ("delivery_charge,{header_with_charge}", "line 1: the header has delivery_charge twice"),
     ("supplier,{header}", "line 1: the header has supplier twice"),
     ("{header}\n,5\nB\n", "line 3: supplier is blank"),
     ("{header}A\u{7}B,5\n", "line 2: supplier has a control character in it"),

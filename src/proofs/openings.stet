@@ -2,7 +2,7 @@
 part of openings
 
 // Whether a supplier misses its minimum at this step, and not `ahead` steps later.
-spec fn is_short_step(catalog: Catalog, s: Int, minimum: Minimum, step: Step, ahead: Int) -> Bool {
+spec fn is_short_step(catalog: Catalog, s: Int, minimum: Amount, step: Step, ahead: Int) -> Bool {
   minimum == 0
     or (step_cost(catalog, s, step) < minimum
       and ahead > 0
@@ -13,7 +13,7 @@ spec fn is_short_step(catalog: Catalog, s: Int, minimum: Minimum, step: Step, ah
 spec fn is_on_track(
   catalog: Catalog,
   s: Int,
-  minimum: Minimum,
+  minimum: Amount,
   short_step: Step,
   total: i128,
   found: LastCase?,
@@ -69,7 +69,7 @@ spec fn Openings.has_parts(
   self,
   catalog: Catalog,
   s: Int,
-  minimum: Minimum,
+  minimum: Amount,
   found: LastCase?,
 ) -> Bool {
   every b: Int, row: Int {
@@ -84,7 +84,7 @@ proof fn parts_add_up(
   openings: Openings,
   catalog: Catalog,
   s: Int,
-  minimum: Minimum,
+  minimum: Amount,
   found: LastCase?,
   b: Int,
   row: Int,
