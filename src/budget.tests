@@ -111,13 +111,13 @@ test "the level is found even if the sample misleads" {
 }
 
 // Three batches each need 100 cases at a cent. The middle one's supplier wants at least 40 of them.
-fn plan_with_minimum(budget: Cents) -> Plan {
+fn plan_with_minimum(budget: Cents, charge: Cents = 0) -> Plan {
   needs = needs_of([item(100, 0, 1)], Policy { safety_factor: 0, review_days: 1 })
-  opening = Opening { cost: 40, due: Turn { step: 40, batch: 1, row: 0 } }
+  opening = Opening { cost: 40 + charge, due: Turn { step: 40, batch: 1, row: 0 } }
   plan(List.filled(3, needs), budget, Openings {
     suppliers: [
       Supplier { minimum: 0, full_cost: 200, opening: none },
-      Supplier { minimum: 40, full_cost: 100, opening },
+      Supplier { minimum: 40, charge, full_cost: 100, opening },
     ],
     due_steps: [0, 40],
     ranks: [[0], [1], [0]],
@@ -139,4 +139,11 @@ test "money that can't pay for an opening order goes on to the others" {
     full_cost: 300,
     is_closed: [false, true],
   }
+}
+
+test "a charge comes out of the budget with the opening order, or else neither is paid" {
+  expect plan_with_minimum(126, charge: 7).cases == [[40], [40], [39]]
+  expect plan_with_minimum(125, charge: 7).cases == [[63], [0], [62]]
+  expect plan_with_minimum(306, charge: 7).cases == [[100], [100], [99]]
+  expect plan_with_minimum(400, charge: 7).spent == 307
 }

@@ -65,7 +65,7 @@ fn read_terms(file: cli.File?) -> Terms? {
 fn openings_for(stock: Catalog, terms: Terms?) -> Openings {
   claim result.suit(stock.needs)
   claim if terms is some(listed) {
-    result.are_for(stock) and result.have_minimums(stock, listed)
+    result.are_for(stock) and result.have_terms(stock, listed)
   } else {
     result == Openings {}
   }

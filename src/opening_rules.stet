@@ -46,23 +46,31 @@ spec fn is_last_case(catalog: Catalog, s: Int, minimum: Amount, found: LastCase?
     and last.total - price < minimum <= last.total
 }
 
-// Whether one of a supplier's items wants a case in this turn, from 100% of demand upward.
-spec fn wants_case(catalog: Catalog, s: Int, step: Step, b: Int, row: Int) -> Bool {
-  100 <= step <= full_level
+// Whether one of a supplier's items wants a case in this turn, from the lowest step upward.
+spec fn wants_case(catalog: Catalog, s: Int, lowest: Int, step: Step, b: Int, row: Int) -> Bool {
+  lowest <= step <= full_level
     and is_item(catalog.needs, b, row)
     and catalog.rank(b, row) == s
     and catalog.wanted(b, row, step) > 0
 }
 
 // Whether that's the first such turn, among the items before this row of this batch.
-spec fn is_first_turn(catalog: Catalog, s: Int, found: Turn?, b: Int, row: Int) -> Bool {
+spec fn is_first_turn(
+  catalog: Catalog,
+  s: Int,
+  lowest: Int,
+  found: Turn?,
+  b: Int,
+  row: Int,
+) -> Bool {
   (if found is some(turn) {
-    wants_case(catalog, s, turn.step, turn.batch, turn.row) and turn.is_before(turn.step, b, row)
+    wants_case(catalog, s, lowest, turn.step, turn.batch, turn.row)
+      and turn.is_before(turn.step, b, row)
   } else {
     true
   })
     and every k: Int, i: Int, step: Step {
-      if wants_case(catalog, s, step, k, i) and (k < b or (k == b and i < row)) {
+      if wants_case(catalog, s, lowest, step, k, i) and (k < b or (k == b and i < row)) {
         found is some(first) and first.is_before(step, k, i + 1)
       }
     }
@@ -87,22 +95,41 @@ spec fn opening_part(
   }
 }
 
-spec fn is_opening_for(opening: Opening?, found: LastCase?, first: Turn?) -> Bool {
+spec fn is_opening_for(
+  opening: Opening?,
+  minimum: Amount,
+  charge: Amount,
+  found: LastCase?,
+  first: Turn?,
+) -> Bool {
+  if minimum == 0 and charge > 0 {
+    order = opening else return first is none
+    return order.cost == charge and first == order.due
+  }
+
   last = found else return opening is none
   opening is some(order)
-    and order.cost == last.total
+    and order.cost == last.total + charge
     and if last.turn.step < 100 { order.due == last.turn } else { first == order.due }
 }
 
-// Whether these are the opening orders for their minimums, with these last cases and first turns.
+// Whether these are the opening orders for their terms, with these last cases and first turns.
 spec fn Openings.follow(self, catalog: Catalog, lasts: [LastCase?], firsts: [Turn?]) -> Bool {
   lasts.size == @suppliers.size
     and firsts.size == @suppliers.size
     and @due_steps.size == @suppliers.size
     and (every s, supplier in @suppliers {
-      is_last_case(catalog, s, supplier.minimum, lasts[s])
-        and is_first_turn(catalog, s, firsts[s], catalog.needs.size, 0)
-        and is_opening_for(supplier.opening, lasts[s], firsts[s])
+      (minimum, charge) = (supplier.minimum, supplier.charge)
+      is_last_case(catalog, s, minimum, lasts[s])
+        and is_first_turn(
+          catalog,
+          s,
+          lowest_step(minimum, charge),
+          firsts[s],
+          catalog.needs.size,
+          0,
+        )
+        and is_opening_for(supplier.opening, minimum, charge, lasts[s], firsts[s])
         and @due_steps[s] == (supplier.opening?.due.step else 0)
     })
     and every b: Int, row: Int {
@@ -145,7 +172,7 @@ pub spec fn Openings.closed_before(self, step: Int, b: Int, row: Int) -> List<Bo
 }
 
 pub spec fn Supplier.waits_at(self, step: Int, b: Int, row: Int) -> Bool {
-  opening = @opening else return @minimum > 0
+  opening = @opening else return @starts_closed()
   due = opening.due
   due.step > step or (due.step == step and (due.batch > b or (due.batch == b and due.row >= row)))
 }
@@ -178,14 +205,15 @@ pub spec fn Openings.parts_cost(self, batches: [Needs], s: Int, b: Int, row: Int
   }
 }
 
-// An opening order costs what its parts do, meets the minimum, and is due in one of its own turns.
+// An opening order costs its parts and the charge, meets the minimum by its parts alone, and is due
+// in one of its own turns.
 pub spec fn Openings.suit_supplier(self, batches: [Needs], s: Int) -> Bool {
   supplier = @suppliers.get(s) else return true
   cost = @parts_cost(batches, s, batches.size, 0)
   opening = supplier.opening else return supplier.minimum > 0 or cost == 0
-  opening.cost == cost
+  opening.cost == cost + supplier.charge
     and cost >= supplier.minimum
-    and supplier.minimum > 0
+    and supplier.starts_closed()
     and 0 < opening.due.step <= full_level
     and is_item(batches, opening.due.batch, opening.due.row)
     and @rank(opening.due.batch, opening.due.row) == s
@@ -232,10 +260,11 @@ pub spec fn Openings.are_for(self, catalog: Catalog) -> Bool {
   }
 }
 
-// Each supplier has its own minimum, which is only out of reach if every top-up misses it.
-pub spec fn Openings.have_minimums(self, catalog: Catalog, listed: Terms) -> Bool {
+// Each supplier has its own terms, and its minimum is only out of reach if every top-up misses it.
+pub spec fn Openings.have_terms(self, catalog: Catalog, listed: Terms) -> Bool {
   @suppliers.size == catalog.supplier_count() and every s, supplier in @suppliers {
     supplier.minimum == listed.minimum(catalog.supplier_name(s).bytes())
+      and supplier.charge == listed.charge(catalog.supplier_name(s).bytes())
       and supplier.full_cost == step_cost(catalog, s, full_level)
       and (not supplier.is_out_of_reach() or step_cost(catalog, s, last_step) < supplier.minimum)
   }

@@ -1,6 +1,9 @@
 // Finds each supplier's opening order, which is the first on the way up through the steps that
 // reaches its minimum, and the turn at which the budget has to pay for it.
 //
+// Its cost includes the delivery charge. With a charge and no minimum, it's the charge alone, and
+// is due in the first turn that wants a case.
+//
 // A supplier's items lie all over the file, so each pass through the items serves every supplier.
 part opening_rules, proofs/openings
 
@@ -22,15 +25,20 @@ pub data Opening { cost: Size, due: Turn }
 
 pub data Supplier {
   minimum: Amount,
-  full_cost: i128,    // of its items' full orders, without top-ups
-  opening: Opening?,  // none if it has no minimum, or can't reach it
+  charge: Amount = 0,
+  full_cost: i128,    // of its items' full orders, without top-ups or the charge
+  opening: Opening?,  // none if it needs none, can't reach its minimum or has nothing to deliver
 }
 
 pub inline fn Supplier.is_out_of_reach(self) -> Bool { @minimum > 0 and @opening is none }
 
-// A supplier with a minimum is closed, and gets nothing, until its opening order is bought.
+// A supplier with a minimum or a charge is closed, and gets nothing, until its opening order is
+// bought.
+pub inline fn Supplier.starts_closed(self) -> Bool { @minimum > 0 or @charge > 0 }
+
 inline fn Supplier.is_closed_at(self, step: Step, batch: Size) -> Bool {
-  if @opening is some(opening) { not opening.due.is_before(step, batch, 0) } else { @minimum > 0 }
+  opening = @opening else return @starts_closed()
+  not opening.due.is_before(step, batch, 0)
 }
 
 // Without a suppliers file, all of these are empty.
@@ -63,17 +71,23 @@ pub fn Openings.cost(self, is_closed: [Bool]) -> i128 {
 }
 
 pub fn find(catalog: Catalog, listed: Terms) -> Openings {
-  claim result.are_for(catalog) and result.have_minimums(catalog, listed)
+  claim result.are_for(catalog) and result.have_terms(catalog, listed)
 
   minimums =
     List.filled_by(catalog.supplier_count(), s => listed.minimum(catalog.supplier_name(s).bytes()))
+  charges =
+    List.filled_by(catalog.supplier_count(), s => listed.charge(catalog.supplier_name(s).bytes()))
   last_cases = find_last_cases(catalog, minimums, find_short_steps(catalog, minimums))
-  first_turns = find_first_turns(catalog)
+  first_turns = find_first_turns(
+    catalog,
+    List.filled_by(minimums.size, s => lowest_step(minimums[s], charges[s])),
+  )
   full_costs = costs_at(catalog, List.filled(minimums.size, Step(full_level)))
   suppliers = List.filled_by(minimums.size, s => Supplier {
     minimum: minimums[s],
+    charge: charges[s],
     full_cost: full_costs[s],
-    opening: opening_for(last_cases[s], first_turns[s]),
+    opening: opening_for(minimums[s], charges[s], last_cases[s], first_turns[s]),
   })
 
   found = Openings {
@@ -159,18 +173,26 @@ fn find_last_cases(catalog: Catalog, minimums: [Amount], short_steps: [Step]) ->
   found
 }
 
-// Returns the first turn, from 100% of demand upward, in which each supplier's items want a case.
-fn find_first_turns(catalog: Catalog) -> List<Turn?> {
+// A first turn is looked for from 100% of demand upward, but a charge alone can be due at any step.
+fn lowest_step(minimum: Amount, charge: Amount) -> Level {
+  if minimum == 0 and charge > 0 { 1 } else { 100 }
+}
+
+// Returns the first turn, from its lowest step upward, in which each supplier's items want a case.
+fn find_first_turns(catalog: Catalog, lowest: [Level]) -> List<Turn?> {
+  require lowest.size == catalog.supplier_count()
   claim result.size == catalog.supplier_count()
-  claim every s, turn in result { is_first_turn(catalog, s, turn, catalog.needs.size, 0) }
+  claim every s, turn in result {
+    is_first_turn(catalog, s, lowest[s], turn, catalog.needs.size, 0)
+  }
 
   var found: List<Turn?> = List.filled(catalog.supplier_count(), none)
   for b, needs in catalog.needs {
     for row in 0..needs.count() {
-      invariant every k, turn in found { is_first_turn(catalog, k, turn, b, row) }
+      invariant every k, turn in found { is_first_turn(catalog, k, lowest[k], turn, b, row) }
 
       s = catalog.supplier(b, row)
-      found[s] = first_turn_with(catalog, found[s], b, row)
+      found[s] = first_turn_with(catalog, lowest[s], found[s], b, row)
     }
   }
 
@@ -178,28 +200,35 @@ fn find_first_turns(catalog: Catalog) -> List<Turn?> {
 }
 
 // Returns a supplier's first turn, once one more of its items has been considered.
-fn first_turn_with(catalog: Catalog, so_far: Turn?, b: Size, row: Size) -> Turn? {
+fn first_turn_with(catalog: Catalog, lowest: Level, so_far: Turn?, b: Size, row: Size) -> Turn? {
   proved require is_item(catalog.needs, b, row)
-  proved require is_first_turn(catalog, catalog.rank(b, row), so_far, b, row)
-  claim is_first_turn(catalog, catalog.rank(b, row), result, b, row + 1)
+  proved require is_first_turn(catalog, catalog.rank(b, row), lowest, so_far, b, row)
+  claim is_first_turn(catalog, catalog.rank(b, row), lowest, result, b, row + 1)
 
   // An item that wants nothing at the latest useful step wants nothing before it either.
   proof catalog.later_steps_want_no_less(b, row)
   latest = if so_far is some(turn) { turn.step - 1 } else { full_level }
-  if latest < 100 or catalog.cases(b, row, latest) == 0 { return so_far }
-  var step: Level = 100
+  if latest < lowest or catalog.cases(b, row, latest) == 0 { return so_far }
+  var step: Level = lowest
   while catalog.cases(b, row, step) == 0 { step += 1 }
 
   Turn { step, batch: b, row }
 }
 
-fn opening_for(last_case: LastCase?, first_turn: Turn?) -> Opening? {
-  claim is_opening_for(result, last_case, first_turn)
+fn opening_for(
+  minimum: Amount,
+  charge: Amount,
+  last_case: LastCase?,
+  first_turn: Turn?,
+) -> Opening? {
+  claim is_opening_for(result, minimum, charge, last_case, first_turn)
 
+  if minimum == 0 and charge > 0 { return Opening { cost: charge, due: try first_turn } }
   last = try last_case
-  if last.turn.step < 100 { return Opening { cost: last.total, due: last.turn } }
+  cost = last.total + charge
+  if last.turn.step < 100 { return Opening { cost, due: last.turn } }
   due = first_turn else panic("an item that's in an opening order has a full order")
-  Opening { cost: last.total, due }
+  Opening { cost, due }
 }
 
 fn ranks_in(catalog: Catalog, b: Size) -> List<u32> {

@@ -1,11 +1,12 @@
 import ./items { Policy }
 import ./plain
 
-// The items are all from supplier A, which has this minimum.
-fn find_for(rows: Str, minimum: Str) -> Openings {
+// The items are all from supplier A, which has these terms.
+fn find_for(rows: Str, minimum: Str, charge: Str = "") -> Openings {
   policy = Policy { safety_factor: 100, review_days: 1, top_up_days: 7 }
   stock = catalog.read(:bytes(concat([plain.file([]), rows])), policy)
-  find(stock, supplier_file.read(:bytes(concat(["supplier,minimum_order\nA,", minimum]))))
+  file = "supplier,minimum_order,delivery_charge\nA,{minimum},{charge}"
+  find(stock, supplier_file.read(:bytes(copy file.bytes)))
 }
 
 fn due_at(step: Step, row: Size, cost: Size) -> Opening {
@@ -44,4 +45,22 @@ test "a minimum that the last top-up day misses is out of reach" {
 test "a supplier with no minimum needs no opening order" {
   found = find_for(three_alike, "0")
   expect found.cases == [[0, 0, 0]] and not found.suppliers[0].is_out_of_reach()
+}
+
+test "a charge adds to an opening order's cost, and doesn't help to reach the minimum" {
+  found = find_for(three_alike, "9", "5")
+  expect found.cases == [[4, 3, 2]]
+  expect found.suppliers[0].opening == due_at(2, 1, 1400)
+  expect find_for(three_alike, "5400.01", "5").suppliers[0].is_out_of_reach()
+}
+
+test "a charge with no minimum is due in the first turn that wants a case, if there is one" {
+  // These want their first cases at 51% of the cushion, and at 31% and 31% of demand.
+  rows = "a,A,150,0,100,100,0,,1,1\nb,A,30,0,100,0,0,,1,1\nc,A,30,0,100,0,0,,1,1"
+  found = find_for(rows, "", "5")
+  expect found.cases == [[0, 0, 0]] and found.suppliers[0].opening == due_at(31, 1, 500)
+  expect find_for(three_alike, "", "5").suppliers[0].opening == due_at(1, 0, 500)
+
+  spoils = find_for("a,A,0,0,10,0,1,1,24,30", "", "5").suppliers[0]
+  expect spoils.opening is none and not spoils.is_out_of_reach()
 }

@@ -137,7 +137,7 @@ fn counted(count: Int, noun: Str) -> Text {
 fn held_back_lines(catalog: Catalog, plan: Plan, openings: Openings) -> Text {
   var lines = "", count = 0
   for rank, supplier in openings.suppliers {
-    if not plan.is_closed[rank] or supplier.full_cost == 0 { continue }
+    if not plan.is_closed[rank] or supplier.minimum == 0 or supplier.full_cost == 0 { continue }
     name = catalog.supplier_name(rank).bytes().utf8_lossy()
     reason = if supplier.is_out_of_reach() { "too little to order" } else { "limited by budget" }
     lines.add("  {name}: {money(supplier.full_cost)} needed, ")
