@@ -19,13 +19,14 @@ type Factor = Hundredths where 0 <= it <= 10, "must be from 0 to 10"
 //
 // FILE is CSV with the columns item, supplier, on_hand, on_order, daily_demand, demand_sd,
 // lead_days, shelf_days, case_size and case_price. Without it, standard input is read.
-// The suppliers file is CSV with the columns supplier and minimum_order.
+// The suppliers file is CSV with the columns supplier, minimum_order and, if you like,
+// delivery_charge.
 data Options {
   file: cli.FileOrDash?,
-  budget: Amount,                // the most to spend on all orders
+  budget: Amount,                // the most to spend on all orders, with delivery
   safety_factor: Factor = 1.65,  // the size of a full cushion, in standard deviations
   review_days: ReviewDays = 1,   // the days until the next chance to order
-  suppliers: cli.File?,          // a file of suppliers' minimum orders
+  suppliers: cli.File?,          // a file of suppliers' minimums and delivery charges
   top_up_days: TopUpDays = 7,    // the most days to buy ahead to reach a minimum
 }
 

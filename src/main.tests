@@ -601,3 +601,133 @@ test "a bad charge orders nothing, and names the file and the column" with scena
     }
   })
 }
+
+test "a charge is its order's last line, and is in the totals" with scenarios {
+  rows = """
+    Milk,Hill Dairy,30,0,24,0,1,,12,10.00
+    Beans,"Cole, Sons & Co",30,0,30,0,1,,6,4.50
+    Butter,Hill Dairy,12,0,10,0,1,,10,15.00
+    Salt,Unlisted,1,0,1,0,1,,48,4.00
+    """
+  suppliers = """
+    supplier,minimum_order,delivery_charge
+    Hill Dairy,,12.50
+    "Cole, Sons & Co",20,5
+    """
+  report = """
+    Ordering 4 of 4 items for 79.00, from a budget of 200.00.
+
+    Order from Cole, Sons & Co: 27.50
+      Beans: 5 cases of 6, 22.50
+      Delivery: 5.00
+
+    Order from Hill Dairy: 47.50
+      Milk: 2 cases of 12, 20.00
+      Butter: 1 case of 10, 15.00
+      Delivery: 12.50
+
+    Order from Unlisted: 4.00
+      Salt: 1 case of 48, 4.00
+
+    At risk: 0 items
+
+    """
+  expect_report(rows, "--budget 200 --suppliers terms.csv", report, suppliers)
+}
+
+test "there's no charge if it's blank or 0, or if the supplier gets nothing" with scenarios {
+  rows = """
+    Tea,Blank,1,0,1,0,1,,6,3.00
+    Salt,Zero,1,0,1,0,1,,48,4.00
+    Rice,Covered,10,10,10,0,1,,4,26.00
+    Oysters,Spoils,10,0,10,0,1,1,24,30.00
+    """
+  suppliers = """
+    delivery_charge,phone,supplier,minimum_order
+    ,1,Blank,
+    0.00,2,Zero,
+    9,3,Covered,
+    8,4,Spoils,
+    7,5,No items,
+    """
+  report = """
+    Ordering 2 of 4 items for 7.00, from a budget of 200.00.
+
+    Order from Blank: 3.00
+      Tea: 1 case of 6, 3.00
+
+    Order from Zero: 4.00
+      Salt: 1 case of 48, 4.00
+
+    At risk: 1 item
+      Oysters (Spoils): runs out before the next delivery, 10 short of 20, limited by shelf life
+
+    """
+  expect_report(rows, "--budget 200 --suppliers terms.csv", report, suppliers)
+}
+
+test "a charge doesn't help to reach a minimum, and isn't in what's needed" with scenarios {
+  rows = """
+    Milk,Hill Dairy,30,0,24,0,1,,12,10.00
+    Saffron,Fine Foods,1,0,1,0,1,,48,40.00
+    """
+  suppliers = """
+    supplier,minimum_order,delivery_charge
+    Hill Dairy,40,25
+    Fine Foods,50,20
+    """
+  report = """
+    Ordering 1 of 2 items for 65.00, from a budget of 500.00.
+
+    Order from Hill Dairy: 65.00
+      Milk: 4 cases of 12, 40.00, 2 to reach the minimum
+      Delivery: 25.00
+
+    Held back: 1 supplier
+      Fine Foods: 40.00 needed, minimum 50.00, too little to order
+
+    At risk: 1 item
+      Saffron (Fine Foods): runs out before the next delivery, 1 short of 2, limited by supplier minimum
+
+    """
+  expect_report(rows, "--budget 500 --suppliers terms.csv", report, suppliers)
+}
+
+test "the smallest and the largest charges add up exactly" with scenarios {
+  rows = """
+    Tea,A,1,0,1,0,1,,6,3.00
+    Salt,B,1,0,1,0,1,,48,4.00
+    Oil,C,1,0,1,0,1,,6,42.00
+    Wine,D,1,0,1,0,1,,6,60.00
+    """
+  suppliers = """
+    supplier,minimum_order,delivery_charge
+    A,0,0.01
+    B,0,1000000000
+    C,0," 1000000000.000 "
+    D,0,1000000000
+    """
+  report = """
+    Ordering 4 of 4 items for 3000000109.01, from a budget of 5000000000.00.
+
+    Order from A: 3.01
+      Tea: 1 case of 6, 3.00
+      Delivery: 0.01
+
+    Order from B: 1000000004.00
+      Salt: 1 case of 48, 4.00
+      Delivery: 1000000000.00
+
+    Order from C: 1000000042.00
+      Oil: 1 case of 6, 42.00
+      Delivery: 1000000000.00
+
+    Order from D: 1000000060.00
+      Wine: 1 case of 6, 60.00
+      Delivery: 1000000000.00
+
+    At risk: 0 items
+
+    """
+  expect_report(rows, "--budget 5000000000 --suppliers terms.csv", report, suppliers)
+}

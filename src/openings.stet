@@ -51,6 +51,11 @@ pub data Openings {
 
 pub inline fn Openings.is_empty(self) -> Bool { @ranks.is_empty() }
 
+// There are no charges without a suppliers file.
+pub inline fn Openings.charge(self, supplier: Int) -> Amount {
+  @suppliers.get(supplier)?.charge else 0
+}
+
 // Which suppliers are still closed when a step reaches this batch, if nothing has been refused.
 pub fn Openings.closed_at(self, step: Step, batch: Size) -> List<Bool> {
   claim result == @closed_before(step, batch, 0)

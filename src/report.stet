@@ -187,7 +187,9 @@ simd fn order_lines(
     sorted.is_first(start + add_order.calls.size)
       and sorted.all().get(start + add_order.calls.size) is some(place)
       and name == catalog.supplier_name(catalog.rank(place.batch, place.row))
-      and cost == sorted.total(catalog.rank(place.batch, place.row))
+      and cost
+        == sorted.total(catalog.rank(place.batch, place.row))
+          + openings.charge(catalog.rank(place.batch, place.row))
   }
 
   claim if succeeds {
@@ -227,10 +229,14 @@ simd fn order_lines(
     while sorted.starts[supplier + 1] <= start + i { supplier += 1 }
     proof orders.supplier_of(catalog, plan, sorted, supplier, start + i)
     if sorted.starts[supplier] == start + i {
-      add_heading(edit page, catalog.supplier_name(supplier), sorted.cost(supplier))
+      total = sorted.cost(supplier) + openings.charge(supplier)
+      add_heading(edit page, catalog.supplier_name(supplier), total)
     }
 
     add_order(edit page, order)
+    if sorted.starts[supplier + 1] == start + i + 1 and openings.charge(supplier) > 0 {
+      add_delivery(edit page, openings.charge(supplier))
+    }
   }
 
   page.finish()
@@ -242,6 +248,13 @@ inline fn add_heading(edit page: Page, supplier: Name, cost: Int) {
   page.add_name(supplier)
   page.add(": ")
   page.add_money(cost)
+  page.add("\n")
+}
+
+inline fn add_delivery(edit page: Page, charge: Int) {
+  page.start_line(0)
+  page.add("  Delivery: ")
+  page.add_money(charge)
   page.add("\n")
 }
 
