@@ -5,11 +5,12 @@
 // dear doesn't hold up the other items. All the steps that fit entirely are taken in one go.
 //
 // A supplier's opening order is paid for whole, in the turn when it's due. So until the plan is
-// finished, an item's cases are only those beyond its part of that order.
+// finished, an item's cases are only those beyond its part of that order. A supplier with a
+// charge and no minimum opens in the first turn that can pay for both the charge and a case.
 part sharing, proofs/budget, proofs/sharing
 
 import parallel
-import ./items { Item, Policy, never_spoils }
+import ./items { Item, Policy, Price, never_spoils }
 import ./lanes { Needs }
 import ./openings { Openings, Turn, is_item, is_place }
 import ./quantities { Count, Level, Need, full_level }
@@ -495,7 +496,8 @@ fn buy(
 
       // Most turns do nothing, so this is easier to predict than whether a supplier is closed.
       if (wanted[i] <= cases[i]) & (openings.due_steps[supplier] != level) { continue }
-      purse.open_if_due(openings, supplier, Turn { step: level, batch: b, row: i })
+      turn = Turn { step: level, batch: b, row: i }
+      purse.open_if_due(openings, supplier, turn, if wanted[i] > cases[i] { price } else { none })
       if purse.is_closed[supplier] { continue }
     }
 
@@ -510,13 +512,26 @@ fn buy(
   }
 }
 
-inline fn Purse.open_if_due(edit self, openings: Openings, supplier: Size, turn: Turn) {
+inline fn Purse.open_if_due(
+  edit self,
+  openings: Openings,
+  supplier: Size,
+  turn: Turn,
+  next_price: Price?,
+) {
   proved require supplier == openings.rank(turn.batch, turn.row)
-  claim self == opened(openings, turn.batch, turn.step, turn.row, old self)
+  claim self == opened(openings, turn.batch, turn.step, turn.row, next_price, old self)
 
   if not @is_closed[supplier] { return }
   opening = openings.suppliers[supplier].opening else return
-  if opening.cost <= @left and opening.due == turn {
+  if opening.cost > @left { return }
+  is_due = if openings.suppliers[supplier].minimum > 0 {
+    opening.due == turn
+  } else {
+    next_price is some(price) and price <= @left - opening.cost
+  }
+
+  if is_due {
     @left -= opening.cost
     @is_closed[supplier] = false
   }
@@ -528,13 +543,15 @@ fn can_buy_more(needs: Needs, openings: Openings, b: Size, cases: [Count], purse
   if openings.is_empty() { return needs.can_add_case(cases, purse.left) }
   for i, order in cases {
     supplier = Int(openings.ranks[b][i])
-    can_buy = if purse.is_closed[supplier] {
-      openings.suppliers[supplier].opening is some(opening) and opening.cost <= purse.left
-    } else {
-      needs.price(i) <= purse.left and order < needs.full_cases(i) - openings.cases[b][i]
+    var left = purse.left
+    if purse.is_closed[supplier] {
+      opening = openings.suppliers[supplier].opening else continue
+      if opening.cost > left { continue }
+      if openings.suppliers[supplier].minimum > 0 { return true }
+      left -= opening.cost
     }
 
-    if can_buy { return true }
+    if needs.price(i) <= left and order < needs.full_cases(i) - openings.cases[b][i] { return true }
   }
 
   false

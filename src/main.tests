@@ -731,3 +731,54 @@ test "the smallest and the largest charges add up exactly" with scenarios {
     """
   expect_report(rows, "--budget 5000000000 --suppliers terms.csv", report, suppliers)
 }
+
+const caviar_and_milk = """
+  Caviar,Fine Foods,1,0,1,0,1,,1,490.00
+  Milk,Fine Foods,1,0,1,0,1,,12,10.00
+  Salt,Mill,1,0,1,0,1,,48,4.00
+  """
+
+const fine_foods_charge = "supplier,minimum_order,delivery_charge\nFine Foods,,5"
+
+test "a case that's too dear doesn't shut out a supplier that only has a charge" with scenarios {
+  // The second budget would pay for the caviar, but not with its delivery.
+  budget = each("19.00", "494.99")
+  report = """
+    Ordering 2 of 3 items for 19.00, from a budget of {budget}.
+    Full orders would cost 509.00, so targets were lowered, to no less than 99% of demand.
+
+    Order from Fine Foods: 15.00
+      Milk: 1 case of 12, 10.00
+      Delivery: 5.00
+
+    Order from Mill: 4.00
+      Salt: 1 case of 48, 4.00
+
+    At risk: 1 item
+      Caviar (Fine Foods): runs out before the next delivery, 1 short of 2, limited by budget
+
+    """
+  expect_report(
+    caviar_and_milk,
+    "--budget {budget} --suppliers terms.csv",
+    report,
+    fine_foods_charge,
+  )
+}
+
+test "a charge isn't paid unless a case can be too, and its supplier isn't held back"
+    with scenarios {
+  report = """
+    Ordering 1 of 3 items for 4.00, from a budget of 14.99.
+    Full orders would cost 509.00, so targets were lowered, to no less than 99% of demand.
+
+    Order from Mill: 4.00
+      Salt: 1 case of 48, 4.00
+
+    At risk: 2 items
+      Caviar (Fine Foods): runs out before the next delivery, 1 short of 2, limited by budget
+      Milk (Fine Foods): runs out before the next delivery, 1 short of 2, limited by budget
+
+    """
+  expect_report(caviar_and_milk, "--budget 14.99 --suppliers terms.csv", report, fine_foods_charge)
+}

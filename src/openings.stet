@@ -2,7 +2,7 @@
 // reaches its minimum, and the turn at which the budget has to pay for it.
 //
 // Its cost includes the delivery charge. With a charge and no minimum, it's the charge alone, and
-// is due in the first turn that wants a case.
+// is due from the first turn that wants a case.
 //
 // A supplier's items lie all over the file, so each pass through the items serves every supplier.
 part opening_rules, proofs/openings

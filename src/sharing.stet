@@ -67,14 +67,15 @@ spec fn orders_after_turn(
   claim result.size == cases.size
   claim every i, order in result {
     before = purse_after(needs, openings, b, level, cases, purse, i)
-    order
-      == raised_order(needs, openings, b, level, i, cases[i], opened(openings, b, level, i, before))
+    now = opened(openings, b, level, i, next_price(needs, openings, b, level, i, cases[i]), before)
+    order == raised_order(needs, openings, b, level, i, cases[i], now)
   }
 
   range_list(0, cases.size).map(i => {
     before = purse_after(needs, openings, b, level, cases, purse, i)
     order = cases.get(i) else 0
-    raised_order(needs, openings, b, level, i, order, opened(openings, b, level, i, before))
+    now = opened(openings, b, level, i, next_price(needs, openings, b, level, i, order), before)
+    raised_order(needs, openings, b, level, i, order, now)
   })
 }
 
@@ -90,15 +91,43 @@ spec fn purse_after(
 ) -> Purse {
   if not (0 < count <= cases.size) { return purse }
   i = count - 1
-  now = opened(openings, b, level, i, purse_after(needs, openings, b, level, cases, purse, i))
+  before = purse_after(needs, openings, b, level, cases, purse, i)
+  now = opened(openings, b, level, i, next_price(needs, openings, b, level, i, cases[i]), before)
   extra = raised_order(needs, openings, b, level, i, cases[i], now) - cases[i]
   Purse { left: now.left - extra * needs.need(i).case_price, is_closed: now.is_closed }
 }
 
-// Pays for the opening order that's due in this turn, if there is one and the money is enough.
-spec fn opened(openings: Openings, b: Int, level: Int, i: Int, purse: Purse) -> Purse {
-  opening = openings.due_in(level, b, i) else return purse
-  if opening.cost > purse.left or not is_barred(openings, b, i, purse.is_closed) { return purse }
+// The price of an item's next case, if this level asks for one.
+spec fn next_price(
+  needs: Needs,
+  openings: Openings,
+  b: Int,
+  level: Level,
+  i: Int,
+  order: Count,
+) -> Price? {
+  if order < asked(needs, openings, b, level, i) { needs.need(i).case_price } else { none }
+}
+
+// Pays for the opening order that's due in this turn, if there is one and the money is enough. With
+// no minimum that's just the charge, which is only paid if the item's next case can be bought too.
+spec fn opened(
+  openings: Openings,
+  b: Int,
+  level: Int,
+  i: Int,
+  price: Price?,
+  purse: Purse,
+) -> Purse {
+  supplier = openings.suppliers.get(openings.rank(b, i)) else return purse
+  opening = supplier.opening else return purse
+  can_open = if supplier.minimum > 0 {
+    openings.due_in(level, b, i) is not none and opening.cost <= purse.left
+  } else {
+    price is some(cents) and opening.cost + cents <= purse.left
+  }
+
+  if not (can_open and is_barred(openings, b, i, purse.is_closed)) { return purse }
   Purse {
     left: purse.left - opening.cost,
     is_closed: purse.is_closed.with_item_at(openings.rank(b, i), false),

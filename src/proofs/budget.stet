@@ -155,8 +155,9 @@ proof fn ample_order(
       - turns_cost(batches[b], openings, b, level, i)
     <= purse.left
 
-  spec now = opened(openings, b, level, i, purse)
   spec order = asked(batches[b], openings, b, level - 1, i)
+  spec now =
+    opened(openings, b, level, i, next_price(batches[b], openings, b, level, i, order), purse)
   claim now.is_closed == openings.closed_before(level, b, i + 1)
   claim now.left == purse.left - (openings.due_in(level, b, i)?.cost else 0)
   claim raised_order(batches[b], openings, b, level, i, order, now)

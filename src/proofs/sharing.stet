@@ -66,13 +66,21 @@ proof fn turns_keep_the_money(
       b,
       level,
       i,
+      next_price(needs, openings, b, level, i, cases[i]),
       purse_after(needs, openings, b, level, cases, purse, i),
     )
   }
 }
 
-proof fn opening_keeps_the_money(openings: Openings, b: Int, level: Level, i: Int, purse: Purse) {
-  spec now = opened(openings, b, level, i, purse)
+proof fn opening_keeps_the_money(
+  openings: Openings,
+  b: Int,
+  level: Level,
+  i: Int,
+  price: Price?,
+  purse: Purse,
+) {
+  spec now = opened(openings, b, level, i, price, purse)
   claim now.left + openings.paid(now.is_closed) == purse.left + openings.paid(purse.is_closed)
 }
 
