@@ -26,8 +26,12 @@ pub data Row {
 
 pub data Settings { budget: u16, safety_factor: u8, review_days: Small } where review_days > 0
 
-// The minimums are in cents, in the order of Supplier.all.
-pub data Terms { minimums: List<Int> = [0, 0, 0, 0, 0], top_up_days: Small = 0 }
+// The minimums and charges are in cents, in the order of Supplier.all.
+pub data Terms {
+  minimums: List<Int> = [0, 0, 0, 0, 0],
+  charges: List<Int> = [0, 0, 0, 0, 0],
+  top_up_days: Small = 0,
+}
 
 // Each is a percentage of the cost of full orders, so that drawn values land on both sides of it.
 pub data Shares { minimums: [u8; 5], budget: u8, top_up_days: Small }
@@ -39,9 +43,24 @@ pub fn Shares.applied(self, rows: [Row], settings: Settings) -> (Settings, Terms
   (Settings { ..settings, budget: u16(budget) }, Terms { minimums, top_up_days: @top_up_days })
 }
 
+// Many suppliers that charge have no minimum, which a drawn share would seldom give.
+pub data Charges { cents: [u8; 5], has_minimum: [Bool; 5] }
+
+pub fn Charges.applied(self, terms: Terms) -> Terms {
+  Terms {
+    ..terms,
+    minimums: List.filled_by(5, s => if @has_minimum[s] { terms.minimums[s] } else { 0 }),
+    charges: @cents.map(cents => Int(cents)),
+  }
+}
+
 pub fn Terms.file(self) -> Text {
-  lines = Supplier.all.map(supplier => "{supplier.cell},{decimal(@minimums[Int(supplier)], 2)}\n")
-  "supplier,minimum_order\n{lines.join("")}"
+  var text = "supplier,minimum_order,delivery_charge\n"
+  for s, supplier in Supplier.all {
+    text.add("{supplier.cell},{decimal(@minimums[s], 2)},{decimal(@charges[s], 2)}\n")
+  }
+
+  text
 }
 
 fn decimal(n: Int, places: Int) -> Text {
@@ -139,6 +158,7 @@ data Outcome { orders: List<Order>, spent: Int, funded_level: Int }
 fn share(empty: [Order], budget: Int, terms: Terms, openings: [Opening?]) -> Outcome {
   var orders = copy empty, spent = 0, funded_level = 200
   var is_open = terms.minimums.map(minimum => minimum == 0), was_tried = List.filled(5, false)
+  var unpaid = copy terms.charges
   for level in 1..=200 {
     for i in 0..orders.size {
       supplier = orders[i].row.supplier
@@ -150,9 +170,10 @@ fn share(empty: [Order], budget: Int, terms: Terms, openings: [Opening?]) -> Out
           level >= 100 and orders[i].wants_case(level)
         }
 
-        if was_tried[s] and spent + total(opening.orders, supplier) <= budget {
+        if was_tried[s] and spent + total(opening.orders, supplier) + unpaid[s] <= budget {
           for k, part in opening.orders { orders[k].cases += part.cases }
-          spent += total(opening.orders, supplier)
+          spent += total(opening.orders, supplier) + unpaid[s]
+          unpaid[s] = 0
           is_open[s] = true
         } else if was_tried[s] {
           funded_level = min(funded_level, level - 1)
@@ -161,9 +182,10 @@ fn share(empty: [Order], budget: Int, terms: Terms, openings: [Opening?]) -> Out
 
       if not is_open[s] { continue }
       edit order = orders[i]
-      while order.wants_case(level) and spent + order.row.case_price <= budget {
+      while order.wants_case(level) and spent + order.row.case_price + unpaid[s] <= budget {
         order.cases += 1
-        spent += order.row.case_price
+        spent += order.row.case_price + unpaid[s]
+        unpaid[s] = 0
       }
 
       if order.wants_case(level) { funded_level = min(funded_level, level - 1) }
@@ -195,7 +217,7 @@ pub fn report(rows: [Row], settings: Settings, terms: Terms = Terms {}) -> Text 
 
   var held_back = List<Text>()
   for supplier in [Supplier.acme, :cafe, :zes, :zest, :aldo] {
-    text.add(supplier_order(orders, supplier))
+    text.add(supplier_order(orders, supplier, terms.charges[Int(supplier)]))
     needed = total(orders.map(order => order.in_full()), supplier)
     minimum = terms.minimums[Int(supplier)]
     if minimum > 0 and needed > 0 and total(orders, supplier) == 0 {
@@ -238,7 +260,7 @@ fn Order.in_full(self) -> Order {
   full
 }
 
-fn supplier_order(orders: [Order], supplier: Supplier) -> Text {
+fn supplier_order(orders: [Order], supplier: Supplier, charge: Int) -> Text {
   var lines = "", total = 0
   for i, order in orders {
     if order.row.supplier != supplier or order.cases == 0 { continue }
@@ -251,7 +273,9 @@ fn supplier_order(orders: [Order], supplier: Supplier) -> Text {
     lines.add("\n")
   }
 
-  if lines.is_empty() { "" } else { "\nOrder from {supplier.text}: {decimal(total, 2)}\n{lines}" }
+  if lines.is_empty() { return "" }
+  if charge > 0 { lines.add("  Delivery: {decimal(charge, 2)}\n") }
+  "\nOrder from {supplier.text}: {decimal(total + charge, 2)}\n{lines}"
 }
 
 fn Order.spoils_within(self, days: Int, cases: Int) -> Bool {

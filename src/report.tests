@@ -24,14 +24,12 @@ test "the report is the plain version's, wherever batches and pieces are cut" (
   expect Stdout.out == plain.report(rows, settings).bytes
 }
 
-test "with minimums too, the report is the plain version's" (
-  rows: List<plain.Row>,
-  drawn: plain.Settings,
-  shares: plain.Shares,
+fn prepare(
+  rows: [plain.Row],
+  settings: plain.Settings,
+  terms: plain.Terms,
   batch_bytes: u8,
-  piece_lines: plain.Small,
-) {
-  (settings, terms) = shares.applied(rows, drawn)
+) -> (Catalog, Openings, Plan) {
   policy = Policy {
     safety_factor: settings.safety_factor,
     review_days: settings.review_days,
@@ -41,8 +39,64 @@ test "with minimums too, the report is the plain version's" (
   stock = catalog.read(:bytes(copy plain.file(rows).bytes), policy, Int(batch_bytes) + 1)
   found = openings.find(stock, read_terms(terms.file()))
   plan = budget.plan(stock.needs, settings.budget, found)
+  (stock, found, plan)
+}
+
+test "with minimums too, the report is the plain version's" (
+  rows: List<plain.Row>,
+  drawn: plain.Settings,
+  shares: plain.Shares,
+  batch_bytes: u8,
+  piece_lines: plain.Small,
+) {
+  (settings, terms) = shares.applied(rows, drawn)
+  (stock, found, plan) = prepare(rows, settings, terms, batch_bytes)
   write(stock, plan, settings.budget, found, piece_lines + 1)
   expect Stdout.out == plain.report(rows, settings, terms).bytes
+}
+
+test "with charges too, the report is the plain version's" (
+  rows: List<plain.Row>,
+  drawn: plain.Settings,
+  shares: plain.Shares,
+  charges: plain.Charges,
+  batch_bytes: u8,
+  piece_lines: plain.Small,
+) {
+  (settings, minimums) = shares.applied(rows, drawn)
+  terms = charges.applied(minimums)
+  (stock, found, plan) = prepare(rows, settings, terms, batch_bytes)
+  write(stock, plan, settings.budget, found, piece_lines + 1)
+  expect Stdout.out == plain.report(rows, settings, terms).bytes
+}
+
+test "charges change no order, if the budget pays for them on top" (
+  rows: List<plain.Row>,
+  drawn: plain.Settings,
+  shares: plain.Shares,
+  charges: plain.Charges,
+  batch_bytes: u8,
+) {
+  (settings, minimums) = shares.applied(rows, drawn)
+
+  // Small charges are likelier to fit in what a tight budget leaves.
+  divisor = each(1, 50)
+  drawn_terms = charges.applied(minimums)
+  terms = plain.Terms { ..drawn_terms, charges: drawn_terms.charges.map(cents => cents / divisor) }
+  (_, _, free) =
+    prepare(rows, settings, plain.Terms { ..terms, charges: [0, 0, 0, 0, 0] }, batch_bytes)
+  (stock, found, plan) = prepare(rows, settings, terms, batch_bytes)
+
+  sorted = orders.sort(stock, free)
+  var total = Int(free.spent)
+  for s, supplier in found.suppliers {
+    if sorted.cost(s) > 0 { total += supplier.charge }
+  }
+
+  expect plan.spent <= settings.budget
+  if total <= settings.budget {
+    expect (plan.cases, plan.level, plan.spent) == (free.cases, free.level, total)
+  }
 }
 
 // Sells a day at a time, from the stock on hand while it keeps, and then from the orders. Returns
