@@ -126,7 +126,7 @@ def opening_order(items, minimum, top_up_days):
     return order, (step, last) if step < 100 else next(turns)
 
 
-def buy_with_minimums(items, budget, openings):
+def buy_with_terms(items, budget, openings, charges):
     """Like `buy`, but it also returns what an unlimited budget would spend."""
     def unlimited(item, step):
         if item.supplier not in openings:
@@ -135,33 +135,41 @@ def buy_with_minimums(items, budget, openings):
         return max(order[item], item.cases_at(step)) if step >= due else 0
 
     def cost(step):
-        return sum(unlimited(item, step) * item.price for item in wanting)
+        costs = [(item.supplier, cases * item.price) for item in wanting
+                 if (cases := unlimited(item, step))]
+        return (sum(cents for _, cents in costs)
+                + sum(charges[supplier] for supplier in {supplier for supplier, _ in costs}))
 
     wanting = [item for item in items
                if item.stock < item.target and openings.get(item.supplier, True)]
     full_cost, level = cost(200), bisect.bisect_right(range(201), budget, key=cost) - 1
     budget -= cost(level)
+    unpaid = charges.copy()
     for item in wanting:
         item.cases = unlimited(item, level)
+        if item.cases:
+            unpaid[item.supplier] = 0
     closed = {supplier: sum(cases * item.price for item, cases in opening[0].items())
               for supplier, opening in openings.items() if opening and opening[1][0] > level}
     for step in range(level + 1, 201):
         for item in wanting:
             if item.supplier in closed:
                 order, due = openings[item.supplier]
-                if due != (step, item) or closed[item.supplier] > budget:
+                if due != (step, item) or closed[item.supplier] + unpaid[item.supplier] > budget:
                     continue
-                budget -= closed.pop(item.supplier)
+                budget -= closed.pop(item.supplier) + unpaid.pop(item.supplier)
                 for other, cases in order.items():
                     other.cases = cases
-            extra = min(max(item.cases_at(step) - item.cases, 0), budget // item.price)
-            item.cases += extra
-            budget -= extra * item.price
+            extra = min(item.cases_at(step) - item.cases,
+                        (budget - unpaid[item.supplier]) // item.price)
+            if extra > 0:
+                item.cases += extra
+                budget -= extra * item.price + unpaid.pop(item.supplier)
         wanting = [item for item in wanting if item.price <= budget]
     return level, full_cost
 
 
-def report(items, budget, full_cost, minimums, top_up_days):
+def report(items, budget, full_cost, minimums, charges, top_up_days):
     short = defaultdict(list)
     for item in items:
         if item.stock < item.target and minimums.get(item.supplier):
@@ -169,11 +177,12 @@ def report(items, budget, full_cost, minimums, top_up_days):
     openings = {supplier: opening_order(theirs, minimums[supplier], top_up_days)
                 for supplier, theirs in short.items()}
     if minimums:
-        level, full_cost = buy_with_minimums(items, budget, openings)
+        level, full_cost = buy_with_terms(items, budget, openings, charges)
     else:
         level = buy(items, budget)
     ordered = [item for item in items if item.cases]
     spent = sum(item.cases * item.price for item in ordered)
+    spent += sum(charges[supplier] for supplier in {item.supplier for item in ordered})
     assert spent <= budget
     yield (f"Ordering {len(ordered)} of {counted(len(items), 'item')} for {money(spent)}, "
            f"from a budget of {money(budget)}.")
@@ -188,11 +197,13 @@ def report(items, budget, full_cost, minimums, top_up_days):
         yield ""
         total = sum(item.cases * item.price for item in order)
         assert total >= minimums.get(supplier, 0)
-        yield f"Order from {supplier}: {money(total)}"
+        yield f"Order from {supplier}: {money(total + charges[supplier])}"
         for item in order:
             top_up = f", {item.cases - item.full} to reach the minimum" * (item.cases > item.full)
             yield (f"  {item.name}: {counted(item.cases, 'case')} of {item.size}, "
                    f"{money(item.cases * item.price)}{top_up}")
+        if charges[supplier]:
+            yield f"  Delivery: {money(charges[supplier])}"
     held_back = [f"  {supplier}: {money(needed)} needed, minimum {money(minimums[supplier])}, "
                  f"{'limited by budget' if openings[supplier] else 'too little to order'}"
                  for supplier, theirs in sorted(short.items()) if supplier not in by_supplier
@@ -209,20 +220,30 @@ def report(items, budget, full_cost, minimums, top_up_days):
     yield from risks
 
 
-def write_minimums(rng, items):
-    """Gives each supplier a minimum of between 2% and five times the cost of its full orders."""
+def write_terms(rng, items, max_charge):
+    """Gives each supplier a minimum of between 2% and five times the cost of its full orders.
+
+    If there's a `max_charge`, each gets a charge too, and half of them lose their minimums.
+    """
     needed = defaultdict(int)
     for item in items:
         needed[item.supplier] += item.full * item.price
     minimums = {supplier: min(int(cost * 5 / 250 ** rng.random()), 10**11)
                 for supplier, cost in needed.items()}
+    charges = defaultdict(int)
+    if max_charge:
+        for supplier in needed:
+            charges[supplier] = int(max_charge ** rng.random())
+            minimums[supplier] *= rng.randrange(2)
     with open("suppliers.csv", "w", encoding="utf-8") as file:
-        file.write("supplier,minimum_order\n")
-        file.writelines(f'"{supplier}",{money(cents)}\n' for supplier, cents in minimums.items())
-    return minimums
+        file.write("supplier,minimum_order,delivery_charge\n")
+        file.writelines(f'"{supplier}",{money(cents)},{money(charges[supplier])}\n'
+                        for supplier, cents in minimums.items())
+    return minimums, charges
 
 
-def check(path, count, make_row, factor, review_days, budget_percent, top_up_days=None):
+def check(path, count, make_row, factor, review_days, budget_percent, top_up_days=None,
+          max_charge=0):
     rng = random.Random(count)
     items = []
     with open(path, "w", encoding="utf-8") as file:
@@ -240,16 +261,16 @@ def check(path, count, make_row, factor, review_days, budget_percent, top_up_day
     budget = min(full_cost * budget_percent // 100, 2**63 - 1)
     command = [os.environ["PROGRAM"], path, "--budget", money(budget),
                "--safety-factor", money(factor), "--review-days", str(review_days)]
-    minimums = {}
+    minimums, charges = {}, defaultdict(int)
     if top_up_days is not None:
-        minimums = write_minimums(rng, items)
+        minimums, charges = write_terms(rng, items, max_charge)
         command += ["--suppliers", "suppliers.csv", "--top-up-days", str(top_up_days)]
     start = time.monotonic()
     output = subprocess.run(command, stdout=subprocess.PIPE, check=True).stdout
     print(f"{' '.join(command[1:])}: {time.monotonic() - start:.3f} s")
 
     lines = output.decode().splitlines()
-    expected = list(report(items, budget, full_cost, minimums, top_up_days))
+    expected = list(report(items, budget, full_cost, minimums, charges, top_up_days))
     for line, expected_line in zip(lines, expected):
         if line != expected_line:
             sys.exit(f"{path}: expected {expected_line!r}, but got {line!r}")
