@@ -23,7 +23,7 @@ pub data Plan {
   cases: List<List<Count>>,  // each item's order, in the same batches as the needs
   spent: Cents,
   full_cost: i128,             // what would have been spent if money were no object
-  is_closed: List<Bool> = [],  // for each supplier, whether its minimum went unmet
+  is_closed: List<Bool> = [],  // for each supplier, whether its minimum or its charge went unpaid
 }
 
 data Purse { left: Cents, is_closed: List<Bool> }
@@ -74,12 +74,17 @@ spec fn is_highest_level(
 
 // A closed supplier's item gets nothing. Any other gets its part of the opening order. Beyond that,
 // it reaches the plan's level, and is full unless its next case costs more than the money left.
+// That goes for a closed supplier with no minimum too, whose next case comes with the charge.
 spec fn Plan.is_fair(self, needs: Needs, openings: Openings, b: Int, left: Int) -> Bool {
   cases = @cases.get(b) else return false
   cases.size == needs.count() and every i, order in cases {
     (need, part) = (needs.need(i), openings.part(b, i))
     if is_barred(openings, b, i, @is_closed) {
+      s = openings.rank(b, i)
       order == 0
+        and (openings.minimum(s) > 0
+          or (need.cases(@level) == 0
+            and (need.cases(full_level) == 0 or need.case_price + openings.charge(s) > left)))
     } else {
       max(part, need.cases(@level)) <= order <= max(part, need.cases(full_level))
         and (order >= need.cases(full_level) or need.case_price > left)
@@ -88,7 +93,8 @@ spec fn Plan.is_fair(self, needs: Needs, openings: Openings, b: Int, left: Int) 
 }
 
 // At the start of this turn, a minimum that's out of reach keeps its supplier closed. Any other
-// supplier is only closed if its opening order isn't due yet, or costs more than the money left.
+// supplier is only closed if its opening order isn't due yet, or costs more than the money left, or
+// if it has a charge and no minimum.
 spec fn is_settled(
   openings: Openings,
   is_closed: [Bool],
@@ -101,15 +107,33 @@ spec fn is_settled(
     if is_closed[s] {
       openings.closed_before(step, b, row)[s]
         or (supplier.opening is some(opening) and opening.cost > left)
+        or (supplier.minimum == 0 and supplier.charge > 0)
     } else {
       not supplier.is_out_of_reach()
     }
   }
 }
 
-// What the proofs about suppliers' minimums need of a plan.
+// Whether each supplier that was opened for its charge alone has a case to deliver.
+spec fn charges_are_earned(cases: [List<Count>], openings: Openings, is_closed: [Bool]) -> Bool {
+  every s, supplier in openings.suppliers {
+    if supplier.minimum == 0 and supplier.charge > 0 and is_closed.get(s) == false {
+      has_case(cases, openings, s)
+    }
+  }
+}
+
+pub spec fn has_case(cases: [List<Count>], openings: Openings, s: Int) -> Bool {
+  any b: Int, i: Int {
+    openings.rank(b, i) == s and (cases.get(b)?.get(i) else 0) > 0
+  }
+}
+
+// What the proofs about suppliers' minimums and charges need of a plan.
 pub spec fn Plan.keeps_to(self, batches: [Needs], openings: Openings, budget: Cents) -> Bool {
   @cases.size == batches.size
+    and @spent == total_cost(@cases, batches) + openings.charged(@is_closed)
+    and charges_are_earned(@cases, openings, @is_closed)
     and is_settled(openings, @is_closed, budget - @spent, full_level + 1, 0, 0)
     and every b, needs in batches { @is_fair(needs, openings, b, budget - @spent) }
 }
@@ -139,15 +163,16 @@ spec fn is_whole(
 pub fn plan(batches: [Needs], budget: Cents, openings: Openings = Openings {}) -> Plan {
   proved require openings.suit(batches)
 
-  // The orders' cost is reported truly, and never exceeds the budget.
+  // The cost of the orders and their charges is reported truly, and never exceeds the budget.
   claim result.spent <= budget
   claim result.cases.size == batches.size
   claim every b, needs in batches { result.cases[b].size == needs.count() }
-  claim result.spent == total_cost(result.cases, batches)
+  claim result.spent == total_cost(result.cases, batches) + openings.charged(result.is_closed)
+  claim charges_are_earned(result.cases, openings, result.is_closed)
 
   // Every order reaches the level that's reported, and only a top-up is more than a full order.
-  // No item goes without a case that the unspent money would pay for, unless its supplier is
-  // closed.
+  // No item goes without a case that the unspent money would pay for, unless its supplier's
+  // minimum is unmet.
   claim every b, needs in batches { result.is_fair(needs, openings, b, budget - result.spent) }
   claim is_highest_level(batches, openings, budget, result.level)
 
@@ -156,7 +181,7 @@ pub fn plan(batches: [Needs], budget: Cents, openings: Openings = Openings {}) -
   claim (result.level == full_level) == (result.full_cost <= budget)
 
   // A supplier is closed if its minimum is out of reach. Otherwise it's only closed if the unspent
-  // money wouldn't pay for its opening order.
+  // money wouldn't pay for its opening order, or it has only a charge and no case was bought.
   claim is_settled(openings, result.is_closed, budget - result.spent, full_level + 1, 0, 0)
 
   // The orders are exactly those of the plain way to share the budget.

@@ -191,6 +191,17 @@ pub spec fn Openings.paid_to(self, s: Int, is_closed: [Bool]) -> Int {
   if is_closed.get(s) == true { 0 } else { supplier.opening?.cost else 0 }
 }
 
+// What the charges come to, but for the suppliers that are closed.
+pub spec fn Openings.charged(self, is_closed: [Bool]) -> Int {
+  range_list(0, @suppliers.size).sum(s => @charged_by(s, is_closed))
+}
+
+pub spec fn Openings.charged_by(self, s: Int, is_closed: [Bool]) -> Int {
+  if is_closed.get(s) == true { 0 } else { @charge(s) }
+}
+
+pub spec fn Openings.minimum(self, s: Int) -> Int { @suppliers.get(s)?.minimum else 0 }
+
 // What a supplier's items' parts cost, counting only those before this row of this batch.
 pub spec fn Openings.parts_cost(self, batches: [Needs], s: Int, b: Int, row: Int) -> Int {
   decreases (b, row)
@@ -206,7 +217,7 @@ pub spec fn Openings.parts_cost(self, batches: [Needs], s: Int, b: Int, row: Int
 }
 
 // An opening order costs its parts and the charge, meets the minimum by its parts alone, and is due
-// in one of its own turns.
+// in one of its own turns. With no minimum, that turn wants a case.
 pub spec fn Openings.suit_supplier(self, batches: [Needs], s: Int) -> Bool {
   supplier = @suppliers.get(s) else return true
   cost = @parts_cost(batches, s, batches.size, 0)
@@ -217,13 +228,18 @@ pub spec fn Openings.suit_supplier(self, batches: [Needs], s: Int) -> Bool {
     and 0 < opening.due.step <= full_level
     and is_item(batches, opening.due.batch, opening.due.row)
     and @rank(opening.due.batch, opening.due.row) == s
+    and (supplier.minimum > 0
+      or (cost == 0
+        and batches[opening.due.batch].need(opening.due.row).cases(opening.due.step) > 0))
 }
 
-// Until an opening order is due, no step asks for more than it has.
+// Until an opening order is due, no step asks for more than it has. With no minimum, it has no
+// cases.
 pub spec fn Openings.suit_turn(self, batches: [Needs], level: Level, b: Int, row: Int) -> Bool {
   if not is_item(batches, b, row) { return true }
   supplier = @suppliers.get(@rank(b, row)) else return @part(b, row) == 0
-  not supplier.waits_at(level, b, row + 1) or batches[b].need(row).cases(level) <= @part(b, row)
+  (not supplier.waits_at(level, b, row + 1) or batches[b].need(row).cases(level) <= @part(b, row))
+    and (supplier.minimum > 0 or @part(b, row) == 0)
 }
 
 pub spec fn Openings.has_due_steps(self) -> Bool {

@@ -165,6 +165,8 @@ proof fn ample_order(
 
   one_more_turn(batches, openings, b, level, i)
   prove openings.suit_turn(batches, level, b, i)
+  prove openings.suit_turn(batches, level - 1, b, i)
+  prove openings.suit_supplier(batches, openings.rank(b, i))
 }
 
 proof fn higher_levels_cost_no_less(
@@ -230,30 +232,33 @@ proof fn start_is_plain(
   ample_progress(batches, openings, budget, outlook)
 }
 
-// Whether a supplier is closed for good.
-spec fn Purse.refuses(self, openings: Openings, s: Int) -> Bool {
-  @is_closed.get(s) == true
-    and not (openings.suppliers.get(s) is some(supplier)
-      and supplier.opening is some(opening)
-      and opening.cost <= @left)
+// What would be left for a supplier's cases once it was open. It's negative if it's closed for
+// good.
+spec fn Purse.spare(self, openings: Openings, s: Int) -> Int {
+  if @is_closed.get(s) != true { return @left }
+  opening = openings.suppliers.get(s)?.opening else return -1
+  @left - opening.cost
 }
 
 // Whether no later turn can change anything in this batch.
 spec fn is_done(cases: [Count], needs: Needs, openings: Openings, b: Int, purse: Purse) -> Bool {
   every i, order in cases {
-    purse.refuses(openings, openings.rank(b, i))
-      or (not is_barred(openings, b, i, purse.is_closed)
-        and (order >= asked(needs, openings, b, full_level, i)
-          or needs.need(i).case_price > purse.left))
+    s = openings.rank(b, i)
+    if is_barred(openings, b, i, purse.is_closed) and openings.minimum(s) > 0 {
+      purse.spare(openings, s) < 0
+    } else {
+      order >= asked(needs, openings, b, full_level, i)
+        or needs.need(i).case_price > purse.spare(openings, s)
+    }
   }
 }
 
-// Money only goes down, an open supplier stays open, and a refused one stays refused.
+// Money only goes down, as does what's spare for each supplier, and an open supplier stays open.
 spec fn Purse.follows(self, openings: Openings, earlier: Purse) -> Bool {
   @left <= earlier.left
     and @is_closed.size == earlier.is_closed.size
     and every s, is_closed in @is_closed {
-      if is_closed { earlier.is_closed[s] } else { not earlier.refuses(openings, s) }
+      (earlier.is_closed[s] or not is_closed) and @spare(openings, s) <= earlier.spare(openings, s)
     }
 }
 

@@ -17,12 +17,11 @@ spec fn is_within(
   }
 }
 
-// Whether each order is full, or else its next case or its supplier's opening order is too dear.
+// Whether each order is full, or else its next case is too dear, with any opening order.
 spec fn is_spent(cases: [Count], needs: Needs, openings: Openings, b: Int, purse: Purse) -> Bool {
   every i, order in cases {
     order >= asked(needs, openings, b, full_level, i)
-      or needs.need(i).case_price > purse.left
-      or purse.refuses(openings, openings.rank(b, i))
+      or needs.need(i).case_price > purse.spare(openings, openings.rank(b, i))
   }
 }
 
@@ -125,8 +124,30 @@ proof fn turn_stays_within(
       and (order == 0 or not is_barred(openings, b, i, after.is_closed))
   } by {
     quantities.lower_levels_never_order_more(needs.need(i), level, full_level)
-    purse_follows(needs, openings, b, level, cases, purse, i + 1, cases.size)
+    only_open_suppliers_sell(needs, openings, b, level, cases, purse, i)
   }
+}
+
+proof fn only_open_suppliers_sell(
+  needs: Needs,
+  openings: Openings,
+  b: Int,
+  level: Level,
+  cases: [Count],
+  purse: Purse,
+  i: Int,
+) {
+  require 0 <= i < cases.size
+
+  spec after = purse_after(needs, openings, b, level, cases, purse, cases.size)
+  spec order = orders_after_turn(needs, openings, b, level, cases, purse)[i]
+  claim order >= cases[i]
+  claim if is_barred(openings, b, i, after.is_closed) {
+    order == cases[i] and is_barred(openings, b, i, purse.is_closed)
+  }
+
+  purse_follows(needs, openings, b, level, cases, purse, 0, cases.size)
+  purse_follows(needs, openings, b, level, cases, purse, i + 1, cases.size)
 }
 
 proof fn last_turn_spends(
@@ -146,8 +167,7 @@ proof fn last_turn_spends(
 
   prove every i, order in raised {
     order >= asked(needs, openings, b, full_level, i)
-      or needs.need(i).case_price > after.left
-      or after.refuses(openings, openings.rank(b, i))
+      or needs.need(i).case_price > after.spare(openings, openings.rank(b, i))
   } by {
     turns_settle(batches, openings, b, full_level, cases, purse, i + 1)
     purse_follows(needs, openings, b, full_level, cases, purse, i + 1, cases.size)
@@ -270,6 +290,79 @@ proof fn progress_is_sound(
   }
 }
 
+// A supplier with no minimum is only opened in a turn that buys one of its cases.
+proof fn turns_earn_charges(
+  needs: Needs,
+  openings: Openings,
+  b: Int,
+  level: Level,
+  cases: [Count],
+  purse: Purse,
+  count: Int,
+  s: Int,
+) {
+  require 0 <= count <= cases.size, openings.minimum(s) == 0, purse.is_closed.get(s) == true
+  decreases count
+
+  spec after = purse_after(needs, openings, b, level, cases, purse, count)
+  spec raised = orders_after_turn(needs, openings, b, level, cases, purse)
+  claim after.is_closed.get(s) == true
+    or any i in 0..count { openings.rank(b, i) == s and raised[i] > 0 }
+
+  if count > 0 {
+    turns_earn_charges(needs, openings, b, level, cases, purse, count - 1, s)
+    prove after.is_closed.get(s) == true
+      or purse_after(needs, openings, b, level, cases, purse, count - 1).is_closed.get(s) != true
+      or (openings.rank(b, count - 1) == s and raised[count - 1] > 0)
+  }
+}
+
+proof fn more_cases_earn_charges(fewer: [List<Count>], more: [List<Count>], openings: Openings) {
+  require every b: Int, i: Int {
+    (fewer.get(b)?.get(i) else 0) <= (more.get(b)?.get(i) else 0)
+  }
+
+  claim every s: Int {
+    if has_case(fewer, openings, s) { has_case(more, openings, s) }
+  }
+}
+
+proof fn progress_earns_charges(
+  batches: [Needs],
+  openings: Openings,
+  budget: Cents,
+  level: Level,
+  raised: Size,
+) {
+  require openings.suit(batches), raised <= batches.size, level < full_level or raised == 0
+  decreases (level, raised)
+
+  spec after = plain_progress(batches, openings, budget, level, raised)
+  claim charges_are_earned(after.cases, openings, after.purse.is_closed)
+
+  if raised > 0 {
+    b = raised - 1
+    before = plain_progress(batches, openings, budget, level, b)
+    cases = before.cases[b]
+    progress_earns_charges(batches, openings, budget, level, b)
+    next_turn(batches, openings, budget, level, b)
+    more_cases_earn_charges(before.cases, after.cases, openings)
+    prove every s: Int {
+      if openings.minimum(s) == 0
+          and before.purse.is_closed.get(s) == true
+          and after.purse.is_closed.get(s) == false {
+        has_case(after.cases, openings, s)
+      }
+    } by {
+      if openings.minimum(s) == 0 and before.purse.is_closed.get(s) == true {
+        turns_earn_charges(batches[b], openings, b, level + 1, cases, before.purse, cases.size, s)
+      }
+    }
+  } else if level > 0 {
+    progress_earns_charges(batches, openings, budget, level - 1, batches.size)
+  }
+}
+
 // What the open suppliers' parts cost, counting only the items before this row of this batch.
 spec fn open_parts_cost(
   batches: [Needs],
@@ -356,7 +449,8 @@ proof fn plan_is_sound(batches: [Needs], openings: Openings, budget: Cents, foun
   require found.is_closed == plain.purse.is_closed, found.spent == budget - plain.purse.left
   require are_whole(found.cases, openings, plain.cases, found.is_closed)
 
-  claim found.spent == total_cost(found.cases, batches)
+  claim found.spent == total_cost(found.cases, batches) + openings.charged(found.is_closed)
+  claim charges_are_earned(found.cases, openings, found.is_closed)
   claim every b, needs in batches { found.is_fair(needs, openings, b, budget - found.spent) }
   claim is_settled(openings, found.is_closed, budget - found.spent, full_level + 1, 0, 0)
 
@@ -364,9 +458,14 @@ proof fn plan_is_sound(batches: [Needs], openings: Openings, budget: Cents, foun
   whole_orders_add_up(batches, openings, found, plain.cases, batches.size, 0)
   prove every s in 0..openings.suppliers.size {
     open_cost(batches, openings, found.is_closed, s, batches.size, 0)
+        + openings.charged_by(s, found.is_closed)
       == openings.paid_to(s, found.is_closed)
   }
 
   prove open_parts_cost(batches, openings, found.is_closed, batches.size, 0)
+      + openings.charged(found.is_closed)
     == openings.paid(found.is_closed)
+
+  progress_earns_charges(batches, openings, budget, full_level, 0)
+  more_cases_earn_charges(plain.cases, found.cases, openings)
 }
