@@ -133,6 +133,7 @@ pub spec fn has_case(cases: [List<Count>], openings: Openings, s: Int) -> Bool {
 pub spec fn Plan.keeps_to(self, batches: [Needs], openings: Openings, budget: Cents) -> Bool {
   @cases.size == batches.size
     and @spent == total_cost(@cases, batches) + openings.charged(@is_closed)
+    and @spent <= budget
     and charges_are_earned(@cases, openings, @is_closed)
     and is_settled(openings, @is_closed, budget - @spent, full_level + 1, 0, 0)
     and every b, needs in batches { @is_fair(needs, openings, b, budget - @spent) }

@@ -1,5 +1,5 @@
 // Puts the orders in the report's order: by supplier, and then as they come in the file.
-part order_parts, proofs/orders, proofs/minimums
+part order_parts, proofs/orders, proofs/minimums, proofs/charges
 
 import parallel
 import cpu/simd512
@@ -148,12 +148,21 @@ pub proof fn supplier_of(
   claim sorted.all().get(position) is some(place)
     and catalog.rank(place.batch, place.row) == supplier
   claim sorted.is_first(position) == (sorted.starts[supplier] == position)
+  claim sorted.is_first(position + 1) == (sorted.starts[supplier + 1] == position + 1)
 
   listing_grows(sorted.parts, supplier + 1, sorted.starts.size - 1)
   prove every other, start in sorted.starts {
-    if other <= supplier { start <= sorted.starts[supplier] } else { start > position }
+    if other <= supplier {
+      start <= sorted.starts[supplier]
+    } else {
+      start >= sorted.starts[supplier + 1]
+    }
   } by {
-    if other <= supplier { listing_grows(sorted.parts, other, supplier) }
+    if other <= supplier {
+      listing_grows(sorted.parts, other, supplier)
+    } else {
+      listing_grows(sorted.parts, supplier + 1, other)
+    }
   }
 }
 

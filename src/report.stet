@@ -162,6 +162,26 @@ spec fn Order.beyond_full(self, catalog: Catalog, place: Place) -> Int {
   max(@cases - needs.need(place.row).full_cases, 0)
 }
 
+// The charge that follows the order at this position, which is 0 but for a supplier's last order.
+spec fn charge_after(catalog: Catalog, openings: Openings, sorted: Orders, position: Int) -> Int {
+  place = sorted.all().get(position) else return 0
+  if sorted.is_first(position + 1) {
+    openings.charge(catalog.rank(place.batch, place.row))
+  } else {
+    0
+  }
+}
+
+spec fn charge_count(
+  catalog: Catalog,
+  openings: Openings,
+  sorted: Orders,
+  start: Int,
+  end: Int,
+) -> Int {
+  range_list(start, end).count(at => charge_after(catalog, openings, sorted, at) > 0)
+}
+
 simd fn order_lines(
   catalog: Catalog,
   plan: Plan,
@@ -182,7 +202,8 @@ simd fn order_lines(
         == if openings.is_empty() { 0 } else { order.beyond_full(catalog, place) }
   }
 
-  // A heading comes just before a supplier's first order, and has that supplier's name and total.
+  // A heading comes just before a supplier's first order, and has that supplier's name and total,
+  // with its charge.
   claim before add_heading(_, name, cost) {
     sorted.is_first(start + add_order.calls.size)
       and sorted.all().get(start + add_order.calls.size) is some(place)
@@ -194,6 +215,22 @@ simd fn order_lines(
 
   claim if succeeds {
     add_heading.calls.size == range_list(start, end).count(at => sorted.is_first(at))
+  }
+
+  // Each charge gets one line, after its supplier's last order and before the next heading.
+  claim before add_delivery(_, charge) {
+    last = start + add_order.calls.size - 1
+    charge == charge_after(catalog, openings, sorted, last) > 0
+      and add_delivery.calls.size == charge_count(catalog, openings, sorted, start, last)
+  }
+
+  claim before add_heading(_, _, _) {
+    add_delivery.calls.size
+      == charge_count(catalog, openings, sorted, start, start + add_order.calls.size)
+  }
+
+  claim if succeeds {
+    add_delivery.calls.size == charge_count(catalog, openings, sorted, start, end)
   }
 
   simd512.enable()
@@ -220,6 +257,7 @@ simd fn order_lines(
     invariant add_order.calls.size == i and sorted.starts[supplier] <= start + i
     invariant add_heading.calls.size
       == range_list(start, start + i).count(at => sorted.is_first(at))
+    invariant add_delivery.calls.size == charge_count(catalog, openings, sorted, start, start + i)
 
     if found.get(i + 16) is some(later) {
       later.name.padded.prefetch(0)
