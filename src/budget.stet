@@ -237,6 +237,8 @@ fn share(
   spec var turns: Size = outlook.raised_batches
   for step in outlook.level + 1..full_level + 1 {
     invariant turns == if step == outlook.level + 1 { outlook.raised_batches } else { 0 }
+
+    // Each step starts where the plain way's does.
     invariant is_plain(batches, openings, budget, step - 1, turns, cases, purse)
 
     // A batch is only marked as done once the money can buy nothing more for it.

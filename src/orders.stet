@@ -158,11 +158,7 @@ pub proof fn supplier_of(
       start >= sorted.starts[supplier + 1]
     }
   } by {
-    if other <= supplier {
-      listing_grows(sorted.parts, other, supplier)
-    } else {
-      listing_grows(sorted.parts, supplier + 1, other)
-    }
+    if other <= supplier { listing_grows(sorted.parts, other, supplier) }
   }
 }
 

@@ -166,7 +166,6 @@ proof fn ample_order(
   one_more_turn(batches, openings, b, level, i)
   prove openings.suit_turn(batches, level, b, i)
   prove openings.suit_turn(batches, level - 1, b, i)
-  prove openings.suit_supplier(batches, openings.rank(b, i))
 }
 
 proof fn higher_levels_cost_no_less(

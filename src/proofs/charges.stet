@@ -64,7 +64,6 @@ proof fn orders_are_from_open_suppliers(
 
   planned_once(plan, plan.cases.size, place)
   prove is_ordered(plan, place) and is_item(catalog.needs, place.batch, place.row)
-  prove openings.is_modest(catalog, place.batch, place.row)
 }
 
 proof fn charge_follows_order(

@@ -311,19 +311,6 @@ proof fn turns_earn_charges(
 
   if count > 0 {
     turns_earn_charges(needs, openings, b, level, cases, purse, count - 1, s)
-    prove after.is_closed.get(s) == true
-      or purse_after(needs, openings, b, level, cases, purse, count - 1).is_closed.get(s) != true
-      or (openings.rank(b, count - 1) == s and raised[count - 1] > 0)
-  }
-}
-
-proof fn more_cases_earn_charges(fewer: [List<Count>], more: [List<Count>], openings: Openings) {
-  require every b: Int, i: Int {
-    (fewer.get(b)?.get(i) else 0) <= (more.get(b)?.get(i) else 0)
-  }
-
-  claim every s: Int {
-    if has_case(fewer, openings, s) { has_case(more, openings, s) }
   }
 }
 
@@ -346,7 +333,6 @@ proof fn progress_earns_charges(
     cases = before.cases[b]
     progress_earns_charges(batches, openings, budget, level, b)
     next_turn(batches, openings, budget, level, b)
-    more_cases_earn_charges(before.cases, after.cases, openings)
     prove every s: Int {
       if openings.minimum(s) == 0
           and before.purse.is_closed.get(s) == true
@@ -462,10 +448,5 @@ proof fn plan_is_sound(batches: [Needs], openings: Openings, budget: Cents, foun
       == openings.paid_to(s, found.is_closed)
   }
 
-  prove open_parts_cost(batches, openings, found.is_closed, batches.size, 0)
-      + openings.charged(found.is_closed)
-    == openings.paid(found.is_closed)
-
   progress_earns_charges(batches, openings, budget, full_level, 0)
-  more_cases_earn_charges(plain.cases, found.cases, openings)
 }
