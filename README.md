@@ -27,10 +27,10 @@ At risk: 2 items
 
 | Option | Meaning |
 |-|-|
-| `--budget AMOUNT` | The most to spend on these orders. Required. |
+| `--budget AMOUNT` | The most to spend on these orders, with delivery charges. Required. |
 | `--safety-factor N` | A full cushion in standard deviations, 0 to 10. The default is 1.65. |
 | `--review-days N` | The days until the next chance to order, 1 to 365. The default is 1. |
-| `--suppliers FILE` | Suppliers' minimum orders. Without it, there are none. |
+| `--suppliers FILE` | Suppliers' minimum orders and delivery charges. Without it, there are none. |
 | `--top-up-days N` | The most days to buy ahead to reach a minimum, 0 to 365. The default is 7. |
 
 With no file, or `-`, it reads standard input. It exits with 1 for a mistake in either file, 2 for a
@@ -44,6 +44,8 @@ times it. Input from a pipe is held in memory, and takes about twice as long. A 
 
 With 2,000 minimums, that file takes 0.15 to 0.25 s and 55 MB. It takes about 0.5 s if every item is
 short, and 0.5 to 0.9 s if an opening order is refused early and the budget is ample for the rest.
+With 2,000 delivery charges it takes about 0.2 s, or up to 0.9 s if the budget can't pay half of
+them and is ample for the other suppliers.
 
 ## The stock file
 It's CSV in UTF-8, with a header and one line for each item. Columns can be in any order, and other
@@ -140,6 +142,31 @@ Held back: 2 suppliers
 "Too little to order" means that it has no opening order. For just those suppliers, the lines of
 items at risk say "supplier minimum" in place of "budget".
 
+## Delivery charges
+The suppliers file may also have a `delivery_charge` column (0 to 1,000,000,000). Blank, 0, unlisted
+or no such column means no charge. A supplier that gets an order adds its charge once, as the last
+line, and one that gets nothing charges nothing. The line doesn't count as an item.
+
+```text
+Order from Hill Dairy: 47.50
+  Milk: 2 cases of 12, 20.00
+  Butter: 1 case of 10, 15.00
+  Delivery: 12.50
+```
+
+The heading, the summary's total and "Full orders would cost" include charges. A minimum is judged
+on the goods alone, and the amount "needed" leaves the charge out.
+
+**Charges are paid from the budget,** so a tight one buys fewer goods. They change no order if the
+budget pays for them on top of the orders that would be made without them.
+- A supplier with a minimum is paid its charge with its opening order. If the money left can't pay
+  for both, it's held back, "limited by budget".
+- Any other is paid with its first case, in the first turn when one of its items wants a case and
+  the money left pays for both. If that never happens, its items are at risk, "limited by budget",
+  but it isn't listed as held back.
+
+Nothing weighs a charge against the goods, so a large one can be paid to deliver one cheap case.
+
 ## What's proved, and what's tested
 The proofs start from the numbers that were read for each item, and stop at the values that are put
 in each line of the report. They hold for every input, unless a check stops the run.
@@ -168,34 +195,37 @@ in each line of the report. They hold for every input, unless a check stops the 
 **Opening orders** (src/openings.stet, src/opening_rules.stet)
 - Each follows the steps above, stops at the first case that reaches the minimum, and is due in the
   turn that's given above. A supplier with a minimum only has none if its last top-up day misses it.
+- A charge adds to its cost, and never helps it to reach the minimum.
 
-**The plan** (src/budget.stet, src/proofs/minimums.stet)
-- The planned cases, at their prices, add up to the plan's total, which never exceeds the budget. An
-  order is a count of cases, so it can't be a part of one.
+**The plan** (src/budget.stet, src/proofs/minimums.stet, src/proofs/charges.stet)
+- The plan's total is its cases at their prices, and one charge for each supplier that gets an
+  order. It never exceeds the budget. An order is a count of cases, so it can't be a part of one.
 - The orders are exactly those of the plain way to share a budget, in src/sharing.stet.
-- Each supplier's total is either nothing, or at least its minimum.
+- Each supplier's goods cost either nothing, or at least its minimum.
 - Nothing is ordered when stock covers the target, and every order sells within its shelf life at
   the expected demand. That includes top-ups.
 - No case is ordered that the target can do without, unless the supplier's full orders miss its
   minimum. That supplier then gets exactly its opening order, or nothing.
 - A supplier's minimum only shuts it out if it has no opening order, or if the money that's left
-  wouldn't pay for it.
+  wouldn't pay for that and its charge.
 - Every other supplier's item gets at least its order for the plan's percentage, and the money
-  that's left wouldn't buy a missing case of its full order. The budget wouldn't pay for the next
-  percentage. If it pays what an unlimited budget would spend, all those orders are at least full.
-- If the budget pays for 100% of demand, with the opening orders that are due by then, sharing goes
-  on from exactly those orders, whatever the lower steps' rounding.
+  that's left wouldn't buy a missing case of its full order, with the charge if that's still unpaid.
+  The budget wouldn't pay for the next percentage. If it pays what an unlimited budget would spend,
+  all those orders are at least full.
+- If the budget pays for 100% of demand, with the opening orders and charges that are due by then,
+  sharing goes on from exactly those orders, whatever the lower steps' rounding.
 
 **The report** (src/orders.stet, src/report.stet, src/main.stet)
 - The sorted list has each planned order once, under its supplier's number, and nothing else. Each
-  supplier's total is the cost of its orders, and the totals add up to the plan's.
+  supplier's total is the cost of its orders and its charge, and the totals add up to the plan's.
 - The pieces that the report is cut into have every order and every batch once between them. In a
   piece, each order gets one line with its cases, case size, price and top-up, a heading has its
   supplier's total, and each item at risk gets one line, in the file's order, with the right risk.
+  A supplier's charge gets one line, after its last order.
 - Each byte that's passed to the block writer is written in order, or is still held back.
 - A report is only started once both files have been accepted whole, and is of the plan for that
-  stock, those minimums and the given budget. Items are only assessed with the given safety factor
-  and review days.
+  stock, those minimums and charges, and the given budget. Items are only assessed with the given
+  safety factor and review days.
 - A refused file exits with 1, and one that can't be read with 2. Once the options are accepted, the
   exit code is 0 only if the report's writer finished without an error.
 
@@ -207,6 +237,7 @@ Only tested:
   and repeated items, and joining the cores' batches in order. The vector reader is compared with a
   plain one, which reads a line at a time.
 - Reading the suppliers file, and that `--top-up-days` gets from the reader to each item.
+- That charges change no order if the budget pays for them on top.
 - Which suppliers are listed as held back, with what reason, and which risks blame the minimum.
 - That an item keeps its own name, supplier and top-up, and that suppliers are sorted by name.
 - The report's text: the summary, the count of items at risk, each line's digits and words, the
@@ -218,7 +249,7 @@ Only tested:
 
 Whole reports are compared with two separate plain versions: src/plain.tests on generated files, and
 test/large.py on a million items and on the ends of every range. Both are run with and without
-minimums. Only the scripts in test/ run the processor's real vector instructions.
+minimums and charges. Only the scripts in test/ run the processor's real vector instructions.
 
 Indexes and sums that aren't proved safe are checked as the program runs, and so is the limit of
 65,536 items in a batch, which its size in bytes keeps it well below.
