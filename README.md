@@ -168,88 +168,82 @@ budget pays for them on top of the orders that would be made without them.
 Nothing weighs a charge against the goods, so a large one can be paid to deliver one cheap case.
 
 ## What's proved, and what's tested
-The proofs start from the numbers that were read for each item, and stop at the values that are put
-in each line of the report. They hold for every input, unless a check stops the run.
+The proofs cover the calculation. They start from the numbers that were read for each item and
+supplier, and stop at the numbers that are handed to each line of the report. **Reading the files
+and printing the report are mostly only tested,** so every rule below relies on those tests too.
 
-**One item** (src/quantities.stet, src/top_ups.stet, src/risks.stet)
-- Its demand and its target follow the formulas above, at every step of lowering them.
-- Its full order reaches the target, unless one more case wouldn't sell in time.
-- Below 100% of demand, its order is the nearest to the lowered target that shelf life allows. No
-  such step orders a case unless the demand until the next delivery takes at least half of it.
-- If its stock is below its target, its order on a top-up day is the fewest cases that reach that
-  day's aim, unless one more wouldn't sell in time. Days past `--top-up-days` add nothing.
-- It's at risk exactly when the table above says so. So it's always listed if its stock on hand
-  won't keep until the next delivery, and its orders don't fill the gap.
-- The danger that's named is the worst, and the shortage is counted from the whole target. The
-  budget or the minimum is blamed just when the order isn't full, and shelf life just when a full
-  one falls short.
-- An item whose stock covers its whole target, and leaves no gap when it spoils, is neither ordered
-  nor at risk. That's why the program only counts such items, and doesn't keep them.
+The rules hold for every input on which the run finishes. Indexes and sums that aren't proved safe
+are checked as the program runs, and a failed check stops it.
 
-**The vector code** (src/lane.stet, src/lanes.stet, src/columns.stet)
-- It gives exactly the plain arithmetic's targets, orders, costs and counts of items at risk, though
-  it works in floats.
-- A batch keeps just the items that are short of stock, or will be once it spoils, in order. Their
-  numbers and prices come back as they went in.
+**Money** (src/budget.stet, src/proofs/charges.stet, src/proofs/minimums.stet)
+- Total spending, with charges, never exceeds the budget.
+- A supplier's charge is paid once if it gets an order, and never otherwise.
+- A supplier's total is its cases at their prices, plus its charge. Those totals add up to the total
+  spending.
+- A supplier's goods cost either nothing or at least its minimum. A charge never counts toward it.
 
-**Opening orders** (src/openings.stet, src/opening_rules.stet)
-- Each follows the steps above, stops at the first case that reaches the minimum, and is due in the
-  turn that's given above. A supplier with a minimum only has none if its last top-up day misses it.
-- A charge adds to its cost, and never helps it to reach the minimum.
+**Each item's order** (src/quantities.stet, src/top_ups.stet, src/proofs/minimums.stet)
+- It's a whole number of cases.
+- Nothing is ordered when stock covers the target, even as a top-up.
+- Every order sells within its shelf life at the expected demand, even a top-up.
+- The target follows the formulas above, at every step of lowering it.
+- A full order is the fewest cases that reach the target, unless shelf life caps it. Likewise, a
+  top-up is the fewest that reach that day's aim, and never looks past `--top-up-days`.
+- A step below 100% of demand asks for the nearest number of cases that shelf life allows. It never
+  asks for a case unless at least half of it should sell before the next delivery.
+- No item gets more than its full order, unless its supplier's full orders miss the minimum. That
+  supplier then gets exactly its opening order, or nothing.
+- The SIMD code gives exactly the same numbers as plain arithmetic (src/lane.stet, src/lanes.stet).
 
-**The plan** (src/budget.stet, src/proofs/minimums.stet, src/proofs/charges.stet)
-- The plan's total is its cases at their prices, and one charge for each supplier that gets an
-  order. It never exceeds the budget. An order is a count of cases, so it can't be a part of one.
-- The orders are exactly those of the plain way to share a budget, in src/sharing.stet.
-- Each supplier's goods cost either nothing, or at least its minimum.
-- Nothing is ordered when stock covers the target, and every order sells within its shelf life at
-  the expected demand. That includes top-ups.
-- No case is ordered that the target can do without, unless the supplier's full orders miss its
-  minimum. That supplier then gets exactly its opening order, or nothing.
-- A supplier's minimum only shuts it out if it has no opening order, or if the money that's left
-  wouldn't pay for that and its charge.
-- Every other supplier's item gets at least its order for the plan's percentage, and the money
-  that's left wouldn't buy a missing case of its full order, with the charge if that's still unpaid.
-  The budget wouldn't pay for the next percentage. If it pays what an unlimited budget would spend,
-  all those orders are at least full.
+**Sharing the budget** (src/budget.stet, src/openings.stet)
+- The orders are exactly those of sharing it one step and one item at a time, as src/sharing.stet
+  defines.
+- An opening order follows the steps above, and stops at the first case that reaches the minimum.
+- If that case came below 100% of demand, the order is due in that case's turn. Otherwise it's due
+  by the first turn, from 100% upward, that wants a case. That it's no sooner is only tested.
+- A supplier with a minimum gets nothing only if its last top-up day misses the minimum, or if the
+  unspent money wouldn't pay for its opening order and its charge.
+- Unless it's shut out by a minimum in that way, each item gets at least its order for the summary's
+  percentage, or at least its full order if the budget pays what an unlimited one would spend. If
+  its order isn't full, the unspent money wouldn't buy one more case, with any charge that's unpaid.
+- The budget wouldn't pay for the next percentage above the summary's.
 - If the budget pays for 100% of demand, with the opening orders and charges that are due by then,
-  sharing goes on from exactly those orders, whatever the lower steps' rounding.
+  the rounding of the lower steps has no effect.
 
-**The report** (src/orders.stet, src/report.stet, src/main.stet)
-- The sorted list has each planned order once, under its supplier's number, and nothing else. Each
-  supplier's total is the cost of its orders and its charge, and the totals add up to the plan's.
-- The pieces that the report is cut into have every order and every batch once between them. In a
-  piece, each order gets one line with its cases, case size, price and top-up, a heading has its
-  supplier's total, and each item at risk gets one line, in the file's order, with the right risk.
-  A supplier's charge gets one line, after its last order.
-- Each byte that's passed to the block writer is written in order, or is still held back.
-- A report is only started once both files have been accepted whole, and is of the plan for that
-  stock, those minimums and charges, and the given budget. Items are only assessed with the given
-  safety factor and review days.
-- A refused file exits with 1, and one that can't be read with 2. Once the options are accepted, the
-  exit code is 0 only if the report's writer finished without an error.
+**Items at risk** (src/risks.stet)
+- An item is at risk exactly when the table above says so, and the first danger that applies is
+  named. That includes stock that will spoil and leave a gap.
+- Its shortage is counted from the full target. The budget or the minimum is blamed just when the
+  order isn't full, and shelf life just when a full order would fall short.
+- To save memory, the program keeps only the items that could be ordered or at risk. It's proved to
+  keep all of those, with their numbers unchanged (src/catalog.stet).
 
-**The reader** (src/runs.stet, src/stock_file.stet)
-- It finds the end of every line in a run, and always moves past at least one line.
+**The report and the exit code** (src/orders.stet, src/report.stet, src/main.stet)
+- Each order gets one line, under its supplier, with its cases, case size, price and top-up.
+- A heading has its supplier's total, and a charge gets one line, after the supplier's last order.
+- Each item at risk gets one line, in the file's order, with its danger and its shortage.
+- No report is started unless both files were accepted. Its orders are worked out from what was read
+  from them, with the budget, the safety factor and the review days that you gave.
+- A refused file exits with 1, and one that can't be read with 2. Apart from `--help`, the exit code
+  is 0 only if the report was written without an error.
 
-Only tested:
-- Reading the file: cutting it into batches, turning cells into numbers and names, finding mistakes
-  and repeated items, and joining the cores' batches in order. The vector reader is compared with a
-  plain one, which reads a line at a time.
-- Reading the suppliers file, and that `--top-up-days` gets from the reader to each item.
+**Only tested**
+- Reading both files: turning cells into numbers and names, finding mistakes and repeats, keeping
+  the items in order, and refusing a file that changes. It's only proved that the stock reader finds
+  each line's end, and always moves on.
+- That each item keeps its own name, supplier and top-up, and is given your `--top-up-days`.
+- That each supplier is matched with its own minimum and charge from the suppliers file.
 - That charges change no order if the budget pays for them on top.
-- Which suppliers are listed as held back, with what reason, and which risks blame the minimum.
-- That an item keeps its own name, supplier and top-up, and that suppliers are sorted by name.
-- The report's text: the summary, the count of items at risk, each line's digits and words, the
-  product of an order's cases and price, and that all the pieces are made and written in order,
-  including the bytes that are held back at the end.
-- That a file which changes while it's read is refused.
-- That a run ends, in a time that suits the file's size, and that a valid file doesn't stop it at a
-  check.
+- Which suppliers are listed as held back and why, and whether a risk blames the minimum or the
+  budget.
+- Putting the report together. It's made in pieces, and the rules for its lines are proved for each
+  piece. That every piece is made with the right orders and charges, and printed whole and in order,
+  is only tested.
+- The report's words and digits, including the summary, the count of items at risk and the amount on
+  each order's line, and that suppliers are sorted by name.
+- That a run ends, in a time that suits the file's size, and that no valid file fails a check.
 
-Whole reports are compared with two separate plain versions: src/plain.tests on generated files, and
-test/large.py on a million items and on the ends of every range. Both are run with and without
-minimums and charges. Only the scripts in test/ run the processor's real vector instructions.
-
-Indexes and sums that aren't proved safe are checked as the program runs, and so is the limit of
-65,536 items in a batch, which its size in bytes keeps it well below.
+The tests compare whole reports with two separate plain versions, with and without minimums and
+charges: src/plain.tests on generated files, and test/large.py on a million items and on the ends of
+every range. They also compare the SIMD reader with one that reads a line at a time. Only the
+scripts in test/ run the processor's real vector instructions.
