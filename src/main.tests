@@ -503,6 +503,70 @@ test "--top-up-days limits how far ahead it buys" with scenarios {
   expect_report(rows, "--budget 30 --top-up-days 2 --suppliers terms.csv", report, suppliers)
 }
 
+test "a slow item isn't bought months ahead to reach a minimum" with scenarios {
+  rows = """
+    Saffron,Fine,0,0,0.01,0,0,,1,40
+    Salt,Fine,0,0,10,0,0,,10,5
+    """
+  suppliers = """
+    supplier,minimum_order,delivery_charge
+    Fine,50,
+    """
+  report = """
+    Ordering 2 of 2 items for 50.00, from a budget of 2000.00.
+
+    Order from Fine: 50.00
+      Saffron: 1 case of 1, 40.00
+      Salt: 2 cases of 10, 10.00, 1 to reach the minimum
+
+    At risk: 0 items
+
+    """
+  expect_report(rows, "--budget 2000 --top-up-days 1 --suppliers terms.csv", report, suppliers)
+}
+
+test "a top-up can just reach its cap, and only a full order can pass it" with scenarios {
+  rows = """
+    Equal,A,0,0,1,0,0,,4,10
+    Just over,B,0,0,0.999,0,0,,4,10
+    Big case,C,0,0,1,0,0,,48,20
+    Open order,D,4,5,2,0,4,,8,10
+    Slow,E,0,0,0.2,0,0,,1,10
+    Quick,E,0,0,10,0,0,,10,1
+    """
+  suppliers = """
+    supplier,minimum_order,delivery_charge
+    A,20,
+    B,20,
+    C,20,
+    D,20,
+    E,12,
+    """
+  report = """
+    Ordering 4 of 6 items for 61.00, from a budget of 1000.00.
+
+    Order from A: 20.00
+      Equal: 2 cases of 4, 20.00, 1 to reach the minimum
+
+    Order from C: 20.00
+      Big case: 1 case of 48, 20.00
+
+    Order from E: 21.00
+      Slow: 2 cases of 1, 20.00, 1 to reach the minimum
+      Quick: 1 case of 10, 1.00
+
+    Held back: 2 suppliers
+      B: 10.00 needed, minimum 20.00, too little to order
+      D: 10.00 needed, minimum 20.00, too little to order
+
+    At risk: 2 items
+      Just over (B): runs out before the next delivery, 1 short of 1, limited by supplier minimum
+      Open order (D): runs out before the next delivery, 1 short of 10, limited by supplier minimum
+
+    """
+  expect_report(rows, "--budget 1000 --suppliers terms.csv", report, suppliers)
+}
+
 test "an opening order below 100% of demand is due with its last case" with scenarios {
   rows = """
     Oil,Sud Import,0,0,10,0,0,,5,5.00
