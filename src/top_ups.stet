@@ -58,6 +58,9 @@ pub proof fn top_ups_keep_the_rules(item: Item, policy: Policy, day: TopUpDays) 
   claim if stock >= target { order == 0 }
   claim order == 0 or sells_in_time(item, order)
 
+  // Beyond a full order, it never buys further ahead than the policy allows.
+  claim order <= need.full_cases or is_within_top_up_days(item, policy, order)
+
   // Otherwise it's the fewest cases that reach the aim, which is in thousandths of a unit.
   spec aim = target * 1000 + item.daily_demand * min(day, policy.top_up_days)
   claim order == 0 or (stock + (order - 1) * item.case_size) * 1000 < aim
@@ -73,4 +76,11 @@ pub spec fn sells_in_time(item: Item, order: Int) -> Bool {
     or (units * 1000 <= item.daily_demand * item.shelf_days
       and (item.on_hand + item.on_order + units) * 1000
         <= item.daily_demand * (item.lead_days + item.shelf_days))
+}
+
+// Whether the stock and these cases are at most the full target plus the top-up days' demand.
+pub spec fn is_within_top_up_days(item: Item, policy: Policy, order: Int) -> Bool {
+  need = quantities.assess(item, policy)
+  (item.on_hand + item.on_order + order * item.case_size) * 1000
+    <= (need.demand + need.cushion) * 1000 + item.daily_demand * policy.top_up_days
 }

@@ -43,6 +43,9 @@ pub proof fn top_ups_do_no_harm(
   claim if item.on_hand + item.on_order >= need.demand + need.cushion { cases == 0 }
   claim cases == 0 or top_ups.sells_in_time(item, cases)
 
+  // A top-up never takes it past its full target plus the top-up days' demand.
+  claim cases <= need.full_cases or top_ups.is_within_top_up_days(item, policy, cases)
+
   // If its supplier's full orders reach the minimum, it gets no more than its own. If they miss it,
   // it gets just its part of the opening order, or else nothing.
   claim if step_cost(catalog, s, full_level) >= openings.suppliers[s].minimum {
