@@ -27,6 +27,7 @@
 14. Each heading's total is the sum of the lines under it, and the summary's total is the sum of the
     headings.
 15. A charge never counts toward a minimum.
+16. A top-up never takes an item past its full target plus `--top-up-days` of demand.
 
 ## Other rules
 - What "should sell before the next delivery" is the demand over the lead time and the review days,
@@ -61,7 +62,8 @@
   Charges change no order if the budget pays for them on top of the orders made without them.
 - "Full orders would cost" includes charges. A supplier with no minimum is never listed as held
   back, even if the budget can't pay its charge.
-- A top-up adds `daily_demand × d` to the full target after that has been rounded up to a unit.
+- A top-up adds `daily_demand × d` to the full target after that has been rounded up to a unit. So
+  does its cap.
 - A file that changes while it's being read, judging by its size and its time, orders nothing, and
   exits with 2.
 - An item with no demand and a shelf life is never ordered, even for its cushion.

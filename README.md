@@ -113,7 +113,9 @@ A supplier with a minimum gets nothing until its **opening order** is bought. To
    first case that brings the total to the minimum or more.
 2. If full orders aren't enough, there's one more step for each **top-up** day d, from 1 to
    `--top-up-days`. Each item whose stock is below its full target aims for that target plus
-   `daily_demand × d`. The shortfall is rounded up to cases, and shelf life still caps it.
+   `daily_demand × d`. The shortfall is rounded up to cases, and shelf life still caps it. But an
+   item gets no case beyond its full order that would take its stock plus today's order above its
+   full target plus `daily_demand × --top-up-days`. That's compared exactly, and equal is allowed.
 3. If even that isn't enough, there's no opening order, and the supplier gets nothing.
 
 The budget is shared step by step from nothing, and an opening order is bought whole at the start of
@@ -188,7 +190,8 @@ are checked as the program runs, and a failed check stops it.
 - Every order sells within its shelf life at the expected demand, even a top-up.
 - The target follows the formulas above, at every step of lowering it.
 - A full order is the fewest cases that reach the target, unless shelf life caps it. Likewise, a
-  top-up is the fewest that reach that day's aim, and never looks past `--top-up-days`.
+  top-up is the fewest that reach that day's aim, unless shelf life or `--top-up-days` caps it.
+- A top-up never takes an item past its full target plus `--top-up-days` of demand.
 - A step below 100% of demand asks for the nearest number of cases that shelf life allows. It never
   asks for a case unless at least half of it should sell before the next delivery.
 - No item gets more than its full order, unless its supplier's full orders miss the minimum. That

@@ -487,7 +487,19 @@ test "--top-up-days limits how far ahead it buys" with scenarios {
     A,30
     B,31
     """
-  report = """
+  two_days = """
+    Ordering 0 of 2 items for 0.00, from a budget of 30.00.
+
+    Held back: 2 suppliers
+      A: 10.00 needed, minimum 30.00, too little to order
+      B: 10.00 needed, minimum 31.00, too little to order
+
+    At risk: 2 items
+      Day two (A): runs out before the next delivery, 1 short of 2, limited by supplier minimum
+      Day four (B): runs out before the next delivery, 1 short of 2, limited by supplier minimum
+
+    """
+  four_days = """
     Ordering 1 of 2 items for 30.00, from a budget of 30.00.
 
     Order from A: 30.00
@@ -500,7 +512,8 @@ test "--top-up-days limits how far ahead it buys" with scenarios {
       Day four (B): runs out before the next delivery, 1 short of 2, limited by supplier minimum
 
     """
-  expect_report(rows, "--budget 30 --top-up-days 2 --suppliers terms.csv", report, suppliers)
+  (days, report) = each((2, two_days), (4, four_days))
+  expect_report(rows, "--budget 30 --top-up-days {days} --suppliers terms.csv", report, suppliers)
 }
 
 test "a slow item isn't bought months ahead to reach a minimum" with scenarios {

@@ -134,6 +134,10 @@ fn Order.wants_case(self, level: Int) -> Bool {
   is_needed and @would_sell(@cases + 1)
 }
 
+fn Order.has_room_for_top_up(self, top_up_days: Int) -> Bool {
+  (@covered() + @row.case_size) * 1000 <= @target * 1000 + @row.daily_demand * top_up_days
+}
+
 // An opening order, with the step and the item that its last case came at.
 data Opening { orders: List<Order>, level: Int, item: Int }
 
@@ -143,6 +147,7 @@ fn opening_order(empty: [Order], supplier: Supplier, terms: Terms) -> Opening? {
   for level in 1..=200 + terms.top_up_days {
     for i in 0..orders.size {
       while orders[i].row.supplier == supplier and orders[i].wants_case(level) {
+        if level > 200 and not orders[i].has_room_for_top_up(terms.top_up_days) { break }
         orders[i].cases += 1
         missing -= orders[i].row.case_price
         if missing <= 0 { return Opening { orders, level, item: i } }

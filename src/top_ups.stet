@@ -11,15 +11,17 @@ pub const last_step = full_level + max_top_up_days
 
 pub data TopUp {
   daily_demand: Rate = 0,
-  most_cases: Count = 0,  // the order on the policy's last top-up day, so later steps add nothing
+  most_cases: Count = 0,  // the most that fit within the policy's top-up days and the shelf life
 }
 
 pub fn assess(item: Item, policy: Policy) -> TopUp {
+  // Each day's aim is rounded up, but this cap is rounded down, since a case can last for months.
   need = quantities.assess(item, policy)
-  wanted = cases_for_days(need, item.daily_demand, policy.top_up_days)
+  most_units = need.target(full_level) + item.daily_demand * policy.top_up_days / 1000
+  fitting_cases = max(most_units - need.stock, 0) / item.case_size
   TopUp {
     daily_demand: item.daily_demand,
-    most_cases: i32(quantities.within_shelf_life(item, wanted)),
+    most_cases: i32(quantities.within_shelf_life(item, fitting_cases)),
   }
 }
 
@@ -61,12 +63,16 @@ pub proof fn top_ups_keep_the_rules(item: Item, policy: Policy, day: TopUpDays) 
   // Beyond a full order, it never buys further ahead than the policy allows.
   claim order <= need.full_cases or is_within_top_up_days(item, policy, order)
 
-  // Otherwise it's the fewest cases that reach the aim, which is in thousandths of a unit.
+  // Within those limits, it's the fewest cases that reach the aim, in thousandths of a unit.
   spec aim = target * 1000 + item.daily_demand * min(day, policy.top_up_days)
   claim order == 0 or (stock + (order - 1) * item.case_size) * 1000 < aim
   claim stock >= target
     or (stock + order * item.case_size) * 1000 >= aim
     or not sells_in_time(item, order + 1)
+    or not is_within_top_up_days(item, policy, order + 1)
+
+  // Those limits never cut into the full order.
+  claim order >= need.full_cases
 }
 
 // Whether these cases sell within their shelf life, even after all the older stock.

@@ -18,8 +18,9 @@ fn orders_on(days: [TopUpDays], item: Item, policy: Policy = weekly) -> List<Cou
   days.map(day => cases(quantities.assess(item, policy), assess(item, policy), full_level + day))
 }
 
-test "each day adds its demand to the full target, until the last top-up day" {
-  expect orders_on([0, 1, 2, 3, 5, 7, 9, 365], tea) == [1, 2, 3, 3, 4, 6, 6, 6]
+test "each day adds its demand to the full target, as far as the top-up days allow" {
+  // A sixth case would take it to 7 units, and seven days allow 6.2.
+  expect orders_on([0, 1, 2, 3, 5, 7, 9, 365], tea) == [1, 2, 3, 3, 4, 5, 5, 5]
   expect orders_on([0, 1, 365], tea, Policy { ..weekly, top_up_days: 0 }) == [1, 1, 1]
 }
 

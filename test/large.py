@@ -44,9 +44,9 @@ def counted(n, noun):
 
 class Item:
     __slots__ = ("name supplier stock on_order is_late spoils_early after_spoiling demand target "
-                 "size price rate fresh full cases").split()
+                 "size price rate fresh full most cases").split()
 
-    def __init__(self, name, supplier, row, factor, review_days):
+    def __init__(self, name, supplier, row, factor, review_days, top_up_days):
         on_hand, on_order, rate, sd, lead, shelf, self.size, self.price = row
         self.name, self.supplier, self.stock, self.cases = name, supplier, on_hand + on_order, 0
         days = lead + review_days
@@ -62,11 +62,14 @@ class Item:
             room = min(rate * shelf, rate * (lead + shelf) - self.stock * 1000)
             self.fresh = room // (1000 * self.size)
         self.full = max(min(-((self.stock - self.target) // self.size), self.fresh), 0)
+        cap = self.target * 1000 + rate * top_up_days
+        self.most = max((cap - self.stock * 1000) // (1000 * self.size), self.full)
 
     def cases_at(self, level):
         if level > 200:
             shortfall = (self.target - self.stock) * 1000 + self.rate * (level - 200)
             cases = -(-shortfall // (1000 * self.size)) if self.stock < self.target else 0
+            cases = min(cases, self.most)
         elif level < 100:
             cases, rest = divmod(self.demand * level // 100 - self.stock, self.size)
             cases += 2 * rest >= self.size
@@ -255,7 +258,7 @@ def check(path, count, make_row, factor, review_days, budget_percent, top_up_day
             cell = f'"{supplier}"' if "," in supplier else supplier
             file.write(f"{name},{cell},{on_hand},{on_order},{rate / 1000},{sd / 1000},{lead},"
                        f"{shelf or ''},{size},{money(price)}\n")
-            items.append(Item(name, supplier, row, factor, review_days))
+            items.append(Item(name, supplier, row, factor, review_days, top_up_days or 0))
 
     full_cost = sum(item.full * item.price for item in items)
     budget = min(full_cost * budget_percent // 100, 2**63 - 1)
