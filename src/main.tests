@@ -679,6 +679,24 @@ test "a bad charge orders nothing, and names the file and the column" with scena
   })
 }
 
+test "a charges heading that's nearly right orders nothing" with scenarios {
+  (lines, heading) = each(
+    ("supplier,minimum_order,Delivery_Charge\nHill,,5\n", "Delivery_Charge"),
+    ("supplier,minimum_order,delivery_charge\u{a0}\nHill,,5\n", "delivery_charge\u{a0}"),
+    ("supplier,Our delivery charges (EUR),minimum_order\nHill,5,\n", "Our delivery charges (EUR)"),
+  )
+
+  with_tool(() => {
+    write_file("stock.csv", "{plain.file([])}Milk,Hill,0,0,24,0,0,,12,10\n")
+    write_file("terms.csv", lines)
+    expect run_command("stock.csv --budget 20 --suppliers terms.csv") == CommandResult {
+      exit_code: 1,
+      stderr: "reorder: \"terms.csv\": line 1: the header has \"{heading}\", which must be spelled "
+        + "exactly delivery_charge\n",
+    }
+  })
+}
+
 test "a charge is its order's last line, and is in the totals" with scenarios {
   rows = """
     Milk,Hill Dairy,30,0,24,0,1,,12,10.00
