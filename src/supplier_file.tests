@@ -48,6 +48,56 @@ test "a charge has to be an amount within the range" {
   }
 }
 
+table Gap      | text: Str {
+  nothing      | ""
+  space        | " "
+  underscore   | "_"
+  hyphen       | "-"
+  comma        | ","
+  digit        | "2"
+  no_break     | "\u{a0}"
+  zero_width   | "\u{200b}"
+  other_letter | "é"
+}
+
+// A way to write a heading: each letter's case and what follows it, and any words around them.
+data Spelling { letters: [(Bool, Gap); 14], has_prefix: Bool, has_suffix: Bool }
+
+fn Spelling.cell(self, letters: Str) -> Text {
+  var heading = if @has_prefix { "Our " } else { "" }
+  for i, letter in letters.bytes {
+    (is_capital, gap) = @letters[i]
+    heading.add("{Char(if is_capital { letter.upper_ascii() } else { letter })}{gap.text}")
+  }
+
+  "\"{heading}{if @has_suffix { "s (EUR)" } else { "" }}\""
+}
+
+// Returns A's charge, from a file that has 5.00 under this heading.
+fn charge_under(heading: Str, position: Size) -> Amount {
+  var headings: List<Text> = ["supplier", "minimum_order"], cells: List<Text> = ["A", ""]
+  headings.insert(position, heading)
+  cells.insert(position, "5")
+  read_text("{headings.join(",")}\n{cells.join(",")}").charge("A")
+}
+
+test "a charge is read or refused, and never lost, however its heading is written" (
+  spelling: Spelling,
+) {
+  charge = charge_under(spelling.cell("deliverycharge"), each(0..=2)) catch e {
+    expect e is Invalid(invalid) and invalid.message.contains("delivery_charge")
+    return
+  }
+
+  expect charge == 500
+}
+
+test "any other heading is ignored" (spelling: Spelling) {
+  letters = each("freight", "delivery", "charge", "deliverycharg", "chargedelivery")
+  expect charge_under(spelling.cell(letters), each(0..=2)) == 0
+  expect charge_under("delivery_x_charge", 2) == 0
+}
+
 test "the first mistake is reported, and a repeat only once every line is valid" {
   for (file, message) in [
     ("", "line 1: the header has no supplier column"),
