@@ -52,6 +52,8 @@
   stock count and a price of 0 are refused too.
 - Only a file's first mistake is reported. A repeated item or supplier is looked for once every line
   is valid.
+- A missing `supplier` or `minimum_order` column is reported before a charges heading that's nearly
+  right.
 - The suppliers file is read first, so if both files are at fault, it sets the message and the exit
   code. Its lines all have to be valid, even those of suppliers without items.
 - `--suppliers` needs a file's name, and doesn't take `-` for standard input.

@@ -156,8 +156,13 @@ Order from Hill Dairy: 47.50
   Delivery: 12.50
 ```
 
-The heading, the summary's total and "Full orders would cost" include charges. A minimum is judged
-on the goods alone, and the amount "needed" leaves the charge out.
+The column has to be headed exactly `delivery_charge`. If none is, it's a mistake for a heading's
+letters A to Z, ignoring their case, to contain `deliverycharge`, as those of `Delivery_Charge` and
+`Our delivery charges (EUR)` do. **Any other heading, such as `freight`, is ignored,** so the
+charges under it are lost with no warning.
+
+An order's heading, the summary's total and "Full orders would cost" include charges. A minimum is
+judged on the goods alone, and the amount "needed" leaves the charge out.
 
 **Charges are paid from the budget,** so a tight one buys fewer goods. They change no order if the
 budget pays for them on top of the orders that would be made without them.

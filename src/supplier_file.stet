@@ -36,7 +36,7 @@ fn read_rows(file: [u8]) -> List<Row> {
     headings = csv_lines.read_headings(header)
     supplier_at = csv_lines.position_of("supplier", headings)
     minimum_at = csv_lines.position_of("minimum_order", headings)
-    charge_at = csv_lines.find_column("delivery_charge", headings)
+    charge_at = find_charge_column(headings)
     for line in (body else []).split('\n') {
       line_number += 1
       cells = csv_lines.read_cells(line, headings.size) else continue
@@ -51,6 +51,19 @@ fn read_rows(file: [u8]) -> List<Row> {
   }
 
   rows
+}
+
+// The column is optional, so a heading that's nearly right would lose every charge if it's ignored.
+fn find_charge_column(headings: [Text]) -> Size? {
+  if csv_lines.find_column("delivery_charge", headings) is some(at) { return at }
+  heading = try headings.first_where(looks_like_charge)
+  fail Problem {
+    text: "the header has \"{heading}\", which must be spelled exactly delivery_charge",
+  }
+}
+
+fn looks_like_charge(heading: Text) -> Bool {
+  heading.bytes.filter(byte => byte.is_letter()).lower_ascii().contains("deliverycharge")
 }
 
 fn read_amount(cell: Str, column: Str) -> Amount {

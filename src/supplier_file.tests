@@ -84,7 +84,8 @@ fn charge_under(heading: Str, position: Size) -> Amount {
 test "a charge is read or refused, and never lost, however its heading is written" (
   spelling: Spelling,
 ) {
-  charge = charge_under(spelling.cell("deliverycharge"), each(0..=2)) catch e {
+  heading = each(spelling.cell("deliverycharge"), "delivery_charge")
+  charge = charge_under(heading, each(0..=2)) catch e {
     expect e is Invalid(invalid) and invalid.message.contains("delivery_charge")
     return
   }
@@ -96,6 +97,10 @@ test "any other heading is ignored" (spelling: Spelling) {
   letters = each("freight", "delivery", "charge", "deliverycharg", "chargedelivery")
   expect charge_under(spelling.cell(letters), each(0..=2)) == 0
   expect charge_under("delivery_x_charge", 2) == 0
+}
+
+test "beside the real column, a heading that's like it is ignored" {
+  expect read_text("Old delivery charge,{header_with_charge}9,A,,5").charge("A") == 500
 }
 
 test "the first mistake is reported, and a repeat only once every line is valid" {
