@@ -877,3 +877,53 @@ test "a charge isn't paid unless a case can be too, and its supplier isn't held 
     """
   expect_report(caviar_and_milk, "--budget 14.99 --suppliers terms.csv", report, fine_foods_charge)
 }
+
+test "the summary leaves out a supplier that's held back, whose line shows its charge"
+    with scenarios {
+  rows = "Milk,Hill,0,0,48,0,0,,12,10"
+  suppliers = """
+    supplier,minimum_order,delivery_charge
+    Hill,40,25
+    """
+  report = """
+    Ordering 0 of 1 item for 0.00, from a budget of 60.00.
+    Full orders would cost 65.00, so targets were lowered, to no less than 87% of demand, except for suppliers that are held back.
+
+    Held back: 1 supplier
+      Hill: 40.00 needed, minimum 40.00, delivery 25.00, limited by budget
+
+    At risk: 1 item
+      Milk (Hill): runs out before the next delivery, 48 short of 48, limited by budget
+
+    """
+  expect_report(rows, "--budget 60 --suppliers terms.csv", report, suppliers)
+}
+
+test "it leaves out one with too little to order too, whose line shows no charge" with scenarios {
+  rows = """
+    Rice,Mill,100,0,100,20,1,,1,1.00
+    Saffron,Fine,1,0,1,0,1,,48,40.00
+    """
+  suppliers = """
+    supplier,minimum_order,Old delivery charge,delivery_charge,freight
+    Mill,,9,5,7
+    Fine,250,9,20,7
+    """
+  report = """
+    Ordering 1 of 2 items for 132.00, from a budget of 132.00.
+    Full orders would cost 152.00, so cushions were lowered, to no less than 57%, except for suppliers that are held back.
+
+    Order from Mill: 132.00
+      Rice: 127 cases of 1, 127.00
+      Delivery: 5.00
+
+    Held back: 1 supplier
+      Fine: 40.00 needed, minimum 250.00, too little to order
+
+    At risk: 2 items
+      Rice (Mill): thin cushion, 20 short of 247, limited by budget
+      Saffron (Fine): runs out before the next delivery, 1 short of 2, limited by supplier minimum
+
+    """
+  expect_report(rows, "--budget 132 --suppliers terms.csv", report, suppliers)
+}
