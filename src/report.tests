@@ -99,6 +99,43 @@ test "charges change no order, if the budget pays for them on top" (
   }
 }
 
+// Returns the level that the summary promises, which is the full one if it mentions no cuts.
+fn promised_level(report: Str) -> quantities.Level {
+  (_, some(rest)) = report.cut_text("no less than ") else return full_level
+  (digits, some(ending)) = rest.cut('%') else panic("the summary gives a percentage")
+  percent = digits.to_int() else panic("the percentage is a number")
+  if ending.starts_with(" of demand") { percent } else { 100 + percent }
+}
+
+test "each item gets what the summary promises, or the report says why its supplier doesn't" (
+  rows: List<plain.Row>,
+  drawn: plain.Settings,
+  shares: plain.Shares,
+  charges: plain.Charges,
+  batch_bytes: u8,
+) {
+  (settings, minimums) = shares.applied(rows, drawn)
+  (stock, found, plan) = prepare(rows, settings, charges.applied(minimums), batch_bytes)
+  write(stock, plan, settings.budget, found)
+
+  report = Stdout.out.utf8_lossy()
+  level = promised_level(report)
+  for batch, needs in stock.needs {
+    for row, cases in plan.cases[batch] {
+      if cases >= needs.at(row).cases(level) { continue }
+      expect level == full_level or report.contains("except for suppliers that are held back")
+
+      rank = stock.supplier(batch, row)
+      name = stock.supplier_name(rank).bytes().utf8_lossy()
+      held_back = report.lines().filter(line => line.starts_with("  {name}: "))
+      expect held_back.size == 1
+      if held_back[0].ends_with("limited by budget") and found.charge(rank) > 0 {
+        expect held_back[0].contains("delivery {money(found.charge(rank))}")
+      }
+    }
+  }
+}
+
 // Sells a day at a time, from the stock on hand while it keeps, and then from the orders. Returns
 // the first day whose demand isn't met, if it's before the next delivery.
 fn first_empty_day(row: plain.Row, units_ordered: Int, review_days: Int) -> Int? {
