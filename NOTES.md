@@ -63,7 +63,7 @@
 - A charge is paid with its supplier's opening order, or with its first case if it has no minimum.
   Charges change no order if the budget pays for them on top of the orders made without them.
 - "Full orders would cost" includes charges. A supplier with no minimum is never listed as held
-  back, even if the budget can't pay its charge.
+  back, even if the budget can't pay its charge, so it adds no "except for suppliers" to that line.
 - A top-up adds `daily_demand × d` to the full target after that has been rounded up to a unit. So
   does its cap.
 - A file that changes while it's being read, judging by its size and its time, orders nothing, and

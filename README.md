@@ -129,6 +129,7 @@ others. **No other mix of cases is tried,** even if one would meet the minimum w
 "Full orders would cost" is what an unlimited budget would spend, so it includes top-ups and leaves
 out suppliers with no opening order. It only appears if that's over the budget. Its percentage is
 the last step before anything was refused for lack of money, so other items may have got much more.
+If any supplier is listed as held back, the line ends "except for suppliers that are held back".
 
 An order above the item's full order gives the extra cases. A supplier is listed as held back if its
 full orders cost something, which is the amount "needed", and it gets nothing.
@@ -167,7 +168,8 @@ judged on the goods alone, and the amount "needed" leaves the charge out.
 **Charges are paid from the budget,** so a tight one buys fewer goods. They change no order if the
 budget pays for them on top of the orders that would be made without them.
 - A supplier with a minimum is paid its charge with its opening order. If the money left can't pay
-  for both, it's held back, "limited by budget".
+  for both, it's held back, and its line shows the charge, as in "Hill: 40.00 needed, minimum 40.00,
+  delivery 25.00, limited by budget". A line that says "too little to order" shows none.
 - Any other is paid with its first case, in the first turn when one of its items wants a case and
   the money left pays for both. If that never happens, its items are at risk, "limited by budget",
   but it isn't listed as held back.
@@ -242,8 +244,8 @@ are checked as the program runs, and a failed check stops it.
 - That each item keeps its own name, supplier and top-up, and is given your `--top-up-days`.
 - That each supplier is matched with its own minimum and charge from the suppliers file.
 - That charges change no order if the budget pays for them on top.
-- Which suppliers are listed as held back and why, and whether a risk blames the minimum or the
-  budget.
+- Which suppliers are listed as held back and why, that the summary makes an exception for them, and
+  whether a risk blames the minimum or the budget.
 - Putting the report together. It's made in pieces, and the rules for its lines are proved for each
   piece. That every piece is made with the right orders and charges, and printed whole and in order,
   is only tested.

@@ -595,7 +595,7 @@ test "an opening order below 100% of demand is due with its last case" with scen
     """
   report = """
     Ordering 2 of 4 items for 121.00, from a budget of 121.00.
-    Full orders would cost 315.00, so targets were lowered, to no less than 49% of demand.
+    Full orders would cost 315.00, so targets were lowered, to no less than 49% of demand, except for suppliers that are held back.
 
     Order from Hill Dairy: 60.00
       Milk: 60 cases of 1, 60.00
@@ -632,7 +632,7 @@ test "any other opening order is due when an item first wants a case" with scena
     """
   report = """
     Ordering 3 of 4 items for 195.00, from a budget of 195.00.
-    Full orders would cost 257.00, so targets were lowered, to no less than 99% of demand.
+    Full orders would cost 257.00, so targets were lowered, to no less than 99% of demand, except for suppliers that are held back.
 
     Order from Leaf: 10.00
       Tea: 2 cases of 10, 10.00, 1 to reach the minimum

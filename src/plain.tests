@@ -206,28 +206,17 @@ pub fn report(rows: [Row], settings: Settings, terms: Terms = Terms {}) -> Text 
   Outcome { orders, spent, funded_level } = share(empty, settings.budget, terms, openings)
   full_cost = share(empty, Int.max_value(), terms, openings).spent
 
-  var text = "Ordering {orders.count(order => order.cases > 0)} of "
-    + "{counted(rows.size, "item")} for {decimal(spent, 2)}, "
-    + "from a budget of {decimal(settings.budget, 2)}.\n"
-  if full_cost > settings.budget {
-    text.add("Full orders would cost {decimal(full_cost, 2)}, so ")
-    text.add(
-      if funded_level >= 100 {
-        "cushions were lowered, to no less than {funded_level - 100}%.\n"
-      } else {
-        "targets were lowered, to no less than {funded_level}% of demand.\n"
-      }
-    )
-  }
-
-  var held_back = List<Text>()
+  var order_lines = "", held_back = List<Text>()
   for supplier in [Supplier.acme, :cafe, :zes, :zest, :aldo] {
-    text.add(supplier_order(orders, supplier, terms.charges[Int(supplier)]))
+    charge = terms.charges[Int(supplier)]
+    order_lines.add(supplier_order(orders, supplier, charge))
     needed = total(orders.map(order => order.in_full()), supplier)
     minimum = terms.minimums[Int(supplier)]
     if minimum > 0 and needed > 0 and total(orders, supplier) == 0 {
       why = if openings[Int(supplier)] is none {
         "too little to order"
+      } else if charge > 0 {
+        "delivery {decimal(charge, 2)}, limited by budget"
       } else {
         "limited by budget"
       }
@@ -238,6 +227,24 @@ pub fn report(rows: [Row], settings: Settings, terms: Terms = Terms {}) -> Text 
     }
   }
 
+  var text = "Ordering {orders.count(order => order.cases > 0)} of "
+    + "{counted(rows.size, "item")} for {decimal(spent, 2)}, "
+    + "from a budget of {decimal(settings.budget, 2)}.\n"
+  if full_cost > settings.budget {
+    text.add("Full orders would cost {decimal(full_cost, 2)}, so ")
+    text.add(
+      if funded_level >= 100 {
+        "cushions were lowered, to no less than {funded_level - 100}%"
+      } else {
+        "targets were lowered, to no less than {funded_level}% of demand"
+      }
+    )
+    text.add(
+      if held_back.is_empty() { ".\n" } else { ", except for suppliers that are held back.\n" }
+    )
+  }
+
+  text.add(order_lines)
   if not held_back.is_empty() {
     text.add("\nHeld back: {counted(held_back.size, "supplier")}\n{held_back.join("")}")
   }

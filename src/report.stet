@@ -7,7 +7,7 @@ import cpu/simd512
 import ./budget { Cents, Plan }
 import ./catalog { Catalog }
 import ./names { Name }
-import ./openings { Openings }
+import ./openings { Openings, Supplier }
 import ./orders { Orders, Place }
 import ./pages { Page, Phrase, money }
 import ./quantities { Count, full_level }
@@ -30,10 +30,11 @@ pub fn write(
 ) {
   sorted = orders.sort(catalog, plan)
   risk_counts = parallel.filled_by(plan.cases.size, b => catalog.needs[b].risk_count(plan.cases[b]))
+  held_back = held_back_lines(catalog, plan, openings)
 
-  pieces = [Piece.text(summary(catalog, plan, sorted.count(), budget))]
+  pieces = [Piece.text(summary(catalog, plan, sorted.count(), budget, not held_back.is_empty()))]
     + order_pieces(sorted.count(), piece_lines)
-    + [Piece.text(held_back_lines(catalog, plan, openings))]
+    + [Piece.text(held_back)]
     + [Piece.text("\nAt risk: {counted(risk_counts.sum(), "item")}\n")]
     + risk_pieces(risk_counts, piece_lines)
 
@@ -114,11 +115,18 @@ fn write_blocks(edit held: List<u8>, bytes: [u8]) {
   held.extend(bytes[end..])
 }
 
-fn summary(catalog: Catalog, plan: Plan, order_count: Size, budget: Cents) -> Text {
+fn summary(
+  catalog: Catalog,
+  plan: Plan,
+  order_count: Size,
+  budget: Cents,
+  has_held_back: Bool,
+) -> Text {
   line = "Ordering {order_count} of {counted(catalog.item_count, "item")} for {money(plan.spent)}, "
     + "from a budget of {money(budget)}.\n"
   if plan.level == full_level { return line }
-  "{line}Full orders would cost {money(plan.full_cost)}, so {cuts(plan)}.\n"
+  exception = if has_held_back { ", except for suppliers that are held back" } else { "" }
+  "{line}Full orders would cost {money(plan.full_cost)}, so {cuts(plan)}{exception}.\n"
 }
 
 // The level is only a floor, since the money that it leaves is spent too.
@@ -139,13 +147,22 @@ fn held_back_lines(catalog: Catalog, plan: Plan, openings: Openings) -> Text {
   for rank, supplier in openings.suppliers {
     if not plan.is_closed[rank] or supplier.minimum == 0 or supplier.full_cost == 0 { continue }
     name = catalog.supplier_name(rank).bytes().utf8_lossy()
-    reason = if supplier.is_out_of_reach() { "too little to order" } else { "limited by budget" }
     lines.add("  {name}: {money(supplier.full_cost)} needed, ")
-    lines.add("minimum {money(supplier.minimum)}, {reason}\n")
+    lines.add("minimum {money(supplier.minimum)}, {why_held_back(supplier)}\n")
     count += 1
   }
 
   if count == 0 { "" } else { "\nHeld back: {counted(count, "supplier")}\n{lines}" }
+}
+
+fn why_held_back(supplier: Supplier) -> Text {
+  if supplier.is_out_of_reach() {
+    "too little to order"
+  } else if supplier.charge > 0 {
+    "delivery {money(supplier.charge)}, limited by budget"
+  } else {
+    "limited by budget"
+  }
 }
 
 data Order { name: Name, cases: Count, case_size: Count, case_price: Count, extra_cases: Count }

@@ -172,6 +172,12 @@ def buy_with_terms(items, budget, openings, charges):
     return level, full_cost
 
 
+def why_held_back(opening, charge):
+    if not opening:
+        return "too little to order"
+    return f"delivery {money(charge)}, " * (charge > 0) + "limited by budget"
+
+
 def report(items, budget, full_cost, minimums, charges, top_up_days):
     short = defaultdict(list)
     for item in items:
@@ -187,15 +193,20 @@ def report(items, budget, full_cost, minimums, charges, top_up_days):
     spent = sum(item.cases * item.price for item in ordered)
     spent += sum(charges[supplier] for supplier in {item.supplier for item in ordered})
     assert spent <= budget
+    by_supplier = defaultdict(list)
+    for item in ordered:
+        by_supplier[item.supplier].append(item)
+    held_back = [f"  {supplier}: {money(needed)} needed, minimum {money(minimums[supplier])}, "
+                 + why_held_back(openings[supplier], charges[supplier])
+                 for supplier, theirs in sorted(short.items()) if supplier not in by_supplier
+                 and (needed := sum(item.full * item.price for item in theirs))]
     yield (f"Ordering {len(ordered)} of {counted(len(items), 'item')} for {money(spent)}, "
            f"from a budget of {money(budget)}.")
     if full_cost > budget:
         cuts = (f"cushions were lowered, to no less than {level - 100}%" if level >= 100 else
                 f"targets were lowered, to no less than {level}% of demand")
-        yield f"Full orders would cost {money(full_cost)}, so {cuts}."
-    by_supplier = defaultdict(list)
-    for item in ordered:
-        by_supplier[item.supplier].append(item)
+        exception = ", except for suppliers that are held back" * bool(held_back)
+        yield f"Full orders would cost {money(full_cost)}, so {cuts}{exception}."
     for supplier, order in sorted(by_supplier.items()):
         yield ""
         total = sum(item.cases * item.price for item in order)
@@ -207,10 +218,6 @@ def report(items, budget, full_cost, minimums, charges, top_up_days):
                    f"{money(item.cases * item.price)}{top_up}")
         if charges[supplier]:
             yield f"  Delivery: {money(charges[supplier])}"
-    held_back = [f"  {supplier}: {money(needed)} needed, minimum {money(minimums[supplier])}, "
-                 f"{'limited by budget' if openings[supplier] else 'too little to order'}"
-                 for supplier, theirs in sorted(short.items()) if supplier not in by_supplier
-                 and (needed := sum(item.full * item.price for item in theirs))]
     if held_back:
         yield ""
         yield f"Held back: {counted(len(held_back), 'supplier')}"
