@@ -291,6 +291,26 @@ test "a wrong command line exits with 2" with scenarios {
   })
 }
 
+test "an option that's given twice orders nothing" with scenarios {
+  (option, first, other) = each(
+    ("--suppliers", "terms.csv", "more.csv"),
+    ("--budget", "200", "300"),
+    ("--safety-factor", "1", "2"),
+    ("--review-days", "1", "2"),
+    ("--top-up-days", "1", "2"),
+  )
+
+  again = "{option}{each(" ", "=")}{each(first, other)}"
+  budget = if option == "--budget" { "" } else { "--budget 200" }
+  with_tool(() => {
+    write_file("stock.csv", "{plain.file([])}Milk,Hill,0,0,24,0,0,,12,10\n")
+    write_file("terms.csv", "supplier,minimum_order,delivery_charge\nHill,100,5\n")
+    write_file("more.csv", "supplier,minimum_order,delivery_charge\nFar,100,5\n")
+    expect run_command("stock.csv {budget} {option} {first} {again}")
+      == CommandResult { exit_code: 2, stderr: "reorder: {option} was given twice (see --help)\n" }
+  })
+}
+
 test "a reader that goes away ends the tool with 141" with scenarios {
   with_tool(() => {
     process = start_command("stock.csv --budget 100")
