@@ -13,7 +13,8 @@
 5. An item's order reaches its target unless shelf life, the budget or its supplier's minimum
    prevents it, and then the item is listed as at risk.
 6. Quantities match a plain version exactly.
-7. A mistake in either file, such as an item or a supplier that's listed twice, orders nothing.
+7. A refused file or option orders nothing. That includes an item or a supplier that's listed twice,
+   a charges heading that's nearly right, and an option that's given twice.
 8. No step below 100% of demand buys a case unless at least half of it should sell before the next
    delivery.
 9. A budget that pays for 100% of demand, with the opening orders and charges that are due by then,
@@ -57,6 +58,8 @@
 - The suppliers file is read first, so if both files are at fault, it sets the message and the exit
   code. Its lines all have to be valid, even those of suppliers without items.
 - `--suppliers` needs a file's name, and doesn't take `-` for standard input.
+- An option that's given twice is refused even if its values are the same. `--help` still prints the
+  help.
 - `--top-up-days` without `--suppliers` is checked, and has no effect.
 - Top-ups don't wait until every item has 100% of its demand. They're paid for with the opening
   order, so they can take the money for a later item's last case of demand.

@@ -33,9 +33,9 @@ At risk: 2 items
 | `--suppliers FILE` | Suppliers' minimum orders and delivery charges. Without it, there are none. |
 | `--top-up-days N` | The most days to buy ahead to reach a minimum, 0 to 365. The default is 7. |
 
-With no file, or `-`, it reads standard input. It exits with 1 for a mistake in either file, 2 for a
-wrong option or a file that can't be read or changes meanwhile, and 3 if the output couldn't be
-written.
+With no file, or `-`, it reads standard input. It exits with 1 for a mistake in either file, 2 for an
+option that's wrong or given twice or a file that can't be read or changes meanwhile, and 3 if the
+output couldn't be written.
 
 A million items (66 MB), of which two in five are short of stock, take 35 to 60 ms and 45 MB on four
 cores, and a third of that time goes to writing the report. bench/morning.py makes that file and

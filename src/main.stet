@@ -130,7 +130,7 @@ fn main() -> u8 {
   claim after read_stock returned _ { report.write called }
   claim if result == 0 { report.write returned _ or cli.read<Options> failed _ }
 
-  options = cli.read<Options>("reorder") catch e { return cli.report(e) }
+  options = cli.read<Options>("reorder", reject_repeats: true) catch e { return cli.report(e) }
   terms = read_terms(options.suppliers) catch e {
     return match e {
       supplier_file.Invalid(invalid) => report_error(1, invalid.message)
