@@ -1,5 +1,9 @@
 #!/usr/bin/env python3
-"""Changes the stock file while the built program, $PROGRAM, is reading it."""
+"""Changes the stock file while the built program, $PROGRAM, is reading it.
+
+However the file was given and whatever the change, nothing may be ordered. An unchanged file has to
+get its whole report.
+"""
 import os
 import signal
 import subprocess
@@ -17,12 +21,38 @@ REORDER = 'exec "$PROGRAM" --budget 9000000'
 # Each is a shell command that gives the program the file, and what comes before the header.
 WAYS = (
     (f"{{ read -r title; {REORDER}; }} < stock.csv", TITLE),
+    (f"{{ read -r title; {REORDER} -; }} <> stock.csv", TITLE),
     (f"{REORDER} <> stock.csv", b""),
+    (f"{REORDER} < stock.csv", b""),
+    (f"{REORDER} /dev/stdin <> stock.csv", b""),
+    (f"{REORDER} stock.csv", b""),
 )
 
 
 def cut(file):
     file.truncate(file.seek(-100_000 * len(LINE % 0), os.SEEK_END))
+
+
+def cut_within_a_line(file):
+    file.truncate(file.seek(-10, os.SEEK_END))
+
+
+def empty(file):
+    file.truncate(0)
+
+
+def add_an_item(file):
+    file.seek(0, os.SEEK_END)
+    file.write(LINE % 1_000_000)
+
+
+def overwrite_a_price(file):
+    file.seek(-len(b"1.00\n"), os.SEEK_END)
+    file.write(b"2")
+
+
+def leave_alone(_file):
+    pass
 
 
 def start(command, title):
@@ -71,5 +101,10 @@ def check_refused(command, title, change):
         sys.exit(f"{command}, {change.__name__}: exit code {code}, {output[:80]!r}, {errors!r}")
 
 
+expected = subprocess.run(REORDER, shell=True, input=STOCK, capture_output=True, check=True).stdout
+assert expected.startswith(b"Ordering 1000000 of 1000000 items for 1000000.00,")
 for way in WAYS:
-    check_refused(*way, cut)
+    if run(*way, leave_alone) != (0, expected, b""):
+        sys.exit(f"{way[0]}: an unchanged file didn't get the report that a pipe does")
+    for edit in overwrite_a_price, add_an_item, cut, cut_within_a_line, empty:
+        check_refused(*way, edit)
