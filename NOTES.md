@@ -70,5 +70,6 @@
 - A top-up adds `daily_demand × d` to the full target after that has been rounded up to a unit. So
   does its cap.
 - A file that changes while it's being read, judging by its size and its time, orders nothing, and
-  exits with 2.
+  exits with 2. That includes a file on standard input, even if it was partly read or is open for
+  writing too. Those two are watched through /dev/stdin, and count as pipes on a system without it.
 - An item with no demand and a shelf life is never ordered, even for its cushion.

@@ -55,6 +55,12 @@ columns are ignored.
 file has no count of items. Items may then be missing, or a last price of 10.80 be read as 1. So
 check that the export has finished before you run this.
 
+A file that changes during the run is refused, whether it's named or redirected. **A pipe hides such
+a change,** so to skip a title line, don't pipe the file through `tail`. Redirect it, as below,
+which relies on the system's /dev/stdin.
+
+    { read -r title; reorder --budget 300; } < stock.csv
+
 | Column | Holds |
 |-|-|
 | `item`, `supplier` | Names. An item can be listed only once. |

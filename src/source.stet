@@ -21,7 +21,7 @@ const overhang = 1024
 pub fn with_file<T: Owned, E>(path: Path?, work: fn(Source) -> T fails E | io.Error) -> T {
   file = match path {
     some(name) => io.open(name)
-    none => io.open_stdin() else return work(:bytes(io.stdin().read_all()))
+    none => io.open_stdin() else return with_input_stream(work)
   }
 
   stat = file.stat()
@@ -32,19 +32,37 @@ pub fn with_file<T: Owned, E>(path: Path?, work: fn(Source) -> T fails E | io.Er
     :bytes(file.read_all())
   }
 
-  answer = work(source) catch e {
-    // A line that was half written isn't a mistake in the file.
-    check_unchanged(file, stat)
+  then_check(() => work(source), () => check_unchanged(file.name, stat, file.stat()))
+}
+
+// Standard input comes as a stream if it was partly read, or is open for writing too. It may still
+// be a file, which only /dev/stdin can tell.
+fn with_input_stream<T: Owned, E>(work: fn(Source) -> T fails E | io.Error) -> T {
+  found = io.stat("/dev/stdin")
+  source = Source.bytes(io.stdin().read_all())
+  stat = found else return work(source)
+  if stat.kind is not :file { return work(source) }
+  then_check(
+    () => work(source),
+    () => check_unchanged("standard input", stat, io.stat("/dev/stdin")),
+  )
+}
+
+// The check comes even if the work fails, since a half-written line isn't a mistake in the file.
+fn then_check<T: Owned, E>(work: fn() -> T fails E | io.Error, check: fn() fails io.Error) -> T {
+  answer = work() catch e {
+    check()
     fail e
   }
 
-  check_unchanged(file, stat)
+  check()
   answer
 }
 
-fn check_unchanged(file: io.File, before: system.Stat) {
-  now = file.stat()
-  if now.size != before.size or now.modified != before.modified { fail file.error(:changed) }
+fn check_unchanged(name: Str, before: system.Stat, now: system.Stat?) {
+  if now?.size != before.size or now?.modified != before.modified {
+    fail io.Error { path: name, reason: :changed }
+  }
 }
 
 pub fn Source.size(self) -> Size {
