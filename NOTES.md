@@ -1,9 +1,7 @@
 # Notes
 
 ## Open questions
-- Is the budget meant to cover delivery charges? The ticket only asks to show them, but it counts
-  them as spending, and rule 2 keeps all spending within the budget. So they're paid from it, and a
-  tight budget buys fewer goods than it would without them.
+None.
 
 ## Rules that must always hold
 1. Every order is a whole number of cases.

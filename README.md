@@ -71,6 +71,12 @@ which relies on the system's /dev/stdin.
 | `case_size` | Units in a case, 1 to 1,000,000,000 |
 | `case_price` | The price of a case, 0.01 to 10,000,000 |
 
+**A point is always a decimal point,** in both files, and never separates thousands. So a stock of
+`2.000` is read as 2, and a minimum of `1.500` as 1.50.
+
+**Names that only look alike are different names.** `Milk` is ordered twice if it's listed again
+with a zero-width space after it, and two encodings of the é in `Café` make two suppliers.
+
 ## How it decides
 1. An order has to last for the lead time plus the review days. The item's **target** is the demand
    over those days plus a **cushion** of `safety factor × demand_sd × √days`, rounded up to a unit.
@@ -84,6 +90,10 @@ which relies on the system's /dev/stdin.
    rounded to the nearest case, and half a case rounds up. Shelf life still caps the order.
 6. The money that's left is spent by raising them again a step at a time. At each step, items get
    their extra cases in the file's order, as far as the money goes. So it can reach a slow item.
+
+**Orders assume that customers wait.** The demand includes the days before delivery when the item
+has run out. If those sales are lost instead, an empty item with a long lead time gets too much, and
+can take most of a tight budget.
 
 The summary gives the highest step that's paid for in full. That percentage is before rounding, so
 at "no less than 99% of demand" an item that needs under half a case may get nothing.
@@ -112,6 +122,9 @@ The suppliers file is CSV, read by the stock file's rules, with the columns `sup
 `minimum_order` (0 to 1,000,000,000). Blank, 0 or unlisted means no minimum. A supplier can be
 listed only once, and one without items is ignored. **So a misspelled name gives no warning,** and
 leaves the real supplier with no minimum.
+
+**A suppliers file can be cut short unnoticed,** as a stock file can. The missing suppliers then
+have no minimum and no charge, and a last charge of 12.50 may be read as 1.00, or as none.
 
 A supplier with a minimum gets nothing until its **opening order** is bought. To find that order:
 1. Its items alone are raised from nothing through the steps above, ignoring the budget. At each
