@@ -33,9 +33,9 @@ At risk: 2 items
 | `--suppliers FILE` | Suppliers' minimum orders and delivery charges. Without it, there are none. |
 | `--top-up-days N` | The most days to buy ahead to reach a minimum, 0 to 365. The default is 7. |
 
-With no file, or `-`, it reads standard input. It exits with 1 for a mistake in either file, 2 for an
-option that's wrong or given twice or a file that can't be read or changes meanwhile, and 3 if the
-output couldn't be written.
+With no file, or `-`, it reads standard input. It exits with 1 for a mistake in either file, and 3
+if the output couldn't be written. It exits with 2 for an option that's wrong or given twice, or a
+file that can't be read or changes meanwhile.
 
 A million items (66 MB), of which two in five are short of stock, take 35 to 60 ms and 45 MB on four
 cores, and a third of that time goes to writing the report. bench/morning.py makes that file and
@@ -55,12 +55,6 @@ columns are ignored.
 file has no count of items. Items may then be missing, or a last price of 10.80 be read as 1. So
 check that the export has finished before you run this.
 
-A file that changes during the run is refused, whether it's named or redirected. **A pipe hides such
-a change,** so to skip a title line, don't pipe the file through `tail`. Redirect it, as below,
-which relies on the system's /dev/stdin.
-
-    { read -r title; reorder --budget 300; } < stock.csv
-
 | Column | Holds |
 |-|-|
 | `item`, `supplier` | Names. An item can be listed only once. |
@@ -76,6 +70,12 @@ which relies on the system's /dev/stdin.
 
 **Names that only look alike are different names.** `Milk` is ordered twice if it's listed again
 with a zero-width space after it, and two encodings of the é in `Café` make two suppliers.
+
+A file that changes during the run is refused, whether it's named or redirected. **A pipe hides such
+a change,** so to skip a title line, don't pipe the file through `tail`. Redirect it, as below,
+which relies on the system's /dev/stdin.
+
+    { read -r title; reorder --budget 300; } < stock.csv
 
 ## How it decides
 1. An order has to last for the lead time plus the review days. The item's **target** is the demand
@@ -260,6 +260,7 @@ are checked as the program runs, and a failed check stops it.
 - Reading both files: turning cells into numbers and names, finding mistakes and repeats, keeping
   the items in order, and refusing a file that changes. It's only proved that the stock reader finds
   each line's end, and always moves on.
+- That an option that's wrong or given twice is refused, with exit code 2.
 - That each item keeps its own name, supplier and top-up, and is given your `--top-up-days`.
 - That each supplier is matched with its own minimum and charge from the suppliers file.
 - That charges change no order if the budget pays for them on top.
