@@ -27,15 +27,16 @@ At risk: 2 items
 
 | Option | Meaning |
 |-|-|
-| `--budget AMOUNT` | The most to spend on these orders, with delivery charges. Required. |
+| `--budget AMOUNT` | The most to spend on today's orders, with delivery charges but not open orders. It's required. |
 | `--safety-factor N` | A full cushion in standard deviations, 0 to 10. The default is 1.65. |
 | `--review-days N` | The days until the next chance to order, 1 to 365. The default is 1. |
 | `--suppliers FILE` | Suppliers' minimum orders and delivery charges. Without it, there are none. |
 | `--top-up-days N` | The most days to buy ahead to reach a minimum, 0 to 365. The default is 7. |
 
 With no file, or `-`, it reads standard input. It exits with 1 for a mistake in either file, and 3
-if the output couldn't be written. It exits with 2 for an option that's wrong or given twice, or a
-file that can't be read or changes meanwhile.
+if the output couldn't be written. It exits with 2 for an option that's wrong or given twice, even
+with the same value, or a file that can't be read or changes meanwhile. Only `--help` can be
+repeated.
 
 A million items (66 MB), of which two in five are short of stock, take 35 to 60 ms and 45 MB on four
 cores, and a third of that time goes to writing the report. bench/morning.py makes that file and
@@ -71,9 +72,10 @@ check that the export has finished before you run this.
 **Names that only look alike are different names.** `Milk` is ordered twice if it's listed again
 with a zero-width space after it, and two encodings of the é in `Café` make two suppliers.
 
-A file that changes during the run is refused, whether it's named or redirected. **A pipe hides such
-a change,** so to skip a title line, don't pipe the file through `tail`. Redirect it, as below,
-which relies on the system's /dev/stdin.
+A file whose size or time changes during the run is refused, whether it's named or redirected. **A
+pipe hides such a change,** so to skip a title line, don't pipe the file through `tail`. Redirect
+it, as below. Input that was partly read, or is open for writing too, is watched through /dev/stdin,
+and counts as a pipe on a system without that.
 
     { read -r title; reorder --budget 300; } < stock.csv
 
@@ -82,7 +84,8 @@ which relies on the system's /dev/stdin.
    over those days plus a **cushion** of `safety factor × demand_sd × √days`, rounded up to a unit.
    The root is cut to two decimals.
 2. The **shortfall** is the target less the stock on hand and on order. It's rounded up to cases.
-3. The order is capped at the whole cases that sell within the shelf life, after the older stock.
+3. The order is capped at the whole cases that sell within the shelf life, after all the stock on
+   hand and on order.
 4. If the total is over budget, the cushions are lowered in steps of 1% until it fits. Each is
    rounded up to a unit.
 5. If having no cushions isn't enough, the targets are lowered from 99% of the demand to 0%. Such a
