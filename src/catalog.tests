@@ -1,7 +1,6 @@
-const nightly = Policy { safety_factor: 165, review_days: 1 }
+import ./plain { header }
 
-const header = "item,supplier,on_hand,on_order,daily_demand,demand_sd,lead_days,shelf_days,"
-  + "case_size,case_price\n"
+const nightly = Policy { safety_factor: 165, review_days: 1 }
 
 fn read_text(text: Str, batch_bytes: Size) -> Catalog {
   read(:bytes(copy text.bytes), nightly, batch_bytes + 1)

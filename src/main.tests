@@ -64,7 +64,7 @@ test "a budget that's below the expected demand still holds" with scenarios {
 
 fn expect_report(rows: Str, options: Str, report: Str, suppliers: Str = "") {
   with_tool(() => {
-    write_file("stock.csv", "{plain.file([])}{rows}\n")
+    write_file("stock.csv", "{plain.header}{rows}\n")
     write_file("terms.csv", suppliers)
     expect run_command("stock.csv {options}") == CommandResult { stdout: report }
   })
@@ -303,7 +303,7 @@ test "an option that's given twice orders nothing" with scenarios {
   again = "{option}{each(" ", "=")}{each(first, other)}"
   budget = if option == "--budget" { "" } else { "--budget 200" }
   with_tool(() => {
-    write_file("stock.csv", "{plain.file([])}Milk,Hill,0,0,24,0,0,,12,10\n")
+    write_file("stock.csv", "{plain.header}Milk,Hill,0,0,24,0,0,,12,10\n")
     write_file("terms.csv", "supplier,minimum_order,delivery_charge\nHill,100,5\n")
     write_file("more.csv", "supplier,minimum_order,delivery_charge\nFar,100,5\n")
     expect run_command("stock.csv {budget} {option} {first} {again}")
@@ -321,7 +321,7 @@ test "a reader that goes away ends the tool with 141" with scenarios {
 
 // A file of two items, which are set apart by a note of this many bytes.
 fn two_items(on_hand: Int, note_bytes: Size) -> Text {
-  "note,{plain.file([])}{"x".repeat(note_bytes)},Tea,Acme,{on_hand},0,1,0,0,,1,2.50\n"
+  "note,{plain.header}{"x".repeat(note_bytes)},Tea,Acme,{on_hand},0,1,0,0,,1,2.50\n"
     + ",Milk,Acme,{on_hand},0,1,0,0,,1,10.80\n"
 }
 
@@ -689,7 +689,7 @@ test "a bad charge orders nothing, and names the file and the column" with scena
   )
 
   with_tool(() => {
-    write_file("stock.csv", "{plain.file([])}Milk,Hill Dairy,30,0,24,0,1,,12,10.00\n")
+    write_file("stock.csv", "{plain.header}Milk,Hill Dairy,30,0,24,0,1,,12,10.00\n")
     write_file("terms.csv", "supplier,minimum_order,delivery_charge\n{lines}")
     expect run_command("stock.csv --budget 100 --suppliers terms.csv") == CommandResult {
       exit_code: 1,
@@ -707,7 +707,7 @@ test "a charges heading that's nearly right orders nothing" with scenarios {
   )
 
   with_tool(() => {
-    write_file("stock.csv", "{plain.file([])}Milk,Hill,0,0,24,0,0,,12,10\n")
+    write_file("stock.csv", "{plain.header}Milk,Hill,0,0,24,0,0,,12,10\n")
     write_file("terms.csv", lines)
     expect run_command("stock.csv --budget 20 --suppliers terms.csv") == CommandResult {
       exit_code: 1,

@@ -4,7 +4,7 @@ import ./plain
 // The items are all from supplier A, which has these terms.
 fn find_for(rows: Str, minimum: Str, charge: Str = "") -> Openings {
   policy = Policy { safety_factor: 100, review_days: 1, top_up_days: 7 }
-  stock = catalog.read(:bytes(concat([plain.file([]), rows])), policy)
+  stock = catalog.read(:bytes(concat([plain.header, rows])), policy)
   file = "supplier,minimum_order,delivery_charge\nA,{minimum},{charge}"
   find(stock, supplier_file.read(:bytes(copy file.bytes)))
 }

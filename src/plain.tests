@@ -76,9 +76,11 @@ pub fn arguments(settings: Settings) -> Text {
     + " --review-days {settings.review_days}"
 }
 
+pub const header = "item,supplier,on_hand,on_order,daily_demand,demand_sd,lead_days,shelf_days,"
+  + "case_size,case_price\n"
+
 pub fn file(rows: [Row]) -> Text {
-  var text = "item,supplier,on_hand,on_order,daily_demand,demand_sd,lead_days,shelf_days,"
-    + "case_size,case_price\n"
+  var text = copy header
   for i, row in rows {
     text.add("item {i},{row.supplier.cell},{row.on_hand},{row.on_order},")
     text.add("{decimal(row.daily_demand, 3)},{decimal(row.demand_sd, 3)},{row.lead_days},")

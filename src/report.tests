@@ -209,7 +209,7 @@ test "pieces are written in order, whichever core finishes first" {
 test "a name can be longer than a page's spare room, and than a block of output" {
   (long, short) = ("x".repeat(2 * block_bytes + 1), "y")
   (name, supplier) = each((long[..], short), (short, long[..]))
-  write_for(plain.file([]) + "{name},{supplier},0,0,9,0,0,,1,10000000", 8_000_000_000)
+  write_for(plain.header + "{name},{supplier},0,0,9,0,0,,1,10000000", 8_000_000_000)
   expect Stdout.out == concat([
     "Ordering 1 of 1 item for 80000000.00, from a budget of 80000000.00.\n",
     "Full orders would cost 90000000.00, so targets were lowered, to no less than 99% of demand.\n",

@@ -1,7 +1,5 @@
 import sim
-
-const header = "item,supplier,on_hand,on_order,daily_demand,demand_sd,lead_days,shelf_days,"
-  + "case_size,case_price\n"
+import ./plain { header }
 
 const milk = Item {
   on_hand: 1,

@@ -10,11 +10,12 @@ import subprocess
 import sys
 import time
 
+sys.dont_write_bytecode = True
+from stock_header import HEADER
+
 TITLE = b"Stock export\n"
-HEADER = (b"item,supplier,on_hand,on_order,daily_demand,demand_sd,lead_days,shelf_days,"
-          b"case_size,case_price\n")
 LINE = b"Item %07d,Hill,0,0,1,0,0,,1,1.00\n"
-STOCK = HEADER + b"".join(LINE % number for number in range(1_000_000))
+STOCK = f"{HEADER}\n".encode() + b"".join(LINE % number for number in range(1_000_000))
 
 REORDER = 'exec "$PROGRAM" --budget 9000000'
 

@@ -13,8 +13,8 @@ import sys
 import time
 from collections import defaultdict
 
-HEADER = ("item,supplier,on_hand,on_order,daily_demand,demand_sd,lead_days,shelf_days,"
-          "case_size,case_price\n")
+sys.dont_write_bytecode = True
+from stock_header import HEADER
 
 
 def ordinary_row(rng):
@@ -95,8 +95,12 @@ class Item:
 
 
 def buy(items, budget):
-    """Sets each item's cases, and returns the highest level that's paid for in full."""
+    """Sets each item's cases, for a run with no suppliers file.
+
+    Returns the highest level that's paid for in full, and what an unlimited budget would spend.
+    """
     wanting = [item for item in items if item.full]
+    full_cost = sum(item.full * item.price for item in wanting)
     level = 0
     for step in (128, 64, 32, 16, 8, 4, 2, 1):
         if level + step <= 200:
@@ -108,7 +112,7 @@ def buy(items, budget):
             item.cases += extra
             budget -= extra * item.price
         wanting = [item for item in wanting if item.cases < item.full and item.price <= budget]
-    return level
+    return level, full_cost
 
 
 def opening_order(items, minimum, top_up_days):
@@ -130,7 +134,7 @@ def opening_order(items, minimum, top_up_days):
 
 
 def buy_with_terms(items, budget, openings, charges):
-    """Like `buy`, but it also returns what an unlimited budget would spend."""
+    """Like `buy`, for a run with a suppliers file."""
     def unlimited(item, step):
         if item.supplier not in openings:
             return item.cases_at(step)
@@ -178,17 +182,19 @@ def why_held_back(opening, charge):
     return f"delivery {money(charge)}, " * (charge > 0) + "limited by budget"
 
 
-def report(items, budget, full_cost, minimums, charges, top_up_days):
+def report(items, budget, terms, top_up_days):
+    """Yields the report's lines. `terms` is None if there's no suppliers file."""
+    minimums, charges = terms or ({}, defaultdict(int))
     short = defaultdict(list)
     for item in items:
         if item.stock < item.target and minimums.get(item.supplier):
             short[item.supplier].append(item)
     openings = {supplier: opening_order(theirs, minimums[supplier], top_up_days)
                 for supplier, theirs in short.items()}
-    if minimums:
-        level, full_cost = buy_with_terms(items, budget, openings, charges)
+    if terms is None:
+        level, full_cost = buy(items, budget)
     else:
-        level = buy(items, budget)
+        level, full_cost = buy_with_terms(items, budget, openings, charges)
     ordered = [item for item in items if item.cases]
     spent = sum(item.cases * item.price for item in ordered)
     spent += sum(charges[supplier] for supplier in {item.supplier for item in ordered})
@@ -254,10 +260,11 @@ def write_terms(rng, items, max_charge):
 
 def check(path, count, make_row, factor, review_days, budget_percent, top_up_days=None,
           max_charge=0):
+    """Checks one generated stock file. It gets a suppliers file too if there are `top_up_days`."""
     rng = random.Random(count)
     items = []
     with open(path, "w", encoding="utf-8") as file:
-        file.write(HEADER)
+        file.write(f"{HEADER}\n")
         for number in range(count):
             row = on_hand, on_order, rate, sd, lead, shelf, size, price = make_row(rng)
             name, code = f"SKU-{number:07}", rng.randrange(2000)
@@ -271,16 +278,16 @@ def check(path, count, make_row, factor, review_days, budget_percent, top_up_day
     budget = min(full_cost * budget_percent // 100, 2**63 - 1)
     command = [os.environ["PROGRAM"], path, "--budget", money(budget),
                "--safety-factor", money(factor), "--review-days", str(review_days)]
-    minimums, charges = {}, defaultdict(int)
+    terms = None
     if top_up_days is not None:
-        minimums, charges = write_terms(rng, items, max_charge)
+        terms = write_terms(rng, items, max_charge)
         command += ["--suppliers", "suppliers.csv", "--top-up-days", str(top_up_days)]
     start = time.monotonic()
     output = subprocess.run(command, stdout=subprocess.PIPE, check=True).stdout
     print(f"{' '.join(command[1:])}: {time.monotonic() - start:.3f} s")
 
     lines = output.decode().splitlines()
-    expected = list(report(items, budget, full_cost, minimums, charges, top_up_days))
+    expected = list(report(items, budget, terms, top_up_days))
     for line, expected_line in zip(lines, expected):
         if line != expected_line:
             sys.exit(f"{path}: expected {expected_line!r}, but got {line!r}")

@@ -2,9 +2,10 @@
 """Checks that no shape of file takes the built program, $PROGRAM, long for its size."""
 import os
 import subprocess
+import sys
 
-HEADER = ("item,supplier,on_hand,on_order,daily_demand,demand_sd,lead_days,shelf_days,"
-          "case_size,case_price")
+sys.dont_write_bytecode = True
+from stock_header import HEADER
 
 # A file of this size should take a fraction of a second.
 BODY_BYTES = 4_000_000
