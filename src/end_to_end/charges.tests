@@ -269,3 +269,70 @@ test "the summary excepts a supplier with too little to order, whose line shows 
     """
   expect_report(rows, "--budget 132 --suppliers terms.csv", report, suppliers)
 }
+
+test "a budget a cent short of the first case and its charge buys a later item's case"
+    with scenarios {
+  rows = """
+    Truffle,Fine,1,0,1,0,1,,1,90
+    Eggs,Fine,1,0,1,0,1,,12,6
+    """
+  suppliers = """
+    supplier,minimum_order,delivery_charge
+    Fine,,8
+    """
+  report = """
+    Ordering 1 of 2 items for 14.00, from a budget of 97.99.
+    Full orders would cost 104.00, so targets were lowered, to no less than 99% of demand.
+
+    Order from Fine: 14.00
+      Eggs: 1 case of 12, 6.00
+      Delivery: 8.00
+
+    At risk: 1 item
+      Truffle (Fine): runs out before the next delivery, 1 short of 2, limited by budget
+
+    """
+  expect_report(rows, "--budget 97.99 --suppliers terms.csv", report, suppliers)
+}
+
+test "a budget a cent short of the cheapest case and its charge buys nothing" with scenarios {
+  rows = """
+    Truffle,Fine,1,0,1,0,1,,1,90
+    Eggs,Fine,1,0,1,0,1,,12,6
+    """
+  suppliers = """
+    supplier,minimum_order,delivery_charge
+    Fine,,8
+    """
+  report = """
+    Ordering 0 of 2 items for 0.00, from a budget of 13.99.
+    Full orders would cost 104.00, so targets were lowered, to no less than 99% of demand.
+
+    At risk: 2 items
+      Truffle (Fine): runs out before the next delivery, 1 short of 2, limited by budget
+      Eggs (Fine): runs out before the next delivery, 1 short of 2, limited by budget
+
+    """
+  expect_report(rows, "--budget 13.99 --suppliers terms.csv", report, suppliers)
+}
+
+test "a held-back line leaves out the opening order's cost, so it can seem to fit the budget"
+    with scenarios {
+  rows = "Oil,Sud,0,0,6,0,0,,6,42"
+  suppliers = """
+    supplier,minimum_order,delivery_charge
+    Sud,50,5
+    """
+  report = """
+    Ordering 0 of 1 item for 0.00, from a budget of 60.00.
+    Full orders would cost 89.00, so targets were lowered, to no less than 99% of demand, except for suppliers that are held back.
+
+    Held back: 1 supplier
+      Sud: 42.00 needed, minimum 50.00, delivery 5.00, limited by budget
+
+    At risk: 1 item
+      Oil (Sud): runs out before the next delivery, 6 short of 6, limited by budget
+
+    """
+  expect_report(rows, "--budget 60 --suppliers terms.csv", report, suppliers)
+}

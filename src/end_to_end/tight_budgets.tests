@@ -100,3 +100,16 @@ test "below the whole demand, half a case rounds up and less rounds down" with s
     """
   expect_report(rows, "--budget 20", report)
 }
+
+test "a budget of 0 orders nothing, and shares the blame with shelf life" with scenarios {
+  rows = "Cream,Hill,0,0,10,10,0,1,5,2"
+  report = """
+    Ordering 0 of 1 item for 0.00, from a budget of 0.00.
+    Full orders would cost 4.00, so targets were lowered, to no less than 29% of demand.
+
+    At risk: 1 item
+      Cream (Hill): runs out before the next delivery, 27 short of 27, limited by budget and shelf life
+
+    """
+  expect_report(rows, "--budget 0", report)
+}
