@@ -1,58 +1,63 @@
 import system { FakeStdout }
 import ./items { Policy }
 import ./plain
-import ./supplier_file { Terms }
+import ./supplier_file
 
 with Stdout = FakeStdout.new()
 
-fn read_terms(file: Str) -> Terms { supplier_file.read(:bytes(copy file.bytes)) }
-
-test "the report is the plain version's, wherever batches and pieces are cut" (
-  rows: List<plain.Row>,
-  settings: plain.Settings,
-  batch_bytes: u8,
-  piece_lines: plain.Small,
-) {
-  policy = Policy { safety_factor: settings.safety_factor, review_days: settings.review_days }
-  stock = catalog.read(:bytes(copy plain.file(rows).bytes), policy, Int(batch_bytes) + 1)
-  write(
-    stock,
-    budget.plan(stock.needs, settings.budget),
-    settings.budget,
-    piece_lines: piece_lines + 1,
-  )
-  expect Stdout.out == plain.report(rows, settings).bytes
-}
-
+// Does what main does before it writes the report. With no terms, there's no suppliers file.
 fn prepare(
-  rows: [plain.Row],
+  file: Str,
   settings: plain.Settings,
-  terms: plain.Terms,
-  batch_bytes: u8,
+  terms: plain.Terms? = none,
+  batch_bytes: Size = 1000,
 ) -> (Catalog, Openings, Plan) {
   policy = Policy {
     safety_factor: settings.safety_factor,
     review_days: settings.review_days,
-    top_up_days: terms.top_up_days,
+    top_up_days: terms?.top_up_days else 0,
   }
 
-  stock = catalog.read(:bytes(copy plain.file(rows).bytes), policy, Int(batch_bytes) + 1)
-  found = openings.find(stock, read_terms(terms.file()))
+  stock = catalog.read(:bytes(copy file.bytes), policy, batch_bytes)
+  found = match terms {
+    some(listed) => openings.find(stock, supplier_file.read(:bytes(copy listed.file().bytes)))
+    none => Openings {}
+  }
+
   plan = budget.plan(stock.needs, settings.budget, found)
   (stock, found, plan)
+}
+
+// Each is one less than the size that it stands for.
+data Sizes { batch_bytes: u8, piece_lines: plain.Small }
+
+fn expect_plain_report(
+  rows: [plain.Row],
+  settings: plain.Settings,
+  terms: plain.Terms?,
+  sizes: Sizes,
+) {
+  (stock, found, plan) = prepare(plain.file(rows), settings, terms, Int(sizes.batch_bytes) + 1)
+  write(stock, plan, settings.budget, found, sizes.piece_lines + 1)
+  expect Stdout.out == plain.report(rows, settings, terms else plain.Terms {}).bytes
+}
+
+test "the report is the plain version's, wherever batches and pieces are cut" (
+  rows: List<plain.Row>,
+  settings: plain.Settings,
+  sizes: Sizes,
+) {
+  expect_plain_report(rows, settings, none, sizes)
 }
 
 test "with minimums too, the report is the plain version's" (
   rows: List<plain.Row>,
   drawn: plain.Settings,
   shares: plain.Shares,
-  batch_bytes: u8,
-  piece_lines: plain.Small,
+  sizes: Sizes,
 ) {
-  (settings, terms) = shares.applied(rows, drawn)
-  (stock, found, plan) = prepare(rows, settings, terms, batch_bytes)
-  write(stock, plan, settings.budget, found, piece_lines + 1)
-  expect Stdout.out == plain.report(rows, settings, terms).bytes
+  (settings, minimums) = shares.applied(rows, drawn)
+  expect_plain_report(rows, settings, minimums, sizes)
 }
 
 test "with charges too, the report is the plain version's" (
@@ -60,14 +65,10 @@ test "with charges too, the report is the plain version's" (
   drawn: plain.Settings,
   shares: plain.Shares,
   charges: plain.Charges,
-  batch_bytes: u8,
-  piece_lines: plain.Small,
+  sizes: Sizes,
 ) {
   (settings, minimums) = shares.applied(rows, drawn)
-  terms = charges.applied(minimums)
-  (stock, found, plan) = prepare(rows, settings, terms, batch_bytes)
-  write(stock, plan, settings.budget, found, piece_lines + 1)
-  expect Stdout.out == plain.report(rows, settings, terms).bytes
+  expect_plain_report(rows, settings, charges.applied(minimums), sizes)
 }
 
 test "charges change no order, if the budget pays for them on top" (
@@ -83,9 +84,9 @@ test "charges change no order, if the budget pays for them on top" (
   divisor = each(1, 50)
   drawn_terms = charges.applied(minimums)
   terms = plain.Terms { ..drawn_terms, charges: drawn_terms.charges.map(cents => cents / divisor) }
-  (_, _, free) =
-    prepare(rows, settings, plain.Terms { ..terms, charges: [0, 0, 0, 0, 0] }, batch_bytes)
-  (stock, found, plan) = prepare(rows, settings, terms, batch_bytes)
+  no_charges = plain.Terms { ..terms, charges: [0, 0, 0, 0, 0] }
+  (_, _, free) = prepare(plain.file(rows), settings, no_charges, Int(batch_bytes) + 1)
+  (stock, found, plan) = prepare(plain.file(rows), settings, terms, Int(batch_bytes) + 1)
 
   sorted = orders.sort(stock, free)
   var total = Int(free.spent)
@@ -115,7 +116,8 @@ test "each item gets what the summary promises, or the report says why its suppl
   batch_bytes: u8,
 ) {
   (settings, minimums) = shares.applied(rows, drawn)
-  (stock, found, plan) = prepare(rows, settings, charges.applied(minimums), batch_bytes)
+  terms = charges.applied(minimums)
+  (stock, found, plan) = prepare(plain.file(rows), settings, terms, Int(batch_bytes) + 1)
   write(stock, plan, settings.budget, found)
 
   report = Stdout.out.utf8_lossy()
@@ -158,9 +160,7 @@ test "the report warns of an empty shelf just when selling day by day would leav
 ) {
   // A slower item's stock is likelier to cover its target, and to outlast its shelf life.
   row = plain.Row { ..drawn, daily_demand: drawn.daily_demand / each(1, 10) }
-  policy = Policy { safety_factor: settings.safety_factor, review_days: settings.review_days }
-  stock = catalog.read(:bytes(copy plain.file([row]).bytes), policy)
-  plan = budget.plan(stock.needs, settings.budget)
+  (stock, _, plan) = prepare(plain.file([row]), settings)
   write(stock, plan, settings.budget)
 
   units_ordered = plan.spent / row.case_price * row.case_size
@@ -182,34 +182,32 @@ const steady = plain.Row {
   case_price: 1,
 }
 
-fn write_for(file: Str, cents: Cents, batch_bytes: Size = 1000, piece_lines: Size = 1000) {
-  policy = Policy { safety_factor: 100, review_days: 1 }
-  stock = catalog.read(:bytes(copy file.bytes), policy, batch_bytes)
-  write(stock, budget.plan(stock.needs, cents), cents, piece_lines: piece_lines)
-}
+const nightly = plain.Settings { budget: 0, safety_factor: 100, review_days: 1 }
 
 test "the summary names the cut that was made, on each side of having no cushion" {
-  settings = plain.Settings {
-    budget: each(0, 8, 9, 10, 17, 18),
-    safety_factor: 100,
-    review_days: 1,
-  }
-
-  write_for(plain.file([steady]), settings.budget)
+  settings = plain.Settings { ..nightly, budget: each(0, 8, 9, 10, 17, 18) }
+  (stock, _, plan) = prepare(plain.file([steady]), settings)
+  write(stock, plan, settings.budget)
   expect Stdout.out == plain.report([steady], settings).bytes
 }
 
 test "pieces are written in order, whichever core finishes first" {
   rows = plain.Supplier.all.map(supplier => plain.Row { ..steady, supplier })
-  settings = plain.Settings { budget: 60, safety_factor: 100, review_days: 1 }
-  simulate(only: [], () => write_for(plain.file(rows), 60, batch_bytes: 40, piece_lines: 1))
+  settings = plain.Settings { ..nightly, budget: 60 }
+  simulate(only: [], () => {
+    (stock, _, plan) = prepare(plain.file(rows), settings, batch_bytes: 40)
+    write(stock, plan, settings.budget, piece_lines: 1)
+  })
+
   expect Stdout.out == plain.report(rows, settings).bytes
 }
 
 test "a name can be longer than a page's spare room, and than a block of output" {
   (long, short) = ("x".repeat(2 * block_bytes + 1), "y")
   (name, supplier) = each((long[..], short), (short, long[..]))
-  write_for(plain.header + "{name},{supplier},0,0,9,0,0,,1,10000000", 8_000_000_000)
+  (stock, _, _) = prepare(plain.header + "{name},{supplier},0,0,9,0,0,,1,10000000", nightly)
+  cents = 8_000_000_000  // This is more than plain.Settings can hold.
+  write(stock, budget.plan(stock.needs, cents), cents)
   expect Stdout.out == concat([
     "Ordering 1 of 1 item for 80000000.00, from a budget of 80000000.00.\n",
     "Full orders would cost 90000000.00, so targets were lowered, to no less than 99% of demand.\n",
@@ -222,16 +220,10 @@ test "a name can be longer than a page's spare room, and than a block of output"
 test "the widest line fits, wherever the page's room runs out" {
   danger = each(Danger.all)
   line = "{danger.text}, 1000000000 short of 1000000000"
-  stock = catalog.read(:bytes(copy plain.file([steady]).bytes), Policy {
-    safety_factor: 0,
-    review_days: 1,
-  })
-
   shortage = risks.Shortage { units: 1_000_000_000, target: 1_000_000_000, limit: :both }
-  (found, cause) = each(
-    (Openings {}, "budget"),
-    (openings.find(stock, read_terms("supplier,minimum_order\nZest,99")), "supplier minimum"),
-  )
+  out_of_reach = plain.Terms { minimums: [9900, 0, 0, 0, 0] }
+  (terms, cause) = each((none, "budget"), (some(out_of_reach), "supplier minimum"))
+  (stock, found, _) = prepare(plain.file([steady]), nightly, terms)
 
   // A page grows by 4,096 bytes more than it was asked for.
   for used in 4000..=4100 {
