@@ -13,7 +13,7 @@ import parallel
 import ./items { Item, Policy, Price, never_spoils }
 import ./lanes { Needs }
 import ./openings { Openings, Turn, is_item, is_place }
-import ./quantities { Count, Level, Need, full_level }
+import ./quantities { Count, Level, Need, demand_level, full_level }
 import ./top_ups { sells_in_time }
 
 pub type Cents = Int where it >= 0
@@ -320,13 +320,17 @@ pub proof fn orders_keep_the_rules(
 // If the budget pays for the whole demand, the rounding of the steps below it leaves no trace. The
 // sharing goes on from exactly the orders for 100% of demand, with all the rest of the money.
 pub proof fn lower_steps_leave_no_trace(batches: [Needs], openings: Openings, budget: Cents) {
-  require openings.suit(batches), level_cost(batches, openings, 100) <= budget
+  require openings.suit(batches), level_cost(batches, openings, demand_level) <= budget
 
-  spec progress = plain_progress(batches, openings, budget, 100, 0)
-  claim progress.purse.left == budget - level_cost(batches, openings, 100)
-  claim every b, needs in batches { is_at(progress.cases[b], needs, openings, b, 100) }
+  spec progress = plain_progress(batches, openings, budget, demand_level, 0)
+  claim progress.purse.left == budget - level_cost(batches, openings, demand_level)
+  claim every b, needs in batches { is_at(progress.cases[b], needs, openings, b, demand_level) }
 
-  ample_progress(batches, openings, budget, Outlook { level: 100, raised_batches: 0, full_cost: 0 })
+  ample_progress(batches, openings, budget, Outlook {
+    level: demand_level,
+    raised_batches: 0,
+    full_cost: 0,
+  })
 }
 
 spec fn is_plain(

@@ -8,7 +8,7 @@ import ./columns { Column }
 import ./floats { ceil_times, floor_times, to_count }
 import ./lane
 import ./items { CaseSize, Items, Policy, Price, max_price, max_units, never_spoils, run_size }
-import ./quantities { Count, Level, Need, Percent, max_count }
+import ./quantities { Count, Level, Need, Percent, demand_level, max_count }
 import ./risks
 import ./selection { select }
 
@@ -403,7 +403,7 @@ inline fn Chunk.cases(self, i: Size, level: Level, need: ProofOnly<Need>) -> Cou
   claim result == need.cases(level)
 
   // Rounding to the nearest case is rounding up, once anything under half a case is let go.
-  let_go = if level < 100 { (@case_size[i] - 1) / 2 } else { 0 }
+  let_go = if level < demand_level { (@case_size[i] - 1) / 2 } else { 0 }
   demand = floor_percent(@demand[i], quantities.demand_percent(level))
   cushion = ceil_percent(@cushion[i], quantities.cushion_percent(level))
   shortfall = demand + cushion - F64(@stock[i]) - F64(let_go)

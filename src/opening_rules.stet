@@ -110,7 +110,7 @@ spec fn is_opening_for(
   last = found else return opening is none
   opening is some(order)
     and order.cost == last.total + charge
-    and if last.turn.step < 100 { order.due == last.turn } else { first == order.due }
+    and if last.turn.step < demand_level { order.due == last.turn } else { first == order.due }
 }
 
 // Whether these are the opening orders for their terms, with these last cases and first turns.

@@ -10,7 +10,7 @@ part opening_rules, proofs/openings
 import parallel
 import ./catalog { Catalog }
 import ./lanes { Needs }
-import ./quantities { Count, Level, full_level }
+import ./quantities { Count, Level, demand_level, full_level }
 import ./supplier_file { Amount, Terms }
 import ./top_ups { Step, last_step }
 
@@ -180,7 +180,7 @@ fn find_last_cases(catalog: Catalog, minimums: [Amount], short_steps: [Step]) ->
 
 // A first turn is looked for from 100% of demand upward, but a charge alone can be due at any step.
 fn lowest_step(minimum: Amount, charge: Amount) -> Level {
-  if minimum == 0 and charge > 0 { 1 } else { 100 }
+  if minimum == 0 and charge > 0 { 1 } else { demand_level }
 }
 
 // Returns the first turn, from its lowest step upward, in which each supplier's items want a case.
@@ -231,7 +231,7 @@ fn opening_for(
   if minimum == 0 and charge > 0 { return Opening { cost: charge, due: try first_turn } }
   last = try last_case
   cost = last.total + charge
-  if last.turn.step < 100 { return Opening { cost, due: last.turn } }
+  if last.turn.step < demand_level { return Opening { cost, due: last.turn } }
   due = first_turn else panic("an item that's in an opening order has a full order")
   Opening { cost, due }
 }

@@ -8,16 +8,17 @@ pub const max_count = 2_100_000_000
 
 pub type Count = i32 where 0 <= it <= max_count
 
-// How far the targets are funded. At 200, they're whole. Each step down to 100 takes 1% off the
-// cushions, and each step below that takes 1% off the expected demand.
+// How far the targets are funded. Each level up to `demand_level` adds 1% of the expected demand,
+// and each one after that adds 1% of the cushions.
 pub type Level = Int where 0 <= it <= full_level
 
-pub const full_level = 200
+pub const demand_level = 100  // all of the demand, and no cushion
+pub const full_level = 200    // the whole target
 
 pub type Percent = Int where 0 <= it <= 100
 
-pub fn demand_percent(level: Level) -> Percent { min(level, 100) }
-pub fn cushion_percent(level: Level) -> Percent { max(level - 100, 0) }
+pub fn demand_percent(level: Level) -> Percent { min(level, demand_level) }
+pub fn cushion_percent(level: Level) -> Percent { max(level - demand_level, 0) }
 
 // All that's known about an item's order before the budget is considered.
 pub data Need {
@@ -125,8 +126,8 @@ pub inline fn Need.is_short(self) -> Bool { (@stock - @demand < @cushion) | (@ga
 
 pub fn Need.target(self, level: Level) -> Int {
   // The demand is only cut once the whole cushion has gone.
-  claim if level >= 100 {
-    rounds_up(result - @demand, @cushion * (level - 100), 100)
+  claim if level >= demand_level {
+    rounds_up(result - @demand, @cushion * (level - demand_level), 100)
   } else {
     result * 100 <= @demand * level < (result + 1) * 100
   }
@@ -145,16 +146,16 @@ pub fn Need.cases(self, level: Level) -> Count {
 
   // From the whole demand upward, the target is reached, unless even the full order wouldn't do it.
   spec missing = @target(level) - @stock - result * @case_size
-  claim if level >= 100 { result == @full_cases or missing <= 0 }
+  claim if level >= demand_level { result == @full_cases or missing <= 0 }
 
   // Below that, the order is the nearest to the target, and half a case rounds up.
-  claim if level < 100 {
+  claim if level < demand_level {
     (result == @full_cases or 2 * missing < @case_size)
       and (result == 0 or 2 * missing >= -@case_size)
   }
 
   shortfall = @target(level) - @stock
-  wanted = if level < 100 {
+  wanted = if level < demand_level {
     nearest_cases(shortfall, @case_size)
   } else {
     cases_to_cover(shortfall, @case_size)
@@ -177,7 +178,7 @@ pub proof fn nothing_spoils(item: Item, policy: Policy, level: Level) {
 // While money is too short for all the demand, none goes on a case that would mostly sit unsold.
 // At least half of an order's last case sells before the next delivery, after all the older stock.
 pub proof fn scarce_money_buys_what_sells(item: Item, policy: Policy, level: Level) {
-  require level < 100
+  require level < demand_level
   claim {
     cases = assess(item, policy).cases(level)
     all_units = item.on_hand + item.on_order + cases * item.case_size

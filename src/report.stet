@@ -10,7 +10,7 @@ import ./names { Name }
 import ./openings { Openings, Supplier }
 import ./orders { Orders, Place }
 import ./pages { Page, Phrase, money }
-import ./quantities { Count, full_level }
+import ./quantities { Count, demand_level, full_level }
 import ./risks { Danger, Limit, Risk }
 
 // Some cores make pieces while another writes them, so the whole report is never in memory.
@@ -131,7 +131,7 @@ fn summary(
 
 // The level is only a floor, since the money that it leaves is spent too.
 fn cuts(plan: Plan) -> Text {
-  if plan.level >= 100 {
+  if plan.level >= demand_level {
     "cushions were lowered, to no less than {quantities.cushion_percent(plan.level)}%"
   } else {
     "targets were lowered, to no less than {quantities.demand_percent(plan.level)}% of demand"

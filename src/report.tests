@@ -105,7 +105,7 @@ fn promised_level(report: Str) -> quantities.Level {
   (_, some(rest)) = report.cut_text("no less than ") else return full_level
   (digits, some(ending)) = rest.cut('%') else panic("the summary gives a percentage")
   percent = digits.to_int() else panic("the percentage is a number")
-  if ending.starts_with(" of demand") { percent } else { 100 + percent }
+  if ending.starts_with(" of demand") { percent } else { demand_level + percent }
 }
 
 test "each item gets what the summary promises, or the report says why its supplier doesn't" (
