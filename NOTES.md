@@ -9,10 +9,10 @@
    prevents it, and then the item is listed as at risk.
 6. Quantities match a plain version exactly.
 7. A refused file or option orders nothing.
-8. No step below 100% of demand buys a case unless at least half of it should sell before the next
+8. No level below 100% of demand buys a case unless at least half of it should sell before the next
    delivery, after the older stock.
 9. A budget that pays for 100% of demand, with the opening orders and charges that are due by then,
-   rounds every target and every order up, so the rounding of the lower steps has no effect on it.
+   rounds every target and every order up, so the rounding of the lower levels has no effect on it.
 10. An item whose stock on hand can't keep until the next delivery, and whose orders don't fill the
     gap, is always listed as at risk.
 11. Every order that's printed meets its supplier's minimum with its goods alone, without the

@@ -86,19 +86,20 @@ and counts as a pipe on a system without that.
 2. The **shortfall** is the target less the stock on hand and on order. It's rounded up to cases.
 3. The order is capped at the whole cases that sell within the shelf life, after all the stock on
    hand and on order.
-4. If the total is over budget, the cushions are lowered in steps of 1% until it fits. Each is
+4. If the total is over budget, the cushions are lowered by 1% at a time until it fits. Each is
    rounded up to a unit.
 5. If having no cushions isn't enough, the targets are lowered from 99% of the demand to 0%. Such a
    target is that share of the demand in whole units, rounded down to a unit. Its shortfall is
    rounded to the nearest case, and half a case rounds up. Shelf life still caps the order.
-6. The money that's left is spent by raising them again a step at a time. At each step, items get
-   their extra cases in the file's order, as far as the money goes. So it can reach a slow item.
+6. Each of those percentages is a **level**. The money that's left is spent by going back up a level
+   at a time. At each level, items get their extra cases in the file's order, as far as the money
+   goes. So it can reach a slow item.
 
 **Orders assume that customers wait.** The demand includes the days before delivery when the item
 has run out. If those sales are lost instead, an empty item with a long lead time gets too much, and
 can take most of a tight budget.
 
-The summary gives the highest step that's paid for in full. That percentage is before rounding, so
+The summary gives the highest level that's paid for in full. That percentage is before rounding, so
 at "no less than 99% of demand" an item that needs under half a case may get nothing.
 
 An item is **at risk** if it's in any of these dangers, and its line names the first that applies.
@@ -130,27 +131,27 @@ leaves the real supplier with no minimum.
 have no minimum and no charge, and a last charge of 12.50 may be read as 1.00, or as none.
 
 A supplier with a minimum gets nothing until its **opening order** is bought. To find that order:
-1. Its items alone are raised from nothing through the steps above, ignoring the budget. At each
-   step they take turns in the file's order, and add their extra cases one by one. It stops at the
+1. Its items alone are raised from nothing through the levels above, ignoring the budget. At each
+   level they take turns in the file's order, and add their extra cases one by one. It stops at the
    first case that brings the total to the minimum or more.
-2. If full orders aren't enough, there's one more step for each **top-up** day d, from 1 to
+2. If full orders aren't enough, there's one more level for each **top-up** day d, from 1 to
    `--top-up-days`. Each item whose stock is below its full target aims for that target plus
    `daily_demand × d`. The shortfall is rounded up to cases, and shelf life still caps it. But an
    item gets no case beyond its full order that would take its stock plus today's order above its
    full target plus `daily_demand × --top-up-days`. That's compared exactly, and equal is allowed.
 3. If even that isn't enough, there's no opening order, and the supplier gets nothing.
 
-The budget is shared step by step from nothing, and an opening order is bought whole at the start of
-one turn. If its last case came below 100% of demand, that's the turn of that case. Otherwise it's
-the first turn, from 100% of demand upward, in which one of its items wants a case. From then on,
-its items buy whatever each step asks beyond what they have.
+The budget is shared level by level from nothing, and an opening order is bought whole at the start
+of one turn. If its last case came below 100% of demand, that's the turn of that case. Otherwise
+it's the first turn, from 100% of demand upward, in which one of its items wants a case. From then
+on, its items buy whatever each level asks beyond what they have.
 
 If the money left at that turn can't pay for it, the supplier gets nothing, and the money goes on to
 others. **No other mix of cases is tried,** even if one would meet the minimum within the budget.
 
 "Full orders would cost" is what an unlimited budget would spend, so it includes top-ups and leaves
 out suppliers with no opening order. It only appears if that's over the budget. Its percentage is
-the last step before anything was refused for lack of money, so other items may have got much more.
+the last level before anything was refused for lack of money, so other items may have got much more.
 If any supplier is listed as held back, the line ends "except for suppliers that are held back".
 
 An order above the item's full order gives the extra cases. A supplier is listed as held back if its
@@ -217,20 +218,20 @@ are checked as the program runs, and a failed check stops it.
 - It's a whole number of cases.
 - Nothing is ordered when stock covers the target, even as a top-up.
 - Every order sells within its shelf life at the expected demand, even a top-up.
-- The target follows the formulas above, at every step of lowering it.
+- The target follows the formulas above, at every level.
 - A full order is the fewest cases that reach the target, unless shelf life caps it. Likewise, a
   top-up is the fewest that reach that day's aim, unless shelf life or `--top-up-days` caps it.
 - A top-up never takes an item past its full target plus `--top-up-days` of demand.
-- A step below 100% of demand asks for the nearest number of cases that shelf life allows. It never
+- A level below 100% of demand asks for the nearest number of cases that shelf life allows. It never
   asks for a case unless at least half of it should sell before the next delivery.
 - No item gets more than its full order, unless its supplier's full orders miss the minimum. That
   supplier then gets exactly its opening order, or nothing.
 - The SIMD code gives exactly the same numbers as plain arithmetic (src/lane.stet, src/lanes.stet).
 
 **Sharing the budget** (src/budget.stet, src/openings.stet)
-- The orders are exactly those of sharing it one step and one item at a time, as src/sharing.stet
+- The orders are exactly those of sharing it one level and one item at a time, as src/sharing.stet
   defines.
-- An opening order follows the steps above, and stops at the first case that reaches the minimum.
+- An opening order follows the rules above, and stops at the first case that reaches the minimum.
 - If that case came below 100% of demand, the order is due in that case's turn. Otherwise it's due
   by the first turn, from 100% upward, that wants a case. That it's no sooner is only tested.
 - A supplier with a minimum gets nothing only if its last top-up day misses the minimum, or if the
@@ -240,7 +241,7 @@ are checked as the program runs, and a failed check stops it.
   its order isn't full, the unspent money wouldn't buy one more case, with any charge that's unpaid.
 - The budget wouldn't pay for the next percentage above the summary's.
 - If the budget pays for 100% of demand, with the opening orders and charges that are due by then,
-  the rounding of the lower steps has no effect.
+  the rounding of the lower levels has no effect.
 
 **Items at risk** (src/risks.stet)
 - An item is at risk exactly when the table above says so, and the first danger that applies is

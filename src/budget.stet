@@ -1,8 +1,8 @@
 // Fits the orders to the budget.
 //
-// The rule is to raise the level a step at a time, and at each step to go through the items in
+// The rule is to go up through the levels one at a time, and at each to go through the items in
 // order, buying as many of their extra cases as the remaining money pays for. So a case that's too
-// dear doesn't hold up the other items. All the steps that fit entirely are taken in one go.
+// dear doesn't hold up the other items. All the levels that fit entirely are taken in one go.
 //
 // A supplier's opening order is paid for whole, in the turn when it's due. So until the plan is
 // finished, an item's cases are only those beyond its part of that order. A supplier with a
@@ -99,13 +99,13 @@ spec fn is_settled(
   openings: Openings,
   is_closed: [Bool],
   left: Int,
-  step: Int,
+  level: Int,
   b: Int,
   row: Int,
 ) -> Bool {
   is_closed.size == openings.suppliers.size and every s, supplier in openings.suppliers {
     if is_closed[s] {
-      openings.closed_before(step, b, row)[s]
+      openings.closed_before(level, b, row)[s]
         or (supplier.opening is some(opening) and opening.cost > left)
         or (supplier.minimum == 0 and supplier.charge > 0)
     } else {
@@ -235,11 +235,11 @@ fn share(
   var purse = Purse { left, is_closed }
   var reached = List.filled_by(batches.size, b => outlook.level_for(b))
   spec var turns: Size = outlook.raised_batches
-  for step in outlook.level + 1..full_level + 1 {
-    invariant turns == if step == outlook.level + 1 { outlook.raised_batches } else { 0 }
+  for level in outlook.level + 1..full_level + 1 {
+    invariant turns == if level == outlook.level + 1 { outlook.raised_batches } else { 0 }
 
-    // Each step starts where the plain way's does.
-    invariant is_plain(batches, openings, budget, step - 1, turns, cases, purse)
+    // Each level starts where the plain way's does.
+    invariant is_plain(batches, openings, budget, level - 1, turns, cases, purse)
 
     // A batch is only marked as done once the money can buy nothing more for it.
     invariant every k, needs in batches {
@@ -248,18 +248,18 @@ fn share(
     }
 
     for b, needs in batches {
-      invariant is_plain(batches, openings, budget, step - 1, max(b, turns), cases, purse)
+      invariant is_plain(batches, openings, budget, level - 1, max(b, turns), cases, purse)
       invariant every k in 0..batches.size {
         reached[k] == outlook.level_for(k)
           or (reached[k] == full_level and is_done(cases[k], batches[k], openings, k, purse))
       }
 
-      proof next_turn(batches, openings, budget, step - 1, b)
-      if reached[b] >= step or (openings.is_empty() and needs.lowest_price > purse.left) {
+      proof next_turn(batches, openings, budget, level - 1, b)
+      if reached[b] >= level or (openings.is_empty() and needs.lowest_price > purse.left) {
         continue
       }
 
-      buy(needs, openings, b, step, edit cases[b], edit purse)
+      buy(needs, openings, b, level, edit cases[b], edit purse)
       if not can_buy_more(needs, openings, b, cases[b], purse) { reached[b] = full_level }
     }
 
@@ -317,9 +317,9 @@ pub proof fn orders_keep_the_rules(
   if item.shelf_days != never_spoils { quantities.nothing_spoils(item, policy, full_level) }
 }
 
-// If the budget pays for the whole demand, the rounding of the steps below it leaves no trace. The
+// If the budget pays for the whole demand, the rounding of the levels below it leaves no trace. The
 // sharing goes on from exactly the orders for 100% of demand, with all the rest of the money.
-pub proof fn lower_steps_leave_no_trace(batches: [Needs], openings: Openings, budget: Cents) {
+pub proof fn lower_levels_leave_no_trace(batches: [Needs], openings: Openings, budget: Cents) {
   require openings.suit(batches), level_cost(batches, openings, demand_level) <= budget
 
   spec progress = plain_progress(batches, openings, budget, demand_level, 0)
@@ -426,7 +426,7 @@ fn search(batches: [Needs], openings: Openings, budget: Cents) -> Outlook {
     if costs.total <= budget { fits = costs } else { too_high = costs }
   }
 
-  // Money is set aside for all of the next step's opening orders, whichever batch they're due in.
+  // Money is set aside for all of the next level's opening orders, whichever batch they're due in.
   var total = fits.total - fits.of_openings + too_high.of_openings
   var outlook = Outlook { level: fits.level, raised_batches: 0, full_cost }
   for b, cost in too_high.by_batch {
@@ -512,7 +512,7 @@ fn buy(
   edit purse: Purse,
 ) {
   require cases.size == needs.count()
-  proved require openings.has_due_steps()
+  proved require openings.has_due_levels()
   claim cases == orders_after_turn(needs, openings, b, level, old cases, old purse)
   claim purse == purse_after(needs, openings, b, level, old cases, old purse, cases.size)
 
@@ -527,8 +527,8 @@ fn buy(
       supplier = Int(openings.ranks[b][i])
 
       // Most turns do nothing, so this is easier to predict than whether a supplier is closed.
-      if (wanted[i] <= cases[i]) & (openings.due_steps[supplier] != level) { continue }
-      turn = Turn { step: level, batch: b, row: i }
+      if (wanted[i] <= cases[i]) & (openings.due_levels[supplier] != level) { continue }
+      turn = Turn { level: level, batch: b, row: i }
       purse.open_if_due(openings, supplier, turn, if wanted[i] > cases[i] { price } else { none })
       if purse.is_closed[supplier] { continue }
     }
@@ -552,7 +552,7 @@ inline fn Purse.open_if_due(
   next_price: Price?,
 ) {
   proved require supplier == openings.rank(turn.batch, turn.row)
-  claim self == opened(openings, turn.batch, turn.step, turn.row, next_price, old self)
+  claim self == opened(openings, turn.batch, turn.level, turn.row, next_price, old self)
 
   if not @is_closed[supplier] { return }
   opening = openings.suppliers[supplier].opening else return

@@ -93,7 +93,7 @@ test "a case that would mostly sit unsold never takes the money for one that wou
     unsold = found.cases[0][s] * slow.case_size - slow.daily_demand / 1000
     if 2 * unsold <= slow.case_size { continue }
     for f, fast in items {
-      // The last 1% of the demand is bought in the same step as the slow cases.
+      // The last 1% of the demand is bought in the same level as the slow cases.
       one_more = (found.cases[0][f] + 1) * fast.case_size
       expect fast.case_price > slow.case_price or one_more * 100 > fast.daily_demand / 1000 * 99
     }
@@ -113,19 +113,19 @@ test "the level is found even if the sample misleads" {
 // Three batches each need 100 cases at a cent. The middle one's supplier wants at least 40 of them.
 fn plan_with_minimum(budget: Cents, charge: Cents = 0) -> Plan {
   needs = needs_of([item(100, 0, 1)], Policy { safety_factor: 0, review_days: 1 })
-  opening = Opening { cost: 40 + charge, due: Turn { step: 40, batch: 1, row: 0 } }
+  opening = Opening { cost: 40 + charge, due: Turn { level: 40, batch: 1, row: 0 } }
   plan(List.filled(3, needs), budget, Openings {
     suppliers: [
       Supplier { minimum: 0, full_cost: 200, opening: none },
       Supplier { minimum: 40, charge, full_cost: 100, opening },
     ],
-    due_steps: [0, 40],
+    due_levels: [0, 40],
     ranks: [[0], [1], [0]],
     cases: [[0], [40], [0]],
   })
 }
 
-test "an opening order is bought whole when it's due, and its items then follow the steps" {
+test "an opening order is bought whole when it's due, and its items then follow the levels" {
   expect plan_with_minimum(119).cases == [[40], [40], [39]]
   expect plan_with_minimum(122).cases == [[41], [41], [40]]
   expect plan_with_minimum(300).cases == [[100], [100], [100]]

@@ -12,7 +12,7 @@ import ./quantities { Count, full_level }
 import ./repeats { Keys }
 import ./source { Source, Span }
 import ./stock_file { Cells, Layout, Mistake, Rows }
-import ./top_ups { Step, TopUp, last_step }
+import ./top_ups { ExtendedLevel, TopUp, last_level }
 
 pub type Catalog {
   pub readonly item_count: Size,
@@ -51,17 +51,17 @@ pub fn Catalog.supplier_count(self) -> Size { @suppliers.sorted.count() }
 
 pub inline fn Catalog.supplier_name(self, rank: Size) -> Name { @suppliers.sorted.at(rank) }
 
-// An item's order at a step, if money were no object.
-pub spec fn Catalog.wanted(self, batch: Int, row: Int, step: Step) -> Count {
+// An item's order at a level, if money were no object.
+pub spec fn Catalog.wanted(self, batch: Int, row: Int, level: ExtendedLevel) -> Count {
   opaque
 
   claim if 0 <= batch < @needs.size {
     need = @needs[batch].need(row)
-    if step <= full_level { result == need.cases(step) } else { result >= need.cases(full_level) }
+    if level <= full_level { result == need.cases(level) } else { result >= need.cases(full_level) }
   }
 
   needs = @needs.get(batch) else return 0
-  top_ups.cases(needs.need(row), @top_ups.get(batch)?.get(row) else TopUp {}, step)
+  top_ups.cases(needs.need(row), @top_ups.get(batch)?.get(row) else TopUp {}, level)
 }
 
 // Whether this row was assessed from this item, and so has its order on the last top-up day.
@@ -69,23 +69,23 @@ pub spec fn Catalog.holds(self, batch: Int, row: Int, item: Item, policy: Policy
   need = quantities.assess(item, policy)
   @needs.get(batch) is some(needs)
     and needs.need(row) == need
-    and @wanted(batch, row, last_step)
-      == top_ups.cases(need, top_ups.assess(item, policy), last_step)
+    and @wanted(batch, row, last_level)
+      == top_ups.cases(need, top_ups.assess(item, policy), last_level)
 }
 
-pub proof fn Catalog.later_steps_want_no_less(self, batch: Int, row: Int) {
+pub proof fn Catalog.higher_levels_want_no_less(self, batch: Int, row: Int) {
   require 0 <= batch < @needs.size
 
-  claim every low: Step, high: Step {
+  claim every low: ExtendedLevel, high: ExtendedLevel {
     if low <= high { @wanted(batch, row, low) <= @wanted(batch, row, high) }
   }
 }
 
-pub inline fn Catalog.cases(self, batch: Size, row: Size, step: Step) -> Count {
-  claim result == @wanted(batch, row, step)
+pub inline fn Catalog.cases(self, batch: Size, row: Size, level: ExtendedLevel) -> Count {
+  claim result == @wanted(batch, row, level)
 
   top_up = if @top_ups[batch].is_empty() { TopUp {} } else { @top_ups[batch][row] }
-  top_ups.cases(@needs[batch].at(row), top_up, step)
+  top_ups.cases(@needs[batch].at(row), top_up, level)
 }
 
 pub data Invalid { message: Text }

@@ -96,7 +96,7 @@ test "each short item keeps its own top-up, wherever the batches are cut" {
   catalog = read(:bytes(copy file.bytes), Policy { ..nightly, top_up_days: days }, each(1..60))
   var found = List<Int>()
   for b, needs in catalog.needs {
-    for i in 0..needs.count() { found.push(catalog.cases(b, i, top_ups.last_step)) }
+    for i in 0..needs.count() { found.push(catalog.cases(b, i, top_ups.last_level)) }
   }
 
   expect found == [1 + days, 3 + 3 * days]

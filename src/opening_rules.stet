@@ -5,53 +5,61 @@ pub spec fn is_item(batches: [Needs], b: Int, row: Int) -> Bool {
   0 <= b < batches.size and 0 <= row < batches[b].count()
 }
 
-// What a supplier's items cost at a step, counting only those before this row of this batch.
-spec fn cost_before(catalog: Catalog, s: Int, step: Step, b: Int, row: Int) -> Int {
+// What a supplier's items cost at a level, counting only those before this row of this batch.
+spec fn cost_before(catalog: Catalog, s: Int, level: ExtendedLevel, b: Int, row: Int) -> Int {
   decreases (b, row)
   claim result >= 0
 
   if is_item(catalog.needs, b, row - 1) {
-    cost = catalog.wanted(b, row - 1, step) * catalog.needs[b].need(row - 1).case_price
-    cost_before(catalog, s, step, b, row - 1) + if catalog.rank(b, row - 1) == s { cost } else { 0 }
+    cost = catalog.wanted(b, row - 1, level) * catalog.needs[b].need(row - 1).case_price
+    cost_before(catalog, s, level, b, row - 1)
+      + if catalog.rank(b, row - 1) == s { cost } else { 0 }
   } else if 0 < b <= catalog.needs.size {
-    cost_before(catalog, s, step, b - 1, catalog.needs[b - 1].count())
+    cost_before(catalog, s, level, b - 1, catalog.needs[b - 1].count())
   } else {
     0
   }
 }
 
-pub spec fn step_cost(catalog: Catalog, s: Int, step: Step) -> Int {
-  cost_before(catalog, s, step, catalog.needs.size, 0)
+pub spec fn supplier_cost(catalog: Catalog, s: Int, level: ExtendedLevel) -> Int {
+  cost_before(catalog, s, level, catalog.needs.size, 0)
 }
 
 // A supplier's total at the start of a turn, if its items are raised with no budget.
-spec fn total_before(catalog: Catalog, s: Int, step: Step, b: Int, row: Int) -> Int {
-  if step == 0 { return 0 }
-  step_cost(catalog, s, step - 1)
-    + cost_before(catalog, s, step, b, row)
-    - cost_before(catalog, s, step - 1, b, row)
+spec fn total_before(catalog: Catalog, s: Int, level: ExtendedLevel, b: Int, row: Int) -> Int {
+  if level == 0 { return 0 }
+  supplier_cost(catalog, s, level - 1)
+    + cost_before(catalog, s, level, b, row)
+    - cost_before(catalog, s, level - 1, b, row)
 }
 
 // Whether this is the first case that brings the total to the minimum, or else there's none.
 spec fn is_last_case(catalog: Catalog, s: Int, minimum: Amount, found: LastCase?) -> Bool {
-  last = found else return minimum == 0 or step_cost(catalog, s, last_step) < minimum
-  Turn { step, batch, row } = last.turn
-  if not (step > 0 and is_item(catalog.needs, batch, row)) { return false }
-  had = catalog.wanted(batch, row, step - 1)
+  last = found else return minimum == 0 or supplier_cost(catalog, s, last_level) < minimum
+  Turn { level, batch, row } = last.turn
+  if not (level > 0 and is_item(catalog.needs, batch, row)) { return false }
+  had = catalog.wanted(batch, row, level - 1)
   price = catalog.needs[batch].need(row).case_price
   catalog.rank(batch, row) == s
-    and step_cost(catalog, s, step - 1) < minimum
-    and had < last.cases <= catalog.wanted(batch, row, step)
-    and last.total == total_before(catalog, s, step, batch, row) + (last.cases - had) * price
+    and supplier_cost(catalog, s, level - 1) < minimum
+    and had < last.cases <= catalog.wanted(batch, row, level)
+    and last.total == total_before(catalog, s, level, batch, row) + (last.cases - had) * price
     and last.total - price < minimum <= last.total
 }
 
-// Whether one of a supplier's items wants a case in this turn, from the lowest step upward.
-spec fn wants_case(catalog: Catalog, s: Int, lowest: Int, step: Step, b: Int, row: Int) -> Bool {
-  lowest <= step <= full_level
+// Whether one of a supplier's items wants a case in this turn, from the lowest level upward.
+spec fn wants_case(
+  catalog: Catalog,
+  s: Int,
+  lowest: Int,
+  level: ExtendedLevel,
+  b: Int,
+  row: Int,
+) -> Bool {
+  lowest <= level <= full_level
     and is_item(catalog.needs, b, row)
     and catalog.rank(b, row) == s
-    and catalog.wanted(b, row, step) > 0
+    and catalog.wanted(b, row, level) > 0
 }
 
 // Whether that's the first such turn, among the items before this row of this batch.
@@ -64,14 +72,14 @@ spec fn is_first_turn(
   row: Int,
 ) -> Bool {
   (if found is some(turn) {
-    wants_case(catalog, s, lowest, turn.step, turn.batch, turn.row)
-      and turn.is_before(turn.step, b, row)
+    wants_case(catalog, s, lowest, turn.level, turn.batch, turn.row)
+      and turn.is_before(turn.level, b, row)
   } else {
     true
   })
-    and every k: Int, i: Int, step: Step {
-      if wants_case(catalog, s, lowest, step, k, i) and (k < b or (k == b and i < row)) {
-        found is some(first) and first.is_before(step, k, i + 1)
+    and every k: Int, i: Int, level: ExtendedLevel {
+      if wants_case(catalog, s, lowest, level, k, i) and (k < b or (k == b and i < row)) {
+        found is some(first) and first.is_before(level, k, i + 1)
       }
     }
 }
@@ -85,13 +93,13 @@ spec fn opening_part(
   row: Int,
 ) -> Count {
   if minimum == 0 { return 0 }
-  last = found else return catalog.wanted(b, row, last_step)
+  last = found else return catalog.wanted(b, row, last_level)
   if b < last.turn.batch or (b == last.turn.batch and row < last.turn.row) {
-    catalog.wanted(b, row, last.turn.step)
+    catalog.wanted(b, row, last.turn.level)
   } else if b == last.turn.batch and row == last.turn.row {
     last.cases
   } else {
-    catalog.wanted(b, row, max(last.turn.step - 1, 0))
+    catalog.wanted(b, row, max(last.turn.level - 1, 0))
   }
 }
 
@@ -110,27 +118,27 @@ spec fn is_opening_for(
   last = found else return opening is none
   opening is some(order)
     and order.cost == last.total + charge
-    and if last.turn.step < demand_level { order.due == last.turn } else { first == order.due }
+    and if last.turn.level < demand_level { order.due == last.turn } else { first == order.due }
 }
 
 // Whether these are the opening orders for their terms, with these last cases and first turns.
 spec fn Openings.follow(self, catalog: Catalog, lasts: [LastCase?], firsts: [Turn?]) -> Bool {
   lasts.size == @suppliers.size
     and firsts.size == @suppliers.size
-    and @due_steps.size == @suppliers.size
+    and @due_levels.size == @suppliers.size
     and (every s, supplier in @suppliers {
       (minimum, charge) = (supplier.minimum, supplier.charge)
       is_last_case(catalog, s, minimum, lasts[s])
         and is_first_turn(
           catalog,
           s,
-          lowest_step(minimum, charge),
+          lowest_level(minimum, charge),
           firsts[s],
           catalog.needs.size,
           0,
         )
         and is_opening_for(supplier.opening, minimum, charge, lasts[s], firsts[s])
-        and @due_steps[s] == (supplier.opening?.due.step else 0)
+        and @due_levels[s] == (supplier.opening?.due.level else 0)
     })
     and every b: Int, row: Int {
       s = @rank(b, row)
@@ -154,27 +162,28 @@ pub spec fn Openings.part(self, b: Int, row: Int) -> Count {
   if @ranks.size == 0 { 0 } else { @cases.get(b)?.get(row) else 0 }
 }
 
-pub spec fn Openings.due_in(self, step: Int, b: Int, row: Int) -> Opening? {
+pub spec fn Openings.due_in(self, level: Int, b: Int, row: Int) -> Opening? {
   supplier = @suppliers.get(@rank(b, row)) else return none
   opening = supplier.opening else return none
   due = opening.due
-  if due.step == step and due.batch == b and due.row == row { opening } else { none }
+  if due.level == level and due.batch == b and due.row == row { opening } else { none }
 }
 
 // Which suppliers are still closed at the start of a turn, if nothing has been refused.
-pub spec fn Openings.closed_before(self, step: Int, b: Int, row: Int) -> List<Bool> {
+pub spec fn Openings.closed_before(self, level: Int, b: Int, row: Int) -> List<Bool> {
   opaque
 
   claim result.size == @suppliers.size
-  claim every s, is_closed in result { is_closed == @suppliers[s].waits_at(step, b, row) }
+  claim every s, is_closed in result { is_closed == @suppliers[s].waits_at(level, b, row) }
 
-  @suppliers.map(supplier => supplier.waits_at(step, b, row))
+  @suppliers.map(supplier => supplier.waits_at(level, b, row))
 }
 
-pub spec fn Supplier.waits_at(self, step: Int, b: Int, row: Int) -> Bool {
+pub spec fn Supplier.waits_at(self, level: Int, b: Int, row: Int) -> Bool {
   opening = @opening else return @starts_closed()
   due = opening.due
-  due.step > step or (due.step == step and (due.batch > b or (due.batch == b and due.row >= row)))
+  due.level > level
+    or (due.level == level and (due.batch > b or (due.batch == b and due.row >= row)))
 }
 
 // What the opening orders cost, but for the suppliers that are closed.
@@ -225,15 +234,15 @@ pub spec fn Openings.suit_supplier(self, batches: [Needs], s: Int) -> Bool {
   opening.cost == cost + supplier.charge
     and cost >= supplier.minimum
     and supplier.starts_closed()
-    and 0 < opening.due.step <= full_level
+    and 0 < opening.due.level <= full_level
     and is_item(batches, opening.due.batch, opening.due.row)
     and @rank(opening.due.batch, opening.due.row) == s
     and (supplier.minimum > 0
       or (cost == 0
-        and batches[opening.due.batch].need(opening.due.row).cases(opening.due.step) > 0))
+        and batches[opening.due.batch].need(opening.due.row).cases(opening.due.level) > 0))
 }
 
-// Until an opening order is due, no step asks for more than it has. With no minimum, it has no
+// Until an opening order is due, no level asks for more than it has. With no minimum, it has no
 // cases.
 pub spec fn Openings.suit_turn(self, batches: [Needs], level: Level, b: Int, row: Int) -> Bool {
   if not is_item(batches, b, row) { return true }
@@ -242,12 +251,12 @@ pub spec fn Openings.suit_turn(self, batches: [Needs], level: Level, b: Int, row
     and (supplier.minimum > 0 or @part(b, row) == 0)
 }
 
-pub spec fn Openings.has_due_steps(self) -> Bool {
-  every s, supplier in @suppliers { @due_steps.get(s) == (supplier.opening?.due.step else 0) }
+pub spec fn Openings.has_due_levels(self) -> Bool {
+  every s, supplier in @suppliers { @due_levels.get(s) == (supplier.opening?.due.level else 0) }
 }
 
 pub spec fn Openings.suit(self, batches: [Needs]) -> Bool {
-  @has_due_steps()
+  @has_due_levels()
     and (every s: Int { @suit_supplier(batches, s) })
     and every level: Level, b: Int, row: Int { @suit_turn(batches, level, b, row) }
 }
@@ -257,16 +266,16 @@ pub spec fn Openings.is_modest(self, catalog: Catalog, b: Int, row: Int) -> Bool
   s = catalog.rank(b, row)
   @rank(b, row) == s
     and @suppliers.get(s) is some(supplier)
-    and @part(b, row) <= catalog.wanted(b, row, last_step)
+    and @part(b, row) <= catalog.wanted(b, row, last_level)
     and (@part(b, row) <= catalog.wanted(b, row, full_level)
-      or step_cost(catalog, s, full_level) < supplier.minimum)
+      or supplier_cost(catalog, s, full_level) < supplier.minimum)
 }
 
-// A topped-up opening order has all the full orders in it, so no step adds to it.
+// A topped-up opening order has all the full orders in it, so no level adds to it.
 pub spec fn Openings.is_final(self, catalog: Catalog, b: Int, row: Int) -> Bool {
   s = catalog.rank(b, row)
   @suppliers.get(s) is some(supplier)
-    and (step_cost(catalog, s, full_level) >= supplier.minimum
+    and (supplier_cost(catalog, s, full_level) >= supplier.minimum
       or @part(b, row) >= catalog.wanted(b, row, full_level))
 }
 
@@ -281,7 +290,8 @@ pub spec fn Openings.have_terms(self, catalog: Catalog, listed: Terms) -> Bool {
   @suppliers.size == catalog.supplier_count() and every s, supplier in @suppliers {
     supplier.minimum == listed.minimum(catalog.supplier_name(s).bytes())
       and supplier.charge == listed.charge(catalog.supplier_name(s).bytes())
-      and supplier.full_cost == step_cost(catalog, s, full_level)
-      and (not supplier.is_out_of_reach() or step_cost(catalog, s, last_step) < supplier.minimum)
+      and supplier.full_cost == supplier_cost(catalog, s, full_level)
+      and (not supplier.is_out_of_reach()
+        or supplier_cost(catalog, s, last_level) < supplier.minimum)
   }
 }

@@ -1,4 +1,4 @@
-// Finds each supplier's opening order, which is the first on the way up through the steps that
+// Finds each supplier's opening order, which is the first on the way up through the levels that
 // reaches its minimum, and the turn at which the budget has to pay for it.
 //
 // Its cost includes the delivery charge. With a charge and no minimum, it's the charge alone, and
@@ -12,13 +12,13 @@ import ./catalog { Catalog }
 import ./lanes { Needs }
 import ./quantities { Count, Level, demand_level, full_level }
 import ./supplier_file { Amount, Terms }
-import ./top_ups { Step, last_step }
+import ./top_ups { ExtendedLevel, last_level }
 
-// One item's turn at one step.
-pub data Turn { step: Step, batch: Size, row: Size }
+// One item's turn at one level.
+pub data Turn { level: ExtendedLevel, batch: Size, row: Size }
 
-pub inline fn Turn.is_before(self, step: Int, batch: Int, row: Int) -> Bool {
-  @step < step or (@step == step and (@batch < batch or (@batch == batch and @row < row)))
+pub inline fn Turn.is_before(self, level: Int, batch: Int, row: Int) -> Bool {
+  @level < level or (@level == level and (@batch < batch or (@batch == batch and @row < row)))
 }
 
 pub data Opening { cost: Size, due: Turn }
@@ -36,17 +36,18 @@ pub inline fn Supplier.is_out_of_reach(self) -> Bool { @minimum > 0 and @opening
 // bought.
 pub inline fn Supplier.starts_closed(self) -> Bool { @minimum > 0 or @charge > 0 }
 
-inline fn Supplier.is_closed_at(self, step: Step, batch: Size) -> Bool {
+inline fn Supplier.is_closed_at(self, level: ExtendedLevel, batch: Size) -> Bool {
   opening = @opening else return @starts_closed()
-  not opening.due.is_before(step, batch, 0)
+  not opening.due.is_before(level, batch, 0)
 }
 
 // Without a suppliers file, all of these are empty.
 pub data Openings {
   suppliers: List<Supplier> = [],  // by rank
-  due_steps: List<Step> = [],      // their opening orders' steps, or 0, to test with no branch
-  ranks: List<List<u32>> = [],     // each item's supplier, in the catalog's batches
-  cases: List<List<Count>> = [],   // each item's part of the opening order, or of the try for one
+  // their opening orders' levels, or 0, to test with no branch
+  due_levels: List<ExtendedLevel> = [],
+  ranks: List<List<u32>> = [],    // each item's supplier, in the catalog's batches
+  cases: List<List<Count>> = [],  // each item's part of the opening order, or of the try for one
 }
 
 pub inline fn Openings.is_empty(self) -> Bool { @ranks.is_empty() }
@@ -56,11 +57,11 @@ pub inline fn Openings.charge(self, supplier: Int) -> Amount {
   @suppliers.get(supplier)?.charge else 0
 }
 
-// Which suppliers are still closed when a step reaches this batch, if nothing has been refused.
-pub fn Openings.closed_at(self, step: Step, batch: Size) -> List<Bool> {
-  claim result == @closed_before(step, batch, 0)
+// Which suppliers are still closed when a level reaches this batch, if nothing has been refused.
+pub fn Openings.closed_at(self, level: ExtendedLevel, batch: Size) -> List<Bool> {
+  claim result == @closed_before(level, batch, 0)
 
-  @suppliers.map(supplier => supplier.is_closed_at(step, batch))
+  @suppliers.map(supplier => supplier.is_closed_at(level, batch))
 }
 
 // What the opening orders of the suppliers that aren't closed cost.
@@ -82,12 +83,12 @@ pub fn find(catalog: Catalog, listed: Terms) -> Openings {
     List.filled_by(catalog.supplier_count(), s => listed.minimum(catalog.supplier_name(s).bytes()))
   charges =
     List.filled_by(catalog.supplier_count(), s => listed.charge(catalog.supplier_name(s).bytes()))
-  last_cases = find_last_cases(catalog, minimums, find_short_steps(catalog, minimums))
+  last_cases = find_last_cases(catalog, minimums, find_short_levels(catalog, minimums))
   first_turns = find_first_turns(
     catalog,
-    List.filled_by(minimums.size, s => lowest_step(minimums[s], charges[s])),
+    List.filled_by(minimums.size, s => lowest_level(minimums[s], charges[s])),
   )
-  full_costs = costs_at(catalog, List.filled(minimums.size, Step(full_level)))
+  full_costs = costs_at(catalog, List.filled(minimums.size, ExtendedLevel(full_level)))
   suppliers = List.filled_by(minimums.size, s => Supplier {
     minimum: minimums[s],
     charge: charges[s],
@@ -96,7 +97,7 @@ pub fn find(catalog: Catalog, listed: Terms) -> Openings {
   })
 
   found = Openings {
-    due_steps: suppliers.map(supplier => Step(supplier.opening?.due.step else 0)),
+    due_levels: suppliers.map(supplier => ExtendedLevel(supplier.opening?.due.level else 0)),
     suppliers,
     ranks: parallel.filled_by(catalog.needs.size, b => ranks_in(catalog, b)),
     cases: parallel.filled_by(catalog.needs.size, b => cases_in(catalog, minimums, last_cases, b)),
@@ -106,70 +107,77 @@ pub fn find(catalog: Catalog, listed: Terms) -> Openings {
   found
 }
 
-// Returns what each supplier's items cost at that supplier's step.
-fn costs_at(catalog: Catalog, steps: [Step]) -> List<i128> {
-  claim result.size == steps.size
-  claim every s, cost in result { cost == step_cost(catalog, s, steps[s]) }
+// Returns what each supplier's items cost at that supplier's level.
+fn costs_at(catalog: Catalog, levels: [ExtendedLevel]) -> List<i128> {
+  claim result.size == levels.size
+  claim every s, cost in result { cost == supplier_cost(catalog, s, levels[s]) }
 
-  var costs = List.filled(steps.size, i128(0))
+  var costs = List.filled(levels.size, i128(0))
   for b, needs in catalog.needs {
     for row in 0..needs.count() {
-      invariant every k, cost in costs { cost == cost_before(catalog, k, steps[k], b, row) }
+      invariant every k, cost in costs { cost == cost_before(catalog, k, levels[k], b, row) }
 
       s = catalog.supplier(b, row)
-      costs[s] += Int(catalog.cases(b, row, steps[s])) * needs.price(row)
+      costs[s] += Int(catalog.cases(b, row, levels[s])) * needs.price(row)
     }
   }
 
   costs
 }
 
-// Returns the last step at which each supplier's items miss its minimum, or 0 if it has none.
-fn find_short_steps(catalog: Catalog, minimums: [Amount]) -> List<Step> {
+// Returns the last level at which each supplier's items miss its minimum, or 0 if it has none.
+fn find_short_levels(catalog: Catalog, minimums: [Amount]) -> List<ExtendedLevel> {
   claim result.size == minimums.size
-  claim every s, step in result { is_short_step(catalog, s, minimums[s], step, 1) }
+  claim every s, level in result { is_short_level(catalog, s, minimums[s], level, 1) }
 
-  proof step_zero_is_free(catalog, catalog.needs.size, 0)
-  var steps = List.filled(minimums.size, Step(0))
-  for bit in reverse 0..Int(last_step).bit_width() {
-    invariant every s, step in steps { is_short_step(catalog, s, minimums[s], step, 1 << bit) }
+  proof level_zero_is_free(catalog, catalog.needs.size, 0)
+  var levels = List.filled(minimums.size, ExtendedLevel(0))
+  for bit in reverse 0..Int(last_level).bit_width() {
+    invariant every s, level in levels { is_short_level(catalog, s, minimums[s], level, 1 << bit) }
 
-    tried = steps.map(step => Step(min(step + (1 << bit), last_step)))
+    tried = levels.map(level => ExtendedLevel(min(level + (1 << bit), last_level)))
     costs = costs_at(catalog, tried)
-    steps =
-      List.filled_by(steps.size, s => if costs[s] < minimums[s] { tried[s] } else { steps[s] })
+    levels =
+      List.filled_by(levels.size, s => if costs[s] < minimums[s] { tried[s] } else { levels[s] })
   }
 
-  steps
+  levels
 }
 
 // The case that brings a supplier to its minimum, with that item's order and the total by then.
 data LastCase { turn: Turn, cases: Count, total: Size }
 
-// Goes through the step after each supplier's short one.
-fn find_last_cases(catalog: Catalog, minimums: [Amount], short_steps: [Step]) -> List<LastCase?> {
-  proved require short_steps.size == minimums.size
-  proved require every s, step in short_steps { is_short_step(catalog, s, minimums[s], step, 1) }
+// Goes through the level after each supplier's short one.
+fn find_last_cases(
+  catalog: Catalog,
+  minimums: [Amount],
+  short_levels: [ExtendedLevel],
+) -> List<LastCase?> {
+  proved require short_levels.size == minimums.size
+  proved require every s, level in short_levels {
+    is_short_level(catalog, s, minimums[s], level, 1)
+  }
+
   claim result.size == minimums.size
   claim every s, last in result { is_last_case(catalog, s, minimums[s], last) }
 
-  var totals = costs_at(catalog, short_steps)
+  var totals = costs_at(catalog, short_levels)
   var found: List<LastCase?> = List.filled(minimums.size, none)
   for b, needs in catalog.needs {
     for row in 0..needs.count() {
       invariant every k, last in found {
-        is_on_track(catalog, k, minimums[k], short_steps[k], totals[k], last, b, row)
+        is_on_track(catalog, k, minimums[k], short_levels[k], totals[k], last, b, row)
       }
 
       s = catalog.supplier(b, row)
-      if totals[s] >= minimums[s] or short_steps[s] == last_step { continue }
-      (step, price) = (short_steps[s] + 1, needs.price(row))
-      had = catalog.cases(b, row, step - 1)
+      if totals[s] >= minimums[s] or short_levels[s] == last_level { continue }
+      (level, price) = (short_levels[s] + 1, needs.price(row))
+      had = catalog.cases(b, row, level - 1)
       missing = minimums[s] - Int(totals[s])
-      extra = min(Int(catalog.cases(b, row, step)) - had, missing.ceil_div(price))
+      extra = min(Int(catalog.cases(b, row, level)) - had, missing.ceil_div(price))
       totals[s] += extra * price
       if totals[s] >= minimums[s] {
-        turn = Turn { step, batch: b, row }
+        turn = Turn { level, batch: b, row }
         found[s] = LastCase { turn, cases: i32(had + extra), total: Int(totals[s]) }
       }
     }
@@ -178,12 +186,13 @@ fn find_last_cases(catalog: Catalog, minimums: [Amount], short_steps: [Step]) ->
   found
 }
 
-// A first turn is looked for from 100% of demand upward, but a charge alone can be due at any step.
-fn lowest_step(minimum: Amount, charge: Amount) -> Level {
+// A first turn is looked for from 100% of demand upward, but a charge alone can be due at any
+// level.
+fn lowest_level(minimum: Amount, charge: Amount) -> Level {
   if minimum == 0 and charge > 0 { 1 } else { demand_level }
 }
 
-// Returns the first turn, from its lowest step upward, in which each supplier's items want a case.
+// Returns the first turn, from its lowest level upward, in which each supplier's items want a case.
 fn find_first_turns(catalog: Catalog, lowest: [Level]) -> List<Turn?> {
   require lowest.size == catalog.supplier_count()
   claim result.size == catalog.supplier_count()
@@ -210,14 +219,14 @@ fn first_turn_with(catalog: Catalog, lowest: Level, so_far: Turn?, b: Size, row:
   proved require is_first_turn(catalog, catalog.rank(b, row), lowest, so_far, b, row)
   claim is_first_turn(catalog, catalog.rank(b, row), lowest, result, b, row + 1)
 
-  // An item that wants nothing at the latest useful step wants nothing before it either.
-  proof catalog.later_steps_want_no_less(b, row)
-  latest = if so_far is some(turn) { turn.step - 1 } else { full_level }
+  // An item that wants nothing at the latest useful level wants nothing before it either.
+  proof catalog.higher_levels_want_no_less(b, row)
+  latest = if so_far is some(turn) { turn.level - 1 } else { full_level }
   if latest < lowest or catalog.cases(b, row, latest) == 0 { return so_far }
-  var step: Level = lowest
-  while catalog.cases(b, row, step) == 0 { step += 1 }
+  var level: Level = lowest
+  while catalog.cases(b, row, level) == 0 { level += 1 }
 
-  Turn { step, batch: b, row }
+  Turn { level, batch: b, row }
 }
 
 fn opening_for(
@@ -231,7 +240,7 @@ fn opening_for(
   if minimum == 0 and charge > 0 { return Opening { cost: charge, due: try first_turn } }
   last = try last_case
   cost = last.total + charge
-  if last.turn.step < demand_level { return Opening { cost, due: last.turn } }
+  if last.turn.level < demand_level { return Opening { cost, due: last.turn } }
   due = first_turn else panic("an item that's in an opening order has a full order")
   Opening { cost, due }
 }
@@ -258,7 +267,7 @@ fn cases_in(catalog: Catalog, minimums: [Amount], last_cases: [LastCase?], b: Si
   })
 }
 
-// The items before the last case have had their turn at its step, and those after it haven't.
+// The items before the last case have had their turn at its level, and those after it haven't.
 inline fn item_cases(
   catalog: Catalog,
   minimum: Amount,
@@ -267,8 +276,8 @@ inline fn item_cases(
   row: Size,
 ) -> Count {
   if minimum == 0 { return 0 }
-  last = last_case else return catalog.cases(b, row, last_step)
-  step = last.turn.step
+  last = last_case else return catalog.cases(b, row, last_level)
+  level = last.turn.level
   if last.turn.batch == b and last.turn.row == row { return last.cases }
-  catalog.cases(b, row, if last.turn.is_before(step, b, row) { step - 1 } else { step })
+  catalog.cases(b, row, if last.turn.is_before(level, b, row) { level - 1 } else { level })
 }

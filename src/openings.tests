@@ -9,11 +9,11 @@ fn find_for(rows: Str, minimum: Str, charge: Str = "") -> Openings {
   find(stock, supplier_file.read(:bytes(copy file.bytes)))
 }
 
-fn due_at(step: Step, row: Size, cost: Size) -> Opening {
-  Opening { cost, due: Turn { step, batch: 0, row } }
+fn due_at(level: ExtendedLevel, row: Size, cost: Size) -> Opening {
+  Opening { cost, due: Turn { level, batch: 0, row } }
 }
 
-// Each step adds two cases of each, at 1.00 a case.
+// Each level adds two cases of each, at 1.00 a case.
 const three_alike = "a,A,0,0,200,200,0,,1,1\nb,A,0,0,200,200,0,,1,1\nc,A,0,0,200,200,0,,1,1"
 
 test "it stops at the first case that reaches the minimum, and below 100% is due in that turn" {

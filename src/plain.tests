@@ -140,7 +140,7 @@ fn Order.has_room_for_top_up(self, top_up_days: Int) -> Bool {
   (@covered() + @row.case_size) * 1000 <= @target * 1000 + @row.daily_demand * top_up_days
 }
 
-// An opening order, with the step and the item that its last case came at.
+// An opening order, with the level and the item that its last case came at.
 data Opening { orders: List<Order>, level: Int, item: Int }
 
 fn opening_order(empty: [Order], supplier: Supplier, terms: Terms) -> Opening? {

@@ -1,8 +1,8 @@
 // How a budget is shared out, in the plainest way. This is the definition, and never runs.
 //
-// Starting from no orders, the level goes up a step at a time. At each step the items take turns in
-// the file's order. A turn first pays for any opening order that's due, if it can. Then, unless its
-// supplier is closed, the item buys as many of its extra cases as the remaining money pays for.
+// Starting from no orders, the level goes up by one at a time. At each level the items take turns
+// in the file's order. A turn first pays for any opening order that's due, if it can. Then, unless
+// its supplier is closed, the item buys as many of its extra cases as the remaining money pays for.
 part of budget
 
 // The cases are those beyond the opening orders.

@@ -4,10 +4,10 @@ must not panic
 import ./items { Item, Policy, Rate, TopUpDays, max_top_up_days, never_spoils }
 import ./quantities { Count, Need, full_level }
 
-// The steps up to `full_level` are the levels. Each one after that is a day of top-up.
-pub type Step = Int where 0 <= it <= last_step
+// The levels go on past `full_level`, with one more for each day of top-up.
+pub type ExtendedLevel = Int where 0 <= it <= last_level
 
-pub const last_step = full_level + max_top_up_days
+pub const last_level = full_level + max_top_up_days
 
 pub data TopUp {
   daily_demand: Rate = 0,
@@ -30,19 +30,24 @@ inline fn cases_for_days(need: Need, daily_demand: Rate, days: TopUpDays) -> Int
   quantities.cases_to_cover(aim - need.stock, need.case_size)
 }
 
-// Returns an item's whole order at a step.
-pub inline fn cases(need: Need, top_up: TopUp, step: Step) -> Count {
-  if step <= full_level { return need.cases(step) }
+// Returns an item's whole order at a level.
+pub inline fn cases(need: Need, top_up: TopUp, level: ExtendedLevel) -> Count {
+  if level <= full_level { return need.cases(level) }
 
   // With no full order, either its stock covers its target, or not even one case would keep.
   full = need.cases(full_level)
   if full == 0 { return 0 }
-  wanted = cases_for_days(need, top_up.daily_demand, step - full_level)
+  wanted = cases_for_days(need, top_up.daily_demand, level - full_level)
   max(full, i32(min(wanted, Int(top_up.most_cases))))
 }
 
-// The search for the step that reaches a minimum relies on this.
-pub proof fn later_steps_never_order_less(need: Need, top_up: TopUp, low: Step, high: Step) {
+// The search for the level that reaches a minimum relies on this.
+pub proof fn higher_levels_never_order_less(
+  need: Need,
+  top_up: TopUp,
+  low: ExtendedLevel,
+  high: ExtendedLevel,
+) {
   require low <= high
   claim cases(need, top_up, low) <= cases(need, top_up, high)
 

@@ -101,79 +101,79 @@ def buy(items, budget):
     """
     wanting = [item for item in items if item.full]
     full_cost = sum(item.full * item.price for item in wanting)
-    level = 0
-    for step in (128, 64, 32, 16, 8, 4, 2, 1):
-        if level + step <= 200:
-            if sum(item.cases_at(level + step) * item.price for item in wanting) <= budget:
-                level += step
-    for step in range(level, 201):
+    funded = 0
+    for jump in (128, 64, 32, 16, 8, 4, 2, 1):
+        if funded + jump <= 200:
+            if sum(item.cases_at(funded + jump) * item.price for item in wanting) <= budget:
+                funded += jump
+    for level in range(funded, 201):
         for item in wanting:
-            extra = min(item.cases_at(step) - item.cases, budget // item.price)
+            extra = min(item.cases_at(level) - item.cases, budget // item.price)
             item.cases += extra
             budget -= extra * item.price
         wanting = [item for item in wanting if item.cases < item.full and item.price <= budget]
-    return level, full_cost
+    return funded, full_cost
 
 
 def opening_order(items, minimum, top_up_days):
     """Returns one supplier's opening order and the turn when it's due, or None if it has none."""
-    step = bisect.bisect_left(range(201 + top_up_days), minimum,
-                              key=lambda at: sum(item.cases_at(at) * item.price for item in items))
-    if step > 200 + top_up_days:
+    level = bisect.bisect_left(range(201 + top_up_days), minimum,
+                               key=lambda at: sum(item.cases_at(at) * item.price for item in items))
+    if level > 200 + top_up_days:
         return None
-    order = {item: item.cases_at(step - 1) for item in items}
+    order = {item: item.cases_at(level - 1) for item in items}
     missing = minimum - sum(cases * item.price for item, cases in order.items())
     for last in items:
-        extra = min(last.cases_at(step) - order[last], -(-missing // last.price))
+        extra = min(last.cases_at(level) - order[last], -(-missing // last.price))
         order[last] += extra
         missing -= extra * last.price
         if missing <= 0:
             break
     turns = ((at, item) for at in range(100, 201) for item in items if item.cases_at(at))
-    return order, (step, last) if step < 100 else next(turns)
+    return order, (level, last) if level < 100 else next(turns)
 
 
 def buy_with_terms(items, budget, openings, charges):
     """Like `buy`, for a run with a suppliers file."""
-    def unlimited(item, step):
+    def unlimited(item, level):
         if item.supplier not in openings:
-            return item.cases_at(step)
+            return item.cases_at(level)
         order, (due, _) = openings[item.supplier]
-        return max(order[item], item.cases_at(step)) if step >= due else 0
+        return max(order[item], item.cases_at(level)) if level >= due else 0
 
-    def cost(step):
+    def cost(level):
         costs = [(item.supplier, cases * item.price) for item in wanting
-                 if (cases := unlimited(item, step))]
+                 if (cases := unlimited(item, level))]
         return (sum(cents for _, cents in costs)
                 + sum(charges[supplier] for supplier in {supplier for supplier, _ in costs}))
 
     wanting = [item for item in items
                if item.stock < item.target and openings.get(item.supplier, True)]
-    full_cost, level = cost(200), bisect.bisect_right(range(201), budget, key=cost) - 1
-    budget -= cost(level)
+    full_cost, funded = cost(200), bisect.bisect_right(range(201), budget, key=cost) - 1
+    budget -= cost(funded)
     unpaid = charges.copy()
     for item in wanting:
-        item.cases = unlimited(item, level)
+        item.cases = unlimited(item, funded)
         if item.cases:
             unpaid[item.supplier] = 0
     closed = {supplier: sum(cases * item.price for item, cases in opening[0].items())
-              for supplier, opening in openings.items() if opening and opening[1][0] > level}
-    for step in range(level + 1, 201):
+              for supplier, opening in openings.items() if opening and opening[1][0] > funded}
+    for level in range(funded + 1, 201):
         for item in wanting:
             if item.supplier in closed:
                 order, due = openings[item.supplier]
-                if due != (step, item) or closed[item.supplier] + unpaid[item.supplier] > budget:
+                if due != (level, item) or closed[item.supplier] + unpaid[item.supplier] > budget:
                     continue
                 budget -= closed.pop(item.supplier) + unpaid.pop(item.supplier)
                 for other, cases in order.items():
                     other.cases = cases
-            extra = min(item.cases_at(step) - item.cases,
+            extra = min(item.cases_at(level) - item.cases,
                         (budget - unpaid[item.supplier]) // item.price)
             if extra > 0:
                 item.cases += extra
                 budget -= extra * item.price + unpaid.pop(item.supplier)
         wanting = [item for item in wanting if item.price <= budget]
-    return level, full_cost
+    return funded, full_cost
 
 
 def why_held_back(opening, charge):

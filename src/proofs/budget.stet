@@ -11,22 +11,22 @@ proof fn level_zero_is_free(batches: [Needs], openings: Openings) {
 proof fn raise_one_batch(batches: [Needs], openings: Openings, outlook: Outlook) {
   require outlook.raised_batches < batches.size, outlook.level < full_level
 
-  spec step = outlook.level + 1
+  spec next_level = outlook.level + 1
   spec at = outlook.raised_batches
   spec raised = Outlook { ..outlook, raised_batches: at + 1 }
-  spec paid_before = openings.paid(openings.closed_before(step, at, 0))
-  spec paid_after = openings.paid(openings.closed_before(step, at + 1, 0))
-  claim paid_before <= paid_after <= openings.paid(openings.closed_before(step + 1, 0, 0))
+  spec paid_before = openings.paid(openings.closed_before(next_level, at, 0))
+  spec paid_after = openings.paid(openings.closed_before(next_level, at + 1, 0))
+  claim paid_before <= paid_after <= openings.paid(openings.closed_before(next_level + 1, 0, 0))
   claim raised.cost(batches, openings, batches.size) - paid_after
     == outlook.cost(batches, openings, batches.size)
       - paid_before
-      + level_cost_of_batch(batches, openings, step, at)
+      + level_cost_of_batch(batches, openings, next_level, at)
       - level_cost_of_batch(batches, openings, outlook.level, at)
 
   more_are_paid(
     openings,
-    openings.closed_before(step, at, 0),
-    openings.closed_before(step, at + 1, 0),
+    openings.closed_before(next_level, at, 0),
+    openings.closed_before(next_level, at + 1, 0),
   )
   sum_differs_at(
     range_list(0, batches.size),
@@ -180,7 +180,7 @@ proof fn higher_levels_cost_no_less(
     <= asked_cost(needs, openings, b, high, needs.count())
 }
 
-// So the steps that fit entirely can be taken in one go.
+// So the levels that fit entirely can be taken in one go.
 proof fn ample_progress(batches: [Needs], openings: Openings, budget: Cents, outlook: Outlook) {
   require openings.suit(batches), outlook.fits(batches, openings, budget)
   decreases (outlook.level, outlook.raised_batches)

@@ -48,14 +48,14 @@ pub proof fn top_ups_do_no_harm(
 
   // If its supplier's full orders reach the minimum, it gets no more than its own. If they miss it,
   // it gets just its part of the opening order, or else nothing.
-  claim if step_cost(catalog, s, full_level) >= openings.suppliers[s].minimum {
+  claim if supplier_cost(catalog, s, full_level) >= openings.suppliers[s].minimum {
     cases <= need.full_cases
   } else {
     cases == if plan.is_closed[s] { 0 } else { openings.part(b, row) }
   }
 
   prove openings.is_modest(catalog, b, row) and openings.is_final(catalog, b, row)
-  prove cases <= catalog.wanted(b, row, top_ups.last_step)
+  prove cases <= catalog.wanted(b, row, top_ups.last_level)
   top_ups.top_ups_keep_the_rules(item, policy, max_top_up_days)
 }
 

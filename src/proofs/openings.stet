@@ -1,12 +1,18 @@
 // Invariants and lemmas for the claims about opening orders.
 part of openings
 
-// Whether a supplier misses its minimum at this step, and not `ahead` steps later.
-spec fn is_short_step(catalog: Catalog, s: Int, minimum: Amount, step: Step, ahead: Int) -> Bool {
+// Whether a supplier misses its minimum at this level, and not `ahead` levels later.
+spec fn is_short_level(
+  catalog: Catalog,
+  s: Int,
+  minimum: Amount,
+  level: ExtendedLevel,
+  ahead: Int,
+) -> Bool {
   minimum == 0
-    or (step_cost(catalog, s, step) < minimum
+    or (supplier_cost(catalog, s, level) < minimum
       and ahead > 0
-      and (step + ahead > last_step or step_cost(catalog, s, step + ahead) >= minimum))
+      and (level + ahead > last_level or supplier_cost(catalog, s, level + ahead) >= minimum))
 }
 
 // How far the search for a supplier's last case has got, before this row of this batch.
@@ -14,38 +20,38 @@ spec fn is_on_track(
   catalog: Catalog,
   s: Int,
   minimum: Amount,
-  short_step: Step,
+  short_level: ExtendedLevel,
   total: i128,
   found: LastCase?,
   b: Int,
   row: Int,
 ) -> Bool {
-  if total >= minimum or short_step == last_step {
+  if total >= minimum or short_level == last_level {
     is_last_case(catalog, s, minimum, found)
   } else {
     found is none
       and minimum > 0
-      and is_short_step(catalog, s, minimum, short_step, 1)
-      and total == total_before(catalog, s, short_step + 1, b, row)
+      and is_short_level(catalog, s, minimum, short_level, 1)
+      and total == total_before(catalog, s, short_level + 1, b, row)
   }
 }
 
-proof fn step_zero_is_free(catalog: Catalog, b: Int, row: Int) {
+proof fn level_zero_is_free(catalog: Catalog, b: Int, row: Int) {
   decreases (b, row)
   claim every s: Int { cost_before(catalog, s, 0, b, row) == 0 }
 
   if is_item(catalog.needs, b, row - 1) {
-    step_zero_is_free(catalog, b, row - 1)
+    level_zero_is_free(catalog, b, row - 1)
   } else if 0 < b <= catalog.needs.size {
-    step_zero_is_free(catalog, b - 1, catalog.needs[b - 1].count())
+    level_zero_is_free(catalog, b - 1, catalog.needs[b - 1].count())
   }
 }
 
-proof fn later_steps_cost_no_less(
+proof fn higher_levels_cost_no_less(
   catalog: Catalog,
   s: Int,
-  low: Step,
-  high: Step,
+  low: ExtendedLevel,
+  high: ExtendedLevel,
   b: Int,
   row: Int,
 ) {
@@ -54,9 +60,9 @@ proof fn later_steps_cost_no_less(
   claim cost_before(catalog, s, low, b, row) <= cost_before(catalog, s, high, b, row)
 
   if is_item(catalog.needs, b, row - 1) {
-    later_steps_cost_no_less(catalog, s, low, high, b, row - 1)
+    higher_levels_cost_no_less(catalog, s, low, high, b, row - 1)
   } else if 0 < b <= catalog.needs.size {
-    later_steps_cost_no_less(catalog, s, low, high, b - 1, catalog.needs[b - 1].count())
+    higher_levels_cost_no_less(catalog, s, low, high, b - 1, catalog.needs[b - 1].count())
   }
 }
 
@@ -96,18 +102,20 @@ proof fn parts_add_up(
   spec cost = openings.parts_cost(catalog.needs, s, b, row)
   claim if minimum == 0 { cost == 0 }
   claim if minimum > 0 and found is some(last) {
-    step = last.turn.step
-    cost <= cost_before(catalog, s, step, b, row)
+    level = last.turn.level
+    cost <= cost_before(catalog, s, level, b, row)
       and cost
-        == if last.turn.is_before(step, b, row) {
-          last.total - step_cost(catalog, s, step - 1) + cost_before(catalog, s, step - 1, b, row)
+        == if last.turn.is_before(level, b, row) {
+          last.total
+            - supplier_cost(catalog, s, level - 1)
+            + cost_before(catalog, s, level - 1, b, row)
         } else {
-          cost_before(catalog, s, step, b, row)
+          cost_before(catalog, s, level, b, row)
         }
   }
 
   if row > 0 {
-    catalog.later_steps_want_no_less(b, row - 1)
+    catalog.higher_levels_want_no_less(b, row - 1)
     parts_add_up(openings, catalog, s, minimum, found, b, row - 1)
   } else if b > 0 {
     parts_add_up(openings, catalog, s, minimum, found, b - 1, catalog.needs[b - 1].count())
@@ -124,7 +132,7 @@ proof fn supplier_is_sound(
   require openings.follow(catalog, lasts, firsts)
   claim openings.suit_supplier(catalog.needs, s)
   claim if 0 <= s < lasts.size and lasts[s] is some(last) {
-    last.total <= step_cost(catalog, s, last.turn.step)
+    last.total <= supplier_cost(catalog, s, last.turn.level)
   }
 
   if openings.suppliers.get(s) is some(supplier) {
@@ -145,7 +153,7 @@ proof fn turn_is_sound(
   claim openings.suit_turn(catalog.needs, level, b, row)
 
   if is_item(catalog.needs, b, row) {
-    catalog.later_steps_want_no_less(b, row)
+    catalog.higher_levels_want_no_less(b, row)
     prove catalog.wanted(b, row, level) == catalog.needs[b].need(row).cases(level)
   }
 }
@@ -165,13 +173,13 @@ proof fn item_is_sound(
 
   if is_item(catalog.needs, b, row) {
     s = openings.rank(b, row)
-    step = if lasts[s] is some(last) { Int(last.turn.step) } else { last_step + 1 }
-    catalog.later_steps_want_no_less(b, row)
+    level = if lasts[s] is some(last) { Int(last.turn.level) } else { last_level + 1 }
+    catalog.higher_levels_want_no_less(b, row)
     supplier_is_sound(openings, catalog, lasts, firsts, s)
-    if step > full_level {
-      later_steps_cost_no_less(catalog, s, full_level, step - 1, catalog.needs.size, 0)
+    if level > full_level {
+      higher_levels_cost_no_less(catalog, s, full_level, level - 1, catalog.needs.size, 0)
     } else {
-      later_steps_cost_no_less(catalog, s, step, full_level, catalog.needs.size, 0)
+      higher_levels_cost_no_less(catalog, s, level, full_level, catalog.needs.size, 0)
     }
   }
 }
