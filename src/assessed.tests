@@ -3,11 +3,11 @@ import ./lanes { Needs, Run }
 
 // Assesses the items in runs, and keeps them all.
 pub fn needs_of(items: [Item], policy: Policy) -> Needs {
-  var needs = Needs(), run = Run(), columns = Items {}
+  var needs = Needs(), run = Run(), loaded = Items {}
   for chunk in items.chunks(run_size) {
-    for row, item in chunk { columns.set(row, item) }
-    run.assess(columns, chunk.size, policy)
-    needs.extend(run, columns, List.filled_by(chunk.size, row => u8(row)))
+    for row, item in chunk { loaded.set(row, item) }
+    run.assess(loaded, chunk.size, policy)
+    needs.extend(run, loaded, List.filled_by(chunk.size, row => u8(row)))
   }
 
   needs

@@ -79,7 +79,7 @@ spec fn Plan.is_fair(self, needs: Needs, openings: Openings, b: Int, left: Int) 
   cases = @cases.get(b) else return false
   cases.size == needs.count() and every i, order in cases {
     (need, part) = (needs.need(i), openings.part(b, i))
-    if is_barred(openings, b, i, @is_closed) {
+    if has_closed_supplier(openings, b, i, @is_closed) {
       s = openings.rank(b, i)
       order == 0
         and (openings.minimum(s) > 0
@@ -191,7 +191,7 @@ pub fn plan(batches: [Needs], budget: Cents, openings: Openings = Openings {}) -
     and are_whole(result.cases, openings, plain.cases, result.is_closed)
 
   outlook = search(batches, openings, budget)
-  (extras, purse) = share(batches, openings, budget, outlook)
+  (extras, purse) = share_budget(batches, openings, budget, outlook)
   cases = if openings.is_empty() {
     extras
   } else {
@@ -211,7 +211,7 @@ pub fn plan(batches: [Needs], budget: Cents, openings: Openings = Openings {}) -
 }
 
 // Returns each item's cases beyond the opening orders, and what's left once they're bought.
-fn share(
+fn share_budget(
   batches: [Needs],
   openings: Openings,
   budget: Cents,

@@ -3,7 +3,7 @@
 import cores
 import parallel
 import cpu/simd512
-import ./columns { Column }
+import ./packed_numbers { PackedNumbers }
 import ./hashes
 import ./items { Item, Policy, run_size }
 import ./lanes { Needs }
@@ -23,7 +23,7 @@ pub type Catalog {
 }
 
 // Each core gives the suppliers numbers of its own.
-data Labels { names: PackedNames, suppliers: Column, core: Size }
+data Labels { names: PackedNames, suppliers: PackedNumbers, core: Size }
 
 // A supplier's rank is its place among the sorted names. `ranks` has each core's, by their numbers.
 data Suppliers { sorted: Names, ranks: List<List<u32>> }
@@ -102,7 +102,7 @@ data Batch {
   keys: Keys,
 }
 
-// A batch has the lines that start within its share of the bytes after the header.
+// A batch has the lines that start within its part of the bytes after the header.
 data Body { file: read Source, layout: Layout, batch_bytes: Size }
 
 pub fn read(file: Source, policy: Policy, batch_bytes: Size = usual_batch_bytes) -> Catalog {
@@ -117,10 +117,10 @@ fn read_valid(file: Source, policy: Policy, batch_bytes: Size) -> Catalog {
   body = Body { file, layout: stock_file.read_header(header[..first_line.end]), batch_bytes }
 
   var batches = List<Batch>(), supplier_names = List<Names>()
-  shares = read_shares(body, policy)
-  for share in take shares {
-    batches.append(take share.batches)
-    supplier_names.push(take share.suppliers)
+  by_core = read_on_all_cores(body, policy)
+  for found in take by_core {
+    batches.append(take found.batches)
+    supplier_names.push(take found.suppliers)
   }
 
   batches.sort_by(batch => batch.number)
@@ -176,23 +176,23 @@ fn Dealer.stop(edit self) { @end = 0 }
 locked port Batches = Dealer { deal, stop }
 
 // What one core has read.
-data Share { batches: List<Batch>, suppliers: Names, mistake: Mistake? }
+data CoreResult { batches: List<Batch>, suppliers: Names, mistake: Mistake? }
 
-fn read_shares(body: Body, policy: Policy) -> List<Share> {
+fn read_on_all_cores(body: Body, policy: Policy) -> List<CoreResult> {
   count = max(body.file.size() - body.layout.body_start, 0).ceil_div(body.batch_bytes)
-  shares = with Batches = Dealer { end: count } {
+  by_core = with Batches = Dealer { end: count } {
     cores.map(List.filled_by(min(count, cores.count()), core => core), core => {
-      read_share(body, policy, core)
+      read_on_core(body, policy, core)
     })
   }
 
   // Every batch before a mistake had been dealt when it was found, so the first is among these.
-  mistakes = shares.filter_map(share => copy share.mistake)
+  mistakes = by_core.filter_map(found => copy found.mistake)
   if mistakes.min_by(mistake => mistake.line_start) is some(first) { fail copy first }
-  shares
+  by_core
 }
 
-fn read_share(body: Body, policy: Policy, core: Size) -> Share {
+fn read_on_core(body: Body, policy: Policy, core: Size) -> CoreResult {
   var buffer = List<u8>(), reader = stock_file.Reader(), builder = Builder {}
   var batches = List<Batch>()
   while Batches.deal() is some(number) {
@@ -203,13 +203,13 @@ fn read_share(body: Body, policy: Policy, core: Size) -> Share {
       (text, rows) => builder.add(text, rows, policy),
     ) catch Mistake(mistake) {
       Batches.stop()
-      return Share { batches: [], suppliers: Names(), mistake }
+      return CoreResult { batches: [], suppliers: Names(), mistake }
     }
 
     batches.push(builder.finish(number, core))
   }
 
-  Share { batches, suppliers: builder.numbering.names, mistake: none }
+  CoreResult { batches, suppliers: builder.numbering.names, mistake: none }
 }
 
 // A core builds each of its batches in the same space.
@@ -221,7 +221,7 @@ data Builder {
   top_ups: List<TopUp> = [],
   names: Names = Names(),
   run_suppliers: [i32; run_size] = [0; run_size],
-  suppliers: Column = Column(),
+  suppliers: PackedNumbers = PackedNumbers(),
   numbering: Numbering = Numbering(),
 }
 

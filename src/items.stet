@@ -33,7 +33,7 @@ pub const never_spoils = 0
 
 pub const run_size = 256
 
-// A run of Items, stored as a column for each field.
+// A run of Items, stored as an array for each field.
 pub data Items {
   on_hand: [Units; run_size] = [0; run_size],
   on_order: [Units; run_size] = [0; run_size],

@@ -4,7 +4,7 @@
 // in items.stet keep those small enough for floats.stet to divide exactly.
 import cpu/simd
 import cpu/simd512
-import ./columns { Column }
+import ./packed_numbers { PackedNumbers }
 import ./floats { ceil_times, floor_times, to_count }
 import ./lane
 import ./items { CaseSize, Items, Policy, Price, max_price, max_units, never_spoils, run_size }
@@ -12,17 +12,17 @@ import ./quantities { Count, Level, Need, Percent, demand_level, max_count }
 import ./risks
 import ./selection { select }
 
-// A list of Needs, stored as a column for each field.
+// A list of Needs, stored as a list for each field.
 pub type Needs {
-  stock: Column = Column(),
-  lead_demand: Column = Column(),
-  demand: Column = Column(),
-  cushion: Column = Column(),
-  lead_gap: Column = Column(),
-  gap: Column = Column(),
-  full_cases: Column = Column(),
-  case_size: Column = Column(),
-  case_price: Column = Column(),
+  stock: PackedNumbers = PackedNumbers(),
+  lead_demand: PackedNumbers = PackedNumbers(),
+  demand: PackedNumbers = PackedNumbers(),
+  cushion: PackedNumbers = PackedNumbers(),
+  lead_gap: PackedNumbers = PackedNumbers(),
+  gap: PackedNumbers = PackedNumbers(),
+  full_cases: PackedNumbers = PackedNumbers(),
+  case_size: PackedNumbers = PackedNumbers(),
+  case_price: PackedNumbers = PackedNumbers(),
   pub readonly lowest_price: Price = max_price,
 }
   where stock.count() == case_price.count(),

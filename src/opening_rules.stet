@@ -174,12 +174,12 @@ pub spec fn Openings.closed_before(self, level: Int, b: Int, row: Int) -> List<B
   opaque
 
   claim result.size == @suppliers.size
-  claim every s, is_closed in result { is_closed == @suppliers[s].waits_at(level, b, row) }
+  claim every s, is_closed in result { is_closed == @suppliers[s].is_closed_before(level, b, row) }
 
-  @suppliers.map(supplier => supplier.waits_at(level, b, row))
+  @suppliers.map(supplier => supplier.is_closed_before(level, b, row))
 }
 
-pub spec fn Supplier.waits_at(self, level: Int, b: Int, row: Int) -> Bool {
+pub spec fn Supplier.is_closed_before(self, level: Int, b: Int, row: Int) -> Bool {
   opening = @opening else return @starts_closed()
   due = opening.due
   due.level > level
@@ -247,7 +247,8 @@ pub spec fn Openings.suit_supplier(self, batches: [Needs], s: Int) -> Bool {
 pub spec fn Openings.suit_turn(self, batches: [Needs], level: Level, b: Int, row: Int) -> Bool {
   if not is_item(batches, b, row) { return true }
   supplier = @suppliers.get(@rank(b, row)) else return @part(b, row) == 0
-  (not supplier.waits_at(level, b, row + 1) or batches[b].need(row).cases(level) <= @part(b, row))
+  (not supplier.is_closed_before(level, b, row + 1)
+      or batches[b].need(row).cases(level) <= @part(b, row))
     and (supplier.minimum > 0 or @part(b, row) == 0)
 }
 

@@ -34,16 +34,16 @@ pub data Terms {
 }
 
 // Each is a percentage of the cost of full orders, so that drawn values land on both sides of it.
-pub data Shares { minimums: [u8; 5], budget: u8, top_up_days: Small }
+pub data Percentages { minimums: [u8; 5], budget: u8, top_up_days: Small }
 
-pub fn Shares.applied(self, rows: [Row], settings: Settings) -> (Settings, Terms) {
+pub fn Percentages.applied(self, rows: [Row], settings: Settings) -> (Settings, Terms) {
   full = rows.map(row => empty_order(row, settings).in_full())
   minimums = Supplier.all.map(supplier => total(full, supplier) * @minimums[Int(supplier)] / 100)
   budget = min(full.sum(order => order.cost()) * @budget / 100, u16.max_value())
   (Settings { ..settings, budget: u16(budget) }, Terms { minimums, top_up_days: @top_up_days })
 }
 
-// Many suppliers that charge have no minimum, which a drawn share would seldom give.
+// Many suppliers that charge have no minimum, which a drawn percentage would seldom give.
 pub data Charges { cents: [u8; 5], has_minimum: [Bool; 5] }
 
 pub fn Charges.applied(self, terms: Terms) -> Terms {

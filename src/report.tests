@@ -53,32 +53,32 @@ test "the report is the plain version's, wherever batches and pieces are cut" (
 test "with minimums too, the report is the plain version's" (
   rows: List<plain.Row>,
   drawn: plain.Settings,
-  shares: plain.Shares,
+  percentages: plain.Percentages,
   sizes: Sizes,
 ) {
-  (settings, minimums) = shares.applied(rows, drawn)
+  (settings, minimums) = percentages.applied(rows, drawn)
   expect_plain_report(rows, settings, minimums, sizes)
 }
 
 test "with charges too, the report is the plain version's" (
   rows: List<plain.Row>,
   drawn: plain.Settings,
-  shares: plain.Shares,
+  percentages: plain.Percentages,
   charges: plain.Charges,
   sizes: Sizes,
 ) {
-  (settings, minimums) = shares.applied(rows, drawn)
+  (settings, minimums) = percentages.applied(rows, drawn)
   expect_plain_report(rows, settings, charges.applied(minimums), sizes)
 }
 
 test "charges change no order, if the budget pays for them on top" (
   rows: List<plain.Row>,
   drawn: plain.Settings,
-  shares: plain.Shares,
+  percentages: plain.Percentages,
   charges: plain.Charges,
   batch_bytes: u8,
 ) {
-  (settings, minimums) = shares.applied(rows, drawn)
+  (settings, minimums) = percentages.applied(rows, drawn)
 
   // Small charges are likelier to fit in what a tight budget leaves.
   divisor = each(1, 50)
@@ -111,11 +111,11 @@ fn promised_level(report: Str) -> quantities.Level {
 test "each item gets what the summary promises, or the report says why its supplier doesn't" (
   rows: List<plain.Row>,
   drawn: plain.Settings,
-  shares: plain.Shares,
+  percentages: plain.Percentages,
   charges: plain.Charges,
   batch_bytes: u8,
 ) {
-  (settings, minimums) = shares.applied(rows, drawn)
+  (settings, minimums) = percentages.applied(rows, drawn)
   terms = charges.applied(minimums)
   (stock, found, plan) = prepare(plain.file(rows), settings, terms, Int(batch_bytes) + 1)
   write(stock, plan, settings.budget, found)

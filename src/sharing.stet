@@ -44,11 +44,11 @@ spec fn plain_progress(
 
 // An item's whole order, with its part of an opening order that was bought.
 spec fn whole_order(openings: Openings, b: Int, i: Int, order: Count, is_closed: [Bool]) -> Int {
-  if is_barred(openings, b, i, is_closed) { order } else { order + openings.part(b, i) }
+  if has_closed_supplier(openings, b, i, is_closed) { order } else { order + openings.part(b, i) }
 }
 
 // Whether an item's supplier is closed.
-spec fn is_barred(openings: Openings, b: Int, i: Int, is_closed: [Bool]) -> Bool {
+spec fn has_closed_supplier(openings: Openings, b: Int, i: Int, is_closed: [Bool]) -> Bool {
   is_closed.get(openings.rank(b, i)) == true
 }
 
@@ -127,7 +127,7 @@ spec fn opened(
     price is some(cents) and opening.cost + cents <= purse.left
   }
 
-  if not (can_open and is_barred(openings, b, i, purse.is_closed)) { return purse }
+  if not (can_open and has_closed_supplier(openings, b, i, purse.is_closed)) { return purse }
   Purse {
     left: purse.left - opening.cost,
     is_closed: purse.is_closed.with_item_at(openings.rank(b, i), false),
@@ -145,7 +145,7 @@ spec fn raised_order(
 ) -> Count {
   claim 0 <= (result - order) * needs.need(i).case_price <= purse.left
 
-  if is_barred(openings, b, i, purse.is_closed) { return order }
+  if has_closed_supplier(openings, b, i, purse.is_closed) { return order }
   affordable = order + purse.left / needs.need(i).case_price
   i32(max(Int(order), min(Int(asked(needs, openings, b, level, i)), affordable)))
 }

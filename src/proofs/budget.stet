@@ -120,7 +120,8 @@ proof fn one_more_turn(batches: [Needs], openings: Openings, b: Size, level: Lev
   claim if openings.due_in(level, b, i) is none {
     after == before
   } else {
-    is_barred(openings, b, i, before) and after == before.with_item_at(openings.rank(b, i), false)
+    has_closed_supplier(openings, b, i, before)
+      and after == before.with_item_at(openings.rank(b, i), false)
   }
 
   claim turns_cost(needs, openings, b, level, i + 1)
@@ -243,7 +244,7 @@ spec fn Purse.spare(self, openings: Openings, s: Int) -> Int {
 spec fn is_done(cases: [Count], needs: Needs, openings: Openings, b: Int, purse: Purse) -> Bool {
   every i, order in cases {
     s = openings.rank(b, i)
-    if is_barred(openings, b, i, purse.is_closed) and openings.minimum(s) > 0 {
+    if has_closed_supplier(openings, b, i, purse.is_closed) and openings.minimum(s) > 0 {
       purse.spare(openings, s) < 0
     } else {
       order >= asked(needs, openings, b, full_level, i)

@@ -13,7 +13,7 @@ spec fn is_within(
 ) -> Bool {
   cases.size == needs.count() and every i, order in cases {
     asked(needs, openings, b, level, i) <= order <= asked(needs, openings, b, full_level, i)
-      and (order == 0 or not is_barred(openings, b, i, is_closed))
+      and (order == 0 or not has_closed_supplier(openings, b, i, is_closed))
   }
 }
 
@@ -121,7 +121,7 @@ proof fn turn_stays_within(
 
   prove every i, order in raised {
     cases[i] <= order <= asked(needs, openings, b, full_level, i)
-      and (order == 0 or not is_barred(openings, b, i, after.is_closed))
+      and (order == 0 or not has_closed_supplier(openings, b, i, after.is_closed))
   } by {
     quantities.lower_levels_never_order_more(needs.need(i), level, full_level)
     only_open_suppliers_sell(needs, openings, b, level, cases, purse, i)
@@ -142,8 +142,8 @@ proof fn only_open_suppliers_sell(
   spec after = purse_after(needs, openings, b, level, cases, purse, cases.size)
   spec order = orders_after_turn(needs, openings, b, level, cases, purse)[i]
   claim order >= cases[i]
-  claim if is_barred(openings, b, i, after.is_closed) {
-    order == cases[i] and is_barred(openings, b, i, purse.is_closed)
+  claim if has_closed_supplier(openings, b, i, after.is_closed) {
+    order == cases[i] and has_closed_supplier(openings, b, i, purse.is_closed)
   }
 
   purse_follows(needs, openings, b, level, cases, purse, 0, cases.size)
@@ -209,7 +209,7 @@ proof fn batch_starts_sound(
 
   prove every i, order in cases {
     order <= asked(batches[b], openings, b, full_level, i)
-      and (order == 0 or not is_barred(openings, b, i, is_closed))
+      and (order == 0 or not has_closed_supplier(openings, b, i, is_closed))
   }
 }
 

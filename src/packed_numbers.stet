@@ -1,17 +1,17 @@
 // A list of numbers below 2^31, which takes two bytes for each unless one of them needs more.
 
-pub type Column { low: List<u16> = [], high: List<u16> = [] }
+pub type PackedNumbers { low: List<u16> = [], high: List<u16> = [] }
   where high.is_empty() or high.size == low.size
   claim every half in @high { half < 0x8000 }
 
-pub fn Column.new() -> Column {
+pub fn PackedNumbers.new() -> PackedNumbers {
   claim result.count() == 0
 
-  Column {}
+  PackedNumbers {}
 }
 
 // The number that's stored at an index, or 0 if there's none.
-pub spec fn Column.number(self, index: Int) -> Int {
+pub spec fn PackedNumbers.number(self, index: Int) -> Int {
   opaque
 
   claim 0 <= result < 1 << 31
@@ -19,9 +19,9 @@ pub spec fn Column.number(self, index: Int) -> Int {
   (@high.get(index) else 0) * 0x1_0000 + (@low.get(index) else 0)
 }
 
-pub inline fn Column.count(self) -> Size { @low.size }
+pub inline fn PackedNumbers.count(self) -> Size { @low.size }
 
-pub inline fn Column.at(self, index: Int) -> i32 {
+pub inline fn PackedNumbers.at(self, index: Int) -> i32 {
   require 0 <= index < @count()
   claim result == @number(index)
 
@@ -30,7 +30,7 @@ pub inline fn Column.at(self, index: Int) -> i32 {
 }
 
 // Fills `out` with the numbers from `first` on.
-pub inline fn Column.unpack(self, first: Size, edit out: [i32]) {
+pub inline fn PackedNumbers.unpack(self, first: Size, edit out: [i32]) {
   claim every i in 0..out.size { out[i] == @number(first + i) }
 
   low = @low[first..first + out.size]
@@ -43,7 +43,7 @@ pub inline fn Column.unpack(self, first: Size, edit out: [i32]) {
 }
 
 // Adds a number for each of the rows.
-pub inline fn Column.extend(edit self, rows: [u8], number: fn(Size) -> i32) {
+pub inline fn PackedNumbers.extend(edit self, rows: [u8], number: fn(Size) -> i32) {
   proved require every row in rows { number(row) >= 0 }
   claim @count() == old @count() + rows.size
   claim every i in 0..old @count() { @number(i) == (old self).number(i) }
@@ -71,7 +71,7 @@ pub inline fn Column.extend(edit self, rows: [u8], number: fn(Size) -> i32) {
 }
 
 // Returns the numbers with no room to spare, and keeps this list's room for new ones.
-pub fn Column.move_out(edit self) -> Column {
+pub fn PackedNumbers.move_out(edit self) -> PackedNumbers {
   claim identical(result, old self) and @count() == 0
 
   moved = copy self
@@ -81,16 +81,16 @@ pub fn Column.move_out(edit self) -> Column {
 }
 
 test "numbers come back as they went in" (batches: List<List<List<(u32, u8)>>>) {
-  var column = Column()
+  var packed = PackedNumbers()
   for batch in batches {
     var expected = List<i32>()
     for run in batch {
       numbers = run.first_items(256).map(((bits, shift)) => i32(bits >> (1 + Int(shift) % 31)))
-      column.extend(List.filled_by(numbers.size, row => u8(row)), row => numbers[row])
+      packed.extend(List.filled_by(numbers.size, row => u8(row)), row => numbers[row])
       expected.extend(numbers)
     }
 
-    moved = column.move_out()
+    moved = packed.move_out()
     expect List.filled_by(moved.count(), i => moved.at(i)) == expected
     var unpacked = List.filled(expected.size / 2, i32(0))
     moved.unpack(expected.size - unpacked.size, edit unpacked)
