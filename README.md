@@ -226,7 +226,8 @@ are checked as the program runs, and a failed check stops it.
   asks for a case unless at least half of it should sell before the next delivery.
 - No item gets more than its full order, unless its supplier's full orders miss the minimum. That
   supplier then gets exactly its opening order, or nothing.
-- The SIMD code gives exactly the same numbers as plain arithmetic (src/lane.stet, src/lanes.stet).
+- The SIMD code gives exactly the same numbers as plain arithmetic (src/needs.stet,
+  src/float_quantities.stet).
 
 **Sharing the budget** (src/budget.stet, src/openings.stet)
 - The orders are exactly those of sharing it one level and one item at a time, as src/sharing.stet

@@ -1,5 +1,5 @@
 import ./items { Item, Items, Policy, run_size }
-import ./lanes { Needs, Run }
+import ./needs { Needs, Run }
 
 // Assesses the items in runs, and keeps them all.
 pub fn needs_of(items: [Item], policy: Policy) -> Needs {

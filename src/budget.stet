@@ -11,7 +11,7 @@ part sharing, proofs/budget, proofs/sharing
 
 import parallel
 import ./items { Item, Policy, Price, never_spoils }
-import ./lanes { Needs }
+import ./needs { Needs }
 import ./openings { Openings, Turn, is_item, is_place }
 import ./quantities { Count, Level, Need, demand_level, full_level }
 import ./top_ups { sells_in_time }

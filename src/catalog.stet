@@ -6,7 +6,7 @@ import cpu/simd512
 import ./packed_numbers { PackedNumbers }
 import ./hashes
 import ./items { Item, Policy, run_size }
-import ./lanes { Needs }
+import ./needs { Needs, Run }
 import ./names { Name, Names, Numbering, PackedNames }
 import ./quantities { Count, full_level }
 import ./repeats { Keys }
@@ -214,7 +214,7 @@ fn read_on_core(body: Body, policy: Policy, core: Size) -> CoreResult {
 
 // A core builds each of its batches in the same space.
 data Builder {
-  run: lanes.Run = lanes.Run(),
+  run: Run = Run(),
   run_hashes: [u64; run_size] = [0; run_size],
   name_hashes: List<u64> = [],
   needs: Needs = Needs(),
@@ -226,12 +226,12 @@ data Builder {
 }
 
 fn Builder.add(edit self, text: [u8], rows: Rows, policy: Policy) {
-  // It keeps the plain arithmetic's Need for each item that's short of stock, in the file's order.
-  spec short_rows = range_list(0, rows.count)
-    .filter(row => quantities.assess(rows.items.at(row), policy).is_short())
-  claim @needs.count() == old @needs.count() + short_rows.size
+  // It keeps the plain arithmetic's Need for each item that needs attention, in the file's order.
+  spec kept_rows = range_list(0, rows.count)
+    .filter(row => quantities.assess(rows.items.at(row), policy).needs_attention())
+  claim @needs.count() == old @needs.count() + kept_rows.size
   claim every i in 0..old @needs.count() { @needs.need(i) == (old @needs).need(i) }
-  claim every i, row in short_rows {
+  claim every i, row in kept_rows {
     @needs.need(old @needs.count() + i) == quantities.assess(rows.items.at(row), policy)
   }
 
@@ -240,18 +240,18 @@ fn Builder.add(edit self, text: [u8], rows: Rows, policy: Policy) {
     == if policy.top_up_days == 0 {
       old @top_ups
     } else {
-      old @top_ups + short_rows.map(row => top_ups.assess(rows.items.at(row), policy))
+      old @top_ups + kept_rows.map(row => top_ups.assess(rows.items.at(row), policy))
     }
 
   hashes.of_cells(text, rows.names, rows.count, edit @run_hashes)
   @name_hashes.extend(@run_hashes[..rows.count])
   @run.assess(rows.items, rows.count, policy)
-  @needs.extend(@run, rows.items, @run.short_rows)
+  @needs.extend(@run, rows.items, @run.kept_rows)
   if policy.top_up_days > 0 {
-    @top_ups.append(@run.short_rows.map(row => top_ups.assess(rows.items.at(row), policy)))
+    @top_ups.append(@run.kept_rows.map(row => top_ups.assess(rows.items.at(row), policy)))
   }
 
-  add_names(text, rows.names, @run.short_rows, edit @names)
+  add_names(text, rows.names, @run.kept_rows, edit @names)
   hashes.of_cells(text, rows.suppliers, rows.count, edit @run_hashes)
   @add_suppliers(text, rows.suppliers)
 }
@@ -263,12 +263,12 @@ simd fn add_names(text: [u8], cells: Cells, rows: [u8], edit names: Names) {
 
 simd fn Builder.add_suppliers(edit self, text: [u8], cells: Cells) {
   simd512.enable()
-  for row in @run.short_rows { @numbering.prefetch(@run_hashes[Int(row)]) }
-  for row in @run.short_rows {
+  for row in @run.kept_rows { @numbering.prefetch(@run_hashes[Int(row)]) }
+  for row in @run.kept_rows {
     @run_suppliers[Int(row)] = i32(@numbering.number(cells.at(text, row), @run_hashes[Int(row)]))
   }
 
-  @suppliers.extend(@run.short_rows, row => @run_suppliers[row])
+  @suppliers.extend(@run.kept_rows, row => @run_suppliers[row])
 }
 
 fn Builder.finish(edit self, number: Size, core: Size) -> Batch {

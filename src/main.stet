@@ -5,7 +5,7 @@ import system
 import ./budget
 import ./catalog { Catalog }
 import ./items { Policy, ReviewDays, TopUpDays }
-import ./lanes
+import ./needs
 import ./openings { Openings }
 import ./report
 import ./source
@@ -110,7 +110,7 @@ fn main() -> u8 {
     }
   }
 
-  claim before lanes.Run.assess(_, _, _, policy) {
+  claim before needs.Run.assess(_, _, _, policy) {
     any cli.read<Options>(_, _, _, _, _) returned options {
       policy.safety_factor == options.safety_factor.units
         and policy.review_days == options.review_days

@@ -9,7 +9,7 @@ part opening_rules, proofs/openings
 
 import parallel
 import ./catalog { Catalog }
-import ./lanes { Needs }
+import ./needs { Needs }
 import ./quantities { Count, Level, demand_level, full_level }
 import ./supplier_file { Amount, Terms }
 import ./top_ups { ExtendedLevel, last_level }

@@ -122,7 +122,7 @@ fn nearest_cases(shortfall: Int, case_size: CaseSize) -> Int {
 
 // Whether the stock is below the whole target, or leaves a gap once it spoils. Only such an item
 // can need an order or be at risk.
-pub inline fn Need.is_short(self) -> Bool { (@stock - @demand < @cushion) | (@gap > 0) }
+pub inline fn Need.needs_attention(self) -> Bool { (@stock - @demand < @cushion) | (@gap > 0) }
 
 pub fn Need.target(self, level: Level) -> Int {
   // The demand is only cut once the whole cushion has gone.

@@ -116,10 +116,10 @@ pub proof fn spoiling_stock_is_listed(item: Item, policy: Policy, cases: Count) 
   }
 }
 
-// So the items that aren't short can be counted and forgotten.
-pub proof fn only_short_items_are_listed(item: Item, policy: Policy, level: Level) {
+// So the items that need no attention can be counted and forgotten.
+pub proof fn other_items_can_be_forgotten(item: Item, policy: Policy, level: Level) {
   claim {
     need = quantities.assess(item, policy)
-    need.is_short() or (need.cases(level) == 0 and risk(need, 0) is none)
+    need.needs_attention() or (need.cases(level) == 0 and risk(need, 0) is none)
   }
 }

@@ -1,4 +1,5 @@
-// The stock file's bytes, which several cores can read a piece at a time.
+// The bytes of an input file, whether it's the stock file or the suppliers file. Several cores can
+// read them a piece at a time.
 import io
 import system
 

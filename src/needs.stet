@@ -1,4 +1,5 @@
-// The arithmetic of quantities.stet for many items at once, one in each vector lane.
+// Stores many items' Needs, and does the arithmetic of quantities.stet for them all at once, with
+// one item in each vector lane.
 //
 // Vector units can't divide integers, so the lanes are floats that hold whole numbers. The ranges
 // in items.stet keep those small enough for floats.stet to divide exactly.
@@ -6,7 +7,7 @@ import cpu/simd
 import cpu/simd512
 import ./packed_numbers { PackedNumbers }
 import ./floats { ceil_times, floor_times, to_count }
-import ./lane
+import ./float_quantities
 import ./items { CaseSize, Items, Policy, Price, max_price, max_units, never_spoils, run_size }
 import ./quantities { Count, Level, Need, Percent, demand_level, max_count }
 import ./risks
@@ -184,7 +185,7 @@ pub type Run {
   lead_gap: [Count; run_size] = [0; run_size],
   gap: [Count; run_size] = [0; run_size],
   full_cases: [Count; run_size] = [0; run_size],
-  pub readonly short_rows: List<u8> = [],  // the items whose stock is too low, or won't keep
+  pub readonly kept_rows: List<u8> = [],  // the items that need attention
 }
 
 pub fn Run.new() -> Run { Run {} }
@@ -210,10 +211,10 @@ pub simd fn Run.assess(edit self, items: Items, count: Size, policy: Policy) {
   require count <= run_size
   claim every row in 0..count { @at(items, row) == quantities.assess(items.at(row), policy) }
 
-  // The items that are short of stock are listed once each, in order.
-  claim @short_rows
+  // The items that need attention are listed once each, in order.
+  claim @kept_rows
     == range_list(0, count)
-      .filter(row => quantities.assess(items.at(row), policy).is_short())
+      .filter(row => quantities.assess(items.at(row), policy).needs_attention())
       .map(row => u8(row))
 
   simd512.enable()
@@ -221,7 +222,7 @@ pub simd fn Run.assess(edit self, items: Items, count: Size, policy: Policy) {
     // Each row so far has the plain arithmetic's Need.
     invariant every k in 0..row { @at(items, k) == quantities.assess(items.at(k), policy) }
 
-    need = lane.assess(items.at(row), policy)
+    need = float_quantities.assess(items.at(row), policy)
     @lead_demand[row] = need.lead_demand
     @demand[row] = need.demand
     @cushion[row] = need.cushion
@@ -230,10 +231,10 @@ pub simd fn Run.assess(edit self, items: Items, count: Size, policy: Policy) {
     @full_cases[row] = need.full_cases
   }
 
-  var short_rows = @short_rows.take()
-  short_rows.clear()
-  select(count, row => @at(items, row).is_short(), row => u8(row), edit short_rows)
-  @short_rows = short_rows
+  var kept_rows = @kept_rows.take()
+  kept_rows.clear()
+  select(count, row => @at(items, row).needs_attention(), row => u8(row), edit kept_rows)
+  @kept_rows = kept_rows
 }
 
 // Some Needs, unpacked so that they load straight into lanes. It has only the fields that an order
