@@ -4,6 +4,7 @@ import cores
 import parallel
 import cpu/simd512
 import ./packed_numbers { PackedNumbers }
+import ./csv_lines { Invalid }
 import ./hashes
 import ./items { Item, Policy, run_size }
 import ./needs { Needs, Run }
@@ -87,8 +88,6 @@ pub inline fn Catalog.cases(self, batch: Size, row: Size, level: ExtendedLevel) 
   top_up = if @top_ups[batch].is_empty() { TopUp {} } else { @top_ups[batch][row] }
   top_ups.cases(@needs[batch].at(row), top_up, level)
 }
-
-pub data Invalid { message: Text }
 
 // A batch of this size stays in a core's cache while it's read, parsed and assessed.
 const usual_batch_bytes = 256 * 1024

@@ -2,7 +2,11 @@
 import csv
 import unicode
 
+// What's wrong with one line.
 pub data Problem { text: Text }
+
+// Why a whole file is refused.
+pub data Invalid { message: Text }
 
 pub const byte_order_mark = "\u{feff}"
 

@@ -4,6 +4,7 @@ import io
 import system
 import ./budget
 import ./catalog { Catalog }
+import ./csv_lines { Invalid }
 import ./items { Policy, ReviewDays, TopUpDays }
 import ./needs
 import ./openings { Openings }
@@ -39,6 +40,17 @@ fn report_error(exit_code: u8, message: Str) -> u8 {
   io.report(exit_code, "reorder: {system.unquoted_line(message)}")
 }
 
+fn policy_for(options: Options) -> Policy {
+  Policy {
+    safety_factor: options.safety_factor.units,
+    review_days: options.review_days,
+
+    // This is only for speed and memory. With no suppliers file nothing is topped up, whatever the
+    // days, and 0 tells the catalog not to work out and store a top-up for each item.
+    top_up_days: if options.suppliers is none { 0 } else { options.top_up_days },
+  }
+}
+
 // For a smaller file, starting threads or clearing huge pages would take more time than it saves.
 const min_threaded_bytes = 256 * 1024
 const min_huge_page_bytes = 32 * 1024 * 1024
@@ -55,11 +67,8 @@ fn read_terms(file: cli.File?) -> Terms? {
   claim if succeeds { (result is none) == (file is none) }
 
   named = try file
-  source.with_file(
-    named.path(),
-    bytes => supplier_file.read(bytes),
-  ) catch supplier_file.Invalid(e) {
-    fail supplier_file.Invalid { message: "\"{named.text()}\": {e.message}" }
+  source.with_file(named.path(), bytes => supplier_file.read(bytes)) catch Invalid(e) {
+    fail Invalid { message: "\"{named.text()}\": {e.message}" }
   }
 }
 
@@ -120,9 +129,9 @@ fn main() -> u8 {
   // There's only one report, and the exit code says what went wrong, if anything did.
   claim report.write.calls.size <= 1
   claim if report.write returned _ { result == 0 }
-  claim if read_stock failed catalog.Invalid(_) { result == 1 }
+  claim if read_stock failed Invalid(_) { result == 1 }
   claim if read_stock failed io.Error(_) { result == 2 }
-  claim if read_terms failed supplier_file.Invalid(_) { result == 1 }
+  claim if read_terms failed Invalid(_) { result == 1 }
   claim if read_terms failed io.Error(_) { result == 2 }
   claim if report.write failed _ { result == 3 or result == broken_pipe }
 
@@ -131,22 +140,14 @@ fn main() -> u8 {
   claim if result == 0 { report.write returned _ or cli.read<Options> failed _ }
 
   options = cli.read<Options>("reorder", reject_repeats: true) catch e { return cli.report(e) }
-  terms = read_terms(options.suppliers) catch e {
-    return match e {
-      supplier_file.Invalid(invalid) => report_error(1, invalid.message)
-      io.Error(reason) => report_error(2, "{reason}")
-    }
-  }
 
-  policy = Policy {
-    safety_factor: options.safety_factor.units,
-    review_days: options.review_days,
-    top_up_days: if terms is none { 0 } else { options.top_up_days },
-  }
-
-  stock = read_stock(options.file?.path(), policy) catch e {
+  // The suppliers file comes first, so it's the one that's reported if both are at fault.
+  (terms, stock) = (
+    read_terms(options.suppliers),
+    read_stock(options.file?.path(), policy_for(options)),
+  ) catch e {
     return match e {
-      catalog.Invalid(invalid) => report_error(1, invalid.message)
+      Invalid(invalid) => report_error(1, invalid.message)
       io.Error(reason) => report_error(2, "{reason}")
     }
   }

@@ -39,6 +39,7 @@ pub fn with_file<T: Owned, E>(path: Path?, work: fn(Source) -> T fails E | io.Er
 // Standard input comes as a stream if it was partly read, or is open for writing too. It may still
 // be a file, which only /dev/stdin can tell.
 fn with_input_stream<T: Owned, E>(work: fn(Source) -> T fails E | io.Error) -> T {
+  // The size and time have to be noted before the reading, or a change during it would be missed.
   found = io.stat("/dev/stdin")
   source = Source.bytes(io.stdin().read_all())
   stat = found else return work(source)

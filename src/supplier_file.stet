@@ -1,5 +1,5 @@
 // Reads the suppliers file, which is CSV with a header, and then one supplier on each line.
-import ./csv_lines { Problem }
+import ./csv_lines { Invalid, Problem }
 import ./source { Source, Span }
 
 const max_amount = 100_000_000_000
@@ -10,8 +10,6 @@ pub type Terms { by_name: Map<List<u8>, Row> }
 
 pub fn Terms.minimum(self, supplier: [u8]) -> Amount { @by_name.get(supplier)?.minimum else 0 }
 pub fn Terms.charge(self, supplier: [u8]) -> Amount { @by_name.get(supplier)?.charge else 0 }
-
-pub data Invalid { message: Text }
 
 data Row { supplier: Text, minimum: Amount, charge: Amount }
 
