@@ -154,3 +154,17 @@ spec fn raised_order(
 spec fn asked(needs: Needs, openings: Openings, b: Int, level: Level, i: Int) -> Count {
   i32(max(Int(needs.need(i).cases(level)) - openings.part(b, i), 0))
 }
+
+// Whether these cases and this purse are what the plain way has at that point.
+spec fn is_plain(
+  batches: [Needs],
+  openings: Openings,
+  budget: Cents,
+  level: Level,
+  raised: Size,
+  cases: [List<Count>],
+  purse: Purse,
+) -> Bool {
+  progress = plain_progress(batches, openings, budget, level, raised)
+  progress.cases == cases and progress.purse == purse
+}
