@@ -17,7 +17,7 @@ import ./items { Item, Policy, Price, never_spoils }
 import ./needs { Needs }
 import ./openings { Openings, Turn, is_item, is_place }
 import ./quantities { Count, Level, Need, demand_level, full_level }
-import ./top_ups { sells_in_time }
+import ./promises { sells_in_time }
 
 pub type Cents = Int where it >= 0
 
@@ -123,7 +123,7 @@ pub proof fn orders_keep_the_rules(
       or (found.full_cost > budget and item.case_price > budget - found.spent)
   }
 
-  if item.shelf_days != never_spoils { quantities.nothing_spoils(item, policy, full_level) }
+  promises.nothing_spoils(item, policy, full_level)
 }
 
 // If the budget pays for the whole demand, the rounding of the levels below it leaves no trace. The

@@ -7,6 +7,7 @@ import ./budget { Cents, Plan }
 import ./catalog { Catalog }
 import ./items { Item, Policy, max_top_up_days }
 import ./openings { Openings, is_item, is_place, supplier_cost }
+import ./promises
 import ./quantities { Count, full_level }
 import ./selection { select }
 import ./top_ups

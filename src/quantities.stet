@@ -164,43 +164,6 @@ pub fn Need.cases(self, level: Level) -> Count {
   i32(min(wanted, Int(@full_cases)))
 }
 
-// At the expected demand, an order sells within its shelf life, even after all the older stock.
-pub proof fn nothing_spoils(item: Item, policy: Policy, level: Level) {
-  require item.shelf_days != never_spoils
-  claim {
-    units = assess(item, policy).cases(level) * item.case_size
-    all_units = item.on_hand + item.on_order + units
-    units * 1000 <= item.daily_demand * item.shelf_days
-      and (units == 0 or all_units * 1000 <= item.daily_demand * (item.lead_days + item.shelf_days))
-  }
-}
-
-// While money is too short for all the demand, none goes on a case that would mostly sit unsold.
-// At least half of an order's last case sells before the next delivery, after all the older stock.
-pub proof fn scarce_money_buys_what_sells(item: Item, policy: Policy, level: Level) {
-  require level < demand_level
-  claim {
-    cases = assess(item, policy).cases(level)
-    all_units = item.on_hand + item.on_order + cases * item.case_size
-    cases == 0
-      or all_units * 1000 - item.case_size * 500
-        <= item.daily_demand * (item.lead_days + policy.review_days)
-  }
-}
-
-// With enough money, an item gets its whole target, unless one more case wouldn't sell in time.
-pub proof fn only_shelf_life_limits_a_full_order(item: Item, policy: Policy) {
-  claim {
-    need = assess(item, policy)
-    units = need.cases(full_level) * item.case_size
-    more = units + item.case_size
-    need.stock + units >= need.demand + need.cushion
-      or (item.shelf_days != never_spoils
-        and (more * 1000 > item.daily_demand * item.shelf_days
-          or (need.stock + more) * 1000 > item.daily_demand * (item.lead_days + item.shelf_days)))
-  }
-}
-
 // The search for a level that fits the budget relies on these two.
 pub proof fn lower_levels_never_order_more(need: Need, low: Level, high: Level) {
   require low <= high

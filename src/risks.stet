@@ -77,45 +77,6 @@ pub inline fn risk(need: Need, cases: Count) -> Risk? {
   Risk { danger, shortage: Shortage { units: target - covered, target, limit } }
 }
 
-// Whether an item is in a danger, in the stock file's terms. Rates are in thousandths of a unit.
-spec fn is_in_danger(item: Item, policy: Policy, cases: Count, danger: Danger) -> Bool {
-  need = quantities.assess(item, policy)
-  ordered = cases * item.case_size
-  stock = item.on_hand + item.on_order
-  (rate, days) = (item.daily_demand, item.lead_days + policy.review_days)
-  spoils = item.shelf_days != never_spoils
-  match danger {
-    :before_delivery => stock * 1000 < rate * item.lead_days
-    :spoils_before_delivery =>
-      spoils and item.on_order * 1000 < rate * (item.lead_days - item.shelf_days)
-    :before_next_delivery => (stock + ordered) * 1000 < rate * days
-    :spoils_before_next_delivery =>
-      spoils and (item.on_order + ordered) * 1000 < rate * (days - item.shelf_days)
-    :thin_cushion => stock + ordered < need.demand + need.cushion
-  }
-}
-
-// The danger that's named is a real one, and the item is in none that's worse.
-pub proof fn the_worst_danger_is_named(item: Item, policy: Policy, cases: Count, danger: Danger) {
-  spec found = risk(quantities.assess(item, policy), cases)
-  claim if found?.danger == danger { is_in_danger(item, policy, cases, danger) }
-  claim if is_in_danger(item, policy, cases, danger) {
-    found is some(named) and Int(named.danger) <= Int(danger)
-  }
-}
-
-// Once the stock on hand has spoiled, only the orders are left to sell. If they wouldn't last until
-// the next delivery, the item is listed, however much is on hand and whatever is ordered today.
-pub proof fn spoiling_stock_is_listed(item: Item, policy: Policy, cases: Count) {
-  require item.shelf_days != never_spoils
-
-  spec days_without_stock = item.lead_days + policy.review_days - item.shelf_days
-  claim if (item.on_order + cases * item.case_size) * 1000
-      < item.daily_demand * days_without_stock {
-    risk(quantities.assess(item, policy), cases) is not none
-  }
-}
-
 // So the items that need no attention can be counted and forgotten.
 pub proof fn other_items_can_be_forgotten(item: Item, policy: Policy, level: Level) {
   claim {

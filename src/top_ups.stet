@@ -53,45 +53,3 @@ pub proof fn higher_levels_never_order_less(
 
   quantities.lower_levels_never_order_more(need, min(low, full_level), min(high, full_level))
 }
-
-// What a top-up day means for one item, in the terms of the stock file.
-pub proof fn top_ups_keep_the_rules(item: Item, policy: Policy, day: TopUpDays) {
-  spec need = quantities.assess(item, policy)
-  spec order = cases(need, assess(item, policy), full_level + day)
-  spec stock = item.on_hand + item.on_order
-  spec target = need.demand + need.cushion
-
-  // It never orders an item whose stock covers its target, or anything that would spoil.
-  claim if stock >= target { order == 0 }
-  claim order == 0 or sells_in_time(item, order)
-
-  // Beyond a full order, it never buys further ahead than the policy allows.
-  claim order <= need.full_cases or is_within_top_up_days(item, policy, order)
-
-  // Within those limits, it's the fewest cases that reach the aim, in thousandths of a unit.
-  spec aim = target * 1000 + item.daily_demand * min(day, policy.top_up_days)
-  claim order == 0 or (stock + (order - 1) * item.case_size) * 1000 < aim
-  claim stock >= target
-    or (stock + order * item.case_size) * 1000 >= aim
-    or not sells_in_time(item, order + 1)
-    or not is_within_top_up_days(item, policy, order + 1)
-
-  // Those limits never cut into the full order.
-  claim order >= need.full_cases
-}
-
-// Whether these cases sell within their shelf life, even after all the older stock.
-pub spec fn sells_in_time(item: Item, order: Int) -> Bool {
-  units = order * item.case_size
-  item.shelf_days == never_spoils
-    or (units * 1000 <= item.daily_demand * item.shelf_days
-      and (item.on_hand + item.on_order + units) * 1000
-        <= item.daily_demand * (item.lead_days + item.shelf_days))
-}
-
-// Whether the stock and these cases are at most the full target plus the top-up days' demand.
-pub spec fn is_within_top_up_days(item: Item, policy: Policy, order: Int) -> Bool {
-  need = quantities.assess(item, policy)
-  (item.on_hand + item.on_order + order * item.case_size) * 1000
-    <= (need.demand + need.cushion) * 1000 + item.daily_demand * policy.top_up_days
-}

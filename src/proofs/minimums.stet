@@ -41,10 +41,10 @@ pub proof fn top_ups_do_no_harm(
 
   // Nothing is ordered when stock covers the target, or that can't sell before it spoils.
   claim if item.on_hand + item.on_order >= need.demand + need.cushion { cases == 0 }
-  claim cases == 0 or top_ups.sells_in_time(item, cases)
+  claim cases == 0 or promises.sells_in_time(item, cases)
 
   // A top-up never takes it past its full target plus the top-up days' demand.
-  claim cases <= need.full_cases or top_ups.is_within_top_up_days(item, policy, cases)
+  claim cases <= need.full_cases or promises.is_within_top_up_days(item, policy, cases)
 
   // If its supplier's full orders reach the minimum, it gets no more than its own. If they miss it,
   // it gets just its part of the opening order, or else nothing.
@@ -56,7 +56,7 @@ pub proof fn top_ups_do_no_harm(
 
   prove openings.is_modest(catalog, b, row) and openings.is_final(catalog, b, row)
   prove cases <= catalog.wanted(b, row, top_ups.last_level)
-  top_ups.top_ups_keep_the_rules(item, policy, max_top_up_days)
+  promises.top_ups_keep_the_rules(item, policy, max_top_up_days)
 }
 
 // A supplier's orders before this row of this batch have all its parts, unless it's closed.
