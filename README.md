@@ -207,14 +207,14 @@ and printing the report are mostly only tested,** so every rule below relies on 
 The rules hold for every input on which the run finishes. Indexes and sums that aren't proved safe
 are checked as the program runs, and a failed check stops it.
 
-**Money** (src/budget.stet, src/proofs/charges.stet, src/proofs/minimums.stet)
+**Money** (src/promises.stet, src/budget.stet)
 - Total spending, with charges, never exceeds the budget.
 - A supplier's charge is paid once if it gets an order, and never otherwise.
 - A supplier's total is its cases at their prices, plus its charge. Those totals add up to the total
   spending.
 - A supplier's goods cost either nothing or at least its minimum. A charge never counts toward it.
 
-**Each item's order** (src/quantities.stet, src/top_ups.stet, src/proofs/minimums.stet)
+**Each item's order** (src/promises.stet, src/quantities.stet)
 - It's a whole number of cases.
 - Nothing is ordered when stock covers the target, even as a top-up.
 - Every order sells within its shelf life at the expected demand, even a top-up.
@@ -244,7 +244,7 @@ are checked as the program runs, and a failed check stops it.
 - If the budget pays for 100% of demand, with the opening orders and charges that are due by then,
   the rounding of the lower levels has no effect.
 
-**Items at risk** (src/risks.stet)
+**Items at risk** (src/promises.stet, src/risks.stet)
 - An item is at risk exactly when the table above says so, and the first danger that applies is
   named. That includes stock that will spoil and leave a gap.
 - Its shortage is counted from the full target. The budget or the minimum is blamed just when the

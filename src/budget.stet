@@ -13,11 +13,10 @@
 part level_search, buying, sharing, budget_rules, proofs/budget, proofs/sharing
 
 import parallel
-import ./items { Item, Policy, Price, never_spoils }
+import ./items { Price }
 import ./needs { Needs }
 import ./openings { Openings, Turn, is_item, is_place }
-import ./quantities { Count, Level, Need, demand_level, full_level }
-import ./promises { sells_in_time }
+import ./quantities { Count, Level, full_level }
 
 pub type Cents = Int where it >= 0
 
@@ -88,57 +87,6 @@ fn whole_orders(openings: Openings, b: Size, cases: [Count], purse: Purse) -> Li
     } else {
       Count(cases[i] + openings.cases[b][i])
     }
-  })
-}
-
-// What a plan with no minimums means for one item, in the terms of the stock file.
-pub proof fn orders_keep_the_rules(
-  batches: [Needs],
-  budget: Cents,
-  b: Size,
-  i: Size,
-  item: Item,
-  policy: Policy,
-) {
-  require b < batches.size, i < batches[b].count()
-  require batches[b].need(i) == quantities.assess(item, policy)
-
-  spec need = quantities.assess(item, policy)
-  spec stock = item.on_hand + item.on_order
-
-  // Nothing is ordered when stock covers the target, and no case is ordered that it can do without.
-  claim if plan(batches, budget) returns found {
-    cases = found.cases[b][i]
-    cases == 0 or stock + (cases - 1) * item.case_size < need.demand + need.cushion
-  }
-
-  // At the expected demand, the order sells within its shelf life, even after all the older stock.
-  claim if plan(batches, budget) returns found {
-    found.cases[b][i] == 0 or sells_in_time(item, found.cases[b][i])
-  }
-
-  // An order is only less than full, and so blamed on the budget, if the money really ran out.
-  claim if plan(batches, budget) returns found {
-    found.cases[b][i] == need.full_cases
-      or (found.full_cost > budget and item.case_price > budget - found.spent)
-  }
-
-  promises.nothing_spoils(item, policy, full_level)
-}
-
-// If the budget pays for the whole demand, the rounding of the levels below it leaves no trace. The
-// sharing goes on from exactly the orders for 100% of demand, with all the rest of the money.
-pub proof fn lower_levels_leave_no_trace(batches: [Needs], openings: Openings, budget: Cents) {
-  require openings.suit(batches), level_cost(batches, openings, demand_level) <= budget
-
-  spec progress = plain_progress(batches, openings, budget, demand_level, 0)
-  claim progress.purse.left == budget - level_cost(batches, openings, demand_level)
-  claim every b, needs in batches { is_at(progress.cases[b], needs, openings, b, demand_level) }
-
-  ample_progress(batches, openings, budget, Outlook {
-    level: demand_level,
-    raised_batches: 0,
-    full_cost: 0,
   })
 }
 

@@ -15,7 +15,7 @@ pub spec fn batch_cost(cases: [Count], needs: Needs) -> Int {
 }
 
 // What the plain arithmetic's orders cost at a level, with the opening orders that are due by then.
-spec fn level_cost(batches: [Needs], openings: Openings, level: Level) -> Int {
+pub spec fn level_cost(batches: [Needs], openings: Openings, level: Level) -> Int {
   range_list(0, batches.size).sum(b => level_cost_of_batch(batches, openings, level, b))
     + openings.paid(openings.closed_before(level + 1, 0, 0))
 }
@@ -135,7 +135,7 @@ spec fn is_whole(
 }
 
 // Whether these are the cases that this level asks for.
-spec fn is_at(cases: [Count], needs: Needs, openings: Openings, b: Int, level: Level) -> Bool {
+pub spec fn is_at(cases: [Count], needs: Needs, openings: Openings, b: Int, level: Level) -> Bool {
   cases.size == needs.count()
     and every i, order in cases { order == asked(needs, openings, b, level, i) }
 }

@@ -1,7 +1,7 @@
 // Spends the budget, from the level that the search found up to the full one.
 part of budget
 
-data Purse { left: Cents, is_closed: List<Bool> }
+pub data Purse { left: Cents, is_closed: List<Bool> }
 
 // Returns each item's cases beyond the opening orders, and what's left once they're bought.
 fn share_budget(

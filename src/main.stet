@@ -8,6 +8,7 @@ import ./csv_lines { Invalid }
 import ./items { Policy, ReviewDays, TopUpDays }
 import ./needs
 import ./openings { Openings }
+import ./promises  // Nothing calls these. This makes them part of the program's proof.
 import ./report
 import ./source
 import ./supplier_file { Terms }

@@ -1,16 +1,13 @@
 // Puts the orders in the report's order: by supplier, and then as they come in the file.
-part order_parts, proofs/orders, proofs/minimums, proofs/charges
+part order_parts, proofs/orders, proofs/minimums
 
 import parallel
 import cpu/simd512
 import ./budget { Cents, Plan }
 import ./catalog { Catalog }
-import ./items { Item, Policy, max_top_up_days }
-import ./openings { Openings, is_item, is_place, supplier_cost }
-import ./promises
-import ./quantities { Count, full_level }
+import ./openings { Openings, is_place }
+import ./quantities { Count }
 import ./selection { select }
-import ./top_ups
 
 pub data Place { batch: Int, row: Int }
 
@@ -110,27 +107,6 @@ pub fn sort(catalog: Catalog, plan: Plan) -> Orders {
   Orders { parts, starts }
 }
 
-// What a sort means for the buyer.
-pub proof fn nothing_is_lost(catalog: Catalog, plan: Plan, sorted: Orders) {
-  require sorted.are_for(catalog, plan), plan.cases.size == catalog.needs.size
-
-  // Each item with some cases to order is listed exactly once, and no other item is.
-  claim every place: Place { sorted.all().count_of(place) == Int(is_ordered(plan, place)) }
-
-  // The suppliers' totals add up to what the planned cases cost.
-  claim range_list(0, catalog.supplier_count()).sum(supplier => sorted.total(supplier))
-    == budget.total_cost(plan.cases, catalog.needs)
-
-  (places, count) = (planned(plan, 0, plan.cases.size), catalog.supplier_count())
-  prove every place: Place { sorted.all().count_of(place) == Int(is_ordered(plan, place)) } by {
-    planned_once(plan, plan.cases.size, place)
-    listed_once(catalog, sorted.parts, places, count, place)
-  }
-
-  planned_cost(catalog, plan, plan.cases.size)
-  totals_add_up(catalog, plan, places, count)
-}
-
 // Whether a supplier's orders start at this position.
 pub spec fn Orders.is_first(self, position: Int) -> Bool {
   any start in @starts { start == position }
@@ -163,7 +139,7 @@ pub proof fn supplier_of(
   }
 }
 
-spec fn is_ordered(plan: Plan, place: Place) -> Bool {
+pub spec fn is_ordered(plan: Plan, place: Place) -> Bool {
   plan.cases.get(place.batch) is some(cases) and (cases.get(place.row) else 0) > 0
 }
 

@@ -6,10 +6,10 @@
 part of budget
 
 // The cases are those beyond the opening orders.
-spec data Progress { cases: List<List<Count>>, purse: Purse }
+pub spec data Progress { cases: List<List<Count>>, purse: Purse }
 
 // Every batch has had its turn at `level`, and the first `raised` have had it at the level above.
-spec fn plain_progress(
+pub spec fn plain_progress(
   batches: [Needs],
   openings: Openings,
   budget: Cents,

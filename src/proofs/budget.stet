@@ -212,6 +212,16 @@ proof fn ample_progress(batches: [Needs], openings: Openings, budget: Cents, out
   }
 }
 
+pub proof fn level_is_reached(batches: [Needs], openings: Openings, budget: Cents, level: Level) {
+  require openings.suit(batches), level_cost(batches, openings, level) <= budget
+
+  spec progress = plain_progress(batches, openings, budget, level, 0)
+  claim progress.purse.left == budget - level_cost(batches, openings, level)
+  claim every b, needs in batches { is_at(progress.cases[b], needs, openings, b, level) }
+
+  ample_progress(batches, openings, budget, Outlook { level, raised_batches: 0, full_cost: 0 })
+}
+
 proof fn start_is_plain(
   batches: [Needs],
   openings: Openings,

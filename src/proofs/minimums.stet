@@ -1,66 +1,8 @@
-// What a plan with suppliers' minimums means for the buyer.
+// Lemmas for the promise that suppliers' minimums are met.
 part of orders
 
-// Every supplier's order is either nothing, or at least its minimum.
-pub proof fn minimums_are_met(
-  catalog: Catalog,
-  openings: Openings,
-  limit: Cents,
-  plan: Plan,
-  sorted: Orders,
-  s: Size,
-) {
-  require openings.are_for(catalog), plan.keeps_to(catalog.needs, openings, limit)
-  require sorted.are_for(catalog, plan), s < catalog.supplier_count(), s < openings.suppliers.size
-  claim if plan.is_closed[s] {
-    sorted.total(s) == 0
-  } else {
-    sorted.total(s) >= openings.suppliers[s].minimum
-  }
-
-  parts_are_ordered(catalog, openings, limit, plan, s, plan.cases.size, 0)
-}
-
-// What it means for one item, in the terms of the stock file.
-pub proof fn top_ups_do_no_harm(
-  catalog: Catalog,
-  openings: Openings,
-  limit: Cents,
-  plan: Plan,
-  b: Size,
-  row: Size,
-  item: Item,
-  policy: Policy,
-) {
-  require openings.are_for(catalog), plan.keeps_to(catalog.needs, openings, limit)
-  require is_item(catalog.needs, b, row), catalog.holds(b, row, item, policy)
-
-  spec need = quantities.assess(item, policy)
-  spec cases = plan.cases[b][row]
-  spec s = catalog.rank(b, row)
-
-  // Nothing is ordered when stock covers the target, or that can't sell before it spoils.
-  claim if item.on_hand + item.on_order >= need.demand + need.cushion { cases == 0 }
-  claim cases == 0 or promises.sells_in_time(item, cases)
-
-  // A top-up never takes it past its full target plus the top-up days' demand.
-  claim cases <= need.full_cases or promises.is_within_top_up_days(item, policy, cases)
-
-  // If its supplier's full orders reach the minimum, it gets no more than its own. If they miss it,
-  // it gets just its part of the opening order, or else nothing.
-  claim if supplier_cost(catalog, s, full_level) >= openings.suppliers[s].minimum {
-    cases <= need.full_cases
-  } else {
-    cases == if plan.is_closed[s] { 0 } else { openings.part(b, row) }
-  }
-
-  prove openings.is_modest(catalog, b, row) and openings.is_final(catalog, b, row)
-  prove cases <= catalog.wanted(b, row, top_ups.last_level)
-  promises.top_ups_keep_the_rules(item, policy, max_top_up_days)
-}
-
 // A supplier's orders before this row of this batch have all its parts, unless it's closed.
-proof fn parts_are_ordered(
+pub proof fn parts_are_ordered(
   catalog: Catalog,
   openings: Openings,
   limit: Cents,

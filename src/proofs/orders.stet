@@ -115,7 +115,7 @@ proof fn listing_grows(parts: [Part], low: Int, high: Int) {
   claim listing(parts, low).is_prefix_of(listing(parts, high))
 }
 
-proof fn planned_once(plan: Plan, end: Size, place: Place) {
+pub proof fn planned_once(plan: Plan, end: Size, place: Place) {
   require end <= plan.cases.size
   decreases end
   claim planned(plan, 0, end).count_of(place) == Int(place.batch < end and is_ordered(plan, place))
@@ -144,7 +144,21 @@ proof fn listed_once(catalog: Catalog, parts: [Part], places: [Place], count: Si
   if count > 0 { listed_once(catalog, parts, places, count - 1, place) }
 }
 
-proof fn planned_cost(catalog: Catalog, plan: Plan, end: Size) {
+pub proof fn place_is_listed_once(catalog: Catalog, plan: Plan, sorted: Orders, place: Place) {
+  require sorted.are_for(catalog, plan)
+  claim sorted.all().count_of(place) == Int(is_ordered(plan, place))
+
+  planned_once(plan, plan.cases.size, place)
+  listed_once(
+    catalog,
+    sorted.parts,
+    planned(plan, 0, plan.cases.size),
+    catalog.supplier_count(),
+    place,
+  )
+}
+
+pub proof fn planned_cost(catalog: Catalog, plan: Plan, end: Size) {
   require end <= plan.cases.size, plan.cases.size == catalog.needs.size
   decreases end
   claim cost_of(catalog, plan, planned(plan, 0, end))
@@ -163,7 +177,7 @@ proof fn rows_cost(catalog: Catalog, plan: Plan, batch: Size, end: Size) {
     == range_list(0, end).sum(i => plan.cases[batch][i] * catalog.needs[batch].need(i).case_price)
 }
 
-proof fn totals_add_up(catalog: Catalog, plan: Plan, places: [Place], count: Size) {
+pub proof fn totals_add_up(catalog: Catalog, plan: Plan, places: [Place], count: Size) {
   require have_suppliers(catalog, places, count)
   claim range_list(0, count).sum(s => cost_of(catalog, plan, from_supplier(catalog, places, s)))
     == cost_of(catalog, plan, places)
