@@ -15,8 +15,9 @@ part level_search, buying, sharing, budget_rules, proofs/budget, proofs/sharing
 import parallel
 import ./items { Price }
 import ./needs { Needs }
-import ./openings { Openings, Turn, is_item, is_place }
+import ./openings { Openings, is_item, is_place }
 import ./quantities { Count, Level, full_level }
+import ./suppliers { Turn }
 
 pub type Cents = Int where it >= 0
 

@@ -1,6 +1,6 @@
 import ./assessed { needs_of }
 import ./items { Item, Policy, Price, max_price, max_rate, never_spoils }
-import ./openings { Opening, Supplier }
+import ./suppliers { OpeningOrder, Supplier }
 
 // With no stock, it needs `demand` single units, and `cushion` more.
 fn item(demand: Int, cushion: Int, price: Price) -> Item {
@@ -113,11 +113,11 @@ test "the level is found even if the sample misleads" {
 // Three batches each need 100 cases at a cent. The middle one's supplier wants at least 40 of them.
 fn plan_with_minimum(budget: Cents, charge: Cents = 0) -> Plan {
   needs = needs_of([item(100, 0, 1)], Policy { safety_factor: 0, review_days: 1 })
-  opening = Opening { cost: 40 + charge, due: Turn { level: 40, batch: 1, row: 0 } }
+  opening = OpeningOrder { cost: 40 + charge, due: Turn { level: 40, batch: 1, row: 0 } }
   plan(List.filled(3, needs), budget, Openings {
     suppliers: [
-      Supplier { minimum: 0, full_cost: 200, opening: none },
-      Supplier { minimum: 40, charge, full_cost: 100, opening },
+      Supplier { kind: :unconditional, full_cost: 200 },
+      Supplier { kind: :with_minimum(opening), minimum: 40, charge, full_cost: 100 },
     ],
     due_levels: [0, 40],
     ranks: [[0], [1], [0]],

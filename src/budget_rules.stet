@@ -14,7 +14,8 @@ pub spec fn batch_cost(cases: [Count], needs: Needs) -> Int {
   range_list(0, cases.size).sum(i => cases[i] * needs.need(i).case_price)
 }
 
-// What the plain arithmetic's orders cost at a level, with the opening orders that are due by then.
+// What the plain arithmetic's orders cost at a level, with the opening orders and charges that are
+// due by then.
 pub spec fn level_cost(batches: [Needs], openings: Openings, level: Level) -> Int {
   range_list(0, batches.size).sum(b => level_cost_of_batch(batches, openings, level, b))
     + openings.paid(openings.closed_before(level + 1, 0, 0))
@@ -55,7 +56,7 @@ spec fn Plan.is_fair(self, needs: Needs, openings: Openings, b: Int, left: Int) 
     if has_closed_supplier(openings, b, i, @is_closed) {
       s = openings.rank(b, i)
       order == 0
-        and (openings.minimum(s) > 0
+        and (openings.has_minimum(s)
           or (need.cases(@level) == 0
             and (need.cases(full_level) == 0 or need.case_price + openings.charge(s) > left)))
     } else {
@@ -79,10 +80,10 @@ spec fn is_settled(
   is_closed.size == openings.suppliers.size and every s, supplier in openings.suppliers {
     if is_closed[s] {
       openings.closed_before(level, b, row)[s]
-        or (supplier.opening is some(opening) and opening.cost > left)
-        or (supplier.minimum == 0 and supplier.charge > 0)
+        or (supplier.kind is :with_minimum(order) and order.cost > left)
+        or supplier.kind is :charge_only(_)
     } else {
-      not supplier.is_out_of_reach()
+      supplier.kind is not :out_of_reach
     }
   }
 }
@@ -90,7 +91,7 @@ spec fn is_settled(
 // Whether each supplier that was opened for its charge alone has a case to deliver.
 spec fn charges_are_earned(cases: [List<Count>], openings: Openings, is_closed: [Bool]) -> Bool {
   every s, supplier in openings.suppliers {
-    if supplier.minimum == 0 and supplier.charge > 0 and is_closed.get(s) == false {
+    if supplier.kind is :charge_only(_) and is_closed.get(s) == false {
       has_case(cases, openings, s)
     }
   }

@@ -84,13 +84,13 @@ fn buy(
     }
 
     if not openings.is_empty() {
-      supplier = Int(openings.ranks[b][i])
+      rank = Int(openings.ranks[b][i])
 
       // Most turns do nothing, so this is easier to predict than whether a supplier is closed.
-      if (wanted[i] <= cases[i]) & (openings.due_levels[supplier] != level) { continue }
+      if (wanted[i] <= cases[i]) & (openings.due_levels[rank] != level) { continue }
       turn = Turn { level: level, batch: b, row: i }
-      purse.open_if_due(openings, supplier, turn, if wanted[i] > cases[i] { price } else { none })
-      if purse.is_closed[supplier] { continue }
+      purse.try_to_open(openings, rank, turn, if wanted[i] > cases[i] { price } else { none })
+      if purse.is_closed[rank] { continue }
     }
 
     var extra = max(Int(wanted[i]) - cases[i], 0)
@@ -104,29 +104,27 @@ fn buy(
   }
 }
 
-inline fn Purse.open_if_due(
+inline fn Purse.try_to_open(
   edit self,
   openings: Openings,
-  supplier: Size,
+  rank: Size,
   turn: Turn,
   next_price: Price?,
 ) {
-  proved require supplier == openings.rank(turn.batch, turn.row)
+  proved require rank == openings.rank(turn.batch, turn.row)
   claim self == opened(openings, turn.batch, turn.level, turn.row, next_price, old self)
 
-  if not @is_closed[supplier] { return }
-  opening = openings.suppliers[supplier].opening else return
-  if opening.cost > @left { return }
-  is_due = if openings.suppliers[supplier].minimum > 0 {
-    opening.due == turn
-  } else {
-    next_price is some(price) and price <= @left - opening.cost
+  if not @is_closed[rank] { return }
+  supplier = openings.suppliers[rank]
+  cost: Size = match supplier.kind {
+    :with_minimum(order) if order.cost <= @left and order.due == turn => order.cost
+    :charge_only(_) if next_price is some(price) and price <= @left - supplier.charge =>
+      supplier.charge
+    else => return
   }
 
-  if is_due {
-    @left -= opening.cost
-    @is_closed[supplier] = false
-  }
+  @left -= cost
+  @is_closed[rank] = false
 }
 
 fn can_buy_more(needs: Needs, openings: Openings, b: Size, cases: [Count], purse: Purse) -> Bool {
@@ -134,13 +132,15 @@ fn can_buy_more(needs: Needs, openings: Openings, b: Size, cases: [Count], purse
 
   if openings.is_empty() { return needs.can_add_case(cases, purse.left) }
   for i, order in cases {
-    supplier = Int(openings.ranks[b][i])
+    rank = Int(openings.ranks[b][i])
     var left = purse.left
-    if purse.is_closed[supplier] {
-      opening = openings.suppliers[supplier].opening else continue
-      if opening.cost > left { continue }
-      if openings.suppliers[supplier].minimum > 0 { return true }
-      left -= opening.cost
+    if purse.is_closed[rank] {
+      supplier = openings.suppliers[rank]
+      match supplier.kind {
+        :with_minimum(opening) if opening.cost <= left => return true
+        :charge_only(_) if supplier.charge <= left => left -= supplier.charge
+        else => continue
+      }
     }
 
     if needs.price(i) <= left and order < needs.full_cases(i) - openings.cases[b][i] { return true }

@@ -8,8 +8,8 @@ fn Outlook.level_for(self, batch: Size) -> Level {
   min(@level + Int(batch < @raised_batches), full_level)
 }
 
-// What the first `count` batches cost at those levels, with the opening orders that are due by
-// then.
+// What the first `count` batches cost at those levels, with the opening orders and charges that are
+// due by then.
 spec fn Outlook.cost(self, batches: [Needs], openings: Openings, count: Size) -> Int {
   range_list(0, count).sum(b => level_cost_of_batch(batches, openings, @level_for(b), b))
     + openings.paid(openings.closed_before(@level + 1, @raised_batches, 0))

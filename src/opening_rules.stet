@@ -103,22 +103,22 @@ spec fn opening_part(
   }
 }
 
-spec fn is_opening_for(
-  opening: Opening?,
+spec fn is_kind_for(
+  kind: Kind,
   minimum: Amount,
   charge: Amount,
   found: LastCase?,
   first: Turn?,
 ) -> Bool {
-  if minimum == 0 and charge > 0 {
-    order = opening else return first is none
-    return order.cost == charge and first == order.due
+  match kind {
+    :unconditional => minimum == 0 and charge == 0
+    :charge_only(turn) => minimum == 0 and charge > 0 and turn == first
+    :out_of_reach => minimum > 0 and found is none
+    :with_minimum(order) => minimum > 0
+      and found is some(last)
+      and order.cost == last.total + charge
+      and if last.turn.level < demand_level { order.due == last.turn } else { first == order.due }
   }
-
-  last = found else return opening is none
-  opening is some(order)
-    and order.cost == last.total + charge
-    and if last.turn.level < demand_level { order.due == last.turn } else { first == order.due }
 }
 
 // Whether these are the opening orders for their terms, with these last cases and first turns.
@@ -126,6 +126,7 @@ spec fn Openings.follow(self, catalog: Catalog, lasts: [LastCase?], firsts: [Tur
   lasts.size == @suppliers.size
     and firsts.size == @suppliers.size
     and @due_levels.size == @suppliers.size
+    and @has_due_levels()
     and (every s, supplier in @suppliers {
       (minimum, charge) = (supplier.minimum, supplier.charge)
       is_last_case(catalog, s, minimum, lasts[s])
@@ -137,8 +138,7 @@ spec fn Openings.follow(self, catalog: Catalog, lasts: [LastCase?], firsts: [Tur
           catalog.needs.size,
           0,
         )
-        and is_opening_for(supplier.opening, minimum, charge, lasts[s], firsts[s])
-        and @due_levels[s] == (supplier.opening?.due.level else 0)
+        and is_kind_for(supplier.kind, minimum, charge, lasts[s], firsts[s])
     })
     and every b: Int, row: Int {
       s = @rank(b, row)
@@ -162,11 +162,15 @@ pub spec fn Openings.part(self, b: Int, row: Int) -> Count {
   if @ranks.size == 0 { 0 } else { @cases.get(b)?.get(row) else 0 }
 }
 
-pub spec fn Openings.due_in(self, level: Int, b: Int, row: Int) -> Opening? {
+// What's paid to open a supplier in this turn, if nothing has been refused.
+pub spec fn Openings.due_in(self, level: Int, b: Int, row: Int) -> Size? {
   supplier = @suppliers.get(@rank(b, row)) else return none
-  opening = supplier.opening else return none
-  due = opening.due
-  if due.level == level and due.batch == b and due.row == row { opening } else { none }
+  due = supplier.opening_turn() else return none
+  if due.level == level and due.batch == b and due.row == row {
+    supplier.cost_to_open()
+  } else {
+    none
+  }
 }
 
 // Which suppliers are still closed at the start of a turn, if nothing has been refused.
@@ -174,19 +178,18 @@ pub spec fn Openings.closed_before(self, level: Int, b: Int, row: Int) -> List<B
   opaque
 
   claim result.size == @suppliers.size
-  claim every s, is_closed in result { is_closed == @suppliers[s].is_closed_before(level, b, row) }
+  claim every s, is_closed in result { is_closed == is_closed_before(@suppliers[s], level, b, row) }
 
-  @suppliers.map(supplier => supplier.is_closed_before(level, b, row))
+  @suppliers.map(supplier => is_closed_before(supplier, level, b, row))
 }
 
-pub spec fn Supplier.is_closed_before(self, level: Int, b: Int, row: Int) -> Bool {
-  opening = @opening else return @starts_closed()
-  due = opening.due
+spec fn is_closed_before(supplier: Supplier, level: Int, b: Int, row: Int) -> Bool {
+  due = supplier.opening_turn() else return supplier.starts_closed()
   due.level > level
     or (due.level == level and (due.batch > b or (due.batch == b and due.row >= row)))
 }
 
-// What the opening orders cost, but for the suppliers that are closed.
+// What it cost to open the suppliers that aren't closed.
 pub spec fn Openings.paid(self, is_closed: [Bool]) -> Int {
   claim result >= 0
 
@@ -197,7 +200,7 @@ pub spec fn Openings.paid_to(self, s: Int, is_closed: [Bool]) -> Int {
   claim result >= 0
 
   supplier = @suppliers.get(s) else return 0
-  if is_closed.get(s) == true { 0 } else { supplier.opening?.cost else 0 }
+  if is_closed.get(s) == true { 0 } else { supplier.cost_to_open() else 0 }
 }
 
 // What the charges come to, but for the suppliers that are closed.
@@ -209,7 +212,9 @@ pub spec fn Openings.charged_by(self, s: Int, is_closed: [Bool]) -> Int {
   if is_closed.get(s) == true { 0 } else { @charge(s) }
 }
 
-pub spec fn Openings.minimum(self, s: Int) -> Int { @suppliers.get(s)?.minimum else 0 }
+pub spec fn Openings.has_minimum(self, s: Int) -> Bool {
+  @suppliers.get(s) is some(supplier) and supplier.has_minimum()
+}
 
 // What a supplier's items' parts cost, counting only those before this row of this batch.
 pub spec fn Openings.parts_cost(self, batches: [Needs], s: Int, b: Int, row: Int) -> Int {
@@ -226,34 +231,42 @@ pub spec fn Openings.parts_cost(self, batches: [Needs], s: Int, b: Int, row: Int
 }
 
 // An opening order costs its parts and the charge, meets the minimum by its parts alone, and is due
-// in one of its own turns. With no minimum, that turn wants a case.
+// in one of its own turns. With only a charge, the first turn is one of its own that wants a case.
 pub spec fn Openings.suit_supplier(self, batches: [Needs], s: Int) -> Bool {
   supplier = @suppliers.get(s) else return true
   cost = @parts_cost(batches, s, batches.size, 0)
-  opening = supplier.opening else return supplier.minimum > 0 or cost == 0
-  opening.cost == cost + supplier.charge
-    and cost >= supplier.minimum
-    and supplier.starts_closed()
-    and 0 < opening.due.level <= full_level
-    and is_item(batches, opening.due.batch, opening.due.row)
-    and @rank(opening.due.batch, opening.due.row) == s
-    and (supplier.minimum > 0
-      or (cost == 0
-        and batches[opening.due.batch].need(opening.due.row).cases(opening.due.level) > 0))
+  match supplier.kind {
+    :unconditional | :charge_only(none) => cost == 0
+    :charge_only(some(turn)) => cost == 0
+      and @is_turn_of(batches, s, turn)
+      and batches[turn.batch].need(turn.row).cases(turn.level) > 0
+    :with_minimum(order) => order.cost == cost + supplier.charge
+      and cost >= supplier.minimum
+      and @is_turn_of(batches, s, order.due)
+    :out_of_reach => true
+  }
 }
 
-// Until an opening order is due, no level asks for more than it has. With no minimum, it has no
-// cases.
+spec fn Openings.is_turn_of(self, batches: [Needs], s: Int, turn: Turn) -> Bool {
+  0 < turn.level <= full_level
+    and is_item(batches, turn.batch, turn.row)
+    and @rank(turn.batch, turn.row) == s
+}
+
+// Until a supplier is due to open, no level asks for more than an item's part. With no minimum,
+// there are no parts.
 pub spec fn Openings.suit_turn(self, batches: [Needs], level: Level, b: Int, row: Int) -> Bool {
   if not is_item(batches, b, row) { return true }
   supplier = @suppliers.get(@rank(b, row)) else return @part(b, row) == 0
-  (not supplier.is_closed_before(level, b, row + 1)
+  (not is_closed_before(supplier, level, b, row + 1)
       or batches[b].need(row).cases(level) <= @part(b, row))
-    and (supplier.minimum > 0 or @part(b, row) == 0)
+    and (supplier.has_minimum() or @part(b, row) == 0)
 }
 
 pub spec fn Openings.has_due_levels(self) -> Bool {
-  every s, supplier in @suppliers { @due_levels.get(s) == (supplier.opening?.due.level else 0) }
+  every s, supplier in @suppliers {
+    @due_levels.get(s) == if supplier.kind is :with_minimum(order) { order.due.level } else { 0 }
+  }
 }
 
 pub spec fn Openings.suit(self, batches: [Needs]) -> Bool {
@@ -292,7 +305,7 @@ pub spec fn Openings.have_terms(self, catalog: Catalog, listed: Terms) -> Bool {
     supplier.minimum == listed.minimum(catalog.supplier_name(s).bytes())
       and supplier.charge == listed.charge(catalog.supplier_name(s).bytes())
       and supplier.full_cost == supplier_cost(catalog, s, full_level)
-      and (not supplier.is_out_of_reach()
+      and (supplier.kind is not :out_of_reach
         or supplier_cost(catalog, s, last_level) < supplier.minimum)
   }
 }

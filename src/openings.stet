@@ -1,8 +1,5 @@
-// Finds each supplier's opening order, which is the first on the way up through the levels that
-// reaches its minimum, and the turn at which the budget has to pay for it.
-//
-// Its cost includes the delivery charge. With a charge and no minimum, it's the charge alone, and
-// is due from the first turn that wants a case.
+// Finds each supplier's kind. For one with a minimum, that takes its opening order, which is the
+// first on the way up through the levels that reaches the minimum, and the turn when it's due.
 //
 // A supplier's items lie all over the file, so each pass through the items serves every supplier.
 part opening_rules, proofs/openings
@@ -12,34 +9,8 @@ import ./catalog { Catalog }
 import ./needs { Needs }
 import ./quantities { Count, Level, demand_level, full_level }
 import ./supplier_file { Amount, Terms }
+import ./suppliers { Kind, OpeningOrder, Supplier, Turn }
 import ./top_ups { ExtendedLevel, last_level }
-
-// One item's turn at one level.
-pub data Turn { level: ExtendedLevel, batch: Size, row: Size }
-
-pub inline fn Turn.is_before(self, level: Int, batch: Int, row: Int) -> Bool {
-  @level < level or (@level == level and (@batch < batch or (@batch == batch and @row < row)))
-}
-
-pub data Opening { cost: Size, due: Turn }
-
-pub data Supplier {
-  minimum: Amount,
-  charge: Amount = 0,
-  full_cost: i128,    // of its items' full orders, without top-ups or the charge
-  opening: Opening?,  // none if it needs none, can't reach its minimum or has nothing to deliver
-}
-
-pub inline fn Supplier.is_out_of_reach(self) -> Bool { @minimum > 0 and @opening is none }
-
-// A supplier with a minimum or a charge is closed, and gets nothing, until its opening order is
-// bought.
-pub inline fn Supplier.starts_closed(self) -> Bool { @minimum > 0 or @charge > 0 }
-
-inline fn Supplier.is_closed_at(self, level: ExtendedLevel, batch: Size) -> Bool {
-  opening = @opening else return @starts_closed()
-  not opening.due.is_before(level, batch, 0)
-}
 
 // Without a suppliers file, all of these are empty.
 pub data Openings {
@@ -64,13 +35,13 @@ pub fn Openings.closed_at(self, level: ExtendedLevel, batch: Size) -> List<Bool>
   @suppliers.map(supplier => supplier.is_closed_at(level, batch))
 }
 
-// What the opening orders of the suppliers that aren't closed cost.
+// What it cost to open the suppliers that aren't closed.
 pub fn Openings.cost(self, is_closed: [Bool]) -> i128 {
   claim result == @paid(is_closed)
 
   var total: i128 = 0
   for s, supplier in @suppliers {
-    if not is_closed[s] and supplier.opening is some(opening) { total += opening.cost }
+    if not is_closed[s] and supplier.cost_to_open() is some(cost) { total += cost }
   }
 
   total
@@ -90,14 +61,14 @@ pub fn find(catalog: Catalog, listed: Terms) -> Openings {
   )
   full_costs = costs_at(catalog, List.filled(minimums.size, ExtendedLevel(full_level)))
   suppliers = List.filled_by(minimums.size, s => Supplier {
+    kind: kind_for(minimums[s], charges[s], last_cases[s], first_turns[s]),
     minimum: minimums[s],
     charge: charges[s],
     full_cost: full_costs[s],
-    opening: opening_for(minimums[s], charges[s], last_cases[s], first_turns[s]),
   })
 
   found = Openings {
-    due_levels: suppliers.map(supplier => ExtendedLevel(supplier.opening?.due.level else 0)),
+    due_levels: suppliers.map(supplier => due_level(supplier)),
     suppliers,
     ranks: parallel.filled_by(catalog.needs.size, b => ranks_in(catalog, b)),
     cases: parallel.filled_by(catalog.needs.size, b => cases_in(catalog, minimums, last_cases, b)),
@@ -105,6 +76,10 @@ pub fn find(catalog: Catalog, listed: Terms) -> Openings {
 
   proof all_are_sound(found, catalog, last_cases, first_turns)
   found
+}
+
+fn due_level(supplier: Supplier) -> ExtendedLevel {
+  if supplier.kind is :with_minimum(order) { order.due.level } else { 0 }
 }
 
 // Returns what each supplier's items cost at that supplier's level.
@@ -186,10 +161,12 @@ fn find_last_cases(
   found
 }
 
-// A first turn is looked for from 100% of demand upward, but a charge alone can be due at any
+fn has_only_charge(minimum: Amount, charge: Amount) -> Bool { minimum == 0 and charge > 0 }
+
+// A first turn is looked for from 100% of demand upward, but a charge alone can be paid at any
 // level.
 fn lowest_level(minimum: Amount, charge: Amount) -> Level {
-  if minimum == 0 and charge > 0 { 1 } else { demand_level }
+  if has_only_charge(minimum, charge) { 1 } else { demand_level }
 }
 
 // Returns the first turn, from its lowest level upward, in which each supplier's items want a case.
@@ -229,20 +206,19 @@ fn first_turn_with(catalog: Catalog, lowest: Level, so_far: Turn?, b: Size, row:
   Turn { level, batch: b, row }
 }
 
-fn opening_for(
-  minimum: Amount,
-  charge: Amount,
-  last_case: LastCase?,
-  first_turn: Turn?,
-) -> Opening? {
-  claim is_opening_for(result, minimum, charge, last_case, first_turn)
+fn kind_for(minimum: Amount, charge: Amount, last_case: LastCase?, first_turn: Turn?) -> Kind {
+  claim is_kind_for(result, minimum, charge, last_case, first_turn)
 
-  if minimum == 0 and charge > 0 { return Opening { cost: charge, due: try first_turn } }
-  last = try last_case
-  cost = last.total + charge
-  if last.turn.level < demand_level { return Opening { cost, due: last.turn } }
-  due = first_turn else panic("an item that's in an opening order has a full order")
-  Opening { cost, due }
+  if has_only_charge(minimum, charge) { return :charge_only(first_turn) }
+  if minimum == 0 { return :unconditional }
+  last = last_case else return :out_of_reach
+  due = if last.turn.level < demand_level {
+    last.turn
+  } else {
+    first_turn else panic("an item that's in an opening order has a full order")
+  }
+
+  :with_minimum(OpeningOrder { cost: last.total + charge, due })
 }
 
 fn ranks_in(catalog: Catalog, b: Size) -> List<u32> {

@@ -7,11 +7,12 @@ import cpu/simd512
 import ./budget { Cents, Plan }
 import ./catalog { Catalog }
 import ./names { Name }
-import ./openings { Openings, Supplier }
+import ./openings { Openings }
 import ./orders { Orders, Place }
 import ./pages { Page, Phrase, money }
 import ./quantities { Count, demand_level, full_level }
 import ./risks { Danger, Limit, Risk }
+import ./suppliers { Supplier }
 
 // Some cores make pieces while another writes them, so the whole report is never in memory.
 type Piece =
@@ -145,7 +146,10 @@ fn counted(count: Int, noun: Str) -> Text {
 fn held_back_lines(catalog: Catalog, plan: Plan, openings: Openings) -> Text {
   var lines = "", count = 0
   for rank, supplier in openings.suppliers {
-    if not plan.is_closed[rank] or supplier.minimum == 0 or supplier.full_cost == 0 { continue }
+    if not plan.is_closed[rank] or not supplier.has_minimum() or supplier.full_cost == 0 {
+      continue
+    }
+
     name = catalog.supplier_name(rank).bytes().utf8_lossy()
     lines.add("  {name}: {money(supplier.full_cost)} needed, ")
     lines.add("minimum {money(supplier.minimum)}, {why_held_back(supplier)}\n")
@@ -156,7 +160,7 @@ fn held_back_lines(catalog: Catalog, plan: Plan, openings: Openings) -> Text {
 }
 
 fn why_held_back(supplier: Supplier) -> Text {
-  if supplier.is_out_of_reach() {
+  if supplier.kind is :out_of_reach {
     "too little to order"
   } else if supplier.charge > 0 {
     "delivery {money(supplier.charge)}, limited by budget"
@@ -409,7 +413,7 @@ inline fn add_risk(
     page.add_number(shortage.units)
     page.add(" short of ")
     page.add_number(shortage.target)
-    if not openings.is_empty() and openings.suppliers[rank].is_out_of_reach() {
+    if not openings.is_empty() and openings.suppliers[rank].kind is :out_of_reach {
       page.add_phrase(out_of_reach_phrases[Int(shortage.limit)])
     } else {
       page.add_phrase(limit_phrases[Int(shortage.limit)])

@@ -1,8 +1,8 @@
 // How a budget is shared out, in the plainest way. This is the definition, and never runs.
 //
 // Starting from no orders, the level goes up by one at a time. At each level the items take turns
-// in the file's order. A turn first pays for any opening order that's due, if it can. Then, unless
-// its supplier is closed, the item buys as many of its extra cases as the remaining money pays for.
+// in the file's order. A turn first opens the item's supplier, if it can. Then, unless that
+// supplier is closed, the item buys as many of its extra cases as the remaining money pays for.
 part of budget
 
 // The cases are those beyond the opening orders.
@@ -109,8 +109,8 @@ spec fn next_price(
   if order < asked(needs, openings, b, level, i) { needs.need(i).case_price } else { none }
 }
 
-// Pays for the opening order that's due in this turn, if there is one and the money is enough. With
-// no minimum that's just the charge, which is only paid if the item's next case can be bought too.
+// Opens the item's supplier, if the money pays for an opening order that's due in this turn. With
+// only a charge, the money has to pay for that and for the item's next case.
 spec fn opened(
   openings: Openings,
   b: Int,
@@ -120,16 +120,16 @@ spec fn opened(
   purse: Purse,
 ) -> Purse {
   supplier = openings.suppliers.get(openings.rank(b, i)) else return purse
-  opening = supplier.opening else return purse
-  can_open = if supplier.minimum > 0 {
-    openings.due_in(level, b, i) is not none and opening.cost <= purse.left
-  } else {
-    price is some(cents) and opening.cost + cents <= purse.left
+  cost = supplier.cost_to_open() else return purse
+  can_open = match supplier.kind {
+    :with_minimum(_) => openings.due_in(level, b, i) is not none and cost <= purse.left
+    :charge_only(_) => price is some(cents) and cost + cents <= purse.left
+    :unconditional | :out_of_reach => false
   }
 
   if not (can_open and has_closed_supplier(openings, b, i, purse.is_closed)) { return purse }
   Purse {
-    left: purse.left - opening.cost,
+    left: purse.left - cost,
     is_closed: purse.is_closed.with_item_at(openings.rank(b, i), false),
   }
 }

@@ -44,7 +44,7 @@ proof fn more_are_paid(openings: Openings, before: [Bool], after: [Bool]) {
 proof fn one_more_is_paid(openings: Openings, is_closed: [Bool], s: Int) {
   require 0 <= s < openings.suppliers.size, is_closed.get(s) == true
   claim openings.paid(is_closed.with_item_at(s, false))
-    == openings.paid(is_closed) + (openings.suppliers[s].opening?.cost else 0)
+    == openings.paid(is_closed) + (openings.suppliers[s].cost_to_open() else 0)
 
   sum_differs_at(
     range_list(0, openings.suppliers.size),
@@ -126,7 +126,7 @@ proof fn one_more_turn(batches: [Needs], openings: Openings, b: Size, level: Lev
 
   claim turns_cost(needs, openings, b, level, i + 1)
     == turns_cost(needs, openings, b, level, i)
-      + (openings.due_in(level, b, i)?.cost else 0)
+      + (openings.due_in(level, b, i) else 0)
       + extra * needs.need(i).case_price
 
   one_more_item(needs, openings, b, level, i)
@@ -160,7 +160,7 @@ proof fn ample_order(
   spec now =
     opened(openings, b, level, i, next_price(batches[b], openings, b, level, i, order), purse)
   claim now.is_closed == openings.closed_before(level, b, i + 1)
-  claim now.left == purse.left - (openings.due_in(level, b, i)?.cost else 0)
+  claim now.left == purse.left - (openings.due_in(level, b, i) else 0)
   claim raised_order(batches[b], openings, b, level, i, order, now)
     == asked(batches[b], openings, b, level, i)
 
@@ -246,15 +246,15 @@ proof fn start_is_plain(
 // good.
 spec fn Purse.spare(self, openings: Openings, s: Int) -> Int {
   if @is_closed.get(s) != true { return @left }
-  opening = openings.suppliers.get(s)?.opening else return -1
-  @left - opening.cost
+  cost = openings.suppliers.get(s)?.cost_to_open() else return -1
+  @left - cost
 }
 
 // Whether no later turn can change anything in this batch.
 spec fn is_done(cases: [Count], needs: Needs, openings: Openings, b: Int, purse: Purse) -> Bool {
   every i, order in cases {
     s = openings.rank(b, i)
-    if has_closed_supplier(openings, b, i, purse.is_closed) and openings.minimum(s) > 0 {
+    if has_closed_supplier(openings, b, i, purse.is_closed) and openings.has_minimum(s) {
       purse.spare(openings, s) < 0
     } else {
       order >= asked(needs, openings, b, full_level, i)

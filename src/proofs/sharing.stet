@@ -301,7 +301,7 @@ proof fn turns_earn_charges(
   count: Int,
   s: Int,
 ) {
-  require 0 <= count <= cases.size, openings.minimum(s) == 0, purse.is_closed.get(s) == true
+  require 0 <= count <= cases.size, not openings.has_minimum(s), purse.is_closed.get(s) == true
   decreases count
 
   spec after = purse_after(needs, openings, b, level, cases, purse, count)
@@ -334,13 +334,13 @@ proof fn progress_earns_charges(
     progress_earns_charges(batches, openings, budget, level, b)
     next_turn(batches, openings, budget, level, b)
     prove every s: Int {
-      if openings.minimum(s) == 0
+      if not openings.has_minimum(s)
           and before.purse.is_closed.get(s) == true
           and after.purse.is_closed.get(s) == false {
         has_case(after.cases, openings, s)
       }
     } by {
-      if openings.minimum(s) == 0 and before.purse.is_closed.get(s) == true {
+      if not openings.has_minimum(s) and before.purse.is_closed.get(s) == true {
         turns_earn_charges(batches[b], openings, b, level + 1, cases, before.purse, cases.size, s)
       }
     }
