@@ -15,7 +15,7 @@ part level_search, buying, sharing, budget_rules, proofs/budget, proofs/sharing
 import parallel
 import ./items { Price }
 import ./needs { Needs }
-import ./openings { Openings, is_item, is_place }
+import ./openings { Openings, is_item, is_place, no_suppliers_file }
 import ./quantities { Count, Level, full_level }
 import ./suppliers { Turn }
 
@@ -29,7 +29,7 @@ pub data Plan {
   is_closed: List<Bool> = [],  // for each supplier, whether its minimum or its charge went unpaid
 }
 
-pub fn plan(batches: [Needs], budget: Cents, openings: Openings = Openings {}) -> Plan {
+pub fn plan(batches: [Needs], budget: Cents, openings: Openings = no_suppliers_file) -> Plan {
   proved require openings.suit(batches)
 
   // The cost of the orders and their charges is reported truly, and never exceeds the budget.
@@ -60,15 +60,9 @@ pub fn plan(batches: [Needs], budget: Cents, openings: Openings = Openings {}) -
 
   outlook = search(batches, openings, budget)
   (extras, purse) = share_budget(batches, openings, budget, outlook)
-  cases = if openings.is_empty() {
-    extras
-  } else {
-    parallel.filled_by(extras.size, b => whole_orders(openings, b, extras[b], purse))
-  }
-
   found = Plan {
     level: outlook.level,
-    cases,
+    cases: whole_orders(openings, extras, purse),
     spent: budget - purse.left,
     full_cost: outlook.full_cost,
     is_closed: purse.is_closed,
@@ -79,15 +73,19 @@ pub fn plan(batches: [Needs], budget: Cents, openings: Openings = Openings {}) -
 }
 
 // Adds each item's part of an opening order that was bought.
-fn whole_orders(openings: Openings, b: Size, cases: [Count], purse: Purse) -> List<Count> {
-  claim is_whole(result, openings, b, cases, purse.is_closed)
+fn whole_orders(
+  openings: Openings,
+  take extras: List<List<Count>>,
+  purse: Purse,
+) -> List<List<Count>> {
+  claim are_whole(result, openings, old extras, purse.is_closed)
 
-  List.filled_by(cases.size, i => {
-    if purse.is_closed[Int(openings.ranks[b][i])] {
-      cases[i]
-    } else {
-      Count(cases[i] + openings.cases[b][i])
-    }
+  batches = openings.batches else return extras
+  parallel.filled_by(extras.size, b => {
+    (batch, cases) = (batches[b], extras[b])
+    List.filled_by(cases.size, i => {
+      if purse.is_closed[Int(batch.ranks[i])] { cases[i] } else { Count(cases[i] + batch.parts[i]) }
+    })
   })
 }
 
@@ -96,9 +94,8 @@ fn wanted_at(needs: Needs, openings: Openings, b: Size, level: Level) -> List<Co
   claim is_at(result, needs, openings, b, level)
 
   cases = needs.cases(level)
-  if openings.is_empty() { return cases }
-  opening = openings.cases[b]
-  List.filled_by(cases.size, i => Count(max(cases[i] - opening[i], 0)))
+  batch = openings.batch(b) else return cases
+  List.filled_by(cases.size, i => Count(max(cases[i] - batch.parts[i], 0)))
 }
 
 data Offer { cases: List<Count>, cost: i128 }

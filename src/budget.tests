@@ -1,5 +1,6 @@
 import ./assessed { needs_of }
 import ./items { Item, Policy, Price, max_price, max_rate, never_spoils }
+import ./openings { Batch }
 import ./suppliers { OpeningOrder, Supplier }
 
 // With no stock, it needs `demand` single units, and `cushion` more.
@@ -58,12 +59,13 @@ test "the budget is kept, and what's left buys no missing case" (
   share: u8,
 ) {
   all_needs = batches.map(items => needs_of(items, policy))
-  budget =
-    Int(min(costs_at(all_needs, Openings {}, full_level).total * share / 255, Int.max_value()))
+  budget = Int(
+    min(costs_at(all_needs, no_suppliers_file, full_level).total * share / 255, Int.max_value())
+  )
   found = plan(all_needs, budget)
 
   expect found.level == full_level
-    or costs_at(all_needs, Openings {}, found.level + 1).total > budget
+    or costs_at(all_needs, no_suppliers_file, found.level + 1).total > budget
 
   var spent = 0
   for b, items in batches {
@@ -120,8 +122,11 @@ fn plan_with_minimum(budget: Cents, charge: Cents = 0) -> Plan {
       Supplier { kind: :with_minimum(opening), minimum: 40, charge, full_cost: 100 },
     ],
     due_levels: [0, 40],
-    ranks: [[0], [1], [0]],
-    cases: [[0], [40], [0]],
+    batches: [
+      Batch { ranks: [0], parts: [0] },
+      Batch { ranks: [1], parts: [40] },
+      Batch { ranks: [0], parts: [0] },
+    ],
   })
 }
 

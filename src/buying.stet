@@ -48,10 +48,10 @@ fn share_budget(
       }
 
       proof next_turn(batches, openings, budget, level - 1, b)
-      if reached[b] >= level or (openings.is_empty() and needs.lowest_price > purse.left) {
-        continue
-      }
+      if reached[b] >= level { continue }
 
+      // This is only for speed. With no supplier to open, a turn can do nothing but buy a case.
+      if not openings.has_suppliers_file() and needs.lowest_price > purse.left { continue }
       buy(needs, openings, b, level, edit cases[b], edit purse)
       if not can_buy_more(needs, openings, b, cases[b], purse) { reached[b] = full_level }
     }
@@ -77,14 +77,15 @@ fn buy(
   claim purse == purse_after(needs, openings, b, level, old cases, old purse, cases.size)
 
   wanted = wanted_at(needs, openings, b, level)
+  batch = openings.batch(b)
   for i, price in needs.prices() {
     invariant purse == purse_after(needs, openings, b, level, old cases, old purse, i)
     invariant every k in 0..i {
       cases[k] == orders_after_turn(needs, openings, b, level, old cases, old purse)[k]
     }
 
-    if not openings.is_empty() {
-      rank = Int(openings.ranks[b][i])
+    if batch is some(items) {
+      rank = Int(items.ranks[i])
 
       // Most turns do nothing, so this is easier to predict than whether a supplier is closed.
       if (wanted[i] <= cases[i]) & (openings.due_levels[rank] != level) { continue }
@@ -130,9 +131,9 @@ inline fn Purse.try_to_open(
 fn can_buy_more(needs: Needs, openings: Openings, b: Size, cases: [Count], purse: Purse) -> Bool {
   claim result or is_done(cases, needs, openings, b, purse)
 
-  if openings.is_empty() { return needs.can_add_case(cases, purse.left) }
+  batch = openings.batch(b) else return needs.can_add_case(cases, purse.left)
   for i, order in cases {
-    rank = Int(openings.ranks[b][i])
+    rank = Int(batch.ranks[i])
     var left = purse.left
     if purse.is_closed[rank] {
       supplier = openings.suppliers[rank]
@@ -143,7 +144,7 @@ fn can_buy_more(needs: Needs, openings: Openings, b: Size, cases: [Count], purse
       }
     }
 
-    if needs.price(i) <= left and order < needs.full_cases(i) - openings.cases[b][i] { return true }
+    if needs.price(i) <= left and order < needs.full_cases(i) - batch.parts[i] { return true }
   }
 
   false

@@ -7,7 +7,7 @@ import ./catalog { Catalog }
 import ./csv_lines { Invalid }
 import ./items { Policy, ReviewDays, TopUpDays }
 import ./needs
-import ./openings { Openings }
+import ./openings { Openings, no_suppliers_file }
 import ./promises  // Nothing calls these. This makes them part of the program's proof.
 import ./report
 import ./source
@@ -78,10 +78,10 @@ fn openings_for(stock: Catalog, terms: Terms?) -> Openings {
   claim if terms is some(listed) {
     result.are_for(stock) and result.have_terms(stock, listed)
   } else {
-    result == Openings {}
+    result == no_suppliers_file
   }
 
-  if terms is some(listed) { openings.find(stock, listed) } else { Openings {} }
+  if terms is some(listed) { openings.find(stock, listed) } else { no_suppliers_file }
 }
 
 fn main() -> u8 {

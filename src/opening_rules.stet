@@ -154,12 +154,12 @@ spec fn Openings.follow(self, catalog: Catalog, lasts: [LastCase?], firsts: [Tur
 
 // An item's supplier, or -1 if there's no suppliers file.
 pub spec fn Openings.rank(self, b: Int, row: Int) -> Int {
-  rank = @ranks.get(b)?.get(row) else return -1
+  rank = @batches?.get(b)?.ranks.get(row) else return -1
   rank
 }
 
 pub spec fn Openings.part(self, b: Int, row: Int) -> Count {
-  if @ranks.size == 0 { 0 } else { @cases.get(b)?.get(row) else 0 }
+  @batches?.get(b)?.parts.get(row) else 0
 }
 
 // What's paid to open a supplier in this turn, if nothing has been refused.

@@ -12,20 +12,37 @@ import ./supplier_file { Amount, Terms }
 import ./suppliers { Kind, OpeningOrder, Supplier, Turn }
 import ./top_ups { ExtendedLevel, last_level }
 
-// Without a suppliers file, all of these are empty.
 pub data Openings {
-  suppliers: List<Supplier> = [],  // by rank
-  // their opening orders' levels, or 0, to test with no branch
-  due_levels: List<ExtendedLevel> = [],
-  ranks: List<List<u32>> = [],    // each item's supplier, in the catalog's batches
-  cases: List<List<Count>> = [],  // each item's part of the opening order, or of the try for one
+  suppliers: List<Supplier>,        // by rank
+  due_levels: List<ExtendedLevel>,  // their opening orders' levels, or 0, to test with no branch
+  batches: List<Batch>?,            // in the catalog's order, or none with no suppliers file
 }
 
-pub inline fn Openings.is_empty(self) -> Bool { @ranks.is_empty() }
+pub data Batch {
+  ranks: List<u32>,    // each item's supplier
+  parts: List<Count>,  // each item's part of the opening order, or of the try for one
+}
+
+// Every supplier is then open and has no charge, so nothing is stored for them or their items.
+pub const no_suppliers_file = Openings { suppliers: [], due_levels: [], batches: none }
+
+// A branch on this is only ever for speed. One that's needed comes from `batches` being optional.
+pub inline fn Openings.has_suppliers_file(self) -> Bool { @batches is not none }
+
+// Returns none if there's no suppliers file.
+pub inline fn Openings.batch(self, b: Size) -> read Batch? {
+  batches = try @batches
+  batches[b]
+}
 
 // There are no charges without a suppliers file.
 pub inline fn Openings.charge(self, supplier: Int) -> Amount {
   @suppliers.get(supplier)?.charge else 0
+}
+
+// Nor are there any minimums.
+pub inline fn Openings.is_out_of_reach(self, supplier: Int) -> Bool {
+  @suppliers.get(supplier)?.kind is some(:out_of_reach)
 }
 
 // Which suppliers are still closed when a level reaches this batch, if nothing has been refused.
@@ -70,8 +87,10 @@ pub fn find(catalog: Catalog, listed: Terms) -> Openings {
   found = Openings {
     due_levels: suppliers.map(supplier => due_level(supplier)),
     suppliers,
-    ranks: parallel.filled_by(catalog.needs.size, b => ranks_in(catalog, b)),
-    cases: parallel.filled_by(catalog.needs.size, b => cases_in(catalog, minimums, last_cases, b)),
+    batches: parallel.filled_by(catalog.needs.size, b => Batch {
+      ranks: ranks_in(catalog, b),
+      parts: parts_in(catalog, minimums, last_cases, b),
+    }),
   }
 
   proof all_are_sound(found, catalog, last_cases, first_turns)
@@ -229,7 +248,7 @@ fn ranks_in(catalog: Catalog, b: Size) -> List<u32> {
   List.filled_by(catalog.needs[b].count(), row => u32(catalog.supplier(b, row)))
 }
 
-fn cases_in(catalog: Catalog, minimums: [Amount], last_cases: [LastCase?], b: Size) -> List<Count> {
+fn parts_in(catalog: Catalog, minimums: [Amount], last_cases: [LastCase?], b: Size) -> List<Count> {
   require b < catalog.needs.size, last_cases.size == minimums.size
   claim result.size == catalog.needs[b].count()
   claim every row, cases in result {

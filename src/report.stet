@@ -7,7 +7,7 @@ import cpu/simd512
 import ./budget { Cents, Plan }
 import ./catalog { Catalog }
 import ./names { Name }
-import ./openings { Openings }
+import ./openings { Openings, no_suppliers_file }
 import ./orders { Orders, Place }
 import ./pages { Page, Phrase, money }
 import ./quantities { Count, demand_level, full_level }
@@ -26,7 +26,7 @@ pub fn write(
   catalog: Catalog,
   plan: Plan,
   budget: Cents,
-  openings: Openings = Openings {},
+  openings: Openings = no_suppliers_file,
   piece_lines: Size = usual_piece_lines,
 ) {
   sorted = orders.sort(catalog, plan)
@@ -220,7 +220,7 @@ simd fn order_lines(
       and order.is_for(catalog, plan, place)
       and order.name == catalog.name(place.batch, place.row)
       and order.extra_cases
-        == if openings.is_empty() { 0 } else { order.beyond_full(catalog, place) }
+        == if openings.has_suppliers_file() { order.beyond_full(catalog, place) } else { 0 }
   }
 
   // A heading comes just before a supplier's first order, and has that supplier's name and total,
@@ -265,10 +265,12 @@ simd fn order_lines(
       cases,
       case_size: needs.case_size(place.row),
       case_price: needs.price(place.row),
-      extra_cases: if openings.is_empty() {
-        0
-      } else {
+
+      // This is only for speed. With no minimums nothing is topped up, so it saves a load.
+      extra_cases: if openings.has_suppliers_file() {
         max(cases - needs.full_cases(place.row), 0)
+      } else {
+        0
       },
     }
   })
@@ -413,7 +415,7 @@ inline fn add_risk(
     page.add_number(shortage.units)
     page.add(" short of ")
     page.add_number(shortage.target)
-    if not openings.is_empty() and openings.suppliers[rank].kind is :out_of_reach {
+    if openings.is_out_of_reach(rank) {
       page.add_phrase(out_of_reach_phrases[Int(shortage.limit)])
     } else {
       page.add_phrase(limit_phrases[Int(shortage.limit)])

@@ -21,7 +21,7 @@ fn prepare(
   stock = catalog.read(:bytes(copy file.bytes), policy, batch_bytes)
   found = match terms {
     some(listed) => openings.find(stock, supplier_file.read(:bytes(copy listed.file().bytes)))
-    none => Openings {}
+    none => no_suppliers_file
   }
 
   plan = budget.plan(stock.needs, settings.budget, found)
