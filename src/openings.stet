@@ -40,11 +40,6 @@ pub inline fn Openings.charge(self, supplier: Int) -> Amount {
   @suppliers.get(supplier)?.charge else 0
 }
 
-// Nor are there any minimums.
-pub inline fn Openings.is_out_of_reach(self, supplier: Int) -> Bool {
-  @suppliers.get(supplier)?.kind is some(:out_of_reach)
-}
-
 // Which suppliers are still closed when a level reaches this batch, if nothing has been refused.
 pub fn Openings.closed_at(self, level: ExtendedLevel, batch: Size) -> List<Bool> {
   claim result == @closed_before(level, batch, 0)

@@ -4,6 +4,7 @@ import cores
 import io
 import parallel
 import cpu/simd512
+import ./blame { Cause }
 import ./budget { Cents, Plan }
 import ./catalog { Catalog }
 import ./names { Name }
@@ -12,7 +13,6 @@ import ./orders { Orders, Place }
 import ./pages { Page, Phrase, money }
 import ./quantities { Count, demand_level, full_level }
 import ./risks { Danger, Limit, Risk }
-import ./suppliers { Supplier }
 
 // Some cores make pieces while another writes them, so the whole report is never in memory.
 type Piece =
@@ -31,11 +31,11 @@ pub fn write(
 ) {
   sorted = orders.sort(catalog, plan)
   risk_counts = parallel.filled_by(plan.cases.size, b => catalog.needs[b].risk_count(plan.cases[b]))
-  held_back = held_back_lines(catalog, plan, openings)
+  held_back = blame.held_back(plan, openings)
 
   pieces = [Piece.text(summary(catalog, plan, sorted.count(), budget, not held_back.is_empty()))]
     + order_pieces(sorted.count(), piece_lines)
-    + [Piece.text(held_back)]
+    + [Piece.text(held_back_lines(catalog, openings, held_back))]
     + [Piece.text("\nAt risk: {counted(risk_counts.sum(), "item")}\n")]
     + risk_pieces(risk_counts, piece_lines)
 
@@ -143,29 +143,25 @@ fn counted(count: Int, noun: Str) -> Text {
   if count == 1 { "1 {noun}" } else { "{count} {noun}s" }
 }
 
-fn held_back_lines(catalog: Catalog, plan: Plan, openings: Openings) -> Text {
-  var lines = "", count = 0
-  for rank, supplier in openings.suppliers {
-    if not plan.is_closed[rank] or not supplier.has_minimum() or supplier.full_cost == 0 {
-      continue
-    }
-
+fn held_back_lines(catalog: Catalog, openings: Openings, ranks: [Size]) -> Text {
+  if ranks.is_empty() { return "" }
+  var lines = "\nHeld back: {counted(ranks.size, "supplier")}\n"
+  for rank in ranks {
+    supplier = openings.suppliers[rank]
     name = catalog.supplier_name(rank).bytes().utf8_lossy()
+    why = why_held_back(blame.cause(openings, rank), supplier.charge)
     lines.add("  {name}: {money(supplier.full_cost)} needed, ")
-    lines.add("minimum {money(supplier.minimum)}, {why_held_back(supplier)}\n")
-    count += 1
+    lines.add("minimum {money(supplier.minimum)}, {why}\n")
   }
 
-  if count == 0 { "" } else { "\nHeld back: {counted(count, "supplier")}\n{lines}" }
+  lines
 }
 
-fn why_held_back(supplier: Supplier) -> Text {
-  if supplier.kind is :out_of_reach {
-    "too little to order"
-  } else if supplier.charge > 0 {
-    "delivery {money(supplier.charge)}, limited by budget"
-  } else {
-    "limited by budget"
+fn why_held_back(cause: Cause, charge: Cents) -> Text {
+  match cause {
+    :minimum => "too little to order"
+    :budget if charge > 0 => "delivery {money(charge)}, limited by budget"
+    :budget => "limited by budget"
   }
 }
 
@@ -415,10 +411,9 @@ inline fn add_risk(
     page.add_number(shortage.units)
     page.add(" short of ")
     page.add_number(shortage.target)
-    if openings.is_out_of_reach(rank) {
-      page.add_phrase(out_of_reach_phrases[Int(shortage.limit)])
-    } else {
-      page.add_phrase(limit_phrases[Int(shortage.limit)])
+    match blame.cause(openings, rank) {
+      :budget => page.add_phrase(limit_phrases[Int(shortage.limit)])
+      :minimum => page.add_phrase(out_of_reach_phrases[Int(shortage.limit)])
     }
   }
 
