@@ -15,6 +15,12 @@ pub inline fn Name.copy_to(self, edit out: [u8], at: Size) {
   if @size > block_size { out[at..at + @size].copy_from(@bytes()) }
 }
 
+// Starts to fetch the block that `copy_to` reads. Its two ends may be in different cache lines.
+pub inline fn Name.prefetch(self) {
+  @padded.prefetch(0)
+  @padded.prefetch(block_size - 1)
+}
+
 inline fn Name.equals(self, other: Name) -> Bool {
   if @size > block_size { return @bytes() == other.bytes() }
   (ours, theirs) = (@padded[..block_size], other.padded[..block_size])

@@ -189,6 +189,21 @@ pub fn Orders.supplier_at(self, position: Size) -> Size {
   @starts.partition_point(start => start <= position) - 1
 }
 
+// Whose an order is, and whether it's that supplier's first or last.
+pub data Standing { supplier: Size, is_first: Bool, is_last: Bool }
+
+// It looks from an earlier order's supplier onward, so it's quick for one order after another.
+pub inline fn Orders.standing(self, position: Size, earlier_supplier: Size) -> Standing {
+  var supplier = earlier_supplier
+  while @starts[supplier + 1] <= position { supplier += 1 }
+
+  Standing {
+    supplier,
+    is_first: @starts[supplier] == position,
+    is_last: @starts[supplier + 1] == position + 1,
+  }
+}
+
 // Returns the orders from one position up to another.
 pub fn Orders.places(self, start: Size, end: Size) -> List<Place> {
   require start < end <= @count()

@@ -9,9 +9,10 @@ import ./budget { Cents, Plan }
 import ./catalog { Catalog }
 import ./names { Name }
 import ./openings { Openings, no_suppliers_file }
-import ./orders { Orders, Place }
+import ./order_details { Order }
+import ./orders { Orders }
 import ./pages { Page, Phrase, money }
-import ./quantities { Count, demand_level, full_level }
+import ./quantities { demand_level, full_level }
 import ./risks { Danger, Limit, Risk }
 
 // Some cores make pieces while another writes them, so the whole report is never in memory.
@@ -165,20 +166,6 @@ fn why_held_back(cause: Cause, charge: Cents) -> Text {
   }
 }
 
-data Order { name: Name, cases: Count, case_size: Count, case_price: Count, extra_cases: Count }
-
-spec fn Order.is_for(self, catalog: Catalog, plan: Plan, place: Place) -> Bool {
-  catalog.needs.get(place.batch) is some(needs)
-    and plan.cases.get(place.batch)?.get(place.row) == @cases
-    and needs.need(place.row).case_size == @case_size
-    and needs.need(place.row).case_price == @case_price
-}
-
-spec fn Order.beyond_full(self, catalog: Catalog, place: Place) -> Int {
-  needs = catalog.needs.get(place.batch) else return 0
-  max(@cases - needs.need(place.row).full_cases, 0)
-}
-
 // The charge that follows the order at this position, which is 0 but for a supplier's last order.
 spec fn charge_after(catalog: Catalog, openings: Openings, sorted: Orders, position: Int) -> Int {
   place = sorted.all().get(position) else return 0
@@ -198,6 +185,10 @@ spec fn charge_count(
 ) -> Int {
   range_list(start, end).count(at => charge_after(catalog, openings, sorted, at) > 0)
 }
+
+// A supplier's items' names lie all over memory, so each is asked for this many lines before it's
+// copied, which gives it time to arrive.
+const prefetch_lines = 16
 
 simd fn order_lines(
   catalog: Catalog,
@@ -251,26 +242,7 @@ simd fn order_lines(
   }
 
   simd512.enable()
-
-  // A supplier's items lie all over memory. A short loop has many of them on their way at once.
-  found = sorted.places(start, end).map(place => {
-    needs = catalog.needs[place.batch]
-    cases = plan.cases[place.batch][place.row]
-    Order {
-      name: catalog.name(place.batch, place.row),
-      cases,
-      case_size: needs.case_size(place.row),
-      case_price: needs.price(place.row),
-
-      // This is only for speed. With no minimums nothing is topped up, so it saves a load.
-      extra_cases: if openings.has_suppliers_file() {
-        max(cases - needs.full_cases(place.row), 0)
-      } else {
-        0
-      },
-    }
-  })
-
+  found = order_details.gather(catalog, plan, openings, sorted.places(start, end))
   var page = Page(), supplier = sorted.supplier_at(start)
   for i, order in found {
     invariant add_order.calls.size == i and sorted.starts[supplier] <= start + i
@@ -278,20 +250,17 @@ simd fn order_lines(
       == range_list(start, start + i).count(at => sorted.is_first(at))
     invariant add_delivery.calls.size == charge_count(catalog, openings, sorted, start, start + i)
 
-    if found.get(i + 16) is some(later) {
-      later.name.padded.prefetch(0)
-      later.name.padded.prefetch(63)
-    }
-
-    while sorted.starts[supplier + 1] <= start + i { supplier += 1 }
+    if found.get(i + prefetch_lines) is some(later) { later.name.prefetch() }
+    standing = sorted.standing(start + i, supplier)
+    supplier = standing.supplier
     proof orders.supplier_of(catalog, plan, sorted, supplier, start + i)
-    if sorted.starts[supplier] == start + i {
+    if standing.is_first {
       total = sorted.cost(supplier) + openings.charge(supplier)
       add_heading(edit page, catalog.supplier_name(supplier), total)
     }
 
     add_order(edit page, order)
-    if sorted.starts[supplier + 1] == start + i + 1 and openings.charge(supplier) > 0 {
+    if standing.is_last and openings.charge(supplier) > 0 {
       add_delivery(edit page, openings.charge(supplier))
     }
   }
