@@ -89,9 +89,11 @@ fn buy(
 
       // Most turns do nothing, so this is easier to predict than whether a supplier is closed.
       if (wanted[i] <= cases[i]) & (openings.due_levels[rank] != level) { continue }
-      turn = Turn { level: level, batch: b, row: i }
-      purse.try_to_open(openings, rank, turn, if wanted[i] > cases[i] { price } else { none })
-      if purse.is_closed[rank] { continue }
+      if purse.is_closed[rank] {
+        next_price = if wanted[i] > cases[i] { some(price) } else { none }
+        turn = Turn { level, batch: b, row: i }
+        if not purse.try_to_open(openings, rank, turn, next_price) { continue }
+      }
     }
 
     var extra = max(Int(wanted[i]) - cases[i], 0)
@@ -105,27 +107,28 @@ fn buy(
   }
 }
 
+// Returns whether this turn opened a supplier that was closed.
 inline fn Purse.try_to_open(
   edit self,
   openings: Openings,
   rank: Size,
   turn: Turn,
   next_price: Price?,
-) {
-  proved require rank == openings.rank(turn.batch, turn.row)
+) -> Bool {
+  proved require rank == openings.rank(turn.batch, turn.row), @is_closed.get(rank) == true
   claim self == opened(openings, turn.batch, turn.level, turn.row, next_price, old self)
 
-  if not @is_closed[rank] { return }
   supplier = openings.suppliers[rank]
   cost: Size = match supplier.kind {
-    :with_minimum(order) if order.cost <= @left and order.due == turn => order.cost
-    :charge_only(_) if next_price is some(price) and price <= @left - supplier.charge =>
+    :charge_only(_) if next_price is some(price) and price + supplier.charge <= @left =>
       supplier.charge
-    else => return
+    :with_minimum(order) if order.cost <= @left and order.due == turn => order.cost
+    else => return false
   }
 
   @left -= cost
   @is_closed[rank] = false
+  true
 }
 
 fn can_buy_more(needs: Needs, openings: Openings, b: Size, cases: [Count], purse: Purse) -> Bool {
