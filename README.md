@@ -1,12 +1,30 @@
 # reorder
 
-Decides how many cases of every stocked item to order, within shelf lives, suppliers' minimums and
-a budget. It prints the orders by supplier, and the items left at risk.
+`reorder` is a command for a wholesaler's buyer. Each morning it reads a file of stock counts, open
+orders, daily demand and delivery times, and decides how many cases of every item to order. It keeps
+within shelf lives, suppliers' minimum orders and a budget. It prints the orders by supplier, and
+then the items that are still at risk of running out.
+
+The calculation is proved to keep its rules, such as that it never spends more than the budget.
+Reading the files and printing the report are mostly only tested. The
+[last section](#whats-proved-and-whats-tested) says which is which.
+
+## Running it
+Build it from the top of this project, where all the examples below are run too.
 
     stet release -o out/reorder
-    out/reorder examples/stock.csv --budget 300
 
-```text
+Give it a stock file, which has a line for each item, and a budget.
+
+```console
+$ cat examples/stock.csv
+item,supplier,on_hand,on_order,daily_demand,demand_sd,lead_days,shelf_days,case_size,case_price
+Milk 1L,Hill Dairy,130,0,60,20,2,7,12,10.80
+Fresh cream,Hill Dairy,8,0,4,3,2,2,6,9.00
+Baked beans,"Cole, Sons & Co",35,5,10,8,3,,6,4.50
+Rice 5kg,"Cole, Sons & Co",200,100,12,5,10,,4,26.00
+Olive oil,Sud Import,20,0,2.5,1.5,14,540,6,42.00
+$ out/reorder examples/stock.csv --budget 300
 Ordering 4 of 5 items for 296.70, from a budget of 300.00.
 Full orders would cost 338.70, so cushions were lowered, to no less than 60%.
 
@@ -25,6 +43,36 @@ At risk: 2 items
   Olive oil (Sud Import): runs out before delivery, 4 short of 48, limited by budget
 ```
 
+If some suppliers have a minimum order or charge for delivery, list those in a suppliers file.
+
+```console
+$ cat examples/suppliers.csv
+supplier,minimum_order,delivery_charge
+Hill Dairy,,12.50
+"Cole, Sons & Co",30,
+Sud Import,200,15
+$ out/reorder examples/stock.csv --budget 400 --suppliers examples/suppliers.csv
+Ordering 4 of 5 items for 375.20, from a budget of 400.00.
+
+Order from Cole, Sons & Co: 31.50
+  Baked beans: 7 cases of 6, 31.50, 2 to reach the minimum
+
+Order from Hill Dairy: 118.70
+  Milk 1L: 9 cases of 12, 97.20
+  Fresh cream: 1 case of 6, 9.00
+  Delivery: 12.50
+
+Order from Sud Import: 225.00
+  Olive oil: 5 cases of 6, 210.00
+  Delivery: 15.00
+
+At risk: 2 items
+  Fresh cream (Hill Dairy): thin cushion, 7 short of 21, limited by shelf life
+  Olive oil (Sud Import): runs out before delivery
+```
+
+It takes these options.
+
 | Option | Meaning |
 |-|-|
 | `--budget AMOUNT` | The most to spend on today's orders, with delivery charges but not open orders. It's required. |
@@ -33,24 +81,14 @@ At risk: 2 items
 | `--suppliers FILE` | Suppliers' minimum orders and delivery charges. Without it, there are none. |
 | `--top-up-days N` | The most days to buy ahead to reach a minimum, 0 to 365. The default is 7. |
 
-With no file, or `-`, it reads standard input. It exits with 1 for a mistake in either file, and 3
-if the output couldn't be written. It exits with 2 for an option that's wrong or given twice, even
-with the same value, or a file that can't be read or changes meanwhile. Only `--help` can be
+With no stock file, or `-`, it reads standard input. It exits with 1 for a mistake in either file,
+and 3 if the output couldn't be written. It exits with 2 for an option that's wrong or given twice,
+even with the same value, or a file that can't be read or changes meanwhile. Only `--help` can be
 repeated.
 
-A million items (66 MB), of which two in five are short of stock, take 35 to 60 ms and 45 MB on four
-cores, and a third of that time goes to writing the report. bench/morning.py makes that file and
-times it. Input from a pipe is held in memory, and takes about twice as long. A run takes about
-0.35 s when the budget is ample for all but a case that it can never afford.
-
-With 2,000 minimums, that file takes 0.15 to 0.25 s and 55 MB. It takes about 0.5 s if every item is
-short, and 0.5 to 0.9 s if an opening order is refused early and the budget is ample for the rest.
-With 2,000 delivery charges it takes about 0.2 s, or up to 0.9 s if the budget can't pay half of
-them and is ample for the other suppliers.
-
 ## The stock file
-It's CSV in UTF-8, with a header and one line for each item. Columns can be in any order, and other
-columns are ignored.
+The stock file is CSV in UTF-8, with a header and one line for each item. Columns can be in any
+order, and other columns are ignored.
 
 **An export that stopped partway can look whole,** since the last line needs no line end and the
 file has no count of items. Items may then be missing, or a last price of 10.80 be read as 1. So
@@ -77,7 +115,15 @@ pipe hides such a change,** so to skip a title line, don't pipe the file through
 it, as below. Input that was partly read, or is open for writing too, is watched through /dev/stdin,
 and counts as a pipe on a system without that.
 
-    { read -r title; reorder --budget 300; } < stock.csv
+```console
+$ { read -r title; out/reorder --budget 300; } < examples/export.csv
+Ordering 1 of 1 item for 97.20, from a budget of 300.00.
+
+Order from Hill Dairy: 97.20
+  Milk 1L: 9 cases of 12, 97.20
+
+At risk: 0 items
+```
 
 ## How it decides
 1. An order has to last for the lead time plus the review days. The item's **target** is the demand
@@ -85,7 +131,7 @@ and counts as a pipe on a system without that.
    The root is cut to two decimals.
 2. The **shortfall** is the target less the stock on hand and on order. It's rounded up to cases.
 3. The order is capped at the whole cases that sell within the shelf life, after all the stock on
-   hand and on order.
+   hand and on order. The result is the item's **full order**.
 4. If the total is over budget, the cushions are lowered by 1% at a time until it fits. Each is
    rounded up to a unit.
 5. If having no cushions isn't enough, the targets are lowered from 99% of the demand to 0%. Such a
@@ -125,7 +171,7 @@ come late or spoil too. The report can't warn of those.
 The suppliers file is CSV, read by the stock file's rules, with the columns `supplier` and
 `minimum_order` (0 to 1,000,000,000). Blank, 0 or unlisted means no minimum. A supplier can be
 listed only once, and one without items is ignored. **So a misspelled name gives no warning,** and
-leaves the real supplier with no minimum.
+leaves the real supplier with no minimum and no charge.
 
 **A suppliers file can be cut short unnoticed,** as a stock file can. The missing suppliers then
 have no minimum and no charge, and a last charge of 12.50 may be read as 1.00, or as none.
@@ -154,31 +200,41 @@ out suppliers with no opening order. It only appears if that's over the budget. 
 the last level before anything was refused for lack of money, so other items may have got much more.
 If any supplier is listed as held back, the line ends "except for suppliers that are held back".
 
-An order above the item's full order gives the extra cases. A supplier is listed as held back if its
-full orders cost something, which is the amount "needed", and it gets nothing.
+The line of a topped-up item gives its extra cases, as in "2 to reach the minimum" above. A supplier
+with a minimum is listed as **held back** if its full orders cost something, which is the amount
+"needed", and it gets nothing. Here a smaller budget and no top-ups hold back two suppliers.
 
-```text
-  Milk: 4 cases of 12, 40.00, 2 to reach the minimum
+```console
+$ out/reorder examples/stock.csv --budget 220 --suppliers examples/suppliers.csv --top-up-days 0
+Ordering 2 of 5 items for 118.70, from a budget of 220.00.
+Full orders would cost 343.70, so targets were lowered, to no less than 99% of demand, except for suppliers that are held back.
+
+Order from Hill Dairy: 118.70
+  Milk 1L: 9 cases of 12, 97.20
+  Fresh cream: 1 case of 6, 9.00
+  Delivery: 12.50
 
 Held back: 2 suppliers
-  Fine Foods: 40.00 needed, minimum 250.00, too little to order
-  Sud Import: 168.00 needed, minimum 150.00, limited by budget
+  Cole, Sons & Co: 22.50 needed, minimum 30.00, too little to order
+  Sud Import: 210.00 needed, minimum 200.00, delivery 15.00, limited by budget
+
+At risk: 3 items
+  Fresh cream (Hill Dairy): thin cushion, 7 short of 21, limited by shelf life
+  Baked beans (Cole, Sons & Co): thin cushion, 27 short of 67, limited by supplier minimum
+  Olive oil (Sud Import): runs out before delivery, 28 short of 48, limited by budget
 ```
 
 "Too little to order" means that it has no opening order. For just those suppliers, the lines of
 items at risk say "supplier minimum" in place of "budget".
 
+**A "limited by budget" line doesn't show the opening order's own cost,** which can be above the
+minimum, since it's made of whole cases. So the line's minimum and delivery may add up to less than
+the budget. Sud Import's come to 215.00 here, but its opening order costs 225.00 with delivery.
+
 ## Delivery charges
 The suppliers file may also have a `delivery_charge` column (0 to 1,000,000,000). Blank, 0, unlisted
 or no such column means no charge. A supplier that gets an order adds its charge once, as the last
 line, and one that gets nothing charges nothing. The line doesn't count as an item.
-
-```text
-Order from Hill Dairy: 47.50
-  Milk: 2 cases of 12, 20.00
-  Butter: 1 case of 10, 15.00
-  Delivery: 12.50
-```
 
 The column has to be headed exactly `delivery_charge`. If none is, it's a mistake for a heading's
 letters A to Z, ignoring their case, to contain `deliverycharge`, as those of `Delivery_Charge` and
@@ -191,13 +247,24 @@ judged on the goods alone, and the amount "needed" leaves the charge out.
 **Charges are paid from the budget,** so a tight one buys fewer goods. They change no order if the
 budget pays for them on top of the orders that would be made without them.
 - A supplier with a minimum is paid its charge with its opening order. If the money left can't pay
-  for both, it's held back, and its line shows the charge, as in "Hill: 40.00 needed, minimum 40.00,
-  delivery 25.00, limited by budget". A line that says "too little to order" shows none.
+  for both, it's held back, and its line shows the charge, as Sud Import's does above. A line that
+  says "too little to order" shows none.
 - Any other is paid with its first case, in the first turn when one of its items wants a case and
   the money left pays for both. If that never happens, its items are at risk, "limited by budget",
   but it isn't listed as held back.
 
 Nothing weighs a charge against the goods, so a large one can be paid to deliver one cheap case.
+
+## How long it takes
+A million items (66 MB), of which two in five are short of stock, take 35 to 60 ms and 45 MB on four
+cores, and a third of that time goes to writing the report. bench/morning.py makes that file and
+times it. Input from a pipe is held in memory, and takes about twice as long. A run takes about
+0.35 s when the budget is ample for all but a case that it can never afford.
+
+With 2,000 minimums, that file takes 0.15 to 0.25 s and 55 MB. It takes about 0.5 s if every item is
+short, and 0.5 to 0.9 s if an opening order is refused early and the budget is ample for the rest.
+With 2,000 delivery charges it takes about 0.2 s, or up to 0.9 s if the budget can't pay half of
+them and is ample for the other suppliers.
 
 ## What's proved, and what's tested
 The proofs cover the calculation. They start from the numbers that were read for each item and
@@ -207,6 +274,9 @@ and printing the report are mostly only tested,** so every rule below relies on 
 The rules hold for every input on which the run finishes. Indexes and sums that aren't proved safe
 are checked as the program runs, and a failed check stops it.
 
+src/promises.stet states the main promises together. `stet prove --thorough` checks the proofs, and
+`stet test --thorough --scripts` runs the tests.
+
 **Money** (src/promises.stet, src/budget.stet)
 - Total spending, with charges, never exceeds the budget.
 - A supplier's charge is paid once if it gets an order, and never otherwise.
@@ -215,7 +285,7 @@ are checked as the program runs, and a failed check stops it.
 - A supplier's goods cost either nothing or at least its minimum. A charge never counts toward it.
 
 **Each item's order** (src/promises.stet, src/quantities.stet)
-- It's a whole number of cases.
+- Every order is a whole number of cases.
 - Nothing is ordered when stock covers the target, even as a top-up.
 - Every order sells within its shelf life at the expected demand, even a top-up.
 - The target follows the formulas above, at every level.
@@ -229,7 +299,7 @@ are checked as the program runs, and a failed check stops it.
 - The SIMD code gives exactly the same numbers as plain arithmetic (src/needs.stet,
   src/float_quantities.stet).
 
-**Sharing the budget** (src/budget.stet, src/openings.stet)
+**Sharing the budget** (src/budget.stet, src/openings.stet, src/promises.stet)
 - The orders are exactly those of sharing it one level and one item at a time, as src/sharing.stet
   defines.
 - An opening order follows the rules above, and stops at the first case that reaches the minimum.
@@ -262,23 +332,26 @@ are checked as the program runs, and a failed check stops it.
   is 0 only if the report was written without an error.
 
 **Only tested**
-- Reading both files: turning cells into numbers and names, finding mistakes and repeats, keeping
-  the items in order, and refusing a file that changes. It's only proved that the stock reader finds
-  each line's end, and always moves on.
-- That an option that's wrong or given twice is refused, with exit code 2.
-- That each item keeps its own name, supplier and top-up, and is given your `--top-up-days`.
-- That each supplier is matched with its own minimum and charge from the suppliers file.
-- That charges change no order if the budget pays for them on top.
-- Which suppliers are listed as held back and why, that the summary makes an exception for them, and
-  whether a risk blames the minimum or the budget.
-- Putting the report together. It's made in pieces, and the rules for its lines are proved for each
-  piece. That every piece is made with the right orders and charges, and printed whole and in order,
-  is only tested.
-- The report's words and digits, including the summary, the count of items at risk and the amount on
-  each order's line, and that suppliers are sorted by name.
-- That a run ends, in a time that suits the file's size, and that no valid file fails a check.
+
+Tests check each of these, and no proof does.
+- Both files' cells become the right numbers and names, and the items stay in order. Mistakes,
+  repeats and a file that changes are refused. It's only proved that the stock reader finds each
+  line's end, and always moves on.
+- An option that's wrong or given twice is refused, with exit code 2.
+- Each item keeps its own name, supplier and top-up, and is given your `--top-up-days`.
+- Each supplier is matched with its own minimum and charge from the suppliers file.
+- Charges change no order if the budget pays for them on top.
+- The right suppliers are listed as held back, for the right reasons, and the summary makes an
+  exception for them. A risk blames the minimum or the budget as described above.
+- The report is put together correctly. It's made in pieces, and the rules for its lines are proved
+  for each piece. It's only tested that every piece is made with the right orders and charges, and
+  printed whole and in order.
+- The report has the right words and digits, including the summary, the count of items at risk and
+  the amount on each order's line. Its suppliers are sorted by name.
+- A run ends, in a time that suits the file's size, and no valid file fails a check.
 
 The tests compare whole reports with two separate plain versions, with and without minimums and
 charges: src/plain.tests on generated files, and test/large.py on a million items and on the ends of
 every range. They also compare the SIMD reader with one that reads a line at a time. Only the
-scripts in test/ run the processor's real vector instructions.
+scripts in test/ run the processor's real vector instructions. test/readme.py runs the examples on
+this page.
