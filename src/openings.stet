@@ -23,7 +23,7 @@ pub data Batch {
   parts: List<Count>,  // each item's part of the opening order, or of the try for one
 }
 
-// Every supplier is then open and has no charge, so nothing is stored for them or their items.
+// With no suppliers file, every supplier is open and has no charge, so nothing is stored for them.
 pub const no_suppliers_file = Openings { suppliers: [], due_levels: [], batches: none }
 
 // A branch on this is only ever for speed. One that's needed comes from `batches` being optional.

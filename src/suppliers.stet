@@ -35,7 +35,12 @@ pub data Supplier {
     :with_minimum(_) | :out_of_reach => minimum > 0
   }
 
-pub inline fn Supplier.has_minimum(self) -> Bool { @kind is :with_minimum(_) | :out_of_reach }
+pub inline fn Supplier.has_minimum(self) -> Bool {
+  // Other claims use this too, so a slip here would change them along with the code.
+  claim result == (@minimum > 0)
+
+  @kind is :with_minimum(_) | :out_of_reach
+}
 
 pub inline fn Supplier.starts_closed(self) -> Bool { @kind is not :unconditional }
 
