@@ -129,17 +129,9 @@ proof fn one_more_turn(batches: [Needs], openings: Openings, b: Size, level: Lev
       + (openings.due_in(level, b, i) else 0)
       + extra * needs.need(i).case_price
 
-  one_more_item(needs, openings, b, level, i)
   if openings.due_in(level, b, i) is not none {
     one_more_is_paid(openings, before, openings.rank(b, i))
   }
-}
-
-proof fn one_more_item(needs: Needs, openings: Openings, b: Int, level: Level, at: Int) {
-  require at >= 0
-  claim asked_cost(needs, openings, b, level, at + 1)
-    == asked_cost(needs, openings, b, level, at)
-      + asked(needs, openings, b, level, at) * needs.need(at).case_price
 }
 
 proof fn ample_order(

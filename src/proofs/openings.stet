@@ -152,10 +152,7 @@ proof fn turn_is_sound(
   require openings.follow(catalog, lasts, firsts)
   claim openings.suit_turn(catalog.needs, level, b, row)
 
-  if is_item(catalog.needs, b, row) {
-    catalog.higher_levels_want_no_less(b, row)
-    prove catalog.wanted(b, row, level) == catalog.needs[b].need(row).cases(level)
-  }
+  if is_item(catalog.needs, b, row) { catalog.higher_levels_want_no_less(b, row) }
 }
 
 proof fn item_is_sound(
